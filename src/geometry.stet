@@ -1,0 +1,42 @@
+// Positions and rectangles in whole pixels. x grows to the right, and y grows downward.
+
+// Any area up to this size on each side fits in an Int.
+const max_pixels = 1_000_000_000
+
+pub type Coordinate = Int where -max_pixels <= it <= max_pixels
+pub type Length = Int where 0 <= it <= max_pixels
+
+// A box as callers give it. It holds the pixel at (x, y), but not the one at (x + width, y).
+pub data Rect { x: Coordinate, y: Coordinate, width: Length, height: Length }
+
+pub fn Rect.new(x: Coordinate, y: Coordinate, width: Length, height: Length) -> Rect {
+  Rect { x, y, width, height }
+}
+
+pub fn Rect.region(self) -> Region {
+  Region { left: @x, top: @y, right: @x + @width, bottom: @y + @height }
+}
+
+// The size of the screen, whose top left pixel is (0, 0).
+pub data Viewport { width: Length, height: Length }
+
+pub fn Viewport.region(self) -> Region {
+  Region { left: 0, top: 0, right: @width, bottom: @height }
+}
+
+// The pixels between four edges, which may have crossed. Unlike a Rect, it can be moved and clipped
+// freely.
+pub data Region { left: Int, top: Int, right: Int, bottom: Int }
+
+pub fn Region.has(self, x: Int, y: Int) -> Bool { @left <= x < @right and @top <= y < @bottom }
+
+pub fn Region.is_empty(self) -> Bool { @left >= @right or @top >= @bottom }
+
+pub fn Region.clipped_to(self, clip: Region) -> Region {
+  Region {
+    left: max(@left, clip.left),
+    top: max(@top, clip.top),
+    right: min(@right, clip.right),
+    bottom: min(@bottom, clip.bottom),
+  }
+}
