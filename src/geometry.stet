@@ -40,3 +40,15 @@ pub fn Region.clipped_to(self, clip: Region) -> Region {
     bottom: min(@bottom, clip.bottom),
   }
 }
+
+pub fn Region.moved_by(self, offset: Offset) -> Region {
+  Region {
+    left: @left + offset.x,
+    top: @top + offset.y,
+    right: @right + offset.x,
+    bottom: @bottom + offset.y,
+  }
+}
+
+// A movement.
+pub data Offset { x: Int = 0, y: Int = 0 }

@@ -1,0 +1,48 @@
+// What a tester supplies, and the ways in which it can be wrong.
+
+import ./geometry { Rect, Viewport }
+
+// A time in milliseconds, from any start that the whole recording shares, or a length of time. The
+// limit is that of a browser's whole numbers.
+pub type Millis = Int where 0 <= it <= 1 << 53
+
+pub data Recording {
+  viewport: Viewport,
+  // In order of time. Each is on the screen until the next one.
+  frames: List<Frame>,
+}
+
+pub data Frame {
+  at: Millis,
+  // From back to front, with each parent before its children. Leave out what's hidden.
+  elements: List<Element>,
+}
+
+pub data Element {
+  // The same in every frame.
+  id: Text,
+  // Measured from the screen's top left corner, after any scrolling.
+  rect: Rect,
+  parent: Text? = none,
+  placement: Placement = :in_flow,
+  // Whether it hides the parts of its descendants that are outside it.
+  clips: Bool = false,
+}
+
+// An element in the flow scrolls with what's around it. A sticky one may stop at any point of a
+// scroll. A fixed one is placed on the screen itself, so its ancestors neither scroll nor clip it.
+pub type Placement = in_flow | sticky | fixed
+
+pub type InvalidRecording =
+  | duplicate_id(at: Millis, id: Text)
+  | parent_not_listed_first(at: Millis, id: Text, parent: Text)
+
+InvalidRecording is Shown {
+  fn text(self) -> Text {
+    match self {
+      :duplicate_id(at, id) => "the frame at {at} ms lists {id} twice"
+      :parent_not_listed_first(at, id, parent) =>
+        "the frame at {at} ms doesn't list {parent} before its child {id}"
+    }
+  }
+}
