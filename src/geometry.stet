@@ -52,3 +52,13 @@ pub fn Region.moved_by(self, offset: Offset) -> Region {
 
 // A movement.
 pub data Offset { x: Int = 0, y: Int = 0 }
+
+pub fn Offset.plus(self, other: Offset) -> Offset { Offset { x: @x + other.x, y: @y + other.y } }
+
+pub data Point { x: Coordinate = 0, y: Coordinate = 0 }
+
+pub type Axis = across | down
+
+pub fn Axis.of(self, x: Int, y: Int) -> Int {
+  if self == :across { x } else { y }
+}

@@ -1,6 +1,6 @@
 // What a tester supplies, and the ways in which it can be wrong.
 
-import ./geometry { Rect, Viewport }
+import ./geometry { Point, Rect, Viewport }
 
 // A time in milliseconds, from any start that the whole recording shares, or a length of time. The
 // limit is that of a browser's whole numbers.
@@ -16,6 +16,8 @@ pub data Frame {
   at: Millis,
   // From back to front, with each parent before its children. Leave out what's hidden.
   elements: List<Element>,
+  // How far the page is scrolled. Scrolling down raises y, and moves the elements up.
+  scroll: Point = Point {},
 }
 
 pub data Element {
@@ -27,6 +29,8 @@ pub data Element {
   placement: Placement = :in_flow,
   // Whether it hides the parts of its descendants that are outside it.
   clips: Bool = false,
+  // How far its contents are scrolled.
+  scroll: Point = Point {},
 }
 
 // An element in the flow scrolls with what's around it. A sticky one may stop at any point of a

@@ -1,0 +1,129 @@
+// Compares a frame with the one before it, and splits each element's movement into the part that
+// was expected and the part that wasn't.
+
+import ./geometry { Axis, Length, Offset, Point }
+import ./scene { Scene }
+import ./travel { Leeway, Travel, judge }
+
+// An index is into `after`, unless it's called an old index.
+pub type Step {
+  pub readonly before: read Scene,
+  pub readonly after: read Scene,
+  pub readonly tolerance: Length,
+  // Where each element was in `before`, or none if it's new.
+  pub readonly old_indexes: List<Int?>,
+  // Where each element of `before` is now, or none if it's gone.
+  pub readonly new_indexes: List<Int?>,
+  across: List<Travel> = [],
+  down: List<Travel> = [],
+}
+
+pub fn Step.new(before: Scene, after: Scene, tolerance: Length) -> Step {
+  old_indexes = after.frame.elements.map(element => before.find(element.id))
+  var new_indexes = List<Int?>.filled(before.size(), none)
+  for index, old_index in old_indexes {
+    if old_index is some(found) { new_indexes[found] = index }
+  }
+
+  var step = Step { before, after, tolerance, old_indexes, new_indexes }
+  step.across = step.travels(:across)
+  step.down = step.travels(:down)
+  step
+}
+
+// A new element hasn't traveled.
+pub fn Step.travel(self, index: Int, axis: Axis) -> Travel {
+  if axis == :across { @across[index] } else { @down[index] }
+}
+
+pub fn Step.jump(self, index: Int) -> Offset {
+  Offset { x: @across[index].jump, y: @down[index].jump }
+}
+
+// Returns how far each element of `before` would have moved if nothing had been unexpected. One
+// that's gone would have stayed with what was around it.
+pub fn Step.expected_moves(self) -> List<Offset> {
+  var moves = List<Offset>()
+  for old_index, new_index in @new_indexes {
+    move = if new_index is some(index) {
+      Offset { x: @across[index].explained(), y: @down[index].explained() }
+    } else if @before.element(old_index).placement == :fixed {
+      Offset {}
+    } else if @before.parents[old_index] is some(parent) {
+      moves[parent].plus(@scrolled_inside(parent))
+    } else {
+      @page_scrolled()
+    }
+
+    moves.push(move)
+  }
+
+  moves
+}
+
+// How an element's children are expected to move along one axis.
+data Surroundings {
+  // The travel of their nearest ancestor that's in both frames.
+  parent: Travel = Travel {},
+  // How they may move inside that ancestor.
+  leeway: Leeway = Leeway {},
+  // What a sticky child may add to that, to hold its place against the scrolling around it.
+  sticking: Leeway = Leeway {},
+}
+
+fn Surroundings.scrolled(self, distance: Int) -> Surroundings {
+  Surroundings {
+    parent: @parent,
+    leeway: @leeway.plus(Leeway.exactly(distance)),
+    sticking: @sticking.plus(Leeway.up_to(-distance)),
+  }
+}
+
+fn Step.travels(self, axis: Axis) -> List<Travel> {
+  page = Surroundings {}.scrolled(axis.of(@page_scrolled().x, @page_scrolled().y))
+  var travels = List<Travel>(), insides = List<Surroundings>()
+  for index, element in @after.frame.elements {
+    var around = if @after.parents[index] is some(parent) { insides[parent] } else { page }
+    if element.placement == :sticky { around.leeway = around.leeway.plus(around.sticking) }
+    is_fixed = element.placement == :fixed
+
+    old_index = @old_indexes[index] else {
+      travels.push(Travel {})
+      insides.push(if is_fixed { Surroundings {} } else { around })
+      continue
+    }
+
+    old_rect = @before.element(old_index).rect
+    moved = axis.of(element.rect.x - old_rect.x, element.rect.y - old_rect.y)
+    travel = @judge_in(around, moved, is_fixed)
+    travels.push(travel)
+
+    scrolled = @scrolled_inside(old_index)
+    sticking = if is_fixed { Leeway {} } else { around.sticking }
+    insides.push(
+      Surroundings { parent: travel, sticking }.scrolled(axis.of(scrolled.x, scrolled.y))
+    )
+  }
+
+  travels
+}
+
+fn Step.judge_in(self, around: Surroundings, moved: Int, is_fixed: Bool) -> Travel {
+  in_parent = judge(moved, around.parent, around.leeway, @tolerance)
+  if not is_fixed { return in_parent }
+
+  // A fixed element is measured against the screen, unless it went along with its parent, as it
+  // does in a browser when the parent is transformed.
+  on_screen = judge(moved, Travel {}, Leeway {}, @tolerance)
+  if on_screen.jump != 0 and in_parent.own_jump == 0 { in_parent } else { on_screen }
+}
+
+fn Step.page_scrolled(self) -> Offset { scroll_move(@before.frame.scroll, @after.frame.scroll) }
+
+// Returns how far an element's own scrolling moved its contents.
+fn Step.scrolled_inside(self, old_index: Int) -> Offset {
+  index = @new_indexes[old_index] else return Offset {}
+  scroll_move(@before.element(old_index).scroll, @after.element(index).scroll)
+}
+
+fn scroll_move(from: Point, to: Point) -> Offset { Offset { x: from.x - to.x, y: from.y - to.y } }

@@ -1,0 +1,54 @@
+// Decides how much of one element's movement, along one axis, was unexpected.
+
+import ./geometry { Length }
+
+// The distances from low to high, any of which an element is allowed to move.
+pub data Leeway { low: Int = 0, high: Int = 0 } where low <= high
+
+pub fn Leeway.exactly(distance: Int) -> Leeway { Leeway { low: distance, high: distance } }
+
+// Allows any part of a distance, which may be negative.
+pub fn Leeway.up_to(distance: Int) -> Leeway {
+  Leeway { low: min(distance, 0), high: max(distance, 0) }
+}
+
+pub fn Leeway.plus(self, other: Leeway) -> Leeway {
+  Leeway { low: @low + other.low, high: @high + other.high }
+}
+
+// Returns how far a distance is from the nearest one that's allowed, with its direction.
+pub fn Leeway.excess(self, distance: Int) -> Int {
+  if distance > @high { distance - @high } else if distance < @low { distance - @low } else { 0 }
+}
+
+pub data Travel {
+  // How far the element moved on the screen.
+  moved: Int = 0,
+  // The part of that which nothing explains.
+  jump: Int = 0,
+  // How far it jumped inside its parent. This is 0 if it was only carried along.
+  own_jump: Int = 0,
+}
+
+pub fn Travel.explained(self) -> Int { @moved - @jump }
+
+// Judges an element that was allowed to move by `leeway` inside its parent.
+pub fn judge(moved: Int, parent: Travel, leeway: Leeway, tolerance: Length) -> Travel {
+  // Browsers scroll to make up for content that's added above the screen. Nobody sees a jump in
+  // what then stays still, on the screen or in its parent.
+  if moved == 0 { return Travel {} }
+
+  jump = beyond(tolerance, leeway.excess(moved - parent.explained()))
+  if jump == 0 { return Travel { moved } }
+  if moved == parent.moved { return Travel { moved, jump: smaller(jump, parent.jump) } }
+
+  Travel { moved, jump, own_jump: beyond(tolerance, leeway.excess(moved - parent.moved)) }
+}
+
+fn beyond(tolerance: Length, distance: Int) -> Int {
+  if distance.abs() > tolerance { distance } else { 0 }
+}
+
+fn smaller(a: Int, b: Int) -> Int {
+  if a.abs() <= b.abs() { a } else { b }
+}
