@@ -13,14 +13,14 @@ pub fn Rect.new(x: Coordinate, y: Coordinate, width: Length, height: Length) -> 
   Rect { x, y, width, height }
 }
 
-pub fn Rect.region(self) -> Region {
+internal fn Rect.region(self) -> Region {
   Region { left: @x, top: @y, right: @x + @width, bottom: @y + @height }
 }
 
 // The size of the screen, whose top left pixel is (0, 0).
 pub data Viewport { width: Length, height: Length }
 
-pub fn Viewport.region(self) -> Region {
+internal fn Viewport.region(self) -> Region {
   Region { left: 0, top: 0, right: @width, bottom: @height }
 }
 
@@ -53,7 +53,9 @@ pub fn Region.moved_by(self, offset: Offset) -> Region {
 // A movement.
 pub data Offset { x: Int = 0, y: Int = 0 }
 
-pub fn Offset.plus(self, other: Offset) -> Offset { Offset { x: @x + other.x, y: @y + other.y } }
+internal fn Offset.plus(self, other: Offset) -> Offset {
+  Offset { x: @x + other.x, y: @y + other.y }
+}
 
 pub data Point { x: Coordinate = 0, y: Coordinate = 0 }
 

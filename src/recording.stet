@@ -38,12 +38,15 @@ pub data Element {
 pub type Placement = in_flow | sticky | fixed
 
 pub type InvalidRecording =
+  | frame_out_of_order(at: Millis, previous: Millis)
   | duplicate_id(at: Millis, id: Text)
   | parent_not_listed_first(at: Millis, id: Text, parent: Text)
 
 InvalidRecording is Shown {
   fn text(self) -> Text {
     match self {
+      :frame_out_of_order(at, previous) =>
+        "the frame at {at} ms isn't later than the one before it, at {previous} ms"
       :duplicate_id(at, id) => "the frame at {at} ms lists {id} twice"
       :parent_not_listed_first(at, id, parent) =>
         "the frame at {at} ms doesn't list {parent} before its child {id}"

@@ -1,0 +1,5 @@
+// What an audit finds.
+
+import ./shifts { Shift }
+
+pub data Report { shifts: List<Shift> }

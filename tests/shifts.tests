@@ -1,0 +1,81 @@
+import stability { Element, Jump, Offset, Options, Point, Rect, Shift, Viewport, audit }
+import ./helpers { frame, record, row }
+
+fn shifts_between(
+  take before: List<Element>,
+  take after: List<Element>,
+  scroll: Int = 0,
+) -> List<Shift> {
+  audit(record([frame(0, before), frame(16, after, scroll)])).shifts
+}
+
+test "a jump disturbs where the element was and where it is" {
+  [shift] = shifts_between([row("a", 0, 20)], [row("a", 50, 20)]) else panic("one shift")
+  expect shift.at == 16 and shift.area == 4000 and shift.score == 0.05
+  expect shift.jumps == [
+    Jump {
+      element: "a",
+      from: Rect(0, 0, 100, 20),
+      to: Rect(0, 50, 100, 20),
+      by: Offset { y: 50 },
+      is_carried: false,
+    },
+  ]
+}
+
+test "a parent and its child disturb their pixels once" {
+  shifts = shifts_between(
+    [row("card", 0, 50), row("title", 10, 10, "card")],
+    [row("card", 5, 50), row("title", 15, 10, "card")],
+  )
+
+  expect shifts[0].area == 5500
+  expect shifts[0].jumps.map(jump => jump.is_carried) == [false, true]
+}
+
+test "appearing, vanishing and growing aren't jumps" {
+  expect shifts_between([row("a", 0, 20), row("b", 50, 20)], [row("a", 0, 30), row("c", 90, 20)])
+    == []
+}
+
+test "a jump during a scroll is measured from where the scroll would have put the element" {
+  expect shifts_between([row("a", 150, 20)], [row("a", 50, 20)], scroll: 100) == []
+
+  shifts = shifts_between([row("a", 150, 20)], [row("a", 55, 20)], scroll: 100)
+  expect shifts[0].jumps[0].by == Offset { y: 5 } and shifts[0].area == 2500
+}
+
+test "a jump counts only as far as it can be seen" {
+  expect shifts_between([row("a", 200, 20)], [row("a", 300, 20)]) == []
+  expect shifts_between([row("a", 190, 20)], [row("a", 300, 20)])[0].area == 1000
+
+  list = Element { ..row("list", 0, 50), clips: true }
+  expect shifts_between([list, row("a", 50, 20, "list")], [list, row("a", 80, 20, "list")]) == []
+  expect shifts_between([list, row("a", 45, 20, "list")], [list, row("a", 80, 20, "list")])[0].area
+    == 500
+}
+
+test "the score of the largest jump is 1" {
+  far = 1_000_000_000
+  before = Element { id: "a", rect: Rect(0, 0, far, far), scroll: Point { x: -far } }
+  after = Element { id: "a", rect: Rect(far, -far, far, far), scroll: Point { x: far } }
+  var recording = record([frame(0, [before]), frame(1 << 53, [after])])
+  recording.viewport = Viewport { width: far, height: far }
+  expect audit(recording).shifts.map(shift => (shift.area, shift.score)) == [(far * far, 1.0)]
+}
+
+test "the tolerance hides rounding" {
+  recording = record([frame(0, [row("a", 0, 20)]), frame(16, [row("a", 1, 20)])])
+  expect audit(recording).shifts.size == 1
+  expect audit(recording, Options { tolerance: 1 }).shifts == []
+}
+
+test "nothing can shift in fewer than two frames" {
+  expect audit(record([])).shifts == []
+  expect audit(record([frame(0, [row("a", 0, 20)])])).shifts == []
+}
+
+test "each frame has to be later than the last" {
+  at = each(9, 10)
+  expect audit(record([frame(10, []), frame(at, [])])) fails :frame_out_of_order(_, 10)
+}
