@@ -9,12 +9,15 @@ import ./src/report
 import ./src/scene { Scene }
 import ./src/shifts
 import ./src/step { Step }
+import ./src/timeline { Timeline }
 
 // What a tester supplies.
 pub type Recording = recordings.Recording
 pub type Frame = recordings.Frame
 pub type Element = recordings.Element
 pub type Placement = recordings.Placement
+pub type Animation = recordings.Animation
+pub type Pace = recordings.Pace
 pub type Millis = recordings.Millis
 pub type Viewport = geometry.Viewport
 pub type Rect = geometry.Rect
@@ -36,6 +39,7 @@ pub data Options {
 }
 
 pub fn audit(recording: Recording, options: Options = Options {}) -> Report fails InvalidRecording {
+  var timeline = Timeline(recording.animations)
   var found = List<Shift>()
   first = recording.frames.first() else return Report { shifts: [] }
   var before = Scene(first, recording.viewport)
@@ -43,7 +47,7 @@ pub fn audit(recording: Recording, options: Options = Options {}) -> Report fail
     if frame.at <= before.frame.at { fail :frame_out_of_order(frame.at, before.frame.at) }
 
     after = Scene(frame, recording.viewport)
-    step = Step(before, after, options.tolerance)
+    step = Step(before, after, edit timeline, options.tolerance)
     if shifts.find_disturbance(step) is some(disturbance) { found.push(disturbance.shift) }
     before = after
   }

@@ -1,6 +1,6 @@
 // What a tester supplies, and the ways in which it can be wrong.
 
-import ./geometry { Point, Rect, Viewport }
+import ./geometry { Coordinate, Point, Rect, Viewport }
 
 // A time in milliseconds, from any start that the whole recording shares, or a length of time. The
 // limit is that of a browser's whole numbers.
@@ -10,6 +10,8 @@ pub data Recording {
   viewport: Viewport,
   // In order of time. Each is on the screen until the next one.
   frames: List<Frame>,
+  // In any order.
+  animations: List<Animation> = [],
 }
 
 pub data Frame {
@@ -37,10 +39,27 @@ pub data Element {
 // scroll. A fixed one is placed on the screen itself, so its ancestors neither scroll nor clip it.
 pub type Placement = in_flow | sticky | fixed
 
+// Declares that an element is meant to move by (dx, dy), and take its descendants with it.
+// Animations that overlap add up.
+pub data Animation {
+  element: Text,
+  start: Millis,
+  end: Millis,
+  dx: Coordinate = 0,
+  dy: Coordinate = 0,
+  pace: Pace = :eased,
+}
+
+// An eased animation may go at any speed, but never backward or past its distance. A steady one
+// keeps one speed. A free one, such as a spring or a shake, may go anywhere, whatever dx and dy
+// say.
+pub type Pace = eased | steady | free
+
 pub type InvalidRecording =
   | frame_out_of_order(at: Millis, previous: Millis)
   | duplicate_id(at: Millis, id: Text)
   | parent_not_listed_first(at: Millis, id: Text, parent: Text)
+  | animation_ends_before_start(element: Text, start: Millis, end: Millis)
 
 InvalidRecording is Shown {
   fn text(self) -> Text {
@@ -50,6 +69,8 @@ InvalidRecording is Shown {
       :duplicate_id(at, id) => "the frame at {at} ms lists {id} twice"
       :parent_not_listed_first(at, id, parent) =>
         "the frame at {at} ms doesn't list {parent} before its child {id}"
+      :animation_ends_before_start(element, start, end) =>
+        "an animation of {element} ends at {end} ms, before it starts at {start} ms"
     }
   }
 }

@@ -3,6 +3,7 @@
 
 import ./geometry { Axis, Length, Offset, Point }
 import ./scene { Scene }
+import ./timeline { Period, Timeline }
 import ./travel { Leeway, Travel, judge }
 
 // An index is into `after`, unless it's called an old index.
@@ -18,7 +19,8 @@ pub type Step {
   down: List<Travel> = [],
 }
 
-pub fn Step.new(before: Scene, after: Scene, tolerance: Length) -> Step {
+// Steps have to be made in order, since each uses up a part of the timeline's animations.
+pub fn Step.new(before: Scene, after: Scene, edit timeline: Timeline, tolerance: Length) -> Step {
   old_indexes = after.frame.elements.map(element => before.find(element.id))
   var new_indexes = List<Int?>.filled(before.size(), none)
   for index, old_index in old_indexes {
@@ -26,8 +28,8 @@ pub fn Step.new(before: Scene, after: Scene, tolerance: Length) -> Step {
   }
 
   var step = Step { before, after, tolerance, old_indexes, new_indexes }
-  step.across = step.travels(:across)
-  step.down = step.travels(:down)
+  step.across = step.travels(:across, edit timeline)
+  step.down = step.travels(:down, edit timeline)
   step
 }
 
@@ -79,43 +81,51 @@ fn Surroundings.scrolled(self, distance: Int) -> Surroundings {
   }
 }
 
-fn Step.travels(self, axis: Axis) -> List<Travel> {
+fn Step.travels(self, axis: Axis, edit timeline: Timeline) -> List<Travel> {
+  period = Period { from: @before.frame.at, to: @after.frame.at }
   page = Surroundings {}.scrolled(axis.of(@page_scrolled().x, @page_scrolled().y))
   var travels = List<Travel>(), insides = List<Surroundings>()
   for index, element in @after.frame.elements {
     var around = if @after.parents[index] is some(parent) { insides[parent] } else { page }
     if element.placement == :sticky { around.leeway = around.leeway.plus(around.sticking) }
     is_fixed = element.placement == :fixed
+    allowance = timeline.allowance(element.id, period, axis)
+    animated = allowance.scheduled.plus(allowance.eased)
 
     old_index = @old_indexes[index] else {
+      // A new element can't be measured, so it passes on what it was allowed.
+      if is_fixed { around = Surroundings {} }
+      around.leeway = around.leeway.plus(animated)
       travels.push(Travel {})
-      insides.push(if is_fixed { Surroundings {} } else { around })
+      insides.push(around)
       continue
     }
 
     old_rect = @before.element(old_index).rect
     moved = axis.of(element.rect.x - old_rect.x, element.rect.y - old_rect.y)
-    travel = @judge_in(around, moved, is_fixed)
+    if is_fixed and not @goes_with_parent(around, moved, animated) { around = Surroundings {} }
+    travel = judge(moved, around.parent, around.leeway.plus(animated), @tolerance)
     travels.push(travel)
 
+    if moved != 0 and moved != around.parent.moved {
+      eased = around.leeway.plus(allowance.scheduled).excess(moved - around.parent.moved)
+      timeline.use_up(element.id, period, axis, eased)
+    }
+
     scrolled = @scrolled_inside(old_index)
-    sticking = if is_fixed { Leeway {} } else { around.sticking }
-    insides.push(
-      Surroundings { parent: travel, sticking }.scrolled(axis.of(scrolled.x, scrolled.y))
-    )
+    inside = Surroundings { parent: travel, sticking: around.sticking }
+    insides.push(inside.scrolled(axis.of(scrolled.x, scrolled.y)))
   }
 
   travels
 }
 
-fn Step.judge_in(self, around: Surroundings, moved: Int, is_fixed: Bool) -> Travel {
-  in_parent = judge(moved, around.parent, around.leeway, @tolerance)
-  if not is_fixed { return in_parent }
-
-  // A fixed element is measured against the screen, unless it went along with its parent, as it
-  // does in a browser when the parent is transformed.
-  on_screen = judge(moved, Travel {}, Leeway {}, @tolerance)
-  if on_screen.jump != 0 and in_parent.own_jump == 0 { in_parent } else { on_screen }
+// A fixed element is measured against the screen, unless only its parent explains how it moved. A
+// browser does move one with a parent that's transformed.
+fn Step.goes_with_parent(self, around: Surroundings, moved: Int, animated: Leeway) -> Bool {
+  on_screen = judge(moved, Travel {}, animated, @tolerance)
+  in_parent = judge(moved, around.parent, around.leeway.plus(animated), @tolerance)
+  on_screen.jump != 0 and in_parent.own_jump == 0
 }
 
 fn Step.page_scrolled(self) -> Offset { scroll_move(@before.frame.scroll, @after.frame.scroll) }

@@ -24,7 +24,8 @@ fn panel_frame(
 fn jumps_down(before: Frame, after: Frame) -> List<Int> {
   old_scene = Scene(before, screen)
   new_scene = Scene(after, screen)
-  step = Step(old_scene, new_scene, 0)
+  var timeline = Timeline([])
+  step = Step(old_scene, new_scene, edit timeline, 0)
   List.filled_by(new_scene.size(), index => step.jump(index).y)
 }
 
@@ -67,6 +68,7 @@ test "an element that's gone would have scrolled with its parent, unless it was 
   _ = after.elements.pop()
   old_scene = Scene(before, screen)
   new_scene = Scene(after, screen)
-  expect Step(old_scene, new_scene, 0).expected_moves()
+  var timeline = Timeline([])
+  expect Step(old_scene, new_scene, edit timeline, 0).expected_moves()
     == [Offset { y: -10 }, Offset { y: expected }]
 }

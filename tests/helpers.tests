@@ -1,6 +1,6 @@
 // Short ways to write recordings of a screen that's 100 pixels wide and 200 high.
 
-import stability { Element, Frame, Millis, Point, Recording, Rect, Viewport }
+import stability { Animation, Element, Frame, Millis, Point, Recording, Rect, Viewport }
 
 // An element that's as wide as the screen.
 pub fn row(id: Str, top: Int, height: Int, take parent: Text? = none) -> Element {
@@ -11,6 +11,6 @@ pub fn frame(at: Millis, take elements: List<Element>, scroll: Int = 0) -> Frame
   Frame { at, elements, scroll: Point { y: scroll } }
 }
 
-pub fn record(take frames: List<Frame>) -> Recording {
-  Recording { viewport: Viewport { width: 100, height: 200 }, frames }
+pub fn record(take frames: List<Frame>, take animations: List<Animation> = []) -> Recording {
+  Recording { viewport: Viewport { width: 100, height: 200 }, frames, animations }
 }

@@ -1,0 +1,91 @@
+// Says how far the declared animations let each element move between two frames.
+
+import ./geometry { Axis, Offset, max_pixels }
+import ./recording { Animation, InvalidRecording, Millis }
+import ./travel { Leeway }
+
+// The time between two frames, which includes `to` and not `from`.
+pub data Period { from: Millis, to: Millis }
+
+// Each element's runs are in order of their ends.
+pub type Timeline { runs: Map<Text, List<Run>> }
+
+// `left` is how far an eased animation may still move its element.
+type Run { animation: Animation, left: Offset }
+
+pub fn Timeline.new(animations: [Animation]) -> Timeline fails InvalidRecording {
+  var runs = Map<Text, List<Run>>()
+  for animation in animations.sorted_by(animation => animation.end) {
+    if animation.end < animation.start {
+      fail :animation_ends_before_start(animation.element, animation.start, animation.end)
+    }
+
+    left = Offset { x: animation.dx, y: animation.dy }
+    runs.get_or_insert(animation.element, []).push(Run { animation, left })
+  }
+
+  Timeline { runs }
+}
+
+// What an element's animations allow. It's in two parts because only the eased one gets used up.
+pub data Allowance { scheduled: Leeway = Leeway {}, eased: Leeway = Leeway {} }
+
+pub fn Timeline.allowance(self, element: Str, period: Period, axis: Axis) -> Allowance {
+  var scheduled = Leeway {}, eased = Leeway {}
+  runs = @runs.get(element) else return Allowance {}
+  for run in runs {
+    if not is_running(run.animation, period) { continue }
+
+    match run.animation.pace {
+      :eased => eased = eased.plus(Leeway.up_to(axis.of(run.left.x, run.left.y)))
+      :steady => scheduled = scheduled.plus(steady_leeway(run.animation, period, axis))
+      :free => scheduled = scheduled.plus(any_distance)
+    }
+  }
+
+  Allowance { scheduled, eased }
+}
+
+// Takes a movement out of an element's eased animations, so that it's excused only once. Those that
+// end soonest go first, which leaves the most for later frames.
+pub fn Timeline.use_up(edit self, element: Str, period: Period, axis: Axis, distance: Int) {
+  var rest = distance
+  edit runs = @runs.get(element) else return
+  for edit run in runs {
+    if run.animation.pace != :eased or not is_running(run.animation, period) { continue }
+
+    edit left = if axis == :across { run.left.x } else { run.left.y }
+    beyond = Leeway.up_to(left).excess(rest)
+    left -= rest - beyond
+    rest = beyond
+  }
+}
+
+// A coordinate and a scroll position can each cross their whole range.
+const any_distance = Leeway { low: -4 * max_pixels, high: 4 * max_pixels }
+
+// An animation that takes no time belongs to the first frame that's at or after it.
+fn is_running(animation: Animation, period: Period) -> Bool {
+  period.from < animation.end and (period.to > animation.start or period.to >= animation.end)
+}
+
+// A position between two pixels may have been rounded either way, in each of the two frames.
+fn steady_leeway(animation: Animation, period: Period, axis: Axis) -> Leeway {
+  from = progress(animation, period.from, axis)
+  to = progress(animation, period.to, axis)
+  Leeway { low: to.low - from.high, high: to.high - from.low }
+}
+
+// Returns how far a steady animation has gone, rounded down and up.
+fn progress(animation: Animation, at: Millis, axis: Axis) -> Leeway {
+  distance = axis.of(animation.dx, animation.dy)
+  if at >= animation.end { return Leeway.exactly(distance) }
+  if at <= animation.start { return Leeway {} }
+
+  elapsed = at - animation.start
+  duration = animation.end - animation.start
+  Leeway {
+    low: distance.mul_div(elapsed, duration, :floor) else panic("a part of a distance fits"),
+    high: distance.mul_div(elapsed, duration, :ceiling) else panic("a part of a distance fits"),
+  }
+}

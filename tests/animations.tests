@@ -1,0 +1,84 @@
+import stability { Animation, Element, Pace, Placement, Recording, audit }
+import ./helpers { frame, record, row }
+
+fn slide(start: Int, end: Int, dy: Int, pace: Pace = :eased) -> Animation {
+  Animation { element: "toast", start, end, dy, pace }
+}
+
+// Each jump's time, element and distance.
+fn jumps_in(recording: Recording) -> List<(Int, Text, Int)> {
+  var jumps = List<(Int, Text, Int)>()
+  for shift in audit(recording).shifts {
+    for jump in shift.jumps { jumps.push((shift.at, jump.element, jump.by.y)) }
+  }
+
+  jumps
+}
+
+// The toast is at each of these tops in turn, 10 ms apart.
+fn jumps_of(tops: [Int], take animations: List<Animation>) -> List<(Int, Text, Int)> {
+  frames = List.filled_by(tops.size, index => frame(index * 10, [row("toast", tops[index], 20)]))
+  jumps_in(record(frames, animations))
+}
+
+test "an eased animation may go at any speed" {
+  expect jumps_of([0, 1, 70, 70, 100], [slide(0, 40, 100)]) == []
+  expect jumps_of([100, 0, 0], [slide(0, 20, -100)]) == []
+}
+
+test "an eased animation excuses its distance once, in its direction and in its time" {
+  expect jumps_of([0, 60, 120], [slide(0, 20, 100)]) == [(20, "toast", 20)]
+  expect jumps_of([50, 45], [slide(0, 20, 100)]) == [(10, "toast", -5)]
+  expect jumps_of([0, 1, 3, 6], [slide(10, 20, 100)]) == [(10, "toast", 1), (30, "toast", 3)]
+}
+
+test "a steady animation may round either way, but has to keep its speed" {
+  expect jumps_of([0, each(33, 34), each(66, 67), 100], [slide(0, 30, 100, :steady)]) == []
+  expect jumps_of([100, each(66, 67), each(33, 34), 0], [slide(0, 30, -100, :steady)]) == []
+  expect jumps_of([0, 60, 110], [slide(0, 20, 100, :steady)]) == [(10, "toast", 10)]
+}
+
+test "a steady animation can be as long and as far as the types allow" {
+  far = 1_000_000_000
+  frames = [frame(0, [row("toast", 0, 20)]), frame(1 << 52, [row("toast", far / 2, 20)])]
+  expect jumps_in(record(frames, [slide(0, 1 << 53, far, :steady)])) == []
+}
+
+test "a free animation may go anywhere until it ends" {
+  expect jumps_of([50, 150, 0, 7], [slide(0, 20, 0, :free)]) == [(30, "toast", 7)]
+}
+
+test "an animation that takes no time excuses the next frame" {
+  at = each(5, 10)
+  pace = each(Pace.eased, Pace.steady)
+  expect jumps_of([0, 30, 60], [slide(at, at, 30, pace)]) == [(20, "toast", 30)]
+}
+
+test "animations add up, and the one that ends first is used first" {
+  expect jumps_of([0, 30, 80], [slide(0, 20, 50), slide(0, 10, 30)]) == []
+  expect jumps_of([0, 120, 100], [slide(0, 20, 120), slide(0, 20, -20)]) == []
+  expect jumps_of([0, 15, 31], [slide(0, 20, 10), slide(0, 20, 20, :steady)]) == [(20, "toast", 1)]
+}
+
+test "an animation takes the descendants along, but doesn't let them wander" {
+  frames = [
+    frame(0, [row("toast", 0, 50), row("text", 0, 9, "toast"), row("icon", 10, 9, "toast")]),
+    frame(10, [row("toast", 40, 50), row("text", 40, 9, "toast"), row("icon", 55, 9, "toast")]),
+  ]
+
+  expect jumps_in(record(frames, [slide(0, 20, 100)])) == [(10, "icon", 5)]
+}
+
+test "an animation and a scroll are both subtracted" {
+  (placement, top) = each((Placement.in_flow, 70), (Placement.fixed, 120))
+  frames = [
+    frame(0, [Element { ..row("toast", 100, 20), placement }]),
+    frame(10, [Element { ..row("toast", top, 20), placement }], scroll: 50),
+  ]
+
+  expect jumps_in(record(frames, [slide(0, 10, 20, :steady)])) == []
+}
+
+test "an animation can't end before it starts" {
+  expect audit(record([], [slide(5, 4, 0)])) fails :animation_ends_before_start("toast", 5, 4)
+}
