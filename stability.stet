@@ -3,11 +3,12 @@
 
 pub module
 
+import ./src/episodes
 import ./src/geometry
 import ./src/recording as recordings
 import ./src/report
 import ./src/scene { Scene }
-import ./src/shifts
+import ./src/shifts { Disturbance }
 import ./src/step { Step }
 import ./src/timeline { Timeline }
 
@@ -16,6 +17,7 @@ pub type Recording = recordings.Recording
 pub type Frame = recordings.Frame
 pub type Element = recordings.Element
 pub type Placement = recordings.Placement
+pub type Input = recordings.Input
 pub type Animation = recordings.Animation
 pub type Pace = recordings.Pace
 pub type Millis = recordings.Millis
@@ -27,6 +29,7 @@ pub type Length = geometry.Length
 
 // What an audit answers.
 pub type Report = report.Report
+pub type Episode = episodes.Episode
 pub type Shift = shifts.Shift
 pub type Jump = shifts.Jump
 pub type Offset = geometry.Offset
@@ -36,21 +39,47 @@ pub data Options {
   // A jump of no more than this many pixels along an axis is ignored. Use 1 if the positions were
   // rounded from fractions.
   tolerance: Length = 0,
+  // A shift that comes no later than this after an input is a response to it.
+  response_time: Millis = 500,
+  // A shift starts a new episode if it comes at least this long after the last shift, or at least
+  // `episode_limit` after the episode's first.
+  episode_gap: Millis = 1000,
+  episode_limit: Millis = 5000,
 }
 
 pub fn audit(recording: Recording, options: Options = Options {}) -> Report fails InvalidRecording {
   var timeline = Timeline(recording.animations)
-  var found = List<Shift>()
-  first = recording.frames.first() else return Report { shifts: [] }
+  first = recording.frames.first() else return Report {}
+  inputs = recording.inputs.sorted_by(input => input.at)
+
+  var unexpected = List<Disturbance>(), responses = List<Shift>()
   var before = Scene(first, recording.viewport)
   for frame in recording.frames[1..] {
     if frame.at <= before.frame.at { fail :frame_out_of_order(frame.at, before.frame.at) }
 
     after = Scene(frame, recording.viewport)
     step = Step(before, after, edit timeline, options.tolerance)
-    if shifts.find_disturbance(step) is some(disturbance) { found.push(disturbance.shift) }
+    if shifts.find_disturbance(step) is some(disturbance) {
+      if follows_input(frame.at, inputs, options.response_time) {
+        responses.push(disturbance.shift)
+      } else {
+        unexpected.push(disturbance)
+      }
+    }
+
     before = after
   }
 
-  Report { shifts: found }
+  Report {
+    episodes: episodes.group_into_episodes(
+      unexpected, options.episode_gap, options.episode_limit, recording.viewport,
+    ),
+    responses,
+  }
+}
+
+// An input at a frame's own time lands on that frame, so it can't have caused it.
+fn follows_input(at: Millis, sorted_inputs: [Input], response_time: Millis) -> Bool {
+  earlier = sorted_inputs.partition_point(input => input.at < at)
+  earlier > 0 and at - sorted_inputs[earlier - 1].at <= response_time
 }

@@ -10,7 +10,8 @@ pub data Recording {
   viewport: Viewport,
   // In order of time. Each is on the screen until the next one.
   frames: List<Frame>,
-  // In any order.
+  // These two may be in any order.
+  inputs: List<Input> = [],
   animations: List<Animation> = [],
 }
 
@@ -38,6 +39,12 @@ pub data Element {
 // An element in the flow scrolls with what's around it. A sticky one may stop at any point of a
 // scroll. A fixed one is placed on the screen itself, so its ancestors neither scroll nor clip it.
 pub type Placement = in_flow | sticky | fixed
+
+pub data Input {
+  at: Millis,
+  // Where a finger or a pointer went down on the screen. It's none for a key.
+  press: Point? = none,
+}
 
 // Declares that an element is meant to move by (dx, dy), and take its descendants with it.
 // Animations that overlap add up.

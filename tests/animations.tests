@@ -1,5 +1,5 @@
 import stability { Animation, Element, Pace, Placement, Recording, audit }
-import ./helpers { frame, record, row }
+import ./helpers { frame, record, row, shifts_in }
 
 fn slide(start: Int, end: Int, dy: Int, pace: Pace = :eased) -> Animation {
   Animation { element: "toast", start, end, dy, pace }
@@ -8,7 +8,7 @@ fn slide(start: Int, end: Int, dy: Int, pace: Pace = :eased) -> Animation {
 // Each jump's time, element and distance.
 fn jumps_in(recording: Recording) -> List<(Int, Text, Int)> {
   var jumps = List<(Int, Text, Int)>()
-  for shift in audit(recording).shifts {
+  for shift in shifts_in(recording) {
     for jump in shift.jumps { jumps.push((shift.at, jump.element, jump.by.y)) }
   }
 

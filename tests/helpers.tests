@@ -1,6 +1,8 @@
 // Short ways to write recordings of a screen that's 100 pixels wide and 200 high.
 
-import stability { Animation, Element, Frame, Millis, Point, Recording, Rect, Viewport }
+import stability {
+  Animation, Element, Frame, Millis, Options, Point, Recording, Rect, Shift, Viewport, audit,
+}
 
 // An element that's as wide as the screen.
 pub fn row(id: Str, top: Int, height: Int, take parent: Text? = none) -> Element {
@@ -13,4 +15,8 @@ pub fn frame(at: Millis, take elements: List<Element>, scroll: Int = 0) -> Frame
 
 pub fn record(take frames: List<Frame>, take animations: List<Animation> = []) -> Recording {
   Recording { viewport: Viewport { width: 100, height: 200 }, frames, animations }
+}
+
+pub fn shifts_in(recording: Recording, options: Options = Options {}) -> List<Shift> {
+  audit(recording, options).episodes.flat_map(episode => episode.shifts)
 }

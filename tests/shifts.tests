@@ -1,12 +1,12 @@
 import stability { Element, Jump, Offset, Options, Point, Rect, Shift, Viewport, audit }
-import ./helpers { frame, record, row }
+import ./helpers { frame, record, row, shifts_in }
 
 fn shifts_between(
   take before: List<Element>,
   take after: List<Element>,
   scroll: Int = 0,
 ) -> List<Shift> {
-  audit(record([frame(0, before), frame(16, after, scroll)])).shifts
+  shifts_in(record([frame(0, before), frame(16, after, scroll)]))
 }
 
 test "a jump disturbs where the element was and where it is" {
@@ -61,18 +61,18 @@ test "the score of the largest jump is 1" {
   after = Element { id: "a", rect: Rect(far, -far, far, far), scroll: Point { x: far } }
   var recording = record([frame(0, [before]), frame(1 << 53, [after])])
   recording.viewport = Viewport { width: far, height: far }
-  expect audit(recording).shifts.map(shift => (shift.area, shift.score)) == [(far * far, 1.0)]
+  expect shifts_in(recording).map(shift => (shift.area, shift.score)) == [(far * far, 1.0)]
 }
 
 test "the tolerance hides rounding" {
   recording = record([frame(0, [row("a", 0, 20)]), frame(16, [row("a", 1, 20)])])
-  expect audit(recording).shifts.size == 1
-  expect audit(recording, Options { tolerance: 1 }).shifts == []
+  expect shifts_in(recording).size == 1
+  expect shifts_in(recording, Options { tolerance: 1 }) == []
 }
 
 test "nothing can shift in fewer than two frames" {
-  expect audit(record([])).shifts == []
-  expect audit(record([frame(0, [row("a", 0, 20)])])).shifts == []
+  expect shifts_in(record([])) == []
+  expect shifts_in(record([frame(0, [row("a", 0, 20)])])) == []
 }
 
 test "each frame has to be later than the last" {

@@ -1,0 +1,61 @@
+// Groups shifts that are close in time.
+
+import ./area { covered_area }
+import ./geometry { Region, Viewport }
+import ./recording { Millis }
+import ./shifts { Disturbance, Shift }
+
+pub data Episode {
+  // The times of its first and last shifts.
+  start: Millis,
+  end: Millis,
+  shifts: List<Shift>,
+  // The pixels that any of its shifts disturbed.
+  area: Int,
+  // The sum of its shifts' scores.
+  score: F64,
+}
+
+// The disturbances have to be in order of time.
+pub fn group_into_episodes(
+  disturbances: [Disturbance],
+  gap: Millis,
+  limit: Millis,
+  viewport: Viewport,
+) -> List<Episode> {
+  var episodes = List<Episode>(), first = 0
+  while first < disturbances.size {
+    end = first + episode_size(disturbances[first..], gap, limit)
+    episodes.push(episode_of(disturbances[first..end], viewport))
+    first = end
+  }
+
+  episodes
+}
+
+// Returns how many disturbances belong with the first, including itself.
+fn episode_size(disturbances: [Disturbance], gap: Millis, limit: Millis) -> Int {
+  require not disturbances.is_empty()
+
+  for index in 1..disturbances.size {
+    at = disturbances[index].shift.at
+    is_after_pause = at - disturbances[index - 1].shift.at >= gap
+    if is_after_pause or at - disturbances[0].shift.at >= limit { return index }
+  }
+
+  disturbances.size
+}
+
+fn episode_of(disturbances: [Disturbance], viewport: Viewport) -> Episode {
+  require not disturbances.is_empty()
+
+  shifts = disturbances.map(disturbance => disturbance.shift)
+  var regions = List<Region>(), score = 0.0
+  for disturbance in disturbances {
+    regions.extend(disturbance.regions)
+    score += disturbance.shift.score
+  }
+
+  area = covered_area(regions, viewport)
+  Episode { start: shifts[0].at, end: shifts[shifts.size - 1].at, shifts, area, score }
+}
