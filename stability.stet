@@ -3,6 +3,7 @@
 
 pub module
 
+import ./src/causes
 import ./src/episodes
 import ./src/geometry
 import ./src/recording as recordings
@@ -32,6 +33,8 @@ pub type Report = report.Report
 pub type Episode = episodes.Episode
 pub type Shift = shifts.Shift
 pub type Jump = shifts.Jump
+pub type Cause = causes.Cause
+pub type Change = causes.Change
 pub type Offset = geometry.Offset
 pub type InvalidRecording = recordings.InvalidRecording
 

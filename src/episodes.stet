@@ -1,6 +1,7 @@
 // Groups shifts that are close in time.
 
 import ./area { covered_area }
+import ./causes { Cause, merge_causes }
 import ./geometry { Region, Viewport }
 import ./recording { Millis }
 import ./shifts { Disturbance, Shift }
@@ -14,6 +15,8 @@ pub data Episode {
   area: Int,
   // The sum of its shifts' scores.
   score: F64,
+  // The causes of all its shifts, with each one's distances added up. The largest comes first.
+  causes: List<Cause>,
 }
 
 // The disturbances have to be in order of time.
@@ -57,5 +60,6 @@ fn episode_of(disturbances: [Disturbance], viewport: Viewport) -> Episode {
   }
 
   area = covered_area(regions, viewport)
-  Episode { start: shifts[0].at, end: shifts[shifts.size - 1].at, shifts, area, score }
+  causes = merge_causes(shifts.flat_map(shift => shift.causes), (a, b) => a + b)
+  Episode { start: shifts[0].at, end: shifts[shifts.size - 1].at, shifts, area, score, causes }
 }

@@ -64,3 +64,18 @@ pub type Axis = across | down
 pub fn Axis.of(self, x: Int, y: Int) -> Int {
   if self == :across { x } else { y }
 }
+
+pub fn Axis.other(self) -> Axis {
+  if self == :across { :down } else { :across }
+}
+
+// A region's edges along one axis.
+pub data Extent { start: Int, end: Int }
+
+pub fn Region.along(self, axis: Axis) -> Extent {
+  Extent { start: axis.of(@left, @top), end: axis.of(@right, @bottom) }
+}
+
+pub fn Extent.size(self) -> Int { @end - @start }
+
+pub fn Extent.overlaps(self, other: Extent) -> Bool { @start < other.end and other.start < @end }

@@ -1,6 +1,7 @@
 // Finds the jumps that could be seen in one step, and measures them.
 
 import ./area { covered_area }
+import ./causes { Cause, trace_causes }
 import ./geometry { Offset, Rect, Region, Viewport }
 import ./recording { Millis }
 import ./step { Step }
@@ -16,6 +17,8 @@ pub data Shift {
   // From 0 to 1: the share of the screen that was disturbed, times the longest jump as a share of
   // the screen's longer side.
   score: F64,
+  // The largest comes first. There's always at least one.
+  causes: List<Cause>,
 }
 
 pub data Jump {
@@ -37,6 +40,7 @@ pub fn find_disturbance(step: Step) -> Disturbance? {
 
   expected = step.before.visible_if_moved(step.expected_moves())
   var jumps = List<Jump>(), regions = List<Region>()
+  var is_seen = List.filled(step.after.size(), false)
   for index, element in step.after.frame.elements {
     old_index = step.old_indexes[index] else continue
     if step.jump(index) == Offset {} { continue }
@@ -44,6 +48,7 @@ pub fn find_disturbance(step: Step) -> Disturbance? {
     places = [expected[old_index], step.after.visible[index]].filter(place => not place.is_empty())
     if places.is_empty() { continue }
 
+    is_seen[index] = true
     regions.extend(places)
     jumps.push(Jump {
       element: element.id,
@@ -59,7 +64,8 @@ pub fn find_disturbance(step: Step) -> Disturbance? {
 
   area = covered_area(regions, step.after.viewport)
   score = score_of(jumps, area, step.after.viewport)
-  Disturbance { shift: Shift { at: step.after.frame.at, jumps, area, score }, regions }
+  causes = trace_causes(step, is_seen)
+  Disturbance { shift: Shift { at: step.after.frame.at, jumps, area, score, causes }, regions }
 }
 
 // Something was visible, so the screen isn't empty.

@@ -1,0 +1,285 @@
+// Traces the jumps of one step to the changes that probably caused them.
+//
+// A jump is followed up the tree to the movers, which are the elements that jumped inside their own
+// parents. Each mover is then explained by what took or gave up room beside it.
+
+import ./geometry { Axis, Region }
+import ./step { Step }
+
+// `moved` is for an element that jumped with no change nearby to account for it.
+pub type Change = inserted | removed | resized | moved
+
+pub data Cause {
+  element: Text,
+  change: Change,
+  // How many pixels of room it took or gave up, or how far it moved.
+  distance: Int,
+}
+
+// `is_seen` says which elements visibly jumped. The largest cause comes first.
+pub fn trace_causes(step: Step, is_seen: [Bool]) -> List<Cause> {
+  holders = holders_in(step)
+  var causes = List<Cause>(), groups = List<Group>(), explained = Set<Int>()
+  for axis in [Axis.down, Axis.across] {
+    var inquiry = Inquiry { step, axis }
+    inquiry.gather_suspects(holders)
+    for group in take find_groups(step, is_seen, holders, axis) {
+      // Each mover is asked, since each may have its own suspects.
+      var is_explained = false
+      for mover in group.movers {
+        if inquiry.explain(mover, holders[mover]) { is_explained = true }
+      }
+
+      if is_explained { explained.extend(group.movers) } else { groups.push(group) }
+    }
+
+    causes.append(inquiry.verdict())
+  }
+
+  // What wraps to a new line jumps along both axes for one reason, so one explanation is enough.
+  for group in groups {
+    leader = group.movers.first_where(mover => not explained.has(mover)) else continue
+    causes.push(Cause {
+      element: step.after.element(leader).id,
+      change: :moved,
+      distance: group.distance.abs(),
+    })
+  }
+
+  merge_causes(causes, (a, b) => max(a, b))
+}
+
+// Makes one cause of those that name the same change to the same element, and puts the largest
+// first.
+pub fn merge_causes(causes: [Cause], combine_distances: fn(Int, Int) -> Int) -> List<Cause> {
+  var distances = Map<(Text, Change), Int>()
+  for cause in causes {
+    edit distance = distances.get_or_insert((cause.element, cause.change), 0)
+    distance = combine_distances(distance, cause.distance)
+  }
+
+  var merged = List<Cause>()
+  for (element, change), distance in distances { merged.push(Cause { element, change, distance }) }
+  merged.sorted_by(cause => -cause.distance)
+}
+
+// Siblings that jumped by the same distance along an axis, in their order along it. They're taken
+// to have the same cause.
+type Group { distance: Int, movers: List<Int> }
+
+fn find_groups(step: Step, is_seen: [Bool], holders: [Int?], axis: Axis) -> List<Group> {
+  var movers = find_movers(step, is_seen, holders, axis)
+  movers.sort_by_int(mover => step.after.element(mover).rect.region().along(axis).start)
+
+  var groups = Map<(Int?, Int), Group>()
+  for mover in movers {
+    distance = step.travel(mover, axis).own_jump
+    groups.get_or_insert((holders[mover], distance), Group { distance, movers: [] }).movers
+      .push(mover)
+  }
+
+  groups.values()
+}
+
+// Returns each element's nearest ancestor that's in both frames.
+fn holders_in(step: Step) -> List<Int?> {
+  var holders = List<Int?>()
+  for parent in step.after.parents {
+    holder = if parent is some(index) and step.old_indexes[index] is none {
+      holders[index]
+    } else {
+      parent
+    }
+
+    holders.push(holder)
+  }
+
+  holders
+}
+
+// A mover may be out of sight itself, so long as it carried something that isn't.
+fn find_movers(step: Step, is_seen: [Bool], holders: [Int?], axis: Axis) -> List<Int> {
+  var matters = copy is_seen, movers = List<Int>()
+  for index in reverse 0..is_seen.size {
+    if not matters[index] { continue }
+
+    travel = step.travel(index, axis)
+    if travel.own_jump != 0 { movers.push(index) }
+    if travel.own_jump != travel.jump and holders[index] is some(holder) { matters[holder] = true }
+  }
+
+  movers.reversed()
+}
+
+// An element that took room along an axis, or gave some up if `growth` is negative.
+type Suspect {
+  element: Text,
+  change: Change,
+  growth: Int,
+  // Where it was in whichever frame it was larger.
+  region: Region,
+  // Its index, if it's in both frames.
+  index: Int?,
+  is_blamed: Bool = false,
+}
+
+// The suspects along one axis, with parents before their children.
+type Inquiry {
+  step: read Step,
+  axis: Axis,
+  suspects: List<Suspect> = [],
+  // Which of them are directly inside each element. The page is none.
+  inside: Map<Int?, List<Int>> = Map(),
+  // Which of them each resized element is.
+  resized: Map<Int, Int> = Map(),
+}
+
+// What came or went inside something else that did is left out, and so is what's fixed, which takes
+// no room.
+fn Inquiry.gather_suspects(edit self, holders: [Int?]) {
+  step = @step
+  for index, element in step.after.frame.elements {
+    if element.placement == :fixed { continue }
+
+    region = element.rect.region()
+    size = region.along(@axis).size()
+    if step.old_indexes[index] is some(old_index) {
+      old_region = step.before.element(old_index).rect.region()
+      growth = size - old_region.along(@axis).size()
+      if growth == 0 { continue }
+
+      @resized[index] = @suspects.size
+      larger = if growth > 0 { region } else { old_region }
+      @add(holders[index], Suspect {
+        element: element.id,
+        change: :resized,
+        growth,
+        region: larger,
+        index,
+      })
+    } else if step.after.parents[index] == holders[index] {
+      @add(holders[index], Suspect {
+        element: element.id,
+        change: :inserted,
+        growth: size,
+        region,
+        index: none,
+      })
+    }
+  }
+
+  for old_index, element in step.before.frame.elements {
+    if step.new_indexes[old_index] is not none or element.placement == :fixed { continue }
+
+    var holder: Int? = none
+    if step.before.parents[old_index] is some(parent) {
+      if step.new_indexes[parent] is none { continue }
+      holder = step.new_indexes[parent]
+    }
+
+    region = element.rect.region()
+    growth = -region.along(@axis).size()
+    @add(holder, Suspect { element: element.id, change: :removed, growth, region, index: none })
+  }
+}
+
+fn Inquiry.add(edit self, holder: Int?, take suspect: Suspect) {
+  @inside.get_or_insert(holder, []).push(@suspects.size)
+  @suspects.push(suspect)
+}
+
+// Where a suspect can be, from the likeliest to the least.
+type Position = ahead | itself | behind | around
+
+// Blames suspects for a mover's jump, and returns whether they account for it.
+fn Inquiry.explain(edit self, mover: Int, holder: Int?) -> Bool {
+  distance = @step.travel(mover, @axis).own_jump
+  var room = 0
+  for position in Position.all {
+    // Growth pushes what comes after it forward. Where a layout is centered or hangs from its far
+    // edge, growth also pulls the element and what comes before it back.
+    direction = if position is :ahead | :around { distance.sign() } else { -distance.sign() }
+    for found in @suspects_at(position, mover, holder) {
+      edit suspect = @suspects[found]
+      if suspect.growth.sign() != direction { continue }
+
+      suspect.is_blamed = true
+      room += suspect.growth.abs()
+    }
+
+    if accounts_for(room, distance) { return true }
+  }
+
+  false
+}
+
+// The rest may well be margins, which a frame doesn't show.
+fn accounts_for(room: Int, distance: Int) -> Bool { 2 * room >= distance.abs() }
+
+fn Inquiry.suspects_at(self, position: Position, mover: Int, holder: Int?) -> List<Int> {
+  match position {
+    :itself => @as_suspect(mover)
+    // A parent's width usually decides where its children go, but its height follows from them.
+    :around => if @axis == :across and holder is some(parent) { @as_suspect(parent) } else { [] }
+    :ahead | :behind => {
+      if @step.after.element(mover).placement == :fixed { return [] }
+
+      siblings = @inside.get(holder) else return []
+      old_index = @step.old_indexes[mover] else panic("a mover is in both frames")
+      old_region = @step.before.element(old_index).rect.region()
+      new_region = @step.after.element(mover).rect.region()
+      siblings.filter(found => {
+        suspect = @suspects[found]
+        region = if suspect.growth > 0 { new_region } else { old_region }
+        if position == :ahead {
+          leads_to(suspect.region, region, @axis)
+        } else {
+          leads_to(region, suspect.region, @axis)
+        }
+      })
+    }
+  }
+}
+
+fn Inquiry.as_suspect(self, index: Int) -> List<Int> {
+  if @resized.get(index) is some(found) { [found] } else { [] }
+}
+
+// Says whether two regions are in line along an axis, in this order. They may overlap a little, as
+// they do with a negative margin.
+fn leads_to(first: Region, second: Region, axis: Axis) -> Bool {
+  a = first.along(axis)
+  b = second.along(axis)
+  is_in_line = first.along(axis.other()).overlaps(second.along(axis.other()))
+  is_in_line and a.end - b.start <= min(a.size(), b.size()) / 2
+}
+
+// Returns the suspects that were blamed. If one's height changed because its contents did, the
+// blame passes on to them.
+fn Inquiry.verdict(edit self) -> List<Cause> {
+  var causes = List<Cause>()
+  for found in 0..@suspects.size {
+    suspect = @suspects[found]
+    if not suspect.is_blamed { continue }
+
+    contents = @changed_contents(suspect)
+    if accounts_for(contents.sum(inner => @suspects[inner].growth.abs()), suspect.growth) {
+      for inner in contents { @suspects[inner].is_blamed = true }
+    } else {
+      causes.push(Cause {
+        element: suspect.element,
+        change: suspect.change,
+        distance: suspect.growth.abs(),
+      })
+    }
+  }
+
+  causes
+}
+
+fn Inquiry.changed_contents(self, suspect: Suspect) -> List<Int> {
+  if @axis != :down or suspect.index is none { return [] }
+
+  contents = @inside.get(suspect.index) else return []
+  contents.filter(inner => @suspects[inner].growth.sign() == suspect.growth.sign())
+}
