@@ -5,6 +5,7 @@ pub module
 
 import ./src/causes
 import ./src/episodes
+import ./src/flashes { FlashFinder }
 import ./src/geometry
 import ./src/recording as recordings
 import ./src/report
@@ -35,6 +36,8 @@ pub type Shift = shifts.Shift
 pub type Jump = shifts.Jump
 pub type Cause = causes.Cause
 pub type Change = causes.Change
+pub type Flash = flashes.Flash
+pub type FlashKind = flashes.FlashKind
 pub type Offset = geometry.Offset
 pub type InvalidRecording = recordings.InvalidRecording
 
@@ -48,6 +51,8 @@ pub data Options {
   // `episode_limit` after the episode's first.
   episode_gap: Millis = 1000,
   episode_limit: Millis = 5000,
+  // An element that's there, or missing, for no longer than this has flashed.
+  flash_limit: Millis = 250,
 }
 
 pub fn audit(recording: Recording, options: Options = Options {}) -> Report fails InvalidRecording {
@@ -56,12 +61,14 @@ pub fn audit(recording: Recording, options: Options = Options {}) -> Report fail
   inputs = recording.inputs.sorted_by(input => input.at)
 
   var unexpected = List<Disturbance>(), responses = List<Shift>()
+  var flash_finder = FlashFinder(options.flash_limit)
   var before = Scene(first, recording.viewport)
   for frame in recording.frames[1..] {
     if frame.at <= before.frame.at { fail :frame_out_of_order(frame.at, before.frame.at) }
 
     after = Scene(frame, recording.viewport)
     step = Step(before, after, edit timeline, options.tolerance)
+    flash_finder.watch(step, timeline)
     if shifts.find_disturbance(step) is some(disturbance) {
       if follows_input(frame.at, inputs, options.response_time) {
         responses.push(disturbance.shift)
@@ -78,6 +85,7 @@ pub fn audit(recording: Recording, options: Options = Options {}) -> Report fail
       unexpected, options.episode_gap, options.episode_limit, recording.viewport,
     ),
     responses,
+    flashes: flash_finder.finish(),
   }
 }
 

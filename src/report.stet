@@ -1,6 +1,7 @@
 // What an audit finds.
 
 import ./episodes { Episode }
+import ./flashes { Flash }
 import ./shifts { Shift }
 
 // Each list is in order of time.
@@ -9,6 +10,7 @@ pub data Report {
   // The shifts that came just after an input. They're taken to be the screen's answer to it, so
   // they're in no episode.
   responses: List<Shift> = [],
+  flashes: List<Flash> = [],
 }
 
 // Returns the highest score of any episode, which is 0 if there are none.

@@ -38,7 +38,7 @@ pub fn find_disturbance(step: Step) -> Disturbance? {
   is_calm = every index in 0..step.after.size() { step.jump(index) == Offset {} }
   if is_calm { return none }
 
-  expected = step.before.visible_if_moved(step.expected_moves())
+  expected = step.expected_view()
   var jumps = List<Jump>(), regions = List<Region>()
   var is_seen = List.filled(step.after.size(), false)
   for index, element in step.after.frame.elements {

@@ -1,7 +1,7 @@
 // Compares a frame with the one before it, and splits each element's movement into the part that
 // was expected and the part that wasn't.
 
-import ./geometry { Axis, Length, Offset, Point }
+import ./geometry { Axis, Length, Offset, Point, Region }
 import ./scene { Scene }
 import ./timeline { Period, Timeline }
 import ./travel { Leeway, Travel, judge }
@@ -33,6 +33,8 @@ pub fn Step.new(before: Scene, after: Scene, edit timeline: Timeline, tolerance:
   step
 }
 
+pub fn Step.period(self) -> Period { Period { from: @before.frame.at, to: @after.frame.at } }
+
 // A new element hasn't traveled.
 pub fn Step.travel(self, index: Int, axis: Axis) -> Travel {
   if axis == :across { @across[index] } else { @down[index] }
@@ -63,6 +65,9 @@ pub fn Step.expected_moves(self) -> List<Offset> {
   moves
 }
 
+// Returns what would be visible of each element of `before`, after its expected move.
+pub fn Step.expected_view(self) -> List<Region> { @before.visible_if_moved(@expected_moves()) }
+
 // How an element's children are expected to move along one axis.
 data Surroundings {
   // The travel of their nearest ancestor that's in both frames.
@@ -82,7 +87,7 @@ fn Surroundings.scrolled(self, distance: Int) -> Surroundings {
 }
 
 fn Step.travels(self, axis: Axis, edit timeline: Timeline) -> List<Travel> {
-  period = Period { from: @before.frame.at, to: @after.frame.at }
+  period = @period()
   page = Surroundings {}.scrolled(axis.of(@page_scrolled().x, @page_scrolled().y))
   var travels = List<Travel>(), insides = List<Surroundings>()
   for index, element in @after.frame.elements {

@@ -27,6 +27,10 @@ pub fn Timeline.new(animations: [Animation]) -> Timeline fails InvalidRecording 
   Timeline { runs }
 }
 
+pub fn Timeline.is_animating(self, element: Str, period: Period) -> Bool {
+  @runs.get(element) is some(runs) and runs.any(run => is_running(run.animation, period))
+}
+
 // What an element's animations allow. It's in two parts because only the eased one gets used up.
 pub data Allowance { scheduled: Leeway = Leeway {}, eased: Leeway = Leeway {} }
 

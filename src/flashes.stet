@@ -1,0 +1,97 @@
+// Finds the elements that came and went, or went and came back, in a moment.
+
+import ./geometry { Rect, Region }
+import ./recording { Millis }
+import ./scene { Scene }
+import ./step { Step }
+import ./timeline { Timeline }
+
+pub data Flash {
+  element: Text,
+  kind: FlashKind,
+  // The times of the frame that made the change, and of the one that undid it.
+  start: Millis,
+  end: Millis,
+  // Where the element was when it appeared or vanished.
+  rect: Rect,
+}
+
+// What the element did for that moment.
+pub type FlashKind = appeared | vanished
+
+pub type FlashFinder {
+  limit: Millis,
+  // Each element's last coming or going, if that happened in view.
+  last_toggles: Map<Text, Toggle> = Map(),
+  flashes: List<Flash> = [],
+}
+
+type Toggle { at: Millis, rect: Rect, is_animated: Bool }
+
+pub fn FlashFinder.new(limit: Millis) -> FlashFinder { FlashFinder { limit } }
+
+pub fn FlashFinder.watch(edit self, step: Step, timeline: Timeline) {
+  came = only_in(step.after, step.before, step.old_indexes)
+  if came.has(true) {
+    @note(step, timeline, step.after, came, step.after.visible, undoes: :vanished)
+  }
+
+  // What's dropped as it scrolls out of view doesn't vanish before anyone's eyes.
+  went = only_in(step.before, step.after, step.new_indexes)
+  if went.has(true) {
+    @note(step, timeline, step.before, went, step.expected_view(), undoes: :appeared)
+  }
+}
+
+// Returns the flashes in order of their starts.
+pub fn FlashFinder.finish(take self) -> List<Flash> { @flashes.sorted_by(flash => flash.start) }
+
+// Says which of a scene's elements are shown in it, and not in the other. An empty box isn't shown.
+fn only_in(scene: Scene, other: Scene, other_indexes: [Int?]) -> List<Bool> {
+  List.filled_by(scene.size(), index => {
+    is_in_other = other_indexes[index] is some(found) and is_shown(other, found)
+    is_shown(scene, index) and not is_in_other
+  })
+}
+
+fn is_shown(scene: Scene, index: Int) -> Bool { not scene.element(index).rect.region().is_empty() }
+
+// Records that some of a scene's elements came or went, which may end their flashes.
+fn FlashFinder.note(
+  edit self,
+  step: Step,
+  timeline: Timeline,
+  scene: Scene,
+  has_toggled: [Bool],
+  view: [Region],
+  undoes: FlashKind,
+) {
+  at = step.after.frame.at
+
+  // For each element, the start of the flash that it or its nearest flashing ancestor is ending.
+  var starts = List<Millis?>()
+  for index, element in scene.frame.elements {
+    ancestor_start = if scene.parents[index] is some(parent) { starts[parent] } else { none }
+    starts.push(ancestor_start)
+    if not has_toggled[index] { continue }
+
+    last_toggle = @last_toggles.swap_remove(element.id)
+    if view[index].is_empty() { continue }
+
+    is_animated = timeline.is_animating(element.id, step.period())
+    @last_toggles[element.id] = Toggle { at, rect: element.rect, is_animated }
+    last = last_toggle else continue
+    if at - last.at > @limit { continue }
+
+    starts[index] = last.at
+    if ancestor_start == last.at or (is_animated and last.is_animated) { continue }
+
+    @flashes.push(Flash {
+      element: element.id,
+      kind: undoes,
+      start: last.at,
+      end: at,
+      rect: last.rect,
+    })
+  }
+}

@@ -1,0 +1,71 @@
+import stability { Animation, Element, Flash, Frame, Options, Rect, audit }
+import ./helpers { frame, record, row }
+
+fn flashes_in(take frames: List<Frame>, take animations: List<Animation> = []) -> List<Text> {
+  flashes = audit(record(frames, animations)).flashes
+  flashes.map(flash => "{flash.element} {flash.kind.name} {flash.start}-{flash.end}")
+}
+
+fn shown_between(start: Int, end: Int, take elements: List<Element>) -> List<Frame> {
+  [frame(0, []), frame(start, elements), frame(end, [])]
+}
+
+test "what's shown for a quarter of a second or less has flashed" {
+  expect audit(record(shown_between(10, 260, [row("a", 5, 9)]))).flashes
+    == [Flash { element: "a", kind: :appeared, start: 10, end: 260, rect: Rect(0, 5, 100, 9) }]
+
+  longer = record(shown_between(10, 261, [row("a", 5, 9)]))
+  expect audit(longer).flashes == []
+  expect audit(longer, Options { flash_limit: 251 }).flashes.size == 1
+}
+
+test "a flicker is a run of flashes" {
+  shown = [row("a", 0, 9)]
+  expect flashes_in([frame(0, shown), frame(10, []), frame(20, shown), frame(30, [])])
+    == ["a vanished 10-20", "a appeared 20-30"]
+}
+
+test "an empty box counts as missing" {
+  closed = [row("a", 0, 0)]
+  expect flashes_in([frame(0, closed), frame(10, [row("a", 0, 9)]), frame(20, closed)])
+    == ["a appeared 10-20"]
+}
+
+test "nothing is known about the time before the first frame or after the last" {
+  expect flashes_in([frame(0, [row("a", 0, 9)]), frame(10, [row("b", 0, 9)])]) == []
+}
+
+test "what flashes with an ancestor isn't listed again" {
+  elements = [row("a", 0, 50), row("empty", 0, 0, "a"), row("b", 0, 9, "empty")]
+  expect flashes_in(shown_between(10, 20, elements)) == ["a appeared 10-20"]
+  expect flashes_in([frame(0, elements), frame(10, []), frame(20, elements)])
+    == ["a vanished 10-20"]
+}
+
+test "flashes are listed by their starts" {
+  outer = row("a", 0, 50)
+  frames = [
+    frame(0, []),
+    frame(10, [outer]),
+    frame(20, [outer, row("b", 0, 9, "a")]),
+    frame(30, [outer]),
+    frame(40, []),
+  ]
+  expect flashes_in(frames) == ["a appeared 10-40", "b appeared 20-30"]
+}
+
+test "what's out of view, or only scrolls past, doesn't flash" {
+  expect flashes_in(shown_between(10, 20, [row("a", 200, 9)])) == []
+  expect flashes_in([
+    frame(0, []),
+    frame(10, [row("a", 50, 9)], scroll: 300),
+    frame(20, [], scroll: 600),
+  ]) == []
+}
+
+test "an animation excuses a flash if it covers both the coming and the going" {
+  frames = shown_between(10, 100, [row("ripple", 0, 50), row("ring", 0, 9, "ripple")])
+  expect flashes_in(frames, [Animation { element: "ripple", start: 5, end: 95 }]) == []
+  expect flashes_in(frames, [Animation { element: "ripple", start: 5, end: 10 }])
+    == ["ripple appeared 10-100"]
+}
