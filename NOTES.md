@@ -16,5 +16,5 @@
 3. A disturbed area is an exact count of pixels on the screen, and no pixel counts twice.
 4. A child that only moves with its parent is never named as a cause.
 5. Every unexpected shift is in exactly one episode, and every episode names a cause.
-6. A press on a screen that did only what I expected is never called a wrong press.
+6. A press is never called wrong when the screen only scrolled, or moved as I declared.
 7. A recording that contradicts itself is refused with the reason, and never half audited.

@@ -7,6 +7,7 @@ import ./src/causes
 import ./src/episodes
 import ./src/flashes { FlashFinder }
 import ./src/geometry
+import ./src/presses { PressChecker }
 import ./src/recording as recordings
 import ./src/report
 import ./src/scene { Scene }
@@ -38,6 +39,8 @@ pub type Cause = causes.Cause
 pub type Change = causes.Change
 pub type Flash = flashes.Flash
 pub type FlashKind = flashes.FlashKind
+pub type WrongPress = presses.WrongPress
+pub type PressReason = presses.PressReason
 pub type Offset = geometry.Offset
 pub type InvalidRecording = recordings.InvalidRecording
 
@@ -53,6 +56,8 @@ pub data Options {
   episode_limit: Millis = 5000,
   // An element that's there, or missing, for no longer than this has flashed.
   flash_limit: Millis = 250,
+  // A press is aimed at what was on the screen this long before it.
+  reaction_time: Millis = 300,
 }
 
 pub fn audit(recording: Recording, options: Options = Options {}) -> Report fails InvalidRecording {
@@ -62,6 +67,7 @@ pub fn audit(recording: Recording, options: Options = Options {}) -> Report fail
 
   var unexpected = List<Disturbance>(), responses = List<Shift>()
   var flash_finder = FlashFinder(options.flash_limit)
+  var press_checker = PressChecker(inputs, options.reaction_time)
   var before = Scene(first, recording.viewport)
   for frame in recording.frames[1..] {
     if frame.at <= before.frame.at { fail :frame_out_of_order(frame.at, before.frame.at) }
@@ -69,6 +75,8 @@ pub fn audit(recording: Recording, options: Options = Options {}) -> Report fail
     after = Scene(frame, recording.viewport)
     step = Step(before, after, edit timeline, options.tolerance)
     flash_finder.watch(step, timeline)
+    press_checker.show(before, until: frame.at)
+    press_checker.follow(step)
     if shifts.find_disturbance(step) is some(disturbance) {
       if follows_input(frame.at, inputs, options.response_time) {
         responses.push(disturbance.shift)
@@ -86,6 +94,7 @@ pub fn audit(recording: Recording, options: Options = Options {}) -> Report fail
     ),
     responses,
     flashes: flash_finder.finish(),
+    wrong_presses: press_checker.finish(before),
   }
 }
 

@@ -30,6 +30,8 @@ pub data Element {
   rect: Rect,
   parent: Text? = none,
   placement: Placement = :in_flow,
+  // Whether a press on it, or on a descendant, does something.
+  is_pressable: Bool = false,
   // Whether it hides the parts of its descendants that are outside it.
   clips: Bool = false,
   // How far its contents are scrolled.

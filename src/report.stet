@@ -2,6 +2,7 @@
 
 import ./episodes { Episode }
 import ./flashes { Flash }
+import ./presses { WrongPress }
 import ./shifts { Shift }
 
 // Each list is in order of time.
@@ -11,6 +12,7 @@ pub data Report {
   // they're in no episode.
   responses: List<Shift> = [],
   flashes: List<Flash> = [],
+  wrong_presses: List<WrongPress> = [],
 }
 
 // Returns the highest score of any episode, which is 0 if there are none.

@@ -44,17 +44,26 @@ pub fn Step.jump(self, index: Int) -> Offset {
   Offset { x: @across[index].jump, y: @down[index].jump }
 }
 
-// Returns how far each element of `before` would have moved if nothing had been unexpected. One
-// that's gone would have stayed with what was around it.
-pub fn Step.expected_moves(self) -> List<Offset> {
+// Returns how far each element of an earlier scene would have moved in this step, if nothing had
+// been unexpected. One that's gone would have stayed with what was around it.
+pub fn Step.expected_moves_of(self, earlier: Scene) -> List<Offset> {
+  @expected_moves(
+    earlier,
+    earlier.frame.elements.map(element => @new_indexes[try @before.find(element.id)]),
+  )
+}
+
+fn Step.expected_moves(self, earlier: Scene, new_indexes: [Int?]) -> List<Offset> {
   var moves = List<Offset>()
-  for old_index, new_index in @new_indexes {
+  for at, new_index in new_indexes {
     move = if new_index is some(index) {
       Offset { x: @across[index].explained(), y: @down[index].explained() }
-    } else if @before.element(old_index).placement == :fixed {
+    } else if earlier.element(at).placement == :fixed {
       Offset {}
-    } else if @before.parents[old_index] is some(parent) {
-      moves[parent].plus(@scrolled_inside(parent))
+    } else if earlier.parents[at] is some(parent) {
+      moves[parent].plus(
+        if new_indexes[parent] is some(index) { @scrolled_inside(index) } else { Offset {} }
+      )
     } else {
       @page_scrolled()
     }
@@ -66,7 +75,9 @@ pub fn Step.expected_moves(self) -> List<Offset> {
 }
 
 // Returns what would be visible of each element of `before`, after its expected move.
-pub fn Step.expected_view(self) -> List<Region> { @before.visible_if_moved(@expected_moves()) }
+pub fn Step.expected_view(self) -> List<Region> {
+  @before.visible_if_moved(@expected_moves(@before, @new_indexes))
+}
 
 // How an element's children are expected to move along one axis.
 data Surroundings {
@@ -117,7 +128,7 @@ fn Step.travels(self, axis: Axis, edit timeline: Timeline) -> List<Travel> {
       timeline.use_up(element.id, period, axis, eased)
     }
 
-    scrolled = @scrolled_inside(old_index)
+    scrolled = @scrolled_inside(index)
     inside = Surroundings { parent: travel, sticking: around.sticking }
     insides.push(inside.scrolled(axis.of(scrolled.x, scrolled.y)))
   }
@@ -136,8 +147,8 @@ fn Step.goes_with_parent(self, around: Surroundings, moved: Int, animated: Leewa
 fn Step.page_scrolled(self) -> Offset { scroll_move(@before.frame.scroll, @after.frame.scroll) }
 
 // Returns how far an element's own scrolling moved its contents.
-fn Step.scrolled_inside(self, old_index: Int) -> Offset {
-  index = @new_indexes[old_index] else return Offset {}
+fn Step.scrolled_inside(self, index: Int) -> Offset {
+  old_index = @old_indexes[index] else panic("the element is in both frames")
   scroll_move(@before.element(old_index).scroll, @after.element(index).scroll)
 }
 

@@ -69,6 +69,6 @@ test "an element that's gone would have scrolled with its parent, unless it was 
   old_scene = Scene(before, screen)
   new_scene = Scene(after, screen)
   var timeline = Timeline([])
-  expect Step(old_scene, new_scene, edit timeline, 0).expected_moves()
+  expect Step(old_scene, new_scene, edit timeline, 0).expected_moves_of(old_scene)
     == [Offset { y: -10 }, Offset { y: expected }]
 }

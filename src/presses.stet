@@ -1,0 +1,131 @@
+// Finds the presses that probably hit the wrong element.
+//
+// A person aims at what they saw one reaction time before they press, and allows for scrolling and
+// animation. So that frame is carried forward by the expected movement alone, and what would then
+// have been hit is compared with what was.
+
+import ./geometry { Offset, Point, Region }
+import ./recording { Input, Millis }
+import ./scene { Scene }
+import ./step { Step }
+
+pub data WrongPress {
+  at: Millis,
+  point: Point,
+  // Each of these is a pressable element, or none if there wasn't one at that point.
+  intended: Text?,
+  hit: Text?,
+  reason: PressReason,
+}
+
+// What happened to the intended element. It counts as removed if it's no longer pressable, and as
+// resized if it's clipped away. `intruded` means that there was none, and that the element that was
+// hit jumped to the point.
+pub type PressReason = moved | covered | removed | resized | intruded
+
+data Press { at: Millis, point: Point }
+
+// A press that has been aimed but hasn't landed. `moves` has the expected movement of each element
+// of `seen`, so far.
+type Aim { press: Press, seen: Scene, moves: List<Offset> }
+
+pub type PressChecker {
+  reaction_time: Millis,
+  // Both are in order of time.
+  upcoming: Deque<Press>,
+  aims: Deque<Aim>,
+  wrong_presses: List<WrongPress> = [],
+}
+
+pub fn PressChecker.new(sorted_inputs: [Input], reaction_time: Millis) -> PressChecker {
+  var upcoming = Deque<Press>()
+  for input in sorted_inputs {
+    if input.press is some(point) { upcoming.push_back(Press { at: input.at, point }) }
+  }
+
+  PressChecker { reaction_time, upcoming, aims: Deque() }
+}
+
+// Lands and aims the presses that do so while a scene is on the screen.
+pub fn PressChecker.show(edit self, take scene: Scene, until: Millis) {
+  @land(scene, until)
+
+  while @upcoming.first() is some(press) and press.at - @reaction_time < until {
+    // A press that's aimed at a frame and lands on it can't go wrong.
+    if press.at >= until {
+      moves = List.filled(scene.size(), Offset {})
+      @aims.push_back(Aim { press, seen: scene, moves })
+    }
+
+    _ = @upcoming.pop_front()
+  }
+}
+
+pub fn PressChecker.follow(edit self, step: Step) {
+  for index in 0..@aims.size { @aims[index].follow(step) }
+}
+
+// The last frame stays on the screen for any presses that are left.
+pub fn PressChecker.finish(edit self, last: Scene) -> List<WrongPress> {
+  @land(last, Int.max_value())
+  @wrong_presses
+}
+
+// Judges the presses that come while a scene is on the screen.
+fn PressChecker.land(edit self, scene: Scene, until: Int) {
+  while @aims.first() is some(aim) and aim.press.at < until {
+    if aim.mistake_on(scene) is some(wrong_press) { @wrong_presses.push(wrong_press) }
+    _ = @aims.pop_front()
+  }
+}
+
+fn Aim.follow(edit self, step: Step) {
+  for index, move in step.expected_moves_of(@seen) { @moves[index] = @moves[index].plus(move) }
+}
+
+fn Aim.mistake_on(self, scene: Scene) -> WrongPress? {
+  point = @press.point
+  foreseen = @seen.visible_if_moved(@moves)
+  intended = target_at(point, @seen, foreseen)
+  hit = target_at(point, scene, scene.visible)
+  if intended == hit { return none }
+
+  reason = if intended is some(id) {
+    @fate_of(id, scene)
+  } else {
+    try @intrusion_of(try hit, scene, foreseen)
+  }
+
+  WrongPress { at: @press.at, point, intended, hit, reason }
+}
+
+fn Aim.fate_of(self, intended: Str, scene: Scene) -> PressReason {
+  index = scene.find(intended) else return :removed
+  element = scene.element(index)
+  if not element.is_pressable or element.rect.region().is_empty() { return :removed }
+  if scene.visible[index].has(@press.point.x, @press.point.y) { return :covered }
+
+  if @has_jumped(intended, scene) { :moved } else { :resized }
+}
+
+// A press on something new isn't called wrong when nothing else was there to press, since people
+// and scripts often wait for a button at its known place.
+fn Aim.intrusion_of(self, hit: Str, scene: Scene, foreseen: [Region]) -> PressReason? {
+  seen_index = try @seen.find(hit)
+  was_due = foreseen[seen_index].has(@press.point.x, @press.point.y)
+  if not was_due and @has_jumped(hit, scene) { :intruded } else { none }
+}
+
+fn Aim.has_jumped(self, id: Str, scene: Scene) -> Bool {
+  seen_index = @seen.find(id) else panic("the element was seen")
+  from = @seen.element(seen_index).rect
+  to = scene.element(scene.find(id) else panic("the element is still there")).rect
+  Offset { x: to.x - from.x, y: to.y - from.y } != @moves[seen_index]
+}
+
+// The frontmost element at a point takes a press, and passes it up to the first that's pressable.
+fn target_at(point: Point, scene: Scene, view: [Region]) -> Text? {
+  var index = try view.find_last_where(region => region.has(point.x, point.y))
+  while not scene.element(index).is_pressable { index = try scene.parents[index] }
+  scene.element(index).id
+}

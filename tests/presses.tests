@@ -1,0 +1,111 @@
+import stability { Animation, Element, Frame, Input, Point, Recording, WrongPress, audit }
+import ./helpers { frame, record, row }
+
+fn button(id: Str, top: Int, height: Int = 20) -> Element {
+  Element { ..row(id, top, height), is_pressable: true }
+}
+
+// Every press is 30 pixels from the top.
+fn pressed(take recording: Recording, times: [Int]) -> Recording {
+  Recording { ..recording, inputs: times.map(at => Input { at, press: Point { x: 50, y: 30 } }) }
+}
+
+fn mistakes(take recording: Recording, times: [Int]) -> List<Text> {
+  audit(pressed(recording, times)).wrong_presses.map(press => {
+    "{press.at}: {press.intended else "nothing"} {press.reason.name}, hit {press.hit else "nothing"}"
+  })
+}
+
+// The screen changes at 1000 ms, and is pressed at 1100 ms.
+fn after_change(take before: List<Element>, take after: List<Element>) -> List<Text> {
+  mistakes(record([frame(0, before), frame(1000, after)]), [1100])
+}
+
+fn buttons_pushed_down() -> Recording {
+  record([
+    frame(0, [button("buy", 0), button("cancel", 20)]),
+    frame(1000, [row("banner", 0, 20), button("buy", 20), button("cancel", 40)]),
+  ])
+}
+
+test "a press goes wrong if its target has just been pushed away" {
+  expect audit(pressed(buttons_pushed_down(), [1100])).wrong_presses == [
+    WrongPress {
+      at: 1100,
+      point: Point { x: 50, y: 30 },
+      intended: "cancel",
+      hit: "buy",
+      reason: :moved,
+    },
+  ]
+}
+
+test "only the presses within the reaction time go wrong, in whatever order they're given" {
+  expect mistakes(buttons_pushed_down(), [1300, 1299, 1000, 999])
+    == ["1000: cancel moved, hit buy", "1299: cancel moved, hit buy"]
+}
+
+test "a target can also be covered, removed or resized" {
+  target = button("a", 20)
+  expect after_change([target], [target, button("ad", 0, 99)]) == ["1100: a covered, hit ad"]
+  expect after_change([target], [target, row("veil", 0, 99)]) == ["1100: a covered, hit nothing"]
+  expect after_change([target], [button("b", 20)]) == ["1100: a removed, hit b"]
+  expect after_change([target], [row("a", 20, 20)]) == ["1100: a removed, hit nothing"]
+  expect after_change([target], [button("a", 20, 10)]) == ["1100: a resized, hit nothing"]
+}
+
+test "a press on nothing goes wrong only if a target jumps under it" {
+  expect after_change([button("a", 0)], [button("a", 20)]) == ["1100: nothing intruded, hit a"]
+  expect after_change([], [button("a", 20)]) == []
+  expect after_change([button("a", 20), row("veil", 0, 99)], [button("a", 21)]) == []
+}
+
+test "a press that still hits its target is fine, even on a child" {
+  expect after_change([button("a", 20)], [button("a", 25), row("label", 25, 9, "a")]) == []
+}
+
+test "what's clipped away can't be pressed" {
+  list = Element { ..row("list", 0, 25), clips: true }
+  inside = Element { ..button("a", 20), parent: "list" }
+  expect after_change([list, inside], [list]) == []
+}
+
+test "a jump that's undone before the press does no harm" {
+  frames = [
+    frame(0, [button("a", 20)]),
+    frame(1000, [button("a", 90)]),
+    frame(1050, [button("a", 20)]),
+  ]
+  expect mistakes(record(frames), [1100]) == []
+}
+
+test "people allow for scrolling and animation" {
+  before = frame(0, [button("a", 20), button("b", 40)])
+  moved = [button("a", 0), button("b", 20)]
+  expect mistakes(record([before, frame(1000, moved, scroll: 20)]), [1100]) == []
+
+  slides = ["a", "b"].map(element => Animation { element, start: 900, end: 1000, dy: -20 })
+  expect mistakes(record([before, frame(1000, moved)], slides), [1100]) == []
+}
+
+test "a target is followed through a scroll, even after it's gone" {
+  frames = [
+    frame(0, [button("a", 80)]),
+    frame(1000, [button("a", 60)], scroll: 20),
+    frame(1010, [button("ad", 40)], scroll: 40),
+    frame(1020, [button("ad", 20)], scroll: 60),
+  ]
+
+  expect mistakes(record(frames), [1100]) == ["1100: a removed, hit ad"]
+}
+
+test "the second half of a double press can go wrong, though the shift was a response" {
+  report = audit(pressed(buttons_pushed_down(), [950, 1100]))
+  expect report.episodes == [] and report.responses.size == 1
+  expect report.wrong_presses.map(press => press.at) == [1100]
+}
+
+test "the first frame stands for the time before it, and an earlier press isn't judged" {
+  frames = [frame(100, [button("a", 20)]), frame(110, [button("a", 90)])]
+  expect mistakes(record(frames), [0, 120]) == ["120: a moved, hit nothing"]
+}
