@@ -1,5 +1,6 @@
 // What a tester supplies, and the ways in which it can be wrong.
 
+import json { Json }
 import ./geometry { Coordinate, Point, Rect, Viewport }
 
 // A time in milliseconds, from any start that the whole recording shares, or a length of time. The
@@ -14,6 +15,8 @@ pub data Recording {
   inputs: List<Input> = [],
   animations: List<Animation> = [],
 }
+
+Recording is Json
 
 pub data Frame {
   at: Millis,

@@ -1,5 +1,6 @@
 // What an audit finds.
 
+import json { Json }
 import ./episodes { Episode }
 import ./flashes { Flash }
 import ./presses { WrongPress }
@@ -13,6 +14,54 @@ pub data Report {
   responses: List<Shift> = [],
   flashes: List<Flash> = [],
   wrong_presses: List<WrongPress> = [],
+}
+
+Report is Json
+
+// A line for each episode, cause, flash and wrong press.
+Report is Shown {
+  fn text(self) -> Text {
+    if @is_stable() { return "stable" }
+
+    var lines = List<Text>()
+    for episode in @episodes {
+      lines.push(describe_episode(episode))
+      for cause in episode.causes {
+        lines.push("  cause: {cause.element} {cause.change.name} ({cause.distance} px)")
+      }
+    }
+
+    for flash in @flashes {
+      lines.push(
+        "{flash.start} ms: {flash.element} {flash.kind.name} for {flash.end - flash.start} ms"
+      )
+    }
+
+    for press in @wrong_presses { lines.push(describe_press(press)) }
+    lines.join("\n")
+  }
+}
+
+fn describe_episode(episode: Episode) -> Text {
+  time = if episode.start == episode.end {
+    "{episode.start}"
+  } else {
+    "{episode.start}-{episode.end}"
+  }
+
+  shifts = episode.shifts.size.with_noun("shift", "shifts")
+  "{time} ms: {shifts} disturbed {episode.area} px, score {episode.score.to_fixed(4)}"
+}
+
+fn describe_press(press: WrongPress) -> Text {
+  hit = press.hit else "nothing"
+  intended = press.intended else "nothing"
+  "{press.at} ms: a press meant for {intended} hit {hit} ({press.reason.name})"
+}
+
+// Responses to input don't count against a screen.
+pub fn Report.is_stable(self) -> Bool {
+  @episodes.is_empty() and @flashes.is_empty() and @wrong_presses.is_empty()
 }
 
 // Returns the highest score of any episode, which is 0 if there are none.
