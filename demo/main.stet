@@ -1,0 +1,56 @@
+// Audits a recording in a JSON file, or else a made-up shop page that loads badly. Exits with 1 if
+// the screen isn't stable.
+
+import io
+import json
+import stability { Animation, Element, Frame, Input, Point, Recording, Rect, Viewport, audit }
+
+fn main() -> u8 {
+  recording = match Env.args() {
+    [] => shop_page()
+    [file] => json.decode_strict<Recording>(io.read("{file}"))
+    else => {
+      Log.line("give one recording's JSON file, or none for the sample")
+      return 2
+    }
+  }
+
+  report = audit(recording)
+  Console.print("{report}")
+  if report.is_stable() { 0 } else { 1 }
+}
+
+fn shop_page() -> Recording {
+  spinner = Element { id: "spinner", rect: Rect(180, 500, 40, 40) }
+  banner = Element { id: "banner", rect: Rect(0, 0, 400, 60) }
+  Recording {
+    viewport: Viewport { width: 400, height: 800 },
+    frames: [
+      Frame { at: 0, elements: product(top: 0, photo_height: 0) },
+      // A spinner flashes, and then the photo loads with no room kept for it.
+      Frame { at: 100, elements: product(top: 0, photo_height: 0) + [spinner] },
+      Frame { at: 180, elements: product(top: 0, photo_height: 300) },
+      // A banner arrives just as the shopper reaches for "save".
+      Frame { at: 900, elements: [banner] + product(top: 60, photo_height: 300) },
+      // The shopper scrolls, and the product slides as it's meant to. Neither is a shift.
+      Frame { at: 3000, scroll: Point { y: 100 }, elements: product(top: -40, photo_height: 300) },
+      Frame { at: 4200, scroll: Point { y: 100 }, elements: product(top: 0, photo_height: 300) },
+    ],
+    inputs: [Input { at: 1020, press: Point { x: 200, y: 390 } }],
+    animations: [Animation { element: "product", start: 4000, end: 4200, dy: 40 }],
+  }
+}
+
+fn product(top: Int, photo_height: Int) -> List<Element> {
+  below_photo = top + photo_height
+  [
+    Element { id: "product", rect: Rect(0, top, 400, photo_height + 120) },
+    Element { id: "photo", rect: Rect(0, top, 400, photo_height), parent: "product" },
+    button("buy", below_photo + 10),
+    button("save", below_photo + 70),
+  ]
+}
+
+fn button(id: Str, top: Int) -> Element {
+  Element { id, rect: Rect(20, top, 360, 40), parent: "product", is_pressable: true }
+}
