@@ -1,0 +1,84 @@
+// Audits large recordings of several shapes, checks the answers and prints how long each took.
+
+import stability { Element, Frame, Input, Point, Recording, Rect, Report, Viewport, audit }
+
+const screen = Viewport { width: 2000, height: 1000 }
+
+data WrongAnswer { recording: Text }
+
+fn main() {
+  check("600 frames of 2,000 scrolling rows", scrolling_feed(), report => report.is_stable())
+  check("300 frames of 2,000 shaking cells", shaking_grid(), report => {
+    report.episodes.size == 1 and report.episodes[0].area == 2000 * 1000
+  })
+
+  check("100,000 nested boxes", deep_tree(), report => {
+    causes = report.episodes[0].causes
+    causes.size == 1 and causes[0].element == "99999"
+  })
+
+  check("20,000 words that all get wider", widening_words(), report => {
+    report.episodes[0].causes.all(cause => cause.change == :resized)
+  })
+}
+
+fn check(name: Str, recording: Recording, is_right: fn(Report) -> Bool) {
+  start = Clock.monotonic()
+  report = audit(recording)
+  Console.print("{name}: {Clock.monotonic() - start}")
+  if not is_right(report) { fail WrongAnswer { recording: name } }
+}
+
+fn scrolling_feed() -> Recording {
+  frames = List.filled_by(600, tick => Frame {
+    at: tick * 16,
+    scroll: Point { y: tick * 7 },
+    elements: List.filled_by(2000, row => {
+      Element { id: "row {row}", rect: Rect(0, row * 20 - tick * 7, 2000, 20), is_pressable: true }
+    }),
+  })
+
+  inputs = List.filled_by(50, index => Input { at: index * 190, press: Point { x: 9, y: 500 } })
+  Recording { viewport: screen, frames, inputs }
+}
+
+// No two cells of a column line up, so there's an edge at nearly every pixel.
+fn shaking_grid() -> Recording {
+  frames = List.filled_by(300, tick => Frame {
+    at: tick * 16,
+    elements: List.filled_by(2000, cell => {
+      row = cell / 50
+      Element { id: "cell {cell}", rect: Rect(cell % 50 * 40 + row - tick % 41, row * 25, 40, 25) }
+    }),
+  })
+
+  Recording { viewport: screen, frames }
+}
+
+// The innermost box grows, and so does each one around it, which pushes a footer down.
+fn deep_tree() -> Recording {
+  frames = List.filled_by(2, tick => {
+    height = 100 + tick * 50
+    boxes = List.filled_by(100_000, depth => {
+      parent: Text? = if depth == 0 { none } else { "{depth - 1}" }
+      Element { id: "{depth}", rect: Rect(0, 0, 2000, height), parent }
+    })
+
+    Frame { at: tick, elements: boxes + [Element { id: "footer", rect: Rect(0, height, 2000, 9) }] }
+  })
+
+  Recording { viewport: screen, frames }
+}
+
+// They're all siblings and all in view, so each is a suspect for each other's jump.
+fn widening_words() -> Recording {
+  frames = List.filled_by(2, tick => Frame {
+    at: tick,
+    elements: List.filled_by(20_000, word => {
+      width = 9 + tick
+      Element { id: "word {word}", rect: Rect(word % 200 * width, word / 200 * 10, width, 10) }
+    }),
+  })
+
+  Recording { viewport: screen, frames }
+}
