@@ -3,39 +3,34 @@
 import ./geometry { Length, Region, Viewport }
 
 // Counts the pixels of the screen that are in at least one region.
-//
-// The screen is cut into strips at the regions' left and right edges. All the columns of a strip
-// look alike, so only its first is measured.
 pub fn covered_area(regions: [Region], viewport: Viewport) -> Int {
-  from_top = regions.sorted_by(region => region.top)
-  var area = 0, x = 0
-  while x < viewport.width {
-    end = strip_end(from_top, x, viewport.width)
-    area += covered_height(from_top, x, viewport.height) * (end - x)
-    x = end
-  }
-
-  area
+  var from_top = copy regions
+  from_top.sort_by_int(region => region.top)
+  covered_in_strip(from_top, 0, viewport.width, viewport.height)
 }
 
-// Returns the first edge to the right of column x, or else the screen's.
-fn strip_end(regions: [Region], x: Int, width: Length) -> Int {
-  var end: Int = width
-  for region in regions {
-    if region.left > x { end = min(end, region.left) }
-    if region.right > x { end = min(end, region.right) }
+// Counts the covered pixels in the columns from `left` up to `right`. The strip is halved until no
+// region starts or ends inside it. Then its columns all look alike, so only the first is measured.
+fn covered_in_strip(from_top: [Region], left: Length, right: Length, height: Length) -> Int {
+  if left >= right { return 0 }
+
+  touching = from_top.filter(region => region.left < right and region.right > left)
+  if touching.all(region => region.left <= left and region.right >= right) {
+    return covered_height(touching, height) * (right - left)
   }
 
-  end
+  middle = (left + right) / 2
+  covered_in_strip(touching, left, middle, height)
+    + covered_in_strip(touching, middle, right, height)
 }
 
-// Counts the covered pixels in column x. The regions have to be sorted by their tops.
-fn covered_height(from_top: [Region], x: Int, height: Length) -> Int {
+// Counts the rows of the screen that some region reaches. They have to be sorted by their tops.
+fn covered_height(from_top: [Region], height: Length) -> Int {
   var covered = 0, reached = 0
   for region in from_top {
     top = max(region.top, reached)
     bottom = min(region.bottom, height)
-    if region.left <= x < region.right and top < bottom {
+    if top < bottom {
       covered += bottom - top
       reached = bottom
     }
