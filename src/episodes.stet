@@ -26,8 +26,21 @@ pub fn group_into_episodes(
   limit: Millis,
   viewport: Viewport,
 ) -> List<Episode> {
+  // No shift is lost, repeated or moved out of order.
+  claim identical(
+    result.flat_map(episode => episode.shifts),
+    disturbances.map(disturbance => disturbance.shift),
+  )
+  claim every episode in result { not episode.shifts.is_empty() }
+
   var episodes = List<Episode>(), first = 0
   while first < disturbances.size {
+    invariant 0 <= first <= disturbances.size
+    invariant identical(
+      episodes.flat_map(episode => episode.shifts),
+      disturbances[..first].map(disturbance => disturbance.shift),
+    )
+
     end = first + episode_size(disturbances[first..], gap, limit)
     episodes.push(episode_of(disturbances[first..end], viewport))
     first = end

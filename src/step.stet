@@ -98,10 +98,24 @@ fn Surroundings.scrolled(self, distance: Int) -> Surroundings {
 }
 
 fn Step.travels(self, axis: Axis, edit timeline: Timeline) -> List<Travel> {
+  claim result.size == @after.size()
+  claim every index, travel in result {
+    if @goes_along(index, axis) { travel.own_jump == 0 }
+  }
+
   period = @period()
   page = Surroundings {}.scrolled(axis.of(@page_scrolled().x, @page_scrolled().y))
   var travels = List<Travel>(), insides = List<Surroundings>()
   for index, element in @after.frame.elements {
+    invariant travels.size == index and insides.size == index
+    invariant every at in 0..index {
+      if @distance(at, axis) is some(moved) { insides[at].parent.moved == moved }
+    }
+
+    invariant every at, travel in travels {
+      if @goes_along(at, axis) { travel.own_jump == 0 }
+    }
+
     var around = if @after.parents[index] is some(parent) { insides[parent] } else { page }
     if element.placement == :sticky { around.leeway = around.leeway.plus(around.sticking) }
     is_fixed = element.placement == :fixed
@@ -134,6 +148,20 @@ fn Step.travels(self, axis: Axis, edit timeline: Timeline) -> List<Travel> {
   }
 
   travels
+}
+
+// How far an element moved on the screen, if it's in both frames.
+spec fn Step.distance(self, index: Int, axis: Axis) -> Int? {
+  now = (try @after.frame.elements.get(index)).rect
+  was = (try @before.frame.elements.get(try try @old_indexes.get(index))).rect
+  if axis == :across { now.x - was.x } else { now.y - was.y }
+}
+
+// Says whether an element moved exactly as far as its parent did.
+spec fn Step.goes_along(self, index: Int, axis: Axis) -> Bool {
+  @after.parents.get(index) is some(some(parent))
+    and @distance(index, axis) is some(moved)
+    and @distance(parent, axis) == moved
 }
 
 // A fixed element is measured against the screen, unless only its parent explains how it moved. A

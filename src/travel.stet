@@ -34,6 +34,23 @@ pub fn Travel.explained(self) -> Int { @moved - @jump }
 
 // Judges an element that was allowed to move by `leeway` inside its parent.
 pub fn judge(moved: Int, parent: Travel, leeway: Leeway, tolerance: Length) -> Travel {
+  // It's expected to end up from `least` to `most` pixels from where it was.
+  spec least = parent.moved - parent.jump + leeway.low
+  spec most = parent.moved - parent.jump + leeway.high
+  spec is_explained = least - tolerance <= moved <= most + tolerance
+  spec stays = moved == 0 or (moved == parent.moved and parent.jump == 0)
+
+  claim result.moved == moved
+  claim (result.jump == 0) == (is_explained or stays)
+  claim if result.jump != 0 and moved != parent.moved {
+    result.jump == if moved > most { moved - most } else { moved - least }
+  }
+
+  // Whatever went along with its parent, or hasn't jumped at all, has no jump of its own. Any other
+  // jump belongs to the element or to an ancestor.
+  claim if moved == parent.moved or result.jump == 0 { result.own_jump == 0 }
+  claim if parent.jump == 0 { result.own_jump == result.jump }
+
   // Browsers scroll to make up for content that's added above the screen. Nobody sees a jump in
   // what then stays still, on the screen or in its parent.
   if moved == 0 { return Travel {} }
