@@ -18,12 +18,22 @@ pub data Cause {
 
 // `is_seen` says which elements visibly jumped. The largest cause comes first.
 pub fn trace_causes(step: Step, is_seen: [Bool]) -> List<Cause> {
+  // Nothing is blamed for moving unless it jumped inside its own parent.
+  claim every cause in result {
+    if cause.change == :moved { names_a_mover(step, cause.element) }
+  }
+
   holders = holders_in(step)
   var causes = List<Cause>(), groups = List<Group>(), explained = Set<Int>()
   for axis in [Axis.down, Axis.across] {
+    invariant every cause in causes { cause.change != :moved }
+    invariant every group in groups { are_movers(step, group.movers) }
+
     var inquiry = Inquiry { step, axis }
     inquiry.gather_suspects(holders)
     for group in take find_groups(step, is_seen, holders, axis) {
+      invariant every kept in groups { are_movers(step, kept.movers) }
+
       // Each mover is asked, since each may have its own suspects.
       var is_explained = false
       for mover in group.movers {
@@ -38,6 +48,10 @@ pub fn trace_causes(step: Step, is_seen: [Bool]) -> List<Cause> {
 
   // What wraps to a new line jumps along both axes for one reason, so one explanation is enough.
   for group in groups {
+    invariant every cause in causes {
+      if cause.change == :moved { names_a_mover(step, cause.element) }
+    }
+
     leader = group.movers.first_where(mover => not explained.has(mover)) else continue
     causes.push(Cause {
       element: step.after.element(leader).id,
@@ -49,9 +63,23 @@ pub fn trace_causes(step: Step, is_seen: [Bool]) -> List<Cause> {
   merge_causes(causes, (a, b) => max(a, b))
 }
 
+spec fn are_movers(step: Step, indexes: [Int]) -> Bool {
+  every index in indexes { step.has_own_jump(index) }
+}
+
+spec fn names_a_mover(step: Step, id: Str) -> Bool {
+  any index, element in step.after.frame.elements { element.id == id and step.has_own_jump(index) }
+}
+
 // Makes one cause of those that name the same change to the same element, and puts the largest
 // first.
 pub fn merge_causes(causes: [Cause], combine_distances: fn(Int, Int) -> Int) -> List<Cause> {
+  claim every kept in result {
+    any cause in causes {
+      cause.element == kept.element and cause.change == kept.change
+    }
+  }
+
   var distances = Map<(Text, Change), Int>()
   for cause in causes {
     edit distance = distances.get_or_insert((cause.element, cause.change), 0)
@@ -68,11 +96,15 @@ pub fn merge_causes(causes: [Cause], combine_distances: fn(Int, Int) -> Int) -> 
 type Group { distance: Int, movers: List<Int> }
 
 fn find_groups(step: Step, is_seen: [Bool], holders: [Int?], axis: Axis) -> List<Group> {
+  claim every group in result { are_movers(step, group.movers) }
+
   var movers = find_movers(step, is_seen, holders, axis)
   movers.sort_by_int(mover => step.after.element(mover).rect.region().along(axis).start)
 
   var groups = Map<(Int?, Int), Group>()
   for mover in movers {
+    invariant every _, group in groups { are_movers(step, group.movers) }
+
     distance = step.travel(mover, axis).own_jump
     groups.get_or_insert((holders[mover], distance), Group { distance, movers: [] }).movers
       .push(mover)
@@ -99,6 +131,8 @@ fn holders_in(step: Step) -> List<Int?> {
 
 // A mover may be out of sight itself, so long as it carried something that isn't.
 fn find_movers(step: Step, is_seen: [Bool], holders: [Int?], axis: Axis) -> List<Int> {
+  claim every mover in result { step.has_own_jump(mover) }
+
   var matters = copy is_seen, movers = List<Int>()
   for index in reverse 0..is_seen.size {
     if not matters[index] { continue }
@@ -114,7 +148,7 @@ fn find_movers(step: Step, is_seen: [Bool], holders: [Int?], axis: Axis) -> List
 // An element that took room along an axis, or gave some up if `growth` is negative.
 type Suspect {
   element: Text,
-  change: Change,
+  change: Change where it != :moved,
   growth: Int,
   // Where it was in whichever frame it was larger.
   region: Region,
@@ -257,6 +291,8 @@ fn leads_to(first: Region, second: Region, axis: Axis) -> Bool {
 // Returns the suspects that were blamed. If one's height changed because its contents did, the
 // blame passes on to them.
 fn Inquiry.verdict(edit self) -> List<Cause> {
+  claim every cause in result { cause.change != :moved }
+
   var causes = List<Cause>()
   for found in 0..@suspects.size {
     suspect = @suspects[found]

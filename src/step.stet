@@ -40,6 +40,11 @@ pub fn Step.travel(self, index: Int, axis: Axis) -> Travel {
   if axis == :across { @across[index] } else { @down[index] }
 }
 
+pub spec fn Step.has_own_jump(self, index: Int) -> Bool {
+  (@across.get(index) is some(x) and x.own_jump != 0)
+    or (@down.get(index) is some(y) and y.own_jump != 0)
+}
+
 pub fn Step.jump(self, index: Int) -> Offset {
   Offset { x: @across[index].jump, y: @down[index].jump }
 }
