@@ -2,6 +2,7 @@
 // was expected and the part that wasn't.
 
 import ./geometry { Axis, Length, Offset, Point, Region }
+import ./recording { Placement }
 import ./scene { Scene }
 import ./timeline { Period, Timeline }
 import ./travel { Leeway, Travel, judge }
@@ -122,8 +123,9 @@ fn Step.travels(self, axis: Axis, edit timeline: Timeline) -> List<Travel> {
     }
 
     var around = if @after.parents[index] is some(parent) { insides[parent] } else { page }
-    if element.placement == :sticky { around.leeway = around.leeway.plus(around.sticking) }
-    is_fixed = element.placement == :fixed
+    placement = @placement(index)
+    if placement == :sticky { around.leeway = around.leeway.plus(around.sticking) }
+    is_fixed = placement == :fixed
     allowance = timeline.allowance(element.id, period, axis)
     animated = allowance.scheduled.plus(allowance.eased)
 
@@ -167,6 +169,13 @@ spec fn Step.goes_along(self, index: Int, axis: Axis) -> Bool {
   @after.parents.get(index) is some(some(parent))
     and @distance(index, axis) is some(moved)
     and @distance(parent, axis) == moved
+}
+
+// A script may pin or release a header partway through a scroll, which is what a sticky one does.
+fn Step.placement(self, index: Int) -> Placement {
+  placement = @after.element(index).placement
+  old_index = @old_indexes[index] else return placement
+  if @before.element(old_index).placement == placement { placement } else { :sticky }
 }
 
 // A fixed element is measured against the screen, unless only its parent explains how it moved. A

@@ -53,6 +53,12 @@ test "a fixed element is measured against the screen, unless it goes with its pa
   expect row_jump(:fixed, -25) == -25
 }
 
+test "an element that's pinned or released during a scroll hasn't jumped" {
+  (was, now) = each((Placement.in_flow, Placement.fixed), (Placement.fixed, Placement.in_flow))
+  expect jumps_down(panel_frame(20, 5, 0, 0, was), panel_frame(0, 0, 20, 0, now)) == [0, 0]
+  expect jumps_down(panel_frame(20, 5, 0, 0, was), panel_frame(0, 9, 20, 0, now)) == [0, 4]
+}
+
 test "scrolling reaches an element through a wrapper that's new" {
   before = panel_frame(20, 60, 0, 0, :in_flow)
   var after = panel_frame(10, 30, 10, 20, :in_flow)
