@@ -6,7 +6,8 @@
 - **Is a jump that follows a press or a key unexpected?** It's taken to be the screen's answer, so
   it's listed apart and joins no episode. It can still make a later press go wrong.
 - **Does an animation excuse the neighbors that it pushes?** It's taken to cover only its element
-  and what's inside that. Declare one for each neighbor that's meant to move.
+  and what's inside that. Declare one for each neighbor that's meant to move, or a free one for
+  their container.
 - **Is a target that moved, but was still hit, worth listing?** It's taken not to be. Its jump is
   reported like any other.
 

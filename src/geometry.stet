@@ -1,7 +1,7 @@
 // Positions and rectangles in whole pixels. x grows to the right, and y grows downward.
 
 // Any area up to this size on each side fits in an Int.
-pub const max_pixels = 1_000_000_000
+const max_pixels = 1_000_000_000
 
 pub type Coordinate = Int where -max_pixels <= it <= max_pixels
 pub type Length = Int where 0 <= it <= max_pixels

@@ -93,11 +93,13 @@ data Surroundings {
   leeway: Leeway = Leeway {},
   // What a sticky child may add to that, to hold its place against the scrolling around it.
   sticking: Leeway = Leeway {},
+  // Whether a free animation of an ancestor lets them go anywhere.
+  is_free: Bool = false,
 }
 
 fn Surroundings.scrolled(self, distance: Int) -> Surroundings {
   Surroundings {
-    parent: @parent,
+    ..self,
     leeway: @leeway.plus(Leeway.exactly(distance)),
     sticking: @sticking.plus(Leeway.up_to(-distance)),
   }
@@ -122,35 +124,46 @@ fn Step.travels(self, axis: Axis, edit timeline: Timeline) -> List<Travel> {
       if @goes_along(at, axis) { travel.own_jump == 0 }
     }
 
-    var around = if @after.parents[index] is some(parent) { insides[parent] } else { page }
+    var around = if @after.parents[index] is some(parent) {
+      copy insides[parent]
+    } else {
+      copy page
+    }
+
     placement = @placement(index)
     if placement == :sticky { around.leeway = around.leeway.plus(around.sticking) }
     is_fixed = placement == :fixed
     allowance = timeline.allowance(element.id, period, axis)
     animated = allowance.scheduled.plus(allowance.eased)
+    is_free = around.is_free or allowance.is_free
 
     old_index = @old_indexes[index] else {
       // A new element can't be measured, so it passes on what it was allowed.
       if is_fixed { around = Surroundings {} }
-      around.leeway = around.leeway.plus(animated)
       travels.push(Travel {})
-      insides.push(around)
+      insides.push(Surroundings { ..around, leeway: around.leeway.plus(animated), is_free })
       continue
     }
 
     old_rect = @before.element(old_index).rect
     moved = axis.of(element.rect.x - old_rect.x, element.rect.y - old_rect.y)
     if is_fixed and not @goes_with_parent(around, moved, animated) { around = Surroundings {} }
-    travel = judge(moved, around.parent, around.leeway.plus(animated), @tolerance)
+    leeway = around.leeway.plus(animated)
+    travel = if is_free {
+      Travel { moved }
+    } else {
+      judge(moved, around.parent, leeway, @tolerance)
+    }
+
     travels.push(travel)
 
-    if moved != 0 and moved != around.parent.moved {
+    if not is_free and moved != 0 and moved != around.parent.moved {
       eased = around.leeway.plus(allowance.scheduled).excess(moved - around.parent.moved)
       timeline.use_up(element.id, period, axis, eased)
     }
 
     scrolled = @scrolled_inside(index)
-    inside = Surroundings { parent: travel, sticking: around.sticking }
+    inside = Surroundings { parent: travel, sticking: around.sticking, is_free }
     insides.push(inside.scrolled(axis.of(scrolled.x, scrolled.y)))
   }
 

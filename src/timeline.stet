@@ -1,6 +1,6 @@
 // Says how far the declared animations let each element move between two frames.
 
-import ./geometry { Axis, Offset, max_pixels }
+import ./geometry { Axis, Offset }
 import ./recording { Animation, InvalidRecording, Millis }
 import ./travel { Leeway }
 
@@ -31,8 +31,13 @@ pub fn Timeline.is_animating(self, element: Str, period: Period) -> Bool {
   @runs.get(element) is some(runs) and runs.any(run => is_running(run.animation, period))
 }
 
-// What an element's animations allow. It's in two parts because only the eased one gets used up.
-pub data Allowance { scheduled: Leeway = Leeway {}, eased: Leeway = Leeway {} }
+// What an element's animations allow. The eased part is kept apart because only it gets used up.
+pub data Allowance {
+  scheduled: Leeway = Leeway {},
+  eased: Leeway = Leeway {},
+  // Whether it and all its descendants may go anywhere.
+  is_free: Bool = false,
+}
 
 pub fn Timeline.allowance(self, element: Str, period: Period, axis: Axis) -> Allowance {
   var scheduled = Leeway {}, eased = Leeway {}
@@ -43,7 +48,7 @@ pub fn Timeline.allowance(self, element: Str, period: Period, axis: Axis) -> All
     match run.animation.pace {
       :eased => eased = eased.plus(Leeway.up_to(axis.of(run.left.x, run.left.y)))
       :steady => scheduled = scheduled.plus(steady_leeway(run.animation, period, axis))
-      :free => scheduled = scheduled.plus(any_distance)
+      :free => return Allowance { is_free: true }
     }
   }
 
@@ -64,9 +69,6 @@ pub fn Timeline.use_up(edit self, element: Str, period: Period, axis: Axis, dist
     rest = beyond
   }
 }
-
-// A coordinate and a scroll position can each cross their whole range.
-const any_distance = Leeway { low: -4 * max_pixels, high: 4 * max_pixels }
 
 // An animation that takes no time belongs to the first frame that's at or after it.
 fn is_running(animation: Animation, period: Period) -> Bool {

@@ -48,6 +48,25 @@ test "a free animation may go anywhere until it ends" {
   expect jumps_of([50, 150, 0, 7], [slide(0, 20, 0, :free)]) == [(30, "toast", 7)]
 }
 
+test "a free animation frees the descendants too, and nothing else" {
+  frames = [
+    frame(0, [
+      row("toast", 40, 20),
+      row("text", 45, 9, "toast"),
+      row("icon", 45, 4, "text"),
+      row("next", 90, 9),
+    ]),
+    frame(10, [
+      row("toast", 30, 40),
+      row("text", 40, 18, "toast"),
+      row("icon", 42, 8, "text"),
+      row("next", 93, 9),
+    ]),
+  ]
+
+  expect jumps_in(record(frames, [slide(0, 10, 0, :free)])) == [(10, "next", 3)]
+}
+
 test "an animation that takes no time excuses the next frame" {
   at = each(5, 10)
   pace = each(Pace.eased, Pace.steady)
