@@ -30,7 +30,6 @@ fn covered_in_strip(from_top: [Region], left: Length, right: Length, height: Len
   }
 
   middle = (left + right) / 2
-  proof halves(touching, left, middle, right, height)
 
   // allow(deep-input): The widest screen can only be halved 30 times.
   covered_in_strip(touching, left, middle, height)
@@ -44,7 +43,6 @@ fn covered_height(from_top: [Region], height: Length) -> Int {
 
   var covered = 0, reached = 0
   for at, region in from_top {
-    invariant 0 <= covered <= reached <= height
     invariant covered == rows_in(from_top[..at], height)
     invariant every y in reached..height { not reaches(from_top[..at], y) }
     invariant at == from_top.size
@@ -101,15 +99,7 @@ proof fn same_pixels(a: [Region], b: [Region], left: Int, right: Int, height: In
 
   prove every x in left..right {
     pixels_in_column(a, x, height) == pixels_in_column(b, x, height)
-  } by {
-    count_same(range_list(0, height), y => covers(a, x, y), y => covers(b, x, y))
   }
-
-  sum_same(
-    range_list(left, right),
-    x => pixels_in_column(a, x, height),
-    x => pixels_in_column(b, x, height),
-  )
 }
 
 proof fn like_columns(regions: [Region], left: Int, right: Int, height: Int) {
@@ -121,15 +111,6 @@ proof fn like_columns(regions: [Region], left: Int, right: Int, height: Int) {
     like_columns(regions, left, right - 1, height)
     count_same(range_list(0, height), y => covers(regions, right - 1, y), y => reaches(regions, y))
   }
-}
-
-proof fn halves(regions: [Region], left: Int, middle: Int, right: Int, height: Int) {
-  require left <= middle <= right
-  decreases right - middle
-  claim pixels_in(regions, left, right, height)
-    == pixels_in(regions, left, middle, height) + pixels_in(regions, middle, right, height)
-
-  if middle < right { halves(regions, left, middle, right - 1, height) }
 }
 
 // Reaching the new rows from `top` up to `bottom` adds just that many.

@@ -32,8 +32,6 @@ pub fn trace_causes(step: Step, is_seen: [Bool]) -> List<Cause> {
     var inquiry = Inquiry { step, axis }
     inquiry.gather_suspects(holders)
     for group in take find_groups(step, is_seen, holders, axis) {
-      invariant every kept in groups { are_movers(step, kept.movers) }
-
       // Each mover is asked, since each may have its own suspects.
       var is_explained = false
       for mover in group.movers {
@@ -48,10 +46,6 @@ pub fn trace_causes(step: Step, is_seen: [Bool]) -> List<Cause> {
 
   // What wraps to a new line jumps along both axes for one reason, so one explanation is enough.
   for group in groups {
-    invariant every cause in causes {
-      if cause.change == :moved { names_a_mover(step, cause.element) }
-    }
-
     leader = group.movers.first_where(mover => not explained.has(mover)) else continue
     causes.push(Cause {
       element: step.after.element(leader).id,

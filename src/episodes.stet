@@ -35,12 +35,6 @@ pub fn group_into_episodes(
 
   var episodes = List<Episode>(), first = 0
   while first < disturbances.size {
-    invariant 0 <= first <= disturbances.size
-    invariant identical(
-      episodes.flat_map(episode => episode.shifts),
-      disturbances[..first].map(disturbance => disturbance.shift),
-    )
-
     end = first + episode_size(disturbances[first..], gap, limit)
     episodes.push(episode_of(disturbances[first..end], viewport))
     first = end

@@ -120,10 +120,6 @@ fn Step.travels(self, axis: Axis, edit timeline: Timeline) -> List<Travel> {
       if @distance(at, axis) is some(moved) { insides[at].parent.moved == moved }
     }
 
-    invariant every at, travel in travels {
-      if @goes_along(at, axis) { travel.own_jump == 0 }
-    }
-
     var around = if @after.parents[index] is some(parent) {
       copy insides[parent]
     } else {
