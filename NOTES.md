@@ -19,3 +19,23 @@
 5. Every unexpected shift is in exactly one episode, and every episode names a cause.
 6. A press is never called wrong when the screen only scrolled, or moved as I declared.
 7. A recording that contradicts itself is refused with the reason, and never half audited.
+
+## Other rules that a user would notice
+- An element's position is its top left corner. One that only grows right or down hasn't jumped.
+- Along an axis, what stays still on the screen hasn't jumped, and nor has what stays still in a
+  parent that didn't, whatever the scroll positions say. Browsers scroll to hide changes above.
+- A fixed element is measured against the screen, unless it went along with its parent. One whose
+  placement changes between two frames counts as sticky for that step.
+- A push in the direction of an eased animation shows up only once the distance has been used up.
+- An animation may name an element that's in no frame.
+- Boxes may be transparent, so one that's behind another still counts as visible.
+- A recording has one viewport size. Record again after a rotation or a resize.
+- A cause's distance is the larger of its two axes' in a shift, and the sum of those in an episode.
+- Of the siblings that jump by the same distance with nothing to explain it, only the first is blamed.
+- A flash has to begin and end in view, and an empty box counts as missing. What flashes with an
+  ancestor isn't listed again. An element whose own animations cover both its coming and its going
+  hasn't flashed. What's in the first frame didn't appear there.
+- The frontmost box at a point takes a press, and passes it up to its nearest pressable ancestor.
+- An input at a frame's own time lands on that frame, and isn't what that frame responds to.
+- A press before the first frame isn't judged, and one after the last lands on the last.
+- If nothing pressable was at a point, a press there is wrong only if an element jumped under it.
