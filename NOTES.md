@@ -17,8 +17,10 @@
 3. A disturbed area is an exact count of pixels on the screen, and no pixel counts twice.
 4. A child that only moves with its parent is never named as a cause.
 5. Every unexpected shift is in exactly one episode, and every episode names a cause.
-6. A press is never called wrong when the screen only scrolled, or moved as I declared.
+6. A press is never called wrong when the screen only scrolled, or moved, grew or shrank as I
+   declared.
 7. A recording that contradicts itself is refused with the reason, and never half audited.
+8. A declared animation never hides a press that an undeclared change sent to the wrong element.
 
 ## Other rules that a user would notice
 - An element's position is its top left corner. One that only grows right or down hasn't jumped.
@@ -38,4 +40,8 @@
 - The frontmost box at a point takes a press, and passes it up to its nearest pressable ancestor.
 - An input at a frame's own time lands on that frame, and isn't what that frame responds to.
 - A press before the first frame isn't judged, and one after the last lands on the last.
+- Between two frames in which a free animation runs, every change to the place and size of its
+  element and its descendants is taken to be the animation's, even from or to an empty box.
+- A free animation's growth counts in pixels, so an undeclared change of size before it still counts
+  in full after it.
 - If nothing pressable was at a point, a press there is wrong only if an element jumped under it.

@@ -55,7 +55,8 @@ it. A scrolling container should also set `clips`. To audit a page load, begin w
 An animation takes its element's descendants along. Its `pace` is one of these:
 - `eased`, the default, covers its distance at any speed, but never backward or past the end.
 - `steady` keeps one speed.
-- `free` lets the element and its descendants go anywhere, for a shake, a zoom or an accordion.
+- `free` lets the element and its descendants go anywhere and take any size, for a shake, a zoom or
+  an accordion.
 
 `audit` fails with an `InvalidRecording` if frames are out of order, an id is repeated in a frame, a
 parent isn't listed before its child, or an animation ends before it starts.
@@ -77,6 +78,10 @@ jumped. Its `score` is that area's share of the screen, times the longest jump's
 screen's longer side. A cause is an element that was `inserted`, `removed` or `resized` beside what
 jumped, or else one that `moved` by itself. Causes are inferred from the boxes, so they're likely
 and not certain.
+
+A wrong press's `intended` is what would have been at its point, had only the scrolling and the
+declared animations happened since it was aimed. So a press allows for what a free animation covers,
+uncovers and clips, but not for any other change of size, or for an element that comes or goes.
 
 `audit(recording, Options { … })` changes these:
 

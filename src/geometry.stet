@@ -50,6 +50,11 @@ pub fn Region.moved_by(self, offset: Offset) -> Region {
   }
 }
 
+// Keeps the top left corner. Shrinking may cross the edges, and later growth makes up for that.
+pub fn Region.grown_by(self, growth: Offset) -> Region {
+  Region { ..self, right: @right + growth.x, bottom: @bottom + growth.y }
+}
+
 // A movement.
 pub data Offset { x: Int = 0, y: Int = 0 }
 

@@ -1,10 +1,10 @@
 // Finds the presses that probably hit the wrong element.
 //
 // A person aims at what they saw one reaction time before they press, and allows for scrolling and
-// animation. So that frame is carried forward by the expected movement alone, and what would then
-// have been hit is compared with what was.
+// animation. So that frame is carried forward by the expected changes of place and size alone, and
+// what would then have been hit is compared with what was.
 
-import ./geometry { Offset, Point, Region }
+import ./geometry { Point, Region }
 import ./recording { Input, Millis }
 import ./scene { Scene }
 import ./step { Step }
@@ -25,9 +25,9 @@ pub type PressReason = moved | covered | removed | resized | intruded
 
 data Press { at: Millis, point: Point }
 
-// A press that has been aimed but hasn't landed. `moves` has the expected movement of each element
-// of `seen`, so far.
-type Aim { press: Press, seen: Scene, moves: List<Offset> }
+// A press that has been aimed but hasn't landed. `boxes` has where each element of `seen` is
+// expected to be by now, before any clipping.
+type Aim { press: Press, seen: Scene, boxes: List<Region> }
 
 pub type PressChecker {
   reaction_time: Millis,
@@ -53,8 +53,8 @@ pub fn PressChecker.show(edit self, take scene: Scene, until: Millis) {
   while @upcoming.first() is some(press) and press.at - @reaction_time < until {
     // A press that's aimed at a frame and lands on it can't go wrong.
     if press.at >= until {
-      moves = List.filled(scene.size(), Offset {})
-      @aims.push_back(Aim { press, seen: scene, moves })
+      boxes = scene.frame.elements.map(element => element.rect.region())
+      @aims.push_back(Aim { press, seen: scene, boxes })
     }
 
     _ = @upcoming.pop_front()
@@ -79,13 +79,11 @@ fn PressChecker.land(edit self, scene: Scene, until: Int) {
   }
 }
 
-fn Aim.follow(edit self, step: Step) {
-  for index, move in step.expected_moves_of(@seen) { @moves[index] = @moves[index].plus(move) }
-}
+fn Aim.follow(edit self, step: Step) { step.carry_forward(@seen, edit @boxes) }
 
 fn Aim.mistake_on(self, scene: Scene) -> WrongPress? {
   point = @press.point
-  foreseen = @seen.visible_if_moved(@moves)
+  foreseen = @seen.visible_if_at(@boxes)
   intended = target_at(point, @seen, foreseen)
   hit = target_at(point, scene, scene.visible)
   if intended == hit { return none }
@@ -117,10 +115,9 @@ fn Aim.intrusion_of(self, hit: Str, scene: Scene, foreseen: [Region]) -> PressRe
 }
 
 fn Aim.has_jumped(self, id: Str, scene: Scene) -> Bool {
-  seen_index = @seen.find(id) else panic("the element was seen")
-  from = @seen.element(seen_index).rect
-  to = scene.element(scene.find(id) else panic("the element is still there")).rect
-  Offset { x: to.x - from.x, y: to.y - from.y } != @moves[seen_index]
+  expected = @boxes[@seen.find(id) else panic("the element was seen")]
+  actual = scene.element(scene.find(id) else panic("the element is still there")).rect
+  actual.x != expected.left or actual.y != expected.top
 }
 
 // The frontmost element at a point takes a press, and passes it up to the first that's pressable.

@@ -64,7 +64,7 @@ pub data Animation {
 
 // An eased animation may go at any speed, but never backward or past its distance. A steady one
 // keeps one speed. A free one, such as a shake, a zoom or an accordion, lets the element and each
-// of its descendants go anywhere, whatever dx and dy say.
+// of its descendants go anywhere and take any size, whatever dx and dy say.
 pub type Pace = eased | steady | free
 
 pub type InvalidRecording =

@@ -41,8 +41,14 @@ pub fn Scene.find(self, id: Str) -> Int? { @indexes.get(id) }
 
 // Returns what would be visible of each element, if each had moved by its offset.
 pub fn Scene.visible_if_moved(self, offsets: [Offset]) -> List<Region> {
-  regions = List.filled_by(@size(), index => @element(index).rect.region().moved_by(offsets[index]))
-  visible_parts(@frame.elements, @parents, regions, @viewport)
+  @visible_if_at(
+    List.filled_by(@size(), index => @element(index).rect.region().moved_by(offsets[index]))
+  )
+}
+
+// Returns what would be visible of each element, if these were their boxes.
+pub fn Scene.visible_if_at(self, boxes: [Region]) -> List<Region> {
+  visible_parts(@frame.elements, @parents, boxes, @viewport)
 }
 
 fn visible_parts(

@@ -50,15 +50,21 @@ pub fn Step.jump(self, index: Int) -> Offset {
   Offset { x: @across[index].jump, y: @down[index].jump }
 }
 
-// Returns how far each element of an earlier scene would have moved in this step, if nothing had
-// been unexpected. One that's gone would have stayed with what was around it.
-pub fn Step.expected_moves_of(self, earlier: Scene) -> List<Offset> {
-  @expected_moves(
-    earlier,
-    earlier.frame.elements.map(element => @new_indexes[try @before.find(element.id)]),
-  )
+// Moves and resizes the boxes of an earlier scene's elements as this step would have, if nothing
+// had been unexpected.
+pub fn Step.carry_forward(self, earlier: Scene, edit boxes: [Region]) {
+  new_indexes = earlier.frame.elements.map(element => @new_indexes[try @before.find(element.id)])
+  for at, move in @expected_moves(earlier, new_indexes) {
+    boxes[at] = boxes[at].moved_by(move)
+    if new_indexes[at] is some(index) { boxes[at] = boxes[at].grown_by(@free_growth(index)) }
+  }
 }
 
+fn Step.free_growth(self, index: Int) -> Offset {
+  Offset { x: @across[index].free_growth, y: @down[index].free_growth }
+}
+
+// An element that's gone would have stayed with what was around it.
 fn Step.expected_moves(self, earlier: Scene, new_indexes: [Int?]) -> List<Offset> {
   var moves = List<Offset>()
   for at, new_index in new_indexes {
@@ -146,7 +152,8 @@ fn Step.travels(self, axis: Axis, edit timeline: Timeline) -> List<Travel> {
     if is_fixed and not @goes_with_parent(around, moved, animated) { around = Surroundings {} }
     leeway = around.leeway.plus(animated)
     travel = if is_free {
-      Travel { moved }
+      growth = axis.of(element.rect.width - old_rect.width, element.rect.height - old_rect.height)
+      Travel { moved, free_growth: growth }
     } else {
       judge(moved, around.parent, leeway, @tolerance)
     }

@@ -75,6 +75,7 @@ test "an element that's gone would have scrolled with its parent, unless it was 
   old_scene = Scene(before, screen)
   new_scene = Scene(after, screen)
   var timeline = Timeline([])
-  expect Step(old_scene, new_scene, edit timeline, 0).expected_moves_of(old_scene)
-    == [Offset { y: -10 }, Offset { y: expected }]
+  var boxes = before.elements.map(element => element.rect.region())
+  Step(old_scene, new_scene, edit timeline, 0).carry_forward(old_scene, edit boxes)
+  expect boxes == [Rect(0, 10, 100, 80).region(), Rect(0, 60 + expected, 100, 10).region()]
 }

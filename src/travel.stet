@@ -28,6 +28,8 @@ pub data Travel {
   jump: Int = 0,
   // How far it jumped inside its parent. This is 0 if it was only carried along.
   own_jump: Int = 0,
+  // How much it grew under a free animation. No other change of size is expected.
+  free_growth: Int = 0,
 }
 
 pub fn Travel.explained(self) -> Int { @moved - @jump }
