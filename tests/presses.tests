@@ -1,4 +1,6 @@
-import stability { Animation, Element, Frame, Input, Point, Recording, WrongPress, audit }
+import stability {
+  Animation, Element, Frame, Input, Pace, Placement, Point, Recording, WrongPress, audit,
+}
 import ./helpers { frame, record, row }
 
 fn button(id: Str, top: Int, height: Int = 20) -> Element {
@@ -108,4 +110,30 @@ test "the second half of a double press can go wrong, though the shift was a res
 test "the first frame stands for the time before it, and an earlier press isn't judged" {
   frames = [frame(100, [button("a", 20)]), frame(110, [button("a", 90)])]
   expect mistakes(record(frames), [0, 120]) == ["120: a moved, hit nothing"]
+}
+
+// The card is pushed down by 40 pixels, while its button has an animation that allows 100.
+test "an animation doesn't excuse a push on an ancestor" {
+  (pace, own_move) = each((Pace.free, 0), (Pace.free, -10), (Pace.eased, 0), (Pace.eased, 5))
+  frames = [
+    frame(0, [row("card", 0, 150), Element { ..button("a", 15, 30), parent: "card" }]),
+    frame(1000, [
+      row("card", 40, 150),
+      Element { ..button("a", 55 + own_move, 30), parent: "card" },
+    ]),
+  ]
+
+  animation = Animation { element: "a", start: 900, end: 1200, dy: 100, pace }
+  expect mistakes(record(frames, [animation]), [1100]) == ["1100: a moved, hit nothing"]
+}
+
+test "an animated element that's fixed, or stays still, isn't pushed with its parent" {
+  (placement, top) = each((Placement.fixed, 15), (Placement.in_flow, 20))
+  frames = [
+    frame(0, [row("card", 0, 150), Element { ..button("a", 20), parent: "card", placement }]),
+    frame(1000, [row("card", 40, 150), Element { ..button("a", top), parent: "card", placement }]),
+  ]
+
+  animation = Animation { element: "a", start: 900, end: 1200, pace: :free }
+  expect mistakes(record(frames, [animation]), [1100]) == []
 }
