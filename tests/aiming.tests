@@ -121,10 +121,8 @@ fn Play.new(nodes: [Node; count], late: Pick?) -> Play {
 // No audit could tell a change from an animation that allows the very same at the same time.
 fn Play.passes_for_animation(self, turn: Turn) -> Bool {
   match (turn.declared, turn.undeclared) {
-    (:zoom(root, _), :resize(index, _, _)) => @real.is_within(index, root)
-    (:zoom(root, _), :push(index, _, _)) =>
-      @real.is_within(index, root) or @real.is_within(root, index)
-    (:slide(root, _, _, false), :push(index, _, _)) => @real.is_within(root, index)
+    (:zoom(root, _), :resize(index, _, _) | :push(index, _, _)) => @real.is_within(index, root)
+    (:slide(root, _, _, false), :push(index, _, _)) => index == root
     else => false
   }
 }
