@@ -42,6 +42,8 @@
 - A press before the first frame isn't judged, and one after the last lands on the last.
 - Between two frames in which a free animation runs, every change to the place and size of its
   element and its descendants is taken to be the animation's, even from or to an empty box.
+- A press never allows for an ancestor's jump, even where an animation keeps the element that it
+  carries from counting as a shift.
 - A free animation's growth counts in pixels, so an undeclared change of size before it still counts
   in full after it.
 - If nothing pressable was at a point, a press there is wrong only if an element jumped under it.

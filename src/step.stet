@@ -50,45 +50,55 @@ pub fn Step.jump(self, index: Int) -> Offset {
   Offset { x: @across[index].jump, y: @down[index].jump }
 }
 
-// Moves and resizes the boxes of an earlier scene's elements as this step would have, if nothing
-// had been unexpected.
+// Moves and resizes the boxes of an earlier scene's elements as this step would have, if only the
+// scrolling and the declared animations had happened.
 pub fn Step.carry_forward(self, earlier: Scene, edit boxes: [Region]) {
   new_indexes = earlier.frame.elements.map(element => @new_indexes[try @before.find(element.id)])
-  for at, move in @expected_moves(earlier, new_indexes) {
-    boxes[at] = boxes[at].moved_by(move)
-    if new_indexes[at] is some(index) { boxes[at] = boxes[at].grown_by(@free_growth(index)) }
+  var moves = List<Offset>()
+  for at, new_index in new_indexes {
+    if new_index is some(index) {
+      moves.push(Offset { x: @across[index].foreseen(), y: @down[index].foreseen() })
+      growth = Offset { x: @across[index].free_growth, y: @down[index].free_growth }
+      boxes[at] = boxes[at].grown_by(growth)
+    } else {
+      moves.push(@move_if_gone(earlier, at, new_indexes, moves))
+    }
+
+    boxes[at] = boxes[at].moved_by(moves[at])
   }
 }
 
-fn Step.free_growth(self, index: Int) -> Offset {
-  Offset { x: @across[index].free_growth, y: @down[index].free_growth }
-}
-
-// An element that's gone would have stayed with what was around it.
-fn Step.expected_moves(self, earlier: Scene, new_indexes: [Int?]) -> List<Offset> {
+// Returns what would be visible of each element of `before`, after its expected move.
+pub fn Step.expected_view(self) -> List<Region> {
   var moves = List<Offset>()
-  for at, new_index in new_indexes {
+  for at, new_index in @new_indexes {
     move = if new_index is some(index) {
       Offset { x: @across[index].explained(), y: @down[index].explained() }
-    } else if earlier.element(at).placement == :fixed {
-      Offset {}
-    } else if earlier.parents[at] is some(parent) {
-      moves[parent].plus(
-        if new_indexes[parent] is some(index) { @scrolled_inside(index) } else { Offset {} }
-      )
     } else {
-      @page_scrolled()
+      @move_if_gone(@before, at, @new_indexes, moves)
     }
 
     moves.push(move)
   }
 
-  moves
+  @before.visible_if_moved(moves)
 }
 
-// Returns what would be visible of each element of `before`, after its expected move.
-pub fn Step.expected_view(self) -> List<Region> {
-  @before.visible_if_moved(@expected_moves(@before, @new_indexes))
+// An element of an earlier scene that's gone would have stayed with what was around it. `moves` has
+// those of the elements before it.
+fn Step.move_if_gone(
+  self,
+  earlier: Scene,
+  at: Int,
+  new_indexes: [Int?],
+  moves: [Offset],
+) -> Offset {
+  if earlier.element(at).placement == :fixed { return Offset {} }
+
+  parent = earlier.parents[at] else return @page_scrolled()
+  moves[parent].plus(
+    if new_indexes[parent] is some(index) { @scrolled_inside(index) } else { Offset {} }
+  )
 }
 
 // How an element's children are expected to move along one axis.
@@ -151,11 +161,28 @@ fn Step.travels(self, axis: Axis, edit timeline: Timeline) -> List<Travel> {
     moved = axis.of(element.rect.x - old_rect.x, element.rect.y - old_rect.y)
     if is_fixed and not @goes_with_parent(around, moved, animated) { around = Surroundings {} }
     leeway = around.leeway.plus(animated)
-    travel = if is_free {
+    var travel = if is_free {
       growth = axis.of(element.rect.width - old_rect.width, element.rect.height - old_rect.height)
       Travel { moved, free_growth: growth }
     } else {
       judge(moved, around.parent, leeway, @tolerance)
+    }
+
+    // An animation moves an element inside its parent, so it doesn't account for the parent's jump.
+    // A fixed element needn't have been carried at all, unless it kept its place in the parent.
+    if moved != 0 and around.parent.unforeseen() != 0 {
+      fits_in_parent = leeway.excess(moved - around.parent.moved) == 0
+      is_animated_in_parent = if is_free {
+        fits_in_parent or not is_fixed
+      } else {
+        fits_in_parent and animated != Leeway {}
+      }
+
+      travel.masked_jump = if is_animated_in_parent {
+        around.parent.unforeseen() - travel.jump
+      } else {
+        around.parent.masked_jump
+      }
     }
 
     travels.push(travel)

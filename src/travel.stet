@@ -28,11 +28,18 @@ pub data Travel {
   jump: Int = 0,
   // How far it jumped inside its parent. This is 0 if it was only carried along.
   own_jump: Int = 0,
+  // How far an ancestor's jump carried it beyond `jump`, under cover of an animation. That's no
+  // shift, but nobody could have foreseen it.
+  masked_jump: Int = 0,
   // How much it grew under a free animation. No other change of size is expected.
   free_growth: Int = 0,
 }
 
 pub fn Travel.explained(self) -> Int { @moved - @jump }
+
+pub fn Travel.unforeseen(self) -> Int { @jump + @masked_jump }
+
+pub fn Travel.foreseen(self) -> Int { @moved - @unforeseen() }
 
 // Judges an element that was allowed to move by `leeway` inside its parent.
 pub fn judge(moved: Int, parent: Travel, leeway: Leeway, tolerance: Length) -> Travel {
