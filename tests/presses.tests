@@ -137,3 +137,21 @@ test "an animated element that's fixed, or stays still, isn't pushed with its pa
   animation = Animation { element: "a", start: 900, end: 1200, pace: :free }
   expect mistakes(record(frames, [animation]), [1100]) == []
 }
+
+// A button slides up by 60 pixels, but it's taken away a third of the way there.
+fn slide_cut_short(top: Int, pace: Pace) -> Recording {
+  frames = [
+    frame(0, [button("a", top)]),
+    frame(1000, [button("a", top - 20)]),
+    frame(1010, []),
+    frame(1020, []),
+  ]
+
+  record(frames, [Animation { element: "a", start: 990, end: 1020, dy: -60, pace }])
+}
+
+test "a target is followed through its own slide, even after it's gone" {
+  pace = each(Pace.steady, Pace.eased)
+  expect mistakes(slide_cut_short(80, pace), [1100]) == ["1100: a removed, hit nothing"]
+  expect mistakes(slide_cut_short(40, pace), [1100]) == []
+}

@@ -86,3 +86,9 @@ test "only a free animation excuses a change of size" {
   expect report_on(frames, [Animation { ..free("panel"), pace: :eased }], 50, 75) == wrong
   expect report_on(frames, [free("link")], 50, 75) == wrong
 }
+
+test "a target that goes during a zoom keeps its size, and its place in its parent" {
+  frames = [frame(0, small()), frame(1200, big().filter(element => element.id != "ok"))]
+  expect report_on(frames, [free("dialog")], 120, 330)
+    == "1250 ms: a press meant for ok hit nothing (removed)"
+}
