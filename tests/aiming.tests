@@ -131,12 +131,10 @@ fn Play.take_turn(edit self, turn: Turn) {
   before = copy @real
   if not @passes_for_animation(turn) { @disturb(turn.undeclared) }
 
-  // An animation only acts on what's in both frames.
-  stays = all_nodes().map(index => before.shows(index) and @real.shows(index))
   end = @frames.size * 10
   match turn.declared {
     :rest => {}
-    :slide(index, x, y, is_steady) => if stays[index] {
+    :slide(index, x, y, is_steady) => {
       pace = if is_steady { Pace.steady } else { Pace.eased }
       (dx, dy) = (x * stride, y * stride)
       @animations.push(Animation { element: "{index}", start: end - 10, end, dx, dy, pace })
@@ -145,7 +143,9 @@ fn Play.take_turn(edit self, turn: Turn) {
     :zoom(root, reshapes) => {
       @animations.push(Animation { element: "{root}", start: end - 10, end, pace: :free })
       for index, reshape in reshapes {
-        if stays[index] and @real.is_within(index, root) { @reshape(index, reshape) }
+        // Nothing says what a zoom would have done to a box that isn't in both frames.
+        stays = before.shows(index) and @real.shows(index)
+        if stays and @real.is_within(index, root) { @reshape(index, reshape) }
       }
     }
   }
