@@ -46,4 +46,7 @@
   carries from counting as a shift.
 - A free animation's growth counts in pixels, so an undeclared change of size before it still counts
   in full after it.
+- A press expects an element that's missing to keep its size, go along with its parent, and follow
+  its own steady animations. An eased one takes it the rest of its distance as it ends, and a free
+  one does nothing to it.
 - If nothing pressable was at a point, a press there is wrong only if an element jumped under it.

@@ -76,7 +76,7 @@ pub fn audit(recording: Recording, options: Options = Options {}) -> Report fail
     step = Step(before, after, edit timeline, options.tolerance)
     flash_finder.watch(step, timeline)
     press_checker.show(before, until: frame.at)
-    press_checker.follow(step)
+    press_checker.follow(step, timeline)
     if shifts.find_disturbance(step) is some(disturbance) {
       if follows_input(frame.at, inputs, options.response_time) {
         responses.push(disturbance.shift)

@@ -8,6 +8,7 @@ import ./geometry { Point, Region }
 import ./recording { Input, Millis }
 import ./scene { Scene }
 import ./step { Step }
+import ./timeline { Timeline }
 
 pub data WrongPress {
   at: Millis,
@@ -61,8 +62,8 @@ pub fn PressChecker.show(edit self, take scene: Scene, until: Millis) {
   }
 }
 
-pub fn PressChecker.follow(edit self, step: Step) {
-  for index in 0..@aims.size { @aims[index].follow(step) }
+pub fn PressChecker.follow(edit self, step: Step, timeline: Timeline) {
+  for index in 0..@aims.size { @aims[index].follow(step, timeline) }
 }
 
 // The last frame stays on the screen for any presses that are left.
@@ -79,7 +80,9 @@ fn PressChecker.land(edit self, scene: Scene, until: Int) {
   }
 }
 
-fn Aim.follow(edit self, step: Step) { step.carry_forward(@seen, edit @boxes) }
+fn Aim.follow(edit self, step: Step, timeline: Timeline) {
+  step.carry_forward(@seen, edit @boxes, timeline)
+}
 
 fn Aim.mistake_on(self, scene: Scene) -> WrongPress? {
   point = @press.point

@@ -52,7 +52,7 @@ pub fn Step.jump(self, index: Int) -> Offset {
 
 // Moves and resizes the boxes of an earlier scene's elements as this step would have, if only the
 // scrolling and the declared animations had happened.
-pub fn Step.carry_forward(self, earlier: Scene, edit boxes: [Region]) {
+pub fn Step.carry_forward(self, earlier: Scene, edit boxes: [Region], timeline: Timeline) {
   new_indexes = earlier.frame.elements.map(element => @new_indexes[try @before.find(element.id)])
   var moves = List<Offset>()
   for at, new_index in new_indexes {
@@ -61,7 +61,8 @@ pub fn Step.carry_forward(self, earlier: Scene, edit boxes: [Region]) {
       growth = Offset { x: @across[index].free_growth, y: @down[index].free_growth }
       boxes[at] = boxes[at].grown_by(growth)
     } else {
-      moves.push(@move_if_gone(earlier, at, new_indexes, moves))
+      own_move = timeline.unseen_move(earlier.element(at).id, @period())
+      moves.push(@move_if_gone(earlier, at, new_indexes, moves).plus(own_move))
     }
 
     boxes[at] = boxes[at].moved_by(moves[at])

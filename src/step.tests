@@ -76,6 +76,7 @@ test "an element that's gone would have scrolled with its parent, unless it was 
   new_scene = Scene(after, screen)
   var timeline = Timeline([])
   var boxes = before.elements.map(element => element.rect.region())
-  Step(old_scene, new_scene, edit timeline, 0).carry_forward(old_scene, edit boxes)
+  step = Step(old_scene, new_scene, edit timeline, 0)
+  step.carry_forward(old_scene, edit boxes, timeline)
   expect boxes == [Rect(0, 10, 100, 80).region(), Rect(0, 60 + expected, 100, 10).region()]
 }

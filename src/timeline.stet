@@ -70,6 +70,28 @@ pub fn Timeline.use_up(edit self, element: Str, period: Period, axis: Axis, dist
   }
 }
 
+// Returns how far an element's animations would have moved it, in a period when it can't be
+// measured. An eased one is only sure to have gone any further once it ends, and a free one never
+// is.
+pub fn Timeline.unseen_move(self, element: Str, period: Period) -> Offset {
+  var move = Offset {}
+  runs = @runs.get(element) else return move
+  for run in runs {
+    if not is_running(run.animation, period) { continue }
+
+    move = move.plus(match run.animation.pace {
+      :eased => if run.animation.end <= period.to { run.left } else { Offset {} }
+      :steady => Offset {
+        x: steady_distance(run.animation, period, :across),
+        y: steady_distance(run.animation, period, :down),
+      }
+      :free => Offset {}
+    })
+  }
+
+  move
+}
+
 // An animation that takes no time belongs to the first frame that's at or after it.
 fn is_running(animation: Animation, period: Period) -> Bool {
   period.from < animation.end and (period.to > animation.start or period.to >= animation.end)
@@ -80,6 +102,11 @@ fn steady_leeway(animation: Animation, period: Period, axis: Axis) -> Leeway {
   from = progress(animation, period.from, axis)
   to = progress(animation, period.to, axis)
   Leeway { low: to.low - from.high, high: to.high - from.low }
+}
+
+// Both ends are rounded the same way, so that the periods add up to the whole distance.
+fn steady_distance(animation: Animation, period: Period, axis: Axis) -> Int {
+  progress(animation, period.to, axis).low - progress(animation, period.from, axis).low
 }
 
 // Returns how far a steady animation has gone, rounded down and up.
