@@ -107,9 +107,10 @@ Proved, for every call that returns:
 - Grouping into episodes loses, repeats and reorders no shift. Where an episode ends is only tested.
 
 Everything else is only tested: causes, flashes, presses, responses, scores and refusals. The tests
-include simulated pages with known pushes, whose pixels are counted one by one, and arbitrary
+include simulated pages with known pushes, whose pixels are counted one by one, pages whose every
+pixel is pressed and compared with a copy that got only the declared changes, and arbitrary
 recordings. A number's range is checked at run time, as it's stored or read from JSON: coordinates
 and sizes may reach a billion pixels, and times 2^53.
 
-A scrolling recording of 600 frames of 2,000 elements takes about 0.1 s. One of 300 frames in which
-all 2,000 jump every time takes about 1 s.
+A recording of 600 frames of 2,000 elements that scroll or unfold takes about 0.1 s. One of 300
+frames in which all 2,000 jump every time takes about 1 s.

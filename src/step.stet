@@ -131,6 +131,8 @@ fn Step.travels(self, axis: Axis, edit timeline: Timeline) -> List<Travel> {
   period = @period()
   page = Surroundings {}.scrolled(axis.of(@page_scrolled().x, @page_scrolled().y))
   var travels = List<Travel>(), insides = List<Surroundings>()
+  travels.reserve(@after.size())
+  insides.reserve(@after.size())
   for index, element in @after.frame.elements {
     invariant travels.size == index and insides.size == index
     invariant every at in 0..index {

@@ -1,6 +1,8 @@
 // Audits large recordings of several shapes, checks the answers and prints how long each took.
 
-import stability { Element, Frame, Input, Point, Recording, Rect, Report, Viewport, audit }
+import stability {
+  Animation, Element, Frame, Input, Point, Recording, Rect, Report, Viewport, audit,
+}
 
 const screen = Viewport { width: 2000, height: 1000 }
 
@@ -8,6 +10,7 @@ data WrongAnswer { recording: Text }
 
 fn main() {
   check("600 frames of 2,000 scrolling rows", scrolling_feed(), report => report.is_stable())
+  check("600 frames of 2,000 unfolding rows", unfolding_list(), report => report.is_stable())
   check("300 frames of 2,000 shaking cells", shaking_grid(), report => {
     report.episodes.size == 1 and report.episodes[0].area == 2000 * 1000
   })
@@ -40,6 +43,23 @@ fn scrolling_feed() -> Recording {
 
   inputs = List.filled_by(50, index => Input { at: index * 190, press: Point { x: 9, y: 500 } })
   Recording { viewport: screen, frames, inputs }
+}
+
+// Every row starts empty and grows in every frame, under one free animation of the list.
+fn unfolding_list() -> Recording {
+  frames = List.filled_by(600, tick => {
+    list = Element { id: "list", rect: Rect(0, 0, 2000, 2000 * tick), clips: true }
+    rows = List.filled_by(2000, row => {
+      rect = Rect(0, row * tick, 2000, tick)
+      Element { id: "row {row}", rect, parent: "list", is_pressable: true }
+    })
+
+    Frame { at: tick * 16, elements: [list] + rows }
+  })
+
+  inputs = List.filled_by(50, index => Input { at: index * 190, press: Point { x: 9, y: 500 } })
+  animation = Animation { element: "list", start: 0, end: 600 * 16, pace: :free }
+  Recording { viewport: screen, frames, inputs, animations: [animation] }
 }
 
 // No two cells of a column line up, so there's an edge at nearly every pixel.
