@@ -1,15 +1,12 @@
 # Notes
 
 ## Open questions about the spec
-- **Does "nearby" mean in time, or on the screen too?** It's taken to mean in time, since one late
-  change often disturbs distant parts of a screen.
-- **Is a jump that follows a press or a key unexpected?** It's taken to be the screen's answer, so
-  it's listed apart and joins no episode. It can still make a later press go wrong.
-- **Does an animation excuse the neighbors that it pushes?** It's taken to cover only its element
-  and what's inside that. Declare one for each neighbor that's meant to move, or a free one for
-  their container.
-- **Is a target that moved, but was still hit, worth listing?** It's taken not to be. Its jump is
-  reported like any other.
+- **Can rule 8 hold for a change that an animation itself could have made?** The boxes can't tell
+  the two apart, so it's taken to be the animation's. That covers any move or resize inside a
+  running free animation, and a push that stays within an eased one's range, unless an ancestor's
+  jump gives it away.
+- **Where would an element that goes during a free animation have been?** Nothing says, so it's
+  taken to keep its last size, and its offset from its parent's top left corner.
 
 ## Rules that must always hold
 1. Movement that my scrolling or my declared animations fully explain is never called a shift.
@@ -23,6 +20,12 @@
 8. A declared animation never hides a press that an undeclared change sent to the wrong element.
 
 ## Other rules that a user would notice
+- Shifts are nearby if they're close in time, however far apart they are on the screen.
+- A shift just after a press or a key is a response, so it's listed apart and joins no episode. It
+  can still make a later press go wrong.
+- An animation covers its element and what's inside that, and not the neighbors that it pushes.
+  Declare one for each neighbor that's meant to move, or a free one for their container.
+- A target that moved but was still hit isn't a wrong press. Its jump is reported like any other.
 - An element's position is its top left corner. One that only grows right or down hasn't jumped.
 - Along an axis, what stays still on the screen hasn't jumped, and nor has what stays still in a
   parent that didn't, whatever the scroll positions say. Browsers scroll to hide changes above.
@@ -40,13 +43,10 @@
 - The frontmost box at a point takes a press, and passes it up to its nearest pressable ancestor.
 - An input at a frame's own time lands on that frame, and isn't what that frame responds to.
 - A press before the first frame isn't judged, and one after the last lands on the last.
-- Between two frames in which a free animation runs, every change to the place and size of its
-  element and its descendants is taken to be the animation's, even from or to an empty box.
-- A press never allows for an ancestor's jump, even where an animation keeps the element that it
-  carries from counting as a shift.
+- Between any two frames in which a free animation runs, a press allows for the changes to the
+  places and sizes of its element and that element's descendants, even from or to an empty box.
 - A free animation's growth counts in pixels, so an undeclared change of size before it still counts
   in full after it.
-- A press expects an element that's missing to keep its size, go along with its parent, and follow
-  its own steady animations. An eased one takes it the rest of its distance as it ends, and a free
-  one does nothing to it.
+- A press expects an element that's missing to go along with its parent, and to follow its own
+  steady animations. An eased one takes it the rest of its distance as it ends.
 - If nothing pressable was at a point, a press there is wrong only if an element jumped under it.
