@@ -1,15 +1,17 @@
-// Plays generated changes on two copies of a page. The real one gets them all, and the foreseen one
-// gets only the scrolling and the declared animations. Every pixel is then pressed, and the audit
-// has to list the presses that would have reached something else on the foreseen page.
+// Plays generated changes on a page. Each frame also starts a foreseen copy of the page, which from
+// then on gets only the scrolling and the declared animations. Every pixel of every frame is
+// pressed, and the audit has to list the presses that would have reached something else on the copy
+// that they were aimed at.
 
 import stability {
-  Animation, Element, Frame, Input, Offset, Pace, Point, Recording, Rect, Viewport, WrongPress,
-  audit,
+  Animation, Element, Frame, Input, Offset, Options, Pace, Point, PressReason, Recording, Rect,
+  Viewport, WrongPress, audit,
 }
 
 const side = 14
 const count = 4
 const most_turns = 5
+const frame_time = 10
 
 type Pick = Int where 0 <= it < count
 type Small = Int where 0 <= it <= 10
@@ -107,7 +109,13 @@ fn Page.frame(self, at: Int) -> Frame {
   Frame { at, elements, scroll: Point { y: @scroll } }
 }
 
-type Play { real: Page, foreseen: Page, frames: List<Frame>, animations: List<Animation> = [] }
+type Play {
+  real: Page,
+  // There's one of each for every frame so far.
+  foreseen: List<Page>,
+  frames: List<Frame>,
+  animations: List<Animation> = [],
+}
 
 fn Play.new(nodes: [Node; count], late: Pick?) -> Play {
   shapes = List.filled_by(count, index => {
@@ -115,7 +123,7 @@ fn Play.new(nodes: [Node; count], late: Pick?) -> Play {
   })
 
   page = Page { nodes, shapes }
-  Play { real: page, foreseen: page, frames: [page.frame(0)] }
+  Play { real: page, foreseen: [page], frames: [page.frame(0)] }
 }
 
 // No audit could tell a change from an animation that allows the very same at the same time.
@@ -131,17 +139,18 @@ fn Play.take_turn(edit self, turn: Turn) {
   before = copy @real
   if not @passes_for_animation(turn) { @disturb(turn.undeclared) }
 
-  end = @frames.size * 10
+  end = @frames.size * frame_time
+  start = end - frame_time
   match turn.declared {
     :rest => {}
     :slide(index, x, y, is_steady) => {
       pace = if is_steady { Pace.steady } else { Pace.eased }
       (dx, dy) = (x * stride, y * stride)
-      @animations.push(Animation { element: "{index}", start: end - 10, end, dx, dy, pace })
+      @animations.push(Animation { element: "{index}", start, end, dx, dy, pace })
       @move(index, dx, dy)
     }
     :zoom(root, reshapes) => {
-      @animations.push(Animation { element: "{root}", start: end - 10, end, pace: :free })
+      @animations.push(Animation { element: "{root}", start, end, pace: :free })
       for index, reshape in reshapes {
         // Nothing says what a zoom would have done to a box that isn't in both frames.
         stays = before.shows(index) and @real.shows(index)
@@ -151,7 +160,8 @@ fn Play.take_turn(edit self, turn: Turn) {
   }
 
   @real.scroll += turn.scroll * stride
-  @foreseen.scroll = @real.scroll
+  for edit page in @foreseen { page.scroll = @real.scroll }
+  @foreseen.push(@real)
   @frames.push(@real.frame(end))
 }
 
@@ -170,65 +180,99 @@ fn Play.disturb(edit self, change: Undeclared) {
 
 fn Play.move(edit self, index: Int, x: Int, y: Int) {
   @real.move(index, x, y)
-  @foreseen.move(index, x, y)
+  for edit page in @foreseen { page.move(index, x, y) }
 }
 
 fn Play.reshape(edit self, index: Int, reshape: Reshape) {
   @move(index, reshape.x * stride, reshape.y * stride)
   was = copy @real.shapes[index]
-  @foreseen.shapes[index].width += reshape.width - was.width
-  @foreseen.shapes[index].height += reshape.height - was.height
+  for edit page in @foreseen {
+    page.shapes[index].width += reshape.width - was.width
+    page.shapes[index].height += reshape.height - was.height
+  }
+
   @real.shapes[index] = Shape { ..was, width: reshape.width, height: reshape.height }
 }
 
 // Where there was nothing to press, only an element that jumped there makes a press wrong.
-fn Play.is_wrong(self, point: Point) -> Bool {
-  if @foreseen.target(point) is some(intended) { return @real.target(point) != intended }
+fn mistake_at(point: Point, foreseen: Page, real: Page) -> PressReason? {
+  intended = foreseen.target(point) else {
+    hit = try real.target(point)
+    has_intruded = foreseen.shows(hit)
+      and not foreseen.is_visible_at(hit, point)
+      and real.corner(hit) != foreseen.corner(hit)
+    return if has_intruded { :intruded } else { none }
+  }
 
-  hit = @real.target(point) else return false
-  @foreseen.shows(hit)
-    and not @foreseen.is_visible_at(hit, point)
-    and @real.corner(hit) != @foreseen.corner(hit)
+  if real.target(point) == intended { return none }
+
+  shape = real.shapes[intended]
+  if not real.shows(intended) or shape.width == 0 or shape.height == 0 { return :removed }
+  if real.is_visible_at(intended, point) { return :covered }
+
+  if real.corner(intended) != foreseen.corner(intended) { :moved } else { :resized }
 }
 
 fn all_points() -> List<Point> {
   List.filled_by(side * side, pixel => Point { x: pixel % side, y: pixel / side })
 }
 
-// The turns take less than the reaction time, so each press is aimed at the first frame.
-fn Play.audit_presses(self) -> List<WrongPress> {
+type Delay = Int where 0 <= it < frame_time
+type Reaction = Int where 0 <= it <= frame_time * (most_turns + 1)
+
+// Presses come `delay` after each frame.
+data Presser { delay: Delay, reaction_time: Reaction }
+
+// Returns the presses that go wrong on the latest frame.
+fn Play.mistakes(self, presser: Presser) -> List<WrongPress> {
+  at = (@frames.size - 1) * frame_time + presser.delay
+  foreseen = @foreseen[max(at - presser.reaction_time, 0) / frame_time]
+  all_points().filter_map(point => WrongPress {
+    at,
+    point,
+    reason: try mistake_at(point, foreseen, @real),
+    intended: id_of(foreseen.target(point)),
+    hit: id_of(@real.target(point)),
+  })
+}
+
+fn Play.audit_presses(self, presser: Presser) -> List<WrongPress> {
   recording = Recording {
     viewport: Viewport { width: side, height: side },
     frames: @frames,
     animations: @animations,
-    inputs: all_points().map(point => Input { at: @frames.size * 10, press: point }),
+    inputs: @frames.flat_map(frame => {
+      all_points().map(point => Input { at: frame.at + presser.delay, press: point })
+    }),
   }
 
-  audit(recording).wrong_presses
+  audit(recording, Options { reaction_time: presser.reaction_time }).wrong_presses
 }
 
 test "no press is wrong on a page that only scrolls, slides and zooms as declared" (
   nodes: [Node; count],
   turns: List<(Sway, Declared)>,
+  presser: Presser,
 ) {
   var play = Play(nodes, none)
   for (scroll, declared) in turns.first_items(most_turns) {
     play.take_turn(Turn { scroll, declared, undeclared: :rest })
   }
 
-  expect play.audit_presses() == []
+  expect play.audit_presses(presser) == []
 }
 
 test "a press is wrong just if the undeclared changes sent it elsewhere" (
   nodes: [Node; count],
   late: Pick?,
   turns: List<Turn>,
+  presser: Presser,
 ) {
-  var play = Play(nodes, late)
-  for turn in turns.first_items(most_turns) { play.take_turn(turn) }
+  var play = Play(nodes, late), mistakes = List<WrongPress>()
+  for turn in turns.first_items(most_turns) {
+    play.take_turn(turn)
+    mistakes.append(play.mistakes(presser))
+  }
 
-  listed = play.audit_presses().map(press => (press.point, press.intended, press.hit))
-  expect listed == all_points().filter(point => play.is_wrong(point)).map(point => {
-    (point, id_of(play.foreseen.target(point)), id_of(play.real.target(point)))
-  })
+  expect play.audit_presses(presser) == mistakes
 }
