@@ -2,9 +2,7 @@
 // would have reached something else on the foreseen copy that they were aimed at.
 
 import stability { Input, Options, Point, PressReason, Recording, WrongPress, audit }
-import ./pages {
-  Declared, Node, Page, Pick, Play, Sway, Turn, count, frame_time, id_of, most_turns, side,
-}
+import ./pages { Node, Page, Pick, Play, Turn, count, frame_time, id_of, most_turns, side }
 
 // Where there was nothing to press, only an element that jumped there makes a press wrong.
 fn mistake_at(point: Point, foreseen: Page, real: Page) -> PressReason? {
@@ -61,13 +59,11 @@ fn Play.audit_presses(self, presser: Presser) -> List<WrongPress> {
 
 test "no press is wrong on a page that only scrolls, slides and zooms as declared" (
   nodes: [Node; count],
-  turns: List<(Sway, Declared)>,
+  turns: List<Turn>,
   presser: Presser,
 ) {
   var play = Play(nodes, none)
-  for (scroll, declared) in turns.first_items(most_turns) {
-    play.take_turn(Turn { scroll, declared, undeclared: :rest })
-  }
+  for turn in turns.first_items(most_turns) { play.take_turn(Turn { ..turn, undeclared: :rest }) }
 
   expect play.audit_presses(presser) == []
 }

@@ -1,7 +1,9 @@
 // Plays generated changes on a page, and records it. Each frame also starts a foreseen copy of the
 // page, which from then on gets only the scrolling and the declared animations.
 
-import stability { Animation, Element, Frame, Offset, Pace, Point, Recording, Rect, Viewport }
+import stability {
+  Animation, Element, Frame, Offset, Pace, Placement, Point, Recording, Rect, Viewport,
+}
 
 pub const side = 14
 pub const count = 4
@@ -10,8 +12,9 @@ pub const frame_time = 10
 
 pub type Pick = Int where 0 <= it < count
 type Small = Int where 0 <= it <= 10
-pub type Sway = Int where -2 <= it <= 2
+type Sway = Int where -2 <= it <= 2
 type Nudge = Int where -1 <= it <= 1
+type Strides = Int where 0 <= it <= 3
 
 // What's declared moves by even distances and a push by odd ones, so they never cancel by chance.
 const stride = 2
@@ -21,7 +24,7 @@ pub data Node {
   // Picks one of the earlier nodes, or the page.
   parent: Pick,
   rect: (Small, Small, Small, Small),
-  is_fixed: Bool,
+  placement: Placement,
   clips: Bool,
   is_pressable: Bool,
 }
@@ -32,20 +35,38 @@ pub type Declared = rest | slide(Pick, Sway, Sway, is_steady: Bool) | zoom(Pick,
 pub type Undeclared = rest | push(Pick, Nudge, Nudge) | resize(Pick, Small, Small) | toggle(Pick)
 
 // What happens between two frames.
-pub data Turn { scroll: Sway, declared: Declared, undeclared: Undeclared }
+pub data Turn {
+  scroll: (Sway, Sway)?,
+  inner_scroll: (Pick, Sway, Sway)?,
+  // How much of the scrolling around it each sticky box sits out.
+  sticking: Strides,
+  // Whether the fixed boxes go along with their parents, as they do in one that's transformed.
+  carries_fixed: Bool,
+  declared: Declared,
+  undeclared: Undeclared,
+}
 
 // `moved` is inside the parent. A foreseen size can be less than zero.
-pub data Shape { moved: Offset = Offset {}, width: Int, height: Int, is_hidden: Bool = false }
-pub data Page { nodes: [Node; count], shapes: List<Shape>, scroll: Int = 0 }
+pub data Shape {
+  moved: Offset = Offset {},
+  width: Int,
+  height: Int,
+  scroll: Point = Point {},
+  is_hidden: Bool = false,
+}
+
+pub data Page { nodes: [Node; count], shapes: List<Shape>, scroll: Point = Point {} }
 
 fn Page.parent(self, index: Int) -> Int? {
   pick = @nodes[index].parent % (index + 1)
   if pick == index { none } else { pick }
 }
 
+fn Page.is_fixed(self, index: Int) -> Bool { @nodes[index].placement == :fixed }
+
 // The node that carries and clips this one.
 fn Page.holder(self, index: Int) -> Int? {
-  if @nodes[index].is_fixed { none } else { @parent(index) }
+  if @is_fixed(index) { none } else { @parent(index) }
 }
 
 fn Page.is_within(self, index: Int, ancestor: Int) -> Bool {
@@ -62,11 +83,56 @@ fn Page.move(edit self, index: Int, x: Int, y: Int) {
 }
 
 pub fn Page.corner(self, index: Int) -> Point {
-  var corner = Point { x: @nodes[index].rect.0, y: @nodes[index].rect.1 }, at = index
-  loop {
-    corner = Point { x: corner.x + @shapes[at].moved.x, y: corner.y + @shapes[at].moved.y }
-    if @nodes[at].is_fixed { return corner }
-    at = @parent(at) else return Point { ..corner, y: corner.y - @scroll }
+  origin = if @is_fixed(index) { Point {} } else { @origin_in(@parent(index)) }
+  Point {
+    x: origin.x + @nodes[index].rect.0 + @shapes[index].moved.x,
+    y: origin.y + @nodes[index].rect.1 + @shapes[index].moved.y,
+  }
+}
+
+// How far a node, or else the page, has taken its contents from where they began.
+fn Page.origin_in(self, container: Int?) -> Point {
+  index = container else return Point { x: -@scroll.x, y: -@scroll.y }
+  corner = @corner(index)
+  Point {
+    x: corner.x - @nodes[index].rect.0 - @shapes[index].scroll.x,
+    y: corner.y - @nodes[index].rect.1 - @shapes[index].scroll.y,
+  }
+}
+
+// The sum of the scroll positions that a box in the flow would be moved by.
+fn Page.scroll_around(self, index: Int) -> Point {
+  parent = @parent(index) else return @scroll
+  outer = if @is_fixed(parent) { Point {} } else { @scroll_around(parent) }
+  Point { x: outer.x + @shapes[parent].scroll.x, y: outer.y + @shapes[parent].scroll.y }
+}
+
+fn Page.scroll_and_place(edit self, before: Page, staying: [Int], turn: Turn) {
+  if turn.scroll is some((x, y)) { @scroll = scrolled(@scroll, x, y) }
+  if turn.inner_scroll is some((index, x, y)) and staying.has(index) {
+    @shapes[index].scroll = scrolled(@shapes[index].scroll, x, y)
+  }
+
+  for index in staying { @place(index, before, turn) }
+}
+
+fn scrolled(scroll: Point, x: Sway, y: Sway) -> Point {
+  Point { x: scroll.x + x * stride, y: scroll.y + y * stride }
+}
+
+// Moves a sticky or a fixed box as a turn says, once the boxes around it have moved.
+fn Page.place(edit self, index: Int, before: Page, turn: Turn) {
+  match @nodes[index].placement {
+    :in_flow => {}
+    :sticky => {
+      (was, now) = (before.scroll_around(index), @scroll_around(index))
+      most = turn.sticking * stride
+      @move(index, (now.x - was.x).clamp(-most, most), (now.y - was.y).clamp(-most, most))
+    }
+    :fixed => if turn.carries_fixed {
+      (was, now) = (before.origin_in(@parent(index)), @origin_in(@parent(index)))
+      @move(index, now.x - was.x, now.y - was.y)
+    }
   }
 }
 
@@ -96,12 +162,13 @@ fn Page.frame(self, at: Int) -> Frame {
     id: "{index}",
     rect: Rect(@corner(index).x, @corner(index).y, @shapes[index].width, @shapes[index].height),
     parent: id_of(@parent(index)),
-    placement: if @nodes[index].is_fixed { :fixed } else { :in_flow },
+    placement: @nodes[index].placement,
     clips: @nodes[index].clips,
     is_pressable: @nodes[index].is_pressable,
+    scroll: @shapes[index].scroll,
   })
 
-  Frame { at, elements, scroll: Point { y: @scroll } }
+  Frame { at, elements, scroll: @scroll }
 }
 
 pub data Play {
@@ -121,22 +188,55 @@ pub fn Play.new(nodes: [Node; count], late: Pick?) -> Play {
   Play { real: page, foreseen: [page], frames: [page.frame(0)] }
 }
 
-// No audit could tell a change from an animation that allows the very same at the same time.
-fn Play.passes_for_animation(self, turn: Turn) -> Bool {
-  match (turn.declared, turn.undeclared) {
-    (:zoom(root, _), :resize(index, _, _) | :push(index, _, _)) => @real.is_within(index, root)
-    (:slide(root, _, _, false), :push(index, _, _)) => index == root
-    else => false
+// No audit could tell a change from one that's expected, and allows the very same at the same time.
+fn Play.passes_for_expected(self, turn: Turn) -> Bool {
+  match turn.undeclared {
+    :rest | :toggle(_) => false
+    :resize(index, _, _) => @is_zoomed(index, turn)
+    :push(pushed, _, _) => @is_zoomed(pushed, turn)
+      or is_eased(pushed, turn)
+      or (turn.carries_fixed and @real.is_fixed(pushed))
+      or any index in 0..count { @real.is_within(index, pushed) and @is_loose(index, turn) }
   }
 }
 
-pub fn Play.take_turn(edit self, turn: Turn) {
-  before = copy @real
-  if not @passes_for_animation(turn) { @disturb(turn.undeclared) }
+// Says whether a box might fairly have moved as far as it did without its parent's help.
+fn Play.is_loose(self, index: Int, turn: Turn) -> Bool {
+  match @real.nodes[index].placement {
+    :in_flow => false
+    :sticky => turn.scroll is not none or turn.inner_scroll is not none
+    :fixed => turn.carries_fixed and (@is_zoomed(index, turn) or is_eased(index, turn))
+  }
+}
 
+fn Play.is_zoomed(self, index: Int, turn: Turn) -> Bool {
+  turn.declared is :zoom(root, _) and @real.is_within(index, root)
+}
+
+fn is_eased(index: Int, turn: Turn) -> Bool {
+  turn.declared is :slide(slid, _, _, false) and slid == index
+}
+
+pub fn Play.take_turn(edit self, turn: Turn) {
+  before = copy self
+  if not @passes_for_expected(turn) { @disturb(turn.undeclared) }
+
+  // Nothing says how a box that isn't in both frames would have zoomed, scrolled or stuck.
+  staying = all_nodes().filter(index => before.real.shows(index) and @real.shows(index))
+  @animate(turn.declared, staying)
+  @real.scroll_and_place(before.real, staying, turn)
+  for at in 0..@foreseen.size {
+    @foreseen[at].scroll_and_place(before.foreseen[at], staying, turn)
+  }
+
+  @foreseen.push(@real)
+  @frames.push(@real.frame(@frames.size * frame_time))
+}
+
+fn Play.animate(edit self, declared: Declared, staying: [Int]) {
   end = @frames.size * frame_time
   start = end - frame_time
-  match turn.declared {
+  match declared {
     :rest => {}
     :slide(index, x, y, is_steady) => {
       pace = if is_steady { Pace.steady } else { Pace.eased }
@@ -146,18 +246,11 @@ pub fn Play.take_turn(edit self, turn: Turn) {
     }
     :zoom(root, reshapes) => {
       @animations.push(Animation { element: "{root}", start, end, pace: :free })
-      for index, reshape in reshapes {
-        // Nothing says what a zoom would have done to a box that isn't in both frames.
-        stays = before.shows(index) and @real.shows(index)
-        if stays and @real.is_within(index, root) { @reshape(index, reshape) }
+      for index in staying {
+        if @real.is_within(index, root) { @reshape(index, reshapes[index]) }
       }
     }
   }
-
-  @real.scroll += turn.scroll * stride
-  for edit page in @foreseen { page.scroll = @real.scroll }
-  @foreseen.push(@real)
-  @frames.push(@real.frame(end))
 }
 
 fn Play.disturb(edit self, change: Undeclared) {
