@@ -122,6 +122,15 @@ fn Surroundings.scrolled(self, distance: Int) -> Surroundings {
   }
 }
 
+// Returns how far an element's eased animations may have taken it, if it moved in these
+// surroundings. What stays still, on the screen or in its parent, needs no animation to explain it.
+fn Surroundings.eased_part(self, moved: Int, scheduled: Leeway) -> Leeway {
+  inside = moved - @parent.moved
+  others = @leeway.plus(scheduled)
+  part = Leeway { low: inside - others.high, high: inside - others.low }
+  if moved == 0 or inside == 0 { part.joined_with(Leeway {}) } else { part }
+}
+
 fn Step.travels(self, axis: Axis, edit timeline: Timeline) -> List<Travel> {
   claim result.size == @after.size()
   claim every index, travel in result {
@@ -162,6 +171,7 @@ fn Step.travels(self, axis: Axis, edit timeline: Timeline) -> List<Travel> {
 
     old_rect = @before.element(old_index).rect
     moved = axis.of(element.rect.x - old_rect.x, element.rect.y - old_rect.y)
+    in_parent = copy around
     if is_fixed and not @goes_with_parent(around, moved, animated) { around = Surroundings {} }
     leeway = around.leeway.plus(animated)
     var travel = if is_free {
@@ -190,8 +200,14 @@ fn Step.travels(self, axis: Axis, edit timeline: Timeline) -> List<Travel> {
 
     travels.push(travel)
 
-    if not is_free and moved != 0 and moved != around.parent.moved {
-      eased = around.leeway.plus(allowance.scheduled).excess(moved - around.parent.moved)
+    if allowance.has_eased and not is_free {
+      var eased = around.eased_part(moved, allowance.scheduled)
+
+      // A fixed element that fits the screen may have gone with its parent all the same.
+      if is_fixed and @fits_in(in_parent, moved, animated) {
+        eased = eased.joined_with(in_parent.eased_part(moved, allowance.scheduled))
+      }
+
       timeline.use_up(element.id, period, axis, eased)
     }
 
@@ -228,8 +244,11 @@ fn Step.placement(self, index: Int) -> Placement {
 // browser does move one with a parent that's transformed.
 fn Step.goes_with_parent(self, around: Surroundings, moved: Int, animated: Leeway) -> Bool {
   on_screen = judge(moved, Travel {}, animated, @tolerance)
-  in_parent = judge(moved, around.parent, around.leeway.plus(animated), @tolerance)
-  on_screen.jump != 0 and in_parent.own_jump == 0
+  on_screen.jump != 0 and @fits_in(around, moved, animated)
+}
+
+fn Step.fits_in(self, around: Surroundings, moved: Int, animated: Leeway) -> Bool {
+  judge(moved, around.parent, around.leeway.plus(animated), @tolerance).own_jump == 0
 }
 
 fn Step.page_scrolled(self) -> Offset { scroll_move(@before.frame.scroll, @after.frame.scroll) }

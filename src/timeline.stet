@@ -35,30 +35,35 @@ pub fn Timeline.is_animating(self, element: Str, period: Period) -> Bool {
 pub data Allowance {
   scheduled: Leeway = Leeway {},
   eased: Leeway = Leeway {},
+  // Whether an eased one is running, even if it has nothing left.
+  has_eased: Bool = false,
   // Whether it and all its descendants may go anywhere.
   is_free: Bool = false,
 }
 
 pub fn Timeline.allowance(self, element: Str, period: Period, axis: Axis) -> Allowance {
-  var scheduled = Leeway {}, eased = Leeway {}
+  var scheduled = Leeway {}, eased = Leeway {}, has_eased = false
   runs = @runs.get(element) else return Allowance {}
   for run in runs {
     if not is_running(run.animation, period) { continue }
 
     match run.animation.pace {
-      :eased => eased = eased.plus(Leeway.up_to(axis.of(run.left.x, run.left.y)))
+      :eased => {
+        eased = eased.plus(Leeway.up_to(axis.of(run.left.x, run.left.y)))
+        has_eased = true
+      }
       :steady => scheduled = scheduled.plus(steady_leeway(run.animation, period, axis))
       :free => return Allowance { is_free: true }
     }
   }
 
-  Allowance { scheduled, eased }
+  Allowance { scheduled, eased, has_eased }
 }
 
-// Takes a movement out of an element's eased animations, so that it's excused only once. Those that
-// end soonest go first, which leaves the most for later frames.
-pub fn Timeline.use_up(edit self, element: Str, period: Period, axis: Axis, distance: Int) {
-  var rest = distance
+// Takes the least that an element's eased animations can have gone out of what they have left, so
+// that it's excused only once. Those that end soonest go first, which leaves the most for later.
+pub fn Timeline.use_up(edit self, element: Str, period: Period, axis: Axis, gone: Leeway) {
+  var rest = -gone.excess(0)
   edit runs = @runs.get(element) else return
   for edit run in runs {
     if run.animation.pace != :eased or not is_running(run.animation, period) { continue }

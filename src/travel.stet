@@ -16,6 +16,11 @@ pub fn Leeway.plus(self, other: Leeway) -> Leeway {
   Leeway { low: @low + other.low, high: @high + other.high }
 }
 
+// Allows what either one does, and all that's between them.
+pub fn Leeway.joined_with(self, other: Leeway) -> Leeway {
+  Leeway { low: min(@low, other.low), high: max(@high, other.high) }
+}
+
 // Returns how far a distance is from the nearest one that's allowed, with its direction.
 pub fn Leeway.excess(self, distance: Int) -> Int {
   if distance > @high { distance - @high } else if distance < @low { distance - @low } else { 0 }

@@ -98,6 +98,18 @@ test "an animation and a scroll are both subtracted" {
   expect jumps_in(record(frames, [slide(0, 10, 20, :steady)])) == []
 }
 
+// Its first 10 pixels would also fit its own animation, which hasn't begun to move it.
+test "a fixed element that goes along with its parent keeps all of its own animation" {
+  frames = [(0, 0, 0), (10, 10, 10), (20, 10, 60)].map(((at, sheet, toast)) => frame(at, [
+    row("sheet", sheet, 100),
+    Element { ..row("toast", toast, 20, "sheet"), placement: :fixed },
+  ]))
+
+  sheet_slide = Animation { ..slide(0, 10, 10), element: "sheet" }
+  expect jumps_in(record(frames, [sheet_slide, slide(0, 20, 50)])) == []
+  expect jumps_in(record(frames, [sheet_slide, slide(0, 20, 45)])) == [(20, "toast", 5)]
+}
+
 test "an animation can't end before it starts" {
   expect audit(record([], [slide(5, 4, 0)])) fails :animation_ends_before_start("toast", 5, 4)
 }
