@@ -15,6 +15,7 @@ type Small = Int where 0 <= it <= 10
 type Sway = Int where -2 <= it <= 2
 type Nudge = Int where -1 <= it <= 1
 type Strides = Int where 0 <= it <= 3
+type Turns = Int where 1 <= it <= 4
 
 // What's declared moves by even distances and a push by odd ones, so they never cancel by chance.
 const stride = 2
@@ -31,7 +32,9 @@ pub data Node {
 
 // A zoom moves each box of a subtree inside its parent, and gives it a new size.
 pub data Reshape { x: Sway, y: Sway, width: Small, height: Small }
-pub type Declared = rest | slide(Pick, Sway, Sway, is_steady: Bool) | zoom(Pick, [Reshape; count])
+
+// An animation that starts with a turn. A slide is given by how far it goes in an average turn.
+pub type Declared = rest | slide(Pick, Sway, Sway, Turns, is_steady: Bool) | zoom(Pick, Turns)
 pub type Undeclared = rest | push(Pick, Nudge, Nudge) | resize(Pick, Small, Small) | toggle(Pick)
 
 // What happens between two frames.
@@ -43,8 +46,13 @@ pub data Turn {
   // Whether the fixed boxes go along with their parents, as they do in one that's transformed.
   carries_fixed: Bool,
   declared: Declared,
+  // How many average turns' worth each eased slide goes, and what each zoom does.
+  haste: Strides,
+  reshapes: [Reshape; count],
   undeclared: Undeclared,
 }
+
+fn Turn.scrolls(self) -> Bool { @scroll is not none or @inner_scroll is not none }
 
 // `moved` is inside the parent. A foreseen size can be less than zero.
 pub data Shape {
@@ -88,6 +96,11 @@ pub fn Page.corner(self, index: Int) -> Point {
     x: origin.x + @nodes[index].rect.0 + @shapes[index].moved.x,
     y: origin.y + @nodes[index].rect.1 + @shapes[index].moved.y,
   }
+}
+
+fn Page.moved_since(self, before: Page, index: Int) -> Offset {
+  (was, now) = (before.corner(index), @corner(index))
+  Offset { x: now.x - was.x, y: now.y - was.y }
 }
 
 // How far a node, or else the page, has taken its contents from where they began.
@@ -171,12 +184,36 @@ fn Page.frame(self, at: Int) -> Frame {
   Frame { at, elements, scroll: @scroll }
 }
 
+// An animation that's under way.
+pub data Run {
+  index: Int,
+  pace: Pace,
+  turns_left: Int,
+  average: Offset = Offset {},
+  left: Offset = Offset {},
+  // Whether the frames have shown just how far it has gone.
+  is_plain: Bool = true,
+}
+
+// An eased slide waits while its box is missing, unless its time is up.
+fn Run.gain(self, haste: Strides, is_staying: Bool) -> Offset {
+  if @pace != :eased { return @average }
+  if @turns_left == 1 { return @left }
+  if not is_staying { return Offset {} }
+
+  Offset {
+    x: (@average.x * haste).clamp(-@left.x.abs(), @left.x.abs()),
+    y: (@average.y * haste).clamp(-@left.y.abs(), @left.y.abs()),
+  }
+}
+
 pub data Play {
   real: Page,
   // There's one of each for every frame so far.
   foreseen: List<Page>,
   frames: List<Frame>,
   animations: List<Animation> = [],
+  runs: List<Run> = [],
 }
 
 pub fn Play.new(nodes: [Node; count], late: Pick?) -> Play {
@@ -191,10 +228,12 @@ pub fn Play.new(nodes: [Node; count], late: Pick?) -> Play {
 // No audit could tell a change from one that's expected, and allows the very same at the same time.
 fn Play.passes_for_expected(self, turn: Turn) -> Bool {
   match turn.undeclared {
-    :rest | :toggle(_) => false
-    :resize(index, _, _) => @is_zoomed(index, turn)
-    :push(pushed, _, _) => @is_zoomed(pushed, turn)
-      or is_eased(pushed, turn)
+    :rest => false
+    // Nor could it follow a missing box through the rest of a slide, unless it knew what was left.
+    :toggle(toggled) => @runs.any(run => not run.is_plain and @real.is_within(run.index, toggled))
+    :resize(index, _, _) => @is_zoomed(index)
+    :push(pushed, _, _) => @is_zoomed(pushed)
+      or @is_eased(pushed)
       or (turn.carries_fixed and @real.is_fixed(pushed))
       or any index in 0..count { @real.is_within(index, pushed) and @is_loose(index, turn) }
   }
@@ -204,53 +243,96 @@ fn Play.passes_for_expected(self, turn: Turn) -> Bool {
 fn Play.is_loose(self, index: Int, turn: Turn) -> Bool {
   match @real.nodes[index].placement {
     :in_flow => false
-    :sticky => turn.scroll is not none or turn.inner_scroll is not none
-    :fixed => turn.carries_fixed and (@is_zoomed(index, turn) or is_eased(index, turn))
+    :sticky => turn.scrolls()
+    :fixed => turn.carries_fixed and (@is_zoomed(index) or @is_eased(index))
   }
 }
 
-fn Play.is_zoomed(self, index: Int, turn: Turn) -> Bool {
-  turn.declared is :zoom(root, _) and @real.is_within(index, root)
+fn Play.is_zoomed(self, index: Int) -> Bool {
+  @runs.any(run => run.pace == :free and @real.is_within(index, run.index))
 }
 
-fn is_eased(index: Int, turn: Turn) -> Bool {
-  turn.declared is :slide(slid, _, _, false) and slid == index
+fn Play.is_eased(self, index: Int) -> Bool {
+  @runs.any(run => run.pace == :eased and run.index == index)
 }
 
 pub fn Play.take_turn(edit self, turn: Turn) {
+  @start(turn.declared)
   before = copy self
   if not @passes_for_expected(turn) { @disturb(turn.undeclared) }
 
   // Nothing says how a box that isn't in both frames would have zoomed, scrolled or stuck.
   staying = all_nodes().filter(index => before.real.shows(index) and @real.shows(index))
-  @animate(turn.declared, staying)
+  for index in staying {
+    if @is_zoomed(index) { @reshape(index, turn.reshapes[index]) }
+  }
+
+  gains = @runs.map(run => run.gain(turn.haste, staying.has(run.index)))
+  for at, gain in gains { @move(@runs[at].index, gain.x, gain.y) }
+
   @real.scroll_and_place(before.real, staying, turn)
   for at in 0..@foreseen.size {
     @foreseen[at].scroll_and_place(before.foreseen[at], staying, turn)
   }
 
+  @advance_runs(gains, before.real, turn)
   @foreseen.push(@real)
   @frames.push(@real.frame(@frames.size * frame_time))
 }
 
-fn Play.animate(edit self, declared: Declared, staying: [Int]) {
-  end = @frames.size * frame_time
-  start = end - frame_time
-  match declared {
-    :rest => {}
-    :slide(index, x, y, is_steady) => {
-      pace = if is_steady { Pace.steady } else { Pace.eased }
-      (dx, dy) = (x * stride, y * stride)
-      @animations.push(Animation { element: "{index}", start, end, dx, dy, pace })
-      @move(index, dx, dy)
-    }
-    :zoom(root, reshapes) => {
-      @animations.push(Animation { element: "{root}", start, end, pace: :free })
-      for index in staying {
-        if @real.is_within(index, root) { @reshape(index, reshapes[index]) }
-      }
+fn Play.start(edit self, declared: Declared) {
+  run = match declared {
+    :rest => return
+    :zoom(index, turns) => Run { index, pace: :free, turns_left: turns }
+    :slide(index, x, y, turns, is_steady) => Run {
+      index,
+      pace: if is_steady { :steady } else { :eased },
+      turns_left: turns,
+      average: Offset { x: x * stride, y: y * stride },
+      left: Offset { x: x * stride * turns, y: y * stride * turns },
     }
   }
+
+  start = (@frames.size - 1) * frame_time
+  end = start + run.turns_left * frame_time
+  (dx, dy) = (run.left.x, run.left.y)
+  @animations.push(Animation { element: "{run.index}", start, end, dx, dy, pace: run.pace })
+  @runs.push(run)
+}
+
+fn Play.advance_runs(edit self, gains: [Offset], before: Page, turn: Turn) {
+  for at, gain in gains {
+    run = copy @runs[at]
+    @runs[at] = Run {
+      ..run,
+      turns_left: run.turns_left - 1,
+      left: Offset { x: run.left.x - gain.x, y: run.left.y - gain.y },
+      is_plain: run.is_plain and (run.pace != :eased or @shows_gain(run.index, gain, before, turn)),
+    }
+  }
+
+  @runs.retain(run => run.turns_left > 0)
+}
+
+// Says whether nothing but an eased slide's gain could be behind what its box just did.
+fn Play.shows_gain(self, index: Int, gain: Offset, before: Page, turn: Turn) -> Bool {
+  if gain == Offset {} { return true }
+
+  parent = @real.parent(index)
+  is_placed_plainly = match @real.nodes[index].placement {
+    :in_flow => true
+    :sticky => not turn.scrolls()
+    :fixed => @real.origin_in(parent) == before.origin_in(parent)
+  }
+
+  // What stays still, on the screen or in its parent, needs no slide to explain it.
+  moved = @real.moved_since(before, index)
+  parent_moved = if parent is some(at) { @real.moved_since(before, at) } else { Offset {} }
+  is_placed_plainly
+    and not @is_zoomed(index)
+    and @runs.count(run => run.pace == :eased and run.index == index) == 1
+    and (gain.x == 0 or (moved.x != 0 and moved.x != parent_moved.x))
+    and (gain.y == 0 or (moved.y != 0 and moved.y != parent_moved.y))
 }
 
 fn Play.disturb(edit self, change: Undeclared) {
