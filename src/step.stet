@@ -184,7 +184,7 @@ fn Step.travels(self, axis: Axis, edit timeline: Timeline) -> List<Travel> {
     // An animation moves an element inside its parent, so it doesn't account for the parent's jump.
     // A fixed element needn't have been carried at all, unless it kept its place in the parent.
     if moved != 0 and around.parent.unforeseen() != 0 {
-      fits_in_parent = leeway.excess(moved - around.parent.moved) == 0
+      fits_in_parent = leeway.excess(moved - around.parent.moved).abs() <= @tolerance
       is_animated_in_parent = if is_free {
         fits_in_parent or not is_fixed
       } else {

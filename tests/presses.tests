@@ -1,5 +1,5 @@
 import stability {
-  Animation, Element, Frame, Input, Pace, Placement, Point, Recording, WrongPress, audit,
+  Animation, Element, Frame, Input, Options, Pace, Placement, Point, Recording, WrongPress, audit,
 }
 import ./helpers { frame, record, row }
 
@@ -125,6 +125,17 @@ test "an animation doesn't excuse a push on an ancestor" {
 
   animation = Animation { element: "a", start: 900, end: 1200, dy: 100, pace }
   expect mistakes(record(frames, [animation]), [1100]) == ["1100: a moved, hit nothing"]
+}
+
+test "nor does it excuse one when a rounding error takes the element backward" {
+  frames = [
+    frame(0, [row("card", 0, 150), Element { ..button("a", 15, 30), parent: "card" }]),
+    frame(1000, [row("card", 40, 150), Element { ..button("a", 54, 30), parent: "card" }]),
+  ]
+
+  recording = record(frames, [Animation { element: "a", start: 900, end: 1200, dy: 100 }])
+  report = audit(pressed(recording, [1100]), Options { tolerance: 1 })
+  expect report.wrong_presses.map(press => press.reason) == [:moved]
 }
 
 test "an animated element that's fixed, or stays still, isn't pushed with its parent" {
