@@ -208,7 +208,7 @@ fn Step.travels(self, axis: Axis, edit timeline: Timeline) -> List<Travel> {
         eased = eased.joined_with(in_parent.eased_part(moved, allowance.scheduled))
       }
 
-      timeline.use_up(element.id, period, axis, eased)
+      timeline.use_up(element.id, period, axis, eased, @tolerance)
     }
 
     scrolled = @scrolled_inside(index)

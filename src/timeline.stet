@@ -1,6 +1,6 @@
 // Says how far the declared animations let each element move between two frames.
 
-import ./geometry { Axis, Offset }
+import ./geometry { Axis, Length, Offset }
 import ./recording { Animation, InvalidRecording, Millis }
 import ./travel { Leeway }
 
@@ -62,7 +62,14 @@ pub fn Timeline.allowance(self, element: Str, period: Period, axis: Axis) -> All
 
 // Takes the least that an element's eased animations can have gone out of what they have left, so
 // that it's excused only once. Those that end soonest go first, which leaves the most for later.
-pub fn Timeline.use_up(edit self, element: Str, period: Period, axis: Axis, gone: Leeway) {
+pub fn Timeline.use_up(
+  edit self,
+  element: Str,
+  period: Period,
+  axis: Axis,
+  gone: Leeway,
+  tolerance: Length,
+) {
   var rest = -gone.excess(0)
   edit runs = @runs.get(element) else return
   for edit run in runs {
@@ -70,8 +77,19 @@ pub fn Timeline.use_up(edit self, element: Str, period: Period, axis: Axis, gone
 
     edit left = if axis == :across { run.left.x } else { run.left.y }
     beyond = Leeway.up_to(left).excess(rest)
-    left -= rest - beyond
+    distance = axis.of(run.animation.dx, run.animation.dy)
+    left = regained(left - (rest - beyond), distance, gone, tolerance)
     rest = beyond
+  }
+}
+
+// A rounding error that went forward was taken out of what's left of an animation's distance. So
+// one that goes backward is put back, or the errors would add up.
+fn regained(left: Int, distance: Int, gone: Leeway, tolerance: Length) -> Int {
+  if distance > 0 {
+    min(left + (-gone.low).clamp(0, tolerance), distance)
+  } else {
+    max(left - gone.high.clamp(0, tolerance), distance)
   }
 }
 

@@ -1,4 +1,4 @@
-import stability { Animation, Element, Pace, Placement, Recording, audit }
+import stability { Animation, Element, Options, Pace, Placement, Recording, audit }
 import ./helpers { frame, record, row, shifts_in }
 
 fn slide(start: Int, end: Int, dy: Int, pace: Pace = :eased) -> Animation {
@@ -6,9 +6,9 @@ fn slide(start: Int, end: Int, dy: Int, pace: Pace = :eased) -> Animation {
 }
 
 // Each jump's time, element and distance.
-fn jumps_in(recording: Recording) -> List<(Int, Text, Int)> {
+fn jumps_in(recording: Recording, tolerance: Int = 0) -> List<(Int, Text, Int)> {
   var jumps = List<(Int, Text, Int)>()
-  for shift in shifts_in(recording) {
+  for shift in shifts_in(recording, Options { tolerance }) {
     for jump in shift.jumps { jumps.push((shift.at, jump.element, jump.by.y)) }
   }
 
@@ -16,9 +16,13 @@ fn jumps_in(recording: Recording) -> List<(Int, Text, Int)> {
 }
 
 // The toast is at each of these tops in turn, 10 ms apart.
-fn jumps_of(tops: [Int], take animations: List<Animation>) -> List<(Int, Text, Int)> {
+fn jumps_of(
+  tops: [Int],
+  take animations: List<Animation>,
+  tolerance: Int = 0,
+) -> List<(Int, Text, Int)> {
   frames = List.filled_by(tops.size, index => frame(index * 10, [row("toast", tops[index], 20)]))
-  jumps_in(record(frames, animations))
+  jumps_in(record(frames, animations), tolerance)
 }
 
 test "an eased animation may go at any speed" {
@@ -30,6 +34,18 @@ test "an eased animation excuses its distance once, in its direction and in its 
   expect jumps_of([0, 60, 120], [slide(0, 20, 100)]) == [(20, "toast", 20)]
   expect jumps_of([50, 45], [slide(0, 20, 100)]) == [(10, "toast", -5)]
   expect jumps_of([0, 1, 3, 6], [slide(10, 20, 100)]) == [(10, "toast", 1), (30, "toast", 3)]
+}
+
+test "rounding errors don't add up against an eased animation, or stretch it" {
+  down = [slide(0, 60, 50)]
+  expect jumps_of([0, 1, 0, 1, 0, 1, 51], down, tolerance: 1) == []
+  expect jumps_of([0, 1, 0, 1, 0, 1, 52], down, tolerance: 1) == [(60, "toast", 2)]
+  expect jumps_of([0, 1, 2, 3, 4, 5, 52], down, tolerance: 1) == [(60, "toast", 2)]
+  expect jumps_of([9, 8, 7, 6, 5, 4, 56], down, tolerance: 1) == [(60, "toast", 2)]
+
+  up = [slide(0, 60, -50)]
+  expect jumps_of([60, 59, 60, 59, 60, 59, 9], up, tolerance: 1) == []
+  expect jumps_of([60, 59, 60, 59, 60, 59, 8], up, tolerance: 1) == [(60, "toast", -2)]
 }
 
 test "a steady animation may round either way, but has to keep its speed" {
