@@ -1,8 +1,10 @@
-// Presses every pixel of every frame of a generated page. The audit has to list the presses that
-// would have reached something else on the foreseen copy that they were aimed at.
+// Presses all over every frame of a generated page. The audit has to list the presses that would
+// have reached something else on the foreseen copy that they were aimed at.
 
 import stability { Input, Options, Point, PressReason, Recording, WrongPress, audit }
-import ./pages { Node, Page, Pick, Play, Turn, count, frame_time, id_of, most_turns, side }
+import ./pages {
+  Node, Page, Pick, Play, Precision, Turn, count, frame_time, id_of, most_turns, side,
+}
 
 // Where there was nothing to press, only an element that jumped there makes a press wrong.
 fn mistake_at(point: Point, foreseen: Page, real: Page) -> PressReason? {
@@ -23,21 +25,27 @@ fn mistake_at(point: Point, foreseen: Page, real: Page) -> PressReason? {
   if real.corner(intended) != foreseen.corner(intended) { :moved } else { :resized }
 }
 
-fn all_points() -> List<Point> {
-  List.filled_by(side * side, pixel => Point { x: pixel % side, y: pixel / side })
-}
-
 type Delay = Int where 0 <= it < frame_time
 type Reaction = Int where 0 <= it <= frame_time * (most_turns + 1)
+type Inset = Int where 0 <= it <= 4
 
 // Presses come `delay` after each frame.
-data Presser { delay: Delay, reaction_time: Reaction }
+data Presser { delay: Delay, reaction_time: Reaction, inset: Inset }
+
+// There's one in each square unit, which on an exact page is every pixel.
+fn Presser.points(self, precision: Precision) -> List<Point> {
+  unit = precision.unit
+  List.filled_by(side * side, square => Point {
+    x: square % side * unit + @inset % unit,
+    y: square / side * unit + @inset % unit,
+  })
+}
 
 // Returns the presses that go wrong on the latest frame.
 fn Play.mistakes(self, presser: Presser) -> List<WrongPress> {
   at = (@frames.size - 1) * frame_time + presser.delay
   foreseen = @foreseen[max(at - presser.reaction_time, 0) / frame_time]
-  all_points().filter_map(point => WrongPress {
+  presser.points(@real.precision).filter_map(point => WrongPress {
     at,
     point,
     reason: try mistake_at(point, foreseen, @real),
@@ -50,19 +58,22 @@ fn Play.audit_presses(self, presser: Presser) -> List<WrongPress> {
   recording = Recording {
     ..@recording(),
     inputs: @frames.flat_map(frame => {
-      all_points().map(point => Input { at: frame.at + presser.delay, press: point })
+      presser.points(@real.precision)
+        .map(point => Input { at: frame.at + presser.delay, press: point })
     }),
   }
 
-  audit(recording, Options { reaction_time: presser.reaction_time }).wrong_presses
+  options = Options { reaction_time: presser.reaction_time, tolerance: @real.precision.tolerance }
+  audit(recording, options).wrong_presses
 }
 
 test "no press is wrong on a page that only scrolls, slides and zooms as declared" (
   nodes: [Node; count],
   turns: List<Turn>,
+  precision: Precision,
   presser: Presser,
 ) {
-  var play = Play(nodes, none)
+  var play = Play(nodes, none, precision)
   for turn in turns.first_items(most_turns) { play.take_turn(Turn { ..turn, undeclared: :rest }) }
 
   expect play.audit_presses(presser) == []
@@ -72,9 +83,10 @@ test "a press is wrong just if the undeclared changes sent it elsewhere" (
   nodes: [Node; count],
   late: Pick?,
   turns: List<Turn>,
+  precision: Precision,
   presser: Presser,
 ) {
-  var play = Play(nodes, late), mistakes = List<WrongPress>()
+  var play = Play(nodes, late, precision), mistakes = List<WrongPress>()
   for turn in turns.first_items(most_turns) {
     play.take_turn(turn)
     mistakes.append(play.mistakes(presser))

@@ -5,6 +5,7 @@ import stability {
   Animation, Element, Frame, Offset, Pace, Placement, Point, Recording, Rect, Viewport,
 }
 
+// The screen's side, in units.
 pub const side = 14
 pub const count = 4
 pub const most_turns = 5
@@ -17,9 +18,16 @@ type Nudge = Int where -1 <= it <= 1
 type Strides = Int where 0 <= it <= 3
 type Turns = Int where 1 <= it <= 4
 
-// What's declared moves by even distances and a push by odd ones, so they never cancel by chance.
-const stride = 2
-const push_distance = 3
+// What's declared moves by even numbers of units and a push by odd ones, so they never cancel by
+// chance. On a page whose positions are rounded, a unit is more than all the errors together.
+pub table Precision | unit: Int | tolerance: Int {
+  exact             | 1         | 0
+  rounded           | 5         | 1
+}
+
+fn Precision.stride(self) -> Int { 2 * @unit }
+
+const push_units = 3
 
 pub data Node {
   // Picks one of the earlier nodes, or the page.
@@ -50,6 +58,8 @@ pub data Turn {
   haste: Strides,
   reshapes: [Reshape; count],
   undeclared: Undeclared,
+  // Whether each box is now rounded up along each axis, on a page that's rounded.
+  rounding: [(Bool, Bool); count],
 }
 
 fn Turn.scrolls(self) -> Bool { @scroll is not none or @inner_scroll is not none }
@@ -61,9 +71,15 @@ pub data Shape {
   height: Int,
   scroll: Point = Point {},
   is_hidden: Bool = false,
+  rounding: Offset = Offset {},
 }
 
-pub data Page { nodes: [Node; count], shapes: List<Shape>, scroll: Point = Point {} }
+pub data Page {
+  precision: Precision,
+  nodes: [Node; count],
+  shapes: List<Shape>,
+  scroll: Point = Point {},
+}
 
 fn Page.parent(self, index: Int) -> Int? {
   pick = @nodes[index].parent % (index + 1)
@@ -90,11 +106,15 @@ fn Page.move(edit self, index: Int, x: Int, y: Int) {
   @shapes[index].moved.y += y
 }
 
+fn Page.start_of(self, index: Int) -> Point {
+  Point { x: @nodes[index].rect.0 * @precision.unit, y: @nodes[index].rect.1 * @precision.unit }
+}
+
 pub fn Page.corner(self, index: Int) -> Point {
   origin = if @is_fixed(index) { Point {} } else { @origin_in(@parent(index)) }
   Point {
-    x: origin.x + @nodes[index].rect.0 + @shapes[index].moved.x,
-    y: origin.y + @nodes[index].rect.1 + @shapes[index].moved.y,
+    x: origin.x + @start_of(index).x + @shapes[index].moved.x,
+    y: origin.y + @start_of(index).y + @shapes[index].moved.y,
   }
 }
 
@@ -108,8 +128,8 @@ fn Page.origin_in(self, container: Int?) -> Point {
   index = container else return Point { x: -@scroll.x, y: -@scroll.y }
   corner = @corner(index)
   Point {
-    x: corner.x - @nodes[index].rect.0 - @shapes[index].scroll.x,
-    y: corner.y - @nodes[index].rect.1 - @shapes[index].scroll.y,
+    x: corner.x - @start_of(index).x - @shapes[index].scroll.x,
+    y: corner.y - @start_of(index).y - @shapes[index].scroll.y,
   }
 }
 
@@ -121,16 +141,16 @@ fn Page.scroll_around(self, index: Int) -> Point {
 }
 
 fn Page.scroll_and_place(edit self, before: Page, staying: [Int], turn: Turn) {
-  if turn.scroll is some((x, y)) { @scroll = scrolled(@scroll, x, y) }
+  if turn.scroll is some((x, y)) { @scroll = @scrolled(@scroll, x, y) }
   if turn.inner_scroll is some((index, x, y)) and staying.has(index) {
-    @shapes[index].scroll = scrolled(@shapes[index].scroll, x, y)
+    @shapes[index].scroll = @scrolled(@shapes[index].scroll, x, y)
   }
 
   for index in staying { @place(index, before, turn) }
 }
 
-fn scrolled(scroll: Point, x: Sway, y: Sway) -> Point {
-  Point { x: scroll.x + x * stride, y: scroll.y + y * stride }
+fn Page.scrolled(self, scroll: Point, x: Sway, y: Sway) -> Point {
+  Point { x: scroll.x + x * @precision.stride(), y: scroll.y + y * @precision.stride() }
 }
 
 // Moves a sticky or a fixed box as a turn says, once the boxes around it have moved.
@@ -139,7 +159,7 @@ fn Page.place(edit self, index: Int, before: Page, turn: Turn) {
     :in_flow => {}
     :sticky => {
       (was, now) = (before.scroll_around(index), @scroll_around(index))
-      most = turn.sticking * stride
+      most = turn.sticking * @precision.stride()
       @move(index, (now.x - was.x).clamp(-most, most), (now.y - was.y).clamp(-most, most))
     }
     :fixed => if turn.carries_fixed {
@@ -216,12 +236,17 @@ pub data Play {
   runs: List<Run> = [],
 }
 
-pub fn Play.new(nodes: [Node; count], late: Pick?) -> Play {
+pub fn Play.new(nodes: [Node; count], late: Pick?, precision: Precision) -> Play {
   shapes = List.filled_by(count, index => {
-    Shape { width: nodes[index].rect.2, height: nodes[index].rect.3, is_hidden: late == index }
+    (_, _, width, height) = nodes[index].rect
+    Shape {
+      width: width * precision.unit,
+      height: height * precision.unit,
+      is_hidden: late == index,
+    }
   })
 
-  page = Page { nodes, shapes }
+  page = Page { precision, nodes, shapes }
   Play { real: page, foreseen: [page], frames: [page.frame(0)] }
 }
 
@@ -230,7 +255,10 @@ fn Play.passes_for_expected(self, turn: Turn) -> Bool {
   match turn.undeclared {
     :rest => false
     // Nor could it follow a missing box through the rest of a slide, unless it knew what was left.
-    :toggle(toggled) => @runs.any(run => not run.is_plain and @real.is_within(run.index, toggled))
+    :toggle(toggled) => @runs.any(run => {
+      is_known = run.is_plain and (run.pace != :eased or @real.precision == :exact)
+      not is_known and @real.is_within(run.index, toggled)
+    })
     :resize(index, _, _) => @is_zoomed(index)
     :push(pushed, _, _) => @is_zoomed(pushed)
       or @is_eased(pushed)
@@ -259,12 +287,14 @@ fn Play.is_eased(self, index: Int) -> Bool {
 pub fn Play.take_turn(edit self, turn: Turn) {
   @start(turn.declared)
   before = copy self
-  if not @passes_for_expected(turn) { @disturb(turn.undeclared) }
+  change = if @passes_for_expected(turn) { Undeclared.rest } else { turn.undeclared }
+  @disturb(change)
 
   // Nothing says how a box that isn't in both frames would have zoomed, scrolled or stuck.
   staying = all_nodes().filter(index => before.real.shows(index) and @real.shows(index))
   for index in staying {
     if @is_zoomed(index) { @reshape(index, turn.reshapes[index]) }
+    if @real.precision == :rounded { @round(index, turn.rounding[index], change) }
   }
 
   gains = @runs.map(run => run.gain(turn.haste, staying.has(run.index)))
@@ -281,6 +311,7 @@ pub fn Play.take_turn(edit self, turn: Turn) {
 }
 
 fn Play.start(edit self, declared: Declared) {
+  stride = @real.precision.stride()
   run = match declared {
     :rest => return
     :zoom(index, turns) => Run { index, pace: :free, turns_left: turns }
@@ -316,7 +347,7 @@ fn Play.advance_runs(edit self, gains: [Offset], before: Page, turn: Turn) {
 
 // Says whether nothing but an eased slide's gain could be behind what its box just did.
 fn Play.shows_gain(self, index: Int, gain: Offset, before: Page, turn: Turn) -> Bool {
-  if gain == Offset {} { return true }
+  if gain == Offset {} and @real.precision == :exact { return true }
 
   parent = @real.parent(index)
   is_placed_plainly = match @real.nodes[index].placement {
@@ -336,13 +367,14 @@ fn Play.shows_gain(self, index: Int, gain: Offset, before: Page, turn: Turn) -> 
 }
 
 fn Play.disturb(edit self, change: Undeclared) {
+  unit = @real.precision.unit
   match change {
     :rest => {}
-    :push(index, x, y) => @real.move(index, x * push_distance, y * push_distance)
+    :push(index, x, y) => @real.move(index, x * push_units * unit, y * push_units * unit)
     :resize(index, width, height) => @real.shapes[index] = Shape {
       ..@real.shapes[index],
-      width,
-      height,
+      width: width * unit,
+      height: height * unit,
     }
     :toggle(index) => @real.shapes[index].is_hidden = not @real.shapes[index].is_hidden
   }
@@ -353,18 +385,36 @@ fn Play.move(edit self, index: Int, x: Int, y: Int) {
   for edit page in @foreseen { page.move(index, x, y) }
 }
 
-fn Play.reshape(edit self, index: Int, reshape: Reshape) {
-  @move(index, reshape.x * stride, reshape.y * stride)
-  was = copy @real.shapes[index]
-  for edit page in @foreseen {
-    page.shapes[index].width += reshape.width - was.width
-    page.shapes[index].height += reshape.height - was.height
+// A jump is measured with its rounding error, so a box that's pushed is only rounded anew along an
+// axis on which it has an eased slide to take that up.
+fn Play.round(edit self, index: Int, is_up: (Bool, Bool), change: Undeclared) {
+  was = copy @real.shapes[index].rounding
+  var now = Offset { x: Int(is_up.0), y: Int(is_up.1) }
+  if change is :push(pushed, _, _) and @real.is_within(index, pushed) {
+    slides = @runs.filter(run => run.pace == :eased and run.index == index)
+    if slides.all(run => run.left.x == 0) { now.x = was.x }
+    if slides.all(run => run.left.y == 0) { now.y = was.y }
   }
 
-  @real.shapes[index] = Shape { ..was, width: reshape.width, height: reshape.height }
+  @real.shapes[index].rounding = now
+  @move(index, now.x - was.x, now.y - was.y)
+}
+
+fn Play.reshape(edit self, index: Int, reshape: Reshape) {
+  precision = @real.precision
+  @move(index, reshape.x * precision.stride(), reshape.y * precision.stride())
+  was = copy @real.shapes[index]
+  (width, height) = (reshape.width * precision.unit, reshape.height * precision.unit)
+  for edit page in @foreseen {
+    page.shapes[index].width += width - was.width
+    page.shapes[index].height += height - was.height
+  }
+
+  @real.shapes[index] = Shape { ..was, width, height }
 }
 
 pub fn Play.recording(self) -> Recording {
-  viewport = Viewport { width: side, height: side }
+  pixels = side * @real.precision.unit
+  viewport = Viewport { width: pixels, height: pixels }
   Recording { viewport, frames: @frames, animations: @animations }
 }
