@@ -161,6 +161,12 @@ fn Step.travels(self, axis: Axis, edit timeline: Timeline) -> List<Travel> {
     animated = allowance.scheduled.plus(allowance.eased)
     is_free = around.is_free or allowance.is_free
 
+    // Where an eased animation can't be measured, a rounding error may have gone either way.
+    if allowance.has_eased and (is_free or @old_indexes[index] is none) {
+      error = Leeway { low: -@tolerance, high: @tolerance }
+      timeline.use_up(element.id, period, axis, error, @tolerance)
+    }
+
     old_index = @old_indexes[index] else {
       // A new element can't be measured, so it passes on what it was allowed.
       if is_fixed { around = Surroundings {} }

@@ -42,7 +42,7 @@ pub data Allowance {
 }
 
 pub fn Timeline.allowance(self, element: Str, period: Period, axis: Axis) -> Allowance {
-  var scheduled = Leeway {}, eased = Leeway {}, has_eased = false
+  var scheduled = Leeway {}, eased = Leeway {}, has_eased = false, is_free = false
   runs = @runs.get(element) else return Allowance {}
   for run in runs {
     if not is_running(run.animation, period) { continue }
@@ -53,11 +53,11 @@ pub fn Timeline.allowance(self, element: Str, period: Period, axis: Axis) -> All
         has_eased = true
       }
       :steady => scheduled = scheduled.plus(steady_leeway(run.animation, period, axis))
-      :free => return Allowance { is_free: true }
+      :free => is_free = true
     }
   }
 
-  Allowance { scheduled, eased, has_eased }
+  if is_free { Allowance { has_eased, is_free } } else { Allowance { scheduled, eased, has_eased } }
 }
 
 // Takes the least that an element's eased animations can have gone out of what they have left, so

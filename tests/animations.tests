@@ -48,6 +48,16 @@ test "rounding errors don't add up against an eased animation, or stretch it" {
   expect jumps_of([60, 59, 60, 59, 60, 59, 8], up, tolerance: 1) == [(60, "toast", -2)]
 }
 
+test "nor do they add up when one is undone during a free animation, or out of sight" {
+  shake = slide(10, 20, 0, :free)
+  expect jumps_of([0, 1, 0, 51], [slide(0, 30, 50), shake], tolerance: 1) == []
+
+  frames =
+    [(0, 0), (10, 1), (30, 0), (40, 51)].map(((at, top)) => frame(at, [row("toast", top, 20)]))
+  blinking = record(frames[..2] + [frame(20, [])] + frames[2..], [slide(0, 40, 50)])
+  expect jumps_in(blinking, tolerance: 1) == []
+}
+
 test "a steady animation may round either way, but has to keep its speed" {
   expect jumps_of([0, each(33, 34), each(66, 67), 100], [slide(0, 30, 100, :steady)]) == []
   expect jumps_of([100, each(66, 67), each(33, 34), 0], [slide(0, 30, -100, :steady)]) == []
