@@ -71,26 +71,36 @@ pub fn Timeline.use_up(
   tolerance: Length,
 ) {
   var rest = -gone.excess(0)
+
+  // A rounding error that went forward was taken out like any other move. So one that may have gone
+  // backward is put back, or the errors would add up.
+  var refund =
+    rounding_error(-gone.low, tolerance).joined_with(rounding_error(-gone.high, tolerance))
   edit runs = @runs.get(element) else return
   for edit run in runs {
     if run.animation.pace != :eased or not is_running(run.animation, period) { continue }
 
     edit left = if axis == :across { run.left.x } else { run.left.y }
     beyond = Leeway.up_to(left).excess(rest)
-    distance = axis.of(run.animation.dx, run.animation.dy)
-    left = regained(left - (rest - beyond), distance, gone, tolerance)
+    left -= rest - beyond
     rest = beyond
+
+    distance = axis.of(run.animation.dx, run.animation.dy)
+    left = if distance > 0 {
+      min(left + refund.high, distance)
+    } else {
+      max(left + refund.low, distance)
+    }
+
+    // So is one that cut short an animation that's ending.
+    if run.animation.end <= period.to {
+      refund = refund.joined_with(rounding_error(left, tolerance))
+    }
   }
 }
 
-// A rounding error that went forward was taken out of what's left of an animation's distance. So
-// one that goes backward is put back, or the errors would add up.
-fn regained(left: Int, distance: Int, gone: Leeway, tolerance: Length) -> Int {
-  if distance > 0 {
-    min(left + (-gone.low).clamp(0, tolerance), distance)
-  } else {
-    max(left - gone.high.clamp(0, tolerance), distance)
-  }
+fn rounding_error(distance: Int, tolerance: Length) -> Leeway {
+  Leeway.up_to(distance.clamp(-tolerance, tolerance))
 }
 
 // Returns how far an element's animations would have moved it, in a period when it can't be

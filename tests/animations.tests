@@ -58,6 +58,10 @@ test "nor do they add up when one is undone during a free animation, or out of s
   expect jumps_in(blinking, tolerance: 1) == []
 }
 
+test "nor when one is undone during a shorter animation" {
+  expect jumps_of([0, 1, 10, 61], [slide(0, 30, 50), slide(10, 20, 10)], tolerance: 1) == []
+}
+
 test "a steady animation may round either way, but has to keep its speed" {
   expect jumps_of([0, each(33, 34), each(66, 67), 100], [slide(0, 30, 100, :steady)]) == []
   expect jumps_of([100, each(66, 67), each(33, 34), 0], [slide(0, 30, -100, :steady)]) == []
