@@ -14,7 +14,7 @@ pub const frame_time = 10
 pub type Pick = Int where 0 <= it < count
 type Small = Int where 0 <= it <= 10
 type Sway = Int where -2 <= it <= 2
-type Nudge = Int where -1 <= it <= 1
+pub type Shove = Int where -5 <= it <= 5
 type Strides = Int where 0 <= it <= 3
 type Turns = Int where 1 <= it <= 4
 
@@ -25,9 +25,9 @@ pub table Precision | unit: Int | tolerance: Int {
   rounded           | 5         | 1
 }
 
-fn Precision.stride(self) -> Int { 2 * @unit }
+pub fn Precision.stride(self) -> Int { 2 * @unit }
 
-const push_units = 3
+pub fn Precision.push(self, shove: Shove) -> Int { (2 * shove - shove.sign()) * @unit }
 
 pub data Node {
   // Picks one of the earlier nodes, or the page.
@@ -43,7 +43,7 @@ pub data Reshape { x: Sway, y: Sway, width: Small, height: Small }
 
 // An animation that starts with a turn. A slide is given by how far it goes in an average turn.
 pub type Declared = rest | slide(Pick, Sway, Sway, Turns, is_steady: Bool) | zoom(Pick, Turns)
-pub type Undeclared = rest | push(Pick, Nudge, Nudge) | resize(Pick, Small, Small) | toggle(Pick)
+pub type Undeclared = rest | push(Pick, Shove, Shove) | resize(Pick, Small, Small) | toggle(Pick)
 
 // What happens between two frames.
 pub data Turn {
@@ -81,19 +81,19 @@ pub data Page {
   scroll: Point = Point {},
 }
 
-fn Page.parent(self, index: Int) -> Int? {
+pub fn Page.parent(self, index: Int) -> Int? {
   pick = @nodes[index].parent % (index + 1)
   if pick == index { none } else { pick }
 }
 
-fn Page.is_fixed(self, index: Int) -> Bool { @nodes[index].placement == :fixed }
+pub fn Page.is_fixed(self, index: Int) -> Bool { @nodes[index].placement == :fixed }
 
 // The node that carries and clips this one.
 fn Page.holder(self, index: Int) -> Int? {
   if @is_fixed(index) { none } else { @parent(index) }
 }
 
-fn Page.is_within(self, index: Int, ancestor: Int) -> Bool {
+pub fn Page.is_within(self, index: Int, ancestor: Int) -> Bool {
   index == ancestor or (@parent(index) is some(parent) and @is_within(parent, ancestor))
 }
 
@@ -124,7 +124,7 @@ fn Page.moved_since(self, before: Page, index: Int) -> Offset {
 }
 
 // How far a node, or else the page, has taken its contents from where they began.
-fn Page.origin_in(self, container: Int?) -> Point {
+pub fn Page.origin_in(self, container: Int?) -> Point {
   index = container else return Point { x: -@scroll.x, y: -@scroll.y }
   corner = @corner(index)
   Point {
@@ -204,19 +204,21 @@ fn Page.frame(self, at: Int) -> Frame {
   Frame { at, elements, scroll: @scroll }
 }
 
-// An animation that's under way.
+// An animation that ran in the latest turn.
 pub data Run {
   index: Int,
   pace: Pace,
   turns_left: Int,
+  distance: Offset = Offset {},
   average: Offset = Offset {},
+  gain: Offset = Offset {},
   left: Offset = Offset {},
   // Whether the frames have shown just how far it has gone.
   is_plain: Bool = true,
 }
 
 // An eased slide waits while its box is missing, unless its time is up.
-fn Run.gain(self, haste: Strides, is_staying: Bool) -> Offset {
+fn Run.next_gain(self, haste: Strides, is_staying: Bool) -> Offset {
   if @pace != :eased { return @average }
   if @turns_left == 1 { return @left }
   if not is_staying { return Offset {} }
@@ -276,18 +278,20 @@ fn Play.is_loose(self, index: Int, turn: Turn) -> Bool {
   }
 }
 
-fn Play.is_zoomed(self, index: Int) -> Bool {
+pub fn Play.is_zoomed(self, index: Int) -> Bool {
   @runs.any(run => run.pace == :free and @real.is_within(index, run.index))
 }
 
-fn Play.is_eased(self, index: Int) -> Bool {
+pub fn Play.is_eased(self, index: Int) -> Bool {
   @runs.any(run => run.pace == :eased and run.index == index)
 }
 
-pub fn Play.take_turn(edit self, turn: Turn) {
+// An undeclared change that could pass for an expected one is left out, unless it's forced.
+pub fn Play.take_turn(edit self, turn: Turn, is_forced: Bool = false) {
+  @runs.retain(run => run.turns_left > 0)
   @start(turn.declared)
   before = copy self
-  change = if @passes_for_expected(turn) { Undeclared.rest } else { turn.undeclared }
+  change = if is_forced or not @passes_for_expected(turn) { turn.undeclared } else { :rest }
   @disturb(change)
 
   // Nothing says how a box that isn't in both frames would have zoomed, scrolled or stuck.
@@ -297,7 +301,7 @@ pub fn Play.take_turn(edit self, turn: Turn) {
     if @real.precision == :rounded { @round(index, turn.rounding[index], change) }
   }
 
-  gains = @runs.map(run => run.gain(turn.haste, staying.has(run.index)))
+  gains = @runs.map(run => run.next_gain(turn.haste, staying.has(run.index)))
   for at, gain in gains { @move(@runs[at].index, gain.x, gain.y) }
 
   @real.scroll_and_place(before.real, staying, turn)
@@ -320,15 +324,15 @@ fn Play.start(edit self, declared: Declared) {
       pace: if is_steady { :steady } else { :eased },
       turns_left: turns,
       average: Offset { x: x * stride, y: y * stride },
-      left: Offset { x: x * stride * turns, y: y * stride * turns },
+      distance: Offset { x: x * stride * turns, y: y * stride * turns },
     }
   }
 
   start = (@frames.size - 1) * frame_time
   end = start + run.turns_left * frame_time
-  (dx, dy) = (run.left.x, run.left.y)
+  (dx, dy) = (run.distance.x, run.distance.y)
   @animations.push(Animation { element: "{run.index}", start, end, dx, dy, pace: run.pace })
-  @runs.push(run)
+  @runs.push(Run { ..run, left: run.distance })
 }
 
 fn Play.advance_runs(edit self, gains: [Offset], before: Page, turn: Turn) {
@@ -337,12 +341,11 @@ fn Play.advance_runs(edit self, gains: [Offset], before: Page, turn: Turn) {
     @runs[at] = Run {
       ..run,
       turns_left: run.turns_left - 1,
+      gain,
       left: Offset { x: run.left.x - gain.x, y: run.left.y - gain.y },
       is_plain: run.is_plain and (run.pace != :eased or @shows_gain(run.index, gain, before, turn)),
     }
   }
-
-  @runs.retain(run => run.turns_left > 0)
 }
 
 // Says whether nothing but an eased slide's gain could be behind what its box just did.
@@ -367,14 +370,14 @@ fn Play.shows_gain(self, index: Int, gain: Offset, before: Page, turn: Turn) -> 
 }
 
 fn Play.disturb(edit self, change: Undeclared) {
-  unit = @real.precision.unit
+  precision = @real.precision
   match change {
     :rest => {}
-    :push(index, x, y) => @real.move(index, x * push_units * unit, y * push_units * unit)
+    :push(index, x, y) => @real.move(index, precision.push(x), precision.push(y))
     :resize(index, width, height) => @real.shapes[index] = Shape {
       ..@real.shapes[index],
-      width: width * unit,
-      height: height * unit,
+      width: width * precision.unit,
+      height: height * precision.unit,
     }
     :toggle(index) => @real.shapes[index].is_hidden = not @real.shapes[index].is_hidden
   }
