@@ -56,6 +56,20 @@ fn only_in(scene: Scene, other: Scene, other_indexes: [Int?]) -> List<Bool> {
 
 fn is_shown(scene: Scene, index: Int) -> Bool { not scene.element(index).rect.region().is_empty() }
 
+// A flash that's ending, and the index of the nearest one that an ancestor is ending.
+type Ending { start: Millis, outer: Int? }
+
+// Says whether an ending, or any that's around it, began at a time.
+fn has_start(endings: [Ending], innermost: Int?, start: Millis) -> Bool {
+  var next = innermost
+  while next is some(index) {
+    if endings[index].start == start { return true }
+    next = endings[index].outer
+  }
+
+  false
+}
+
 // Records that some of a scene's elements came or went, which may end their flashes.
 fn FlashFinder.note(
   edit self,
@@ -68,11 +82,11 @@ fn FlashFinder.note(
 ) {
   at = step.after.frame.at
 
-  // For each element, the start of the flash that it or its nearest flashing ancestor is ending.
-  var starts = List<Millis?>()
+  // For each element, which of the endings is its own, or else its nearest ancestor's.
+  var endings = List<Ending>(), nearest = List<Int?>()
   for index, element in scene.frame.elements {
-    ancestor_start = if scene.parents[index] is some(parent) { starts[parent] } else { none }
-    starts.push(ancestor_start)
+    outer = if scene.parents[index] is some(parent) { nearest[parent] } else { none }
+    nearest.push(outer)
     if not has_toggled[index] { continue }
 
     last_toggle = @last_toggles.swap_remove(element.id)
@@ -81,10 +95,11 @@ fn FlashFinder.note(
     is_animated = timeline.is_animating(element.id, step.period())
     @last_toggles[element.id] = Toggle { at, rect: element.rect, is_animated }
     last = last_toggle else continue
-    if at - last.at > @limit { continue }
+    if at - last.at > @limit or has_start(endings, outer, last.at) { continue }
 
-    starts[index] = last.at
-    if ancestor_start == last.at or (is_animated and last.is_animated) { continue }
+    nearest[index] = endings.size
+    endings.push(Ending { start: last.at, outer })
+    if is_animated and last.is_animated { continue }
 
     @flashes.push(Flash {
       element: element.id,

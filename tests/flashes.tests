@@ -42,6 +42,12 @@ test "what flashes with an ancestor isn't listed again" {
     == ["a vanished 10-20"]
 }
 
+test "nor is it when a box between them has a flash of its own" {
+  stages = [0, 9].map(height => [row("a", 0, 50), row("b", 0, height, "a"), row("c", 0, 9, "b")])
+  expect flashes_in([frame(0, []), frame(10, stages[0]), frame(20, stages[1]), frame(30, [])])
+    == ["a appeared 10-30", "b appeared 20-30"]
+}
+
 test "flashes are listed by their starts" {
   outer = row("a", 0, 50)
   frames = [
