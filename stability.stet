@@ -13,6 +13,7 @@ import ./src/report
 import ./src/scene { Scene }
 import ./src/shifts { Disturbance }
 import ./src/step { Step }
+import ./src/terms/consistency { has_fault, is_consistent }
 import ./src/timeline { Timeline }
 
 // What a tester supplies.
@@ -61,6 +62,10 @@ pub data Options {
 }
 
 pub fn audit(recording: Recording, options: Options = Options {}) -> Report fails InvalidRecording {
+  // A recording is refused just if it contradicts itself, and the reason is true of it.
+  claim succeeds == is_consistent(recording)
+  claim if fails InvalidRecording(fault) { has_fault(recording, fault) }
+
   var timeline = Timeline(recording.animations)
   first = recording.frames.first() else return Report {}
   inputs = recording.inputs.sorted_by(input => input.at)

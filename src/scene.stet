@@ -3,6 +3,7 @@
 
 import ./geometry { Offset, Region, Viewport }
 import ./recording { Element, Frame, InvalidRecording }
+import ./terms/consistency { is_a_tree, is_fault_in_frame, is_in_place, is_listed_before }
 
 pub type Scene {
   pub readonly frame: read Frame,
@@ -15,8 +16,21 @@ pub type Scene {
 }
 
 pub fn Scene.new(frame: Frame, viewport: Viewport) -> Scene fails InvalidRecording {
+  claim succeeds == is_a_tree(frame)
+  claim if fails InvalidRecording(fault) { is_fault_in_frame(frame, fault) }
+  claim if succeeds { result.frame == frame and result.viewport == viewport }
+
   var indexes = Map<Str, Int>(), parents = List<Int?>()
   for index, element in frame.elements {
+    invariant is_index_of(indexes, frame, index)
+    invariant every at in 0..index { is_in_place(frame, at) }
+
+    prove is_listed_before(frame, element.id, index) == indexes.has(element.id)
+    prove if element.parent is some(parent) {
+      is_listed_before(frame, parent, index) == indexes.has(parent)
+    }
+
+    prove is_in_place(frame, index) or not is_a_tree(frame)
     if indexes.has(element.id) { fail :duplicate_id(frame.at, element.id) }
     if element.parent is some(parent) {
       found = indexes.get(parent) else fail :parent_not_listed_first(frame.at, element.id, parent)
@@ -31,6 +45,13 @@ pub fn Scene.new(frame: Frame, viewport: Viewport) -> Scene fails InvalidRecordi
   regions = frame.elements.map(element => element.rect.region())
   visible = visible_parts(frame.elements, parents, regions, viewport)
   Scene { frame, viewport, parents, visible, indexes }
+}
+
+// Says whether a map has the indexes of a frame's first few elements, and nothing else.
+spec fn is_index_of(indexes: Map<Str, Int>, frame: Frame, size: Int) -> Bool {
+  size <= frame.elements.size
+    and (every id, index in indexes { 0 <= index < size and frame.elements[index].id == id })
+    and every index in 0..size { indexes.get(frame.elements[index].id) == index }
 }
 
 pub fn Scene.size(self) -> Size { @frame.elements.size }

@@ -2,6 +2,7 @@
 
 import ./geometry { Axis, Length, Offset }
 import ./recording { Animation, InvalidRecording, Millis }
+import ./terms/consistency { is_fault_in_animation }
 import ./travel { Leeway }
 
 // The time between two frames, which includes `to` and not `from`.
@@ -14,6 +15,11 @@ pub type Timeline { runs: Map<Text, List<Run>> }
 type Run { animation: Animation, left: Offset }
 
 pub fn Timeline.new(animations: [Animation]) -> Timeline fails InvalidRecording {
+  claim succeeds == every animation in animations { animation.start <= animation.end }
+  claim if fails InvalidRecording(fault) {
+    any animation in animations { is_fault_in_animation(animation, fault) }
+  }
+
   var runs = Map<Text, List<Run>>()
   for animation in animations.sorted_by(animation => animation.end) {
     if animation.end < animation.start {

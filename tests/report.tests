@@ -1,5 +1,5 @@
 import json
-import stability { Recording, Report, audit }
+import stability { InvalidRecording, Recording, Report, audit }
 
 const recorded = """
   \{"viewport": \{"width": 100, "height": 200},
@@ -45,4 +45,23 @@ test "a number that's out of range is refused as it's read" {
     (`"at": 100`, `"at": -1`),
   )
   expect json.decode<Recording>(recorded.replace(good, bad)) fails json.Error { .. }
+}
+
+test "a refusal says what's wrong, and where" {
+  (fault, text) = each(
+    (
+      InvalidRecording.frame_out_of_order(5, 9),
+      "the frame at 5 ms isn't later than the one before it, at 9 ms",
+    ),
+    (InvalidRecording.duplicate_id(5, "a"), "the frame at 5 ms lists a twice"),
+    (
+      InvalidRecording.parent_not_listed_first(5, "a", "b"),
+      "the frame at 5 ms doesn't list b before its child a",
+    ),
+    (
+      InvalidRecording.animation_ends_before_start("a", 9, 5),
+      "an animation of a ends at 5 ms, before it starts at 9 ms",
+    ),
+  )
+  expect "{fault}" == text
 }
