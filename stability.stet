@@ -14,6 +14,7 @@ import ./src/scene { Scene }
 import ./src/shifts { Disturbance }
 import ./src/step { Step }
 import ./src/terms/consistency { has_fault, is_consistent }
+import ./src/terms/timing { are_listed, are_split_by, is_just_after, unexpected_in }
 import ./src/timeline { Timeline }
 
 // What a tester supplies.
@@ -66,6 +67,19 @@ pub fn audit(recording: Recording, options: Options = Options {}) -> Report fail
   claim succeeds == is_consistent(recording)
   claim if fails InvalidRecording(fault) { has_fault(recording, fault) }
 
+  // No frame has two shifts. Each is a response if it comes just after an input, and is otherwise
+  // in the episode that its time gives it.
+  claim if succeeds {
+    are_listed(result.responses, recording.inputs, options.response_time, as_responses: true)
+      and are_listed(
+        unexpected_in(result),
+        recording.inputs,
+        options.response_time,
+        as_responses: false,
+      )
+      and are_split_by(result.episodes, options.episode_gap, options.episode_limit)
+  }
+
   var timeline = Timeline(recording.animations)
   first = recording.frames.first() else return Report {}
   inputs = recording.inputs.sorted_by(input => input.at)
@@ -75,6 +89,12 @@ pub fn audit(recording: Recording, options: Options = Options {}) -> Report fail
   var press_checker = PressChecker(inputs, options.reaction_time)
   var before = Scene(first, recording.viewport)
   for frame in recording.frames[1..] {
+    spec others = unexpected.map(disturbance => disturbance.shift)
+
+    invariant every shift in responses + others { shift.at <= before.frame.at }
+    invariant are_listed(responses, recording.inputs, options.response_time, as_responses: true)
+    invariant are_listed(others, recording.inputs, options.response_time, as_responses: false)
+
     if frame.at <= before.frame.at { fail :frame_out_of_order(frame.at, before.frame.at) }
 
     after = Scene(frame, recording.viewport)
@@ -105,6 +125,12 @@ pub fn audit(recording: Recording, options: Options = Options {}) -> Report fail
 
 // An input at a frame's own time lands on that frame, so it can't have caused it.
 fn follows_input(at: Millis, sorted_inputs: [Input], response_time: Millis) -> Bool {
+  proved require every later in 0..sorted_inputs.size {
+    every earlier in 0..later { sorted_inputs[earlier].at <= sorted_inputs[later].at }
+  }
+
+  claim result == is_just_after(at, sorted_inputs, response_time)
+
   earlier = sorted_inputs.partition_point(input => input.at < at)
   earlier > 0 and at - sorted_inputs[earlier - 1].at <= response_time
 }

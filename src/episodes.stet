@@ -5,6 +5,7 @@ import ./causes { Cause, merge_causes }
 import ./geometry { Region, Viewport }
 import ./recording { Millis }
 import ./shifts { Disturbance, Shift }
+import ./terms/timing { are_split_by, is_too_late, is_unbroken }
 
 pub data Episode {
   // The times of its first and last shifts.
@@ -32,11 +33,19 @@ pub fn group_into_episodes(
     disturbances.map(disturbance => disturbance.shift),
   )
   claim every episode in result { not episode.shifts.is_empty() }
+  claim are_split_by(result, gap, limit)
 
   var episodes = List<Episode>(), first = 0
   while first < disturbances.size {
+    invariant are_split_by(episodes, gap, limit)
+    invariant if first < disturbances.size and episodes.last() is some(last) {
+      is_too_late(disturbances[first].shift.at, last.start, last.end, gap, limit)
+    }
+
     end = first + episode_size(disturbances[first..], gap, limit)
-    episodes.push(episode_of(disturbances[first..end], viewport))
+    episode = episode_of(disturbances[first..end], viewport)
+    prove is_unbroken(episode, gap, limit)
+    episodes.push(episode)
     first = end
   }
 

@@ -35,6 +35,8 @@ pub data Jump {
 pub data Disturbance { shift: Shift, regions: List<Region> }
 
 pub fn find_disturbance(step: Step) -> Disturbance? {
+  claim if result is some(found) { found.shift.at == step.after.frame.at }
+
   is_calm = every index in 0..step.after.size() { step.jump(index) == Offset {} }
   if is_calm { return none }
 

@@ -22,6 +22,9 @@ pub type Step {
 
 // Steps have to be made in order, since each uses up a part of the timeline's animations.
 pub fn Step.new(before: Scene, after: Scene, edit timeline: Timeline, tolerance: Length) -> Step {
+  claim identical(result.before, before) and identical(result.after, after)
+  claim result.tolerance == tolerance
+
   old_indexes = after.frame.elements.map(element => before.find(element.id))
   var new_indexes = List<Int?>.filled(before.size(), none)
   for index, old_index in old_indexes {
