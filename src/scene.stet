@@ -4,6 +4,7 @@
 import ./geometry { Offset, Region, Viewport }
 import ./recording { Element, Frame, InvalidRecording }
 import ./terms/consistency { is_a_tree, is_fault_in_frame, is_in_place, is_listed_before }
+import ./terms/frames { index_of, parent_of }
 
 pub type Scene {
   pub readonly frame: read Frame,
@@ -14,6 +15,9 @@ pub type Scene {
   pub readonly visible: List<Region>,
   indexes: Map<Str, Int>,
 }
+  claim is_a_tree(@frame) and is_index_of(@indexes, @frame, @frame.elements.size)
+  claim @parents.size == @frame.elements.size
+  claim every index, parent in @parents { parent == parent_of(@frame, index) }
 
 pub fn Scene.new(frame: Frame, viewport: Viewport) -> Scene fails InvalidRecording {
   claim succeeds == is_a_tree(frame)
@@ -24,6 +28,8 @@ pub fn Scene.new(frame: Frame, viewport: Viewport) -> Scene fails InvalidRecordi
   for index, element in frame.elements {
     invariant is_index_of(indexes, frame, index)
     invariant every at in 0..index { is_in_place(frame, at) }
+    invariant parents.size == index
+      and every at, parent in parents { parent == parent_of(frame, at) }
 
     prove is_listed_before(frame, element.id, index) == indexes.has(element.id)
     prove if element.parent is some(parent) {
@@ -58,7 +64,11 @@ pub fn Scene.size(self) -> Size { @frame.elements.size }
 
 pub fn Scene.element(self, index: Int) -> read Element { @frame.elements[index] }
 
-pub fn Scene.find(self, id: Str) -> Int? { @indexes.get(id) }
+pub fn Scene.find(self, id: Str) -> Int? {
+  claim result == index_of(@frame, id)
+
+  @indexes.get(id)
+}
 
 // Returns what would be visible of each element, if each had moved by its offset.
 pub fn Scene.visible_if_moved(self, offsets: [Offset]) -> List<Region> {

@@ -2,8 +2,9 @@
 // was expected and the part that wasn't.
 
 import ./geometry { Axis, Length, Offset, Point, Region }
-import ./recording { Placement }
+import ./recording { Frame, Placement }
 import ./scene { Scene }
+import ./terms/frames { Pair, index_of }
 import ./timeline { Period, Timeline }
 import ./travel { Leeway, Travel, judge }
 
@@ -19,6 +20,16 @@ pub type Step {
   across: List<Travel> = [],
   down: List<Travel> = [],
 }
+  claim are_matches(@old_indexes, @after.frame, @before.frame)
+  claim are_matches(@new_indexes, @before.frame, @after.frame)
+
+// Says whether a list has the index in another frame of each of a frame's elements.
+spec fn are_matches(indexes: [Int?], frame: Frame, other: Frame) -> Bool {
+  indexes.size == frame.elements.size
+    and every at, element in frame.elements { indexes[at] == index_of(other, element.id) }
+}
+
+pub spec fn Step.frames(self) -> Pair { Pair { before: @before.frame, after: @after.frame } }
 
 // Steps have to be made in order, since each uses up a part of the timeline's animations.
 pub fn Step.new(before: Scene, after: Scene, edit timeline: Timeline, tolerance: Length) -> Step {
@@ -28,6 +39,12 @@ pub fn Step.new(before: Scene, after: Scene, edit timeline: Timeline, tolerance:
   old_indexes = after.frame.elements.map(element => before.find(element.id))
   var new_indexes = List<Int?>.filled(before.size(), none)
   for index, old_index in old_indexes {
+    invariant new_indexes.size == before.size()
+    invariant every at, element in before.frame.elements {
+      new_indexes[at]
+        == if index_of(after.frame, element.id) is some(now) and now < index { now } else { none }
+    }
+
     if old_index is some(found) { new_indexes[found] = index }
   }
 

@@ -1,0 +1,41 @@
+// What a frame says about its elements, and what two say about how they moved.
+
+import ../geometry { Axis }
+import ../recording { Element, Frame }
+
+pub spec fn index_of(frame: Frame, id: Str) -> Int? {
+  frame.elements.find_where(element => element.id == id)
+}
+
+pub spec fn parent_of(frame: Frame, index: Int) -> Int? {
+  claim if result is some(parent) { 0 <= parent < index < frame.elements.size }
+
+  parent = try index_of(frame, try (try frame.elements.get(index)).parent)
+  if parent < index { parent } else { none }
+}
+
+// A frame and the next. An index is into `after`.
+pub spec data Pair { before: Frame, after: Frame }
+
+pub spec fn Pair.old_index(self, index: Int) -> Int? {
+  index_of(@before, (try @after.elements.get(index)).id)
+}
+
+// How far an element moved on the screen, if it's in both frames.
+pub spec fn Pair.distance(self, index: Int, axis: Axis) -> Int? {
+  was = @before.elements[try @old_index(index)].rect
+  now = @after.elements[index].rect
+  if axis == :across { now.x - was.x } else { now.y - was.y }
+}
+
+pub spec fn Pair.growth(self, index: Int, axis: Axis) -> Int? {
+  was = @before.elements[try @old_index(index)].rect
+  now = @after.elements[index].rect
+  if axis == :across { now.width - was.width } else { now.height - was.height }
+}
+
+// Says whether an element moved along an axis, and not just as far as its parent did.
+pub spec fn Pair.moves_by_itself(self, index: Int, axis: Axis) -> Bool {
+  moved = @distance(index, axis) else return false
+  moved != 0 and if parent_of(@after, index) is some(parent) { @distance(parent, axis) != moved }
+}
