@@ -14,6 +14,7 @@ import ./src/scene { Scene }
 import ./src/shifts { Disturbance }
 import ./src/step { Step }
 import ./src/terms/consistency { has_fault, is_consistent }
+import ./src/terms/reports { has_its_shifts_causes, has_true_causes }
 import ./src/terms/timing { are_listed, are_split_by, is_just_after, unexpected_in }
 import ./src/timeline { Timeline }
 
@@ -80,6 +81,12 @@ pub fn audit(recording: Recording, options: Options = Options {}) -> Report fail
       and are_split_by(result.episodes, options.episode_gap, options.episode_limit)
   }
 
+  // Each cause really happened in its shift's frame, and none only moved with its parent.
+  claim if succeeds {
+    (every shift in unexpected_in(result) + result.responses { has_true_causes(shift, recording) })
+      and every episode in result.episodes { has_its_shifts_causes(episode) }
+  }
+
   var timeline = Timeline(recording.animations)
   first = recording.frames.first() else return Report {}
   inputs = recording.inputs.sorted_by(input => input.at)
@@ -88,10 +95,12 @@ pub fn audit(recording: Recording, options: Options = Options {}) -> Report fail
   var flash_finder = FlashFinder(options.flash_limit)
   var press_checker = PressChecker(inputs, options.reaction_time)
   var before = Scene(first, recording.viewport)
-  for frame in recording.frames[1..] {
+  for done, frame in recording.frames[1..] {
     spec others = unexpected.map(disturbance => disturbance.shift)
 
+    invariant before.frame == recording.frames[done]
     invariant every shift in responses + others { shift.at <= before.frame.at }
+    invariant every shift in responses + others { has_true_causes(shift, recording) }
     invariant are_listed(responses, recording.inputs, options.response_time, as_responses: true)
     invariant are_listed(others, recording.inputs, options.response_time, as_responses: false)
 

@@ -5,6 +5,7 @@
 
 import ./geometry { Axis, Region }
 import ./step { Step }
+import ./terms/blame { are_among, has_changed, have_happened }
 
 // `moved` is for an element that jumped with no change nearby to account for it.
 pub type Change = inserted | removed | resized | moved
@@ -23,10 +24,13 @@ pub fn trace_causes(step: Step, is_seen: [Bool]) -> List<Cause> {
     if cause.change == :moved { names_a_mover(step, cause.element) }
   }
 
+  claim have_happened(step.frames(), result)
+
   holders = holders_in(step)
   var causes = List<Cause>(), groups = List<Group>(), explained = Set<Int>()
   for axis in [Axis.down, Axis.across] {
     invariant every cause in causes { cause.change != :moved }
+    invariant have_happened(step.frames(), causes)
     invariant every group in groups { are_movers(step, group.movers) }
 
     var inquiry = Inquiry { step, axis }
@@ -68,20 +72,27 @@ spec fn names_a_mover(step: Step, id: Str) -> Bool {
 // Makes one cause of those that name the same change to the same element, and puts the largest
 // first.
 pub fn merge_causes(causes: [Cause], combine_distances: fn(Int, Int) -> Int) -> List<Cause> {
-  claim every kept in result {
-    any cause in causes {
-      cause.element == kept.element and cause.change == kept.change
-    }
-  }
+  claim are_among(result, causes) and are_among(causes, result)
 
   var distances = Map<(Text, Change), Int>()
-  for cause in causes {
+  for at, cause in causes {
+    invariant every done in causes[..at] { distances.has((done.element, done.change)) }
+
     edit distance = distances.get_or_insert((cause.element, cause.change), 0)
     distance = combine_distances(distance, cause.distance)
   }
 
   var merged = List<Cause>()
-  for (element, change), distance in distances { merged.push(Cause { element, change, distance }) }
+  for (element, change), distance in distances {
+    invariant every cause in causes {
+      _rest.has((cause.element, cause.change)) or any kept in merged {
+        kept.element == cause.element and kept.change == cause.change
+      }
+    }
+
+    merged.push(Cause { element, change, distance })
+  }
+
   merged.sorted_by(cause => -cause.distance)
 }
 
@@ -161,6 +172,7 @@ type Inquiry {
   // Which of them each resized element is.
   resized: Map<Int, Int> = Map(),
 }
+  claim every suspect in @suspects { has_changed(@step.frames(), suspect.element, suspect.change) }
 
 // What came or went inside something else that did is left out, and so is what's fixed, which takes
 // no room.
@@ -212,6 +224,8 @@ fn Inquiry.gather_suspects(edit self, holders: [Int?]) {
 }
 
 fn Inquiry.add(edit self, holder: Int?, take suspect: Suspect) {
+  proved require has_changed(@step.frames(), suspect.element, suspect.change)
+
   @inside.get_or_insert(holder, []).push(@suspects.size)
   @suspects.push(suspect)
 }
@@ -286,6 +300,7 @@ fn leads_to(first: Region, second: Region, axis: Axis) -> Bool {
 // blame passes on to them.
 fn Inquiry.verdict(edit self) -> List<Cause> {
   claim every cause in result { cause.change != :moved }
+  claim have_happened((old @step).frames(), result)
 
   var causes = List<Cause>()
   for found in 0..@suspects.size {

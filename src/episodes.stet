@@ -5,6 +5,7 @@ import ./causes { Cause, merge_causes }
 import ./geometry { Region, Viewport }
 import ./recording { Millis }
 import ./shifts { Disturbance, Shift }
+import ./terms/reports { has_its_shifts_causes }
 import ./terms/timing { are_split_by, is_too_late, is_unbroken }
 
 pub data Episode {
@@ -34,6 +35,7 @@ pub fn group_into_episodes(
   )
   claim every episode in result { not episode.shifts.is_empty() }
   claim are_split_by(result, gap, limit)
+  claim every episode in result { has_its_shifts_causes(episode) }
 
   var episodes = List<Episode>(), first = 0
   while first < disturbances.size {

@@ -5,6 +5,7 @@ import ./causes { Cause, trace_causes }
 import ./geometry { Offset, Rect, Region, Viewport }
 import ./recording { Millis }
 import ./step { Step }
+import ./terms/blame { have_happened }
 
 // Everything that visibly jumped between one frame and the next.
 pub data Shift {
@@ -36,6 +37,7 @@ pub data Disturbance { shift: Shift, regions: List<Region> }
 
 pub fn find_disturbance(step: Step) -> Disturbance? {
   claim if result is some(found) { found.shift.at == step.after.frame.at }
+  claim if result is some(found) { have_happened(step.frames(), found.shift.causes) }
 
   is_calm = every index in 0..step.after.size() { step.jump(index) == Offset {} }
   if is_calm { return none }

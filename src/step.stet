@@ -22,11 +22,21 @@ pub type Step {
 }
   claim are_matches(@old_indexes, @after.frame, @before.frame)
   claim are_matches(@new_indexes, @before.frame, @after.frame)
+  claim are_sound(@across, Pair { before: @before.frame, after: @after.frame }, :across)
+  claim are_sound(@down, Pair { before: @before.frame, after: @after.frame }, :down)
 
 // Says whether a list has the index in another frame of each of a frame's elements.
 spec fn are_matches(indexes: [Int?], frame: Frame, other: Frame) -> Bool {
   indexes.size == frame.elements.size
     and every at, element in frame.elements { indexes[at] == index_of(other, element.id) }
+}
+
+// An element only has a jump of its own if it didn't just go along with its parent.
+spec fn are_sound(travels: [Travel], frames: Pair, axis: Axis) -> Bool {
+  every index, travel in travels {
+    travel.moved == (frames.distance(index, axis) else 0)
+      and if travel.own_jump != 0 { frames.moves_by_itself(index, axis) }
+  }
 }
 
 pub spec fn Step.frames(self) -> Pair { Pair { before: @before.frame, after: @after.frame } }
@@ -153,9 +163,7 @@ fn Surroundings.eased_part(self, moved: Int, scheduled: Leeway) -> Leeway {
 
 fn Step.travels(self, axis: Axis, edit timeline: Timeline) -> List<Travel> {
   claim result.size == @after.size()
-  claim every index, travel in result {
-    if @goes_along(index, axis) { travel.own_jump == 0 }
-  }
+  claim are_sound(result, @frames(), axis)
 
   period = @period()
   page = Surroundings {}.scrolled(axis.of(@page_scrolled().x, @page_scrolled().y))
@@ -164,8 +172,9 @@ fn Step.travels(self, axis: Axis, edit timeline: Timeline) -> List<Travel> {
   insides.reserve(@after.size())
   for index, element in @after.frame.elements {
     invariant travels.size == index and insides.size == index
+    invariant are_sound(travels, @frames(), axis)
     invariant every at in 0..index {
-      if @distance(at, axis) is some(moved) { insides[at].parent.moved == moved }
+      if @frames().distance(at, axis) is some(moved) { insides[at].parent.moved == moved }
     }
 
     var around = if @after.parents[index] is some(parent) {
@@ -243,20 +252,6 @@ fn Step.travels(self, axis: Axis, edit timeline: Timeline) -> List<Travel> {
   }
 
   travels
-}
-
-// How far an element moved on the screen, if it's in both frames.
-spec fn Step.distance(self, index: Int, axis: Axis) -> Int? {
-  now = (try @after.frame.elements.get(index)).rect
-  was = (try @before.frame.elements.get(try try @old_indexes.get(index))).rect
-  if axis == :across { now.x - was.x } else { now.y - was.y }
-}
-
-// Says whether an element moved exactly as far as its parent did.
-spec fn Step.goes_along(self, index: Int, axis: Axis) -> Bool {
-  @after.parents.get(index) is some(some(parent))
-    and @distance(index, axis) is some(moved)
-    and @distance(parent, axis) == moved
 }
 
 // A script may pin or release a header partway through a scroll, which is what a sticky one does.
