@@ -81,10 +81,13 @@ pub fn audit(recording: Recording, options: Options = Options {}) -> Report fail
       and are_split_by(result.episodes, options.episode_gap, options.episode_limit)
   }
 
-  // Each cause really happened in its shift's frame, and none only moved with its parent.
+  // Every shift and episode names a cause. Each cause really happened in its shift's frame, and
+  // none only moved with its parent.
   claim if succeeds {
     (every shift in unexpected_in(result) + result.responses { has_true_causes(shift, recording) })
-      and every episode in result.episodes { has_its_shifts_causes(episode) }
+      and every episode in result.episodes {
+        has_its_shifts_causes(episode) and not episode.causes.is_empty()
+      }
   }
 
   var timeline = Timeline(recording.animations)

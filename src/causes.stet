@@ -6,6 +6,7 @@
 import ./geometry { Axis, Region }
 import ./step { Step }
 import ./terms/blame { are_among, has_changed, have_happened }
+import ./terms/frames { index_of }
 
 // `moved` is for an element that jumped with no change nearby to account for it.
 pub type Change = inserted | removed | resized | moved
@@ -25,32 +26,24 @@ pub fn trace_causes(step: Step, is_seen: [Bool]) -> List<Cause> {
   }
 
   claim have_happened(step.frames(), result)
-
-  holders = holders_in(step)
-  var causes = List<Cause>(), groups = List<Group>(), explained = Set<Int>()
-  for axis in [Axis.down, Axis.across] {
-    invariant every cause in causes { cause.change != :moved }
-    invariant have_happened(step.frames(), causes)
-    invariant every group in groups { are_movers(step, group.movers) }
-
-    var inquiry = Inquiry { step, axis }
-    inquiry.gather_suspects(holders)
-    for group in take find_groups(step, is_seen, holders, axis) {
-      // Each mover is asked, since each may have its own suspects.
-      var is_explained = false
-      for mover in group.movers {
-        if inquiry.explain(mover, holders[mover]) { is_explained = true }
-      }
-
-      if is_explained { explained.extend(group.movers) } else { groups.push(group) }
-    }
-
-    causes.append(inquiry.verdict())
+  claim if shows_a_jump(step, is_seen, :down) or shows_a_jump(step, is_seen, :across) {
+    not result.is_empty()
   }
 
+  holders = holders_in(step)
+  var findings = Findings {}
+  findings.look_along(:down, step, is_seen, holders)
+  findings.look_along(:across, step, is_seen, holders)
+  var causes = copy findings.causes
+
   // What wraps to a new line jumps along both axes for one reason, so one explanation is enough.
-  for group in groups {
-    leader = group.movers.first_where(mover => not explained.has(mover)) else continue
+  for at, group in findings.groups {
+    invariant have_happened(step.frames(), causes)
+    invariant not causes.is_empty() or (at == 0 and findings.explained.is_empty())
+
+    leader = group.movers.first_where(mover => not findings.explained.has(mover)) else continue
+    prove index_of(step.after.frame, step.after.element(leader).id) == leader
+    prove has_changed(step.frames(), step.after.element(leader).id, :moved)
     causes.push(Cause {
       element: step.after.element(leader).id,
       change: :moved,
@@ -59,6 +52,56 @@ pub fn trace_causes(step: Step, is_seen: [Bool]) -> List<Cause> {
   }
 
   merge_causes(causes, (a, b) => max(a, b))
+}
+
+type Findings {
+  causes: List<Cause> = [],
+  // The groups that those causes don't account for, and the movers that they do.
+  groups: List<Group> = [],
+  explained: Set<Int> = Set(),
+}
+
+spec fn Findings.are_sound(self, step: Step) -> Bool {
+  have_happened(step.frames(), @causes)
+    and (every cause in @causes { cause.change != :moved })
+    and (every group in @groups {
+      are_movers(step, group.movers) and not group.movers.is_empty()
+    })
+    and (@explained.is_empty() or not @causes.is_empty())
+}
+
+spec fn Findings.is_empty(self) -> Bool { @causes.is_empty() and @groups.is_empty() }
+
+fn Findings.look_along(edit self, axis: Axis, step: Step, is_seen: [Bool], holders: [Int?]) {
+  proved require @are_sound(step) and are_holders(step, holders)
+  claim @are_sound(step)
+  claim if shows_a_jump(step, is_seen, axis) or not (old self).is_empty() { not @is_empty() }
+
+  var inquiry = Inquiry { step, axis }
+  inquiry.gather_suspects(holders)
+  for at, group in take find_groups(step, is_seen, holders, axis) {
+    invariant identical(inquiry.step, step) and inquiry.axis == axis
+    invariant every each in @groups { are_movers(step, each.movers) and not each.movers.is_empty() }
+    invariant @groups.size >= old @groups.size
+    invariant inquiry.has_blamed() or at == 0 or not @groups.is_empty()
+    invariant inquiry.has_blamed() or not @causes.is_empty() or @explained.is_empty()
+
+    if inquiry.explain_any(group.movers, holders) {
+      @explained.extend(group.movers)
+    } else {
+      @groups.push(group)
+    }
+  }
+
+  @causes.append(inquiry.verdict())
+}
+
+spec fn shows_a_jump(step: Step, is_seen: [Bool], axis: Axis) -> Bool {
+  any index in 0..is_seen.size { is_seen[index] and step.has_jumped(index, axis) }
+}
+
+spec fn are_holders(step: Step, holders: [Int?]) -> Bool {
+  every index, holder in holders { holder == step.frames().holder(index) }
 }
 
 spec fn are_movers(step: Step, indexes: [Int]) -> Bool {
@@ -100,15 +143,22 @@ pub fn merge_causes(causes: [Cause], combine_distances: fn(Int, Int) -> Int) -> 
 // to have the same cause.
 type Group { distance: Int, movers: List<Int> }
 
+spec fn Group.is_along(self, step: Step, axis: Axis) -> Bool {
+  not @movers.is_empty() and every mover in @movers { step.has_own_jump_along(mover, axis) }
+}
+
 fn find_groups(step: Step, is_seen: [Bool], holders: [Int?], axis: Axis) -> List<Group> {
-  claim every group in result { are_movers(step, group.movers) }
+  proved require are_holders(step, holders)
+  claim every group in result { group.is_along(step, axis) }
+  claim if shows_a_jump(step, is_seen, axis) { not result.is_empty() }
 
   var movers = find_movers(step, is_seen, holders, axis)
   movers.sort_by_int(mover => step.after.element(mover).rect.region().along(axis).start)
 
   var groups = Map<(Int?, Int), Group>()
-  for mover in movers {
-    invariant every _, group in groups { are_movers(step, group.movers) }
+  for at, mover in movers {
+    invariant every _, group in groups { group.is_along(step, axis) }
+    invariant at == 0 or not groups.is_empty()
 
     distance = step.travel(mover, axis).own_jump
     groups.get_or_insert((holders[mover], distance), Group { distance, movers: [] }).movers
@@ -120,6 +170,8 @@ fn find_groups(step: Step, is_seen: [Bool], holders: [Int?], axis: Axis) -> List
 
 // Returns each element's nearest ancestor that's in both frames.
 fn holders_in(step: Step) -> List<Int?> {
+  claim are_holders(step, result)
+
   var holders = List<Int?>()
   for parent in step.after.parents {
     holder = if parent is some(index) and step.old_indexes[index] is none {
@@ -136,10 +188,17 @@ fn holders_in(step: Step) -> List<Int?> {
 
 // A mover may be out of sight itself, so long as it carried something that isn't.
 fn find_movers(step: Step, is_seen: [Bool], holders: [Int?], axis: Axis) -> List<Int> {
-  claim every mover in result { step.has_own_jump(mover) }
+  proved require are_holders(step, holders)
+  claim every mover in result { step.has_own_jump_along(mover, axis) }
+  claim if shows_a_jump(step, is_seen, axis) { not result.is_empty() }
 
   var matters = copy is_seen, movers = List<Int>()
   for index in reverse 0..is_seen.size {
+    invariant matters.size == is_seen.size
+    invariant if shows_a_jump(step, is_seen, axis) and movers.is_empty() {
+      any at in 0..index { matters[at] and step.has_jumped(at, axis) }
+    }
+
     if not matters[index] { continue }
 
     travel = step.travel(index, axis)
@@ -173,12 +232,33 @@ type Inquiry {
   resized: Map<Int, Int> = Map(),
 }
   claim every suspect in @suspects { has_changed(@step.frames(), suspect.element, suspect.change) }
+  claim every suspect in @suspects {
+    if suspect.is_blamed { suspect.growth != 0 }
+  }
+  claim every holder, contents in @inside {
+    every inner in contents {
+      0 <= inner < @suspects.size and every later in inner..@suspects.size {
+        holder is none or @suspects[later].index != holder
+      }
+    }
+  }
+
+spec fn Inquiry.has_blamed(self) -> Bool {
+  any suspect in @suspects { suspect.is_blamed }
+}
 
 // What came or went inside something else that did is left out, and so is what's fixed, which takes
 // no room.
 fn Inquiry.gather_suspects(edit self, holders: [Int?]) {
+  proved require are_holders(@step, holders) and @inside.is_empty()
+  claim identical(@step, old @step) and @axis == old @axis
+
   step = @step
   for index, element in step.after.frame.elements {
+    invariant every holder, _ in @inside {
+      if holder is some(at) { at < index }
+    }
+
     if element.placement == :fixed { continue }
 
     region = element.rect.region()
@@ -225,6 +305,8 @@ fn Inquiry.gather_suspects(edit self, holders: [Int?]) {
 
 fn Inquiry.add(edit self, holder: Int?, take suspect: Suspect) {
   proved require has_changed(@step.frames(), suspect.element, suspect.change)
+  proved require not suspect.is_blamed
+  proved require if suspect.index is some(index) { holder != index and not @inside.has(index) }
 
   @inside.get_or_insert(holder, []).push(@suspects.size)
   @suspects.push(suspect)
@@ -233,15 +315,38 @@ fn Inquiry.add(edit self, holder: Int?, take suspect: Suspect) {
 // Where a suspect can be, from the likeliest to the least.
 type Position = ahead | itself | behind | around
 
+// Says whether the suspects account for any of some movers. Each is asked, since each may have its
+// own suspects.
+fn Inquiry.explain_any(edit self, movers: [Int], holders: [Int?]) -> Bool {
+  proved require every mover in movers { @step.has_own_jump_along(mover, @axis) }
+  claim if result or (old self).has_blamed() { @has_blamed() }
+
+  var is_explained = false
+  for mover in movers {
+    invariant if is_explained or (old self).has_blamed() { @has_blamed() }
+
+    if @explain(mover, holders[mover]) { is_explained = true }
+  }
+
+  is_explained
+}
+
 // Blames suspects for a mover's jump, and returns whether they account for it.
 fn Inquiry.explain(edit self, mover: Int, holder: Int?) -> Bool {
+  proved require @step.has_own_jump_along(mover, @axis)
+  claim if result or (old self).has_blamed() { @has_blamed() }
+
   distance = @step.travel(mover, @axis).own_jump
   var room = 0
   for position in Position.all {
+    invariant if room != 0 or (old self).has_blamed() { @has_blamed() }
+
     // Growth pushes what comes after it forward. Where a layout is centered or hangs from its far
     // edge, growth also pulls the element and what comes before it back.
     direction = if position is :ahead | :around { distance.sign() } else { -distance.sign() }
     for found in @suspects_at(position, mover, holder) {
+      invariant if room != 0 or (old self).has_blamed() { @has_blamed() }
+
       edit suspect = @suspects[found]
       if suspect.growth.sign() != direction { continue }
 
@@ -301,9 +406,14 @@ fn leads_to(first: Region, second: Region, axis: Axis) -> Bool {
 fn Inquiry.verdict(edit self) -> List<Cause> {
   claim every cause in result { cause.change != :moved }
   claim have_happened((old @step).frames(), result)
+  claim if (old self).has_blamed() { not result.is_empty() }
 
   var causes = List<Cause>()
   for found in 0..@suspects.size {
+    invariant if (old self).has_blamed() and causes.is_empty() {
+      any later in found..@suspects.size { @suspects[later].is_blamed }
+    }
+
     suspect = @suspects[found]
     if not suspect.is_blamed { continue }
 

@@ -36,6 +36,9 @@ pub fn group_into_episodes(
   claim every episode in result { not episode.shifts.is_empty() }
   claim are_split_by(result, gap, limit)
   claim every episode in result { has_its_shifts_causes(episode) }
+  claim if every disturbance in disturbances { not disturbance.shift.causes.is_empty() } {
+    every episode in result { not episode.causes.is_empty() }
+  }
 
   var episodes = List<Episode>(), first = 0
   while first < disturbances.size {
@@ -69,6 +72,7 @@ fn episode_size(disturbances: [Disturbance], gap: Millis, limit: Millis) -> Int 
 
 fn episode_of(disturbances: [Disturbance], viewport: Viewport) -> Episode {
   require not disturbances.is_empty()
+  claim if not disturbances[0].shift.causes.is_empty() { not result.causes.is_empty() }
 
   shifts = disturbances.map(disturbance => disturbance.shift)
   var regions = List<Region>(), score = 0.0
@@ -79,5 +83,9 @@ fn episode_of(disturbances: [Disturbance], viewport: Viewport) -> Episode {
 
   area = covered_area(regions, viewport)
   causes = merge_causes(shifts.flat_map(shift => shift.causes), (a, b) => a + b)
+  prove if shifts[0].causes.first() is some(cause) {
+    shifts.flat_map(shift => shift.causes).has(cause)
+  }
+
   Episode { start: shifts[0].at, end: shifts[shifts.size - 1].at, shifts, area, score, causes }
 }

@@ -38,6 +38,7 @@ pub data Disturbance { shift: Shift, regions: List<Region> }
 pub fn find_disturbance(step: Step) -> Disturbance? {
   claim if result is some(found) { found.shift.at == step.after.frame.at }
   claim if result is some(found) { have_happened(step.frames(), found.shift.causes) }
+  claim if result is some(found) { not found.shift.causes.is_empty() }
 
   is_calm = every index in 0..step.after.size() { step.jump(index) == Offset {} }
   if is_calm { return none }
@@ -46,6 +47,11 @@ pub fn find_disturbance(step: Step) -> Disturbance? {
   var jumps = List<Jump>(), regions = List<Region>()
   var is_seen = List.filled(step.after.size(), false)
   for index, element in step.after.frame.elements {
+    invariant is_seen.size == step.after.size()
+    invariant jumps.is_empty() or any at in 0..index {
+      is_seen[at] and (step.has_jumped(at, :across) or step.has_jumped(at, :down))
+    }
+
     old_index = step.old_indexes[index] else continue
     if step.jump(index) == Offset {} { continue }
 

@@ -31,11 +31,16 @@ spec fn are_matches(indexes: [Int?], frame: Frame, other: Frame) -> Bool {
     and every at, element in frame.elements { indexes[at] == index_of(other, element.id) }
 }
 
-// An element only has a jump of its own if it didn't just go along with its parent.
+// An element only has a jump of its own if it didn't just go along with its parent. Any other
+// jump is passed down from its holder.
 spec fn are_sound(travels: [Travel], frames: Pair, axis: Axis) -> Bool {
   every index, travel in travels {
     travel.moved == (frames.distance(index, axis) else 0)
-      and if travel.own_jump != 0 { frames.moves_by_itself(index, axis) }
+      and if travel.own_jump != 0 {
+        frames.moves_by_itself(index, axis)
+      } else {
+        travel.jump == 0 or (frames.holder(index) is some(holder) and travels[holder].jump != 0)
+      }
   }
 }
 
@@ -72,8 +77,17 @@ pub fn Step.travel(self, index: Int, axis: Axis) -> Travel {
 }
 
 pub spec fn Step.has_own_jump(self, index: Int) -> Bool {
-  (@across.get(index) is some(x) and x.own_jump != 0)
-    or (@down.get(index) is some(y) and y.own_jump != 0)
+  @has_own_jump_along(index, :across) or @has_own_jump_along(index, :down)
+}
+
+pub spec fn Step.has_jumped(self, index: Int, axis: Axis) -> Bool {
+  travels = if axis == :across { @across } else { @down }
+  travels.get(index) is some(travel) and travel.jump != 0
+}
+
+pub spec fn Step.has_own_jump_along(self, index: Int, axis: Axis) -> Bool {
+  travels = if axis == :across { @across } else { @down }
+  travels.get(index) is some(travel) and travel.own_jump != 0
 }
 
 pub fn Step.jump(self, index: Int) -> Offset {
@@ -173,6 +187,16 @@ fn Step.travels(self, axis: Axis, edit timeline: Timeline) -> List<Travel> {
   for index, element in @after.frame.elements {
     invariant travels.size == index and insides.size == index
     invariant are_sound(travels, @frames(), axis)
+    invariant every at in 0..index {
+      if insides[at].parent.jump != 0 {
+        if @old_indexes[at] is none {
+          @frames().holder(at) is some(holder) and travels[holder].jump != 0
+        } else {
+          travels[at].jump != 0
+        }
+      }
+    }
+
     invariant every at in 0..index {
       if @frames().distance(at, axis) is some(moved) { insides[at].parent.moved == moved }
     }

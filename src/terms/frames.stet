@@ -34,6 +34,15 @@ pub spec fn Pair.growth(self, index: Int, axis: Axis) -> Int? {
   if axis == :across { now.width - was.width } else { now.height - was.height }
 }
 
+// An element's nearest ancestor that's in both frames.
+pub spec fn Pair.holder(self, index: Int) -> Int? {
+  claim if result is some(holder) { 0 <= holder < index }
+  decreases index
+
+  parent = try parent_of(@after, index)
+  if @old_index(parent) is none { @holder(parent) } else { parent }
+}
+
 // Says whether an element moved along an axis, and not just as far as its parent did.
 pub spec fn Pair.moves_by_itself(self, index: Int, axis: Axis) -> Bool {
   moved = @distance(index, axis) else return false

@@ -14,7 +14,7 @@ pub spec fn pair_at(recording: Recording, index: Int) -> Pair {
 }
 
 pub spec fn has_true_causes(shift: Shift, recording: Recording) -> Bool {
-  any index in 1..recording.frames.size {
+  not shift.causes.is_empty() and any index in 1..recording.frames.size {
     recording.frames[index].at == shift.at
       and have_happened(pair_at(recording, index), shift.causes)
   }
