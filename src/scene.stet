@@ -5,6 +5,7 @@ import ./geometry { Offset, Region, Viewport }
 import ./recording { Element, Frame, InvalidRecording }
 import ./terms/consistency { is_a_tree, is_fault_in_frame, is_in_place, is_listed_before }
 import ./terms/frames { index_of, parent_of }
+import ./terms/views { Pixel, View, is_inside, view_of }
 
 pub type Scene {
   pub readonly frame: read Frame,
@@ -18,6 +19,7 @@ pub type Scene {
   claim is_a_tree(@frame) and is_index_of(@indexes, @frame, @frame.elements.size)
   claim @parents.size == @frame.elements.size
   claim every index, parent in @parents { parent == parent_of(@frame, index) }
+  claim @visible.size == @frame.elements.size and view_of(@frame, @viewport).has_parts(@visible)
 
 pub fn Scene.new(frame: Frame, viewport: Viewport) -> Scene fails InvalidRecording {
   claim succeeds == is_a_tree(frame)
@@ -49,7 +51,8 @@ pub fn Scene.new(frame: Frame, viewport: Viewport) -> Scene fails InvalidRecordi
   }
 
   regions = frame.elements.map(element => element.rect.region())
-  visible = visible_parts(frame.elements, parents, regions, viewport)
+  prove regions == view_of(frame, viewport).boxes
+  visible = visible_parts(frame, parents, regions, viewport)
   Scene { frame, viewport, parents, visible, indexes }
 }
 
@@ -79,23 +82,41 @@ pub fn Scene.visible_if_moved(self, offsets: [Offset]) -> List<Region> {
 
 // Returns what would be visible of each element, if these were their boxes.
 pub fn Scene.visible_if_at(self, boxes: [Region]) -> List<Region> {
-  visible_parts(@frame.elements, @parents, boxes, @viewport)
+  claim result.size == @size()
+    and View { frame: @frame, viewport: @viewport, boxes }.has_parts(result)
+
+  visible_parts(@frame, @parents, boxes, @viewport)
 }
 
 fn visible_parts(
-  elements: [Element],
+  frame: Frame,
   parents: [Int?],
   regions: [Region],
   viewport: Viewport,
 ) -> List<Region> {
+  spec view = View { frame, viewport, boxes: regions }
+  proved require every index, parent in parents { parent == parent_of(frame, index) }
+  claim result.size == frame.elements.size and view.has_parts(result)
+
   var visible = List<Region>(), clips_on_children = List<Region>()
-  for index, element in elements {
+  for index, element in frame.elements {
+    invariant visible.size == index and clips_on_children.size == index
+    invariant view.has_parts(visible)
+    invariant every at, region in clips_on_children {
+      every pixel: Pixel {
+        is_inside(region, pixel)
+          == (view.is_unclipped(at, pixel)
+            and (not frame.elements[at].clips or view.is_in_box(at, pixel)))
+      }
+    }
+
     clip = if parents[index] is some(parent) and element.placement != :fixed {
       clips_on_children[parent]
     } else {
       viewport.region()
     }
 
+    prove every pixel: Pixel { is_inside(clip, pixel) == view.is_unclipped(index, pixel) }
     part = regions[index].clipped_to(clip)
     visible.push(part)
     clips_on_children.push(if element.clips { part } else { clip })

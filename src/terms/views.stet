@@ -1,0 +1,53 @@
+// Which pixels of an element can be seen.
+
+import ../geometry { Region, Viewport }
+import ../recording { Frame }
+import ./frames { parent_of }
+
+pub spec data Pixel { x: Int, y: Int }
+
+// A frame's elements, if these were their boxes.
+pub spec data View { frame: Frame, viewport: Viewport, boxes: [Region] }
+
+pub spec fn view_of(frame: Frame, viewport: Viewport) -> View {
+  boxes = frame.elements.map(element => Region {
+    left: element.rect.x,
+    top: element.rect.y,
+    right: element.rect.x + element.rect.width,
+    bottom: element.rect.y + element.rect.height,
+  })
+
+  View { frame, viewport, boxes }
+}
+
+pub spec fn View.shows(self, index: Int, pixel: Pixel) -> Bool {
+  @is_in_box(index, pixel) and @is_unclipped(index, pixel)
+}
+
+// Says whether a pixel is on the screen, and inside each ancestor that clips an element. A fixed
+// element escapes its ancestors.
+pub spec fn View.is_unclipped(self, index: Int, pixel: Pixel) -> Bool {
+  decreases index
+
+  if parent_of(@frame, index) is some(parent) and @frame.elements[index].placement != :fixed {
+    @is_unclipped(parent, pixel)
+      and (not @frame.elements[parent].clips or @is_in_box(parent, pixel))
+  } else {
+    0 <= pixel.x < @viewport.width and 0 <= pixel.y < @viewport.height
+  }
+}
+
+pub spec fn View.is_in_box(self, index: Int, pixel: Pixel) -> Bool {
+  @boxes.get(index) is some(box) and is_inside(box, pixel)
+}
+
+pub spec fn is_inside(region: Region, pixel: Pixel) -> Bool {
+  region.left <= pixel.x < region.right and region.top <= pixel.y < region.bottom
+}
+
+// Says whether each of some regions is just what can be seen of the element with its index.
+pub spec fn View.has_parts(self, parts: [Region]) -> Bool {
+  every index, part in parts {
+    every pixel: Pixel { is_inside(part, pixel) == @shows(index, pixel) }
+  }
+}
