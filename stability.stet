@@ -14,7 +14,7 @@ import ./src/scene { Scene }
 import ./src/shifts { Disturbance }
 import ./src/step { Step }
 import ./src/terms/consistency { has_fault, is_consistent }
-import ./src/terms/reports { has_its_shifts_causes, has_true_causes }
+import ./src/terms/reports { has_its_shifts_causes, has_true_area, has_true_causes }
 import ./src/terms/timing { are_listed, are_split_by, is_just_after, unexpected_in }
 import ./src/timeline { Timeline }
 
@@ -90,6 +90,11 @@ pub fn audit(recording: Recording, options: Options = Options {}) -> Report fail
       }
   }
 
+  // A shift's area is the number of pixels that its jumps disturb.
+  claim if succeeds {
+    every shift in unexpected_in(result) + result.responses { has_true_area(shift, recording) }
+  }
+
   var timeline = Timeline(recording.animations)
   first = recording.frames.first() else return Report {}
   inputs = recording.inputs.sorted_by(input => input.at)
@@ -101,7 +106,8 @@ pub fn audit(recording: Recording, options: Options = Options {}) -> Report fail
   for done, frame in recording.frames[1..] {
     spec others = unexpected.map(disturbance => disturbance.shift)
 
-    invariant before.frame == recording.frames[done]
+    invariant before.frame == recording.frames[done] and before.viewport == recording.viewport
+    invariant every shift in responses + others { has_true_area(shift, recording) }
     invariant every shift in responses + others { shift.at <= before.frame.at }
     invariant every shift in responses + others { has_true_causes(shift, recording) }
     invariant are_listed(responses, recording.inputs, options.response_time, as_responses: true)

@@ -65,11 +65,11 @@ pub spec fn pixels_in(regions: [Region], left: Int, right: Int, height: Int) -> 
   range_list(left, right).sum(x => pixels_in_column(regions, x, height))
 }
 
-spec fn pixels_in_column(regions: [Region], x: Int, height: Int) -> Int {
+pub spec fn pixels_in_column(regions: [Region], x: Int, height: Int) -> Int {
   range_list(0, height).count(y => covers(regions, x, y))
 }
 
-spec fn covers(regions: [Region], x: Int, y: Int) -> Bool {
+pub spec fn covers(regions: [Region], x: Int, y: Int) -> Bool {
   any region in regions {
     region.left <= x < region.right and region.top <= y < region.bottom
   }

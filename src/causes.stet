@@ -96,7 +96,7 @@ fn Findings.look_along(edit self, axis: Axis, step: Step, is_seen: [Bool], holde
   @causes.append(inquiry.verdict())
 }
 
-spec fn shows_a_jump(step: Step, is_seen: [Bool], axis: Axis) -> Bool {
+pub spec fn shows_a_jump(step: Step, is_seen: [Bool], axis: Axis) -> Bool {
   any index in 0..is_seen.size { is_seen[index] and step.has_jumped(index, axis) }
 }
 

@@ -39,7 +39,8 @@ pub fn FlashFinder.watch(edit self, step: Step, timeline: Timeline) {
   // What's dropped as it scrolls out of view doesn't vanish before anyone's eyes.
   went = only_in(step.before, step.after, step.new_indexes)
   if went.has(true) {
-    @note(step, timeline, step.before, went, step.expected_view(), undoes: :appeared)
+    expected = step.before.visible_if_at(step.expected_boxes())
+    @note(step, timeline, step.before, went, expected, undoes: :appeared)
   }
 }
 

@@ -73,11 +73,9 @@ pub fn Scene.find(self, id: Str) -> Int? {
   @indexes.get(id)
 }
 
-// Returns what would be visible of each element, if each had moved by its offset.
-pub fn Scene.visible_if_moved(self, offsets: [Offset]) -> List<Region> {
-  @visible_if_at(
-    List.filled_by(@size(), index => @element(index).rect.region().moved_by(offsets[index]))
-  )
+// Returns each element's box, moved by its offset.
+pub fn Scene.boxes_moved_by(self, offsets: [Offset]) -> List<Region> {
+  List.filled_by(@size(), index => @element(index).rect.region().moved_by(offsets[index]))
 }
 
 // Returns what would be visible of each element, if these were their boxes.

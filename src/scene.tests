@@ -24,8 +24,9 @@ test "only the ancestors that clip hide anything, and a fixed element escapes th
 
 test "a clip moves with its element" {
   frame = nested_in_a_clipping_list()
-  visible =
-    Scene(frame, screen).visible_if_moved([Offset { y: 5 }, Offset {}, Offset {}, Offset {}])
+  scene = Scene(frame, screen)
+  boxes = scene.boxes_moved_by([Offset { y: 5 }, Offset {}, Offset {}, Offset {}])
+  visible = scene.visible_if_at(boxes)
   expect visible[1] == Rect(10, 40, 20, 25).region()
 }
 

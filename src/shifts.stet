@@ -1,11 +1,13 @@
 // Finds the jumps that could be seen in one step, and measures them.
 
-import ./area { covered_area }
-import ./causes { Cause, trace_causes }
+import ./area { covered_area, covers, pixels_in, pixels_in_column }
+import ./causes { Cause, shows_a_jump, trace_causes }
 import ./geometry { Offset, Rect, Region, Viewport }
 import ./recording { Millis }
 import ./step { Step }
 import ./terms/blame { have_happened }
+import ./terms/disturbance { Comparison, is_measured }
+import ./terms/views { Pixel, is_inside }
 
 // Everything that visibly jumped between one frame and the next.
 pub data Shift {
@@ -36,18 +38,46 @@ pub data Jump {
 pub data Disturbance { shift: Shift, regions: List<Region> }
 
 pub fn find_disturbance(step: Step) -> Disturbance? {
+  proved require step.before.viewport == step.after.viewport
   claim if result is some(found) { found.shift.at == step.after.frame.at }
   claim if result is some(found) { have_happened(step.frames(), found.shift.causes) }
   claim if result is some(found) { not found.shift.causes.is_empty() }
+  claim if result is some(found) { is_measured(found.shift, step.frames(), step.after.viewport) }
 
   is_calm = every index in 0..step.after.size() { step.jump(index) == Offset {} }
   if is_calm { return none }
 
-  expected = step.expected_view()
+  boxes = step.expected_boxes()
+  Sightings { jumps, regions, is_seen } = sight_jumps(step, boxes)
+  if jumps.is_empty() { return none }
+
+  area = covered_area(regions, step.after.viewport)
+  proof same_area(regions, step.compared_with(boxes))
+  score = score_of(jumps, area, step.after.viewport)
+  causes = trace_causes(step, is_seen)
+  shift = Shift { at: step.after.frame.at, jumps, area, score, causes }
+  prove step.compared_with(boxes).gives(shift)
+  Disturbance { shift, regions }
+}
+
+// The jumps that could be seen, the regions that they disturbed, and which elements made them.
+type Sightings { jumps: List<Jump>, regions: List<Region>, is_seen: List<Bool> }
+
+fn sight_jumps(step: Step, expected_boxes: [Region]) -> Sightings {
+  spec comparison = step.compared_with(expected_boxes)
+  proved require step.before.viewport == step.after.viewport and step.is_met_by(expected_boxes)
+  claim comparison.lists(result.jumps, step.after.size())
+  claim are_disturbed(result.regions, comparison, step.after.size())
+  claim result.jumps.is_empty()
+    or shows_a_jump(step, result.is_seen, :across)
+    or shows_a_jump(step, result.is_seen, :down)
+
+  expected = step.before.visible_if_at(expected_boxes)
   var jumps = List<Jump>(), regions = List<Region>()
   var is_seen = List.filled(step.after.size(), false)
   for index, element in step.after.frame.elements {
     invariant is_seen.size == step.after.size()
+    invariant comparison.lists(jumps, index) and are_disturbed(regions, comparison, index)
     invariant jumps.is_empty() or any at in 0..index {
       is_seen[at] and (step.has_jumped(at, :across) or step.has_jumped(at, :down))
     }
@@ -55,27 +85,64 @@ pub fn find_disturbance(step: Step) -> Disturbance? {
     old_index = step.old_indexes[index] else continue
     if step.jump(index) == Offset {} { continue }
 
-    places = [expected[old_index], step.after.visible[index]].filter(place => not place.is_empty())
+    (was_due, now) = (expected[old_index], step.after.visible[index])
+    prove every pixel: Pixel {
+      comparison.disturbs(index, pixel) == (is_inside(was_due, pixel) or is_inside(now, pixel))
+    }
+
+    places = [was_due, now].filter(place => not place.is_empty())
+    prove every pixel: Pixel {
+      comparison.disturbs(index, pixel) == covers(places, pixel.x, pixel.y)
+    }
+
     if places.is_empty() { continue }
 
+    prove comparison.disturbs(index, Pixel { x: places[0].left, y: places[0].top })
     is_seen[index] = true
     regions.extend(places)
-    jumps.push(Jump {
+    jump = Jump {
       element: element.id,
       from: step.before.element(old_index).rect,
       to: element.rect,
       by: step.jump(index),
       is_carried: step.travel(index, :across).own_jump == 0
         and step.travel(index, :down).own_jump == 0,
-    })
+    }
+
+    prove comparison.describes(jump, index) and comparison.is_seen_to_jump(index)
+    jumps.push(jump)
   }
 
-  if jumps.is_empty() { return none }
+  Sightings { jumps, regions, is_seen }
+}
 
-  area = covered_area(regions, step.after.viewport)
-  score = score_of(jumps, area, step.after.viewport)
-  causes = trace_causes(step, is_seen)
-  Disturbance { shift: Shift { at: step.after.frame.at, jumps, area, score, causes }, regions }
+// Says whether some regions cover just what a frame's first few elements disturb.
+spec fn are_disturbed(regions: [Region], comparison: Comparison, size: Int) -> Bool {
+  every pixel: Pixel {
+    covers(regions, pixel.x, pixel.y) == any index in 0..size { comparison.disturbs(index, pixel) }
+  }
+}
+
+proof fn same_area(regions: [Region], comparison: Comparison) {
+  spec viewport = comparison.viewport
+
+  require are_disturbed(regions, comparison, comparison.frames.after.elements.size)
+
+  claim pixels_in(regions, 0, viewport.width, viewport.height) == comparison.area()
+
+  prove every x in 0..viewport.width {
+    pixels_in_column(regions, x, viewport.height) == comparison.area_in_column(x)
+  } by {
+    prove every y in 0..viewport.height {
+      covers(regions, x, y) == comparison.is_disturbed(Pixel { x, y })
+    }
+
+    count_same(
+      range_list(0, viewport.height),
+      y => covers(regions, x, y),
+      y => comparison.is_disturbed(Pixel { x, y }),
+    )
+  }
 }
 
 // Something was visible, so the screen isn't empty.

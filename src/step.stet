@@ -4,6 +4,7 @@
 import ./geometry { Axis, Length, Offset, Point, Region }
 import ./recording { Frame, Placement }
 import ./scene { Scene }
+import ./terms/disturbance { Comparison }
 import ./terms/frames { Pair, index_of }
 import ./timeline { Period, Timeline }
 import ./travel { Leeway, Travel, judge }
@@ -80,10 +81,12 @@ pub spec fn Step.has_own_jump(self, index: Int) -> Bool {
   @has_own_jump_along(index, :across) or @has_own_jump_along(index, :down)
 }
 
-pub spec fn Step.has_jumped(self, index: Int, axis: Axis) -> Bool {
+pub spec fn Step.jump_along(self, index: Int, axis: Axis) -> Int {
   travels = if axis == :across { @across } else { @down }
-  travels.get(index) is some(travel) and travel.jump != 0
+  travels.get(index)?.jump else 0
 }
+
+pub spec fn Step.has_jumped(self, index: Int, axis: Axis) -> Bool { @jump_along(index, axis) != 0 }
 
 pub spec fn Step.has_own_jump_along(self, index: Int, axis: Axis) -> Bool {
   travels = if axis == :across { @across } else { @down }
@@ -113,10 +116,22 @@ pub fn Step.carry_forward(self, earlier: Scene, edit boxes: [Region], timeline: 
   }
 }
 
-// Returns what would be visible of each element of `before`, after its expected move.
-pub fn Step.expected_view(self) -> List<Region> {
+// Returns the box of each element of `before`, after its expected move.
+pub fn Step.expected_boxes(self) -> List<Region> {
+  claim @is_met_by(result)
+
   var moves = List<Offset>()
   for at, new_index in @new_indexes {
+    invariant moves.size == at
+    invariant every done, move in moves {
+      if @new_indexes[done] is some(index) {
+        index < @across.size
+          and index < @down.size
+          and move.x == @across[index].moved - @across[index].jump
+          and move.y == @down[index].moved - @down[index].jump
+      }
+    }
+
     move = if new_index is some(index) {
       Offset { x: @across[index].explained(), y: @down[index].explained() }
     } else {
@@ -126,7 +141,26 @@ pub fn Step.expected_view(self) -> List<Region> {
     moves.push(move)
   }
 
-  @before.visible_if_moved(moves)
+  prove every index, old_index in @old_indexes {
+    if old_index is some(at) { @new_indexes[at] == index }
+  }
+
+  @before.boxes_moved_by(moves)
+}
+
+pub spec fn Step.compared_with(self, expected: [Region]) -> Comparison {
+  Comparison { frames: @frames(), viewport: @after.viewport, expected }
+}
+
+// Says whether each element's jump is how far it is from its box among these.
+pub spec fn Step.is_met_by(self, expected: [Region]) -> Bool {
+  comparison = @compared_with(expected)
+  comparison.keeps_sizes() and every index in 0..@after.frame.elements.size {
+    if @frames().old_index(index) is not none {
+      comparison.miss(index, :across) == @jump_along(index, :across)
+        and comparison.miss(index, :down) == @jump_along(index, :down)
+    }
+  }
 }
 
 // An element of an earlier scene that's gone would have stayed with what was around it. `moves` has

@@ -4,6 +4,7 @@ import ../episodes { Episode }
 import ../recording { Recording }
 import ../shifts { Shift }
 import ./blame { are_among, have_happened }
+import ./disturbance { is_measured }
 import ./frames { Pair }
 
 // The frame at an index, and the one before it.
@@ -17,6 +18,13 @@ pub spec fn has_true_causes(shift: Shift, recording: Recording) -> Bool {
   not shift.causes.is_empty() and any index in 1..recording.frames.size {
     recording.frames[index].at == shift.at
       and have_happened(pair_at(recording, index), shift.causes)
+  }
+}
+
+pub spec fn has_true_area(shift: Shift, recording: Recording) -> Bool {
+  any index in 1..recording.frames.size {
+    recording.frames[index].at == shift.at
+      and is_measured(shift, pair_at(recording, index), recording.viewport)
   }
 }
 

@@ -1,0 +1,79 @@
+// What a shift has to say, given where its elements were expected to be.
+
+import ../geometry { Axis, Region, Viewport }
+import ../shifts { Jump, Shift }
+import ./frames { Pair }
+import ./views { Pixel, View, view_of }
+
+// `expected` has a box for each element of the earlier frame. An index is into the later one.
+pub spec data Comparison { frames: Pair, viewport: Viewport, expected: [Region] }
+
+// How far an element is from where it was expected. A new one isn't expected anywhere.
+pub spec fn Comparison.miss(self, index: Int, axis: Axis) -> Int {
+  old_index = @frames.old_index(index) else return 0
+  box = @expected.get(old_index) else return 0
+  rect = @frames.after.elements[index].rect
+  if axis == :across { rect.x - box.left } else { rect.y - box.top }
+}
+
+// An element that has jumped disturbs the pixels that it shows in, and those it would have.
+pub spec fn Comparison.disturbs(self, index: Int, pixel: Pixel) -> Bool {
+  old_index = @frames.old_index(index) else return false
+  foreseen = View { frame: @frames.before, viewport: @viewport, boxes: @expected }
+  (@miss(index, :across) != 0 or @miss(index, :down) != 0)
+    and (view_of(@frames.after, @viewport).shows(index, pixel) or foreseen.shows(old_index, pixel))
+}
+
+pub spec fn Comparison.is_disturbed(self, pixel: Pixel) -> Bool {
+  any index in 0..@frames.after.elements.size { @disturbs(index, pixel) }
+}
+
+pub spec fn Comparison.area(self) -> Int {
+  range_list(0, @viewport.width).sum(x => @area_in_column(x))
+}
+
+pub spec fn Comparison.area_in_column(self, x: Int) -> Int {
+  range_list(0, @viewport.height).count(y => @is_disturbed(Pixel { x, y }))
+}
+
+pub spec fn Comparison.is_seen_to_jump(self, index: Int) -> Bool {
+  any pixel: Pixel { @disturbs(index, pixel) }
+}
+
+// Says whether the expected boxes have only been moved.
+pub spec fn Comparison.keeps_sizes(self) -> Bool {
+  @expected.size == @frames.before.elements.size and every at, element in @frames.before.elements {
+    box = @expected[at]
+    box.right - box.left == element.rect.width and box.bottom - box.top == element.rect.height
+  }
+}
+
+pub spec fn Comparison.describes(self, jump: Jump, index: Int) -> Bool {
+  old_index = @frames.old_index(index) else return false
+  jump.element == @frames.after.elements[index].id
+    and jump.from == @frames.before.elements[old_index].rect
+    and jump.to == @frames.after.elements[index].rect
+    and jump.by.x == @miss(index, :across)
+    and jump.by.y == @miss(index, :down)
+}
+
+// Says whether some jumps are just those that can be seen among a frame's first few elements.
+pub spec fn Comparison.lists(self, jumps: [Jump], size: Int) -> Bool {
+  (every jump in jumps {
+    any index in 0..size { @is_seen_to_jump(index) and @describes(jump, index) }
+  })
+    and every index in 0..size {
+      if @is_seen_to_jump(index) {
+        any jump in jumps { @describes(jump, index) }
+      }
+    }
+}
+
+pub spec fn Comparison.gives(self, shift: Shift) -> Bool {
+  @keeps_sizes() and @lists(shift.jumps, @frames.after.elements.size) and shift.area == @area()
+}
+
+// Says whether a shift lists and measures just what missed some set of expected places.
+pub spec fn is_measured(shift: Shift, frames: Pair, viewport: Viewport) -> Bool {
+  any expected: List<Region> { Comparison { frames, viewport, expected }.gives(shift) }
+}
