@@ -14,7 +14,9 @@ import ./src/scene { Scene }
 import ./src/shifts { Disturbance }
 import ./src/step { Step }
 import ./src/terms/consistency { has_fault, is_consistent }
-import ./src/terms/reports { has_its_shifts_causes, has_true_area, has_true_causes }
+import ./src/terms/reports {
+  disturbs_just, has_its_shifts_area, has_its_shifts_causes, has_true_area, has_true_causes,
+}
 import ./src/terms/timing { are_listed, are_split_by, is_just_after, unexpected_in }
 import ./src/timeline { Timeline }
 
@@ -90,9 +92,10 @@ pub fn audit(recording: Recording, options: Options = Options {}) -> Report fail
       }
   }
 
-  // A shift's area is the number of pixels that its jumps disturb.
+  // An area is the number of pixels that a shift's or an episode's jumps disturb.
   claim if succeeds {
-    every shift in unexpected_in(result) + result.responses { has_true_area(shift, recording) }
+    (every shift in unexpected_in(result) + result.responses { has_true_area(shift, recording) })
+      and every episode in result.episodes { has_its_shifts_area(episode, recording) }
   }
 
   var timeline = Timeline(recording.animations)
@@ -107,6 +110,7 @@ pub fn audit(recording: Recording, options: Options = Options {}) -> Report fail
     spec others = unexpected.map(disturbance => disturbance.shift)
 
     invariant before.frame == recording.frames[done] and before.viewport == recording.viewport
+    invariant every each in unexpected { disturbs_just(each.shift, each.regions, recording) }
     invariant every shift in responses + others { has_true_area(shift, recording) }
     invariant every shift in responses + others { shift.at <= before.frame.at }
     invariant every shift in responses + others { has_true_causes(shift, recording) }

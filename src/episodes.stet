@@ -5,7 +5,7 @@ import ./causes { Cause, merge_causes }
 import ./geometry { Region, Viewport }
 import ./recording { Millis }
 import ./shifts { Disturbance, Shift }
-import ./terms/reports { has_its_shifts_causes }
+import ./terms/reports { has_its_shifts_causes, is_made_of }
 import ./terms/timing { are_split_by, is_too_late, is_unbroken }
 
 pub data Episode {
@@ -36,12 +36,14 @@ pub fn group_into_episodes(
   claim every episode in result { not episode.shifts.is_empty() }
   claim are_split_by(result, gap, limit)
   claim every episode in result { has_its_shifts_causes(episode) }
+  claim every episode in result { is_drawn_from(episode, disturbances, viewport) }
   claim if every disturbance in disturbances { not disturbance.shift.causes.is_empty() } {
     every episode in result { not episode.causes.is_empty() }
   }
 
   var episodes = List<Episode>(), first = 0
   while first < disturbances.size {
+    invariant every episode in episodes { is_drawn_from(episode, disturbances, viewport) }
     invariant are_split_by(episodes, gap, limit)
     invariant if first < disturbances.size and episodes.last() is some(last) {
       is_too_late(disturbances[first].shift.at, last.start, last.end, gap, limit)
@@ -55,6 +57,14 @@ pub fn group_into_episodes(
   }
 
   episodes
+}
+
+spec fn is_drawn_from(episode: Episode, disturbances: [Disturbance], viewport: Viewport) -> Bool {
+  any parts: List<Disturbance> {
+    is_made_of(episode, parts, viewport) and every part in parts {
+      any disturbance in disturbances { identical(disturbance, part) }
+    }
+  }
 }
 
 // Returns how many disturbances belong with the first, including itself.
@@ -72,6 +82,7 @@ fn episode_size(disturbances: [Disturbance], gap: Millis, limit: Millis) -> Int 
 
 fn episode_of(disturbances: [Disturbance], viewport: Viewport) -> Episode {
   require not disturbances.is_empty()
+  claim is_made_of(result, disturbances, viewport)
   claim if not disturbances[0].shift.causes.is_empty() { not result.causes.is_empty() }
 
   shifts = disturbances.map(disturbance => disturbance.shift)

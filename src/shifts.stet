@@ -42,7 +42,9 @@ pub fn find_disturbance(step: Step) -> Disturbance? {
   claim if result is some(found) { found.shift.at == step.after.frame.at }
   claim if result is some(found) { have_happened(step.frames(), found.shift.causes) }
   claim if result is some(found) { not found.shift.causes.is_empty() }
-  claim if result is some(found) { is_measured(found.shift, step.frames(), step.after.viewport) }
+  claim if result is some(found) {
+    is_measured(found.shift, found.regions, step.frames(), step.after.viewport)
+  }
 
   is_calm = every index in 0..step.after.size() { step.jump(index) == Offset {} }
   if is_calm { return none }
@@ -56,7 +58,7 @@ pub fn find_disturbance(step: Step) -> Disturbance? {
   score = score_of(jumps, area, step.after.viewport)
   causes = trace_causes(step, is_seen)
   shift = Shift { at: step.after.frame.at, jumps, area, score, causes }
-  prove step.compared_with(boxes).gives(shift)
+  prove step.compared_with(boxes).gives(shift, regions)
   Disturbance { shift, regions }
 }
 
@@ -67,7 +69,7 @@ fn sight_jumps(step: Step, expected_boxes: [Region]) -> Sightings {
   spec comparison = step.compared_with(expected_boxes)
   proved require step.before.viewport == step.after.viewport and step.is_met_by(expected_boxes)
   claim comparison.lists(result.jumps, step.after.size())
-  claim are_disturbed(result.regions, comparison, step.after.size())
+  claim comparison.is_covered_by(result.regions, step.after.size())
   claim result.jumps.is_empty()
     or shows_a_jump(step, result.is_seen, :across)
     or shows_a_jump(step, result.is_seen, :down)
@@ -77,7 +79,7 @@ fn sight_jumps(step: Step, expected_boxes: [Region]) -> Sightings {
   var is_seen = List.filled(step.after.size(), false)
   for index, element in step.after.frame.elements {
     invariant is_seen.size == step.after.size()
-    invariant comparison.lists(jumps, index) and are_disturbed(regions, comparison, index)
+    invariant comparison.lists(jumps, index) and comparison.is_covered_by(regions, index)
     invariant jumps.is_empty() or any at in 0..index {
       is_seen[at] and (step.has_jumped(at, :across) or step.has_jumped(at, :down))
     }
@@ -116,17 +118,10 @@ fn sight_jumps(step: Step, expected_boxes: [Region]) -> Sightings {
   Sightings { jumps, regions, is_seen }
 }
 
-// Says whether some regions cover just what a frame's first few elements disturb.
-spec fn are_disturbed(regions: [Region], comparison: Comparison, size: Int) -> Bool {
-  every pixel: Pixel {
-    covers(regions, pixel.x, pixel.y) == any index in 0..size { comparison.disturbs(index, pixel) }
-  }
-}
-
 proof fn same_area(regions: [Region], comparison: Comparison) {
   spec viewport = comparison.viewport
 
-  require are_disturbed(regions, comparison, comparison.frames.after.elements.size)
+  require comparison.is_covered_by(regions, comparison.frames.after.elements.size)
 
   claim pixels_in(regions, 0, viewport.width, viewport.height) == comparison.area()
 

@@ -1,5 +1,6 @@
 // What a shift has to say, given where its elements were expected to be.
 
+import ../area { covers }
 import ../geometry { Axis, Region, Viewport }
 import ../shifts { Jump, Shift }
 import ./frames { Pair }
@@ -69,11 +70,25 @@ pub spec fn Comparison.lists(self, jumps: [Jump], size: Int) -> Bool {
     }
 }
 
-pub spec fn Comparison.gives(self, shift: Shift) -> Bool {
-  @keeps_sizes() and @lists(shift.jumps, @frames.after.elements.size) and shift.area == @area()
+// Says whether some regions cover just what a frame's first few elements disturb.
+pub spec fn Comparison.is_covered_by(self, regions: [Region], size: Int) -> Bool {
+  every pixel: Pixel {
+    covers(regions, pixel.x, pixel.y) == any index in 0..size { @disturbs(index, pixel) }
+  }
 }
 
-// Says whether a shift lists and measures just what missed some set of expected places.
-pub spec fn is_measured(shift: Shift, frames: Pair, viewport: Viewport) -> Bool {
-  any expected: List<Region> { Comparison { frames, viewport, expected }.gives(shift) }
+pub spec fn Comparison.gives(self, shift: Shift, regions: [Region]) -> Bool {
+  size = @frames.after.elements.size
+  @keeps_sizes()
+    and @lists(shift.jumps, size)
+    and @is_covered_by(regions, size)
+    and shift.area == @area()
+}
+
+// Says whether a shift lists and measures just what missed some set of expected places, and whether
+// some regions cover just the pixels that it disturbed.
+pub spec fn is_measured(shift: Shift, regions: [Region], frames: Pair, viewport: Viewport) -> Bool {
+  any expected: List<Region> {
+    Comparison { frames, viewport, expected }.gives(shift, regions)
+  }
 }

@@ -1,8 +1,10 @@
 // What a report's parts have to do with the recording.
 
+import ../area { pixels_in }
 import ../episodes { Episode }
+import ../geometry { Region, Viewport }
 import ../recording { Recording }
-import ../shifts { Shift }
+import ../shifts { Disturbance, Shift }
 import ./blame { are_among, have_happened }
 import ./disturbance { is_measured }
 import ./frames { Pair }
@@ -22,10 +24,28 @@ pub spec fn has_true_causes(shift: Shift, recording: Recording) -> Bool {
 }
 
 pub spec fn has_true_area(shift: Shift, recording: Recording) -> Bool {
+  any regions: List<Region> { disturbs_just(shift, regions, recording) }
+}
+
+pub spec fn disturbs_just(shift: Shift, regions: [Region], recording: Recording) -> Bool {
   any index in 1..recording.frames.size {
     recording.frames[index].at == shift.at
-      and is_measured(shift, pair_at(recording, index), recording.viewport)
+      and is_measured(shift, regions, pair_at(recording, index), recording.viewport)
   }
+}
+
+// An episode's area counts each pixel that any of its shifts disturbs, once.
+pub spec fn has_its_shifts_area(episode: Episode, recording: Recording) -> Bool {
+  any parts: List<Disturbance> {
+    is_made_of(episode, parts, recording.viewport)
+      and every part in parts { disturbs_just(part.shift, part.regions, recording) }
+  }
+}
+
+pub spec fn is_made_of(episode: Episode, parts: [Disturbance], viewport: Viewport) -> Bool {
+  identical(episode.shifts, parts.map(part => part.shift))
+    and episode.area
+      == pixels_in(parts.flat_map(part => part.regions), 0, viewport.width, viewport.height)
 }
 
 // An episode names the causes of its shifts, and no others.
