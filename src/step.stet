@@ -6,7 +6,7 @@ import ./recording { Frame, Placement }
 import ./scene { Scene }
 import ./terms/disturbance { Comparison }
 import ./terms/frames { Pair, index_of }
-import ./timeline { Period, Timeline }
+import ./timeline { Allowance, Period, Timeline }
 import ./travel { Leeway, Travel, judge }
 
 // An index is into `after`, unless it's called an old index.
@@ -235,81 +235,90 @@ fn Step.travels(self, axis: Axis, edit timeline: Timeline) -> List<Travel> {
       if @frames().distance(at, axis) is some(moved) { insides[at].parent.moved == moved }
     }
 
-    var around = if @after.parents[index] is some(parent) {
-      copy insides[parent]
-    } else {
-      copy page
-    }
-
-    placement = @placement(index)
-    if placement == :sticky { around.leeway = around.leeway.plus(around.sticking) }
-    is_fixed = placement == :fixed
+    around = if @after.parents[index] is some(parent) { insides[parent] } else { page }
     allowance = timeline.allowance(element.id, period, axis)
-    animated = allowance.scheduled.plus(allowance.eased)
-    is_free = around.is_free or allowance.is_free
-
-    // Where an eased animation can't be measured, a rounding error may have gone either way.
-    if allowance.has_eased and (is_free or @old_indexes[index] is none) {
-      error = Leeway { low: -@tolerance, high: @tolerance }
-      timeline.use_up(element.id, period, axis, error, @tolerance)
+    measure = @measure(index, axis, around, allowance)
+    if allowance.has_eased {
+      timeline.use_up(element.id, period, axis, measure.eased, @tolerance)
     }
 
-    old_index = @old_indexes[index] else {
-      // A new element can't be measured, so it passes on what it was allowed.
-      if is_fixed { around = Surroundings {} }
-      travels.push(Travel {})
-      insides.push(Surroundings { ..around, leeway: around.leeway.plus(animated), is_free })
-      continue
-    }
-
-    old_rect = @before.element(old_index).rect
-    moved = axis.of(element.rect.x - old_rect.x, element.rect.y - old_rect.y)
-    in_parent = copy around
-    if is_fixed and not @goes_with_parent(around, moved, animated) { around = Surroundings {} }
-    leeway = around.leeway.plus(animated)
-    var travel = if is_free {
-      growth = axis.of(element.rect.width - old_rect.width, element.rect.height - old_rect.height)
-      Travel { moved, free_growth: growth }
-    } else {
-      judge(moved, around.parent, leeway, @tolerance)
-    }
-
-    // An animation moves an element inside its parent, so it doesn't account for the parent's jump.
-    // A fixed element needn't have been carried at all, unless it kept its place in the parent.
-    if moved != 0 and around.parent.unforeseen() != 0 {
-      fits_in_parent = leeway.excess(moved - around.parent.moved).abs() <= @tolerance
-      is_animated_in_parent = if is_free {
-        fits_in_parent or not is_fixed
-      } else {
-        fits_in_parent and animated != Leeway {}
-      }
-
-      travel.masked_jump = if is_animated_in_parent {
-        around.parent.unforeseen() - travel.jump
-      } else {
-        around.parent.masked_jump
-      }
-    }
-
-    travels.push(travel)
-
-    if allowance.has_eased and not is_free {
-      var eased = around.eased_part(moved, allowance.scheduled)
-
-      // A fixed element that fits the screen may have gone with its parent all the same.
-      if is_fixed and @fits_in(in_parent, moved, animated) {
-        eased = eased.joined_with(in_parent.eased_part(moved, allowance.scheduled))
-      }
-
-      timeline.use_up(element.id, period, axis, eased, @tolerance)
-    }
-
-    scrolled = @scrolled_inside(index)
-    inside = Surroundings { parent: travel, sticking: around.sticking, is_free }
-    insides.push(inside.scrolled(axis.of(scrolled.x, scrolled.y)))
+    travels.push(measure.travel)
+    insides.push(measure.inside)
   }
 
   travels
+}
+
+data Measure {
+  travel: Travel,
+  // How the element's children are expected to move.
+  inside: Surroundings,
+  // How far its eased animations may have taken it.
+  eased: Leeway,
+}
+
+fn Step.measure(
+  self,
+  index: Int,
+  axis: Axis,
+  outer: Surroundings,
+  allowance: Allowance,
+) -> Measure {
+  placement = @placement(index)
+  is_fixed = placement == :fixed
+  is_free = outer.is_free or allowance.is_free
+  animated = allowance.scheduled.plus(allowance.eased)
+  var around = outer
+  if placement == :sticky { around.leeway = around.leeway.plus(around.sticking) }
+
+  // Where an eased animation can't be measured, a rounding error may have gone either way.
+  var eased = Leeway { low: -@tolerance, high: @tolerance }
+  old_index = @old_indexes[index] else {
+    // A new element can't be measured, so it passes on what it was allowed.
+    if is_fixed { around = Surroundings {} }
+    inside = Surroundings { ..around, leeway: around.leeway.plus(animated), is_free }
+    return Measure { travel: Travel {}, inside, eased }
+  }
+
+  (was, now) = (@before.element(old_index).rect, @after.element(index).rect)
+  moved = axis.of(now.x - was.x, now.y - was.y)
+  if is_fixed and not @goes_with_parent(around, moved, animated) { around = Surroundings {} }
+  leeway = around.leeway.plus(animated)
+  var travel = if is_free {
+    Travel { moved, free_growth: axis.of(now.width - was.width, now.height - was.height) }
+  } else {
+    judge(moved, around.parent, leeway, @tolerance)
+  }
+
+  // An animation moves an element inside its parent, so it doesn't account for the parent's jump.
+  // A fixed element needn't have been carried at all, unless it kept its place in the parent.
+  if moved != 0 and around.parent.unforeseen() != 0 {
+    fits_in_parent = leeway.excess(moved - around.parent.moved).abs() <= @tolerance
+    is_animated_in_parent = if is_free {
+      fits_in_parent or not is_fixed
+    } else {
+      fits_in_parent and animated != Leeway {}
+    }
+
+    travel.masked_jump = if is_animated_in_parent {
+      around.parent.unforeseen() - travel.jump
+    } else {
+      around.parent.masked_jump
+    }
+  }
+
+  if allowance.has_eased and not is_free {
+    eased = around.eased_part(moved, allowance.scheduled)
+
+    // A fixed element that fits the screen may have gone with its parent all the same.
+    if is_fixed and @fits_in(outer, moved, animated) {
+      eased = eased.joined_with(outer.eased_part(moved, allowance.scheduled))
+    }
+  }
+
+  scrolled = @scrolled_inside(index)
+  inside = Surroundings { parent: travel, sticking: around.sticking, is_free }
+  Measure { travel, inside: inside.scrolled(axis.of(scrolled.x, scrolled.y)), eased }
 }
 
 // A script may pin or release a header partway through a scroll, which is what a sticky one does.
