@@ -292,7 +292,7 @@ fn Step.measure(
 
   // An animation moves an element inside its parent, so it doesn't account for the parent's jump.
   // A fixed element needn't have been carried at all, unless it kept its place in the parent.
-  if moved != 0 and around.parent.unforeseen() != 0 {
+  if moved != 0 and (around.parent.jump != 0 or around.parent.masked_jump != 0) {
     fits_in_parent = leeway.excess(moved - around.parent.moved).abs() <= @tolerance
     is_animated_in_parent = if is_free {
       fits_in_parent or not is_fixed

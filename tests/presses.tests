@@ -138,6 +138,20 @@ test "nor does it excuse one when a rounding error takes the element backward" {
   expect report.wrong_presses.map(press => press.reason) == [:moved]
 }
 
+// The card is pushed down by 40 pixels, its tray slides by 10, and the bar is pushed back up by 40.
+test "a press is judged fairly when one push undoes another that an animation covers" {
+  frames = [(0, 0, 0, 10), (1000, 40, 50, 20)].map(((at, card, tray, bar)) => frame(at, [
+    row("card", card, 150),
+    row("tray", tray, 100, "card"),
+    row("bar", bar, 20, "tray"),
+    Element { ..button("a", bar), parent: "bar" },
+  ]))
+
+  // The button is where it would have been without either, so nothing has jumped under the press.
+  animation = Animation { element: "tray", start: 900, end: 1200, dy: 100 }
+  expect mistakes(record(frames, [animation]), [1100]) == []
+}
+
 test "an animated element that's fixed, or stays still, isn't pushed with its parent" {
   (placement, top) = each((Placement.fixed, 15), (Placement.in_flow, 20))
   frames = [
