@@ -2,17 +2,38 @@
 
 import ./geometry { Axis, Length, Offset }
 import ./recording { Animation, InvalidRecording, Millis }
+import ./terms/animations { Range, Remainder, Span, animations_of, distance_of, gone_by, up_to }
 import ./terms/consistency { is_fault_in_animation }
 import ./travel { Leeway }
 
 // The time between two frames, which includes `to` and not `from`.
 pub data Period { from: Millis, to: Millis }
 
+pub spec fn Period.along(self, axis: Axis) -> Span { Span { from: @from, to: @to, axis } }
+
 // Each element's runs are in order of their ends.
-pub type Timeline { runs: Map<Text, List<Run>> }
+pub type Timeline { runs: Map<Text, List<Run>>, pub readonly declared: ProofOnly<List<Animation>> }
+  claim every id: Text {
+    is_permutation(runs_in(@runs, id).map(run => run.animation), animations_of(@declared, id))
+  }
+
+spec fn runs_in(runs: Map<Text, List<Run>>, id: Str) -> [Run] { runs.get(id) else [] }
 
 // `left` is how far an eased animation may still move its element.
 type Run { animation: Animation, left: Offset }
+  claim up_to(@animation.dx).has(@left.x, 0) and up_to(@animation.dy).has(@left.y, 0)
+
+spec fn Run.left_along(self, axis: Axis) -> Int {
+  if axis == :across { @left.x } else { @left.y }
+}
+
+pub spec fn Timeline.remainders(self, id: Str, axis: Axis) -> [Remainder] {
+  remainders_of(runs_in(@runs, id), axis)
+}
+
+spec fn remainders_of(runs: [Run], axis: Axis) -> [Remainder] {
+  runs.map(run => Remainder { animation: run.animation, left: run.left_along(axis) })
+}
 
 pub fn Timeline.new(animations: [Animation]) -> Timeline fails InvalidRecording {
   claim succeeds == every animation in animations { animation.start <= animation.end }
@@ -20,8 +41,29 @@ pub fn Timeline.new(animations: [Animation]) -> Timeline fails InvalidRecording 
     any animation in animations { is_fault_in_animation(animation, fault) }
   }
 
+  claim if succeeds { result.declared == animations }
+  claim if succeeds {
+    every id: Text {
+      every axis: Axis {
+        every each in result.remainders(id, axis) { each.left == distance_of(each.animation, axis) }
+      }
+    }
+  }
+
   var runs = Map<Text, List<Run>>()
-  for animation in animations.sorted_by(animation => animation.end) {
+  by_end = animations.sorted_by(animation => animation.end)
+  for done, animation in by_end {
+    invariant every id: Text {
+      runs_in(runs, id).map(run => run.animation) == animations_of(by_end[..done], id)
+    }
+
+    invariant every earlier in by_end[..done] { earlier.start <= earlier.end }
+    invariant every _, list in runs {
+      every run in list {
+        run.left.x == run.animation.dx and run.left.y == run.animation.dy
+      }
+    }
+
     if animation.end < animation.start {
       fail :animation_ends_before_start(animation.element, animation.start, animation.end)
     }
@@ -30,7 +72,7 @@ pub fn Timeline.new(animations: [Animation]) -> Timeline fails InvalidRecording 
     runs.get_or_insert(animation.element, []).push(Run { animation, left })
   }
 
-  Timeline { runs }
+  Timeline { runs, declared: proof_only(animations) }
 }
 
 pub fn Timeline.is_animating(self, element: Str, period: Period) -> Bool {
@@ -48,9 +90,23 @@ pub data Allowance {
 }
 
 pub fn Timeline.allowance(self, element: Str, period: Period, axis: Axis) -> Allowance {
+  spec span = period.along(axis)
+  spec animations = animations_of(@declared, element)
+  claim result.is_free == span.has_free(animations)
+  claim if not result.is_free {
+    result.scheduled.range() == span.steady(animations)
+      and result.eased.range() == span.eased(@remainders(element, axis))
+  }
+
   var scheduled = Leeway {}, eased = Leeway {}, has_eased = false, is_free = false
   runs = @runs.get(element) else return Allowance {}
-  for run in runs {
+  for done, run in runs {
+    spec seen = runs[..done].map(each => each.animation)
+
+    invariant is_free == span.has_free(seen)
+    invariant scheduled.range() == span.steady(seen)
+    invariant eased.range() == span.eased(remainders_of(runs[..done], axis))
+
     if not is_running(run.animation, period) { continue }
 
     match run.animation.pace {
@@ -63,7 +119,16 @@ pub fn Timeline.allowance(self, element: Str, period: Period, axis: Axis) -> All
     }
   }
 
+  proof same_steady(runs.map(run => run.animation), animations, span)
   if is_free { Allowance { has_eased, is_free } } else { Allowance { scheduled, eased, has_eased } }
+}
+
+proof fn same_steady(some_order: [Animation], other_order: [Animation], span: Span) {
+  require is_permutation(some_order, other_order)
+  claim span.steady(some_order) == span.steady(other_order)
+
+  permutation_sum(some_order, other_order, animation => span.steady_part(animation).low)
+  permutation_sum(some_order, other_order, animation => span.steady_part(animation).high)
 }
 
 // Takes the least that an element's eased animations can have gone out of what they have left, so
@@ -76,17 +141,46 @@ pub fn Timeline.use_up(
   gone: Leeway,
   tolerance: Length,
 ) {
+  spec least = gone.range().at_least()
+  claim @declared == old @declared
+  claim period.along(axis)
+    .spares((old self).remainders(element, axis), @remainders(element, axis), least)
+  claim every id: Text {
+    @remainders(id, axis.other()) == (old self).remainders(id, axis.other())
+  }
+
+  claim every id: Text {
+    id == element or @remainders(id, axis) == (old self).remainders(id, axis)
+  }
+
+  edit runs = @runs.get(element) else return
+  use_up_runs(edit runs, period, axis, gone, tolerance)
+}
+
+fn use_up_runs(edit runs: List<Run>, period: Period, axis: Axis, gone: Leeway, tolerance: Length) {
+  spec least = gone.range().at_least()
+  claim runs.map(run => run.animation) == (old runs).map(run => run.animation)
+  claim remainders_of(runs, axis.other()) == remainders_of(old runs, axis.other())
+  claim period.along(axis).spares(remainders_of(old runs, axis), remainders_of(runs, axis), least)
+
   var rest = -gone.excess(0)
 
   // A rounding error that went forward was taken out like any other move. So one that may have gone
   // backward is put back, or the errors would add up.
   var refund =
     rounding_error(-gone.low, tolerance).joined_with(rounding_error(-gone.high, tolerance))
-  edit runs = @runs.get(element) else return
-  for edit run in runs {
+  for done in 0..runs.size {
+    invariant runs.size == (old runs).size
+    invariant least.has(rest, 0) and refund.range().has(0, 0)
+    invariant every at in done..runs.size { runs[at] == (old runs)[at] }
+    invariant every at in 0..done {
+      runs[at].is_spared((old runs)[at], period.along(axis), least)
+    }
+
+    edit run = runs[done]
     if run.animation.pace != :eased or not is_running(run.animation, period) { continue }
 
-    edit left = if axis == :across { run.left.x } else { run.left.y }
+    var left = axis.of(run.left.x, run.left.y)
     beyond = Leeway.up_to(left).excess(rest)
     left -= rest - beyond
     rest = beyond
@@ -98,11 +192,20 @@ pub fn Timeline.use_up(
       max(left + refund.low, distance)
     }
 
+    if axis == :across { run.left.x = left } else { run.left.y = left }
+
     // So is one that cut short an animation that's ending.
     if run.animation.end <= period.to {
       refund = refund.joined_with(rounding_error(left, tolerance))
     }
   }
+}
+
+spec fn Run.is_spared(self, was: Run, span: Span, gone: Range) -> Bool {
+  @animation == was.animation
+    and @left_along(span.axis.other()) == was.left_along(span.axis.other())
+    and up_to(@left_along(span.axis))
+      .has(span.left_after(was.animation, was.left_along(span.axis), gone), 0)
 }
 
 fn rounding_error(distance: Int, tolerance: Length) -> Leeway {
@@ -150,6 +253,8 @@ fn steady_distance(animation: Animation, period: Period, axis: Axis) -> Int {
 
 // Returns how far a steady animation has gone, rounded down and up.
 fn progress(animation: Animation, at: Millis, axis: Axis) -> Leeway {
+  claim result.range() == gone_by(animation, at, axis)
+
   distance = axis.of(animation.dx, animation.dy)
   if at >= animation.end { return Leeway.exactly(distance) }
   if at <= animation.start { return Leeway {} }

@@ -1,9 +1,12 @@
 // Decides how much of one element's movement, along one axis, was unexpected.
 
 import ./geometry { Length }
+import ./terms/animations { Range }
 
 // The distances from low to high, any of which an element is allowed to move.
 pub data Leeway { low: Int = 0, high: Int = 0 } where low <= high
+
+pub spec fn Leeway.range(self) -> Range { Range { low: @low, high: @high } }
 
 pub fn Leeway.exactly(distance: Int) -> Leeway { Leeway { low: distance, high: distance } }
 
