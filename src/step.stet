@@ -2,10 +2,13 @@
 // was expected and the part that wasn't.
 
 import ./geometry { Axis, Length, Offset, Point, Region }
-import ./recording { Frame, Placement }
+import ./recording { Animation, Frame, Placement }
 import ./scene { Scene }
+import ./terms/animations { Range }
 import ./terms/disturbance { Comparison }
 import ./terms/frames { Pair, index_of }
+import ./terms/judgment { are_judged, is_judged, is_spent }
+import ./terms/motion { Motion }
 import ./timeline { Allowance, Period, Timeline }
 import ./travel { Leeway, Travel, judge }
 
@@ -50,7 +53,14 @@ pub spec fn Step.frames(self) -> Pair { Pair { before: @before.frame, after: @af
 // Steps have to be made in order, since each uses up a part of the timeline's animations.
 pub fn Step.new(before: Scene, after: Scene, edit timeline: Timeline, tolerance: Length) -> Step {
   claim identical(result.before, before) and identical(result.after, after)
-  claim result.tolerance == tolerance
+  claim result.tolerance == tolerance and timeline.declared == old timeline.declared
+  claim every axis: Axis {
+    are_judged(result.travels_along(axis), result.motion(timeline.declared, axis), old timeline)
+  }
+
+  claim every axis: Axis {
+    is_spent(old timeline, timeline, result.motion(timeline.declared, axis), after.size())
+  }
 
   old_indexes = after.frame.elements.map(element => before.find(element.id))
   var new_indexes = List<Int?>.filled(before.size(), none)
@@ -81,16 +91,22 @@ pub spec fn Step.has_own_jump(self, index: Int) -> Bool {
   @has_own_jump_along(index, :across) or @has_own_jump_along(index, :down)
 }
 
+pub spec fn Step.travels_along(self, axis: Axis) -> [Travel] {
+  if axis == :across { @across } else { @down }
+}
+
+pub spec fn Step.motion(self, animations: [Animation], axis: Axis) -> Motion {
+  Motion { frames: @frames(), animations, axis, tolerance: @tolerance }
+}
+
 pub spec fn Step.jump_along(self, index: Int, axis: Axis) -> Int {
-  travels = if axis == :across { @across } else { @down }
-  travels.get(index)?.jump else 0
+  @travels_along(axis).get(index)?.jump else 0
 }
 
 pub spec fn Step.has_jumped(self, index: Int, axis: Axis) -> Bool { @jump_along(index, axis) != 0 }
 
 pub spec fn Step.has_own_jump_along(self, index: Int, axis: Axis) -> Bool {
-  travels = if axis == :across { @across } else { @down }
-  travels.get(index) is some(travel) and travel.own_jump != 0
+  @travels_along(axis).get(index) is some(travel) and travel.own_jump != 0
 }
 
 pub fn Step.jump(self, index: Int) -> Offset {
@@ -192,6 +208,22 @@ data Surroundings {
   is_free: Bool = false,
 }
 
+// Says whether these are the surroundings inside a container that made this travel.
+spec fn Surroundings.is_inside(self, container: Int?, travel: Travel, motion: Motion) -> Bool {
+  scrolled = motion.scrolled(container)
+  moved = if container is some(index) { motion.moved(index) } else { 0 }
+  @is_free == (container is some(index) and motion.is_free(index))
+    and motion.sticking(container, past_fixed: false).is_within(@sticking.range())
+    and @sticking.range().is_within(motion.sticking(container, past_fixed: true))
+    and (@parent.jump == 0 or @parent.jump.abs() > motion.tolerance)
+    and (container is not none or @parent == Travel {})
+    and if moved is not none {
+      @parent == travel
+        and travel.moved == moved
+        and @leeway.range() == Range { low: scrolled, high: scrolled }
+    }
+}
+
 fn Surroundings.scrolled(self, distance: Int) -> Surroundings {
   Surroundings {
     ..self,
@@ -210,8 +242,15 @@ fn Surroundings.eased_part(self, moved: Int, scheduled: Leeway) -> Leeway {
 }
 
 fn Step.travels(self, axis: Axis, edit timeline: Timeline) -> List<Travel> {
+  spec motion = @motion(old timeline.declared, axis)
   claim result.size == @after.size()
   claim are_sound(result, @frames(), axis)
+  claim timeline.declared == old timeline.declared
+  claim are_judged(result, motion, old timeline)
+    and is_spent(old timeline, timeline, motion, @after.size())
+  claim every id: Text {
+    timeline.remainders(id, axis.other()) == (old timeline).remainders(id, axis.other())
+  }
 
   period = @period()
   page = Surroundings {}.scrolled(axis.of(@page_scrolled().x, @page_scrolled().y))
@@ -231,13 +270,19 @@ fn Step.travels(self, axis: Axis, edit timeline: Timeline) -> List<Travel> {
       }
     }
 
-    invariant every at in 0..index {
-      if @frames().distance(at, axis) is some(moved) { insides[at].parent.moved == moved }
+    invariant every at in 0..index { insides[at].is_inside(at, travels[at], motion) }
+    invariant are_judged(travels, motion, old timeline)
+      and is_spent(old timeline, timeline, motion, index)
+    invariant timeline.declared == old timeline.declared
+    invariant every id: Text {
+      timeline.remainders(id, axis.other()) == (old timeline).remainders(id, axis.other())
     }
 
     around = if @after.parents[index] is some(parent) { insides[parent] } else { page }
     allowance = timeline.allowance(element.id, period, axis)
-    measure = @measure(index, axis, around, allowance)
+    prove index_of(@after.frame, element.id) == index
+    prove timeline.remainders(element.id, axis) == (old timeline).remainders(element.id, axis)
+    measure = @measure(index, axis, around, allowance, proof_only(timeline.declared))
     if allowance.has_eased {
       timeline.use_up(element.id, period, axis, measure.eased, @tolerance)
     }
@@ -263,7 +308,28 @@ fn Step.measure(
   axis: Axis,
   outer: Surroundings,
   allowance: Allowance,
+  declared: ProofOnly<List<Animation>>,
 ) -> Measure {
+  spec motion = @motion(declared, axis)
+  proved require outer.is_inside(motion.parent(index), outer.parent, motion)
+  proved require allowance.is_free == motion.span().has_free(motion.own_animations(index))
+  proved require allowance.is_free or allowance.scheduled.range() == motion.steady(index)
+  claim is_judged(result.travel, outer.parent, motion, index, allowance.eased.range())
+  claim result.inside.is_inside(index, result.travel, motion)
+  claim if motion.eased_move(index) is some(most) {
+    least = result.eased.range().at_least()
+    least.low >= min(most.low, 0) and least.high <= max(most.high, 0)
+  }
+
+  claim result.travel.moved == (motion.moved(index) else 0)
+  claim if result.travel.own_jump != 0 {
+    @frames().moves_by_itself(index, axis)
+  } else {
+    result.travel.jump == 0 or outer.parent.jump != 0
+  }
+
+  claim if motion.moved(index) is none { result.inside.parent.jump == 0 or outer.parent.jump != 0 }
+
   placement = @placement(index)
   is_fixed = placement == :fixed
   is_free = outer.is_free or allowance.is_free

@@ -1,0 +1,50 @@
+// What a step has to make of each element's movement, given what it made of the parent's.
+
+import ../timeline { Timeline }
+import ../travel { Travel }
+import ./animations { Range }
+import ./frames { index_of }
+import ./motion { Motion, Slack }
+
+pub spec fn are_judged(travels: [Travel], motion: Motion, timeline: Timeline) -> Bool {
+  travels.size <= motion.frames.after.elements.size and every index, travel in travels {
+    id = motion.frames.after.elements[index].id
+    parent = if motion.parent(index) is some(at) { travels[at] } else { Travel {} }
+    is_judged(
+      travel,
+      parent,
+      motion,
+      index,
+      motion.span().eased(timeline.remainders(id, motion.axis)),
+    )
+  }
+}
+
+// `eased` is what the element's eased animations still allow.
+pub spec fn is_judged(
+  travel: Travel,
+  parent: Travel,
+  motion: Motion,
+  index: Int,
+  eased: Range,
+) -> Bool {
+  least = Slack { eased, past_fixed: false }
+  most = Slack { eased, past_fixed: true }
+  (if motion.is_excused(index, least) { travel.jump == 0 })
+    and (if parent.jump == 0 and motion.follows_parent(index, least) { travel.jump == 0 })
+    and (if parent.jump == 0 and motion.strays(index, most) { travel.jump != 0 })
+    and (if motion.is_tied(index, most) { travel.jump == parent.jump })
+}
+
+// Says whether a timeline has been charged for no more than the moves of a frame's first few
+// elements.
+pub spec fn is_spent(was: Timeline, now: Timeline, motion: Motion, size: Int) -> Bool {
+  every id: Text {
+    (before, after) = (was.remainders(id, motion.axis), now.remainders(id, motion.axis))
+    if index_of(motion.frames.after, id) is some(index) and index < size {
+      motion.span().spares(before, after, motion.eased_move(index))
+    } else {
+      after == before
+    }
+  }
+}

@@ -1,0 +1,132 @@
+// Which movements from one frame to the next fit the scrolling and the declared animations.
+
+import ../geometry { Axis, Point }
+import ../recording { Animation, Placement }
+import ./animations { Range, Span, animations_of, up_to }
+import ./frames { Pair, parent_of }
+
+// Two frames, seen along one axis. An index is into the later one, and a container is an element,
+// or none for the page.
+pub spec data Motion { frames: Pair, animations: [Animation], axis: Axis, tolerance: Int }
+
+pub spec fn Motion.span(self) -> Span {
+  Span { from: @frames.before.at, to: @frames.after.at, axis: @axis }
+}
+
+pub spec fn Motion.moved(self, index: Int) -> Int? { @frames.distance(index, @axis) }
+
+pub spec fn Motion.parent(self, index: Int) -> Int? { parent_of(@frames.after, index) }
+
+pub spec fn Motion.own_animations(self, index: Int) -> [Animation] {
+  element = @frames.after.elements.get(index) else return []
+  animations_of(@animations, element.id)
+}
+
+pub spec fn Motion.steady(self, index: Int) -> Range { @span().steady(@own_animations(index)) }
+
+// Says whether a free animation runs on an element or on an ancestor.
+pub spec fn Motion.is_free(self, index: Int) -> Bool {
+  decreases index
+
+  @span().has_free(@own_animations(index)) or (@parent(index) is some(parent) and @is_free(parent))
+}
+
+// An element whose placement changes counts as sticky.
+pub spec fn Motion.placement(self, index: Int) -> Placement? {
+  placement = (try @frames.after.elements.get(index)).placement
+  old_index = @frames.old_index(index) else return placement
+  if @frames.before.elements[old_index].placement == placement { placement } else { :sticky }
+}
+
+// How far a container's scrolling has moved its contents.
+pub spec fn Motion.scrolled(self, container: Int?) -> Int {
+  index = container else return @along(@frames.before.scroll) - @along(@frames.after.scroll)
+  old_index = @frames.old_index(index) else return 0
+  @along(@frames.before.elements[old_index].scroll) - @along(@frames.after.elements[index].scroll)
+}
+
+pub spec fn Motion.along(self, point: Point) -> Int {
+  if @axis == :across { point.x } else { point.y }
+}
+
+// How far a sticky element in a container may move to hold its place. What scrolls around a fixed
+// ancestor only counts if that one went along with it, so this can be asked either way.
+pub spec fn Motion.sticking(self, container: Int?, past_fixed: Bool) -> Range {
+  claim result.low <= 0 <= result.high
+  decreases (container else -1) + 1
+
+  own = up_to(-@scrolled(container))
+  index = container else return own
+  if index < 0 or (@placement(index) == :fixed and not past_fixed) { return own }
+
+  own.plus(@sticking(@parent(index), past_fixed))
+}
+
+// How far an element's parent moved, if that's in both frames. The page never does.
+pub spec fn Motion.carried(self, index: Int) -> Int? {
+  parent = @parent(index) else return 0
+  @moved(parent)
+}
+
+// How far an element moved inside its parent, apart from scrolling.
+pub spec fn Motion.own_move(self, index: Int) -> Int? {
+  try @moved(index) - try @carried(index) - @scrolled(@parent(index))
+}
+
+// What's allowed to an element beyond its scrolling and steady animations: how far its eased ones
+// may go, and whether it may stick against what scrolls around a fixed ancestor.
+pub spec data Slack { eased: Range, past_fixed: Bool }
+
+pub spec fn Motion.fits_parent(self, index: Int, slack: Slack) -> Bool {
+  own_move = @own_move(index) else return false
+  sticking = if @placement(index) == :sticky {
+    @sticking(@parent(index), slack.past_fixed)
+  } else {
+    Range {}
+  }
+
+  @steady(index).plus(slack.eased).plus(sticking).has(own_move, @tolerance)
+}
+
+pub spec fn Motion.fits_screen(self, index: Int, slack: Slack) -> Bool {
+  moved = @moved(index) else return false
+  @placement(index) == :fixed and @steady(index).plus(slack.eased).has(moved, @tolerance)
+}
+
+// Says whether an element's move is accounted for, whatever its parent did. Staying still always
+// is.
+pub spec fn Motion.is_excused(self, index: Int, slack: Slack) -> Bool {
+  @is_free(index) or @moved(index) == 0 or @fits_screen(index, slack)
+}
+
+// Says whether an element's move is accounted for, so long as its parent's is.
+pub spec fn Motion.follows_parent(self, index: Int, slack: Slack) -> Bool {
+  @own_move(index) is not none and (@moved(index) == @carried(index) or @fits_parent(index, slack))
+}
+
+// Says whether an element's move isn't accounted for, even if its parent's is.
+pub spec fn Motion.strays(self, index: Int, slack: Slack) -> Bool {
+  @own_move(index) is not none
+    and not @is_excused(index, slack)
+    and not @follows_parent(index, slack)
+}
+
+// Says whether an element went along with its parent, with no room to have done anything else.
+pub spec fn Motion.is_tied(self, index: Int, slack: Slack) -> Bool {
+  own_move = @own_move(index) else return false
+  @placement(index) == :in_flow
+    and not @is_excused(index, slack)
+    and @steady(index).plus(slack.eased) == Range { low: own_move, high: own_move }
+}
+
+// The furthest each way that an element's eased animations can be taken to have gone. There's no
+// telling inside a parent that's new.
+pub spec fn Motion.eased_move(self, index: Int) -> Range? {
+  moved = @moved(index) else return Range {}
+  own_move = try @own_move(index)
+  other_move = if @placement(index) == :fixed { moved } else { own_move }
+  Range {
+    low: min(own_move, other_move) - @steady(index).low,
+    high: max(own_move, other_move) - @steady(index).high,
+  }
+}
