@@ -6,7 +6,8 @@ pub module
 import ./src/causes
 import ./src/episodes
 import ./src/flashes { FlashFinder }
-import ./src/geometry
+import ./src/geometry { Axis }
+import ./src/lemmas/jumps { has_enough_left, shift_is_told, step_is_read_right }
 import ./src/presses { PressChecker }
 import ./src/recording as recordings
 import ./src/report
@@ -15,9 +16,10 @@ import ./src/shifts { Disturbance }
 import ./src/step { Step }
 import ./src/terms/consistency { has_fault, is_consistent }
 import ./src/terms/reports {
-  disturbs_just, has_its_shifts_area, has_its_shifts_causes, has_true_area, has_true_causes,
+  all_shifts, disturbs_just, has_its_shifts_area, has_its_shifts_causes, has_nothing_explained,
+  has_true_area, has_true_causes, miss_nothing,
 }
-import ./src/terms/timing { are_listed, are_split_by, is_just_after, unexpected_in }
+import ./src/terms/timing { are_sorted, are_split_by, is_just_after, unexpected_in }
 import ./src/timeline { Timeline }
 
 // What a tester supplies.
@@ -70,32 +72,33 @@ pub fn audit(recording: Recording, options: Options = Options {}) -> Report fail
   claim succeeds == is_consistent(recording)
   claim if fails InvalidRecording(fault) { has_fault(recording, fault) }
 
-  // No frame has two shifts. Each is a response if it comes just after an input, and is otherwise
-  // in the episode that its time gives it.
+  // Nothing that scrolling or an animation explains is a shift, and no unexplained jump is missed.
   claim if succeeds {
-    are_listed(result.responses, recording.inputs, options.response_time, as_responses: true)
-      and are_listed(
-        unexpected_in(result),
-        recording.inputs,
-        options.response_time,
-        as_responses: false,
-      )
-      and are_split_by(result.episodes, options.episode_gap, options.episode_limit)
+    (every shift in all_shifts(result) {
+      has_nothing_explained(shift, recording, options.tolerance)
+    }) and miss_nothing(all_shifts(result), recording, options.tolerance, recording.frames.size)
+  }
+
+  // An area is the number of pixels that a shift's or an episode's jumps disturb.
+  claim if succeeds {
+    (every shift in all_shifts(result) { has_true_area(shift, recording) })
+      and every episode in result.episodes { has_its_shifts_area(episode, recording) }
   }
 
   // Every shift and episode names a cause. Each cause really happened in its shift's frame, and
   // none only moved with its parent.
   claim if succeeds {
-    (every shift in unexpected_in(result) + result.responses { has_true_causes(shift, recording) })
+    (every shift in all_shifts(result) { has_true_causes(shift, recording) })
       and every episode in result.episodes {
         has_its_shifts_causes(episode) and not episode.causes.is_empty()
       }
   }
 
-  // An area is the number of pixels that a shift's or an episode's jumps disturb.
+  // No frame has two shifts. Each is a response if it comes just after an input, and is otherwise
+  // in the episode that its time gives it.
   claim if succeeds {
-    (every shift in unexpected_in(result) + result.responses { has_true_area(shift, recording) })
-      and every episode in result.episodes { has_its_shifts_area(episode, recording) }
+    are_sorted(unexpected_in(result), result.responses, recording.inputs, options.response_time)
+      and are_split_by(result.episodes, options.episode_gap, options.episode_limit)
   }
 
   var timeline = Timeline(recording.animations)
@@ -110,21 +113,33 @@ pub fn audit(recording: Recording, options: Options = Options {}) -> Report fail
     spec others = unexpected.map(disturbance => disturbance.shift)
 
     invariant before.frame == recording.frames[done] and before.viewport == recording.viewport
+    invariant every axis: Axis { has_enough_left(timeline, recording, done, axis) }
+    invariant miss_nothing(others + responses, recording, options.tolerance, done + 1)
     invariant every each in unexpected { disturbs_just(each.shift, each.regions, recording) }
-    invariant every shift in responses + others { has_true_area(shift, recording) }
-    invariant every shift in responses + others { shift.at <= before.frame.at }
-    invariant every shift in responses + others { has_true_causes(shift, recording) }
-    invariant are_listed(responses, recording.inputs, options.response_time, as_responses: true)
-    invariant are_listed(others, recording.inputs, options.response_time, as_responses: false)
+    invariant every shift in others + responses {
+      shift.at <= before.frame.at
+        and has_nothing_explained(shift, recording, options.tolerance)
+        and has_true_area(shift, recording)
+        and has_true_causes(shift, recording)
+    }
 
+    invariant are_sorted(others, responses, recording.inputs, options.response_time)
+
+    spec earlier = unexpected.map(disturbance => disturbance.shift) + responses
+    spec earlier_timeline = timeline
     if frame.at <= before.frame.at { fail :frame_out_of_order(frame.at, before.frame.at) }
 
     after = Scene(frame, recording.viewport)
     step = Step(before, after, edit timeline, options.tolerance)
+    proof step_is_read_right(step, earlier_timeline, timeline, recording, done + 1)
     flash_finder.watch(step, timeline)
     press_checker.show(before, until: frame.at)
     press_checker.follow(step, timeline)
-    if shifts.find_disturbance(step) is some(disturbance) {
+    found = shifts.find_disturbance(step)
+    if found is some(disturbance) {
+      prove disturbs_just(disturbance.shift, disturbance.regions, recording)
+      prove has_true_area(disturbance.shift, recording)
+        and has_true_causes(disturbance.shift, recording)
       if follows_input(frame.at, inputs, options.response_time) {
         responses.push(disturbance.shift)
       } else {
@@ -132,6 +147,14 @@ pub fn audit(recording: Recording, options: Options = Options {}) -> Report fail
       }
     }
 
+    proof shift_is_told(
+      step,
+      found?.shift,
+      earlier,
+      unexpected.map(disturbance => disturbance.shift) + responses,
+      recording,
+      done + 1,
+    )
     before = after
   }
 

@@ -7,7 +7,7 @@ import ./recording { Millis }
 import ./step { Step }
 import ./terms/blame { have_happened }
 import ./terms/disturbance { Comparison, is_measured }
-import ./terms/views { Pixel, is_inside }
+import ./terms/views { Pixel, is_inside, view_of }
 
 // Everything that visibly jumped between one frame and the next.
 pub data Shift {
@@ -42,6 +42,7 @@ pub fn find_disturbance(step: Step) -> Disturbance? {
   claim if result is some(found) { found.shift.at == step.after.frame.at }
   claim if result is some(found) { have_happened(step.frames(), found.shift.causes) }
   claim if result is some(found) { not found.shift.causes.is_empty() }
+  claim is_told_by(step, result?.shift)
   claim if result is some(found) {
     is_measured(found.shift, found.regions, step.frames(), step.after.viewport)
   }
@@ -60,6 +61,33 @@ pub fn find_disturbance(step: Step) -> Disturbance? {
   shift = Shift { at: step.after.frame.at, jumps, area, score, causes }
   prove step.compared_with(boxes).gives(shift, regions)
   Disturbance { shift, regions }
+}
+
+// Says whether a shift, or the lack of one, has only a step's jumps, and each that ends in view.
+pub spec fn is_told_by(step: Step, found: Shift?) -> Bool {
+  jumps = found?.jumps else []
+  (if found is some(shift) { shift.at == step.after.frame.at })
+    and (every jump in jumps {
+      any index in 0..step.after.frame.elements.size { has_jump(step, jump, index) }
+    })
+    and every index in 0..step.after.frame.elements.size {
+      if jumps_into_view(step, index) {
+        any jump in jumps { has_jump(step, jump, index) }
+      }
+    }
+}
+
+// Says whether an element that's in both frames has jumped, and is now in view.
+spec fn jumps_into_view(step: Step, index: Int) -> Bool {
+  step.frames().old_index(index) is not none
+    and (step.has_jumped(index, :across) or step.has_jumped(index, :down))
+    and view_of(step.after.frame, step.after.viewport).is_in_view(index)
+}
+
+spec fn has_jump(step: Step, jump: Jump, index: Int) -> Bool {
+  step.after.frame.elements.get(index)?.id == jump.element
+    and jump.by.x == step.jump_along(index, :across)
+    and jump.by.y == step.jump_along(index, :down)
 }
 
 // The jumps that could be seen, the regions that they disturbed, and which elements made them.

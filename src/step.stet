@@ -53,14 +53,7 @@ pub spec fn Step.frames(self) -> Pair { Pair { before: @before.frame, after: @af
 // Steps have to be made in order, since each uses up a part of the timeline's animations.
 pub fn Step.new(before: Scene, after: Scene, edit timeline: Timeline, tolerance: Length) -> Step {
   claim identical(result.before, before) and identical(result.after, after)
-  claim result.tolerance == tolerance and timeline.declared == old timeline.declared
-  claim every axis: Axis {
-    are_judged(result.travels_along(axis), result.motion(timeline.declared, axis), old timeline)
-  }
-
-  claim every axis: Axis {
-    is_spent(old timeline, timeline, result.motion(timeline.declared, axis), after.size())
-  }
+  claim result.tolerance == tolerance and result.is_made_from(old timeline, timeline)
 
   old_indexes = after.frame.elements.map(element => before.find(element.id))
   var new_indexes = List<Int?>.filled(before.size(), none)
@@ -78,6 +71,16 @@ pub fn Step.new(before: Scene, after: Scene, edit timeline: Timeline, tolerance:
   step.across = step.travels(:across, edit timeline)
   step.down = step.travels(:down, edit timeline)
   step
+}
+
+// Says whether each element was judged by one timeline, which was then left as the other.
+pub spec fn Step.is_made_from(self, was: Timeline, now: Timeline) -> Bool {
+  now.declared == was.declared and every axis: Axis {
+    (travels, motion) = (@travels_along(axis), @motion(was.declared, axis))
+    travels.size == @after.frame.elements.size
+      and are_judged(travels, motion, was)
+      and is_spent(was, now, motion, travels.size)
+  }
 }
 
 pub fn Step.period(self) -> Period { Period { from: @before.frame.at, to: @after.frame.at } }

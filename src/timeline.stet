@@ -31,6 +31,17 @@ pub spec fn Timeline.remainders(self, id: Str, axis: Axis) -> [Remainder] {
   remainders_of(runs_in(@runs, id), axis)
 }
 
+// An element's remainders are those of its own animations, and none is more than was declared.
+pub proof fn Timeline.has_declared(self, id: Str, axis: Axis) {
+  spec remainders = @remainders(id, axis)
+  claim is_permutation(remainders.map(each => each.animation), animations_of(@declared, id))
+  claim every each in remainders {
+    each.animation.element == id and up_to(distance_of(each.animation, axis)).has(each.left, 0)
+  }
+
+  prove remainders.map(each => each.animation) == runs_in(@runs, id).map(run => run.animation)
+}
+
 spec fn remainders_of(runs: [Run], axis: Axis) -> [Remainder] {
   runs.map(run => Remainder { animation: run.animation, left: run.left_along(axis) })
 }

@@ -116,7 +116,8 @@ pub spec fn Motion.is_tied(self, index: Int, slack: Slack) -> Bool {
   own_move = @own_move(index) else return false
   @placement(index) == :in_flow
     and not @is_excused(index, slack)
-    and @steady(index).plus(slack.eased) == Range { low: own_move, high: own_move }
+    and slack.eased == Range {}
+    and @steady(index) == Range { low: own_move, high: own_move }
 }
 
 // The furthest each way that an element's eased animations can be taken to have gone. There's no

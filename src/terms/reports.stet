@@ -2,18 +2,73 @@
 
 import ../area { pixels_in }
 import ../episodes { Episode }
-import ../geometry { Region, Viewport }
+import ../geometry { Axis, Region, Viewport }
 import ../recording { Recording }
-import ../shifts { Disturbance, Shift }
+import ../report { Report }
+import ../shifts { Disturbance, Jump, Shift }
 import ./blame { are_among, have_happened }
 import ./disturbance { is_measured }
+import ./explanation { Reading }
 import ./frames { Pair }
+import ./timing { unexpected_in }
+import ./views { view_of }
+
+pub spec fn all_shifts(report: Report) -> [Shift] { unexpected_in(report) + report.responses }
 
 // The frame at an index, and the one before it.
 pub spec fn pair_at(recording: Recording, index: Int) -> Pair {
   require 1 <= index < recording.frames.size
 
   Pair { before: recording.frames[index - 1], after: recording.frames[index] }
+}
+
+// Says whether a jump is that of one of a frame's elements, and goes along an axis.
+pub spec fn is_jump_of(jump: Jump, reading: Reading, index: Int) -> Bool {
+  reading.recording.frames[reading.at].elements.get(index)?.id == jump.element
+    and (if reading.axis == :across { jump.by.x } else { jump.by.y }) != 0
+}
+
+// Says whether none of a shift's jumps is along an axis on which its element's move is explained.
+pub spec fn has_nothing_explained(shift: Shift, recording: Recording, tolerance: Int) -> Bool {
+  any at in 1..recording.frames.size {
+    recording.frames[at].at == shift.at and every axis: Axis {
+      has_nothing_explained_in(shift, Reading { recording, tolerance, at, axis })
+    }
+  }
+}
+
+pub spec fn has_nothing_explained_in(shift: Shift, reading: Reading) -> Bool {
+  every jump in shift.jumps {
+    every index in 0..reading.recording.frames[reading.at].elements.size {
+      if is_jump_of(jump, reading, index) { not reading.is_explained(index) }
+    }
+  }
+}
+
+// Says whether some shifts have every unexplained jump that ends in view, in the first few frames.
+pub spec fn miss_nothing(
+  shifts: [Shift],
+  recording: Recording,
+  tolerance: Int,
+  frames: Int,
+) -> Bool {
+  frames <= recording.frames.size and every at in 1..frames {
+    every axis: Axis {
+      miss_nothing_in(shifts, Reading { recording, tolerance, at, axis })
+    }
+  }
+}
+
+pub spec fn miss_nothing_in(shifts: [Shift], reading: Reading) -> Bool {
+  frame = reading.recording.frames[reading.at]
+  every index in 0..frame.elements.size {
+    if reading.is_unexplained(index)
+        and view_of(frame, reading.recording.viewport).is_in_view(index) {
+      any shift in shifts {
+        shift.at == frame.at and any jump in shift.jumps { is_jump_of(jump, reading, index) }
+      }
+    }
+  }
 }
 
 pub spec fn has_true_causes(shift: Shift, recording: Recording) -> Bool {

@@ -9,6 +9,16 @@ pub spec fn unexpected_in(report: Report) -> [Shift] {
   report.episodes.flat_map(episode => episode.shifts)
 }
 
+pub spec fn are_sorted(
+  unexpected: [Shift],
+  responses: [Shift],
+  inputs: [Input],
+  response_time: Int,
+) -> Bool {
+  are_listed(unexpected, inputs, response_time, as_responses: false)
+    and are_listed(responses, inputs, response_time, as_responses: true)
+}
+
 // Says whether shifts are in order, with no two at one time, and each comes just after an input, or
 // else none does.
 pub spec fn are_listed(

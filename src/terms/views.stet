@@ -24,6 +24,10 @@ pub spec fn View.shows(self, index: Int, pixel: Pixel) -> Bool {
   @is_in_box(index, pixel) and @is_unclipped(index, pixel)
 }
 
+pub spec fn View.is_in_view(self, index: Int) -> Bool {
+  any pixel: Pixel { @shows(index, pixel) }
+}
+
 // Says whether a pixel is on the screen, and inside each ancestor that clips an element. A fixed
 // element escapes its ancestors.
 pub spec fn View.is_unclipped(self, index: Int, pixel: Pixel) -> Bool {
