@@ -8,6 +8,7 @@ import ./geometry { Point, Region }
 import ./recording { Input, Millis }
 import ./scene { Scene }
 import ./step { Step }
+import ./terms/views { Pixel, View, pressable_around, view_of }
 import ./timeline { Timeline }
 
 pub data WrongPress {
@@ -29,6 +30,10 @@ data Press { at: Millis, point: Point }
 // A press that has been aimed but hasn't landed. `boxes` has where each element of `seen` is
 // expected to be by now, before any clipping.
 type Aim { press: Press, seen: Scene, boxes: List<Region> }
+
+spec fn Aim.view(self) -> View {
+  View { frame: @seen.frame, viewport: @seen.viewport, boxes: @boxes }
+}
 
 pub type PressChecker {
   reaction_time: Millis,
@@ -85,10 +90,23 @@ fn Aim.follow(edit self, step: Step, timeline: Timeline) {
 }
 
 fn Aim.mistake_on(self, scene: Scene) -> WrongPress? {
+  spec pixel = Pixel { x: @press.point.x, y: @press.point.y }
+  spec meant = @view().target(pixel)
+  spec reached = view_of(scene.frame, scene.viewport).target(pixel)
+
+  // A press that misses what it was meant for is always listed, and one that doesn't never is.
+  claim if meant is not none and reached != meant { result is not none }
+  claim if result is some(wrong) {
+    (wrong.at, wrong.point) == (@press.at, @press.point)
+      and wrong.intended == meant
+      and wrong.hit == reached
+      and reached != meant
+  }
+
   point = @press.point
   foreseen = @seen.visible_if_at(@boxes)
-  intended = target_at(point, @seen, foreseen)
-  hit = target_at(point, scene, scene.visible)
+  intended = target_at(point, @seen, foreseen, proof_only(@view()))
+  hit = target_at(point, scene, scene.visible, proof_only(view_of(scene.frame, scene.viewport)))
   if intended == hit { return none }
 
   reason = if intended is some(id) {
@@ -124,8 +142,20 @@ fn Aim.has_jumped(self, id: Str, scene: Scene) -> Bool {
 }
 
 // The frontmost element at a point takes a press, and passes it up to the first that's pressable.
-fn target_at(point: Point, scene: Scene, view: [Region]) -> Text? {
-  var index = try view.find_last_where(region => region.has(point.x, point.y))
-  while not scene.element(index).is_pressable { index = try scene.parents[index] }
+fn target_at(point: Point, scene: Scene, parts: [Region], view: ProofOnly<View>) -> Text? {
+  spec pixel = Pixel { x: point.x, y: point.y }
+  proved require view.frame == scene.frame and parts.size == scene.size() and view.has_parts(parts)
+  claim result == view.target(pixel)
+
+  prove every at, part in parts { part.has(point.x, point.y) == view.shows(at, pixel) }
+  front = try parts.find_last_where(region => region.has(point.x, point.y))
+  prove view.target(pixel) == pressable_around(scene.frame, front)
+  var index = front
+  while not scene.element(index).is_pressable {
+    invariant pressable_around(scene.frame, index) == pressable_around(scene.frame, front)
+
+    index = try scene.parents[index]
+  }
+
   scene.element(index).id
 }

@@ -119,9 +119,14 @@ pub fn Step.jump(self, index: Int) -> Offset {
 // Moves and resizes the boxes of an earlier scene's elements as this step would have, if only the
 // scrolling and the declared animations had happened.
 pub fn Step.carry_forward(self, earlier: Scene, edit boxes: [Region], timeline: Timeline) {
+  claim @carries(earlier.frame, old boxes, boxes, earlier.size())
+
   new_indexes = earlier.frame.elements.map(element => @new_indexes[try @before.find(element.id)])
   var moves = List<Offset>()
   for at, new_index in new_indexes {
+    invariant moves.size == at and @carries(earlier.frame, old boxes, boxes, at)
+    invariant every later in at..boxes.size { boxes[later] == (old boxes)[later] }
+
     if new_index is some(index) {
       moves.push(Offset { x: @across[index].foreseen(), y: @down[index].foreseen() })
       growth = Offset { x: @across[index].free_growth, y: @down[index].free_growth }
@@ -133,6 +138,28 @@ pub fn Step.carry_forward(self, earlier: Scene, edit boxes: [Region], timeline: 
 
     boxes[at] = boxes[at].moved_by(moves[at])
   }
+}
+
+// Says whether the boxes of an earlier frame's first few elements got just what was foreseen of
+// their moves and growth, if they're in both of this step's frames.
+pub spec fn Step.carries(self, earlier: Frame, was: [Region], now: [Region], size: Int) -> Bool {
+  now.size == was.size
+    and size <= was.size
+    and size <= earlier.elements.size
+    and every at in 0..size {
+      id = earlier.elements[at].id
+      if index_of(@before.frame, id) is not none and index_of(@after.frame, id) is some(index) {
+        @across.get(index) is some(x)
+          and @down.get(index) is some(y)
+          and is_carried(was[at].left, was[at].right, now[at].left, now[at].right, x)
+          and is_carried(was[at].top, was[at].bottom, now[at].top, now[at].bottom, y)
+      }
+    }
+}
+
+spec fn is_carried(start: Int, end: Int, new_start: Int, new_end: Int, travel: Travel) -> Bool {
+  new_start == start + travel.moved - travel.jump - travel.masked_jump
+    and new_end - new_start == end - start + travel.free_growth
 }
 
 // Returns the box of each element of `before`, after its expected move.

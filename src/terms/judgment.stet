@@ -34,6 +34,25 @@ pub spec fn is_judged(
     and (if parent.jump == 0 and motion.follows_parent(index, least) { travel.jump == 0 })
     and (if parent.jump == 0 and motion.strays(index, most) { travel.jump != 0 })
     and (if motion.is_tied(index, most) { travel.jump == parent.jump })
+    and is_foreseen_fairly(travel, parent, motion, index, least)
+}
+
+// An animation never makes a parent's jump foreseeable, and only a free one makes growth so.
+pub spec fn is_foreseen_fairly(
+  travel: Travel,
+  parent: Travel,
+  motion: Motion,
+  index: Int,
+  slack: Slack,
+) -> Bool {
+  is_parent_foreseen =
+    motion.carried(index) is not none and parent.jump == 0 and parent.masked_jump == 0
+  growth = motion.frames.growth(index, motion.axis) else 0
+  (if is_parent_foreseen { travel.masked_jump == 0 })
+    and (if motion.is_only_animated(index, slack) {
+      travel.jump + travel.masked_jump == parent.jump + parent.masked_jump
+    })
+    and travel.free_growth == if motion.is_free(index) { growth } else { 0 }
 }
 
 // Says whether a timeline has been charged for no more than the moves of a frame's first few

@@ -120,6 +120,21 @@ pub spec fn Motion.is_tied(self, index: Int, slack: Slack) -> Bool {
     and @steady(index) == Range { low: own_move, high: own_move }
 }
 
+// Says whether an element that moved did nothing inside its parent but what was declared for it. A
+// fixed one may not have been carried at all.
+pub spec fn Motion.is_only_animated(self, index: Int, slack: Slack) -> Bool {
+  own_move = @own_move(index) else return false
+  if @moved(index) == 0 or @placement(index) == :fixed { return false }
+  if @is_free(index) { return true }
+
+  is_animated = @steady(index).plus(slack.eased) != Range {}
+  if is_animated {
+    @fits_parent(index, slack)
+  } else {
+    own_move == 0 and @placement(index) == :in_flow
+  }
+}
+
 // The furthest each way that an element's eased animations can be taken to have gone. There's no
 // telling inside a parent that's new.
 pub spec fn Motion.eased_move(self, index: Int) -> Range? {

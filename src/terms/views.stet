@@ -55,3 +55,20 @@ pub spec fn View.has_parts(self, parts: [Region]) -> Bool {
     every pixel: Pixel { is_inside(part, pixel) == @shows(index, pixel) }
   }
 }
+
+// The frontmost element at a pixel takes a press, and passes it up to the first that's pressable.
+pub spec fn View.target(self, pixel: Pixel) -> Text? {
+  front = try range_list(0, @frame.elements.size).find_last_where(index => @shows(index, pixel))
+  pressable_around(@frame, front)
+}
+
+pub spec fn pressable_around(frame: Frame, index: Int) -> Text? {
+  decreases index
+
+  element = try frame.elements.get(index)
+  if element.is_pressable {
+    element.id
+  } else {
+    pressable_around(frame, try parent_of(frame, index))
+  }
+}
