@@ -8,6 +8,7 @@ import ./src/episodes
 import ./src/flashes { FlashFinder }
 import ./src/geometry { Axis }
 import ./src/lemmas/jumps { has_enough_left, shift_is_told, step_is_read_right }
+import ./src/lemmas/foresight { declared_is_foreseen }
 import ./src/presses { PressChecker }
 import ./src/recording as recordings
 import ./src/report
@@ -19,7 +20,8 @@ import ./src/terms/reports {
   all_shifts, disturbs_just, has_its_shifts_area, has_its_shifts_causes, has_nothing_explained,
   has_true_area, has_true_causes, miss_nothing,
 }
-import ./src/terms/timing { are_sorted, are_split_by, is_just_after, unexpected_in }
+import ./src/terms/surprises { follows_surprise, is_surprise }
+import ./src/terms/timing { are_by_time, are_sorted, are_split_by, is_just_after, unexpected_in }
 import ./src/timeline { Timeline }
 
 // What a tester supplies.
@@ -101,6 +103,13 @@ pub fn audit(recording: Recording, options: Options = Options {}) -> Report fail
       and are_split_by(result.episodes, options.episode_gap, options.episode_limit)
   }
 
+  // A press is only called wrong if something undeclared happened after it was aimed.
+  claim if succeeds {
+    every press in result.wrong_presses {
+      follows_surprise(press, recording, options.tolerance, options.reaction_time)
+    }
+  }
+
   var timeline = Timeline(recording.animations)
   first = recording.frames.first() else return Report {}
   inputs = recording.inputs.sorted_by(input => input.at)
@@ -114,6 +123,12 @@ pub fn audit(recording: Recording, options: Options = Options {}) -> Report fail
 
     invariant before.frame == recording.frames[done] and before.viewport == recording.viewport
     invariant every axis: Axis { has_enough_left(timeline, recording, done, axis) }
+    invariant press_checker.reaction_time == options.reaction_time
+      and press_checker.has_followed(before, before.frame.at)
+    invariant every time in press_checker.surprises {
+      is_surprise(time, recording, options.tolerance)
+    }
+
     invariant miss_nothing(others + responses, recording, options.tolerance, done + 1)
     invariant every each in unexpected { disturbs_just(each.shift, each.regions, recording) }
     invariant every shift in others + responses {
@@ -132,6 +147,7 @@ pub fn audit(recording: Recording, options: Options = Options {}) -> Report fail
     after = Scene(frame, recording.viewport)
     step = Step(before, after, edit timeline, options.tolerance)
     proof step_is_read_right(step, earlier_timeline, timeline, recording, done + 1)
+    proof declared_is_foreseen(step, earlier_timeline, timeline, recording, done + 1)
     flash_finder.watch(step, timeline)
     press_checker.show(before, until: frame.at)
     press_checker.follow(step, timeline)
@@ -170,10 +186,7 @@ pub fn audit(recording: Recording, options: Options = Options {}) -> Report fail
 
 // An input at a frame's own time lands on that frame, so it can't have caused it.
 fn follows_input(at: Millis, sorted_inputs: [Input], response_time: Millis) -> Bool {
-  proved require every later in 0..sorted_inputs.size {
-    every earlier in 0..later { sorted_inputs[earlier].at <= sorted_inputs[later].at }
-  }
-
+  proved require are_by_time(sorted_inputs)
   claim result == is_just_after(at, sorted_inputs, response_time)
 
   earlier = sorted_inputs.partition_point(input => input.at < at)

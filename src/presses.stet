@@ -5,9 +5,11 @@
 // what would then have been hit is compared with what was.
 
 import ./geometry { Point, Region }
+import ./lemmas/foresight { is_foreseen, is_up_to_date, same_target, stays_up_to_date }
 import ./recording { Input, Millis }
 import ./scene { Scene }
 import ./step { Step }
+import ./terms/timing { are_by_time }
 import ./terms/views { Pixel, View, pressable_around, view_of }
 import ./timeline { Timeline }
 
@@ -36,16 +38,56 @@ spec fn Aim.view(self) -> View {
 }
 
 pub type PressChecker {
-  reaction_time: Millis,
+  pub readonly reaction_time: Millis,
   // Both are in order of time.
   upcoming: Deque<Press>,
   aims: Deque<Aim>,
   wrong_presses: List<WrongPress> = [],
+  // The times of the frames that brought anything unforeseen.
+  pub readonly surprises: ProofOnly<List<Millis>> = proof_only([]),
+}
+  claim are_in_order(@aims.items().map(aim => aim.press) + @upcoming.items())
+  claim every press in @wrong_presses { is_caught_out(press.at, @surprises, @reaction_time) }
+
+spec fn are_in_order(presses: [Press]) -> Bool {
+  every later in 0..presses.size {
+    every earlier in 0..later { presses[earlier].at <= presses[later].at }
+  }
+}
+
+// Says whether a surprise came between a press's being aimed and its landing.
+pub spec fn is_caught_out(at: Int, surprises: [Millis], reaction_time: Int) -> Bool {
+  any time in surprises { at - reaction_time < time <= at }
+}
+
+// Says whether each press that's under way was aimed before a time, and either expects just what's
+// in a scene or has been caught out.
+pub spec fn PressChecker.has_followed(self, scene: Scene, until: Int) -> Bool {
+  every aim in @aims.items() {
+    aim.press.at - @reaction_time < until
+      and aim.seen.viewport == scene.viewport
+      and (is_up_to_date(aim.view(), scene.frame)
+        or is_caught_out(aim.press.at, @surprises, @reaction_time))
+  }
+}
+
+pub spec fn PressChecker.is_idle(self) -> Bool { @aims.items().size == 0 }
+
+pub spec fn PressChecker.has_landed(self, until: Int) -> Bool {
+  every aim in @aims.items() { aim.press.at >= until }
 }
 
 pub fn PressChecker.new(sorted_inputs: [Input], reaction_time: Millis) -> PressChecker {
+  proved require are_by_time(sorted_inputs)
+  claim result.reaction_time == reaction_time and result.surprises == [] and result.is_idle()
+
   var upcoming = Deque<Press>()
-  for input in sorted_inputs {
+  for done, input in sorted_inputs {
+    invariant are_in_order(upcoming.items())
+    invariant every press in upcoming.items() {
+      any earlier in 0..done { press.at == sorted_inputs[earlier].at }
+    }
+
     if input.press is some(point) { upcoming.push_back(Press { at: input.at, point }) }
   }
 
@@ -54,12 +96,20 @@ pub fn PressChecker.new(sorted_inputs: [Input], reaction_time: Millis) -> PressC
 
 // Lands and aims the presses that do so while a scene is on the screen.
 pub fn PressChecker.show(edit self, take scene: Scene, until: Millis) {
+  proved require @has_followed(scene, until)
+  claim @has_followed(old scene, until) and @has_landed(until)
+  claim @surprises == old @surprises and @reaction_time == old @reaction_time
+
   @land(scene, until)
 
   while @upcoming.first() is some(press) and press.at - @reaction_time < until {
+    invariant @has_followed(scene, until) and @has_landed(until)
+    invariant are_in_order(@aims.items().map(aim => aim.press) + @upcoming.items())
+
     // A press that's aimed at a frame and lands on it can't go wrong.
     if press.at >= until {
       boxes = scene.frame.elements.map(element => element.rect.region())
+      prove boxes == view_of(scene.frame, scene.viewport).boxes
       @aims.push_back(Aim { press, seen: scene, boxes })
     }
 
@@ -68,25 +118,65 @@ pub fn PressChecker.show(edit self, take scene: Scene, until: Millis) {
 }
 
 pub fn PressChecker.follow(edit self, step: Step, timeline: Timeline) {
-  for index in 0..@aims.size { @aims[index].follow(step, timeline) }
+  spec now = step.after.frame.at
+  proved require @has_followed(step.before, now) and @has_landed(now)
+  proved require step.before.viewport == step.after.viewport
+  claim @has_followed(step.after, now) and @reaction_time == old @reaction_time
+  claim @surprises == if is_foreseen(step) { old @surprises } else { old @surprises + [now] }
+
+  for index in 0..@aims.size {
+    spec was = (old self).aims.items()
+
+    invariant @aims.items().size == was.size
+    invariant every at in index..was.size { identical(@aims.items()[at], was[at]) }
+    invariant every at in 0..index { @aims.items()[at].has_followed(was[at], step) }
+
+    @aims[index].follow(step, timeline)
+  }
+
+  @surprises =
+    proof_only(if is_foreseen(step) { @surprises } else { @surprises + [step.after.frame.at] })
 }
 
 // The last frame stays on the screen for any presses that are left.
 pub fn PressChecker.finish(edit self, last: Scene) -> List<WrongPress> {
+  proved require @has_followed(last, Int.max_value())
+  claim every press in result { is_caught_out(press.at, old @surprises, old @reaction_time) }
+
   @land(last, Int.max_value())
   @wrong_presses
 }
 
 // Judges the presses that come while a scene is on the screen.
 fn PressChecker.land(edit self, scene: Scene, until: Int) {
+  proved require @has_followed(scene, until)
+  claim @has_followed(scene, until) and @has_landed(until)
+  claim @surprises == old @surprises and @reaction_time == old @reaction_time
+
   while @aims.first() is some(aim) and aim.press.at < until {
+    invariant @has_followed(scene, until)
+    invariant are_in_order(@aims.items().map(each => each.press) + @upcoming.items())
+    invariant every press in @wrong_presses { is_caught_out(press.at, @surprises, @reaction_time) }
+
+    proof same_target(aim.view(), scene.frame, Pixel { x: aim.press.point.x, y: aim.press.point.y })
     if aim.mistake_on(scene) is some(wrong_press) { @wrong_presses.push(wrong_press) }
     _ = @aims.pop_front()
   }
 }
 
 fn Aim.follow(edit self, step: Step, timeline: Timeline) {
+  claim @has_followed(old self, step)
+
   step.carry_forward(@seen, edit @boxes, timeline)
+  proof stays_up_to_date(step, (old self).view(), @boxes)
+}
+
+spec fn Aim.has_followed(self, was: Aim, step: Step) -> Bool {
+  @press == was.press
+    and @seen.viewport == was.seen.viewport
+    and if is_foreseen(step) and is_up_to_date(was.view(), step.before.frame) {
+      is_up_to_date(@view(), step.after.frame)
+    }
 }
 
 fn Aim.mistake_on(self, scene: Scene) -> WrongPress? {

@@ -33,6 +33,12 @@ pub spec fn are_listed(
   }
 }
 
+pub spec fn are_by_time(inputs: [Input]) -> Bool {
+  every later in 0..inputs.size {
+    every earlier in 0..later { inputs[earlier].at <= inputs[later].at }
+  }
+}
+
 pub spec fn is_just_after(at: Int, inputs: [Input], response_time: Int) -> Bool {
   any input in inputs { input.at < at <= input.at + response_time }
 }

@@ -1,0 +1,124 @@
+// Shows that a step that went as declared leaves a press's target where it was foreseen.
+
+import ../geometry { Axis, Region }
+import ../recording { Frame, Recording }
+import ../step { Step }
+import ../terms/explanation { Reading }
+import ../terms/frames { index_of, parent_of }
+import ../terms/judgment { are_judged }
+import ../terms/motion { Motion }
+import ../terms/surprises { are_alike, is_as_declared, is_element_as_declared }
+import ../terms/views { Pixel, View, pressable_around, view_of }
+import ../timeline { Timeline }
+import ../travel { Travel }
+import ./jumps { agrees_with, is_read_right }
+
+// Says whether all that happened in a step was foreseen.
+pub spec fn is_foreseen(step: Step) -> Bool {
+  are_alike(step.before.frame, step.after.frame) and every axis: Axis {
+    every index in 0..step.after.frame.elements.size {
+      step.travels_along(axis).get(index) is some(travel)
+        and travel.jump == 0
+        and travel.masked_jump == 0
+        and travel.free_growth == step.frames().growth(index, axis)
+    }
+  }
+}
+
+pub proof fn declared_is_foreseen(
+  step: Step,
+  was: Timeline,
+  now: Timeline,
+  recording: Recording,
+  at: Int,
+) {
+  require is_read_right(step, recording, at),
+    step.is_made_from(was, now),
+    was.declared == recording.animations
+  claim if is_as_declared(recording, step.tolerance, at) { is_foreseen(step) }
+
+  if is_as_declared(recording, step.tolerance, at) {
+    same_indexes(step.before.frame, step.after.frame)
+    prove every axis: Axis {
+      every index in 0..step.after.frame.elements.size {
+        step.travels_along(axis).get(index) is some(travel)
+          and travel.jump == 0
+          and travel.masked_jump == 0
+          and travel.free_growth == step.frames().growth(index, axis)
+      }
+    } by {
+      reading = Reading { recording, tolerance: step.tolerance, at, axis }
+      prove every each in 0..step.after.frame.elements.size {
+        is_element_as_declared(reading, each)
+          and agrees_with(step.travels_along(axis), reading, each)
+      }
+
+      nothing_is_masked(step.travels_along(axis), reading.motion(), was, index)
+    }
+  }
+}
+
+proof fn nothing_is_masked(travels: [Travel], motion: Motion, timeline: Timeline, index: Int) {
+  require are_judged(travels, motion, timeline), 0 <= index < travels.size
+  require every at, travel in travels { travel.jump == 0 and motion.moved(at) is not none }
+  decreases index
+  claim travels[index].masked_jump == 0
+
+  if motion.parent(index) is some(parent) { nothing_is_masked(travels, motion, timeline, parent) }
+}
+
+pub proof fn same_indexes(frame: Frame, other: Frame) {
+  require are_alike(frame, other)
+  claim every id: Text { index_of(frame, id) == index_of(other, id) }
+  claim every index in 0..frame.elements.size { parent_of(frame, index) == parent_of(other, index) }
+}
+
+// Says whether a view has just the elements and the boxes of a frame.
+pub spec fn is_up_to_date(view: View, frame: Frame) -> Bool {
+  are_alike(view.frame, frame) and view.boxes == view_of(frame, view.viewport).boxes
+}
+
+pub proof fn stays_up_to_date(step: Step, view: View, boxes: [Region]) {
+  require step.carries(view.frame, view.boxes, boxes, view.frame.elements.size)
+  claim if is_foreseen(step) and is_up_to_date(view, step.before.frame) {
+    is_up_to_date(View { ..view, boxes }, step.after.frame)
+  }
+
+  if is_foreseen(step) and is_up_to_date(view, step.before.frame) {
+    same_indexes(step.before.frame, step.after.frame)
+    prove every at, element in view.frame.elements {
+      index_of(step.before.frame, element.id) == at and index_of(step.after.frame, element.id) == at
+    }
+
+    prove every at in 0..boxes.size {
+      boxes[at] == view_of(step.after.frame, view.viewport).boxes[at]
+    } by {
+      prove step.travels_along(:across).get(at)?.moved == step.frames().distance(at, :across)
+      prove step.travels_along(:down).get(at)?.moved == step.frames().distance(at, :down)
+    }
+  }
+}
+
+pub proof fn same_target(view: View, frame: Frame, pixel: Pixel) {
+  spec real = view_of(frame, view.viewport)
+  claim if is_up_to_date(view, frame) { view.target(pixel) == real.target(pixel) }
+
+  if is_up_to_date(view, frame) {
+    prove every index in 0..frame.elements.size {
+      view.shows(index, pixel) == real.shows(index, pixel)
+        and pressable_around(view.frame, index) == pressable_around(frame, index)
+    } by {
+      same_ancestors(view, frame, pixel, index)
+    }
+  }
+}
+
+proof fn same_ancestors(view: View, frame: Frame, pixel: Pixel, index: Int) {
+  require is_up_to_date(view, frame), 0 <= index < frame.elements.size
+  decreases index
+  claim view.is_unclipped(index, pixel) == view_of(frame, view.viewport).is_unclipped(index, pixel)
+  claim pressable_around(view.frame, index) == pressable_around(frame, index)
+
+  same_indexes(view.frame, frame)
+  if parent_of(frame, index) is some(parent) { same_ancestors(view, frame, pixel, parent) }
+}
