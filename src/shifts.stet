@@ -66,7 +66,9 @@ pub fn find_disturbance(step: Step) -> Disturbance? {
 // Says whether a shift, or the lack of one, has only a step's jumps, and each that ends in view.
 pub spec fn is_told_by(step: Step, found: Shift?) -> Bool {
   jumps = found?.jumps else []
-  (if found is some(shift) { shift.at == step.after.frame.at })
+  (if found is some(shift) {
+    shift.at == step.after.frame.at and not shift.jumps.is_empty()
+  })
     and (every jump in jumps {
       any index in 0..step.after.frame.elements.size { has_jump(step, jump, index) }
     })
@@ -86,6 +88,7 @@ spec fn jumps_into_view(step: Step, index: Int) -> Bool {
 
 spec fn has_jump(step: Step, jump: Jump, index: Int) -> Bool {
   step.after.frame.elements.get(index)?.id == jump.element
+    and (jump.by.x != 0 or jump.by.y != 0)
     and jump.by.x == step.jump_along(index, :across)
     and jump.by.y == step.jump_along(index, :down)
 }

@@ -3,7 +3,7 @@
 import ../area { pixels_in }
 import ../episodes { Episode }
 import ../geometry { Axis, Region, Viewport }
-import ../recording { Recording }
+import ../recording { Frame, Recording }
 import ../report { Report }
 import ../shifts { Disturbance, Jump, Shift }
 import ./blame { are_among, have_happened }
@@ -28,12 +28,22 @@ pub spec fn is_jump_of(jump: Jump, reading: Reading, index: Int) -> Bool {
     and (if reading.axis == :across { jump.by.x } else { jump.by.y }) != 0
 }
 
-// Says whether none of a shift's jumps is along an axis on which its element's move is explained.
+// Says whether a shift has jumps, and none is along an axis on which its element's move is
+// explained.
 pub spec fn has_nothing_explained(shift: Shift, recording: Recording, tolerance: Int) -> Bool {
   any at in 1..recording.frames.size {
-    recording.frames[at].at == shift.at and every axis: Axis {
-      has_nothing_explained_in(shift, Reading { recording, tolerance, at, axis })
-    }
+    recording.frames[at].at == shift.at
+      and has_jumps_in(shift, recording.frames[at])
+      and every axis: Axis {
+        has_nothing_explained_in(shift, Reading { recording, tolerance, at, axis })
+      }
+  }
+}
+
+pub spec fn has_jumps_in(shift: Shift, frame: Frame) -> Bool {
+  not shift.jumps.is_empty() and every jump in shift.jumps {
+    (jump.by.x != 0 or jump.by.y != 0)
+      and any element in frame.elements { element.id == jump.element }
   }
 }
 

@@ -1,0 +1,133 @@
+// The simplest cases of audit's claims, said without the terms in src/terms/. A slip in those that
+// made a claim say too little would show here.
+
+import ./src/geometry { Axis }
+import ./src/lemmas/foresight { same_indexes }
+import ./src/terms/explanation { Reading }
+import ./src/terms/frames { index_of }
+import ./src/terms/surprises { are_alike, is_as_declared, is_element_as_declared }
+import ./src/terms/reports {
+  all_shifts, has_jumps_in, has_nothing_explained, has_nothing_explained_in, miss_nothing_in,
+}
+import ./src/terms/consistency { is_a_tree }
+import ./src/terms/views { Pixel, view_of }
+import ./stability { Element, Frame, Options, Recording, Shift, audit }
+
+// Says whether every element is where the page's scrolling has taken it, and is otherwise the same.
+pub spec fn only_scrolls(before: Frame, after: Frame) -> Bool {
+  after.elements.size == before.elements.size and every index, now in after.elements {
+    was = before.elements[index]
+    now == Element { ..was, rect: now.rect }
+      and now.placement == :in_flow
+      and (now.rect.width, now.rect.height) == (was.rect.width, was.rect.height)
+      and now.rect.x + after.scroll.x == was.rect.x + before.scroll.x
+      and now.rect.y + after.scroll.y == was.rect.y + before.scroll.y
+  }
+}
+
+pub proof fn scrolling_is_never_a_fault(recording: Recording, options: Options) {
+  spec frames = recording.frames
+
+  require recording.animations.is_empty()
+  require every at in 1..frames.size { only_scrolls(frames[at - 1], frames[at]) }
+
+  claim if audit(recording, options) returns report {
+    report.episodes.is_empty() and report.responses.is_empty() and report.wrong_presses.is_empty()
+  }
+
+  if every frame in frames { is_a_tree(frame) } {
+    prove every at in 1..frames.size { is_as_declared(recording, options.tolerance, at) } by {
+      prove are_alike(frames[at - 1], frames[at])
+      prove every axis: Axis {
+        every index in 0..frames[at].elements.size {
+          is_element_as_declared(
+            Reading { recording, tolerance: options.tolerance, at, axis },
+            index,
+          )
+        }
+      } by {
+        scrolling_explains(Reading { recording, tolerance: options.tolerance, at, axis }, index)
+      }
+    }
+
+    prove every shift: Shift {
+      not has_nothing_explained(shift, recording, options.tolerance)
+    } by {
+      no_shift_fits(shift, recording, options.tolerance)
+    }
+  }
+}
+
+proof fn no_shift_fits(shift: Shift, recording: Recording, tolerance: Int) {
+  require every at in 1..recording.frames.size { is_as_declared(recording, tolerance, at) }
+  claim not has_nothing_explained(shift, recording, tolerance)
+
+  if shift.jumps.first() is some(jump) {
+    axis = if jump.by.x != 0 { Axis.across } else { Axis.down }
+    prove every at in 1..recording.frames.size {
+      not (has_jumps_in(shift, recording.frames[at])
+        and has_nothing_explained_in(shift, Reading { recording, tolerance, at, axis }))
+    } by {
+      if index_of(recording.frames[at], jump.element) is some(index) {
+        prove is_element_as_declared(Reading { recording, tolerance, at, axis }, index)
+      }
+    }
+  }
+}
+
+proof fn scrolling_explains(reading: Reading, index: Int) {
+  spec frames = reading.motion().frames
+
+  require reading.recording.animations.is_empty(), reading.tolerance >= 0
+  require is_a_tree(frames.after), only_scrolls(frames.before, frames.after)
+  require 0 <= index < frames.after.elements.size
+  decreases index
+
+  claim is_element_as_declared(reading, index)
+
+  same_indexes(frames.before, frames.after)
+  prove every at in 0..frames.after.elements.size { frames.old_index(at) == at }
+  if reading.motion().parent(index) is some(parent) { scrolling_explains(reading, parent) }
+}
+
+// An element of the page that has no animation moves up or down by more than the scrolling, and its
+// top left corner lands on the screen.
+pub proof fn a_push_is_found(
+  recording: Recording,
+  options: Options,
+  at: Int,
+  old_index: Int,
+  index: Int,
+) {
+  require 1 <= at < recording.frames.size
+
+  spec before = recording.frames[at - 1]
+  spec after = recording.frames[at]
+
+  require 0 <= old_index < before.elements.size, 0 <= index < after.elements.size
+
+  spec was = before.elements[old_index]
+  spec now = after.elements[index]
+
+  require now.id == was.id, now.parent is none, now.placement == :in_flow, was.placement == :in_flow
+  require every animation in recording.animations { animation.element != now.id }
+  require now.rect.y != was.rect.y
+  require (now.rect.y + after.scroll.y - was.rect.y - before.scroll.y).abs() > options.tolerance
+  require now.rect.width > 0, 0 <= now.rect.x < recording.viewport.width
+  require now.rect.height > 0, 0 <= now.rect.y < recording.viewport.height
+
+  claim if audit(recording, options) returns report {
+    any shift in report.episodes.flat_map(episode => episode.shifts) + report.responses {
+      shift.at == after.at and any jump in shift.jumps { jump.element == now.id and jump.by.y != 0 }
+    }
+  }
+
+  reading = Reading { recording, tolerance: options.tolerance, at, axis: :down }
+  prove view_of(after, recording.viewport).shows(index, Pixel { x: now.rect.x, y: now.rect.y })
+  prove reading.motion().own_animations(index).size == 0
+  prove if is_a_tree(before) {
+    index_of(before, now.id) == old_index and reading.is_unexplained(index)
+  }
+
+  prove if audit(recording, options) returns report { miss_nothing_in(all_shifts(report), reading) }
+}
