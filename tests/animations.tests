@@ -109,6 +109,36 @@ test "animations add up, and the one that ends first is used first" {
   expect jumps_of([0, 15, 31], [slide(0, 20, 10), slide(0, 20, 20, :steady)]) == [(20, "toast", 1)]
 }
 
+test "a move that's too long for one eased animation uses up the next" {
+  expect jumps_of([0, 50, 90], [slide(0, 20, 30), slide(0, 20, 50)]) == [(20, "toast", 10)]
+}
+
+test "staying still during a scroll uses up none of an eased animation" {
+  frames = [(0, 0, 0), (10, 0, 20), (20, 50, 20)].map(
+    ((at, top, scroll)) => frame(at, [row("toast", top, 20)], scroll)
+  )
+  expect jumps_in(record(frames, [slide(0, 20, 50)])) == []
+}
+
+test "a fixed element that can't have gone with the page uses up all that it moved" {
+  frames = [(0, 0, 30), (10, 20, 0), (20, 60, 0)].map(((at, top, scroll)) => {
+    frame(at, [Element { ..row("toast", top, 20), placement: :fixed }], scroll)
+  })
+
+  expect jumps_in(record(frames, [slide(0, 20, 50)])) == [(20, "toast", 10)]
+}
+
+// This is an open question in NOTES.md.
+test "a parent's push that an eased animation could have made is reported for the parent alone" {
+  (height, expected) = each((50, 1), (0, 0))
+  frames = [(0, 0), (10, 40)].map(((at, top)) => {
+    frame(at, [row("anchor", top, height), row("toast", top, 20, "anchor")])
+  })
+
+  jumps = jumps_in(record(frames, [slide(0, 20, 100)]))
+  expect jumps.size == expected and jumps.all(jump => jump == (10, "anchor", 40))
+}
+
 test "an animation takes the descendants along, but doesn't let them wander" {
   frames = [
     frame(0, [row("toast", 0, 50), row("text", 0, 9, "toast"), row("icon", 10, 9, "toast")]),
