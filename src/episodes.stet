@@ -82,12 +82,16 @@ fn episode_size(disturbances: [Disturbance], gap: Millis, limit: Millis) -> Int 
 
 fn episode_of(disturbances: [Disturbance], viewport: Viewport) -> Episode {
   require not disturbances.is_empty()
-  claim is_made_of(result, disturbances, viewport)
+  claim is_made_of(result, disturbances, viewport) and has_its_shifts_causes(result)
+  claim result.start == disturbances[0].shift.at
+    and result.end == disturbances[disturbances.size - 1].shift.at
   claim if not disturbances[0].shift.causes.is_empty() { not result.causes.is_empty() }
 
   shifts = disturbances.map(disturbance => disturbance.shift)
   var regions = List<Region>(), score = 0.0
-  for disturbance in disturbances {
+  for done, disturbance in disturbances {
+    invariant regions == disturbances[..done].flat_map(each => each.regions)
+
     regions.extend(disturbance.regions)
     score += disturbance.shift.score
   }
