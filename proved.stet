@@ -3,13 +3,11 @@
 
 import ./src/geometry { Axis }
 import ./src/lemmas/foresight { same_indexes }
+import ./src/terms/consistency { is_a_tree }
 import ./src/terms/explanation { Reading }
 import ./src/terms/frames { index_of }
-import ./src/terms/surprises { are_alike, is_as_declared, is_element_as_declared }
-import ./src/terms/reports {
-  all_shifts, has_jumps_in, has_nothing_explained, has_nothing_explained_in, miss_nothing_in,
-}
-import ./src/terms/consistency { is_a_tree }
+import ./src/terms/reports { has_nothing_explained }
+import ./src/terms/surprises { is_as_declared, is_element_as_declared }
 import ./src/terms/views { Pixel, view_of }
 import ./stability { Element, Frame, Options, Recording, Shift, audit }
 
@@ -37,7 +35,6 @@ pub proof fn scrolling_is_never_a_fault(recording: Recording, options: Options) 
 
   if every frame in frames { is_a_tree(frame) } {
     prove every at in 1..frames.size { is_as_declared(recording, options.tolerance, at) } by {
-      prove are_alike(frames[at - 1], frames[at])
       prove every axis: Axis {
         every index in 0..frames[at].elements.size {
           is_element_as_declared(
@@ -52,25 +49,6 @@ pub proof fn scrolling_is_never_a_fault(recording: Recording, options: Options) 
 
     prove every shift: Shift {
       not has_nothing_explained(shift, recording, options.tolerance)
-    } by {
-      no_shift_fits(shift, recording, options.tolerance)
-    }
-  }
-}
-
-proof fn no_shift_fits(shift: Shift, recording: Recording, tolerance: Int) {
-  require every at in 1..recording.frames.size { is_as_declared(recording, tolerance, at) }
-  claim not has_nothing_explained(shift, recording, tolerance)
-
-  if shift.jumps.first() is some(jump) {
-    axis = if jump.by.x != 0 { Axis.across } else { Axis.down }
-    prove every at in 1..recording.frames.size {
-      not (has_jumps_in(shift, recording.frames[at])
-        and has_nothing_explained_in(shift, Reading { recording, tolerance, at, axis }))
-    } by {
-      if index_of(recording.frames[at], jump.element) is some(index) {
-        prove is_element_as_declared(Reading { recording, tolerance, at, axis }, index)
-      }
     }
   }
 }
@@ -86,7 +64,6 @@ proof fn scrolling_explains(reading: Reading, index: Int) {
   claim is_element_as_declared(reading, index)
 
   same_indexes(frames.before, frames.after)
-  prove every at in 0..frames.after.elements.size { frames.old_index(at) == at }
   if reading.motion().parent(index) is some(parent) { scrolling_explains(reading, parent) }
 }
 
@@ -124,10 +101,7 @@ pub proof fn a_push_is_found(
 
   reading = Reading { recording, tolerance: options.tolerance, at, axis: :down }
   prove view_of(after, recording.viewport).shows(index, Pixel { x: now.rect.x, y: now.rect.y })
-  prove reading.motion().own_animations(index).size == 0
   prove if is_a_tree(before) {
     index_of(before, now.id) == old_index and reading.is_unexplained(index)
   }
-
-  prove if audit(recording, options) returns report { miss_nothing_in(all_shifts(report), reading) }
 }

@@ -7,8 +7,8 @@ import ./src/causes
 import ./src/episodes
 import ./src/flashes { FlashFinder }
 import ./src/geometry { Axis }
-import ./src/lemmas/jumps { has_enough_left, shift_is_told, step_is_read_right }
 import ./src/lemmas/foresight { declared_is_foreseen }
+import ./src/lemmas/jumps { has_enough_left, shift_is_told, step_is_read_right }
 import ./src/presses { PressChecker }
 import ./src/recording as recordings
 import ./src/report
@@ -122,13 +122,14 @@ pub fn audit(recording: Recording, options: Options = Options {}) -> Report fail
     spec others = unexpected.map(disturbance => disturbance.shift)
 
     invariant before.frame == recording.frames[done] and before.viewport == recording.viewport
-    invariant every axis: Axis { has_enough_left(timeline, recording, done, axis) }
     invariant press_checker.reaction_time == options.reaction_time
       and press_checker.has_followed(before, before.frame.at)
     invariant every time in press_checker.surprises {
       is_surprise(time, recording, options.tolerance)
     }
 
+    // This is what carries an eased animation's excuse from one frame to the next.
+    invariant every axis: Axis { has_enough_left(timeline, recording, done, axis) }
     invariant miss_nothing(others + responses, recording, options.tolerance, done + 1)
     invariant every each in unexpected { disturbs_just(each.shift, each.regions, recording) }
     invariant every shift in others + responses {

@@ -65,7 +65,7 @@ pub spec fn pixels_in(regions: [Region], left: Int, right: Int, height: Int) -> 
   range_list(left, right).sum(x => pixels_in_column(regions, x, height))
 }
 
-pub spec fn pixels_in_column(regions: [Region], x: Int, height: Int) -> Int {
+spec fn pixels_in_column(regions: [Region], x: Int, height: Int) -> Int {
   range_list(0, height).count(y => covers(regions, x, y))
 }
 

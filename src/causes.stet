@@ -80,9 +80,7 @@ fn Findings.look_along(edit self, axis: Axis, step: Step, is_seen: [Bool], holde
   var inquiry = Inquiry { step, axis }
   inquiry.gather_suspects(holders)
   for at, group in take find_groups(step, is_seen, holders, axis) {
-    invariant identical(inquiry.step, step) and inquiry.axis == axis
     invariant every each in @groups { are_movers(step, each.movers) and not each.movers.is_empty() }
-    invariant @groups.size >= old @groups.size
     invariant inquiry.has_blamed() or at == 0 or not @groups.is_empty()
     invariant inquiry.has_blamed() or not @causes.is_empty() or @explained.is_empty()
 
@@ -126,15 +124,7 @@ pub fn merge_causes(causes: [Cause], combine_distances: fn(Int, Int) -> Int) -> 
   }
 
   var merged = List<Cause>()
-  for (element, change), distance in distances {
-    invariant every cause in causes {
-      _rest.has((cause.element, cause.change)) or any kept in merged {
-        kept.element == cause.element and kept.change == cause.change
-      }
-    }
-
-    merged.push(Cause { element, change, distance })
-  }
+  for (element, change), distance in distances { merged.push(Cause { element, change, distance }) }
 
   merged.sorted_by(cause => -cause.distance)
 }
@@ -194,7 +184,6 @@ fn find_movers(step: Step, is_seen: [Bool], holders: [Int?], axis: Axis) -> List
 
   var matters = copy is_seen, movers = List<Int>()
   for index in reverse 0..is_seen.size {
-    invariant matters.size == is_seen.size
     invariant if shows_a_jump(step, is_seen, axis) and movers.is_empty() {
       any at in 0..index { matters[at] and step.has_jumped(at, axis) }
     }
@@ -323,8 +312,6 @@ fn Inquiry.explain_any(edit self, movers: [Int], holders: [Int?]) -> Bool {
 
   var is_explained = false
   for mover in movers {
-    invariant if is_explained or (old self).has_blamed() { @has_blamed() }
-
     if @explain(mover, holders[mover]) { is_explained = true }
   }
 
@@ -339,8 +326,6 @@ fn Inquiry.explain(edit self, mover: Int, holder: Int?) -> Bool {
   distance = @step.travel(mover, @axis).own_jump
   var room = 0
   for position in Position.all {
-    invariant if room != 0 or (old self).has_blamed() { @has_blamed() }
-
     // Growth pushes what comes after it forward. Where a layout is centered or hangs from its far
     // edge, growth also pulls the element and what comes before it back.
     direction = if position is :ahead | :around { distance.sign() } else { -distance.sign() }

@@ -43,8 +43,6 @@ pub fn group_into_episodes(
 
   var episodes = List<Episode>(), first = 0
   while first < disturbances.size {
-    invariant every episode in episodes { is_drawn_from(episode, disturbances, viewport) }
-    invariant are_split_by(episodes, gap, limit)
     invariant if first < disturbances.size and episodes.last() is some(last) {
       is_too_late(disturbances[first].shift.at, last.start, last.end, gap, limit)
     }

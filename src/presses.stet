@@ -83,7 +83,6 @@ pub fn PressChecker.new(sorted_inputs: [Input], reaction_time: Millis) -> PressC
 
   var upcoming = Deque<Press>()
   for done, input in sorted_inputs {
-    invariant are_in_order(upcoming.items())
     invariant every press in upcoming.items() {
       any earlier in 0..done { press.at == sorted_inputs[earlier].at }
     }
@@ -103,13 +102,9 @@ pub fn PressChecker.show(edit self, take scene: Scene, until: Millis) {
   @land(scene, until)
 
   while @upcoming.first() is some(press) and press.at - @reaction_time < until {
-    invariant @has_followed(scene, until) and @has_landed(until)
-    invariant are_in_order(@aims.items().map(aim => aim.press) + @upcoming.items())
-
     // A press that's aimed at a frame and lands on it can't go wrong.
     if press.at >= until {
       boxes = scene.frame.elements.map(element => element.rect.region())
-      prove boxes == view_of(scene.frame, scene.viewport).boxes
       @aims.push_back(Aim { press, seen: scene, boxes })
     }
 
@@ -155,8 +150,6 @@ fn PressChecker.land(edit self, scene: Scene, until: Int) {
 
   while @aims.first() is some(aim) and aim.press.at < until {
     invariant @has_followed(scene, until)
-    invariant are_in_order(@aims.items().map(each => each.press) + @upcoming.items())
-    invariant every press in @wrong_presses { is_caught_out(press.at, @surprises, @reaction_time) }
 
     proof same_target(aim.view(), scene.frame, Pixel { x: aim.press.point.x, y: aim.press.point.y })
     if aim.mistake_on(scene) is some(wrong_press) { @wrong_presses.push(wrong_press) }
@@ -241,11 +234,7 @@ fn target_at(point: Point, scene: Scene, parts: [Region], view: ProofOnly<View>)
   front = try parts.find_last_where(region => region.has(point.x, point.y))
   prove view.target(pixel) == pressable_around(scene.frame, front)
   var index = front
-  while not scene.element(index).is_pressable {
-    invariant pressable_around(scene.frame, index) == pressable_around(scene.frame, front)
-
-    index = try scene.parents[index]
-  }
+  while not scene.element(index).is_pressable { index = try scene.parents[index] }
 
   scene.element(index).id
 }

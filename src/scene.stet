@@ -3,7 +3,7 @@
 
 import ./geometry { Offset, Region, Viewport }
 import ./recording { Element, Frame, InvalidRecording }
-import ./terms/consistency { is_a_tree, is_fault_in_frame, is_in_place, is_listed_before }
+import ./terms/consistency { is_a_tree, is_fault_in_frame }
 import ./terms/frames { index_of, parent_of }
 import ./terms/views { Pixel, View, is_inside, view_of }
 
@@ -29,16 +29,9 @@ pub fn Scene.new(frame: Frame, viewport: Viewport) -> Scene fails InvalidRecordi
   var indexes = Map<Str, Int>(), parents = List<Int?>()
   for index, element in frame.elements {
     invariant is_index_of(indexes, frame, index)
-    invariant every at in 0..index { is_in_place(frame, at) }
     invariant parents.size == index
       and every at, parent in parents { parent == parent_of(frame, at) }
 
-    prove is_listed_before(frame, element.id, index) == indexes.has(element.id)
-    prove if element.parent is some(parent) {
-      is_listed_before(frame, parent, index) == indexes.has(parent)
-    }
-
-    prove is_in_place(frame, index) or not is_a_tree(frame)
     if indexes.has(element.id) { fail :duplicate_id(frame.at, element.id) }
     if element.parent is some(parent) {
       found = indexes.get(parent) else fail :parent_not_listed_first(frame.at, element.id, parent)
@@ -51,7 +44,6 @@ pub fn Scene.new(frame: Frame, viewport: Viewport) -> Scene fails InvalidRecordi
   }
 
   regions = frame.elements.map(element => element.rect.region())
-  prove regions == view_of(frame, viewport).boxes
   visible = visible_parts(frame, parents, regions, viewport)
   Scene { frame, viewport, parents, visible, indexes }
 }
@@ -99,7 +91,6 @@ fn visible_parts(
   var visible = List<Region>(), clips_on_children = List<Region>()
   for index, element in frame.elements {
     invariant visible.size == index and clips_on_children.size == index
-    invariant view.has_parts(visible)
     invariant every at, region in clips_on_children {
       every pixel: Pixel {
         is_inside(region, pixel)
@@ -114,7 +105,6 @@ fn visible_parts(
       viewport.region()
     }
 
-    prove every pixel: Pixel { is_inside(clip, pixel) == view.is_unclipped(index, pixel) }
     part = regions[index].clipped_to(clip)
     visible.push(part)
     clips_on_children.push(if element.clips { part } else { clip })

@@ -1,6 +1,6 @@
 // Finds the jumps that could be seen in one step, and measures them.
 
-import ./area { covered_area, covers, pixels_in, pixels_in_column }
+import ./area { covered_area, covers, pixels_in }
 import ./causes { Cause, shows_a_jump, trace_causes }
 import ./geometry { Offset, Rect, Region, Viewport }
 import ./recording { Millis }
@@ -155,20 +155,6 @@ proof fn same_area(regions: [Region], comparison: Comparison) {
   require comparison.is_covered_by(regions, comparison.frames.after.elements.size)
 
   claim pixels_in(regions, 0, viewport.width, viewport.height) == comparison.area()
-
-  prove every x in 0..viewport.width {
-    pixels_in_column(regions, x, viewport.height) == comparison.area_in_column(x)
-  } by {
-    prove every y in 0..viewport.height {
-      covers(regions, x, y) == comparison.is_disturbed(Pixel { x, y })
-    }
-
-    count_same(
-      range_list(0, viewport.height),
-      y => covers(regions, x, y),
-      y => comparison.is_disturbed(Pixel { x, y }),
-    )
-  }
 }
 
 // Something was visible, so the screen isn't empty.

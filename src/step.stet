@@ -58,7 +58,6 @@ pub fn Step.new(before: Scene, after: Scene, edit timeline: Timeline, tolerance:
   old_indexes = after.frame.elements.map(element => before.find(element.id))
   var new_indexes = List<Int?>.filled(before.size(), none)
   for index, old_index in old_indexes {
-    invariant new_indexes.size == before.size()
     invariant every at, element in before.frame.elements {
       new_indexes[at]
         == if index_of(after.frame, element.id) is some(now) and now < index { now } else { none }

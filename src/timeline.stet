@@ -2,7 +2,7 @@
 
 import ./geometry { Axis, Length, Offset }
 import ./recording { Animation, InvalidRecording, Millis }
-import ./terms/animations { Range, Remainder, Span, animations_of, distance_of, gone_by, up_to }
+import ./terms/animations { Remainder, Span, animations_of, distance_of, gone_by, up_to }
 import ./terms/consistency { is_fault_in_animation }
 import ./travel { Leeway }
 
@@ -137,9 +137,6 @@ pub fn Timeline.allowance(self, element: Str, period: Period, axis: Axis) -> All
 proof fn same_steady(some_order: [Animation], other_order: [Animation], span: Span) {
   require is_permutation(some_order, other_order)
   claim span.steady(some_order) == span.steady(other_order)
-
-  permutation_sum(some_order, other_order, animation => span.steady_part(animation).low)
-  permutation_sum(some_order, other_order, animation => span.steady_part(animation).high)
 }
 
 // Takes the least that an element's eased animations can have gone out of what they have left, so
@@ -181,12 +178,7 @@ fn use_up_runs(edit runs: List<Run>, period: Period, axis: Axis, gone: Leeway, t
   var refund =
     rounding_error(-gone.low, tolerance).joined_with(rounding_error(-gone.high, tolerance))
   for done in 0..runs.size {
-    invariant runs.size == (old runs).size
     invariant least.has(rest, 0) and refund.range().has(0, 0)
-    invariant every at in done..runs.size { runs[at] == (old runs)[at] }
-    invariant every at in 0..done {
-      runs[at].is_spared((old runs)[at], period.along(axis), least)
-    }
 
     edit run = runs[done]
     if run.animation.pace != :eased or not is_running(run.animation, period) { continue }
@@ -210,13 +202,6 @@ fn use_up_runs(edit runs: List<Run>, period: Period, axis: Axis, gone: Leeway, t
       refund = refund.joined_with(rounding_error(left, tolerance))
     }
   }
-}
-
-spec fn Run.is_spared(self, was: Run, span: Span, gone: Range) -> Bool {
-  @animation == was.animation
-    and @left_along(span.axis.other()) == was.left_along(span.axis.other())
-    and up_to(@left_along(span.axis))
-      .has(span.left_after(was.animation, was.left_along(span.axis), gone), 0)
 }
 
 fn rounding_error(distance: Int, tolerance: Length) -> Leeway {

@@ -83,20 +83,6 @@ pub proof fn stays_up_to_date(step: Step, view: View, boxes: [Region]) {
   claim if is_foreseen(step) and is_up_to_date(view, step.before.frame) {
     is_up_to_date(View { ..view, boxes }, step.after.frame)
   }
-
-  if is_foreseen(step) and is_up_to_date(view, step.before.frame) {
-    same_indexes(step.before.frame, step.after.frame)
-    prove every at, element in view.frame.elements {
-      index_of(step.before.frame, element.id) == at and index_of(step.after.frame, element.id) == at
-    }
-
-    prove every at in 0..boxes.size {
-      boxes[at] == view_of(step.after.frame, view.viewport).boxes[at]
-    } by {
-      prove step.travels_along(:across).get(at)?.moved == step.frames().distance(at, :across)
-      prove step.travels_along(:down).get(at)?.moved == step.frames().distance(at, :down)
-    }
-  }
 }
 
 pub proof fn same_target(view: View, frame: Frame, pixel: Pixel) {

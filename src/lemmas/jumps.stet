@@ -4,7 +4,7 @@ import ../geometry { Axis }
 import ../recording { Recording }
 import ../shifts { Shift, is_told_by }
 import ../step { Step }
-import ../terms/animations { Remainder, Span, animations_of, distance_of, up_to }
+import ../terms/animations { distance_of, up_to }
 import ../terms/explanation { Reading, least_left }
 import ../terms/judgment { are_judged, is_spent }
 import ../terms/reports {

@@ -3,7 +3,7 @@
 
 import ../geometry { Axis }
 import ../recording { Animation, Recording }
-import ./animations { Range, Remainder, distance_of }
+import ./animations { Remainder, distance_of }
 import ./frames { Pair, index_of }
 import ./motion { Motion, Slack }
 

@@ -1,7 +1,7 @@
 // What a frame says about its elements, and what two say about how they moved.
 
 import ../geometry { Axis }
-import ../recording { Element, Frame }
+import ../recording { Frame }
 
 pub spec fn index_of(frame: Frame, id: Str) -> Int? {
   frame.elements.find_where(element => element.id == id)
