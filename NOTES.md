@@ -5,6 +5,10 @@
   the two apart, so it's taken to be the animation's. That covers any move or resize inside a
   running free animation, and a push that stays within an eased one's range, unless an ancestor's
   jump gives it away.
+- **Has an element jumped if its parent did, by a distance that its own animation could have made?**
+  Rules 1 and 2 disagree, and rule 1 wins, so only the parent's jump is a shift. If the parent is
+  empty or out of view, no shift is reported, though a press on the element can still be wrong. A
+  sticky element that could have been sticking is treated alike, and its presses are excused too.
 - **Where would an element that goes during a free animation have been?** Nothing says, so it's
   taken to keep its last size, and its offset from its parent's top left corner.
 
@@ -32,6 +36,11 @@
 - A fixed element is measured against the screen, unless it went along with its parent. One whose
   placement changes between two frames counts as sticky for that step.
 - A push in the direction of an eased animation shows up only once the distance has been used up.
+- A move uses up the least of an eased animation that it can have taken. Staying still uses none. A
+  fixed element that fits both the screen and its parent is charged the smaller of the two.
+- Rounding errors within the tolerance don't add up against an eased animation. One that may have
+  gone backward is put back.
+- The tolerance is for moves. Any change of size counts, as a cause and for a press.
 - An animation may name an element that's in no frame.
 - Boxes may be transparent, so one that's behind another still counts as visible.
 - A recording has one viewport size. Record again after a rotation or a resize.
@@ -48,5 +57,6 @@
 - A free animation's growth counts in pixels, so an undeclared change of size before it still counts
   in full after it.
 - A press expects an element that's missing to go along with its parent, and to follow its own
-  steady animations. An eased one takes it the rest of its distance as it ends.
+  steady animations. An eased one takes it the rest of its distance as it ends, and no sooner, so a
+  press can be called wrong on an element that blinks in the middle of one.
 - If nothing pressable was at a point, a press there is wrong only if an element jumped under it.

@@ -96,21 +96,57 @@ uncovers and clips, but not for any other change of size, or for an element that
 
 ## What's proved, and what's tested
 
-Proved, for every call that returns:
-- An area is exactly the number of the screen's pixels that are in at least one of the disturbed
-  boxes. Choosing and clipping those boxes is only tested.
-- A movement is a jump exactly when it's outside the expected range by more than the tolerance,
-  unless the element stayed still on the screen or in a parent that didn't jump. Working out that
-  range from the scrolling and animations is only tested, and so are free animations.
-- A child that moves exactly as far as its parent has no jump of its own, and only an element with a
-  jump of its own is blamed as `moved`. Matching elements between frames is only tested.
-- Grouping into episodes loses, repeats and reorders no shift. Where an episode ends is only tested.
+These are proved of `audit` itself, for every recording and all options, in calls that don't panic.
+The claims are in stability.stet, and the terms that they use are in src/terms/.
 
-Everything else is only tested: causes, flashes, presses, responses, scores and refusals. The tests
-include simulated pages with known pushes, whose pixels are counted one by one, pages whose every
-pixel is pressed and compared with a copy that got only the declared changes, and arbitrary
-recordings. A number's range is checked at run time, as it's stored or read from JSON: coordinates
-and sizes may reach a billion pixels, and times 2^53.
+- **Refusals.** A recording is refused exactly when it has one of the four faults above, and the
+  reason given is true of it. A refusal comes with no report.
+- **No false shifts.** No jump is reported along an axis on which the element's move is explained,
+  to within the tolerance, by scrolling, sticking, being fixed, or its own and its ancestors'
+  animations. The proof credits an eased animation with its distance less every earlier move that it
+  could have made. That it gets no less than its due is only tested when eased animations overlap,
+  positions are rounded, or its element is sticky or fixed. So is a move inside a parent that's new.
+- **No missed jumps.** An element is reported if it ends up in view, its parent's move is explained,
+  and its own is beyond all of that by more than the tolerance, unless it stayed still on the screen
+  or in its parent. So is a descendant in the flow that it carries into view, with no eased or free
+  animation. The proof allows an eased animation its whole distance in every frame. A push that only
+  shows because some of that is used up is only tested, and so are a jump out of view, a jump inside
+  a parent that's new or has jumped, and the size of a jump.
+- **Areas.** A shift's area is exactly the number of pixels in which its elements show, or would
+  have shown without their reported jumps, after clipping. An episode's counts each of its shifts'
+  pixels once. Where an ancestor that's gone would have clipped them is only tested.
+- **Causes.** Every shift and every episode names a cause, and an episode names just those of its
+  shifts. Each cause really was inserted, removed, resized or moved in its shift's frame, and none
+  only moved as far as its parent. Which of the changes gets the blame is only tested, and so is its
+  distance.
+- **Episodes.** A shift is listed once: as a response if it comes just after an input, and otherwise
+  in one episode. An episode ends exactly where `episode_gap` or `episode_limit` says.
+- **No false wrong presses.** A press is only called wrong if, between its being aimed and its
+  landing, some element came, went, changed its order, parent, placement, clipping or pressability,
+  changed size outside a free animation, or made a move that isn't proved to be explained, as above.
+
+That no animation hides a wrong press is proved in parts:
+- In each step, an element in the flow that moves, and does only what's declared inside its parent,
+  is as far from where it was foreseen as its parent is. Only a free animation makes a change of
+  size foreseen.
+- A press's expected boxes get just the foreseen moves and growth, while their elements are there.
+- A press that's judged is listed if those boxes give it a target, and it reaches something else.
+
+It's only tested that each press is judged, against the right frames. So are a press's `reason`, a
+press where nothing was pressable, and one on an element that's missing. Flashes and scores are only
+tested too.
+
+| Tests | What they generate |
+|-|-|
+| tests/pushes.tests | One push on a page that scrolls, sticks, slides and zooms over several frames, with or without rounding errors |
+| tests/aiming.tests | Presses all over every frame of such a page, compared with a copy that got only the declared changes |
+| tests/simulated.tests | Several pushes at once, whose pixels are counted one by one |
+| tests/blaming.tests | Laid-out columns and rows, in which the changes that pushed something are known |
+| tests/blinking.tests | Boxes that come and go, compared with a plain model of flashes |
+| tests/arbitrary.tests | Any recording at all |
+
+A number's range is checked at run time, as it's stored or read from JSON: coordinates and sizes may
+reach a billion pixels, and times 2^53.
 
 A recording of 600 frames of 2,000 elements that scroll or unfold takes about 0.1 s. One of 300
 frames in which all 2,000 jump every time takes about 1 s.
