@@ -75,3 +75,10 @@ test "an animation excuses a flash if it covers both the coming and the going" {
   expect flashes_in(frames, [Animation { element: "ripple", start: 5, end: 10 }])
     == ["ripple appeared 10-100"]
 }
+
+test "an animation covers a coming at the very time that it starts" {
+  frames = shown_between(10, 100, [row("ripple", 0, 50)])
+  expect flashes_in(frames, [Animation { element: "ripple", start: 10, end: 100 }]) == []
+  expect flashes_in(frames, [Animation { element: "ripple", start: 11, end: 100 }])
+    == ["ripple appeared 10-100"]
+}
