@@ -8,7 +8,7 @@ const count = 4
 const frame_count = 7
 
 type Pick = Int where 0 <= it < count
-type Moment = Int where 0 <= it < frame_count
+type Time = Int where 0 <= it <= 15
 type Wait = Int where 1 <= it <= 3
 type Limit = Int where 0 <= it <= 9
 
@@ -21,8 +21,10 @@ data Node { parent: Pick, top: Quarters, is_fixed: Bool, clips: Bool }
 type State = shown | missing | empty
 data Instant { wait: Wait, scroll: Quarters, states: [State; count] }
 
-// An animation that goes nowhere, and covers the steps from one frame to another.
-data Fade { index: Pick, from: Moment, to: Moment }
+// An animation that goes nowhere.
+data Fade { index: Pick, start: Time, duration: Time }
+
+fn Fade.end(self) -> Int { @start + @duration }
 
 data Film { nodes: [Node; count], instants: [Instant; frame_count], fades: List<Fade> }
 
@@ -94,8 +96,11 @@ fn Film.is_watched(self, index: Int, toggle: Int) -> Bool {
   any y in 0..4 * quarter by quarter { bounds.all(rect => 0 <= y - rect.y < rect.height) }
 }
 
+// A box may have come or gone at any time since the frame before.
 fn Film.is_fading(self, index: Int, toggle: Int) -> Bool {
-  @fades.any(fade => fade.index == index and fade.from < toggle <= fade.to)
+  any time in @time(toggle - 1) + 1..=@time(toggle) {
+    @fades.any(fade => fade.index == index and fade.start <= time <= fade.end())
+  }
 }
 
 // The pairs of moments between which a box was briefly there, or briefly missing.
@@ -129,8 +134,8 @@ fn Film.flashes(self, index: Int, limit: Int) -> List<Flash> {
 
 test "the flashes are those that each box's own history gives" (film: Film, flash_limit: Limit) {
   frames = List.filled_by(frame_count, moment => film.frame(moment))
-  animations = film.fades.filter(fade => fade.from < fade.to).map(fade => {
-    Animation { element: "{fade.index}", start: film.time(fade.from), end: film.time(fade.to) }
+  animations = film.fades.map(fade => {
+    Animation { element: "{fade.index}", start: fade.start, end: fade.end() }
   })
 
   flashes = audit(record(frames, animations), Options { flash_limit }).flashes
