@@ -86,8 +86,10 @@ pub fn Timeline.new(animations: [Animation]) -> Timeline fails InvalidRecording 
   Timeline { runs, declared: proof_only(animations) }
 }
 
+// An animation that starts just as the period ends counts too, though it has moved nothing yet.
 pub fn Timeline.is_animating(self, element: Str, period: Period) -> Bool {
-  @runs.get(element) is some(runs) and runs.any(run => is_running(run.animation, period))
+  @runs.get(element) is some(runs)
+    and runs.any(run => period.from < run.animation.end and run.animation.start <= period.to)
 }
 
 // What an element's animations allow. The eased part is kept apart because only it gets used up.
