@@ -82,3 +82,17 @@ test "an animation covers a coming at the very time that it starts" {
   expect flashes_in(frames, [Animation { element: "ripple", start: 11, end: 100 }])
     == ["ripple appeared 10-100"]
 }
+
+// Edge on, the card is a pixel high and its icon has no height at all.
+test "a free animation may take a descendant through an empty box" {
+  flip = [(0, 100), (10, 1), (20, 100)].map(((at, height)) => {
+    frame(at, [row("card", 0, height), row("icon", 0, height / 10, "card")])
+  })
+
+  free = Animation { element: "card", start: 0, end: 20, pace: :free }
+  expect flashes_in(flip, [free]) == []
+  expect flashes_in(flip, [Animation { ..free, pace: :eased }]) == ["icon vanished 10-20"]
+
+  dropped = [flip[0], frame(10, [row("card", 0, 1)]), flip[2]]
+  expect flashes_in(dropped, [free]) == ["icon vanished 10-20"]
+}
