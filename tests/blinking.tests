@@ -1,7 +1,7 @@
 // Shows, hides and empties the boxes of a generated page as it scrolls, and compares the audit's
 // flashes with those of a plain model, which looks at one box's whole history at a time.
 
-import stability { Animation, Element, Flash, Frame, Options, Rect, audit }
+import stability { Animation, Element, Flash, Frame, Options, Pace, Rect, audit }
 import ./helpers { frame, record }
 
 const count = 4
@@ -22,7 +22,7 @@ type State = shown | missing | empty
 data Instant { wait: Wait, scroll: Quarters, states: [State; count] }
 
 // An animation that goes nowhere.
-data Fade { index: Pick, start: Time, duration: Time }
+data Fade { index: Pick, start: Time, duration: Time, is_free: Bool }
 
 fn Fade.end(self) -> Int { @start + @duration }
 
@@ -103,6 +103,19 @@ fn Film.is_fading(self, index: Int, toggle: Int) -> Bool {
   }
 }
 
+// A free animation may empty or fill any box inside its own, once it has had time to.
+fn Film.is_zooming(self, index: Int, toggle: Int) -> Bool {
+  (from, to) = (@time(toggle - 1), @time(toggle))
+  @is_listed(index, toggle - 1) and @is_listed(index, toggle) and @fades.any(fade => {
+    has_run = from < fade.end() and (fade.start < to or fade.end() == to)
+    fade.is_free and has_run and @ancestors(index).has(fade.index)
+  })
+}
+
+fn Film.is_declared(self, index: Int, toggle: Int) -> Bool {
+  @is_fading(index, toggle) or @is_zooming(index, toggle)
+}
+
 // The pairs of moments between which a box was briefly there, or briefly missing.
 fn Film.blinks(self, index: Int, limit: Int) -> List<(Int, Int)> {
   toggles = @toggles(index)
@@ -119,7 +132,7 @@ fn Film.flashes(self, index: Int, limit: Int) -> List<Flash> {
       @blinks(ancestor, limit).has((start, end)) and @is_shown(ancestor, start) == has_appeared
     })
 
-    if is_with_ancestor or (@is_fading(index, start) and @is_fading(index, end)) { return none }
+    if is_with_ancestor or (@is_declared(index, start) and @is_declared(index, end)) { return none }
 
     showing = @showing(index, start)
     Flash {
@@ -135,7 +148,8 @@ fn Film.flashes(self, index: Int, limit: Int) -> List<Flash> {
 test "the flashes are those that each box's own history gives" (film: Film, flash_limit: Limit) {
   frames = List.filled_by(frame_count, moment => film.frame(moment))
   animations = film.fades.map(fade => {
-    Animation { element: "{fade.index}", start: fade.start, end: fade.end() }
+    pace = if fade.is_free { Pace.free } else { :eased }
+    Animation { element: "{fade.index}", start: fade.start, end: fade.end(), pace }
   })
 
   flashes = audit(record(frames, animations), Options { flash_limit }).flashes

@@ -2,7 +2,7 @@
 // find all of the push that the page's scrolling and animations couldn't have made, and nothing
 // else.
 
-import stability { Animation, Offset, Options, Point, Shift }
+import stability { Animation, Offset, Options, Point, Shift, audit }
 import ./helpers { frame, record, row, shifts_in }
 import ./pages {
   Node, Page, Pick, Play, Precision, Shove, Turn, Undeclared, count, frame_time, most_turns, side,
@@ -106,12 +106,13 @@ fn Calm.slack(self, index: Int, axis: Axis) -> Int? {
   slack
 }
 
-test "no scroll or declared animation is a shift" (
+test "no scroll or declared animation is a shift or a flash" (
   nodes: [Node; count],
   turns: [Turn; most_turns],
   plot: Plot,
 ) {
-  expect plot.play(nodes, turns, is_pushed: false).shifts() == []
+  recording = plot.play(nodes, turns, is_pushed: false).recording()
+  expect "{audit(recording, Options { tolerance: plot.precision.tolerance })}" == "stable"
 }
 
 test "a push is found in each box that it shows in, less what that box might have done anyway" (
