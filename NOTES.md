@@ -47,8 +47,9 @@
 - A cause's distance is the larger of its two axes' in a shift, and the sum of those in an episode.
 - Of the siblings that jump by the same distance with nothing to explain it, only the first is blamed.
 - A flash has to begin and end in view, and an empty box counts as missing. What flashes with an
-  ancestor isn't listed again. An element whose own animations cover both its coming and its going
-  hasn't flashed. What's in the first frame didn't appear there.
+  ancestor isn't listed again. What's in the first frame didn't appear there.
+- An element hasn't flashed if both its coming and its going were declared. Its own animation covers
+  either, from the time that it starts. An ancestor's free one covers its box's filling or emptying.
 - The frontmost box at a point takes a press, and passes it up to its nearest pressable ancestor.
 - An input at a frame's own time lands on that frame, and isn't what that frame responds to.
 - A press before the first frame isn't judged, and one after the last lands on the last.

@@ -115,6 +115,15 @@ pub fn Step.jump(self, index: Int) -> Offset {
   Offset { x: @across[index].jump, y: @down[index].jump }
 }
 
+// Says whether an element is in both frames, and has the size that was foreseen.
+pub fn Step.has_foreseen_size(self, id: Str) -> Bool {
+  index = @after.find(id) else return false
+  was = @before.element(@old_indexes[index] else return false).rect
+  now = @after.element(index).rect
+  now.width - was.width == @across[index].free_growth
+    and now.height - was.height == @down[index].free_growth
+}
+
 // Moves and resizes the boxes of an earlier scene's elements as this step would have, if only the
 // scrolling and the declared animations had happened.
 pub fn Step.carry_forward(self, earlier: Scene, edit boxes: [Region], timeline: Timeline) {
