@@ -180,3 +180,20 @@ test "a target is followed through its own slide, even after it's gone" {
   expect mistakes(slide_cut_short(80, pace), [1100]) == ["1100: a removed, hit nothing"]
   expect mistakes(slide_cut_short(40, pace), [1100]) == []
 }
+
+// The link has no height of its own, as when all that's in it floats.
+fn linked_photo(top: Int) -> List<Element> {
+  [button("link", top, 0), row("photo", top, 20, "link")]
+}
+
+test "a press through a child that overflows its target is explained by that child" {
+  before = linked_photo(20)
+  expect after_change(before, linked_photo(90)) == ["1100: link moved, hit nothing"]
+  expect after_change(before, before + [button("ad", 0, 99)]) == ["1100: link covered, hit ad"]
+  expect after_change(before, before[..1]) == ["1100: link removed, hit nothing"]
+}
+
+test "a target can jump under a press by a child that overflows it" {
+  after = [button("link", 0, 0), row("photo", 20, 20, "link")]
+  expect after_change(linked_photo(0), after) == ["1100: nothing intruded, hit link"]
+}
