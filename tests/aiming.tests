@@ -1,7 +1,9 @@
 // Presses all over every frame of a generated page. The audit has to list the presses that would
 // have reached something else on the foreseen copy that they were aimed at.
 
-import stability { Input, Options, Point, PressReason, Recording, WrongPress, audit }
+import stability {
+  Element, Frame, Input, Options, Point, PressReason, Recording, Rect, WrongPress, audit,
+}
 import ./pages {
   Node, Page, Pick, Play, Precision, Turn, count, frame_time, id_of, most_turns, side,
 }
@@ -93,4 +95,39 @@ test "a press is wrong just if the undeclared changes sent it elsewhere" (
   }
 
   expect play.audit_presses(presser) == mistakes
+}
+
+// Makes each of some elements an empty box, with a child that has the box that it had.
+fn hollowed(frame: Frame, ids: [Text]) -> Frame {
+  elements = frame.elements.flat_map(element => {
+    if not ids.has(element.id) { return [element] }
+
+    face = Element { id: "face of {element.id}", rect: element.rect, parent: element.id }
+    [
+      Element {
+        ..element,
+        rect: Rect { ..element.rect, width: 0, height: 0 },
+        clips: false,
+        scroll: Point {},
+      },
+      face,
+    ]
+  })
+
+  Frame { ..frame, elements }
+}
+
+test "a press fares the same on a box as on a child that stands in for it" (
+  nodes: [Node; count],
+  turns: List<Turn>,
+  presser: Presser,
+) {
+  var play = Play(nodes, none, :exact)
+  for turn in turns.first_items(most_turns) { play.take_turn(turn) }
+
+  elements = play.frames[0].elements
+  leaves =
+    elements.map(element => element.id).filter(id => elements.all(other => other.parent != id))
+  hollow = Play { ..play, frames: play.frames.map(frame => hollowed(frame, leaves)) }
+  expect hollow.audit_presses(presser) == play.audit_presses(presser)
 }
