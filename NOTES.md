@@ -51,6 +51,7 @@
 - An element hasn't flashed if both its coming and its going were declared. Its own animation covers
   either, from the time that it starts. An ancestor's free one covers its box's filling or emptying.
 - The frontmost box at a point takes a press, and passes it up to its nearest pressable ancestor.
+  If that box overflows the ancestor, a wrong press's reason is what happened to the box.
 - An input at a frame's own time lands on that frame, and isn't what that frame responds to.
 - A press before the first frame isn't judged, and one after the last lands on the last.
 - Between any two frames in which a free animation runs, a press allows for the changes to the

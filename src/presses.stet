@@ -24,7 +24,8 @@ pub data WrongPress {
 
 // What happened to the intended element. It counts as removed if it's no longer pressable, and as
 // resized if it's clipped away. `intruded` means that there was none, and that the element that was
-// hit jumped to the point.
+// hit jumped to the point. Where a descendant overflows either one, it's the descendant that
+// counts.
 pub type PressReason = moved | covered | removed | resized | intruded
 
 data Press { at: Millis, point: Point }
@@ -193,7 +194,7 @@ fn Aim.mistake_on(self, scene: Scene) -> WrongPress? {
   if intended == hit { return none }
 
   reason = if intended is some(id) {
-    @fate_of(id, scene)
+    @fate_of(id, scene, foreseen)
   } else {
     try @intrusion_of(try hit, scene, foreseen)
   }
@@ -201,21 +202,33 @@ fn Aim.mistake_on(self, scene: Scene) -> WrongPress? {
   WrongPress { at: @press.at, point, intended, hit, reason }
 }
 
-fn Aim.fate_of(self, intended: Str, scene: Scene) -> PressReason {
-  index = scene.find(intended) else return :removed
-  element = scene.element(index)
-  if not element.is_pressable or element.rect.region().is_empty() { return :removed }
+fn Aim.fate_of(self, intended: Str, scene: Scene, foreseen: [Region]) -> PressReason {
+  if not scene.element(scene.find(intended) else return :removed).is_pressable { return :removed }
+
+  face = face_of(intended, @press.point, @seen, foreseen)
+  index = scene.find(face) else return :removed
+  if scene.element(index).rect.region().is_empty() { return :removed }
   if scene.visible[index].has(@press.point.x, @press.point.y) { return :covered }
 
-  if @has_jumped(intended, scene) { :moved } else { :resized }
+  if @has_jumped(face, scene) { :moved } else { :resized }
 }
 
 // A press on something new isn't called wrong when nothing else was there to press, since people
 // and scripts often wait for a button at its known place.
 fn Aim.intrusion_of(self, hit: Str, scene: Scene, foreseen: [Region]) -> PressReason? {
-  seen_index = try @seen.find(hit)
+  face = face_of(hit, @press.point, scene, scene.visible)
+  seen_index = try @seen.find(face)
   was_due = foreseen[seen_index].has(@press.point.x, @press.point.y)
-  if not was_due and @has_jumped(hit, scene) { :intruded } else { none }
+  if not was_due and @has_jumped(face, scene) { :intruded } else { none }
+}
+
+// Returns the element that a point's target shows there: itself, or a descendant that overflows it.
+fn face_of(target: Str, point: Point, scene: Scene, parts: [Region]) -> Text {
+  index = scene.find(target) else panic("a target is in its scene")
+  if parts[index].has(point.x, point.y) { return target }
+
+  front = parts.find_last_where(part => part.has(point.x, point.y))
+  scene.element(front else panic("something takes the press")).id
 }
 
 fn Aim.has_jumped(self, id: Str, scene: Scene) -> Bool {

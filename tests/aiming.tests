@@ -8,17 +8,23 @@ import ./pages {
   Node, Page, Pick, Play, Precision, Turn, count, frame_time, id_of, most_turns, side,
 }
 
+// The box that a point's target shows there.
+fn Page.face(self, point: Point) -> Int? {
+  target = try @target(point)
+  if @is_visible_at(target, point) { target } else { @front(point) }
+}
+
 // Where there was nothing to press, only an element that jumped there makes a press wrong.
 fn mistake_at(point: Point, foreseen: Page, real: Page) -> PressReason? {
-  intended = foreseen.target(point) else {
-    hit = try real.target(point)
+  intended = foreseen.face(point) else {
+    hit = try real.face(point)
     has_intruded = foreseen.shows(hit)
       and not foreseen.is_visible_at(hit, point)
       and real.corner(hit) != foreseen.corner(hit)
     return if has_intruded { :intruded } else { none }
   }
 
-  if real.target(point) == intended { return none }
+  if real.target(point) == foreseen.target(point) { return none }
 
   shape = real.shapes[intended]
   if not real.shows(intended) or shape.width == 0 or shape.height == 0 { return :removed }

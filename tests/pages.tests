@@ -180,8 +180,12 @@ pub fn Page.is_visible_at(self, index: Int, point: Point) -> Bool {
   }
 }
 
+pub fn Page.front(self, point: Point) -> Int? {
+  all_nodes().last_where(at => @is_visible_at(at, point))
+}
+
 pub fn Page.target(self, point: Point) -> Int? {
-  var index = try all_nodes().last_where(at => @is_visible_at(at, point))
+  var index = try @front(point)
   while not @nodes[index].is_pressable { index = try @parent(index) }
   index
 }
