@@ -133,3 +133,17 @@ test "an episode adds up each cause over its shifts" {
     [row("ad", 0, 45), row("tip", 45, 30), row("a", 75, 9)],
   ]) == ["ad resized 45", "tip inserted 30"]
 }
+
+// The header is stuck at the top of the screen, until the banner pushes the story's top past it.
+test "a sticky child that its parent carries part of the way isn't blamed" {
+  header = Element { ..row("header", 0, 10, "story"), placement: :sticky }
+  without = [row("story", -20, 150), header]
+  with_banner = [
+    row("banner", -20, 60),
+    row("story", 40, 150),
+    Element { ..header, rect: Rect(0, 40, 100, 10) },
+  ]
+
+  expect causes(without, with_banner) == ["banner inserted 60"]
+  expect causes(with_banner, without) == ["banner removed 60"]
+}
