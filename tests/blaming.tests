@@ -2,7 +2,7 @@
 // come, go or change size. The audit has to blame the changes that pushed something, and no others.
 
 import stability { Cause, Change, Element, Recording, Rect, Viewport, audit }
-import ./helpers { frame }
+import ./helpers { frame, record, row }
 
 const count = 7
 const screen = 400
@@ -166,4 +166,29 @@ test "in a column that hangs from the bottom, a lone change takes all of the bla
   })
 
   expect flow.audited_causes() == if has_moved_any { [try flow.cause(changed)] } else { [] }
+}
+
+type Depth = Int where 0 <= it <= 40
+
+// The header is `depth` into the story, and sticks to the top of the screen.
+fn story_under(banner: Depth, scroll: Depth, depth: Depth) -> List<Element> {
+  top = banner - scroll
+  header = row("header", max(top + depth, 0), 10, "story")
+  [row("banner", -scroll, banner), row("story", top, 150), Element { ..header, placement: :sticky }]
+}
+
+test "wherever a sticky header is, the banner that pushes its story takes all of the blame" (
+  banners: (Depth, Depth),
+  scrolls: (Depth, Depth),
+  depth: Depth,
+) {
+  report = audit(record([
+    frame(0, story_under(banners.0, scrolls.0, depth), scrolls.0),
+    frame(16, story_under(banners.1, scrolls.1, depth), scrolls.1),
+  ]))
+
+  for episode in report.episodes {
+    expect episode.causes.map(cause => cause.element) == ["banner"]
+    expect episode.shifts[0].jumps.all(jump => jump.is_carried == (jump.element == "header"))
+  }
 }
