@@ -394,6 +394,12 @@ fn Step.measure(
     judge(moved, around.parent, leeway, @tolerance)
   }
 
+  // A sticky element may hold its place for a part of its parent's jump, and be carried the rest.
+  if placement == :sticky {
+    holding = leeway.plus(Leeway.up_to(-around.parent.jump))
+    if holding.excess(moved - around.parent.moved).abs() <= @tolerance { travel.own_jump = 0 }
+  }
+
   // An animation moves an element inside its parent, so it doesn't account for the parent's jump.
   // A fixed element needn't have been carried at all, unless it kept its place in the parent.
   if moved != 0 and (around.parent.jump != 0 or around.parent.masked_jump != 0) {
