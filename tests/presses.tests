@@ -197,3 +197,11 @@ test "a target can jump under a press by a child that overflows it" {
   after = [button("link", 0, 0), row("photo", 20, 20, "link")]
   expect after_change(linked_photo(0), after) == ["1100: nothing intruded, hit link"]
 }
+
+// Its top and bottom edges were rounded, in different directions once the page had scrolled.
+test "with a tolerance, a size that's rounded doesn't make a press wrong" {
+  (height, expected) = each((20, 0), (19, 1))
+  frames = [frame(0, [button("a", 20, 21)]), frame(1000, [button("a", 10, height)], scroll: 10)]
+  report = audit(pressed(record(frames), [1100]), Options { tolerance: 1 })
+  expect report.wrong_presses.size == expected
+}
