@@ -31,8 +31,9 @@ pub spec fn is_as_declared(recording: Recording, tolerance: Int, at: Int) -> Boo
 
 pub spec fn is_element_as_declared(reading: Reading, index: Int) -> Bool {
   motion = reading.motion()
-  reading.is_explained(index)
-    and (motion.frames.growth(index, motion.axis) == 0 or motion.is_free(index))
+  keeps_size =
+    motion.frames.growth(index, motion.axis) is some(growth) and growth.abs() <= reading.tolerance
+  reading.is_explained(index) and (keeps_size or motion.is_free(index))
 }
 
 // Says whether the frame at a time brought anything else.
