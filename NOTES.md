@@ -40,7 +40,7 @@
   fixed element that fits both the screen and its parent is charged the smaller of the two.
 - Rounding errors within the tolerance don't add up against an eased animation. One that may have
   gone backward is put back.
-- The tolerance is for moves. Any change of size counts, as a cause and for a press.
+- A change of size within the tolerance makes no press wrong and no flash, but can be a cause.
 - An animation may name an element that's in no frame.
 - Boxes may be transparent, so one that's behind another still counts as visible.
 - A recording has one viewport size. Record again after a rotation or a resize.

@@ -87,7 +87,7 @@ uncovers and clips, but not for any other change of size, or for an element that
 
 | Option | Default | Meaning |
 |-|-|-|
-| `tolerance` | 0 px | A jump this small is ignored. Use 1 if you rounded the positions |
+| `tolerance` | 0 px | A jump or a change of size this small is ignored. Use 1 if you rounded the positions |
 | `response_time` | 500 ms | A shift this soon after an input is a response |
 | `episode_gap` | 1000 ms | A pause this long ends an episode |
 | `episode_limit` | 5000 ms | An episode is shorter than this |
@@ -123,12 +123,13 @@ The claims are in stability.stet, and the terms that they use are in src/terms/.
   in one episode. An episode ends exactly where `episode_gap` or `episode_limit` says.
 - **No false wrong presses.** A press is only called wrong if, between its being aimed and its
   landing, some element came, went, changed its order, parent, placement, clipping or pressability,
-  changed size outside a free animation, or made a move that isn't proved to be explained, as above.
+  changed size beyond the tolerance outside a free animation, or made a move that isn't proved to be
+  explained, as above.
 
 That no animation hides a wrong press is proved in parts:
 - In each step, an element in the flow that moves, and does only what's declared inside its parent,
   is as far from where it was foreseen as its parent is. Only a free animation makes a change of
-  size foreseen.
+  size beyond the tolerance foreseen.
 - A press's expected boxes get just the foreseen moves and growth, while their elements are there.
 - A press that's judged is listed if those boxes give it a target, and it reaches something else.
 

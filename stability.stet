@@ -54,8 +54,8 @@ pub type Offset = geometry.Offset
 pub type InvalidRecording = recordings.InvalidRecording
 
 pub data Options {
-  // A jump of no more than this many pixels along an axis is ignored. Use 1 if the positions were
-  // rounded from fractions.
+  // A jump or a change of size of no more than this many pixels along an axis is ignored. Use 1 if
+  // the positions were rounded from fractions.
   tolerance: Length = 0,
   // A shift that comes no later than this after an input is a response to it.
   response_time: Millis = 500,

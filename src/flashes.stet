@@ -93,7 +93,8 @@ fn FlashFinder.note(
     last_toggle = @last_toggles.swap_remove(element.id)
     if view[index].is_empty() { continue }
 
-    // An ancestor's free animation may empty or fill a box, but not add or remove one.
+    // An ancestor's free animation, or rounding, may empty or fill a box, but not add or remove
+    // one.
     is_animated =
       timeline.is_animating(element.id, step.period()) or step.has_foreseen_size(element.id)
     @last_toggles[element.id] = Toggle { at, rect: element.rect, is_animated }

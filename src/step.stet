@@ -120,8 +120,8 @@ pub fn Step.has_foreseen_size(self, id: Str) -> Bool {
   index = @after.find(id) else return false
   was = @before.element(@old_indexes[index] else return false).rect
   now = @after.element(index).rect
-  now.width - was.width == @across[index].free_growth
-    and now.height - was.height == @down[index].free_growth
+  now.width - was.width == @across[index].foreseen_growth
+    and now.height - was.height == @down[index].foreseen_growth
 }
 
 // Moves and resizes the boxes of an earlier scene's elements as this step would have, if only the
@@ -137,7 +137,7 @@ pub fn Step.carry_forward(self, earlier: Scene, edit boxes: [Region], timeline: 
 
     if new_index is some(index) {
       moves.push(Offset { x: @across[index].foreseen(), y: @down[index].foreseen() })
-      growth = Offset { x: @across[index].free_growth, y: @down[index].free_growth }
+      growth = Offset { x: @across[index].foreseen_growth, y: @down[index].foreseen_growth }
       boxes[at] = boxes[at].grown_by(growth)
     } else {
       own_move = timeline.unseen_move(earlier.element(at).id, @period())
@@ -167,7 +167,7 @@ pub spec fn Step.carries(self, earlier: Frame, was: [Region], now: [Region], siz
 
 spec fn is_carried(start: Int, end: Int, new_start: Int, new_end: Int, travel: Travel) -> Bool {
   new_start == start + travel.moved - travel.jump - travel.masked_jump
-    and new_end - new_start == end - start + travel.free_growth
+    and new_end - new_start == end - start + travel.foreseen_growth
 }
 
 // Returns the box of each element of `before`, after its expected move.
@@ -389,10 +389,13 @@ fn Step.measure(
   if is_fixed and not @goes_with_parent(around, moved, animated) { around = Surroundings {} }
   leeway = around.leeway.plus(animated)
   var travel = if is_free {
-    Travel { moved, free_growth: axis.of(now.width - was.width, now.height - was.height) }
+    Travel { moved }
   } else {
     judge(moved, around.parent, leeway, @tolerance)
   }
+
+  growth = axis.of(now.width - was.width, now.height - was.height)
+  if is_free or growth.abs() <= @tolerance { travel.foreseen_growth = growth }
 
   // A sticky element may hold its place for a part of its parent's jump, and be carried the rest.
   if placement == :sticky {

@@ -39,8 +39,9 @@ pub data Travel {
   // How far an ancestor's jump carried it beyond `jump`, under cover of an animation. That's no
   // shift, but nobody could have foreseen it.
   masked_jump: Int = 0,
-  // How much it grew under a free animation. No other change of size is expected.
-  free_growth: Int = 0,
+  // How much it grew under a free animation, or within the tolerance. No other change of size is
+  // expected.
+  foreseen_growth: Int = 0,
 }
 
 pub fn Travel.explained(self) -> Int { @moved - @jump }

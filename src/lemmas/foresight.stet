@@ -20,7 +20,7 @@ pub spec fn is_foreseen(step: Step) -> Bool {
       step.travels_along(axis).get(index) is some(travel)
         and travel.jump == 0
         and travel.masked_jump == 0
-        and travel.free_growth == step.frames().growth(index, axis)
+        and travel.foreseen_growth == step.frames().growth(index, axis)
     }
   }
 }
@@ -44,7 +44,7 @@ pub proof fn declared_is_foreseen(
         step.travels_along(axis).get(index) is some(travel)
           and travel.jump == 0
           and travel.masked_jump == 0
-          and travel.free_growth == step.frames().growth(index, axis)
+          and travel.foreseen_growth == step.frames().growth(index, axis)
       }
     } by {
       reading = Reading { recording, tolerance: step.tolerance, at, axis }

@@ -37,7 +37,8 @@ pub spec fn is_judged(
     and is_foreseen_fairly(travel, parent, motion, index, least)
 }
 
-// An animation never makes a parent's jump foreseeable, and only a free one makes growth so.
+// An animation never makes a parent's jump foreseeable, and only a free one makes growth so, beyond
+// the tolerance.
 pub spec fn is_foreseen_fairly(
   travel: Travel,
   parent: Travel,
@@ -52,7 +53,8 @@ pub spec fn is_foreseen_fairly(
     and (if motion.is_only_animated(index, slack) {
       travel.jump + travel.masked_jump == parent.jump + parent.masked_jump
     })
-    and travel.free_growth == if motion.is_free(index) { growth } else { 0 }
+    and travel.foreseen_growth
+      == if motion.is_free(index) or growth.abs() <= motion.tolerance { growth } else { 0 }
 }
 
 // Says whether a timeline has been charged for no more than the moves of a frame's first few
