@@ -56,17 +56,18 @@ pub fn judge(moved: Int, parent: Travel, leeway: Leeway, tolerance: Length) -> T
   spec least = parent.moved - parent.jump + leeway.low
   spec most = parent.moved - parent.jump + leeway.high
   spec is_explained = least - tolerance <= moved <= most + tolerance
-  spec stays = moved == 0 or (moved == parent.moved and parent.jump == 0)
+  spec stays_in_parent = (moved - parent.moved).abs() <= tolerance
+  spec stays = moved.abs() <= tolerance or (stays_in_parent and parent.jump == 0)
 
   claim result.moved == moved
   claim (result.jump == 0) == (is_explained or stays)
-  claim if result.jump != 0 and moved != parent.moved {
+  claim if result.jump != 0 and not stays_in_parent {
     result.jump == if moved > most { moved - most } else { moved - least }
   }
 
   // Whatever went along with its parent, or hasn't jumped at all, has no jump of its own. Any other
   // jump belongs to the element or to an ancestor.
-  claim if moved == parent.moved or result.jump == 0 { result.own_jump == 0 }
+  claim if stays_in_parent or result.jump == 0 { result.own_jump == 0 }
   claim if parent.jump == 0 { result.own_jump == result.jump }
 
   // Browsers scroll to make up for content that's added above the screen. Nobody sees a jump in

@@ -93,15 +93,25 @@ pub spec fn Motion.fits_screen(self, index: Int, slack: Slack) -> Bool {
   @placement(index) == :fixed and @steady(index).plus(slack.eased).has(moved, @tolerance)
 }
 
+pub spec fn Motion.stays_on_screen(self, index: Int) -> Bool {
+  @moved(index) is some(moved) and moved.abs() <= @tolerance
+}
+
+pub spec fn Motion.stays_in_parent(self, index: Int) -> Bool {
+  @moved(index) is some(moved)
+    and @carried(index) is some(carried)
+    and (moved - carried).abs() <= @tolerance
+}
+
 // Says whether an element's move is accounted for, whatever its parent did. Staying still always
 // is.
 pub spec fn Motion.is_excused(self, index: Int, slack: Slack) -> Bool {
-  @is_free(index) or @moved(index) == 0 or @fits_screen(index, slack)
+  @is_free(index) or @stays_on_screen(index) or @fits_screen(index, slack)
 }
 
 // Says whether an element's move is accounted for, so long as its parent's is.
 pub spec fn Motion.follows_parent(self, index: Int, slack: Slack) -> Bool {
-  @own_move(index) is not none and (@moved(index) == @carried(index) or @fits_parent(index, slack))
+  @stays_in_parent(index) or @fits_parent(index, slack)
 }
 
 // Says whether an element's move isn't accounted for, even if its parent's is.
@@ -124,7 +134,7 @@ pub spec fn Motion.is_tied(self, index: Int, slack: Slack) -> Bool {
 // fixed one may not have been carried at all.
 pub spec fn Motion.is_only_animated(self, index: Int, slack: Slack) -> Bool {
   own_move = @own_move(index) else return false
-  if @moved(index) == 0 or @placement(index) == :fixed { return false }
+  if @stays_on_screen(index) or @placement(index) == :fixed { return false }
   if @is_free(index) { return true }
 
   is_animated = @steady(index).plus(slack.eased) != Range {}
