@@ -32,7 +32,8 @@
 - A target that moved but was still hit isn't a wrong press. Its jump is reported like any other.
 - An element's position is its top left corner. One that only grows right or down hasn't jumped.
 - Along an axis, what stays still on the screen hasn't jumped, and nor has what stays still in a
-  parent that didn't, whatever the scroll positions say. Browsers scroll to hide changes above.
+  parent that didn't, whatever the scroll positions say. Browsers scroll to hide changes above. A
+  move within the tolerance counts as staying still.
 - A fixed element is measured against the screen, unless it went along with its parent. One whose
   placement changes between two frames counts as sticky for that step.
 - A push in the direction of an eased animation shows up only once the distance has been used up.

@@ -88,7 +88,7 @@ pub proof fn a_push_is_found(
 
   require now.id == was.id, now.parent is none, now.placement == :in_flow, was.placement == :in_flow
   require every animation in recording.animations { animation.element != now.id }
-  require now.rect.y != was.rect.y
+  require (now.rect.y - was.rect.y).abs() > options.tolerance
   require (now.rect.y + after.scroll.y - was.rect.y - before.scroll.y).abs() > options.tolerance
   require now.rect.width > 0, 0 <= now.rect.x < recording.viewport.width
   require now.rect.height > 0, 0 <= now.rect.y < recording.viewport.height

@@ -272,11 +272,13 @@ fn Surroundings.scrolled(self, distance: Int) -> Surroundings {
 
 // Returns how far an element's eased animations may have taken it, if it moved in these
 // surroundings. What stays still, on the screen or in its parent, needs no animation to explain it.
-fn Surroundings.eased_part(self, moved: Int, scheduled: Leeway) -> Leeway {
+fn Surroundings.eased_part(self, moved: Int, scheduled: Leeway, tolerance: Length) -> Leeway {
   inside = moved - @parent.moved
   others = @leeway.plus(scheduled)
-  part = Leeway { low: inside - others.high, high: inside - others.low }
-  if moved == 0 or inside == 0 { part.joined_with(Leeway {}) } else { part }
+  var part = Leeway { low: inside - others.high, high: inside - others.low }
+  if moved.abs() <= tolerance { part = part.joined_with(Leeway.exactly(moved)) }
+  if inside.abs() <= tolerance { part = part.joined_with(Leeway.exactly(inside)) }
+  part
 }
 
 fn Step.travels(self, axis: Axis, edit timeline: Timeline) -> List<Travel> {
@@ -405,7 +407,7 @@ fn Step.measure(
 
   // An animation moves an element inside its parent, so it doesn't account for the parent's jump.
   // A fixed element needn't have been carried at all, unless it kept its place in the parent.
-  if moved != 0 and (around.parent.jump != 0 or around.parent.masked_jump != 0) {
+  if moved.abs() > @tolerance and (around.parent.jump != 0 or around.parent.masked_jump != 0) {
     fits_in_parent = leeway.excess(moved - around.parent.moved).abs() <= @tolerance
     is_animated_in_parent = if is_free {
       fits_in_parent or not is_fixed
@@ -421,11 +423,11 @@ fn Step.measure(
   }
 
   if allowance.has_eased and not is_free {
-    eased = around.eased_part(moved, allowance.scheduled)
+    eased = around.eased_part(moved, allowance.scheduled, @tolerance)
 
     // A fixed element that fits the screen may have gone with its parent all the same.
     if is_fixed and @fits_in(outer, moved, animated) {
-      eased = eased.joined_with(outer.eased_part(moved, allowance.scheduled))
+      eased = eased.joined_with(outer.eased_part(moved, allowance.scheduled, @tolerance))
     }
   }
 

@@ -72,13 +72,18 @@ pub fn judge(moved: Int, parent: Travel, leeway: Leeway, tolerance: Length) -> T
 
   // Browsers scroll to make up for content that's added above the screen. Nobody sees a jump in
   // what then stays still, on the screen or in its parent.
-  if moved == 0 { return Travel {} }
+  if moved.abs() <= tolerance { return Travel { moved } }
 
   jump = beyond(tolerance, leeway.excess(moved - parent.explained()))
   if jump == 0 { return Travel { moved } }
-  if moved == parent.moved { return Travel { moved, jump: smaller(jump, parent.jump) } }
 
-  Travel { moved, jump, own_jump: beyond(tolerance, leeway.excess(moved - parent.moved)) }
+  inside = moved - parent.moved
+  own_jump = beyond(tolerance, leeway.excess(inside))
+  if own_jump != 0 and inside.abs() <= tolerance {
+    return Travel { moved, jump: smaller(jump, parent.jump) }
+  }
+
+  Travel { moved, jump, own_jump }
 }
 
 fn beyond(tolerance: Length, distance: Int) -> Int {

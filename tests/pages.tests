@@ -366,11 +366,12 @@ fn Play.shows_gain(self, index: Int, gain: Offset, before: Page, turn: Turn) -> 
   // What stays still, on the screen or in its parent, needs no slide to explain it.
   moved = @real.moved_since(before, index)
   parent_moved = if parent is some(at) { @real.moved_since(before, at) } else { Offset {} }
+  tolerance = @real.precision.tolerance
   is_placed_plainly
     and not @is_zoomed(index)
     and @runs.count(run => run.pace == :eased and run.index == index) == 1
-    and (gain.x == 0 or (moved.x != 0 and moved.x != parent_moved.x))
-    and (gain.y == 0 or (moved.y != 0 and moved.y != parent_moved.y))
+    and (gain.x == 0 or min(moved.x.abs(), (moved.x - parent_moved.x).abs()) > tolerance)
+    and (gain.y == 0 or min(moved.y.abs(), (moved.y - parent_moved.y).abs()) > tolerance)
 }
 
 fn Play.disturb(edit self, change: Undeclared) {
