@@ -1,7 +1,11 @@
 // Content is added above the screen, and the browser scrolls by as much to keep the rest in place.
 
-import stability { Animation, Element, Frame, Input, Options, Pace, Point, Recording, audit }
+import arrays
+import stability {
+  Animation, Element, Frame, Input, Options, Pace, Point, Recording, Rect, Report, audit,
+}
 import ./helpers { frame, record, row }
+import ./pages { Node, Pick, Play, Precision, Turn, count, frame_time, most_turns, side }
 
 fn button(id: Str, top: Int) -> Element { Element { ..row(id, top, 20), is_pressable: true } }
 
@@ -79,4 +83,82 @@ test "one element that stays in place doesn't hide a scroll that the others go w
   ]
 
   expect report_on(record(frames)) == "stable"
+}
+
+// What scrolls to keep the boxes in place: the page that they're in, a list, or the page around a
+// body that they're in.
+type Scroller = page | list | body
+
+// Puts a frame's boxes beside a mark, and scrolls by a distance that moves none of them.
+fn anchored(frame: Frame, scroller: Scroller, distance: Point) -> Frame {
+  holder = match scroller {
+    :page => Element { id: "nothing", rect: Rect(0, 0, 0, 0), placement: :fixed }
+    :list => Element { id: "list", rect: Rect(0, 0, 0, 0), scroll: distance }
+    :body => Element { id: "body", rect: Rect(-distance.x, -distance.y, 0, 0) }
+  }
+
+  parent: Text? = if scroller == :page { none } else { holder.id }
+  mark = Element { id: "mark", rect: Rect(0, 0, 1, 1), parent }
+  boxes = frame.elements.map(element => Element { ..element, parent: element.parent else parent })
+  scroll = if scroller == :list { Point {} } else { distance }
+  Frame { at: frame.at, elements: [holder, mark] + boxes, scroll }
+}
+
+// The scroll comes in the step to a frame, and there's a press on each square after the last.
+fn Play.audit_anchored(self, scroller: Scroller, distance: Point, from: Int) -> Report {
+  frames = List.filled_by(@frames.size, at => {
+    anchored(@frames[at], scroller, if at < from { Point {} } else { distance })
+  })
+
+  unit = @real.precision.unit
+  inputs = List.filled_by(side * side, square => Input {
+    at: @frames.size * frame_time,
+    press: Point { x: square % side * unit, y: square / side * unit },
+  })
+
+  audit(
+    Recording { ..@recording(), frames, inputs },
+    Options { tolerance: @real.precision.tolerance },
+  )
+}
+
+type When = Int where 1 <= it <= most_turns
+type Distance = Int where -30 <= it <= 30
+
+test "a page that does what's declared is stable through any scroll that keeps it in place" (
+  nodes: [Node; count],
+  turns: [Turn; most_turns],
+  scroller: Scroller,
+  distance: (Distance, Distance),
+  when: When,
+) {
+  var play = Play(nodes, none, :exact)
+  for turn in turns {
+    play.take_turn(Turn { ..turn, scroll: none, undeclared: :rest })
+  }
+
+  expect "{play.audit_anchored(scroller, Point { x: distance.0, y: distance.1 }, when)}" == "stable"
+}
+
+// It's too long for a push to pass for it. But any push could pass for sticking against it.
+test "a long scroll that keeps a page in place changes nothing in its report" (
+  nodes: [Node; count],
+  late: Pick?,
+  turns: [Turn; most_turns],
+  precision: Precision,
+  scroller: Scroller,
+  is_backward: Bool,
+) {
+  unstuck = arrays.map(nodes, node => {
+    if node.placement == :sticky { Node { ..node, placement: :in_flow } } else { node }
+  })
+
+  var play = Play(unstuck, late, precision)
+  for turn in turns {
+    play.take_turn(Turn { ..turn, scroll: none }, is_forced: true)
+  }
+
+  far = if is_backward { -5000 } else { 5000 }
+  expect play.audit_anchored(scroller, Point { x: far, y: far }, most_turns)
+    == play.audit_anchored(scroller, Point {}, most_turns)
 }
