@@ -1,6 +1,7 @@
 // Compares a frame with the one before it, and splits each element's movement into the part that
 // was expected and the part that wasn't.
 
+import ./anchoring { find_anchored }
 import ./geometry { Axis, Length, Offset, Point, Region }
 import ./recording { Animation, Frame, Placement }
 import ./scene { Scene }
@@ -23,6 +24,9 @@ pub type Step {
   pub readonly new_indexes: List<Int?>,
   across: List<Travel> = [],
   down: List<Travel> = [],
+  // The containers whose contents were kept in place along each axis. The page is none.
+  anchored_across: Set<Int?> = Set(),
+  anchored_down: Set<Int?> = Set(),
 }
   claim are_matches(@old_indexes, @after.frame, @before.frame)
   claim are_matches(@new_indexes, @before.frame, @after.frame)
@@ -67,8 +71,10 @@ pub fn Step.new(before: Scene, after: Scene, edit timeline: Timeline, tolerance:
   }
 
   var step = Step { before, after, tolerance, old_indexes, new_indexes }
-  step.across = step.travels(:across, edit timeline)
-  step.down = step.travels(:down, edit timeline)
+  step.anchored_across = find_anchored(step, timeline, :across)
+  step.anchored_down = find_anchored(step, timeline, :down)
+  step.across = step.travels(:across, step.anchored_across, edit timeline)
+  step.down = step.travels(:down, step.anchored_down, edit timeline)
   step
 }
 
@@ -228,10 +234,16 @@ fn Step.move_if_gone(
 ) -> Offset {
   if earlier.element(at).placement == :fixed { return Offset {} }
 
-  parent = earlier.parents[at] else return @page_scrolled()
-  moves[parent].plus(
-    if new_indexes[parent] is some(index) { @scrolled_inside(index) } else { Offset {} }
-  )
+  parent = earlier.parents[at] else return @unless_anchored(none, @page_scrolled())
+  index = new_indexes[parent] else return moves[parent]
+  @unless_anchored(index, moves[parent].plus(@scrolled_inside(index)))
+}
+
+fn Step.unless_anchored(self, container: Int?, move: Offset) -> Offset {
+  Offset {
+    x: if @anchored_across.has(container) { 0 } else { move.x },
+    y: if @anchored_down.has(container) { 0 } else { move.y },
+  }
 }
 
 // How an element's children are expected to move along one axis.
@@ -281,8 +293,9 @@ fn Surroundings.eased_part(self, moved: Int, scheduled: Leeway, tolerance: Lengt
   part
 }
 
-fn Step.travels(self, axis: Axis, edit timeline: Timeline) -> List<Travel> {
+fn Step.travels(self, axis: Axis, anchored: Set<Int?>, edit timeline: Timeline) -> List<Travel> {
   spec motion = @motion(old timeline.declared, axis)
+  proved require every container in anchored { motion.leaves_a_child_behind(container) }
   claim result.size == @after.size()
   claim are_sound(result, @frames(), axis)
   claim timeline.declared == old timeline.declared
@@ -322,7 +335,8 @@ fn Step.travels(self, axis: Axis, edit timeline: Timeline) -> List<Travel> {
     allowance = timeline.allowance(element.id, period, axis)
     prove index_of(@after.frame, element.id) == index
     prove timeline.remainders(element.id, axis) == (old timeline).remainders(element.id, axis)
-    measure = @measure(index, axis, around, allowance, proof_only(timeline.declared))
+    is_anchored = anchored.has(@after.parents[index])
+    measure = @measure(index, axis, around, is_anchored, allowance, proof_only(timeline.declared))
     if allowance.has_eased {
       timeline.use_up(element.id, period, axis, measure.eased, @tolerance)
     }
@@ -347,11 +361,13 @@ fn Step.measure(
   index: Int,
   axis: Axis,
   outer: Surroundings,
+  is_anchored: Bool,
   allowance: Allowance,
   declared: ProofOnly<List<Animation>>,
 ) -> Measure {
   spec motion = @motion(declared, axis)
   proved require outer.is_inside(motion.parent(index), outer.parent, motion)
+  proved require if is_anchored { motion.leaves_a_child_behind(motion.parent(index)) }
   proved require allowance.is_free == motion.span().has_free(motion.own_animations(index))
   proved require allowance.is_free or allowance.scheduled.range() == motion.steady(index)
   claim is_judged(result.travel, outer.parent, motion, index, allowance.eased.range())
@@ -389,6 +405,12 @@ fn Step.measure(
   (was, now) = (@before.element(old_index).rect, @after.element(index).rect)
   moved = axis.of(now.x - was.x, now.y - was.y)
   if is_fixed and not @goes_with_parent(around, moved, animated) { around = Surroundings {} }
+
+  // Among neighbors that were kept in place, what left its parent is measured against the screen.
+  if is_anchored and not is_free and not @fits_in(around, moved, animated) {
+    around = Surroundings { sticking: around.sticking }
+  }
+
   leeway = around.leeway.plus(animated)
   var travel = if is_free {
     Travel { moved }
@@ -425,9 +447,14 @@ fn Step.measure(
   if allowance.has_eased and not is_free {
     eased = around.eased_part(moved, allowance.scheduled, @tolerance)
 
-    // A fixed element that fits the screen may have gone with its parent all the same.
-    if is_fixed and @fits_in(outer, moved, animated) {
-      eased = eased.joined_with(outer.eased_part(moved, allowance.scheduled, @tolerance))
+    // One that may have been kept in place, or a fixed one that fits the screen, may have gone with
+    // its parent all the same.
+    in_parent = outer.eased_part(moved, allowance.scheduled, @tolerance)
+    if is_anchored {
+      eased =
+        Surroundings {}.eased_part(moved, allowance.scheduled, @tolerance).joined_with(in_parent)
+    } else if is_fixed and @fits_in(outer, moved, animated) {
+      eased = eased.joined_with(in_parent)
     }
   }
 
@@ -437,7 +464,7 @@ fn Step.measure(
 }
 
 // A script may pin or release a header partway through a scroll, which is what a sticky one does.
-fn Step.placement(self, index: Int) -> Placement {
+pub fn Step.placement(self, index: Int) -> Placement {
   placement = @after.element(index).placement
   old_index = @old_indexes[index] else return placement
   if @before.element(old_index).placement == placement { placement } else { :sticky }
@@ -454,10 +481,10 @@ fn Step.fits_in(self, around: Surroundings, moved: Int, animated: Leeway) -> Boo
   judge(moved, around.parent, around.leeway.plus(animated), @tolerance).own_jump == 0
 }
 
-fn Step.page_scrolled(self) -> Offset { scroll_move(@before.frame.scroll, @after.frame.scroll) }
+pub fn Step.page_scrolled(self) -> Offset { scroll_move(@before.frame.scroll, @after.frame.scroll) }
 
 // Returns how far an element's own scrolling moved its contents.
-fn Step.scrolled_inside(self, index: Int) -> Offset {
+pub fn Step.scrolled_inside(self, index: Int) -> Offset {
   old_index = @old_indexes[index] else panic("the element is in both frames")
   scroll_move(@before.element(old_index).scroll, @after.element(index).scroll)
 }

@@ -88,9 +88,13 @@ pub spec fn Motion.fits_parent(self, index: Int, slack: Slack) -> Bool {
   @steady(index).plus(slack.eased).plus(sticking).has(own_move, @tolerance)
 }
 
+// Says whether an element's own animations could have made all of its move on the screen.
+pub spec fn Motion.is_animated_on_screen(self, index: Int, slack: Slack) -> Bool {
+  @moved(index) is some(moved) and @steady(index).plus(slack.eased).has(moved, @tolerance)
+}
+
 pub spec fn Motion.fits_screen(self, index: Int, slack: Slack) -> Bool {
-  moved = @moved(index) else return false
-  @placement(index) == :fixed and @steady(index).plus(slack.eased).has(moved, @tolerance)
+  @placement(index) == :fixed and @is_animated_on_screen(index, slack)
 }
 
 pub spec fn Motion.stays_on_screen(self, index: Int) -> Bool {
@@ -114,11 +118,27 @@ pub spec fn Motion.follows_parent(self, index: Int, slack: Slack) -> Bool {
   @stays_in_parent(index) or @fits_parent(index, slack)
 }
 
+// Says whether a child in the flow stays still, though its container's move or scroll was due to
+// carry it. A browser may then have scrolled to keep the screen in place.
+pub spec fn Motion.leaves_a_child_behind(self, container: Int?) -> Bool {
+  any index in 0..@frames.after.elements.size {
+    @parent(index) == container and @is_left_behind(index)
+  }
+}
+
+pub spec fn Motion.is_left_behind(self, index: Int) -> Bool {
+  @placement(index) == :in_flow
+    and @stays_on_screen(index)
+    and @carried(index) is some(carried)
+    and (carried + @scrolled(@parent(index))).abs() > @tolerance
+}
+
 // Says whether an element's move isn't accounted for, even if its parent's is.
 pub spec fn Motion.strays(self, index: Int, slack: Slack) -> Bool {
   @own_move(index) is not none
     and not @is_excused(index, slack)
     and not @follows_parent(index, slack)
+    and not (@is_animated_on_screen(index, slack) and @leaves_a_child_behind(@parent(index)))
 }
 
 // Says whether an element went along with its parent, with no room to have done anything else.

@@ -1,0 +1,64 @@
+// Finds where a browser has kept the screen in place. It does that by scrolling as far as a change
+// above has pushed things, so that scroll moves nothing that can be seen.
+
+import ./geometry { Axis }
+import ./step { Step }
+import ./timeline { Timeline }
+
+// Returns the containers whose contents in view were due to move along an axis, and stayed still.
+// The page is none.
+pub fn find_anchored(step: Step, timeline: Timeline, axis: Axis) -> Set<Int?> {
+  claim every container in result {
+    step.motion(timeline.declared, axis).leaves_a_child_behind(container)
+  }
+
+  var anchored = Set<Int?>(), carrying = Set<Int?>()
+  is_plain_scroll = every index in 0..step.after.size() { ride_of(step, index, axis) != :stayed }
+  if is_plain_scroll { return anchored }
+
+  // What's animated may have stayed still, or gone along, for that reason.
+  var is_animated = List<Bool>()
+  for index, parent in step.after.parents {
+    is_animated.push(
+      timeline.is_animating(step.after.element(index).id, step.period())
+        or (parent is some(at) and is_animated[at])
+    )
+
+    if is_animated[index] { continue }
+
+    match ride_of(step, index, axis) else continue {
+      :stayed => anchored.add(parent)
+      :went_along => carrying.add(parent)
+    }
+  }
+
+  anchored.difference(carrying)
+}
+
+// What an element in view did when its container's move or scroll was due to carry it.
+type Ride = stayed | went_along
+
+fn ride_of(step: Step, index: Int, axis: Axis) -> Ride? {
+  if step.after.visible[index].is_empty() or step.placement(index) != :in_flow { return none }
+
+  was = step.before.element(try step.old_indexes[index]).rect.region().along(axis)
+  now = step.after.element(index).rect.region().along(axis)
+  due = try due_in(step, step.after.parents[index], axis)
+  if due.abs() <= step.tolerance { return none }
+
+  moved = now.start - was.start
+  if moved.abs() <= step.tolerance { return :stayed }
+
+  // One that changed size may be what the scroll makes up for.
+  is_same_size = (now.size() - was.size()).abs() <= step.tolerance
+  if is_same_size and (moved - due).abs() <= step.tolerance { :went_along } else { none }
+}
+
+// Returns how far a container's move and scroll take its contents, if it's in both frames.
+fn due_in(step: Step, container: Int?, axis: Axis) -> Int? {
+  index = container else return axis.of(step.page_scrolled().x, step.page_scrolled().y)
+  was = step.before.element(try step.old_indexes[index]).rect
+  now = step.after.element(index).rect
+  scrolled = step.scrolled_inside(index)
+  axis.of(now.x - was.x + scrolled.x, now.y - was.y + scrolled.y)
+}
