@@ -138,6 +138,20 @@ test "nor does it excuse one when a rounding error takes the element backward" {
   expect report.wrong_presses.map(press => press.reason) == [:moved]
 }
 
+test "nor does the animation of a wrapper that's new" {
+  frames = [
+    frame(0, [row("card", 0, 150), Element { ..button("a", 15, 30), parent: "card" }]),
+    frame(1000, [
+      row("card", 40, 150),
+      row("wrapper", 55, 30, "card"),
+      Element { ..button("a", 55, 30), parent: "wrapper" },
+    ]),
+  ]
+
+  animation = Animation { element: "wrapper", start: 900, end: 1200, dy: 100 }
+  expect mistakes(record(frames, [animation]), [1100]) == ["1100: a moved, hit nothing"]
+}
+
 // The card is pushed down by 40 pixels, its tray slides by 10, and the bar is pushed back up by 40.
 test "a press is judged fairly when one push undoes another that an animation covers" {
   frames = [(0, 0, 0, 10), (1000, 40, 50, 20)].map(((at, card, tray, bar)) => frame(at, [
