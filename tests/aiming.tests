@@ -2,7 +2,7 @@
 // have reached something else on the foreseen copy that they were aimed at.
 
 import stability {
-  Element, Frame, Input, Options, Point, PressReason, Recording, Rect, WrongPress, audit,
+  Animation, Element, Frame, Input, Options, Point, PressReason, Recording, Rect, WrongPress, audit,
 }
 import ./pages {
   Node, Page, Pick, Play, Precision, Turn, count, frame_time, id_of, most_turns, side,
@@ -136,4 +136,45 @@ test "a press fares the same on a box as on a child that stands in for it" (
     elements.map(element => element.id).filter(id => elements.all(other => other.parent != id))
   hollow = Play { ..play, frames: play.frames.map(frame => hollowed(frame, leaves)) }
   expect hollow.audit_presses(presser) == play.audit_presses(presser)
+}
+
+// Puts a box inside a new, empty wrapper that's where it is.
+fn wrapped(frame: Frame, id: Str) -> Frame {
+  elements = frame.elements.flat_map(element => {
+    if element.id != id { return [element] }
+
+    wrapper = Element {
+      id: "wrapper",
+      rect: Rect { ..element.rect, width: 0, height: 0 },
+      parent: element.parent,
+    }
+
+    [wrapper, Element { ..element, parent: wrapper.id }]
+  })
+
+  Frame { ..frame, elements }
+}
+
+test "a press fares the same when a box's animation is that of a new wrapper around it" (
+  nodes: [Node; count],
+  index: Pick,
+  turn: Turn,
+  presser: Presser,
+) {
+  var flowing = nodes
+  flowing[index].placement = :in_flow
+  var play = Play(flowing, none, :exact)
+  play.take_turn(turn, is_forced: true)
+  if not play.real.shows(index) { return }
+
+  animations = play.animations.map(animation => {
+    if animation.element == "{index}" {
+      Animation { ..animation, element: "wrapper" }
+    } else {
+      animation
+    }
+  })
+
+  moved = Play { ..play, frames: [play.frames[0], wrapped(play.frames[1], "{index}")], animations }
+  expect moved.audit_presses(presser) == play.audit_presses(presser)
 }
