@@ -252,6 +252,8 @@ data Surroundings {
   parent: Travel = Travel {},
   // How they may move inside that ancestor.
   leeway: Leeway = Leeway {},
+  // Whether some of that comes from the animation of a new element between them.
+  is_animated: Bool = false,
   // What a sticky child may add to that, to hold its place against the scrolling around it.
   sticking: Leeway = Leeway {},
   // Whether a free animation of an ancestor lets them go anywhere.
@@ -270,6 +272,7 @@ spec fn Surroundings.is_inside(self, container: Int?, travel: Travel, motion: Mo
     and if moved is not none {
       @parent == travel
         and travel.moved == moved
+        and not @is_animated
         and @leeway.range() == Range { low: scrolled, high: scrolled }
     }
 }
@@ -398,7 +401,8 @@ fn Step.measure(
   old_index = @old_indexes[index] else {
     // A new element can't be measured, so it passes on what it was allowed.
     if is_fixed { around = Surroundings {} }
-    inside = Surroundings { ..around, leeway: around.leeway.plus(animated), is_free }
+    is_animated = around.is_animated or animated != Leeway {}
+    inside = Surroundings { ..around, leeway: around.leeway.plus(animated), is_animated, is_free }
     return Measure { travel: Travel {}, inside, eased }
   }
 
@@ -434,7 +438,7 @@ fn Step.measure(
     is_animated_in_parent = if is_free {
       fits_in_parent or not is_fixed
     } else {
-      fits_in_parent and animated != Leeway {}
+      fits_in_parent and (around.is_animated or animated != Leeway {})
     }
 
     travel.masked_jump = if is_animated_in_parent {
