@@ -96,3 +96,15 @@ test "a free animation may take a descendant through an empty box" {
   dropped = [flip[0], frame(10, [row("card", 0, 1)]), flip[2]]
   expect flashes_in(dropped, [free]) == ["icon vanished 10-20"]
 }
+
+test "a stuck header that blinks during a scroll has flashed" {
+  header = [Element { ..row("header", 0, 40), placement: :sticky }]
+  frames = [frame(0, header), frame(10, [], scroll: 50), frame(20, header, scroll: 100)]
+  expect flashes_in(frames) == ["header vanished 10-20"]
+}
+
+test "a sticky heading that only scrolls past hasn't" {
+  heading = [Element { ..row("heading", 50, 9), placement: :sticky }]
+  frames = [frame(0, []), frame(10, heading, scroll: 300), frame(20, [], scroll: 600)]
+  expect flashes_in(frames) == []
+}
