@@ -158,3 +158,25 @@ test "the flashes are those that each box's own history gives" (film: Film, flas
     expect flashes.filter(flash => flash.element == "{index}") == film.flashes(index, flash_limit)
   }
 }
+
+test "the boxes that stay on the screen vanish alike, whether they're fixed or stuck" (
+  film: Film,
+  flash_limit: Limit,
+) {
+  var pinned = film
+  for index in 0..count { pinned.nodes[index].is_fixed = film.parent(index) is none }
+
+  fixed = List.filled_by(frame_count, moment => pinned.frame(moment))
+  var stuck = fixed
+  for edit frame in stuck {
+    for edit element in frame.elements {
+      if element.placement == :fixed { element.placement = :sticky }
+    }
+  }
+
+  expect vanishings_in(stuck, flash_limit) == vanishings_in(fixed, flash_limit)
+}
+
+fn vanishings_in(take frames: List<Frame>, flash_limit: Limit) -> List<Flash> {
+  audit(record(frames), Options { flash_limit }).flashes.filter(flash => flash.kind == :vanished)
+}
