@@ -53,6 +53,7 @@
 - Of the siblings that jump by the same distance with nothing to explain it, only the first is blamed.
 - A flash has to begin and end in view, and an empty box counts as missing. What flashes with an
   ancestor isn't listed again. What's in the first frame didn't appear there.
+- A sticky element that goes during a scroll is taken to have been stuck if it's soon back in view.
 - An element hasn't flashed if both its coming and its going were declared. Its own animation covers
   either, from the time that it starts. An ancestor's free one covers its box's filling or emptying.
 - The frontmost box at a point takes a press, and passes it up to its nearest pressable ancestor.

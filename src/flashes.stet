@@ -1,6 +1,6 @@
 // Finds the elements that came and went, or went and came back, in a moment.
 
-import ./geometry { Rect, Region }
+import ./geometry { Rect }
 import ./recording { Millis }
 import ./scene { Scene }
 import ./step { Step }
@@ -33,15 +33,40 @@ pub fn FlashFinder.new(limit: Millis) -> FlashFinder { FlashFinder { limit } }
 pub fn FlashFinder.watch(edit self, step: Step, timeline: Timeline) {
   came = only_in(step.after, step.before, step.old_indexes)
   if came.has(true) {
-    @note(step, timeline, step.after, came, step.after.visible, undoes: :vanished)
+    sights = step.after.visible.map(part => if part.is_empty() { Sight.unseen } else { :seen })
+    @note(step, timeline, step.after, came, sights, undoes: :vanished)
   }
 
-  // What's dropped as it scrolls out of view doesn't vanish before anyone's eyes.
   went = only_in(step.before, step.after, step.new_indexes)
   if went.has(true) {
-    expected = step.before.visible_if_at(step.expected_boxes())
-    @note(step, timeline, step.before, went, expected, undoes: :appeared)
+    @note(step, timeline, step.before, went, sights_of_going(step), undoes: :appeared)
   }
+}
+
+// Whether an element came or went in view. A sticky one may have either stuck or scrolled away, so
+// its going only counts if it's soon back in view.
+type Sight = seen | seen_if_stuck | unseen
+
+// What's dropped as it scrolls out of view doesn't vanish before anyone's eyes.
+fn sights_of_going(step: Step) -> List<Sight> {
+  expected = step.before.visible_if_at(step.expected_boxes())
+  var sights = List<Sight>(), may_have_stuck = List<Bool>()
+  for index, parent in step.before.parents {
+    is_sticky = step.before.element(index).placement == :sticky
+    is_held = is_sticky or (parent is some(at) and may_have_stuck[at])
+    may_have_stuck.push(is_held and step.new_indexes[index] is none)
+    sights.push(
+      if not expected[index].is_empty() {
+        :seen
+      } else if may_have_stuck[index] and not step.before.visible[index].is_empty() {
+        :seen_if_stuck
+      } else {
+        :unseen
+      }
+    )
+  }
+
+  sights
 }
 
 // Returns the flashes in order of their starts.
@@ -78,7 +103,7 @@ fn FlashFinder.note(
   timeline: Timeline,
   scene: Scene,
   has_toggled: [Bool],
-  view: [Region],
+  sights: [Sight],
   undoes: FlashKind,
 ) {
   at = step.after.frame.at
@@ -91,13 +116,14 @@ fn FlashFinder.note(
     if not has_toggled[index] { continue }
 
     last_toggle = @last_toggles.swap_remove(element.id)
-    if view[index].is_empty() { continue }
+    if sights[index] == :unseen { continue }
 
-    // An ancestor's free animation, or rounding, may empty or fill a box, but not add or remove
-    // one.
+    // Rounding or an ancestor's free animation may empty or fill a box, but not add or remove it.
     is_animated =
       timeline.is_animating(element.id, step.period()) or step.has_foreseen_size(element.id)
     @last_toggles[element.id] = Toggle { at, rect: element.rect, is_animated }
+    if sights[index] != :seen { continue }
+
     last = last_toggle else continue
     if at - last.at > @limit or has_start(endings, outer, last.at) { continue }
 
