@@ -9,8 +9,26 @@
   Rules 1 and 2 disagree, and rule 1 wins, so only the parent's jump is a shift. If the parent is
   empty or out of view, no shift is reported, though a press on the element can still be wrong. A
   sticky element that could have been sticking is treated alike, and its presses are excused too.
-- **Where would an element that goes during a free animation have been?** Nothing says, so it's
-  taken to keep its last size, and its offset from its parent's top left corner.
+- **Does an eased animation have to go its whole distance?** It may end short today, as an
+  interrupted one does. So if a slide of 100 px ends after 40 because of a push of 60 the other way,
+  there's no shift and no wrong press, against rules 2 and 8. The boxes do show this. The alternative
+  is a jump in the frame where it ends, and then an interrupted one has to be declared as it ran.
+- **Where would an element that's missing have been?** Nothing says, so it's taken to keep its last
+  size, to go along with its parent and the scrolling, and to follow its own steady animations. An
+  eased one takes it the rest of its distance as it ends, and no sooner. So a good press can be
+  called wrong on an element that blinks while it's eased, free or stuck. A stuck one that goes for
+  good during a scroll is taken to have scrolled away, which can hide a wrong press or a flash. The
+  alternative is not to judge a press near such an element, which would hide more wrong ones.
+- **Is an element that's added out of view a surprise?** It is today. So if a long list adds a row
+  that then scrolls under a press, and something pressable is behind the row, the press is wrong.
+  The alternative is to foresee whatever comes into view by scrolling or animation alone.
+- **Should a recording say how much of a scroll was the browser's own?** One that keeps the screen
+  in place is recognized by what stays still. If the person scrolls in the same frame, nothing does,
+  and all that's in view is said to jump. The alternative is a new field in a frame.
+- **Should small moves add up?** Each is judged by itself, inside its parent. With a tolerance of 1,
+  a creep of 1 px a frame is never a shift, and nor is a jump of 30 px that's made of 1 px in each
+  of 30 nested boxes. A steady animation's rounding can excuse such a creep with no tolerance. The
+  alternative is to report the sum, though no one frame or element is to blame for it.
 
 ## Rules that must always hold
 1. Movement that my scrolling or my declared animations fully explain is never called a shift.
@@ -40,6 +58,10 @@
   missing would have stayed still.
 - A fixed element is measured against the screen, unless it went along with its parent. One whose
   placement changes between two frames counts as sticky for that step.
+- A sticky element only sticks against scrolling. If it stops partway through its parent's declared
+  slide, that's a jump. If it stops partway through its parent's jump, it counts as carried.
+- An element that changes its parent is measured against the new one. A new parent hasn't scrolled.
+- A box that was empty has jumped if it's filled somewhere else, so leave out what's hidden.
 - A push in the direction of an eased animation shows up only once the distance has been used up.
 - A move uses up the least of an eased animation that it can have taken. Staying still uses none. A
   fixed element that fits both the screen and its parent is charged the smaller of the two.
@@ -50,6 +72,7 @@
 - Boxes may be transparent, so one that's behind another still counts as visible.
 - A recording has one viewport size. Record again after a rotation or a resize.
 - A cause's distance is the larger of its two axes' in a shift, and the sum of those in an episode.
+- Leaving the flow, or changing parent, isn't a cause of its own. What that moves is blamed instead.
 - Of the siblings that jump by the same distance with nothing to explain it, only the first is blamed.
 - A flash has to begin and end in view, and an empty box counts as missing. What flashes with an
   ancestor isn't listed again. What's in the first frame didn't appear there.
@@ -64,7 +87,5 @@
   places and sizes of its element and that element's descendants, even from or to an empty box.
 - A free animation's growth counts in pixels, so an undeclared change of size before it still counts
   in full after it.
-- A press expects an element that's missing to go along with its parent, and to follow its own
-  steady animations. An eased one takes it the rest of its distance as it ends, and no sooner, so a
-  press can be called wrong on an element that blinks in the middle of one.
+- A press expects what stays still to have stayed still, even if a push canceled its animation.
 - If nothing pressable was at a point, a press there is wrong only if an element jumped under it.

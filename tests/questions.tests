@@ -1,0 +1,72 @@
+// What the audit does today in the cases that NOTES.md puts to the owner. Change these with the
+// answers.
+
+import stability { Animation, Element, Frame, Input, Options, Pace, Point, Recording, audit }
+import ./helpers { frame, record, row, shifts_in }
+
+fn button(id: Str, top: Int, height: Int = 20) -> Element {
+  Element { ..row(id, top, height), is_pressable: true }
+}
+
+// The screen is pressed at 1100 ms, 110 pixels from its top.
+fn report_on(take frames: List<Frame>, take animations: List<Animation> = []) -> Text {
+  inputs = [Input { at: 1100, press: Point { x: 50, y: 110 } }]
+  "{audit(Recording { ..record(frames, animations), inputs })}"
+}
+
+test "an eased animation may end short, which hides a push against it" {
+  frames = [frame(0, [button("a", 0)]), frame(1000, [button("a", 40)])]
+  expect report_on(frames, [Animation { element: "a", start: 800, end: 900, dy: 100 }]) == "stable"
+}
+
+test "a good press is called wrong on an element that blinked as it was animated" {
+  frames = [
+    frame(0, [button("a", 0)]),
+    frame(1000, []),
+    frame(1010, [button("a", 60)]),
+    frame(1020, [button("a", 100)]),
+  ]
+
+  pace = each(Pace.eased, Pace.free)
+  expect report_on(frames, [Animation { element: "a", start: 990, end: 1020, dy: 100, pace }])
+    == "1100 ms: a press meant for nothing hit a (intruded)"
+}
+
+test "a press on a stuck element that went during a scroll isn't listed" {
+  bar = [Element { ..button("bar", 100), placement: :sticky }]
+  expect report_on([frame(0, bar), frame(990, bar, 50), frame(1000, [], 100)]) == "stable"
+}
+
+test "a row that's added out of view, and scrolls under a press, covers what's behind it" {
+  frames = [
+    frame(0, [button("feed", 0, 900)]),
+    frame(990, [button("feed", 0, 900), button("row", 200)]),
+    frame(1000, [button("feed", -100, 900), button("row", 100)], scroll: 100),
+  ]
+
+  expect report_on(frames) == "1100 ms: a press meant for feed hit row (covered)"
+}
+
+test "a scroll that keeps the screen in place is a shift if a real one comes with it" {
+  frames = [
+    frame(0, [row("a", 20, 20)]),
+    frame(10, [row("older", -290, 300), row("a", 30, 20)], scroll: 290),
+  ]
+
+  expect shifts_in(record(frames))[0].jumps[0].by.y == 300
+}
+
+test "small moves aren't added up over frames, or down a tree" {
+  creep = List.filled_by(100, at => frame(at, [row("a", 150 - max(at - 1, 0), 20)]))
+  expect shifts_in(record(creep), Options { tolerance: 1 }) == []
+
+  steady = Animation { element: "a", start: 0, end: 100, dy: 1, pace: :steady }
+  expect shifts_in(record(creep, [steady])) == []
+
+  nested = List.filled_by(2, at => frame(at, List.filled_by(30, depth => {
+    parent: Text? = if depth == 0 { none } else { "{depth - 1}" }
+    row("{depth}", at * (depth + 1), 20, parent)
+  })))
+
+  expect shifts_in(record(nested), Options { tolerance: 1 }) == []
+}
