@@ -87,7 +87,7 @@ uncovers and clips, but not for any other change of size, or for an element that
 
 | Option | Default | Meaning |
 |-|-|-|
-| `tolerance` | 0 px | A jump or a change of size this small is ignored. Use 1 if you rounded the positions |
+| `tolerance` | 0 px | A jump or a change of size this small is ignored. Use 1 if you rounded the positions, or 2 if a container may then scroll while it moves |
 | `response_time` | 500 ms | A shift this soon after an input is a response |
 | `episode_gap` | 1000 ms | A pause this long ends an episode |
 | `episode_limit` | 5000 ms | An episode is shorter than this |
@@ -105,20 +105,24 @@ The claims are in stability.stet, and the terms that they use are in src/terms/.
   to within the tolerance, by scrolling, sticking, being fixed, or its own and its ancestors'
   animations. The proof credits an eased animation with its distance less every earlier move that it
   could have made. That it gets no less than its due is only tested when eased animations overlap,
-  positions are rounded, or its element is sticky or fixed. So is a move inside a parent that's new.
+  positions are rounded, or its element is sticky or fixed. So is a move inside a parent that's new,
+  and an animated one while the browser scrolls to keep the screen in place.
 - **No missed jumps.** An element is reported if it ends up in view, its parent's move is explained,
-  and its own is beyond all of that by more than the tolerance, unless it stayed still on the screen
-  or in its parent. So is a descendant in the flow that it carries into view, with no eased or free
-  animation. The proof allows an eased animation its whole distance in every frame. A push that only
-  shows because some of that is used up is only tested, and so are a jump out of view, a jump inside
-  a parent that's new or has jumped, and the size of a jump.
+  and its own is beyond all of that by more than the tolerance, unless it stayed that near to still
+  on the screen or in its parent. So is a descendant in the flow that it carries into view, with no
+  eased or free animation. The proof allows an eased animation any part of its distance in every
+  frame. It also allows a move that's all animation on the screen, if a sibling in the flow stayed
+  still against their parent's move or scroll. The audit allows less in both cases, but that's only
+  tested. So are a jump out of view, a jump inside a parent that's new or has jumped, and the size
+  of a jump. Each frame and each parent is taken by itself, so nothing is proved of small moves that
+  add up.
 - **Areas.** A shift's area is exactly the number of pixels in which its elements show, or would
   have shown without their reported jumps, after clipping. An episode's counts each of its shifts'
   pixels once. Where an ancestor that's gone would have clipped them is only tested.
 - **Causes.** Every shift and every episode names a cause, and an episode names just those of its
   shifts. Each cause really was inserted, removed, resized or moved in its shift's frame, and none
-  only moved as far as its parent. Which of the changes gets the blame is only tested, and so is its
-  distance.
+  only moved exactly as far as its parent. Which of the changes gets the blame is only tested, and
+  so is its distance. So is sparing a child that also scrolled, slid or stuck inside its parent.
 - **Episodes.** A shift is listed once: as a response if it comes just after an input, and otherwise
   in one episode. An episode ends exactly where `episode_gap` or `episode_limit` says.
 - **No false wrong presses.** A press is only called wrong if, between its being aimed and its
@@ -127,20 +131,22 @@ The claims are in stability.stet, and the terms that they use are in src/terms/.
   explained, as above.
 
 That no animation hides a wrong press is proved in parts:
-- In each step, an element in the flow that moves, and does only what's declared inside its parent,
-  is as far from where it was foreseen as its parent is. Only a free animation makes a change of
-  size beyond the tolerance foreseen.
+- In each step, an element in the flow that moves beyond the tolerance, and does only what's
+  declared inside a parent that isn't new, is as far from where it was foreseen as its parent is.
+  Only a free animation makes a change of size beyond the tolerance foreseen.
 - A press's expected boxes get just the foreseen moves and growth, while their elements are there.
-- A press that's judged is listed if those boxes give it a target, and it reaches something else.
+- A press is judged wrong if those boxes give it a target, and it reaches something else.
 
-It's only tested that each press is judged, against the right frames. So are a press's `reason`, a
-press where nothing was pressable, and one on an element that's missing. Flashes and scores are only
-tested too.
+It's only tested that each press is judged, against the right frames, and that a wrong one gets into
+the report. So are a press's `reason`, a press where nothing was pressable, and one on an element
+that's missing. Flashes and scores are only tested too. NOTES.md begins with the known cases in
+which a jump or a wrong press is missed, or a good press is called wrong.
 
 | Tests | What they generate |
 |-|-|
 | tests/pushes.tests | One push on a page that scrolls, sticks, slides and zooms over several frames, with or without rounding errors |
 | tests/aiming.tests | Presses all over every frame of such a page, compared with a copy that got only the declared changes |
+| tests/anchoring.tests | A scroll that keeps such a page in place, compared with the page that didn't need one |
 | tests/simulated.tests | Several pushes at once, whose pixels are counted one by one |
 | tests/blaming.tests | Laid-out columns and rows, in which the changes that pushed something are known |
 | tests/blinking.tests | Boxes that come and go, compared with a plain model of flashes |
@@ -150,4 +156,10 @@ A number's range is checked at run time, as it's stored or read from JSON: coord
 reach a billion pixels, and times 2^53.
 
 A recording of 600 frames of 2,000 elements that scroll or unfold takes about 0.1 s. One of 300
-frames in which all 2,000 jump every time takes about 1 s.
+frames in which all 2,000 jump every time takes about 1 s if they're small. Three things cost more:
+- Many wide boxes that jump with no edges in line. If those 2,000 are half the screen wide, that
+  recording takes over 20 s.
+- Siblings in view that all change size and jump, since each is compared with each. 20,000 of them
+  take 0.5 s in a frame.
+- Many animations of one element, since each is looked at in every frame. 40,000 over as many
+  frames take 7 s.

@@ -79,3 +79,15 @@ test "each frame has to be later than the last" {
   at = each(9, 10)
   expect audit(record([frame(10, []), frame(at, [])])) fails :frame_out_of_order(_, 10)
 }
+
+// The list goes from 99.5 to 89.1 as it scrolls by 10.5, so its row goes from 150.4 to 129.5.
+test "a container that scrolls while it moves needs a tolerance of 2" {
+  list = Element { ..row("list", 89, 100), scroll: Point { y: 11 } }
+  recording = record([
+    frame(0, [row("list", 100, 100), row("a", 150, 9, "list")]),
+    frame(16, [list, row("a", 130, 9, "list")], scroll: 10),
+  ])
+
+  expect shifts_in(recording, Options { tolerance: 1 }).size == 1
+  expect shifts_in(recording, Options { tolerance: 2 }) == []
+}
