@@ -162,3 +162,16 @@ test "a long scroll that keeps a page in place changes nothing in its report" (
   expect play.audit_anchored(scroller, Point { x: far, y: far }, most_turns)
     == play.audit_anchored(scroller, Point {}, most_turns)
 }
+
+// A banner goes, and two rows grow by as much, which leaves the last one where it was.
+test "with no scroll, what stays still by chance keeps nothing else in place" {
+  frames = [(0, 40, 20), (10, 0, 40)].map(((at, top, height)) => frame(at, [
+    row("banner", 0, top),
+    row("card", top, 150),
+    row("a", top, height, "card"),
+    row("b", top + height, height, "card"),
+    row("c", top + 2 * height, 20, "card"),
+  ]))
+
+  expect audit(record(frames)).episodes[0].causes.map(cause => cause.element) == ["banner", "a"]
+}
