@@ -119,7 +119,7 @@ pub spec fn Motion.follows_parent(self, index: Int, slack: Slack) -> Bool {
 }
 
 // Says whether a child in the flow stays still, though its container's move or scroll was due to
-// carry it. A browser may then have scrolled to keep the screen in place.
+// carry it.
 pub spec fn Motion.leaves_a_child_behind(self, container: Int?) -> Bool {
   any index in 0..@frames.after.elements.size {
     @parent(index) == container and @is_left_behind(index)
@@ -133,12 +133,17 @@ pub spec fn Motion.is_left_behind(self, index: Int) -> Bool {
     and (carried + @scrolled(@parent(index))).abs() > @tolerance
 }
 
+// A browser keeps the screen in place by scrolling, so something around the child has to have.
+pub spec fn Motion.may_be_anchored(self, container: Int?) -> Bool {
+  @sticking(container, past_fixed: true) != Range {} and @leaves_a_child_behind(container)
+}
+
 // Says whether an element's move isn't accounted for, even if its parent's is.
 pub spec fn Motion.strays(self, index: Int, slack: Slack) -> Bool {
   @own_move(index) is not none
     and not @is_excused(index, slack)
     and not @follows_parent(index, slack)
-    and not (@is_animated_on_screen(index, slack) and @leaves_a_child_behind(@parent(index)))
+    and not (@is_animated_on_screen(index, slack) and @may_be_anchored(@parent(index)))
 }
 
 // Says whether an element went along with its parent, with no room to have done anything else.
