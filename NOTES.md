@@ -52,10 +52,10 @@
 - Along an axis, what stays still on the screen hasn't jumped, and nor has what stays still in a
   parent that didn't, whatever the scroll positions say. Browsers scroll to hide changes above. A
   move within the tolerance counts as staying still.
-- A container's contents were kept in place if, of its children in view and in the flow that no
-  animation covers, one stayed still against its move or scroll, and none of an unchanged size went
-  with that. A child that then doesn't go with it is measured against the screen, and one that goes
-  missing would have stayed still.
+- During a scroll, a container's contents were kept in place if, of its children in view and in the
+  flow that no animation covers, one stayed still against its move or scroll, and none of an
+  unchanged size went with that. A child that then doesn't go with it is measured against the
+  screen, and one that goes missing would have stayed still.
 - A fixed element is measured against the screen, unless it went along with its parent. One whose
   placement changes between two frames counts as sticky for that step.
 - A sticky element only sticks against scrolling. If it stops partway through its parent's declared

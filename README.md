@@ -112,10 +112,10 @@ The claims are in stability.stet, and the terms that they use are in src/terms/.
   on the screen or in its parent. So is a descendant in the flow that it carries into view, with no
   eased or free animation. The proof allows an eased animation any part of its distance in every
   frame. It also allows a move that's all animation on the screen, if a sibling in the flow stayed
-  still against their parent's move or scroll. The audit allows less in both cases, but that's only
-  tested. So are a jump out of view, a jump inside a parent that's new or has jumped, and the size
-  of a jump. Each frame and each parent is taken by itself, so nothing is proved of small moves that
-  add up.
+  still through a scroll that was due to move it. The audit allows less in both cases, but that's
+  only tested. So are a jump out of view, a jump inside a parent that's new or has jumped, and the
+  size of a jump. Each frame and each parent is taken by itself, so nothing is proved of small moves
+  that add up.
 - **Areas.** A shift's area is exactly the number of pixels in which its elements show, or would
   have shown without their reported jumps, after clipping. An episode's counts each of its shifts'
   pixels once. Where an ancestor that's gone would have clipped them is only tested.

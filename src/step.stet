@@ -338,7 +338,9 @@ fn Step.travels(self, axis: Axis, anchored: Set<Int?>, edit timeline: Timeline) 
     allowance = timeline.allowance(element.id, period, axis)
     prove index_of(@after.frame, element.id) == index
     prove timeline.remainders(element.id, axis) == (old timeline).remainders(element.id, axis)
-    is_anchored = anchored.has(@after.parents[index])
+
+    // With no scrolling around them, what stayed still did so by chance.
+    is_anchored = around.sticking != Leeway {} and anchored.has(@after.parents[index])
     measure = @measure(index, axis, around, is_anchored, allowance, proof_only(timeline.declared))
     if allowance.has_eased {
       timeline.use_up(element.id, period, axis, measure.eased, @tolerance)
@@ -370,7 +372,7 @@ fn Step.measure(
 ) -> Measure {
   spec motion = @motion(declared, axis)
   proved require outer.is_inside(motion.parent(index), outer.parent, motion)
-  proved require if is_anchored { motion.leaves_a_child_behind(motion.parent(index)) }
+  proved require if is_anchored { motion.may_be_anchored(motion.parent(index)) }
   proved require allowance.is_free == motion.span().has_free(motion.own_animations(index))
   proved require allowance.is_free or allowance.scheduled.range() == motion.steady(index)
   claim is_judged(result.travel, outer.parent, motion, index, allowance.eased.range())
