@@ -11,8 +11,9 @@
   sticky element that could have been sticking is treated alike, and its presses are excused too.
 - **Does an eased animation have to go its whole distance?** It may end short today, as an
   interrupted one does. So if a slide of 100 px ends after 40 because of a push of 60 the other way,
-  there's no shift and no wrong press, against rules 2 and 8. The boxes do show this. The alternative
-  is a jump in the frame where it ends, and then an interrupted one has to be declared as it ran.
+  there's no shift and no wrong press, against rules 2 and 8. The boxes do show this. The
+  alternative is a jump in the frame where it ends, and then an interrupted one has to be declared
+  as it ran.
 - **Where would an element that's missing have been?** Nothing says, so it's taken to keep its last
   size, to go along with its parent and the scrolling, and to follow its own steady animations. An
   eased one takes it the rest of its distance as it ends, and no sooner. So a good press can be

@@ -1,6 +1,5 @@
 // Content is added above the screen, and the browser scrolls by as much to keep the rest in place.
 
-import arrays
 import stability {
   Animation, Element, Frame, Input, Options, Pace, Point, Recording, Rect, Report, audit,
 }
@@ -149,9 +148,10 @@ test "a long scroll that keeps a page in place changes nothing in its report" (
   scroller: Scroller,
   is_backward: Bool,
 ) {
-  unstuck = arrays.map(nodes, node => {
-    if node.placement == :sticky { Node { ..node, placement: :in_flow } } else { node }
-  })
+  var unstuck = nodes
+  for edit node in unstuck {
+    if node.placement == :sticky { node.placement = :in_flow }
+  }
 
   var play = Play(unstuck, late, precision)
   for turn in turns {
