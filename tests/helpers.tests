@@ -20,3 +20,12 @@ pub fn record(take frames: List<Frame>, take animations: List<Animation> = []) -
 pub fn shifts_in(recording: Recording, options: Options = Options {}) -> List<Shift> {
   audit(recording, options).episodes.flat_map(episode => episode.shifts)
 }
+
+// The same, for a screen that's 400 pixels wide and 800 high.
+pub fn wide_row(id: Str, top: Int, height: Int, take parent: Text? = none) -> Element {
+  Element { id, rect: Rect(0, top, 400, height), parent }
+}
+
+pub fn record_wide(take frames: List<Frame>, take animations: List<Animation> = []) -> Recording {
+  Recording { viewport: Viewport { width: 400, height: 800 }, frames, animations }
+}

@@ -1,5 +1,5 @@
 import stability { Element, Jump, Offset, Options, Point, Rect, Shift, Viewport, audit }
-import ./helpers { frame, record, row, shifts_in }
+import ./helpers { frame, record, record_wide, row, shifts_in, wide_row }
 
 fn shifts_between(
   take before: List<Element>,
@@ -62,6 +62,18 @@ test "the score of the largest jump is 1" {
   var recording = record([frame(0, [before]), frame(1 << 53, [after])])
   recording.viewport = Viewport { width: far, height: far }
   expect shifts_in(recording).map(shift => (shift.area, shift.score)) == [(far * far, 1.0)]
+}
+
+test "a score goes by the longest jump, wherever that's listed" {
+  var frames = [
+    frame(0, [wide_row("a", 0, 100), wide_row("b", 500, 100)]),
+    frame(900, [wide_row("a", 200, 100), wide_row("b", 510, 100)]),
+  ]
+
+  if each(false, true) { frames[1].elements.reverse() }
+
+  expect shifts_in(record_wide(frames)).map(shift => (shift.area, shift.score.to_fixed(4)))
+    == [(124000, "0.0969")]
 }
 
 test "the tolerance hides rounding" {

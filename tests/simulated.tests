@@ -140,6 +140,9 @@ test "every visible push is found and measured, whatever scrolls and slides with
   for episode in report.episodes {
     expect episode.shifts[0].jumps.map(jump => (jump.element, jump.by, jump.is_carried)) == jumps
     expect episode.area == disturbed.size and episode.shifts[0].area == disturbed.size
+
+    longest = try jumps.map(((_, by, _)) => max(by.x.abs(), by.y.abs())).max()
+    expect (episode.score * F64(side * side * side)).round() == F64(disturbed.size * longest)
     expect not episode.causes.is_empty()
     expect episode.causes.all(cause => cause.change == :moved and movers.has(cause.element))
   }
