@@ -3,7 +3,7 @@
 import stability {
   Animation, Element, Frame, Input, Options, Pace, Point, Recording, Rect, Report, audit,
 }
-import ./helpers { frame, record, row }
+import ./helpers { frame, record, record_wide, row, shifts_in, wide_row }
 import ./pages { Node, Pick, Play, Precision, Turn, count, frame_time, most_turns, side }
 
 fn button(id: Str, top: Int) -> Element { Element { ..row(id, top, 20), is_pressable: true } }
@@ -82,6 +82,23 @@ test "one element that stays in place doesn't hide a scroll that the others go w
   ]
 
   expect report_on(record(frames)) == "stable"
+}
+
+// The page scrolls by 300 pixels, and `top` goes with it. `a` stays in place, and `b` is pushed
+// by 5.
+fn shifts_beside(top: Int, new_height: Int) -> List<(List<(Text, Int)>, Int)> {
+  before = [wide_row("top", top, 100), wide_row("a", 100, 100), wide_row("b", 300, 100)]
+  after = [wide_row("top", top - 300, new_height), wide_row("a", 100, 100), wide_row("b", 305, 100)]
+  shifts_in(record_wide([frame(0, before), frame(900, after, scroll: 300)]))
+    .map(shift => (shift.jumps.map(jump => (jump.element, jump.by.y)), shift.area))
+}
+
+test "only the children in view decide whether contents were kept in place" {
+  expect shifts_beside(top: -500, new_height: 100) == [([("b", 5)], 42000)]
+}
+
+test "a child that changed size doesn't count as going with the scroll" {
+  expect shifts_beside(top: -50, new_height: 400) == [([("b", 5)], 42000)]
 }
 
 // What scrolls to keep the boxes in place: the page that they're in, a list, or the page around a
