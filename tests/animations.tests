@@ -1,5 +1,5 @@
-import stability { Animation, Element, Options, Pace, Placement, Recording, audit }
-import ./helpers { frame, record, row, shifts_in }
+import stability { Animation, Element, Offset, Options, Pace, Placement, Recording, Rect, audit }
+import ./helpers { frame, record, record_wide, row, shifts_in, wide_row }
 
 fn slide(start: Int, end: Int, dy: Int, pace: Pace = :eased) -> Animation {
   Animation { element: "toast", start, end, dy, pace }
@@ -128,15 +128,55 @@ test "a fixed element that can't have gone with the page uses up all that it mov
   expect jumps_in(record(frames, [slide(0, 20, 50)])) == [(20, "toast", 10)]
 }
 
-// This is an open question in NOTES.md.
-test "a parent's push that an eased animation could have made is reported for the parent alone" {
-  (height, expected) = each((50, 1), (0, 0))
+test "a parent's push that an eased animation could have made is reported for the child too" {
+  (height, expected) = each((50, 2), (0, 1))
   frames = [(0, 0), (10, 40)].map(((at, top)) => {
     frame(at, [row("anchor", top, height), row("toast", top, 20, "anchor")])
   })
 
   jumps = jumps_in(record(frames, [slide(0, 20, 100)]))
-  expect jumps.size == expected and jumps.all(jump => jump == (10, "anchor", 40))
+  expect jumps.size == expected and jumps.last() == (10, "toast", 40)
+}
+
+// The card ends up 200 pixels lower, in a wrapper that has no height.
+fn lowered_card(wrapper_moved: Int, pace: Pace) -> Recording {
+  frames = [(1000, 0, 20), (1100, wrapper_moved, 220)].map(((at, wrap, card)) => frame(at, [
+    wide_row("wrap", wrap, 0),
+    Element { id: "card", rect: Rect(100, card, 200, 200), parent: "wrap" },
+  ]))
+
+  record_wide(frames, [Animation { element: "card", start: 1000, end: 1200, dy: 300, pace }])
+}
+
+test "an animation explains a move inside the parent, and never the parent's jump" {
+  pace = each(Pace.free, Pace.eased)
+  report = audit(lowered_card(wrapper_moved: 200, pace))
+  expect "{report}"
+    == "1100 ms: 1 shift disturbed 80000 px, score 0.0625\n  cause: wrap moved (200 px)"
+  expect report.episodes[0].shifts[0].jumps.map(jump => (jump.element, jump.by, jump.is_carried))
+    == [("card", Offset { y: 200 }, true)]
+  expect audit(lowered_card(wrapper_moved: 0, pace)).is_stable()
+}
+
+// The page scrolls, and the toast's empty parent is pushed down by 30 pixels.
+fn jumps_in_pushed(placement: Placement, pace: Pace, scroll: Int, moved: Int) -> List<Int> {
+  frames = [(0, 0, 0, 0), (10, scroll, 30 - scroll, moved)].map(((at, y, top, lower)) => {
+    frame(
+      at,
+      [row("anchor", top, 0), Element { ..row("toast", 50 + lower, 20, "anchor"), placement }],
+      y,
+    )
+  })
+
+  jumps_in(record(frames, [slide(0, 20, 100, pace)])).map(jump => jump.2)
+}
+
+test "an animated element that stays still, or may have stuck, isn't carried by that jump" {
+  pace = each(Pace.free, Pace.eased)
+  expect jumps_in_pushed(:in_flow, pace, scroll: 40, moved: 0) == []
+  expect jumps_in_pushed(:sticky, pace, scroll: 40, moved: 5) == []
+  expect jumps_in_pushed(:in_flow, pace, scroll: 40, moved: 5) == [30]
+  expect jumps_in_pushed(:sticky, pace, scroll: 10, moved: 25) == [30]
 }
 
 test "an animation takes the descendants along, but doesn't let them wander" {
