@@ -69,7 +69,10 @@ fn Calm.least_jump(self, index: Int, axis: Axis) -> Int? {
     return none
   }
 
-  try @least_jump(try page.parent(index), axis) - try @slack(index, axis)
+  // Its own animations take nothing off its parent's jump.
+  if page.is_fixed(index) and (@play.is_zoomed(index) or @play.is_eased(index)) { return none }
+
+  try @least_jump(try page.parent(index), axis) - @sticking(index, axis)
 }
 
 // A fixed box's slide may cover the difference between staying on the screen and going with its
@@ -81,8 +84,8 @@ fn Calm.reads_two_ways(self, index: Int) -> Bool {
   page.is_fixed(index) and @play.is_eased(index) and has_parent_moved
 }
 
-// Returns how much further a box might fairly have gone the way of the push, or none if there's no
-// telling.
+// Returns how much further the pushed box might fairly have gone the way of the push, or none if
+// there's no telling.
 fn Calm.slack(self, index: Int, axis: Axis) -> Int? {
   page = @play.real
   if @play.is_zoomed(index) or @reads_two_ways(index) { return none }
@@ -96,14 +99,16 @@ fn Calm.slack(self, index: Int, axis: Axis) -> Int? {
     slack += axis.of(room).abs() + 2 * page.precision.tolerance
   }
 
-  if page.nodes[index].placement == :sticky {
-    (x, y) = @turn.scroll else (0, 0)
-    (_, inner_x, inner_y) = @turn.inner_scroll else (0, 0, 0)
-    strides = axis.of(Offset { x: x.abs() + inner_x.abs(), y: y.abs() + inner_y.abs() })
-    slack += strides * page.precision.stride()
-  }
+  slack + @sticking(index, axis)
+}
 
-  slack
+fn Calm.sticking(self, index: Int, axis: Axis) -> Int {
+  if @play.real.nodes[index].placement != :sticky { return 0 }
+
+  (x, y) = @turn.scroll else (0, 0)
+  (_, inner_x, inner_y) = @turn.inner_scroll else (0, 0, 0)
+  strides = axis.of(Offset { x: x.abs() + inner_x.abs(), y: y.abs() + inner_y.abs() })
+  strides * @play.real.precision.stride()
 }
 
 test "no scroll or declared animation is a shift or a flash" (

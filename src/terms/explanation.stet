@@ -32,7 +32,7 @@ pub spec fn Reading.is_unexplained(self, index: Int) -> Bool {
   motion = @motion()
   parent = motion.parent(index) else return motion.strays(index, @most_slack(index))
   (motion.strays(index, @most_slack(index)) and @is_explained(parent))
-    or (motion.is_tied(index, @most_slack(index)) and @is_unexplained(parent))
+    or (motion.is_tied(index, @least_slack(index)) and @is_unexplained(parent))
 }
 
 // Each eased animation is taken to have all of its distance left.

@@ -33,7 +33,7 @@ pub spec fn is_judged(
   (if motion.is_excused(index, least) { travel.jump == 0 })
     and (if parent.jump == 0 and motion.follows_parent(index, least) { travel.jump == 0 })
     and (if parent.jump == 0 and motion.strays(index, most) { travel.jump != 0 })
-    and (if motion.is_tied(index, most) { travel.jump == parent.jump })
+    and (if motion.is_tied(index, least) { travel.jump == parent.jump })
     and is_foreseen_fairly(travel, parent, motion, index, least)
 }
 

@@ -146,13 +146,9 @@ pub spec fn Motion.strays(self, index: Int, slack: Slack) -> Bool {
     and not (@is_animated_on_screen(index, slack) and @may_be_anchored(@parent(index)))
 }
 
-// Says whether an element went along with its parent, with no room to have done anything else.
+// Says whether an element in the flow went along with its parent, apart from its animations.
 pub spec fn Motion.is_tied(self, index: Int, slack: Slack) -> Bool {
-  own_move = @own_move(index) else return false
-  @placement(index) == :in_flow
-    and not @is_excused(index, slack)
-    and slack.eased == Range {}
-    and @steady(index) == Range { low: own_move, high: own_move }
+  @placement(index) == :in_flow and @is_only_animated(index, slack)
 }
 
 // Says whether an element that moved did nothing inside its parent but what was declared for it. A
