@@ -5,10 +5,6 @@
   the two apart, so it's taken to be the animation's. That covers any move or resize inside a
   running free animation, and a push that stays within an eased one's range, unless an ancestor's
   jump gives it away.
-- **Has an element jumped if its parent did, by a distance that its own animation could have made?**
-  Rules 1 and 2 disagree, and rule 1 wins, so only the parent's jump is a shift. If the parent is
-  empty or out of view, no shift is reported, though a press on the element can still be wrong. A
-  sticky element that could have been sticking is treated alike, and its presses are excused too.
 - **Does an eased animation have to go its whole distance?** It may end short today, as an
   interrupted one does. So if a slide of 100 px ends after 40 because of a push of 60 the other way,
   there's no shift and no wrong press, against rules 2 and 8. The boxes do show this. The
@@ -32,7 +28,8 @@
   alternative is to report the sum, though no one frame or element is to blame for it.
 
 ## Rules that must always hold
-1. Movement that my scrolling or my declared animations fully explain is never called a shift.
+1. Movement that my scrolling or my declared animations fully explain is never called a shift. An
+   animation explains a move inside the parent, never the parent's jump.
 2. A visible jump that nothing explains is never missed, even in the middle of a scroll.
 3. A disturbed area is an exact count of pixels on the screen, and no pixel counts twice.
 4. A child that only moves with its parent is never named as a cause.
@@ -57,6 +54,9 @@
   flow that no animation covers, one stayed still against its move or scroll, and none of an
   unchanged size went with that. A child that then doesn't go with it is measured against the
   screen, and one that goes missing would have stayed still.
+- An animated element is carried by the whole of an ancestor's jump if its move inside its parent
+  fits its animations. It isn't if it stayed still, or is sticky and could have sat that jump out.
+  Nor is it if only its move from where the parent should have been fits them.
 - A fixed element is measured against the screen, unless it went along with its parent. One whose
   placement changes between two frames counts as sticky for that step.
 - A sticky element only sticks against scrolling. If it stops partway through its parent's declared

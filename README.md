@@ -103,14 +103,14 @@ The claims are in stability.stet, and the terms that they use are in src/terms/.
   reason given is true of it. A refusal comes with no report.
 - **No false shifts.** No jump is reported along an axis on which the element's move is explained,
   to within the tolerance, by scrolling, sticking, being fixed, or its own and its ancestors'
-  animations. The proof credits an eased animation with its distance less every earlier move that it
+  animations. An animation explains a move inside the parent, never the parent's jump. The proof credits an eased animation with its distance less every earlier move that it
   could have made. That it gets no less than its due is only tested when eased animations overlap,
   positions are rounded, or its element is sticky or fixed. So is a move inside a parent that's new,
   and an animated one while the browser scrolls to keep the screen in place.
 - **No missed jumps.** An element is reported if it ends up in view, its parent's move is explained,
   and its own is beyond all of that by more than the tolerance, unless it stayed that near to still
-  on the screen or in its parent. So is a descendant in the flow that it carries into view, with no
-  eased or free animation. The proof allows an eased animation any part of its distance in every
+  on the screen or in its parent. So is a descendant in the flow that it carries into view, even
+  while that's animated. The proof allows an eased animation any part of its distance in every
   frame. It also allows a move that's all animation on the screen, if a sibling in the flow stayed
   still through a scroll that was due to move it. The audit allows less in both cases, but that's
   only tested. So are a jump out of view, a jump inside a parent that's new or has jumped, and the

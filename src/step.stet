@@ -41,7 +41,7 @@ spec fn are_matches(indexes: [Int?], frame: Frame, other: Frame) -> Bool {
 
 // An element only has a jump of its own if it didn't just go along with its parent. Any other
 // jump is passed down from its holder.
-spec fn are_sound(travels: [Travel], frames: Pair, axis: Axis) -> Bool {
+pub spec fn are_sound(travels: [Travel], frames: Pair, axis: Axis) -> Bool {
   every index, travel in travels {
     travel.moved == (frames.distance(index, axis) else 0)
       and if travel.own_jump != 0 {
@@ -142,7 +142,7 @@ pub fn Step.carry_forward(self, earlier: Scene, edit boxes: [Region], timeline: 
     invariant every later in at..boxes.size { boxes[later] == (old boxes)[later] }
 
     if new_index is some(index) {
-      moves.push(Offset { x: @across[index].foreseen(), y: @down[index].foreseen() })
+      moves.push(Offset { x: @across[index].explained(), y: @down[index].explained() })
       growth = Offset { x: @across[index].foreseen_growth, y: @down[index].foreseen_growth }
       boxes[at] = boxes[at].grown_by(growth)
     } else {
@@ -172,7 +172,7 @@ pub spec fn Step.carries(self, earlier: Frame, was: [Region], now: [Region], siz
 }
 
 spec fn is_carried(start: Int, end: Int, new_start: Int, new_end: Int, travel: Travel) -> Bool {
-  new_start == start + travel.moved - travel.jump - travel.masked_jump
+  new_start == start + travel.moved - travel.jump
     and new_end - new_start == end - start + travel.foreseen_growth
 }
 
@@ -435,7 +435,7 @@ fn Step.measure(
 
   // An animation moves an element inside its parent, so it doesn't account for the parent's jump.
   // A fixed element needn't have been carried at all, unless it kept its place in the parent.
-  if moved.abs() > @tolerance and (around.parent.jump != 0 or around.parent.masked_jump != 0) {
+  if moved.abs() > @tolerance and around.parent.jump != 0 {
     fits_in_parent = leeway.excess(moved - around.parent.moved).abs() <= @tolerance
     is_animated_in_parent = if is_free {
       fits_in_parent or not is_fixed
@@ -443,11 +443,10 @@ fn Step.measure(
       fits_in_parent and (around.is_animated or animated != Leeway {})
     }
 
-    travel.masked_jump = if is_animated_in_parent {
-      around.parent.unforeseen() - travel.jump
-    } else {
-      around.parent.masked_jump
-    }
+    may_have_stuck = placement == :sticky
+      and travel.jump == 0
+      and around.parent.jump.abs() <= around.sticking.width()
+    if is_animated_in_parent and not may_have_stuck { travel.jump = around.parent.jump }
   }
 
   if allowance.has_eased and not is_free {

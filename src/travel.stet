@@ -19,6 +19,8 @@ pub fn Leeway.plus(self, other: Leeway) -> Leeway {
   Leeway { low: @low + other.low, high: @high + other.high }
 }
 
+pub fn Leeway.width(self) -> Int { @high - @low }
+
 // Allows what either one does, and all that's between them.
 pub fn Leeway.joined_with(self, other: Leeway) -> Leeway {
   Leeway { low: min(@low, other.low), high: max(@high, other.high) }
@@ -36,19 +38,12 @@ pub data Travel {
   jump: Int = 0,
   // How far it jumped inside its parent. This is 0 if it was only carried along.
   own_jump: Int = 0,
-  // How far an ancestor's jump carried it beyond `jump`, under cover of an animation. That's no
-  // shift, but nobody could have foreseen it.
-  masked_jump: Int = 0,
   // How much it grew under a free animation, or within the tolerance. No other change of size is
   // expected.
   foreseen_growth: Int = 0,
 }
 
 pub fn Travel.explained(self) -> Int { @moved - @jump }
-
-pub fn Travel.unforeseen(self) -> Int { @jump + @masked_jump }
-
-pub fn Travel.foreseen(self) -> Int { @moved - @unforeseen() }
 
 // Judges an element that was allowed to move by `leeway` inside its parent.
 pub fn judge(moved: Int, parent: Travel, leeway: Leeway, tolerance: Length) -> Travel {

@@ -6,11 +6,9 @@ import ../step { Step }
 import ../terms/explanation { Reading }
 import ../terms/frames { index_of, parent_of }
 import ../terms/judgment { are_judged }
-import ../terms/motion { Motion }
 import ../terms/surprises { are_alike, is_as_declared, is_element_as_declared }
 import ../terms/views { Pixel, View, pressable_around, view_of }
 import ../timeline { Timeline }
-import ../travel { Travel }
 import ./jumps { agrees_with, is_read_right }
 
 // Says whether all that happened in a step was foreseen.
@@ -19,7 +17,6 @@ pub spec fn is_foreseen(step: Step) -> Bool {
     every index in 0..step.after.frame.elements.size {
       step.travels_along(axis).get(index) is some(travel)
         and travel.jump == 0
-        and travel.masked_jump == 0
         and travel.foreseen_growth == step.frames().growth(index, axis)
     }
   }
@@ -43,7 +40,6 @@ pub proof fn declared_is_foreseen(
       every index in 0..step.after.frame.elements.size {
         step.travels_along(axis).get(index) is some(travel)
           and travel.jump == 0
-          and travel.masked_jump == 0
           and travel.foreseen_growth == step.frames().growth(index, axis)
       }
     } by {
@@ -52,19 +48,8 @@ pub proof fn declared_is_foreseen(
         is_element_as_declared(reading, each)
           and agrees_with(step.travels_along(axis), reading, each)
       }
-
-      nothing_is_masked(step.travels_along(axis), reading.motion(), was, index)
     }
   }
-}
-
-proof fn nothing_is_masked(travels: [Travel], motion: Motion, timeline: Timeline, index: Int) {
-  require are_judged(travels, motion, timeline), 0 <= index < travels.size
-  require every at, travel in travels { travel.jump == 0 and motion.moved(at) is not none }
-  decreases index
-  claim travels[index].masked_jump == 0
-
-  if motion.parent(index) is some(parent) { nothing_is_masked(travels, motion, timeline, parent) }
 }
 
 pub proof fn same_indexes(frame: Frame, other: Frame) {

@@ -3,7 +3,7 @@
 import ../geometry { Axis }
 import ../recording { Recording }
 import ../shifts { Shift, is_told_by }
-import ../step { Step }
+import ../step { Step, are_sound }
 import ../terms/animations { distance_of, up_to }
 import ../terms/explanation { Reading, least_left }
 import ../terms/judgment { are_judged, is_spent }
@@ -131,6 +131,7 @@ pub spec fn agrees_with(travels: [Travel], reading: Reading, index: Int) -> Bool
 pub proof fn jumps_agree(travels: [Travel], timeline: Timeline, reading: Reading, index: Int) {
   require has_enough_left(timeline, reading.recording, reading.at - 1, reading.axis)
   require are_judged(travels, reading.motion(), timeline),
+    are_sound(travels, reading.motion().frames, reading.axis),
     0 <= index < travels.size,
     reading.tolerance >= 0
   decreases index
@@ -138,6 +139,10 @@ pub proof fn jumps_agree(travels: [Travel], timeline: Timeline, reading: Reading
 
   if reading.motion().parent(index) is some(parent) {
     jumps_agree(travels, timeline, reading, parent)
+  }
+
+  if reading.motion().frames.holder(index) is some(holder) {
+    jumps_agree(travels, timeline, reading, holder)
   }
 
   slack_is_between(timeline, reading, index)

@@ -21,6 +21,8 @@ pub spec fn Reading.is_explained(self, index: Int) -> Bool {
 
   motion = @motion()
   motion.is_excused(index, @least_slack(index))
+    or (motion.is_free(index)
+      and if motion.frames.holder(index) is some(holder) { @is_explained(holder) })
     or (motion.follows_parent(index, @least_slack(index))
       and if motion.parent(index) is some(parent) { @is_explained(parent) })
 }

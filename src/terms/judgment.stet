@@ -32,13 +32,13 @@ pub spec fn is_judged(
   most = Slack { eased, past_fixed: true }
   (if motion.is_excused(index, least) { travel.jump == 0 })
     and (if parent.jump == 0 and motion.follows_parent(index, least) { travel.jump == 0 })
+    and (if motion.is_free(index) { travel.own_jump == 0 })
     and (if parent.jump == 0 and motion.strays(index, most) { travel.jump != 0 })
-    and (if motion.is_tied(index, least) { travel.jump == parent.jump })
     and is_foreseen_fairly(travel, parent, motion, index, least)
 }
 
-// An animation never makes a parent's jump foreseeable, and only a free one makes growth so, beyond
-// the tolerance.
+// An animation never makes a parent's jump foreseeable, though sticking may. Only a free one makes
+// growth so, beyond the tolerance.
 pub spec fn is_foreseen_fairly(
   travel: Travel,
   parent: Travel,
@@ -46,13 +46,10 @@ pub spec fn is_foreseen_fairly(
   index: Int,
   slack: Slack,
 ) -> Bool {
-  is_parent_foreseen =
-    motion.carried(index) is not none and parent.jump == 0 and parent.masked_jump == 0
   growth = motion.frames.growth(index, motion.axis) else 0
-  (if is_parent_foreseen { travel.masked_jump == 0 })
-    and (if motion.is_only_animated(index, slack) {
-      travel.jump + travel.masked_jump == parent.jump + parent.masked_jump
-    })
+  (if motion.is_only_animated(index, slack) {
+    travel.jump == parent.jump or (travel.jump == 0 and motion.may_sit_out(index, parent.jump))
+  })
     and travel.foreseen_growth
       == if motion.is_free(index) or growth.abs() <= motion.tolerance { growth } else { 0 }
 }

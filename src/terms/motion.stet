@@ -62,6 +62,12 @@ pub spec fn Motion.sticking(self, container: Int?, past_fixed: Bool) -> Range {
   own.plus(@sticking(@parent(index), past_fixed))
 }
 
+// Says whether an element is sticky, and enough has scrolled for it to have sat out a distance.
+pub spec fn Motion.may_sit_out(self, index: Int, distance: Int) -> Bool {
+  sticking = @sticking(@parent(index), past_fixed: true)
+  @placement(index) == :sticky and distance.abs() <= sticking.high - sticking.low
+}
+
 // How far an element's parent moved, if that's in both frames. The page never does.
 pub spec fn Motion.carried(self, index: Int) -> Int? {
   parent = @parent(index) else return 0
@@ -110,7 +116,7 @@ pub spec fn Motion.stays_in_parent(self, index: Int) -> Bool {
 // Says whether an element's move is accounted for, whatever its parent did. Staying still always
 // is.
 pub spec fn Motion.is_excused(self, index: Int, slack: Slack) -> Bool {
-  @is_free(index) or @stays_on_screen(index) or @fits_screen(index, slack)
+  @stays_on_screen(index) or (@fits_screen(index, slack) and not @is_free(index))
 }
 
 // Says whether an element's move is accounted for, so long as its parent's is.
@@ -141,6 +147,7 @@ pub spec fn Motion.may_be_anchored(self, container: Int?) -> Bool {
 // Says whether an element's move isn't accounted for, even if its parent's is.
 pub spec fn Motion.strays(self, index: Int, slack: Slack) -> Bool {
   @own_move(index) is not none
+    and not @is_free(index)
     and not @is_excused(index, slack)
     and not @follows_parent(index, slack)
     and not (@is_animated_on_screen(index, slack) and @may_be_anchored(@parent(index)))
@@ -158,12 +165,9 @@ pub spec fn Motion.is_only_animated(self, index: Int, slack: Slack) -> Bool {
   if @stays_on_screen(index) or @placement(index) == :fixed { return false }
   if @is_free(index) { return true }
 
-  is_animated = @steady(index).plus(slack.eased) != Range {}
-  if is_animated {
-    @fits_parent(index, slack)
-  } else {
-    own_move == 0 and @placement(index) == :in_flow
-  }
+  animated = @steady(index).plus(slack.eased)
+  is_animated = animated.low < 0 or animated.high > 0
+  @fits_parent(index, slack) and (is_animated or (own_move == 0 and @placement(index) == :in_flow))
 }
 
 // The furthest each way that an element's eased animations can be taken to have gone. There's no
