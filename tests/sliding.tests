@@ -1,6 +1,6 @@
 // An eased or steady animation excuses its distance, and no more, however that's spread or hidden.
 
-import stability { Animation, Frame, Options, Pace, Point, Recording }
+import stability { Animation, Element, Frame, Options, Pace, Point, Recording }
 import ./helpers { frame, record_wide, shifts_in, wide_row }
 
 fn slide(start: Int, end: Int, dy: Int, pace: Pace = :eased) -> Animation {
@@ -39,4 +39,60 @@ test "and while the browser scrolls to keep its siblings in place" {
   })
 
   expect jumps_in(record_wide(frames, [slide(0, 200, 40)]), tolerance: 1) == [(100, 30)]
+}
+
+type Pixels = Int where 0 <= it <= 9
+type Sway = Int where -9 <= it <= 9
+type Tolerance = Int where 0 <= it <= 2
+
+// A scroll may make up for the card's gain, to the pixel or nearly. The browser's own moves
+// nothing.
+type Scroll = by(Sway) | hiding(Tolerance) | in_place(is_backward: Bool)
+
+// What the card and the text are in: the page, a list that scrolls, or a body in a page that does.
+type Holder = page | list | body
+
+fn held(take page: Frame, holder: Holder) -> Frame {
+  outer = match holder {
+    :page => return page
+    :list => Element { ..wide_row("holder", 0, 0), scroll: page.scroll }
+    :body => wide_row("holder", -page.scroll.y, 0)
+  }
+
+  elements = [outer] + page.elements.map(element => Element { ..element, parent: outer.id })
+  Frame { at: page.at, elements, scroll: if holder == :list { Point {} } else { page.scroll } }
+}
+
+test "a push after a whole slide is found, whatever scrolled during the slide" (
+  steps: [(Pixels, Scroll); 6],
+  holder: Holder,
+  tolerance: Tolerance,
+  is_upward: Bool,
+) {
+  direction = if is_upward { -1 } else { 1 }
+  var frames: List<Frame> = [beside_text(0, 0, 200)], top = 200, scrolled = 0, hidden = 0
+  for (gain, scroll) in steps {
+    distance = match scroll {
+      :by(pixels) => pixels
+      :hiding(off) => direction * gain + off
+      :in_place(_) => 0
+    }
+
+    if scroll is :in_place(is_backward) {
+      hidden += if is_backward { -300 } else { 300 }
+    }
+
+    scrolled += distance
+    top += direction * gain - distance
+    frames.push(Frame {
+      ..beside_text(frames.size, scrolled, top),
+      scroll: Point { y: scrolled + hidden },
+    })
+  }
+
+  last = beside_text(7, scrolled, top + direction * 30)
+  frames.push(Frame { ..last, scroll: frames[6].scroll })
+  whole = slide(0, 7, direction * steps.sum(((gain, _)) => gain))
+  recording = record_wide(frames.map(page => held(page, holder)), [whole])
+  expect jumps_in(recording, tolerance) == [(7, direction * 30)]
 }
