@@ -64,8 +64,11 @@
 - An element that changes its parent is measured against the new one. A new parent hasn't scrolled.
 - A box that was empty has jumped if it's filled somewhere else, so leave out what's hidden.
 - A push in the direction of an eased animation shows up only once the distance has been used up.
-- A move uses up the least of an eased animation that it can have taken. Staying still uses none. A
-  fixed element that fits both the screen and its parent is charged the smaller of the two.
+- A move uses up the least of an eased animation that it can have taken. Staying still uses none,
+  unless the element is in the flow and a sibling went with the scroll. That sibling has to be in
+  view, in the flow and of an unchanged size, with no animation of its own.
+- An element that's fixed, or among contents that were kept in place, may fit both the screen and
+  its parent. It's then charged the smaller of the two.
 - Rounding errors within the tolerance don't add up against an eased animation. One that may have
   gone backward is put back.
 - A change of size within the tolerance makes no press wrong and no flash, but can be a cause.

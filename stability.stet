@@ -129,7 +129,10 @@ pub fn audit(recording: Recording, options: Options = Options {}) -> Report fail
     }
 
     // This is what carries an eased animation's excuse from one frame to the next.
-    invariant every axis: Axis { has_enough_left(timeline, recording, done, axis) }
+    invariant every axis: Axis {
+      has_enough_left(timeline, recording, options.tolerance, done, axis)
+    }
+
     invariant miss_nothing(others + responses, recording, options.tolerance, done + 1)
     invariant every each in unexpected { disturbs_just(each.shift, each.regions, recording) }
     invariant every shift in others + responses {

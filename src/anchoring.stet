@@ -35,6 +35,20 @@ pub fn find_anchored(step: Step, timeline: Timeline, axis: Axis) -> Set<Int?> {
   anchored.difference(carrying)
 }
 
+// Returns the containers in which a child went with the scroll, which shows that their contents
+// weren't kept in place.
+pub fn find_carrying(step: Step, timeline: Timeline, axis: Axis) -> Set<Int?> {
+  var carrying = Set<Int?>()
+  for index, parent in step.after.parents {
+    if ride_of(step, index, axis) != :went_along or carrying.has(parent) { continue }
+    if not timeline.is_animating(step.after.element(index).id, step.period()) {
+      carrying.add(parent)
+    }
+  }
+
+  carrying
+}
+
 // What an element in view did when its container's move or scroll was due to carry it.
 type Ride = stayed | went_along
 
@@ -44,13 +58,17 @@ fn ride_of(step: Step, index: Int, axis: Axis) -> Ride? {
   was = step.before.element(try step.old_indexes[index]).rect.region().along(axis)
   now = step.after.element(index).rect.region().along(axis)
   due = try due_in(step, step.after.parents[index], axis)
-  if due.abs() <= step.tolerance { return none }
-
   moved = now.start - was.start
-  if moved.abs() <= step.tolerance { return :stayed }
 
   // One that changed size may be what the scroll makes up for.
   is_same_size = (now.size() - was.size()).abs() <= step.tolerance
+  if due.abs() <= step.tolerance {
+    // Rounding could be behind anything else that it does in so short a scroll.
+    return if is_same_size and moved == due and due != 0 { :went_along } else { none }
+  }
+
+  if moved.abs() <= step.tolerance { return :stayed }
+
   if is_same_size and (moved - due).abs() <= step.tolerance { :went_along } else { none }
 }
 

@@ -1,7 +1,7 @@
 // Compares a frame with the one before it, and splits each element's movement into the part that
 // was expected and the part that wasn't.
 
-import ./anchoring { find_anchored }
+import ./anchoring { find_anchored, find_carrying }
 import ./geometry { Axis, Length, Offset, Point, Region }
 import ./recording { Animation, Frame, Placement }
 import ./scene { Scene }
@@ -285,16 +285,12 @@ fn Surroundings.scrolled(self, distance: Int) -> Surroundings {
   }
 }
 
-// Returns how far an element's eased animations may have taken it, if it moved in these
-// surroundings. What stays still, on the screen or in its parent, needs no animation to explain it.
-fn Surroundings.eased_part(self, moved: Int, scheduled: Leeway, tolerance: Length) -> Leeway {
-  inside = moved - @parent.moved
-  others = @leeway.plus(scheduled)
-  var part = Leeway { low: inside - others.high, high: inside - others.low }
-  if moved.abs() <= tolerance { part = part.joined_with(Leeway.exactly(moved)) }
-  if inside.abs() <= tolerance { part = part.joined_with(Leeway.exactly(inside)) }
-  part
+fn Surroundings.for_placement(self, placement: Placement) -> Surroundings {
+  if placement == :sticky { Surroundings { ..self, leeway: @leeway.plus(@sticking) } } else { self }
 }
+
+// What an element's siblings show of the scrolling around them.
+type Siblings = kept_in_place | went_along | unknown
 
 fn Step.travels(self, axis: Axis, anchored: Set<Int?>, edit timeline: Timeline) -> List<Travel> {
   spec motion = @motion(old timeline.declared, axis)
@@ -310,6 +306,7 @@ fn Step.travels(self, axis: Axis, anchored: Set<Int?>, edit timeline: Timeline) 
 
   period = @period()
   page = Surroundings {}.scrolled(axis.of(@page_scrolled().x, @page_scrolled().y))
+  carrying = if timeline.is_empty() { Set<Int?>() } else { find_carrying(self, timeline, axis) }
   var travels = List<Travel>(), insides = List<Surroundings>()
   travels.reserve(@after.size())
   insides.reserve(@after.size())
@@ -340,8 +337,17 @@ fn Step.travels(self, axis: Axis, anchored: Set<Int?>, edit timeline: Timeline) 
     prove timeline.remainders(element.id, axis) == (old timeline).remainders(element.id, axis)
 
     // With no scrolling around them, what stayed still did so by chance.
-    is_anchored = around.sticking != Leeway {} and anchored.has(@after.parents[index])
-    measure = @measure(index, axis, around, is_anchored, allowance, proof_only(timeline.declared))
+    siblings: Siblings = if around.sticking == Leeway {} {
+      :unknown
+    } else if anchored.has(@after.parents[index]) {
+      :kept_in_place
+    } else if allowance.has_eased and carrying.has(@after.parents[index]) {
+      :went_along
+    } else {
+      :unknown
+    }
+
+    measure = @measure(index, axis, around, siblings, allowance, proof_only(timeline.declared))
     if allowance.has_eased {
       timeline.use_up(element.id, period, axis, measure.eased, @tolerance)
     }
@@ -366,13 +372,13 @@ fn Step.measure(
   index: Int,
   axis: Axis,
   outer: Surroundings,
-  is_anchored: Bool,
+  siblings: Siblings,
   allowance: Allowance,
   declared: ProofOnly<List<Animation>>,
 ) -> Measure {
   spec motion = @motion(declared, axis)
   proved require outer.is_inside(motion.parent(index), outer.parent, motion)
-  proved require if is_anchored { motion.may_be_anchored(motion.parent(index)) }
+  proved require if siblings == :kept_in_place { motion.may_be_anchored(motion.parent(index)) }
   proved require allowance.is_free == motion.span().has_free(motion.own_animations(index))
   proved require allowance.is_free or allowance.scheduled.range() == motion.steady(index)
   claim is_judged(result.travel, outer.parent, motion, index, allowance.eased.range())
@@ -395,8 +401,7 @@ fn Step.measure(
   is_fixed = placement == :fixed
   is_free = outer.is_free or allowance.is_free
   animated = allowance.scheduled.plus(allowance.eased)
-  var around = outer
-  if placement == :sticky { around.leeway = around.leeway.plus(around.sticking) }
+  var around = outer.for_placement(placement)
 
   // Where an eased animation can't be measured, a rounding error may have gone either way.
   var eased = Leeway { low: -@tolerance, high: @tolerance }
@@ -413,7 +418,7 @@ fn Step.measure(
   if is_fixed and not @goes_with_parent(around, moved, animated) { around = Surroundings {} }
 
   // Among neighbors that were kept in place, what left its parent is measured against the screen.
-  if is_anchored and not is_free and not @fits_in(around, moved, animated) {
+  if siblings == :kept_in_place and not is_free and not @fits_in(around, moved, animated) {
     around = Surroundings { sticking: around.sticking }
   }
 
@@ -450,22 +455,42 @@ fn Step.measure(
   }
 
   if allowance.has_eased and not is_free {
-    eased = around.eased_part(moved, allowance.scheduled, @tolerance)
-
-    // One that may have been kept in place, or a fixed one that fits the screen, may have gone with
-    // its parent all the same.
-    in_parent = outer.eased_part(moved, allowance.scheduled, @tolerance)
-    if is_anchored {
-      eased =
-        Surroundings {}.eased_part(moved, allowance.scheduled, @tolerance).joined_with(in_parent)
-    } else if is_fixed and @fits_in(outer, moved, animated) {
-      eased = eased.joined_with(in_parent)
-    }
+    eased = @own_move(moved, placement, outer, siblings, animated).minus(allowance.scheduled)
   }
 
   scrolled = @scrolled_inside(index)
   inside = Surroundings { parent: travel, sticking: around.sticking, is_free }
   Measure { travel, inside: inside.scrolled(axis.of(scrolled.x, scrolled.y)), eased }
+}
+
+// Returns how far an element may have gone by itself, whichever way its move is read.
+fn Step.own_move(
+  self,
+  moved: Int,
+  placement: Placement,
+  outer: Surroundings,
+  siblings: Siblings,
+  animated: Leeway,
+) -> Leeway {
+  inside = moved - outer.parent.moved
+  on_screen = Leeway.exactly(moved)
+  var own = Leeway.exactly(inside).minus(outer.for_placement(placement).leeway)
+
+  // One that's fixed, or may have been kept in place, may have gone with its parent all the same.
+  if placement == :fixed or siblings == :kept_in_place {
+    if animated.minus(own).excess(0).abs() > @tolerance {
+      own = on_screen
+    } else if animated.excess(moved).abs() <= @tolerance {
+      own = own.joined_with(on_screen)
+    }
+  }
+
+  if placement == :in_flow and siblings == :went_along { return own }
+
+  // What stays still, on the screen or in its parent, needs no animation to explain it.
+  if moved.abs() <= @tolerance { own = own.joined_with(on_screen) }
+  if inside.abs() <= @tolerance { own = own.joined_with(Leeway.exactly(inside)) }
+  own
 }
 
 // A script may pin or release a header partway through a scroll, which is what a sticky one does.

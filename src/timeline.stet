@@ -86,6 +86,8 @@ pub fn Timeline.new(animations: [Animation]) -> Timeline fails InvalidRecording 
   Timeline { runs, declared: proof_only(animations) }
 }
 
+pub fn Timeline.is_empty(self) -> Bool { @runs.is_empty() }
+
 // An animation that starts just as the period ends counts too, though it has moved nothing yet.
 pub fn Timeline.is_animating(self, element: Str, period: Period) -> Bool {
   @runs.get(element) is some(runs)

@@ -19,6 +19,10 @@ pub fn Leeway.plus(self, other: Leeway) -> Leeway {
   Leeway { low: @low + other.low, high: @high + other.high }
 }
 
+pub fn Leeway.minus(self, other: Leeway) -> Leeway {
+  Leeway { low: @low - other.high, high: @high - other.low }
+}
+
 pub fn Leeway.width(self) -> Int { @high - @low }
 
 // Allows what either one does, and all that's between them.

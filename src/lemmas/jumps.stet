@@ -14,10 +14,16 @@ import ../timeline { Timeline }
 import ../travel { Travel }
 
 // Says whether a timeline has at least what's surely left by the frame whose index is `at`.
-pub spec fn has_enough_left(timeline: Timeline, recording: Recording, at: Int, axis: Axis) -> Bool {
+pub spec fn has_enough_left(
+  timeline: Timeline,
+  recording: Recording,
+  tolerance: Int,
+  at: Int,
+  axis: Axis,
+) -> Bool {
   timeline.declared == recording.animations and every id: Text {
     every each in timeline.remainders(id, axis) {
-      up_to(each.left).has(least_left(each.animation, recording, at, axis), 0)
+      up_to(each.left).has(least_left(each.animation, recording, tolerance, at, axis), 0)
     }
   }
 }
@@ -48,10 +54,12 @@ pub proof fn step_is_read_right(
 ) {
   require 1 <= at < recording.frames.size and step.after.viewport == recording.viewport
   require step.before.frame == recording.frames[at - 1] and step.after.frame == recording.frames[at]
-  require every axis: Axis { has_enough_left(was, recording, at - 1, axis) },
+  require every axis: Axis {
+    has_enough_left(was, recording, step.tolerance, at - 1, axis)
+  },
     step.is_made_from(was, now)
   claim is_read_right(step, recording, at)
-  claim every axis: Axis { has_enough_left(now, recording, at, axis) } by {
+  claim every axis: Axis { has_enough_left(now, recording, step.tolerance, at, axis) } by {
     keeps_enough_left(was, now, Reading { recording, tolerance: step.tolerance, at, axis })
   }
 
@@ -107,15 +115,17 @@ pub proof fn shift_is_told(
 }
 
 pub proof fn keeps_enough_left(was: Timeline, now: Timeline, reading: Reading) {
-  require has_enough_left(was, reading.recording, reading.at - 1, reading.axis)
+  require has_enough_left(was, reading.recording, reading.tolerance, reading.at - 1, reading.axis)
   require now.declared == was.declared
   require is_spent(was, now, reading.motion(), reading.motion().frames.after.elements.size)
-  claim has_enough_left(now, reading.recording, reading.at, reading.axis)
+  claim has_enough_left(now, reading.recording, reading.tolerance, reading.at, reading.axis)
 
   prove every id: Text {
     every each in now.remainders(id, reading.axis) {
-      up_to(each.left)
-        .has(least_left(each.animation, reading.recording, reading.at, reading.axis), 0)
+      up_to(each.left).has(
+        least_left(each.animation, reading.recording, reading.tolerance, reading.at, reading.axis),
+        0,
+      )
     }
   } by {
     was.has_declared(id, reading.axis)
@@ -129,7 +139,13 @@ pub spec fn agrees_with(travels: [Travel], reading: Reading, index: Int) -> Bool
 }
 
 pub proof fn jumps_agree(travels: [Travel], timeline: Timeline, reading: Reading, index: Int) {
-  require has_enough_left(timeline, reading.recording, reading.at - 1, reading.axis)
+  require has_enough_left(
+    timeline,
+    reading.recording,
+    reading.tolerance,
+    reading.at - 1,
+    reading.axis,
+  )
   require are_judged(travels, reading.motion(), timeline),
     are_sound(travels, reading.motion().frames, reading.axis),
     0 <= index < travels.size,
@@ -151,7 +167,13 @@ pub proof fn jumps_agree(travels: [Travel], timeline: Timeline, reading: Reading
 proof fn slack_is_between(timeline: Timeline, reading: Reading, index: Int) {
   spec motion = reading.motion()
 
-  require has_enough_left(timeline, reading.recording, reading.at - 1, reading.axis)
+  require has_enough_left(
+    timeline,
+    reading.recording,
+    reading.tolerance,
+    reading.at - 1,
+    reading.axis,
+  )
   require 0 <= index < motion.frames.after.elements.size
 
   spec id = motion.frames.after.elements[index].id
@@ -169,11 +191,17 @@ proof fn slack_is_between(timeline: Timeline, reading: Reading, index: Int) {
   permutation_sum(
     running,
     own,
-    a => span.eased_part(a, least_left(a, reading.recording, reading.at - 1, reading.axis)).low,
+    a => span.eased_part(
+      a,
+      least_left(a, reading.recording, reading.tolerance, reading.at - 1, reading.axis),
+    ).low,
   )
   permutation_sum(
     running,
     own,
-    a => span.eased_part(a, least_left(a, reading.recording, reading.at - 1, reading.axis)).high,
+    a => span.eased_part(
+      a,
+      least_left(a, reading.recording, reading.tolerance, reading.at - 1, reading.axis),
+    ).high,
   )
 }

@@ -49,20 +49,26 @@ pub spec fn Reading.most_slack(self, index: Int) -> Slack {
 pub spec fn Reading.least_slack(self, index: Int) -> Slack {
   remainders = @motion().own_animations(index).map(animation => Remainder {
     animation,
-    left: least_left(animation, @recording, @at - 1, @axis),
+    left: least_left(animation, @recording, @tolerance, @at - 1, @axis),
   })
 
   Slack { eased: @motion().span().eased(remainders), past_fixed: false }
 }
 
 // The least that an eased animation has left by the frame whose index is `at`.
-pub spec fn least_left(animation: Animation, recording: Recording, at: Int, axis: Axis) -> Int {
+pub spec fn least_left(
+  animation: Animation,
+  recording: Recording,
+  tolerance: Int,
+  at: Int,
+  axis: Axis,
+) -> Int {
   decreases at
 
   if not (1 <= at < recording.frames.size) { return distance_of(animation, axis) }
 
-  left = least_left(animation, recording, at - 1, axis)
-  motion = Reading { recording, tolerance: 0, at, axis }.motion()
+  left = least_left(animation, recording, tolerance, at - 1, axis)
+  motion = Reading { recording, tolerance, at, axis }.motion()
   index = index_of(motion.frames.after, animation.element) else return left
   motion.span().left_after(animation, left, motion.eased_move(index))
 }

@@ -175,7 +175,8 @@ pub spec fn Motion.is_only_animated(self, index: Int, slack: Slack) -> Bool {
 pub spec fn Motion.eased_move(self, index: Int) -> Range? {
   moved = @moved(index) else return Range {}
   own_move = try @own_move(index)
-  other_move = if @placement(index) == :fixed { moved } else { own_move }
+  is_on_screen = @placement(index) == :fixed or @may_be_anchored(@parent(index))
+  other_move = if is_on_screen { moved } else { own_move }
   Range {
     low: min(own_move, other_move) - @steady(index).low,
     high: max(own_move, other_move) - @steady(index).high,
