@@ -1,6 +1,6 @@
 // An eased or steady animation excuses its distance, and no more, however that's spread or hidden.
 
-import stability { Animation, Element, Frame, Options, Pace, Point, Recording }
+import stability { Animation, Element, Frame, Options, Pace, Point, Recording, audit }
 import ./helpers { frame, record_wide, shifts_in, wide_row }
 
 fn slide(start: Int, end: Int, dy: Int, pace: Pace = :eased) -> Animation {
@@ -12,6 +12,54 @@ fn jumps_in(recording: Recording, tolerance: Int) -> List<(Int, Int)> {
   shifts_in(recording, Options { tolerance }).flat_map(shift => {
     shift.jumps.filter(jump => jump.element == "card").map(jump => (shift.at, jump.by.y))
   })
+}
+
+// The card goes down by a pixel in each of 60 frames, and is pushed as well in the tenth.
+fn creeping(push: Int) -> List<Frame> {
+  List.filled_by(61, k => frame(16 * k, [
+    wide_row("card", 100 + k + if k < 10 { 0 } else { push }, 60),
+  ]))
+}
+
+test "a slow slide that goes its distance is stable" {
+  expect audit(record_wide(creeping(push: 0), [slide(0, 960, 60)]), Options { tolerance: 1 })
+    .is_stable()
+}
+
+test "small moves beyond an animation's distance add up" {
+  (push, dy, pace, tolerance, beyond) =
+    each((20, 60, Pace.eased, 1, 20), (0, 30, Pace.steady, 0, 30))
+  recording = record_wide(creeping(push), [slide(0, 960, dy, pace)])
+  [episode] = audit(recording, Options { tolerance }).episodes else panic("one episode")
+  expect episode.causes.map(cause => cause.element) == ["card"]
+  expect jumps_in(recording, tolerance).sum(((_, by)) => by) == beyond
+}
+
+test "they carry what's inside the element, though that moves as little" {
+  frames = creeping(push: 20).map(page => {
+    top = page.elements[0].rect.y
+    frame(page.at, [wide_row("wrap", top, 0), wide_row("card", top, 60, "wrap")])
+  })
+
+  recording = record_wide(frames, [Animation { ..slide(0, 960, 60), element: "wrap" }])
+  expect jumps_in(recording, tolerance: 1).sum(((_, by)) => by) == 20
+}
+
+// The card is at each of these tops in turn, 10 ms apart.
+fn jumps_of(tops: [Int], take animations: List<Animation>, tolerance: Int) -> List<(Int, Int)> {
+  frames = List.filled_by(tops.size, at => frame(10 * at, [wide_row("card", tops[at], 60)]))
+  jumps_in(record_wide(frames, animations), tolerance)
+}
+
+test "the count starts again after each such jump, and when the animations stop" {
+  expect jumps_of([0, 30, 29, 28, 27, 26], [slide(0, 50, 60)], tolerance: 1) == [(30, -2), (50, -2)]
+  expect jumps_of([0, 6, 7, 13], [slide(0, 10, 5), slide(20, 30, 5)], tolerance: 1) == []
+  expect jumps_of([0, 6, 12], [slide(0, 10, 5), slide(10, 20, 5)], tolerance: 1) == [(20, 2)]
+}
+
+test "what may have been rounding isn't given back to a slide over and over" {
+  tops = List.filled_by(12, at => if at == 0 { 0 } else { 50 }) + [60]
+  expect jumps_of(tops, [slide(0, 120, 50), slide(10, 110, 0, :free)], tolerance: 1) == [(120, 9)]
 }
 
 // The text is at its place on the page, and the card at a place on the screen.
