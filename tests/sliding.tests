@@ -144,3 +144,113 @@ test "a push after a whole slide is found, whatever scrolled during the slide" (
   recording = record_wide(frames.map(page => held(page, holder)), [whole])
   expect jumps_in(recording, tolerance) == [(7, direction * 30)]
 }
+
+type Move = Int where -3 <= it <= 3
+type Times = Int where 1 <= it <= 12
+type Distance = Int where -40 <= it <= 40
+
+// Each few moves are made several times over, so that small ones have time to add up.
+test "animations excuse no more than their distances, and one frame's allowance for rounding" (
+  spells: [([Move; 2], Times); 4],
+  drawn: List<(Distance, Bool)>,
+  first: (Distance, Bool),
+  tolerance: Tolerance,
+) {
+  var tops: List<Int> = [360]
+  for (moves, times) in spells {
+    for at in 0..2 * times { tops.push(try tops.last() + moves[at % 2]) }
+  }
+
+  slides = ([first] + drawn.first_items(2)).map(
+    ((dy, is_steady)) => slide(
+      0,
+      10 * (tops.size - 1),
+      dy,
+      if is_steady { :steady } else { :eased },
+    )
+  )
+
+  // A steady one may be rounded at each end of a frame.
+  allowance = tolerance + 2 * slides.count(each => each.pace == :steady)
+  jumps = jumps_of(tops, slides, tolerance)
+  for at, top in tops {
+    excused = top - tops[0] - jumps.sum(((time, by)) => if time <= 10 * at { by } else { 0 })
+    expect excused <= slides.sum(each => max(each.dy, 0)) + allowance
+    expect excused >= slides.sum(each => min(each.dy, 0)) - allowance
+  }
+}
+
+// Positions are in hundredths of a pixel until they're recorded.
+type Fraction = Int where 0 <= it < 100
+type When = Int where 0 <= it <= 80
+type Curve = steady | linear | speeding_up | slowing_down | stepping
+
+data Glide { start: When, length: When, distance: Distance, curve: Curve }
+
+fn Glide.declared(self, element: Str) -> Animation {
+  pace: Pace = if @curve == :steady { :steady } else { :eased }
+  Animation { element, start: @start, end: @start + @length, dy: @distance, pace }
+}
+
+fn Glide.gone(self, at: Int) -> Int {
+  whole = 100 * @distance
+  if at >= @start + @length { return whole }
+
+  done = max(at - @start, 0)
+  match @curve {
+    :steady | :linear => whole * done / max(@length, 1)
+    :speeding_up => whole * done * done / max(@length * @length, 1)
+    :slowing_down => whole * done * (2 * @length - done) / max(@length * @length, 1)
+    :stepping => whole * (done - done % 7) / max(@length, 1)
+  }
+}
+
+fn rounded(position: Int) -> Int { (position + 50).floor_div(100) }
+
+type Speed = Int where -250 <= it <= 250
+
+test "a screen that does what's declared has no shift, however slow or long its animations are" (
+  own: List<Glide>,
+  outer: Glide,
+  fractions: [Fraction; 4],
+  scrolling: Speed?,
+  has_text: Bool,
+) {
+  glides = own.first_items(3)
+  frames = List.filled_by(162, at => {
+    scroll = fractions[0] + at * (scrolling else 0)
+    panel = 30000 + fractions[1] + outer.gone(at) - scroll
+    card = panel + fractions[2] + glides.sum(glide => glide.gone(at))
+    elements: List<Element> = [
+      wide_row("panel", rounded(panel), 200),
+      wide_row("card", rounded(card), 60, "panel"),
+      wide_row("text", rounded(panel + fractions[3]), 60, "panel"),
+    ]
+
+    frame(at, copy elements[..if has_text { 3 } else { 2 }], rounded(scroll))
+  })
+
+  animations = glides.map(glide => glide.declared("card")) + [outer.declared("panel")]
+  expect shifts_in(record_wide(frames, animations), Options { tolerance: 1 }) == []
+}
+
+test "nor has a steady one that's rounded either way in each frame, and one push is one jump" (
+  distance: Distance,
+  is_up: [Bool; 30],
+  push: (When, Move),
+) {
+  steady = [slide(0, 290, distance, :steady)]
+  tops = List.filled_by(30, at => {
+    100 + if is_up[at] { (distance * at).ceil_div(29) } else { (distance * at).floor_div(29) }
+  })
+
+  expect jumps_of(tops, steady, tolerance: 0) == []
+
+  (when, by) = (push.0 % 29 + 1, 10 * push.1)
+  pushed = List.filled_by(30, at => tops[at] + if at < when { 0 } else { by })
+  jumps = jumps_of(pushed, steady, tolerance: 0)
+  expect jumps.size == Int(by != 0)
+  expect jumps.all(
+    ((at, found)) => at == 10 * when and by.abs() - 2 <= found * by.sign() <= by.abs()
+  )
+}
