@@ -22,10 +22,9 @@
 - **Should a recording say how much of a scroll was the browser's own?** One that keeps the screen
   in place is recognized by what stays still. If the person scrolls in the same frame, nothing does,
   and all that's in view is said to jump. The alternative is a new field in a frame.
-- **Should small moves add up?** Each is judged by itself, inside its parent. With a tolerance of 1,
-  a creep of 1 px a frame is never a shift, and nor is a jump of 30 px that's made of 1 px in each
-  of 30 nested boxes. A steady animation's rounding can excuse such a creep with no tolerance. The
-  alternative is to report the sum, though no one frame or element is to blame for it.
+- **Should small moves add up outside an element's own animations?** With a tolerance of 1, a creep
+  of 1 px a frame is never a shift there, and nor is a jump of 30 px that's made of 1 px in each of
+  30 nested boxes.
 
 ## Rules that must always hold
 1. Movement that my scrolling or my declared animations fully explain is never called a shift. An
@@ -38,6 +37,10 @@
    declared.
 7. A recording that contradicts itself is refused with the reason, and never half audited.
 8. A declared animation never hides a press that an undeclared change sent to the wrong element.
+9. An eased or steady animation never excuses more than its distance, apart from one frame's
+   allowance for rounding.
+10. A screen that does only what I declared, rounded within the tolerance, has no shift, however
+    slow or long its animations are.
 
 ## Other rules that a user would notice
 - Shifts are nearby if they're close in time, however far apart they are on the screen.
@@ -70,7 +73,15 @@
 - An element that's fixed, or among contents that were kept in place, may fit both the screen and
   its parent. It's then charged the smaller of the two.
 - Rounding errors within the tolerance don't add up against an eased animation. One that may have
-  gone backward is put back.
+  gone backward is put back, but only once until it's used again.
+- While an element's own eased or steady animations run, the small moves that are let pass add up,
+  along both axes and in both directions. When their sum passes what one frame is allowed, it's a
+  jump in that frame, and the count starts again. It also does after a frame in which none runs, or
+  the element is free or missing.
+- One frame is allowed the tolerance, and a steady animation's rounding at each of its ends.
+- Such a sum is only reported in a frame in which the element moves, on the screen and in its
+  parent. It carries the descendants that move with it, however little that is. A steady animation
+  that stands still is only behind by its rounding.
 - A change of size within the tolerance makes no press wrong and no flash, but can be a cause.
 - An animation may name an element that's in no frame.
 - Boxes may be transparent, so one that's behind another still counts as visible.

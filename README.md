@@ -103,19 +103,22 @@ The claims are in stability.stet, and the terms that they use are in src/terms/.
   reason given is true of it. A refusal comes with no report.
 - **No false shifts.** No jump is reported along an axis on which the element's move is explained,
   to within the tolerance, by scrolling, sticking, being fixed, or its own and its ancestors'
-  animations. An animation explains a move inside the parent, never the parent's jump. The proof credits an eased animation with its distance less every earlier move that it
-  could have made. That it gets no less than its due is only tested when eased animations overlap,
-  positions are rounded, or its element is sticky or fixed. So is a move inside a parent that's new,
-  and an animated one while the browser scrolls to keep the screen in place.
+  animations. An animation explains a move inside the parent, never the parent's jump. While an
+  eased or steady animation runs on the element or an ancestor, that's only proved of frames in
+  which it fits with no rounding. That rounding errors never add up to a shift is only tested. The
+  proof credits an eased animation with its distance less every earlier move that it could have
+  made. That it gets no less than its due is only tested when eased animations overlap, or its
+  element is sticky or fixed. So is a move inside a parent that's new, and an animated one while the
+  browser scrolls to keep the screen in place.
 - **No missed jumps.** An element is reported if it ends up in view, its parent's move is explained,
   and its own is beyond all of that by more than the tolerance, unless it stayed that near to still
   on the screen or in its parent. So is a descendant in the flow that it carries into view, even
   while that's animated. The proof allows an eased animation any part of its distance in every
   frame. It also allows a move that's all animation on the screen, if a sibling in the flow stayed
   still through a scroll that was due to move it. The audit allows less in both cases, but that's
-  only tested. So are a jump out of view, a jump inside a parent that's new or has jumped, and the
-  size of a jump. Each frame and each parent is taken by itself, so nothing is proved of small moves
-  that add up.
+  only tested. So are a jump out of view, a jump inside a parent that's new, has jumped or needed
+  such rounding, and the size of a jump. That small moves add up, so that an animation excuses no
+  more than its distance, is only tested too.
 - **Areas.** A shift's area is exactly the number of pixels in which its elements show, or would
   have shown without their reported jumps, after clipping. An episode's counts each of its shifts'
   pixels once. Where an ancestor that's gone would have clipped them is only tested.
@@ -132,7 +135,8 @@ The claims are in stability.stet, and the terms that they use are in src/terms/.
 
 That no animation hides a wrong press is proved in parts:
 - In each step, an element in the flow that moves beyond the tolerance, and does only what's
-  declared inside a parent that isn't new, is as far from where it was foreseen as its parent is.
+  declared inside a parent that isn't new, is as far from where it was foreseen as its parent is,
+  or further if its small moves have added up.
   Only a free animation makes a change of size beyond the tolerance foreseen.
 - A press's expected boxes get just the foreseen moves and growth, while their elements are there.
 - A press is judged wrong if those boxes give it a target, and it reaches something else.
@@ -147,6 +151,7 @@ which a jump or a wrong press is missed, or a good press is called wrong.
 | tests/pushes.tests | One push on a page that scrolls, sticks, slides and zooms over several frames, with or without rounding errors |
 | tests/aiming.tests | Presses all over every frame of such a page, compared with a copy that got only the declared changes |
 | tests/anchoring.tests | A scroll that keeps such a page in place, compared with the page that didn't need one |
+| tests/sliding.tests | Long runs of small moves against animations, slides that scrolls hide, and slow animations that are rounded from fractions |
 | tests/simulated.tests | Several pushes at once, whose pixels are counted one by one |
 | tests/blaming.tests | Laid-out columns and rows, in which the changes that pushed something are known |
 | tests/blinking.tests | Boxes that come and go, compared with a plain model of flashes |

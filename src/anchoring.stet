@@ -28,6 +28,7 @@ pub fn find_anchored(step: Step, timeline: Timeline, axis: Axis) -> Set<Int?> {
 
     match ride_of(step, index, axis) else continue {
       :stayed => anchored.add(parent)
+      :lingered => {}
       :went_along => carrying.add(parent)
     }
   }
@@ -35,22 +36,24 @@ pub fn find_anchored(step: Step, timeline: Timeline, axis: Axis) -> Set<Int?> {
   anchored.difference(carrying)
 }
 
-// Returns the containers in which a child went with the scroll, which shows that their contents
-// weren't kept in place.
-pub fn find_carrying(step: Step, timeline: Timeline, axis: Axis) -> Set<Int?> {
-  var carrying = Set<Int?>()
+// Returns what each container's children show of a scroll. One that went with it shows that they
+// weren't kept in place, whatever the others did.
+pub fn find_rides(step: Step, timeline: Timeline, axis: Axis) -> Map<Int?, Ride> {
+  var rides = Map<Int?, Ride>()
   for index, parent in step.after.parents {
-    if ride_of(step, index, axis) != :went_along or carrying.has(parent) { continue }
+    ride = ride_of(step, index, axis) else continue
+    if rides.get(parent) == :went_along { continue }
     if not timeline.is_animating(step.after.element(index).id, step.period()) {
-      carrying.add(parent)
+      rides[parent] = ride
     }
   }
 
-  carrying
+  rides
 }
 
-// What an element in view did when its container's move or scroll was due to carry it.
-type Ride = stayed | went_along
+// What an element in view did when its container's move or scroll was due to carry it. It lingered
+// if it stayed still when that was within the tolerance.
+pub type Ride = stayed | lingered | went_along
 
 fn ride_of(step: Step, index: Int, axis: Axis) -> Ride? {
   if step.after.visible[index].is_empty() or step.placement(index) != :in_flow { return none }
@@ -63,8 +66,15 @@ fn ride_of(step: Step, index: Int, axis: Axis) -> Ride? {
   // One that changed size may be what the scroll makes up for.
   is_same_size = (now.size() - was.size()).abs() <= step.tolerance
   if due.abs() <= step.tolerance {
-    // Rounding could be behind anything else that it does in so short a scroll.
-    return if is_same_size and moved == due and due != 0 { :went_along } else { none }
+    if due == 0 { return none }
+
+    return if moved == 0 {
+      :lingered
+    } else if is_same_size and moved == due {
+      :went_along
+    } else {
+      none
+    }
   }
 
   if moved.abs() <= step.tolerance { return :stayed }

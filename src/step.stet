@@ -1,17 +1,18 @@
 // Compares a frame with the one before it, and splits each element's movement into the part that
 // was expected and the part that wasn't.
 
-import ./anchoring { find_anchored, find_carrying }
+import ./anchoring { Ride, find_anchored, find_rides }
 import ./geometry { Axis, Length, Offset, Point, Region }
 import ./recording { Animation, Frame, Placement }
 import ./scene { Scene }
+import ./tally { Stride, is_fair }
 import ./terms/animations { Range }
 import ./terms/disturbance { Comparison }
 import ./terms/frames { Pair, index_of }
 import ./terms/judgment { are_judged, is_judged, is_spent }
 import ./terms/motion { Motion }
 import ./timeline { Allowance, Period, Timeline }
-import ./travel { Leeway, Travel, judge }
+import ./travel { Leeway, Travel, judge, smaller }
 
 // An index is into `after`, unless it's called an old index.
 pub type Step {
@@ -289,9 +290,6 @@ fn Surroundings.for_placement(self, placement: Placement) -> Surroundings {
   if placement == :sticky { Surroundings { ..self, leeway: @leeway.plus(@sticking) } } else { self }
 }
 
-// What an element's siblings show of the scrolling around them.
-type Siblings = kept_in_place | went_along | unknown
-
 fn Step.travels(self, axis: Axis, anchored: Set<Int?>, edit timeline: Timeline) -> List<Travel> {
   spec motion = @motion(old timeline.declared, axis)
   proved require every container in anchored { motion.leaves_a_child_behind(container) }
@@ -306,7 +304,7 @@ fn Step.travels(self, axis: Axis, anchored: Set<Int?>, edit timeline: Timeline) 
 
   period = @period()
   page = Surroundings {}.scrolled(axis.of(@page_scrolled().x, @page_scrolled().y))
-  carrying = if timeline.is_empty() { Set<Int?>() } else { find_carrying(self, timeline, axis) }
+  rides = if timeline.is_empty() { Map<Int?, Ride>() } else { find_rides(self, timeline, axis) }
   var travels = List<Travel>(), insides = List<Surroundings>()
   travels.reserve(@after.size())
   insides.reserve(@after.size())
@@ -337,21 +335,22 @@ fn Step.travels(self, axis: Axis, anchored: Set<Int?>, edit timeline: Timeline) 
     prove timeline.remainders(element.id, axis) == (old timeline).remainders(element.id, axis)
 
     // With no scrolling around them, what stayed still did so by chance.
-    siblings: Siblings = if around.sticking == Leeway {} {
-      :unknown
-    } else if anchored.has(@after.parents[index]) {
-      :kept_in_place
-    } else if allowance.has_eased and carrying.has(@after.parents[index]) {
-      :went_along
+    is_scrolled = around.sticking != Leeway {}
+    is_anchored = is_scrolled and anchored.has(@after.parents[index])
+    siblings = if is_scrolled and allowance.has_slide {
+      rides.get(@after.parents[index])
     } else {
-      :unknown
+      none
     }
 
-    measure = @measure(index, axis, around, siblings, allowance, proof_only(timeline.declared))
-    if allowance.has_eased {
-      timeline.use_up(element.id, period, axis, measure.eased, @tolerance)
+    var measure =
+      @measure(index, axis, around, is_anchored, siblings, allowance, proof_only(timeline.declared))
+    spec measured = measure
+    if allowance.has_slide {
+      measure.add_jump(timeline.use_up(element.id, period, axis, measure.stride, @tolerance))
     }
 
+    prove measured.may_end_as(measure.travel, @tolerance)
     travels.push(measure.travel)
     insides.push(measure.inside)
   }
@@ -363,8 +362,23 @@ data Measure {
   travel: Travel,
   // How the element's children are expected to move.
   inside: Surroundings,
-  // How far its eased animations may have taken it.
-  eased: Leeway,
+  // What it did, if it has an eased or a steady animation and could be measured against that.
+  stride: Stride? = none,
+}
+
+// Says whether a travel is this one, with any jump that the element's small moves may add up to.
+spec fn Measure.may_end_as(self, travel: Travel, tolerance: Int) -> Bool {
+  added = travel.jump - @travel.jump
+  is_fair(added, @stride, tolerance)
+    and travel.own_jump == @travel.own_jump + added
+    and (travel.moved, travel.foreseen_growth) == (@travel.moved, @travel.foreseen_growth)
+}
+
+fn Measure.add_jump(edit self, distance: Int) {
+  if distance == 0 { return }
+
+  @travel = @travel.with_own_jump(distance)
+  @inside.parent = @travel
 }
 
 fn Step.measure(
@@ -372,29 +386,36 @@ fn Step.measure(
   index: Int,
   axis: Axis,
   outer: Surroundings,
-  siblings: Siblings,
+  is_anchored: Bool,
+  siblings: Ride?,
   allowance: Allowance,
   declared: ProofOnly<List<Animation>>,
 ) -> Measure {
   spec motion = @motion(declared, axis)
   proved require outer.is_inside(motion.parent(index), outer.parent, motion)
-  proved require if siblings == :kept_in_place { motion.may_be_anchored(motion.parent(index)) }
+  proved require if is_anchored { motion.may_be_anchored(motion.parent(index)) }
   proved require allowance.is_free == motion.span().has_free(motion.own_animations(index))
+  proved require allowance.has_slide == motion.slides(index)
   proved require allowance.is_free or allowance.scheduled.range() == motion.steady(index)
-  claim is_judged(result.travel, outer.parent, motion, index, allowance.eased.range())
+  claim every travel: Travel {
+    if result.may_end_as(travel, @tolerance) {
+      is_judged(travel, outer.parent, motion, index, allowance.eased.range())
+        and (travel.jump == 0 or travel.jump.abs() > @tolerance)
+        and if travel.own_jump != 0 {
+          @frames().moves_by_itself(index, axis)
+        } else {
+          travel.jump == 0 or outer.parent.jump != 0
+        }
+    }
+  }
+
   claim result.inside.is_inside(index, result.travel, motion)
-  claim if motion.eased_move(index) is some(most) {
-    least = result.eased.range().at_least()
-    least.low >= min(most.low, 0) and least.high <= max(most.high, 0)
+  claim if motion.eased_move(index) is some(most) and result.stride is some(stride) {
+    stride.eased.low >= min(most.low, 0) and stride.eased.high <= max(most.high, 0)
   }
 
   claim result.travel.moved == (motion.moved(index) else 0)
-  claim if result.travel.own_jump != 0 {
-    @frames().moves_by_itself(index, axis)
-  } else {
-    result.travel.jump == 0 or outer.parent.jump != 0
-  }
-
+  claim if motion.moved(index) is none { result.stride is none }
   claim if motion.moved(index) is none { result.inside.parent.jump == 0 or outer.parent.jump != 0 }
 
   placement = @placement(index)
@@ -402,15 +423,12 @@ fn Step.measure(
   is_free = outer.is_free or allowance.is_free
   animated = allowance.scheduled.plus(allowance.eased)
   var around = outer.for_placement(placement)
-
-  // Where an eased animation can't be measured, a rounding error may have gone either way.
-  var eased = Leeway { low: -@tolerance, high: @tolerance }
   old_index = @old_indexes[index] else {
     // A new element can't be measured, so it passes on what it was allowed.
     if is_fixed { around = Surroundings {} }
     is_animated = around.is_animated or animated != Leeway {}
     inside = Surroundings { ..around, leeway: around.leeway.plus(animated), is_animated, is_free }
-    return Measure { travel: Travel {}, inside, eased }
+    return Measure { travel: Travel {}, inside }
   }
 
   (was, now) = (@before.element(old_index).rect, @after.element(index).rect)
@@ -418,7 +436,7 @@ fn Step.measure(
   if is_fixed and not @goes_with_parent(around, moved, animated) { around = Surroundings {} }
 
   // Among neighbors that were kept in place, what left its parent is measured against the screen.
-  if siblings == :kept_in_place and not is_free and not @fits_in(around, moved, animated) {
+  if is_anchored and not is_free and not @fits_in(around, moved, animated) {
     around = Surroundings { sticking: around.sticking }
   }
 
@@ -438,29 +456,49 @@ fn Step.measure(
     if holding.excess(moved - around.parent.moved).abs() <= @tolerance { travel.own_jump = 0 }
   }
 
-  // An animation moves an element inside its parent, so it doesn't account for the parent's jump.
-  // A fixed element needn't have been carried at all, unless it kept its place in the parent.
-  if moved.abs() > @tolerance and around.parent.jump != 0 {
-    fits_in_parent = leeway.excess(moved - around.parent.moved).abs() <= @tolerance
-    is_animated_in_parent = if is_free {
-      fits_in_parent or not is_fixed
-    } else {
-      fits_in_parent and (around.is_animated or animated != Leeway {})
-    }
-
-    may_have_stuck = placement == :sticky
-      and travel.jump == 0
-      and around.parent.jump.abs() <= around.sticking.width()
-    if is_animated_in_parent and not may_have_stuck { travel.jump = around.parent.jump }
+  if around.parent.jump != 0 and @is_carried_whole(travel, placement, around, animated, is_free) {
+    travel.jump = around.parent.jump
   }
 
-  if allowance.has_eased and not is_free {
-    eased = @own_move(moved, placement, outer, siblings, animated).minus(allowance.scheduled)
+  var stride: Stride? = none
+  if allowance.has_slide and not is_free {
+    own = @own_move(moved, placement, outer, is_anchored, siblings, animated)
+    stride = @stride_of(travel, outer.parent, own, siblings, allowance)
   }
 
   scrolled = @scrolled_inside(index)
   inside = Surroundings { parent: travel, sticking: around.sticking, is_free }
-  Measure { travel, inside: inside.scrolled(axis.of(scrolled.x, scrolled.y)), eased }
+  Measure { travel, inside: inside.scrolled(axis.of(scrolled.x, scrolled.y)), stride }
+}
+
+// Says whether an element shares all of its parent's jump, though an animation or the tolerance
+// could account for its move on the screen.
+fn Step.is_carried_whole(
+  self,
+  travel: Travel,
+  placement: Placement,
+  around: Surroundings,
+  animated: Leeway,
+  is_free: Bool,
+) -> Bool {
+  (moved, parent) = (travel.moved, around.parent)
+  if placement == :sticky and travel.jump == 0 and parent.jump.abs() <= around.sticking.width() {
+    return false
+  }
+
+  // A parent that has jumped by moving this little has added up such moves, and so has its child.
+  fits_in_parent = around.leeway.plus(animated).excess(moved - parent.moved).abs() <= @tolerance
+  if moved.abs() <= @tolerance {
+    return moved != 0 and parent.moved.abs() <= @tolerance and fits_in_parent
+  }
+
+  // An animation moves an element inside its parent, so it doesn't account for the parent's jump.
+  // A fixed element needn't have been carried at all, unless it kept its place in the parent.
+  if is_free {
+    fits_in_parent or placement != :fixed
+  } else {
+    fits_in_parent and (around.is_animated or animated != Leeway {})
+  }
 }
 
 // Returns how far an element may have gone by itself, whichever way its move is read.
@@ -469,7 +507,8 @@ fn Step.own_move(
   moved: Int,
   placement: Placement,
   outer: Surroundings,
-  siblings: Siblings,
+  is_anchored: Bool,
+  siblings: Ride?,
   animated: Leeway,
 ) -> Leeway {
   inside = moved - outer.parent.moved
@@ -477,10 +516,10 @@ fn Step.own_move(
   var own = Leeway.exactly(inside).minus(outer.for_placement(placement).leeway)
 
   // One that's fixed, or may have been kept in place, may have gone with its parent all the same.
-  if placement == :fixed or siblings == :kept_in_place {
-    if animated.minus(own).excess(0).abs() > @tolerance {
+  if placement == :fixed or is_anchored {
+    if not own.is_near(animated, @tolerance) {
       own = on_screen
-    } else if animated.excess(moved).abs() <= @tolerance {
+    } else if on_screen.is_near(animated, @tolerance) {
       own = own.joined_with(on_screen)
     }
   }
@@ -491,6 +530,37 @@ fn Step.own_move(
   if moved.abs() <= @tolerance { own = own.joined_with(on_screen) }
   if inside.abs() <= @tolerance { own = own.joined_with(Leeway.exactly(inside)) }
   own
+}
+
+fn Step.stride_of(
+  self,
+  travel: Travel,
+  parent: Travel,
+  own: Leeway,
+  siblings: Ride?,
+  allowance: Allowance,
+) -> Stride {
+  (scheduled, eased) = (allowance.scheduled, allowance.eased)
+  least = smaller(travel.moved, travel.moved - parent.moved)
+
+  // Where it isn't the animations that let a move pass, it's not measured against them.
+  is_let_off = least == 0
+    or siblings == :lingered
+    or (travel.own_jump == 0 and not own.is_near(scheduled.plus(eased), @tolerance))
+
+  Stride {
+    own,
+    jump: travel.own_jump,
+    still: if not is_let_off { none } else if least.abs() <= @tolerance { least } else { 0 },
+    eased: Leeway { low: min(own.high - scheduled.high, 0), high: max(own.low - scheduled.low, 0) },
+    // A sum never takes anything off a jump that the step has by itself.
+    may_overshoot: least != 0
+      and own.low > scheduled.low + eased.high
+      and min(travel.jump, travel.own_jump) >= 0,
+    may_undershoot: least != 0
+      and own.high < scheduled.high + eased.low
+      and max(travel.jump, travel.own_jump) <= 0,
+  }
 }
 
 // A script may pin or release a header partway through a scroll, which is what a sticky one does.

@@ -2,7 +2,8 @@
 
 import ./geometry { Axis, Length, Offset }
 import ./recording { Animation, InvalidRecording, Millis }
-import ./terms/animations { Remainder, Span, animations_of, distance_of, gone_by, up_to }
+import ./tally { Budget, Stride, Tally, is_fair }
+import ./terms/animations { Range, Remainder, Span, animations_of, distance_of, gone_by, up_to }
 import ./terms/consistency { is_fault_in_animation }
 import ./travel { Leeway }
 
@@ -12,10 +13,16 @@ pub data Period { from: Millis, to: Millis }
 pub spec fn Period.along(self, axis: Axis) -> Span { Span { from: @from, to: @to, axis } }
 
 // Each element's runs are in order of their ends.
-pub type Timeline { runs: Map<Text, List<Run>>, pub readonly declared: ProofOnly<List<Animation>> }
+pub type Timeline {
+  runs: Map<Text, List<Run>>,
+  pub readonly declared: ProofOnly<List<Animation>>,
+  tallies: Map<Text, Tallies> = Map(),
+}
   claim every id: Text {
     is_permutation(runs_in(@runs, id).map(run => run.animation), animations_of(@declared, id))
   }
+
+type Tallies { across: Tally = Tally {}, down: Tally = Tally {} }
 
 spec fn runs_in(runs: Map<Text, List<Run>>, id: Str) -> [Run] { runs.get(id) else [] }
 
@@ -98,8 +105,8 @@ pub fn Timeline.is_animating(self, element: Str, period: Period) -> Bool {
 pub data Allowance {
   scheduled: Leeway = Leeway {},
   eased: Leeway = Leeway {},
-  // Whether an eased one is running, even if it has nothing left.
-  has_eased: Bool = false,
+  // Whether an eased or a steady one is running, even if it has nothing left.
+  has_slide: Bool = false,
   // Whether it and all its descendants may go anywhere.
   is_free: Bool = false,
 }
@@ -108,34 +115,33 @@ pub fn Timeline.allowance(self, element: Str, period: Period, axis: Axis) -> All
   spec span = period.along(axis)
   spec animations = animations_of(@declared, element)
   claim result.is_free == span.has_free(animations)
+  claim result.has_slide == span.has_slide(animations)
   claim if not result.is_free {
     result.scheduled.range() == span.steady(animations)
       and result.eased.range() == span.eased(@remainders(element, axis))
   }
 
-  var scheduled = Leeway {}, eased = Leeway {}, has_eased = false, is_free = false
+  var scheduled = Leeway {}, eased = Leeway {}, has_slide = false, is_free = false
   runs = @runs.get(element) else return Allowance {}
   for done, run in runs {
     spec seen = runs[..done].map(each => each.animation)
 
-    invariant is_free == span.has_free(seen)
+    invariant is_free == span.has_free(seen) and has_slide == span.has_slide(seen)
     invariant scheduled.range() == span.steady(seen)
     invariant eased.range() == span.eased(remainders_of(runs[..done], axis))
 
     if not is_running(run.animation, period) { continue }
 
+    if run.animation.pace != :free { has_slide = true }
     match run.animation.pace {
-      :eased => {
-        eased = eased.plus(Leeway.up_to(axis.of(run.left.x, run.left.y)))
-        has_eased = true
-      }
+      :eased => eased = eased.plus(Leeway.up_to(axis.of(run.left.x, run.left.y)))
       :steady => scheduled = scheduled.plus(steady_leeway(run.animation, period, axis))
       :free => is_free = true
     }
   }
 
   proof same_steady(runs.map(run => run.animation), animations, span)
-  if is_free { Allowance { has_eased, is_free } } else { Allowance { scheduled, eased, has_eased } }
+  if is_free { Allowance { has_slide, is_free } } else { Allowance { scheduled, eased, has_slide } }
 }
 
 proof fn same_steady(some_order: [Animation], other_order: [Animation], span: Span) {
@@ -144,19 +150,19 @@ proof fn same_steady(some_order: [Animation], other_order: [Animation], span: Sp
 }
 
 // Takes the least that an element's eased animations can have gone out of what they have left, so
-// that it's excused only once. Those that end soonest go first, which leaves the most for later.
+// that it's excused only once. Returns the jump that its small moves have added up to, or 0.
 pub fn Timeline.use_up(
   edit self,
   element: Str,
   period: Period,
   axis: Axis,
-  gone: Leeway,
+  stride: Stride?,
   tolerance: Length,
-) {
-  spec least = gone.range().at_least()
-  claim @declared == old @declared
+) -> Int {
+  spec most = if stride is some(made) { made.eased.range() } else { Range {} }
+  claim @declared == old @declared and is_fair(result, stride, tolerance)
   claim period.along(axis)
-    .spares((old self).remainders(element, axis), @remainders(element, axis), least)
+    .spares((old self).remainders(element, axis), @remainders(element, axis), most)
   claim every id: Text {
     @remainders(id, axis.other()) == (old self).remainders(id, axis.other())
   }
@@ -165,51 +171,95 @@ pub fn Timeline.use_up(
     id == element or @remainders(id, axis) == (old self).remainders(id, axis)
   }
 
-  edit runs = @runs.get(element) else return
-  use_up_runs(edit runs, period, axis, gone, tolerance)
+  edit runs = @runs.get(element) else return 0
+  edit tallies = @tallies.get_or_insert(element, Tallies {})
+  edit tally = if axis == :across { tallies.across } else { tallies.down }
+  if tally.until != period.from { tally = Tally {} }
+  tally.until = period.to
+
+  (forward, backward) = budgets_of(runs, period, axis)
+  reckoning = tally.add(stride, forward, backward, tolerance)
+  if reckoning.taken != Leeway {} { take_from(edit runs, period, axis, reckoning.taken) }
+  if reckoning.refund != Leeway {} { give_back(edit runs, period, axis, reckoning.refund) }
+  reckoning.jump
 }
 
-fn use_up_runs(edit runs: List<Run>, period: Period, axis: Axis, gone: Leeway, tolerance: Length) {
-  spec least = gone.range().at_least()
+// Returns the budgets for going forward and backward.
+fn budgets_of(runs: [Run], period: Period, axis: Axis) -> (Budget, Budget) {
+  var forward = Budget {}, backward = Budget {}
+  for run in runs[runs.partition_point(run => run.animation.end <= period.from)..] {
+    if not is_running(run.animation, period) { continue }
+
+    if run.animation.pace == :steady {
+      from = progress(run.animation, period.from, axis)
+      to = progress(run.animation, period.to, axis)
+      forward.schedule(to.low - from.low, from.width(), to.width())
+      backward.schedule(from.high - to.high, from.width(), to.width())
+    } else if run.animation.pace == :eased {
+      distance = axis.of(run.animation.dx, run.animation.dy)
+      left = axis.of(run.left.x, run.left.y).abs()
+      edit budget = if distance > 0 { forward } else { backward }
+      budget.left += left
+      if run.animation.end <= period.to {
+        budget.ending += left
+      } else {
+        budget.spent += distance.abs() - left
+      }
+    }
+  }
+
+  (forward, backward)
+}
+
+// Those that end soonest go first, which leaves the most for later.
+fn take_from(edit runs: List<Run>, period: Period, axis: Axis, taken: Leeway) {
+  proved require taken.range().has(0, 0)
   claim runs.map(run => run.animation) == (old runs).map(run => run.animation)
   claim remainders_of(runs, axis.other()) == remainders_of(old runs, axis.other())
-  claim period.along(axis).spares(remainders_of(old runs, axis), remainders_of(runs, axis), least)
+  claim period.along(axis)
+    .spares(remainders_of(old runs, axis), remainders_of(runs, axis), taken.range())
 
-  var rest = -gone.excess(0)
+  var rest = taken
+  for at in 0..runs.size {
+    invariant rest.range().has(0, 0) and rest.range().is_within(taken.range())
 
-  // A rounding error that went forward was taken out like any other move. So one that may have gone
-  // backward is put back, or the errors would add up.
-  var refund =
-    rounding_error(-gone.low, tolerance).joined_with(rounding_error(-gone.high, tolerance))
-  for done in 0..runs.size {
-    invariant least.has(rest, 0) and refund.range().has(0, 0)
+    edit run = runs[at]
+    if not is_easing(run.animation, period) { continue }
 
-    edit run = runs[done]
-    if run.animation.pace != :eased or not is_running(run.animation, period) { continue }
-
-    var left = axis.of(run.left.x, run.left.y)
-    beyond = Leeway.up_to(left).excess(rest)
-    left -= rest - beyond
-    rest = beyond
-
-    distance = axis.of(run.animation.dx, run.animation.dy)
-    left = if distance > 0 {
-      min(left + refund.high, distance)
-    } else {
-      max(left + refund.low, distance)
-    }
-
-    if axis == :across { run.left.x = left } else { run.left.y = left }
-
-    // So is one that cut short an animation that's ending.
-    if run.animation.end <= period.to {
-      refund = refund.joined_with(rounding_error(left, tolerance))
-    }
+    left = axis.of(run.left.x, run.left.y)
+    run.set_left(axis, left - rest.take_out(left))
   }
 }
 
-fn rounding_error(distance: Int, tolerance: Length) -> Leeway {
-  Leeway.up_to(distance.clamp(-tolerance, tolerance))
+// Those that end last go first, for the same reason.
+fn give_back(edit runs: List<Run>, period: Period, axis: Axis, refund: Leeway) {
+  proved require refund.range().has(0, 0)
+  claim runs.map(run => run.animation) == (old runs).map(run => run.animation)
+  claim remainders_of(runs, axis.other()) == remainders_of(old runs, axis.other())
+  claim every at, run in runs {
+    up_to(run.left_along(axis)).has((old runs)[at].left_along(axis), 0)
+  }
+
+  var rest = refund
+  for at in reverse 0..runs.size {
+    invariant rest.range().has(0, 0)
+
+    edit run = runs[at]
+    if not is_easing(run.animation, period) { continue }
+
+    left = axis.of(run.left.x, run.left.y)
+    run.set_left(axis, left + rest.take_out(axis.of(run.animation.dx, run.animation.dy) - left))
+  }
+}
+
+fn is_easing(animation: Animation, period: Period) -> Bool {
+  animation.pace == :eased and is_running(animation, period)
+}
+
+fn Run.set_left(edit self, axis: Axis, left: Int) {
+  proved require up_to(distance_of(@animation, axis)).has(left, 0)
+
+  if axis == :across { @left.x = left } else { @left.y = left }
 }
 
 // Returns how far an element's animations would have moved it, in a period when it can't be

@@ -35,6 +35,18 @@ pub fn Leeway.excess(self, distance: Int) -> Int {
   if distance > @high { distance - @high } else if distance < @low { distance - @low } else { 0 }
 }
 
+// Takes as much of a distance as this allows out of it, and returns that.
+pub fn Leeway.take_out(edit self, distance: Int) -> Int {
+  part = distance - @excess(distance)
+  self = Leeway { low: @low - min(part, 0), high: @high - max(part, 0) }
+  part
+}
+
+// Says whether some distance in each is within the tolerance of the other.
+pub fn Leeway.is_near(self, other: Leeway, tolerance: Length) -> Bool {
+  @low <= other.high + tolerance and other.low <= @high + tolerance
+}
+
 pub data Travel {
   // How far the element moved on the screen.
   moved: Int = 0,
@@ -48,6 +60,10 @@ pub data Travel {
 }
 
 pub fn Travel.explained(self) -> Int { @moved - @jump }
+
+pub fn Travel.with_own_jump(self, distance: Int) -> Travel {
+  Travel { ..self, jump: @jump + distance, own_jump: @own_jump + distance }
+}
 
 // Judges an element that was allowed to move by `leeway` inside its parent.
 pub fn judge(moved: Int, parent: Travel, leeway: Leeway, tolerance: Length) -> Travel {
@@ -89,6 +105,6 @@ fn beyond(tolerance: Length, distance: Int) -> Int {
   if distance.abs() > tolerance { distance } else { 0 }
 }
 
-fn smaller(a: Int, b: Int) -> Int {
+pub fn smaller(a: Int, b: Int) -> Int {
   if a.abs() <= b.abs() { a } else { b }
 }

@@ -41,7 +41,8 @@ test "rounding errors don't add up against an eased animation, or stretch it" {
   expect jumps_of([0, 1, 0, 1, 0, 1, 51], down, tolerance: 1) == []
   expect jumps_of([0, 1, 0, 1, 0, 1, 52], down, tolerance: 1) == [(60, "toast", 2)]
   expect jumps_of([0, 1, 2, 3, 4, 5, 52], down, tolerance: 1) == [(60, "toast", 2)]
-  expect jumps_of([9, 8, 7, 6, 5, 4, 56], down, tolerance: 1) == [(60, "toast", 2)]
+  expect jumps_of([9, 8, 7, 6, 5, 4, 56], down, tolerance: 1)
+    == [(20, "toast", -2), (40, "toast", -2), (60, "toast", 2)]
 
   up = [slide(0, 60, -50)]
   expect jumps_of([60, 59, 60, 59, 60, 59, 9], up, tolerance: 1) == []

@@ -56,12 +56,12 @@ test "a scroll that keeps the screen in place is a shift if a real one comes wit
   expect shifts_in(record(frames))[0].jumps[0].by.y == 300
 }
 
-test "small moves aren't added up over frames, or down a tree" {
+test "small moves aren't added up outside an element's own animations, or down a tree" {
   creep = List.filled_by(100, at => frame(at, [row("a", 150 - max(at - 1, 0), 20)]))
   expect shifts_in(record(creep), Options { tolerance: 1 }) == []
 
   steady = Animation { element: "a", start: 0, end: 100, dy: 1, pace: :steady }
-  expect shifts_in(record(creep, [steady])) == []
+  expect shifts_in(record(creep, [steady])).sum(shift => shift.jumps[0].by.y) == -98
 
   nested = List.filled_by(2, at => frame(at, List.filled_by(30, depth => {
     parent: Text? = if depth == 0 { none } else { "{depth - 1}" }

@@ -57,6 +57,21 @@ test "the count starts again after each such jump, and when the animations stop"
   expect jumps_of([0, 6, 12], [slide(0, 10, 5), slide(10, 20, 5)], tolerance: 1) == [(20, 2)]
 }
 
+test "standing still doesn't renew a steady animation's rounding" {
+  tops = List.filled(22, 0) + [-2, -2, -4, -4, -4, -4, -6, -6, -8]
+  slides = [slide(0, 300, 5, :steady), slide(0, 300, 1, :steady)]
+  expect jumps_of(tops.map(top => 100 + top), slides, tolerance: 0).sum(((_, by)) => by) == -8
+}
+
+test "a steady animation that's interrupted, or waits, stays still" {
+  expect jumps_of([0, 10, 10, each(10, 20)], [slide(0, 30, 30, :steady)], each(0, 1)) == []
+}
+
+test "a sum doesn't count a scroll of a pixel at a time that keeps the screen in place" {
+  frames = List.filled_by(9, at => Frame { ..beside_text(at, 0, 5 * at), scroll: Point { y: at } })
+  expect jumps_in(record_wide(frames, [slide(0, 8, 40, :steady)]), tolerance: 1) == []
+}
+
 test "what may have been rounding isn't given back to a slide over and over" {
   tops = List.filled_by(12, at => if at == 0 { 0 } else { 50 }) + [60]
   expect jumps_of(tops, [slide(0, 120, 50), slide(10, 110, 0, :free)], tolerance: 1) == [(120, 9)]

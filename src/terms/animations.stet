@@ -22,9 +22,6 @@ pub spec fn Range.is_within(self, other: Range) -> Bool {
   other.low <= @low and @high <= other.high
 }
 
-// The distances up to the one in a range that's nearest to 0.
-pub spec fn Range.at_least(self) -> Range { Range { low: min(@high, 0), high: max(@low, 0) } }
-
 // The time from one frame to the next, along one axis.
 pub spec data Span { from: Int, to: Int, axis: Axis }
 
@@ -72,6 +69,10 @@ pub spec fn Span.steady(self, animations: [Animation]) -> Range {
 
 pub spec fn Span.has_free(self, animations: [Animation]) -> Bool {
   any animation in animations { @has(animation, :free) }
+}
+
+pub spec fn Span.has_slide(self, animations: [Animation]) -> Bool {
+  any animation in animations { @has(animation, :eased) or @has(animation, :steady) }
 }
 
 // How far along an axis an animation may still move its element, if it's eased.

@@ -20,8 +20,10 @@ pub spec fn Reading.is_explained(self, index: Int) -> Bool {
   decreases index
 
   motion = @motion()
+  if not motion.adds_nothing(index, @least_slack(index)) { return false }
+
   motion.is_excused(index, @least_slack(index))
-    or (motion.is_free(index)
+    or (motion.is_unbound(index)
       and if motion.frames.holder(index) is some(holder) { @is_explained(holder) })
     or (motion.follows_parent(index, @least_slack(index))
       and if motion.parent(index) is some(parent) { @is_explained(parent) })

@@ -2,7 +2,7 @@
 
 import ../timeline { Timeline }
 import ../travel { Travel }
-import ./animations { Range }
+import ./animations { Range, up_to }
 import ./frames { index_of }
 import ./motion { Motion, Slack }
 
@@ -30,15 +30,17 @@ pub spec fn is_judged(
 ) -> Bool {
   least = Slack { eased, past_fixed: false }
   most = Slack { eased, past_fixed: true }
-  (if motion.is_excused(index, least) { travel.jump == 0 })
-    and (if parent.jump == 0 and motion.follows_parent(index, least) { travel.jump == 0 })
-    and (if motion.is_free(index) { travel.own_jump == 0 })
+  (if motion.adds_nothing(index, least) {
+    (if motion.is_excused(index, least) { travel.jump == 0 })
+      and (if parent.jump == 0 and motion.follows_parent(index, least) { travel.jump == 0 })
+      and if motion.is_unbound(index) { travel.own_jump == 0 }
+  })
     and (if parent.jump == 0 and motion.strays(index, most) { travel.jump != 0 })
     and is_foreseen_fairly(travel, parent, motion, index, least)
 }
 
-// An animation never makes a parent's jump foreseeable, though sticking may. Only a free one makes
-// growth so, beyond the tolerance.
+// An animation never makes a parent's jump foreseeable, though sticking may, and small moves can
+// only add to it. Only a free animation makes growth foreseeable, beyond the tolerance.
 pub spec fn is_foreseen_fairly(
   travel: Travel,
   parent: Travel,
@@ -47,8 +49,13 @@ pub spec fn is_foreseen_fairly(
   slack: Slack,
 ) -> Bool {
   growth = motion.frames.growth(index, motion.axis) else 0
+  may_sit_out = motion.may_sit_out(index, parent.jump)
   (if motion.is_only_animated(index, slack) {
-    travel.jump == parent.jump or (travel.jump == 0 and motion.may_sit_out(index, parent.jump))
+    if motion.adds_nothing(index, slack) {
+      travel.jump == parent.jump or (may_sit_out and travel.jump == 0)
+    } else {
+      may_sit_out or up_to(travel.jump).has(parent.jump, 0)
+    }
   })
     and travel.foreseen_growth
       == if motion.is_free(index) or growth.abs() <= motion.tolerance { growth } else { 0 }

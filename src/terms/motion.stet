@@ -24,6 +24,9 @@ pub spec fn Motion.own_animations(self, index: Int) -> [Animation] {
 
 pub spec fn Motion.steady(self, index: Int) -> Range { @span().steady(@own_animations(index)) }
 
+// Says whether an eased or a steady animation runs on an element itself.
+pub spec fn Motion.slides(self, index: Int) -> Bool { @span().has_slide(@own_animations(index)) }
+
 // Says whether a free animation runs on an element or on an ancestor.
 pub spec fn Motion.is_free(self, index: Int) -> Bool {
   decreases index
@@ -85,13 +88,24 @@ pub spec data Slack { eased: Range, past_fixed: Bool }
 
 pub spec fn Motion.fits_parent(self, index: Int, slack: Slack) -> Bool {
   own_move = @own_move(index) else return false
-  sticking = if @placement(index) == :sticky {
-    @sticking(@parent(index), slack.past_fixed)
-  } else {
-    Range {}
-  }
+  @steady(index).plus(slack.eased).plus(@own_sticking(index, slack)).has(own_move, @tolerance)
+}
 
-  @steady(index).plus(slack.eased).plus(sticking).has(own_move, @tolerance)
+pub spec fn Motion.own_sticking(self, index: Int, slack: Slack) -> Range {
+  if @placement(index) == :sticky { @sticking(@parent(index), slack.past_fixed) } else { Range {} }
+}
+
+// Says whether an element's move can't be one of the small ones that add up. That takes an eased or
+// a steady animation of its own, and a move that only fits that with the help of rounding.
+pub spec fn Motion.adds_nothing(self, index: Int, slack: Slack) -> Bool {
+  moved = @moved(index) else return true
+  if not @slides(index) or @is_free(index) or moved == 0 or moved == @carried(index) { return true }
+
+  // This is empty if a steady animation is between two pixels, and no eased one makes up for that.
+  sure = Range { low: @steady(index).high, high: @steady(index).low }.plus(slack.eased)
+  (@placement(index) == :fixed and sure.has(moved, 0))
+    or (@own_move(index) is some(own_move)
+      and sure.plus(@own_sticking(index, slack)).has(own_move, 0))
 }
 
 // Says whether an element's own animations could have made all of its move on the screen.
@@ -113,10 +127,18 @@ pub spec fn Motion.stays_in_parent(self, index: Int) -> Bool {
     and (moved - carried).abs() <= @tolerance
 }
 
-// Says whether an element's move is accounted for, whatever its parent did. Staying still always
-// is.
+// Says whether an element's move is accounted for, whatever its parent did. Staying still is,
+// unless it's only to within the tolerance, and the parent's moves may be as small and have added
+// up.
 pub spec fn Motion.is_excused(self, index: Int, slack: Slack) -> Bool {
-  @stays_on_screen(index) or (@fits_screen(index, slack) and not @is_free(index))
+  @moved(index) == 0
+    or (@stays_on_screen(index) and @carried(index) is some(carried) and carried.abs() > @tolerance)
+    or (@fits_screen(index, slack) and not @is_free(index))
+}
+
+// Says whether it's accounted for so long as nothing that holds it has jumped, wherever that went.
+pub spec fn Motion.is_unbound(self, index: Int) -> Bool {
+  @is_free(index) or @stays_on_screen(index)
 }
 
 // Says whether an element's move is accounted for, so long as its parent's is.
@@ -147,7 +169,7 @@ pub spec fn Motion.may_be_anchored(self, container: Int?) -> Bool {
 // Says whether an element's move isn't accounted for, even if its parent's is.
 pub spec fn Motion.strays(self, index: Int, slack: Slack) -> Bool {
   @own_move(index) is not none
-    and not @is_free(index)
+    and not @is_unbound(index)
     and not @is_excused(index, slack)
     and not @follows_parent(index, slack)
     and not (@is_animated_on_screen(index, slack) and @may_be_anchored(@parent(index)))
@@ -178,7 +200,7 @@ pub spec fn Motion.eased_move(self, index: Int) -> Range? {
   is_on_screen = @placement(index) == :fixed or @may_be_anchored(@parent(index))
   other_move = if is_on_screen { moved } else { own_move }
   Range {
-    low: min(own_move, other_move) - @steady(index).low,
-    high: max(own_move, other_move) - @steady(index).high,
+    low: min(own_move, other_move) - @steady(index).high,
+    high: max(own_move, other_move) - @steady(index).low,
   }
 }
