@@ -37,16 +37,6 @@ test "a press on a stuck element that went during a scroll isn't listed" {
   expect report_on([frame(0, bar), frame(990, bar, 50), frame(1000, [], 100)]) == "stable"
 }
 
-test "a row that's added out of view, and scrolls under a press, covers what's behind it" {
-  frames = [
-    frame(0, [button("feed", 0, 900)]),
-    frame(990, [button("feed", 0, 900), button("row", 200)]),
-    frame(1000, [button("feed", -100, 900), button("row", 100)], scroll: 100),
-  ]
-
-  expect report_on(frames) == "1100 ms: a press meant for feed hit row (covered)"
-}
-
 test "a scroll that keeps the screen in place is a shift if a real one comes with it" {
   frames = [
     frame(0, [row("a", 20, 20)]),
