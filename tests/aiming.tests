@@ -5,7 +5,7 @@ import stability {
   Animation, Element, Frame, Input, Options, Point, PressReason, Recording, Rect, WrongPress, audit,
 }
 import ./pages {
-  Node, Page, Pick, Play, Precision, Turn, count, frame_time, id_of, most_turns, side,
+  Node, Page, Pick, Play, Precision, Turn, Undeclared, count, frame_time, id_of, most_turns, side,
 }
 
 // The box that a point's target shows there.
@@ -98,6 +98,41 @@ test "a press is wrong just if the undeclared changes sent it elsewhere" (
   for turn in turns.first_items(most_turns) {
     play.take_turn(turn)
     mistakes.append(play.mistakes(presser))
+  }
+
+  expect play.audit_presses(presser) == mistakes
+}
+
+// The page scrolls a box off the screen in two turns, and starts back in the third. Only what's in
+// that box does anything undeclared, and only from then on.
+test "a press fares the same on a box that's added out of view as on one that was always there" (
+  nodes: [Node; count],
+  late: Pick,
+  turns: [Turn; most_turns],
+  precision: Precision,
+  presser: Presser,
+) {
+  var lowered = nodes
+  lowered[late].rect.1 = 6 + nodes[late].rect.1 % 5
+
+  var play = Play(lowered, none, precision), mistakes = List<WrongPress>()
+  for at, turn in turns {
+    is_allowed = match turn.undeclared {
+      :push(index, _, _) | :resize(index, _, _) => at >= 2 and play.real.is_within(index, late)
+      :rest | :toggle(_) => false
+    }
+
+    undeclared = if is_allowed { turn.undeclared } else { Undeclared.rest }
+    scroll = if at < 2 { (0, -2) } else if at == 2 { (0, 2) } else { turn.scroll }
+    play.take_turn(Turn { ..turn, undeclared, scroll })
+    mistakes.append(play.mistakes(presser))
+  }
+
+  added = List.filled_by(count, index => index).filter(index => play.real.is_within(index, late))
+  if added.any(index => play.foreseen[2].is_in_view(index)) { return }
+
+  for edit frame in play.frames[..2] {
+    frame.elements.retain(element => added.all(index => id_of(index) != element.id))
   }
 
   expect play.audit_presses(presser) == mistakes

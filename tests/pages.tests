@@ -180,6 +180,15 @@ pub fn Page.is_visible_at(self, index: Int, point: Point) -> Bool {
   }
 }
 
+pub fn Page.is_in_view(self, index: Int) -> Bool {
+  any square in 0..side * side {
+    @is_visible_at(index, Point {
+      x: square % side * @precision.unit,
+      y: square / side * @precision.unit,
+    })
+  }
+}
+
 pub fn Page.front(self, point: Point) -> Int? {
   all_nodes().last_where(at => @is_visible_at(at, point))
 }

@@ -40,15 +40,6 @@ fn Play.shifts(self) -> List<Shift> {
   shifts_in(@recording(), Options { tolerance: @real.precision.tolerance })
 }
 
-fn Page.is_in_view(self, index: Int) -> Bool {
-  any square in 0..side * side {
-    @is_visible_at(index, Point {
-      x: square % side * @precision.unit,
-      y: square / side * @precision.unit,
-    })
-  }
-}
-
 // The turn of the push, as it would have gone without it.
 data Calm { plot: Plot, before: Page, turn: Turn, play: Play }
 
