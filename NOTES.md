@@ -1,6 +1,12 @@
 # Notes
 
 ## Open questions about the spec
+- **What if a press's target jumped in view but is still under it, behind a row that was added out
+  of view?** The row may never excuse such a press, but rule 11 says that it can't make one wrong.
+  The press is good if the row is inside that target, as in a feed, and otherwise it's "covered".
+- **Should a jump that nobody could see make a press wrong?** It does, like any undeclared change.
+  So if a row that's added out of view pushes another down, a press on the new row is good, but one
+  on the pushed row can be wrong once that scrolls in.
 - **Can rule 8 hold for a change that an animation itself could have made?** The boxes can't tell
   the two apart, so it's taken to be the animation's. That covers any move or resize inside a
   running free animation, and a push that stays within an eased one's range, unless an ancestor's
@@ -16,9 +22,6 @@
   called wrong on an element that blinks while it's eased, free or stuck. A stuck one that goes for
   good during a scroll is taken to have scrolled away, which can hide a wrong press or a flash. The
   alternative is not to judge a press near such an element, which would hide more wrong ones.
-- **Is an element that's added out of view a surprise?** It is today. So if a long list adds a row
-  that then scrolls under a press, and something pressable is behind the row, the press is wrong.
-  The alternative is to foresee whatever comes into view by scrolling or animation alone.
 - **Should a recording say how much of a scroll was the browser's own?** One that keeps the screen
   in place is recognized by what stays still. If the person scrolls in the same frame, nothing does,
   and all that's in view is said to jump. The alternative is a new field in a frame.
@@ -41,6 +44,8 @@
    allowance for rounding.
 10. A screen that does only what I declared, rounded within the tolerance, has no shift, however
     slow or long its animations are.
+11. A press is never called wrong because something was added where nobody could see it, and then
+    only scrolled or moved as I declared.
 
 ## Other rules that a user would notice
 - Shifts are nearby if they're close in time, however far apart they are on the screen.
@@ -104,3 +109,9 @@
   in full after it.
 - A press expects what stays still to have stayed still, even if a push canceled its animation.
 - If nothing pressable was at a point, a press there is wrong only if an element jumped under it.
+- What's added out of view is expected where it was added, behind whatever was listed after it. That
+  covers an empty box, a row that was dropped and is added again, and a child of a surprise.
+- It takes the place of what has moved away or gone where nobody could see, such as a list's spacer.
+  It doesn't take the place of what went in view, unless it was listed in front of that.
+- If it passes a press up to an ancestor, it only counts if that ancestor is pressable, and placed,
+  as the press expected.

@@ -83,6 +83,11 @@ A wrong press's `intended` is what would have been at its point, had only the sc
 declared animations happened since it was aimed. So a press allows for what a free animation covers,
 uncovers and clips, but not for any other change of size, or for an element that comes or goes.
 
+The exception is an element that's wholly out of view in the frame that adds it, as a windowed
+list's rows are. It's expected from then on, as if it had been there when the press was aimed, and
+its later undeclared changes count like any other's. It never excuses a press that missed an element
+which jumped in view.
+
 `audit(recording, Options { … })` changes these:
 
 | Option | Default | Meaning |
@@ -139,17 +144,18 @@ That no animation hides a wrong press is proved in parts:
   or further if its small moves have added up.
   Only a free animation makes a change of size beyond the tolerance foreseen.
 - A press's expected boxes get just the foreseen moves and growth, while their elements are there.
-- A press is judged wrong if those boxes give it a target, and it reaches something else.
+- A press is judged wrong if those boxes give it a target, and it reaches something else. That's
+  all that decides a press unless something was added out of view while it was under way.
 
 It's only tested that each press is judged, against the right frames, and that a wrong one gets into
-the report. So are a press's `reason`, a press where nothing was pressable, and one on an element
-that's missing. Flashes and scores are only tested too. NOTES.md begins with the known cases in
+the report. So are a press's `reason`, a press where nothing was pressable, one on an element that's
+missing, and all that's said above of an element that's added out of view. Flashes and scores are only tested too. NOTES.md begins with the known cases in
 which a jump or a wrong press is missed, or a good press is called wrong.
 
 | Tests | What they generate |
 |-|-|
 | tests/pushes.tests | One push on a page that scrolls, sticks, slides and zooms over several frames, with or without rounding errors |
-| tests/aiming.tests | Presses all over every frame of such a page, compared with a copy that got only the declared changes |
+| tests/aiming.tests | Presses all over every frame of such a page, compared with a copy that got only the declared changes, or that always had a box which was added out of view |
 | tests/anchoring.tests | A scroll that keeps such a page in place, compared with the page that didn't need one |
 | tests/sliding.tests | Long runs of small moves against animations, slides that scrolls hide, and slow animations that are rounded from fractions |
 | tests/simulated.tests | Several pushes at once, whose pixels are counted one by one |

@@ -154,8 +154,8 @@ pub fn audit(recording: Recording, options: Options = Options {}) -> Report fail
     proof declared_is_foreseen(step, earlier_timeline, timeline, recording, done + 1)
     flash_finder.watch(step, timeline)
     press_checker.show(before, until: frame.at)
-    press_checker.follow(step, timeline)
     found = shifts.find_disturbance(step)
+    press_checker.follow(step, frame, timeline, found?.shift.jumps else [])
     if found is some(disturbance) {
       prove disturbs_just(disturbance.shift, disturbance.regions, recording)
       prove has_true_area(disturbance.shift, recording)

@@ -2,12 +2,17 @@
 //
 // A person aims at what they saw one reaction time before they press, and allows for scrolling and
 // animation. So that frame is carried forward by the expected changes of place and size alone, and
-// what would then have been hit is compared with what was.
+// what would then have been hit is compared with what was. What has been added out of view since is
+// carried forward in the same way, from the frame that added it.
 
+part outlook
+
+import ./arrivals { Arrival, Departures, find_arrival }
 import ./geometry { Point, Region }
 import ./lemmas/foresight { is_foreseen, is_up_to_date, same_target, stays_up_to_date }
-import ./recording { Input, Millis }
+import ./recording { Frame, Input, Millis }
 import ./scene { Scene }
+import ./shifts { Jump }
 import ./step { Step }
 import ./terms/timing { are_by_time }
 import ./terms/views { Pixel, View, pressable_around, view_of }
@@ -43,12 +48,16 @@ pub type PressChecker {
   // Both are in order of time.
   upcoming: Deque<Press>,
   aims: Deque<Aim>,
+  // In order of time, as far back as the oldest aim.
+  arrivals: List<Arrival> = [],
+  departures: Departures = Departures(),
   wrong_presses: List<WrongPress> = [],
   // The times of the frames that brought anything unforeseen.
   pub readonly surprises: ProofOnly<List<Millis>> = proof_only([]),
 }
   claim are_in_order(@aims.items().map(aim => aim.press) + @upcoming.items())
   claim every press in @wrong_presses { is_caught_out(press.at, @surprises, @reaction_time) }
+  claim every arrival in @arrivals { @surprises.has(arrival.whole.at) }
 
 spec fn are_in_order(presses: [Press]) -> Bool {
   every later in 0..presses.size {
@@ -113,10 +122,12 @@ pub fn PressChecker.show(edit self, take scene: Scene, until: Millis) {
   }
 }
 
-pub fn PressChecker.follow(edit self, step: Step, timeline: Timeline) {
+// `frame` is the step's later one, which outlives it. `jumps` has those that could be seen.
+pub fn PressChecker.follow(edit self, step: Step, frame: Frame, timeline: Timeline, jumps: [Jump]) {
+  from frame
   spec now = step.after.frame.at
   proved require @has_followed(step.before, now) and @has_landed(now)
-  proved require step.before.viewport == step.after.viewport
+  proved require step.before.viewport == step.after.viewport and frame == step.after.frame
   claim @has_followed(step.after, now) and @reaction_time == old @reaction_time
   claim @surprises == if is_foreseen(step) { old @surprises } else { old @surprises + [now] }
 
@@ -132,6 +143,14 @@ pub fn PressChecker.follow(edit self, step: Step, timeline: Timeline) {
 
   @surprises =
     proof_only(if is_foreseen(step) { @surprises } else { @surprises + [step.after.frame.at] })
+
+  oldest = @aims.first()?.seen.frame.at else step.after.frame.at
+  @arrivals.retain(arrival => arrival.whole.at > oldest)
+  if @aims.is_empty() { return }
+
+  for edit arrival in @arrivals { arrival.follow(step, timeline) }
+  if find_arrival(step, frame) is some(arrival) { @arrivals.push(arrival) }
+  @departures.watch(step, jumps)
 }
 
 // The last frame stays on the screen for any presses that are left.
@@ -153,9 +172,24 @@ fn PressChecker.land(edit self, scene: Scene, until: Int) {
     invariant @has_followed(scene, until)
 
     proof same_target(aim.view(), scene.frame, Pixel { x: aim.press.point.x, y: aim.press.point.y })
-    if aim.mistake_on(scene) is some(wrong_press) { @wrong_presses.push(wrong_press) }
+    if @mistake_of(aim, scene) is some(wrong_press) { @wrong_presses.push(wrong_press) }
     _ = @aims.pop_front()
   }
+}
+
+fn PressChecker.mistake_of(self, aim: Aim, scene: Scene) -> WrongPress? {
+  claim if result is some(wrong) { wrong.at == aim.press.at }
+
+  first = @arrivals.find_where(arrival => is_during(arrival, aim.press, @reaction_time))
+    else return aim.mistake_on(scene)
+
+  var outlook = Outlook(aim)
+  for arrival in @arrivals[first..] { outlook.add(arrival, scene, @departures) }
+  outlook.mistake_on(scene)
+}
+
+fn is_during(arrival: Arrival, press: Press, reaction_time: Millis) -> Bool {
+  press.at - reaction_time < arrival.whole.at <= press.at
 }
 
 fn Aim.follow(edit self, step: Step, timeline: Timeline) {

@@ -11,6 +11,11 @@ data WrongAnswer { recording: Text }
 fn main() {
   check("600 frames of 2,000 scrolling rows", scrolling_feed(), report => report.is_stable())
   check("600 frames of 2,000 unfolding rows", unfolding_list(), report => report.is_stable())
+  check("600 frames of a window of 2,000 rows", windowed_list(), report => report.is_stable())
+  check("600 frames of 2,000 creeping rows", creeping_rows(), report => {
+    report.episodes.sum(episode => episode.shifts.size) == 5
+  })
+
   check("300 frames of 2,000 shaking cells", shaking_grid(), report => {
     report.episodes.size == 1 and report.episodes[0].area == 2000 * 1000
   })
@@ -43,6 +48,43 @@ fn scrolling_feed() -> Recording {
 
   inputs = List.filled_by(50, index => Input { at: index * 190, press: Point { x: 9, y: 500 } })
   Recording { viewport: screen, frames, inputs }
+}
+
+// Each frame drops a row above the screen and adds one just below it, and the screen is pressed
+// 1,000 times near its bottom edge.
+fn windowed_list() -> Recording {
+  frames = List.filled_by(600, tick => {
+    feed = Element { id: "feed", rect: Rect(0, -tick * 20, 2000, 99_000), is_pressable: true }
+    rows = List.filled_by(2000, slot => {
+      rect = Rect(0, (slot - 1949) * 20, 2000, 20)
+      Element { id: "row {tick + slot}", rect, parent: "feed", is_pressable: true }
+    })
+
+    Frame { at: tick * 16, scroll: Point { y: tick * 20 }, elements: [feed] + rows }
+  })
+
+  inputs = List.filled_by(1000, index => Input { at: index * 9, press: Point { x: 9, y: 900 } })
+  Recording { viewport: screen, frames, inputs }
+}
+
+// Each has a slow slide of its own, and goes a pixel a frame, which is 5 too far in the end.
+fn creeping_rows() -> Recording {
+  frames = List.filled_by(600, tick => Frame {
+    at: tick * 16,
+    elements: List.filled_by(2000, row => Element {
+      id: "row {row}",
+      rect: Rect(row, tick, 1, 20),
+    }),
+  })
+
+  animations = List.filled_by(2000, row => Animation {
+    element: "row {row}",
+    start: 0,
+    end: 600 * 16,
+    dy: 594,
+  })
+
+  Recording { viewport: screen, frames, animations }
 }
 
 // Every row starts empty and grows in every frame, under one free animation of the list.

@@ -4,6 +4,7 @@
 import stability {
   Animation, Element, Frame, Input, Options, Point, PressReason, Recording, Rect, WrongPress, audit,
 }
+import ./helpers { shifts_in }
 import ./pages {
   Node, Page, Pick, Play, Precision, Turn, Undeclared, count, frame_time, id_of, most_turns, side,
 }
@@ -52,7 +53,7 @@ fn Presser.points(self, precision: Precision) -> List<Point> {
 // Returns the presses that go wrong on the latest frame.
 fn Play.mistakes(self, presser: Presser) -> List<WrongPress> {
   at = (@frames.size - 1) * frame_time + presser.delay
-  foreseen = @foreseen[max(at - presser.reaction_time, 0) / frame_time]
+  foreseen = @foreseen[presser.aimed_frame(at)]
   presser.points(@real.precision).filter_map(point => WrongPress {
     at,
     point,
@@ -95,12 +96,48 @@ test "a press is wrong just if the undeclared changes sent it elsewhere" (
   presser: Presser,
 ) {
   var play = Play(nodes, late, precision), mistakes = List<WrongPress>()
+  var on_arrivals = Set<(Int, Point)>(), on_jumpers = List<WrongPress>()
   for turn in turns.first_items(most_turns) {
     play.take_turn(turn)
-    mistakes.append(play.mistakes(presser))
+    latest = play.mistakes(presser)
+    on_arrivals.extend(play.presses_on_arrivals(presser))
+    on_jumpers.append(latest.filter(press => play.saw_target_leave(press, presser)))
+    mistakes.append(latest)
   }
 
-  expect play.audit_presses(presser) == mistakes
+  found = play.audit_presses(presser)
+  expect found.filter(press => not on_arrivals.has((press.at, press.point)))
+    == mistakes.filter(press => not on_arrivals.has((press.at, press.point)))
+
+  // The copies don't have those arrivals, but none excuses a press that missed what jumped in view.
+  for press in on_jumpers {
+    expect found.any(wrong => (wrong.at, wrong.point) == (press.at, press.point))
+  }
+}
+
+fn Presser.aimed_frame(self, at: Int) -> Int { max(at - @reaction_time, 0) / frame_time }
+
+// Returns the latest frame's presses that land where something is, or is due, that has been added
+// out of view since they were aimed.
+fn Play.presses_on_arrivals(self, presser: Presser) -> List<(Int, Point)> {
+  at = (@frames.size - 1) * frame_time + presser.delay
+  since = @arrivals.filter(((frame, _)) => frame > presser.aimed_frame(at))
+  presser.points(@real.precision)
+    .filter(point => since.any(((frame, index)) => {
+      @real.is_visible_at(index, point) or @foreseen[frame].is_visible_at(index, point)
+    }))
+    .map(point => (at, point))
+}
+
+// Says whether a press missed an element that was seen to jump away after it was aimed.
+fn Play.saw_target_leave(self, press: WrongPress, presser: Presser) -> Bool {
+  aimed = presser.aimed_frame(press.at)
+  if press.reason != :moved or @arrivals.is_empty() { return false }
+
+  face = id_of(@foreseen[aimed].face(press.point))
+  shifts_in(@recording(), Options { tolerance: @real.precision.tolerance }).any(shift => {
+    shift.at > aimed * frame_time and shift.jumps.any(jump => jump.element == face)
+  })
 }
 
 // The page scrolls a box off the screen in two turns, and starts back in the third. Only what's in
@@ -116,6 +153,7 @@ test "a press fares the same on a box that's added out of view as on one that wa
   lowered[late].rect.1 = 6 + nodes[late].rect.1 % 5
 
   var play = Play(lowered, none, precision), mistakes = List<WrongPress>()
+  added = List.filled_by(count, index => index).filter(index => play.real.is_within(index, late))
   for at, turn in turns {
     is_allowed = match turn.undeclared {
       :push(index, _, _) | :resize(index, _, _) => at >= 2 and play.real.is_within(index, late)
@@ -125,11 +163,10 @@ test "a press fares the same on a box that's added out of view as on one that wa
     undeclared = if is_allowed { turn.undeclared } else { Undeclared.rest }
     scroll = if at < 2 { (0, -2) } else if at == 2 { (0, 2) } else { turn.scroll }
     play.take_turn(Turn { ..turn, undeclared, scroll })
+    if at == 1 and added.any(index => play.real.is_in_view(index)) { return }
+
     mistakes.append(play.mistakes(presser))
   }
-
-  added = List.filled_by(count, index => index).filter(index => play.real.is_within(index, late))
-  if added.any(index => play.foreseen[2].is_in_view(index)) { return }
 
   for edit frame in play.frames[..2] {
     frame.elements.retain(element => added.all(index => id_of(index) != element.id))

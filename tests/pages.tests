@@ -181,11 +181,11 @@ pub fn Page.is_visible_at(self, index: Int, point: Point) -> Bool {
 }
 
 pub fn Page.is_in_view(self, index: Int) -> Bool {
-  any square in 0..side * side {
-    @is_visible_at(index, Point {
-      x: square % side * @precision.unit,
-      y: square / side * @precision.unit,
-    })
+  (corner, shape, pixels) = (@corner(index), @shapes[index], side * @precision.unit)
+  any x in max(corner.x, 0)..min(corner.x + shape.width, pixels) {
+    any y in max(corner.y, 0)..min(corner.y + shape.height, pixels) {
+      @is_visible_at(index, Point { x, y })
+    }
   }
 }
 
@@ -249,6 +249,8 @@ pub data Play {
   frames: List<Frame>,
   animations: List<Animation> = [],
   runs: List<Run> = [],
+  // The frame and the node of each addition that was out of view.
+  arrivals: List<(Int, Int)> = [],
 }
 
 pub fn Play.new(nodes: [Node; count], late: Pick?, precision: Precision) -> Play {
@@ -323,6 +325,12 @@ pub fn Play.take_turn(edit self, turn: Turn, is_forced: Bool = false) {
   }
 
   @advance_runs(gains, before.real, turn)
+  for index in 0..count {
+    if @real.shows(index) and not staying.has(index) and not @real.is_in_view(index) {
+      @arrivals.push((@frames.size, index))
+    }
+  }
+
   @foreseen.push(@real)
   @frames.push(@real.frame(@frames.size * frame_time))
 }
