@@ -7,27 +7,6 @@
 - **Should a jump that nobody could see make a press wrong?** It does, like any undeclared change.
   So if a row that's added out of view pushes another down, a press on the new row is good, but one
   on the pushed row can be wrong once that scrolls in.
-- **Can rule 8 hold for a change that an animation itself could have made?** The boxes can't tell
-  the two apart, so it's taken to be the animation's. That covers any move or resize inside a
-  running free animation, and a push that stays within an eased one's range, unless an ancestor's
-  jump gives it away.
-- **Does an eased animation have to go its whole distance?** It may end short today, as an
-  interrupted one does. So if a slide of 100 px ends after 40 because of a push of 60 the other way,
-  there's no shift and no wrong press, against rules 2 and 8. The boxes do show this. The
-  alternative is a jump in the frame where it ends, and then an interrupted one has to be declared
-  as it ran.
-- **Where would an element that's missing have been?** Nothing says, so it's taken to keep its last
-  size, to go along with its parent and the scrolling, and to follow its own steady animations. An
-  eased one takes it the rest of its distance as it ends, and no sooner. So a good press can be
-  called wrong on an element that blinks while it's eased, free or stuck. A stuck one that goes for
-  good during a scroll is taken to have scrolled away, which can hide a wrong press or a flash. The
-  alternative is not to judge a press near such an element, which would hide more wrong ones.
-- **Should a recording say how much of a scroll was the browser's own?** One that keeps the screen
-  in place is recognized by what stays still. If the person scrolls in the same frame, nothing does,
-  and all that's in view is said to jump. The alternative is a new field in a frame.
-- **Should small moves add up outside an element's own animations?** With a tolerance of 1, a creep
-  of 1 px a frame is never a shift there, and nor is a jump of 30 px that's made of 1 px in each of
-  30 nested boxes.
 
 ## Rules that must always hold
 1. Movement that my scrolling or my declared animations fully explain is never called a shift. An
@@ -40,6 +19,7 @@
    declared.
 7. A recording that contradicts itself is refused with the reason, and never half audited.
 8. A declared animation never hides a press that an undeclared change sent to the wrong element.
+   A change that a running animation could itself have made is the animation's.
 9. An eased or steady animation never excuses more than its distance, apart from one frame's
    allowance for rounding.
 10. A screen that does only what I declared, rounded within the tolerance, has no shift, however
@@ -57,7 +37,7 @@
 - An element's position is its top left corner. One that only grows right or down hasn't jumped.
 - Along an axis, what stays still on the screen hasn't jumped, and nor has what stays still in a
   parent that didn't, whatever the scroll positions say. Browsers scroll to hide changes above. A
-  move within the tolerance counts as staying still.
+  move within the tolerance counts as staying still, unless it adds up with others as below.
 - During a scroll, a container's contents were kept in place if, of its children in view and in the
   flow that no animation covers, one stayed still against its move or scroll, and none of an
   unchanged size went with that. A child that then doesn't go with it is measured against the
@@ -73,8 +53,9 @@
 - A box that was empty has jumped if it's filled somewhere else, so leave out what's hidden.
 - A push in the direction of an eased animation shows up only once the distance has been used up.
 - A move uses up the least of an eased animation that it can have taken. Staying still uses none,
-  unless the element is in the flow and a sibling went with the scroll. That sibling has to be in
-  view, in the flow and of an unchanged size, with no animation of its own.
+  unless it cancels the element's own steady one, or the element is in the flow and a sibling went
+  with the scroll. That sibling has to be in view, in the flow and of an unchanged size, with no
+  animation of its own.
 - An element that's fixed, or among contents that were kept in place, may fit both the screen and
   its parent. It's then charged the smaller of the two.
 - Rounding errors within the tolerance don't add up against an eased animation. One that may have
@@ -115,3 +96,6 @@
   It doesn't take the place of what went in view, unless it was listed in front of that.
 - If it passes a press up to an ancestor, it only counts if that ancestor is pressable, and placed,
   as the press expected.
+- A missing element keeps its last size, goes along with its parent and the scrolling, and follows
+  its own steady animations. An eased one takes it the rest of its distance as it ends, and no
+  sooner.

@@ -52,11 +52,15 @@ List a frame's elements from back to front, each parent before its children, and
 hidden. A `rect` is where the box is on the screen after scrolling, as `getBoundingClientRect` gives
 it. A scrolling container should also set `clips`. To audit a page load, begin with an empty frame.
 
-An animation takes its element's descendants along. Its `pace` is one of these:
+An animation moves its element inside its parent, and takes its descendants along. Its `pace` is one
+of these:
 - `eased`, the default, covers its distance at any speed, but never backward or past the end.
 - `steady` keeps one speed.
 - `free` lets the element and its descendants go anywhere and take any size, for a shake, a zoom or
   an accordion.
+
+An eased or steady animation excuses its distance, and one frame's allowance for rounding. Small
+moves beyond that add up while it runs, and are a jump once their sum passes that allowance.
 
 `audit` fails with an `InvalidRecording` if frames are out of order, an id is repeated in a frame, a
 parent isn't listed before its child, or an animation ends before it starts.
@@ -92,12 +96,32 @@ which jumped in view.
 
 | Option | Default | Meaning |
 |-|-|-|
-| `tolerance` | 0 px | A jump or a change of size this small is ignored. Use 1 if you rounded the positions, or 2 if a container may then scroll while it moves |
+| `tolerance` | 0 px | A jump or a change of size this small is ignored, unless such jumps add up during an animation. Use 1 if you rounded the positions, or 2 if a container may then scroll while it moves |
 | `response_time` | 500 ms | A shift this soon after an input is a response |
 | `episode_gap` | 1000 ms | A pause this long ends an episode |
 | `episode_limit` | 5000 ms | An episode is shorter than this |
 | `flash_limit` | 250 ms | What's there, or missing, for no longer than this has flashed |
 | `reaction_time` | 300 ms | A press is aimed at what was on the screen this long before |
+
+## Limits
+
+- **A change that a running animation could itself have made is the animation's,** so it's no shift
+  and makes no press wrong. That covers any move or resize inside a free animation, and a push that
+  stays within what an eased one has left. It doesn't cover an ancestor's jump.
+- **An eased animation may end short,** since interrupted ones are common. If a slide of 100 px ends
+  after 40 because of a push of 60 the other way, there's no shift and no wrong press.
+- **An eased animation isn't used up where it can't be seen to go:** while its element is missing or
+  free, or stays still during a scroll that no sibling goes with.
+- **A missing element keeps its last size,** and goes along with its parent, the scrolling and its
+  own slides, as NOTES.md describes. So a good press can be called wrong on an element that blinks
+  while it's eased, free or stuck. A stuck one that goes for good during a scroll is taken to have
+  scrolled away, which can hide a wrong press or a flash.
+- **A person's scroll in the same frame as the browser's own gives a shift.** A scroll that keeps
+  the screen in place is recognized by what stays still. If nothing does, all that's in view is said
+  to jump.
+- **Small moves don't add up outside an element's own eased or steady animations, or down a tree.**
+  With a tolerance of 1, a creep of 1 px a frame is never a shift there, and nor is a jump of 30 px
+  that's made of 1 px in each of 30 nested boxes.
 
 ## What's proved, and what's tested
 
@@ -117,13 +141,13 @@ The claims are in stability.stet, and the terms that they use are in src/terms/.
   browser scrolls to keep the screen in place.
 - **No missed jumps.** An element is reported if it ends up in view, its parent's move is explained,
   and its own is beyond all of that by more than the tolerance, unless it stayed that near to still
-  on the screen or in its parent. So is a descendant in the flow that it carries into view, even
-  while that's animated. The proof allows an eased animation any part of its distance in every
-  frame. It also allows a move that's all animation on the screen, if a sibling in the flow stayed
-  still through a scroll that was due to move it. The audit allows less in both cases, but that's
-  only tested. So are a jump out of view, a jump inside a parent that's new, has jumped or needed
-  such rounding, and the size of a jump. That small moves add up, so that an animation excuses no
-  more than its distance, is only tested too.
+  on the screen or in its parent. So is a descendant in the flow that it carries into view by more
+  than the tolerance, and that does only what's declared inside it. The proof allows an eased
+  animation any part of its distance in every frame. It also allows a move that's all animation on
+  the screen, if a sibling in the flow stayed still through a scroll that was due to move it. The
+  audit allows less in both cases, but that's only tested. So are a jump out of view, a jump inside
+  a parent that's new, has jumped or needed such rounding, and the size of a jump. That small moves
+  add up, so that an animation excuses no more than its distance, is only tested too.
 - **Areas.** A shift's area is exactly the number of pixels in which its elements show, or would
   have shown without their reported jumps, after clipping. An episode's counts each of its shifts'
   pixels once. Where an ancestor that's gone would have clipped them is only tested.
@@ -140,17 +164,17 @@ The claims are in stability.stet, and the terms that they use are in src/terms/.
 
 That no animation hides a wrong press is proved in parts:
 - In each step, an element in the flow that moves beyond the tolerance, and does only what's
-  declared inside a parent that isn't new, is as far from where it was foreseen as its parent is,
-  or further if its small moves have added up.
-  Only a free animation makes a change of size beyond the tolerance foreseen.
+  declared inside a parent that isn't new, is as far from where it was foreseen as its parent is, or
+  further if its small moves have added up. Only a free animation makes a change of size beyond the
+  tolerance foreseen.
 - A press's expected boxes get just the foreseen moves and growth, while their elements are there.
 - A press is judged wrong if those boxes give it a target, and it reaches something else. That's
   all that decides a press unless something was added out of view while it was under way.
 
 It's only tested that each press is judged, against the right frames, and that a wrong one gets into
 the report. So are a press's `reason`, a press where nothing was pressable, one on an element that's
-missing, and all that's said above of an element that's added out of view. Flashes and scores are only tested too. NOTES.md begins with the known cases in
-which a jump or a wrong press is missed, or a good press is called wrong.
+missing, and all that's said above of an element that's added out of view. Flashes and scores are
+only tested too.
 
 | Tests | What they generate |
 |-|-|
@@ -166,8 +190,9 @@ which a jump or a wrong press is missed, or a good press is called wrong.
 A number's range is checked at run time, as it's stored or read from JSON: coordinates and sizes may
 reach a billion pixels, and times 2^53.
 
-A recording of 600 frames of 2,000 elements that scroll or unfold takes about 0.1 s. One of 300
-frames in which all 2,000 jump every time takes about 1 s if they're small. Three things cost more:
+A recording of 600 frames of 2,000 elements that scroll or unfold takes about 0.1 s, or 0.3 s if
+each has a slide of its own. A windowed list of that size with 1,000 presses takes about 1 s, and so
+do 300 frames in which all 2,000 jump every time, if they're small. Three things cost more:
 - Many wide boxes that jump with no edges in line. If those 2,000 are half the screen wide, that
   recording takes over 20 s.
 - Siblings in view that all change size and jump, since each is compared with each. 20,000 of them

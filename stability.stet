@@ -54,8 +54,9 @@ pub type Offset = geometry.Offset
 pub type InvalidRecording = recordings.InvalidRecording
 
 pub data Options {
-  // A jump or a change of size of no more than this many pixels along an axis is ignored. Use 1 if
-  // the positions were rounded from fractions, or 2 if a container may then scroll while it moves.
+  // A jump or a change of size of no more than this many pixels along an axis is ignored, unless
+  // such jumps add up during an element's own eased or steady animations. Use 1 if the positions
+  // were rounded from fractions, or 2 if a container may then scroll while it moves.
   tolerance: Length = 0,
   // A shift that comes no later than this after an input is a response to it.
   response_time: Millis = 500,

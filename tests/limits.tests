@@ -1,5 +1,4 @@
-// What the audit does today in the cases that NOTES.md puts to the owner. Change these with the
-// answers.
+// What the audit does in the cases that README.md gives as its limits.
 
 import stability { Animation, Element, Frame, Input, Options, Pace, Point, Recording, audit }
 import ./helpers { frame, record, row, shifts_in }
@@ -12,6 +11,13 @@ fn button(id: Str, top: Int, height: Int = 20) -> Element {
 fn report_on(take frames: List<Frame>, take animations: List<Animation> = []) -> Text {
   inputs = [Input { at: 1100, press: Point { x: 50, y: 110 } }]
   "{audit(Recording { ..record(frames, animations), inputs })}"
+}
+
+test "a push that a running animation could itself have made is the animation's" {
+  frames = [frame(0, [button("a", 100)]), frame(1000, [button("a", 160)])]
+  pace = each(Pace.eased, Pace.free)
+  expect report_on(frames, [Animation { element: "a", start: 990, end: 1200, dy: 100, pace }])
+    == "stable"
 }
 
 test "an eased animation may end short, which hides a push against it" {
