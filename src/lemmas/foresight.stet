@@ -35,7 +35,6 @@ pub proof fn declared_is_foreseen(
   claim if is_as_declared(recording, step.tolerance, at) { is_foreseen(step) }
 
   if is_as_declared(recording, step.tolerance, at) {
-    same_indexes(step.before.frame, step.after.frame)
     prove every axis: Axis {
       every index in 0..step.after.frame.elements.size {
         step.travels_along(axis).get(index) is some(travel)
