@@ -64,7 +64,8 @@
   along both axes and in both directions. When their sum passes what one frame is allowed, it's a
   jump in that frame, and the count starts again. It also does after a frame in which none runs, or
   the element is free or missing.
-- One frame is allowed the tolerance, and a steady animation's rounding at each of its ends.
+- One frame is allowed the tolerance, and a steady animation's rounding at each of its ends. The
+  first push in a count may be reported with a rounding error in it, and undoing that adds nothing.
 - Such a sum is only reported in a frame in which the element moves, on the screen and in its
   parent. It carries the descendants that move with it, however little that is. A steady animation
   that stands still is only behind by its rounding.

@@ -78,24 +78,19 @@ pub fn Tally.add(
 
   var jump = 0, ahead = 0, behind = 0
   if stride is some(made) {
-    // A jump is measured from the edge of a steady animation's rounding. The first is let off what
-    // that leaves out, so that one push isn't reported twice.
-    spared = if made.jump != 0 and not @has_jumped {
-      forward.rounding_before + forward.rounding
-    } else {
-      0
+    // A jump is measured from the edge of a steady animation's rounding, and may take in a rounding
+    // error as well. The first one's own move is blurred by those, so that one push is one jump.
+    var passed = made.own.minus(Leeway.exactly(made.jump))
+    if made.jump != 0 and not @has_jumped {
+      rounding = forward.rounding_before + forward.rounding
+      passed = passed
+        .plus(Leeway { low: -rounding, high: rounding })
+        .plus(Leeway.up_to(made.jump.sign() * tolerance))
+      @has_jumped = true
     }
 
-    @has_jumped = @has_jumped or made.jump != 0
-
-    ahead = @forward.add(made.own.low - made.jump - spared, made.still, made.eased.high, forward)
-    behind = @backward.add(
-      made.jump - made.own.high - spared,
-      made.still.map(by => -by),
-      -made.eased.low,
-      backward,
-    )
-
+    ahead = @forward.add(passed.low, made.still, made.eased.high, forward)
+    behind = @backward.add(-passed.high, made.still.map(by => -by), -made.eased.low, backward)
     if made.may_overshoot and @forward.excess(forward) > tolerance {
       jump = @forward.excess(forward)
     } else if made.may_undershoot and @backward.excess(backward) > tolerance {

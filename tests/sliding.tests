@@ -72,6 +72,10 @@ test "a sum doesn't count a scroll of a pixel at a time that keeps the screen in
   expect jumps_in(record_wide(frames, [slide(0, 8, 40, :steady)]), tolerance: 1) == []
 }
 
+test "a rounding error that a push took with it isn't held against the rest of a slide" {
+  expect jumps_of([50, 51, 45, 76], [slide(0, 30, 30)], tolerance: 1) == [(20, -6)]
+}
+
 test "what may have been rounding isn't given back to a slide over and over" {
   tops = List.filled_by(12, at => if at == 0 { 0 } else { 50 }) + [60]
   expect jumps_of(tops, [slide(0, 120, 50), slide(10, 110, 0, :free)], tolerance: 1) == [(120, 9)]
@@ -189,9 +193,13 @@ test "animations excuse no more than their distances, and one frame's allowance 
   allowance = tolerance + 2 * slides.count(each => each.pace == :steady)
   jumps = jumps_of(tops, slides, tolerance)
   for at, top in tops {
-    excused = top - tops[0] - jumps.sum(((time, by)) => if time <= 10 * at { by } else { 0 })
-    expect excused <= slides.sum(each => max(each.dy, 0)) + allowance
-    expect excused >= slides.sum(each => min(each.dy, 0)) - allowance
+    so_far = jumps.filter(((time, _)) => time <= 10 * at).map(((_, by)) => by)
+    excused = top - tops[0] - so_far.sum()
+
+    // A jump the other way may have been reported with a rounding error in it.
+    (above, below) = (Int(so_far.any(by => by < 0)), Int(so_far.any(by => by > 0)))
+    expect excused <= slides.sum(each => max(each.dy, 0)) + allowance + above * tolerance
+    expect excused >= slides.sum(each => min(each.dy, 0)) - allowance - below * tolerance
   }
 }
 
