@@ -1,12 +1,7 @@
 # Notes
 
 ## Open questions about the spec
-- **What if a press's target jumped in view but is still under it, behind a row that was added out
-  of view?** The row may never excuse such a press, but rule 11 says that it can't make one wrong.
-  The press is good if the row is inside that target, as in a feed, and otherwise it's "covered".
-- **Should a jump that nobody could see make a press wrong?** It does, like any undeclared change.
-  So if a row that's added out of view pushes another down, a press on the new row is good, but one
-  on the pushed row can be wrong once that scrolls in.
+None.
 
 ## Rules that must always hold
 1. Movement that my scrolling or my declared animations fully explain is never called a shift. An
@@ -14,10 +9,12 @@
 2. A visible jump that nothing explains is never missed, even in the middle of a scroll.
 3. A disturbed area is an exact count of pixels on the screen, and no pixel counts twice.
 4. A child that only moves with its parent is never named as a cause.
-5. Every unexpected shift is in exactly one episode, and every episode names a cause.
+5. Every unexpected shift is either waived or in exactly one episode, and every episode names a
+   cause.
 6. A press is never called wrong when the screen only scrolled, or moved, grew or shrank as I
    declared.
-7. A recording that contradicts itself is refused with the reason, and never half audited.
+7. A recording that contradicts itself, or a list of waivers that names an element twice, is refused
+   with the reason, and never half audited.
 8. A declared animation never hides a press that an undeclared change sent to the wrong element.
    A change that a running animation could itself have made is the animation's.
 9. An eased or steady animation never excuses more than its distance, apart from one frame's
@@ -26,6 +23,11 @@
     slow or long its animations are.
 11. A press is never called wrong because something was added where nobody could see it, and then
     only scrolled or moved as I declared.
+12. Waivers lose nothing. Each shift and flash of an audit without them is listed exactly once,
+    unchanged, and the responses and wrong presses are the same.
+13. No waiver is overdrawn, and the waived shifts' longest jumps never add up to more than the
+    pixels used.
+14. A recording that's audited with its own drafted list has no episode and no unwaived flash.
 
 ## Other rules that a user would notice
 - Shifts are nearby if they're close in time, however far apart they are on the screen.
@@ -100,3 +102,11 @@
 - A missing element keeps its last size, goes along with its parent and the scrolling, and follows
   its own steady animations. An eased one takes it the rest of its distance as it ends, and no
   sooner.
+- If both the waivers and the recording are at fault, the reason given is the waivers'.
+- An empty box is still listed, so a flash that ends as one goes by its ancestors in that frame.
+- A flash that isn't listed, because it came and went with an ancestor, uses no waiver.
+- The shifts that aren't waived are grouped afresh. Waiving one can split an episode, or start it
+  later so that it takes in more and scores worse.
+- A drafted list is sorted by the bytes of its ids, so `Z` comes before `a`, and `a10` before `a2`.
+- An element that a draft adds takes all its own causes and flashes, and those inside it that have
+  no nearer waiver, even at times when a waiver that was given would have covered them.

@@ -122,6 +122,12 @@ which jumped in view.
 - **Small moves don't add up outside an element's own eased or steady animations, or down a tree.**
   With a tolerance of 1, a creep of 1 px a frame is never a shift there, and nor is a jump of 30 px
   that's made of 1 px in each of 30 nested boxes.
+- **A row that's added out of view can cover a target that jumped in view,** though the target is
+  still under the press. The press is good if the row is inside that target, as in a feed, and
+  otherwise it's wrong, as `covered`.
+- **A jump that nobody could see can make a press wrong,** like any undeclared change. If a row
+  that's added out of view pushes another down, a press on the new row is good, but one on the
+  pushed row can be wrong once that scrolls in.
 
 ## What's proved, and what's tested
 
