@@ -5,24 +5,20 @@ pub module
 
 import ./src/causes
 import ./src/episodes
-import ./src/flashes { FlashFinder }
-import ./src/geometry { Axis }
-import ./src/lemmas/foresight { declared_is_foreseen }
-import ./src/lemmas/jumps { has_enough_left, shift_is_told, step_is_read_right }
-import ./src/presses { PressChecker }
+import ./src/flashes
+import ./src/geometry
+import ./src/presses
 import ./src/recording as recordings
 import ./src/report
-import ./src/scene { Scene }
-import ./src/shifts { Disturbance }
-import ./src/step { Step }
+import ./src/shifts
+import ./src/survey { Survey }
 import ./src/terms/consistency { has_fault, is_consistent }
 import ./src/terms/reports {
-  all_shifts, disturbs_just, has_its_shifts_area, has_its_shifts_causes, has_nothing_explained,
-  has_true_area, has_true_causes, miss_nothing,
+  all_shifts, has_its_shifts_area, has_its_shifts_causes, has_nothing_explained, has_true_area,
+  has_true_causes, miss_nothing,
 }
-import ./src/terms/surprises { follows_surprise, is_surprise }
-import ./src/terms/timing { are_by_time, are_sorted, are_split_by, is_just_after, unexpected_in }
-import ./src/timeline { Timeline }
+import ./src/terms/surprises { follows_surprise }
+import ./src/terms/timing { are_sorted, are_split_by, unexpected_in }
 
 // What a tester supplies.
 pub type Recording = recordings.Recording
@@ -111,89 +107,19 @@ pub fn audit(recording: Recording, options: Options = Options {}) -> Report fail
     }
   }
 
-  var timeline = Timeline(recording.animations)
-  first = recording.frames.first() else return Report {}
-  inputs = recording.inputs.sorted_by(input => input.at)
-
-  var unexpected = List<Disturbance>(), responses = List<Shift>()
-  var flash_finder = FlashFinder(options.flash_limit)
-  var press_checker = PressChecker(inputs, options.reaction_time)
-  var before = Scene(first, recording.viewport)
-  for done, frame in recording.frames[1..] {
-    spec others = unexpected.map(disturbance => disturbance.shift)
-
-    invariant before.frame == recording.frames[done] and before.viewport == recording.viewport
-    invariant press_checker.reaction_time == options.reaction_time
-      and press_checker.has_followed(before, before.frame.at)
-    invariant every time in press_checker.surprises {
-      is_surprise(time, recording, options.tolerance)
-    }
-
-    // This is what carries an eased animation's excuse from one frame to the next.
-    invariant every axis: Axis {
-      has_enough_left(timeline, recording, options.tolerance, done, axis)
-    }
-
-    invariant miss_nothing(others + responses, recording, options.tolerance, done + 1)
-    invariant every each in unexpected { disturbs_just(each.shift, each.regions, recording) }
-    invariant every shift in others + responses {
-      shift.at <= before.frame.at
-        and has_nothing_explained(shift, recording, options.tolerance)
-        and has_true_area(shift, recording)
-        and has_true_causes(shift, recording)
-    }
-
-    invariant are_sorted(others, responses, recording.inputs, options.response_time)
-
-    spec earlier = unexpected.map(disturbance => disturbance.shift) + responses
-    spec earlier_timeline = timeline
-    if frame.at <= before.frame.at { fail :frame_out_of_order(frame.at, before.frame.at) }
-
-    after = Scene(frame, recording.viewport)
-    step = Step(before, after, edit timeline, options.tolerance)
-    proof step_is_read_right(step, earlier_timeline, timeline, recording, done + 1)
-    proof declared_is_foreseen(step, earlier_timeline, timeline, recording, done + 1)
-    flash_finder.watch(step, timeline)
-    press_checker.show(before, until: frame.at)
-    found = shifts.find_disturbance(step)
-    press_checker.follow(step, frame, timeline, found?.shift.jumps else [])
-    if found is some(disturbance) {
-      prove disturbs_just(disturbance.shift, disturbance.regions, recording)
-      prove has_true_area(disturbance.shift, recording)
-        and has_true_causes(disturbance.shift, recording)
-      if follows_input(frame.at, inputs, options.response_time) {
-        responses.push(disturbance.shift)
-      } else {
-        unexpected.push(disturbance)
-      }
-    }
-
-    proof shift_is_told(
-      step,
-      found?.shift,
-      earlier,
-      unexpected.map(disturbance => disturbance.shift) + responses,
-      recording,
-      done + 1,
-    )
-    before = after
-  }
-
+  found = survey_of(recording, options)
   Report {
     episodes: episodes.group_into_episodes(
-      unexpected, options.episode_gap, options.episode_limit, recording.viewport,
+      found.unexpected, options.episode_gap, options.episode_limit, recording.viewport,
     ),
-    responses,
-    flashes: flash_finder.finish(),
-    wrong_presses: press_checker.finish(before),
+    responses: found.responses,
+    flashes: found.flashes,
+    wrong_presses: found.wrong_presses,
   }
 }
 
-// An input at a frame's own time lands on that frame, so it can't have caused it.
-fn follows_input(at: Millis, sorted_inputs: [Input], response_time: Millis) -> Bool {
-  proved require are_by_time(sorted_inputs)
-  claim result == is_just_after(at, sorted_inputs, response_time)
-
-  earlier = sorted_inputs.partition_point(input => input.at < at)
-  earlier > 0 and at - sorted_inputs[earlier - 1].at <= response_time
+fn survey_of(recording: Recording, options: Options) -> Survey fails InvalidRecording {
+  Survey(
+    recording, options.tolerance, options.response_time, options.flash_limit, options.reaction_time,
+  )
 }
