@@ -19,6 +19,7 @@ import ./src/terms/reports {
 }
 import ./src/terms/surprises { follows_surprise }
 import ./src/terms/timing { are_sorted, are_split_by, unexpected_in }
+import ./src/waivers { refuse_duplicates }
 
 // What a tester supplies.
 pub type Recording = recordings.Recording
@@ -34,6 +35,8 @@ pub type Rect = geometry.Rect
 pub type Point = geometry.Point
 pub type Coordinate = geometry.Coordinate
 pub type Length = geometry.Length
+pub type Waiver = waivers.Waiver
+pub type Amount = waivers.Amount
 
 // What an audit answers.
 pub type Report = report.Report
@@ -46,8 +49,10 @@ pub type Flash = flashes.Flash
 pub type FlashKind = flashes.FlashKind
 pub type WrongPress = presses.WrongPress
 pub type PressReason = presses.PressReason
+pub type WaiverUse = waivers.WaiverUse
 pub type Offset = geometry.Offset
 pub type InvalidRecording = recordings.InvalidRecording
+pub type DuplicateWaiver = waivers.DuplicateWaiver
 
 pub data Options {
   // A jump or a change of size of no more than this many pixels along an axis is ignored, unless
@@ -64,9 +69,12 @@ pub data Options {
   flash_limit: Millis = 250,
   // A press is aimed at what was on the screen this long before it.
   reaction_time: Millis = 300,
+  // Known problems, which are listed apart and don't count. No two may name the same element.
+  waivers: List<Waiver> = [],
 }
 
-pub fn audit(recording: Recording, options: Options = Options {}) -> Report fails InvalidRecording {
+pub fn audit(recording: Recording, options: Options = Options {}) -> Report
+    fails InvalidRecording | DuplicateWaiver {
   // A recording is refused just if it contradicts itself, and the reason is true of it.
   claim succeeds == is_consistent(recording)
   claim if fails InvalidRecording(fault) { has_fault(recording, fault) }
@@ -115,10 +123,13 @@ pub fn audit(recording: Recording, options: Options = Options {}) -> Report fail
     responses: found.responses,
     flashes: found.flashes,
     wrong_presses: found.wrong_presses,
+    waivers: options.waivers.map(waiver => WaiverUse { waiver }),
   }
 }
 
-fn survey_of(recording: Recording, options: Options) -> Survey fails InvalidRecording {
+fn survey_of(recording: Recording, options: Options) -> Survey
+    fails InvalidRecording | DuplicateWaiver {
+  refuse_duplicates(options.waivers)
   Survey(
     recording, options.tolerance, options.response_time, options.flash_limit, options.reaction_time,
   )

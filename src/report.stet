@@ -5,8 +5,9 @@ import ./episodes { Episode }
 import ./flashes { Flash }
 import ./presses { WrongPress }
 import ./shifts { Shift }
+import ./waivers { WaiverUse }
 
-// Each list is in order of time.
+// Each list of findings is in order of time.
 pub data Report {
   episodes: List<Episode> = [],
   // The shifts that came just after an input. They're taken to be the screen's answer to it, so
@@ -14,16 +15,18 @@ pub data Report {
   responses: List<Shift> = [],
   flashes: List<Flash> = [],
   wrong_presses: List<WrongPress> = [],
+  // What each waiver used, in the order that they were given.
+  waivers: List<WaiverUse> = [],
 }
 
 Report is Json
 
-// A line for each episode, cause, flash and wrong press.
+// A line for each episode, cause, flash, wrong press and waiver.
 Report is Shown {
   fn text(self) -> Text {
-    if @is_stable() { return "stable" }
-
     var lines = List<Text>()
+    if @is_stable() { lines.push("stable") }
+
     for episode in @episodes {
       lines.push(describe_episode(episode))
       for cause in episode.causes {
@@ -38,6 +41,7 @@ Report is Shown {
     }
 
     for press in @wrong_presses { lines.push(describe_press(press)) }
+    for used in @waivers { lines.push(describe_use(used)) }
     lines.join("\n")
   }
 }
@@ -57,6 +61,11 @@ fn describe_press(press: WrongPress) -> Text {
   hit = press.hit else "nothing"
   intended = press.intended else "nothing"
   "{press.at} ms: a press meant for {intended} hit {hit} ({press.reason.name})"
+}
+
+fn describe_use(used: WaiverUse) -> Text {
+  pixels = "{used.distance} of {used.waiver.distance} px"
+  "waiver {used.waiver.element}: {pixels}, {used.flashes} of {used.waiver.flashes} flashes"
 }
 
 // Responses to input don't count against a screen.
