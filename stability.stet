@@ -4,9 +4,11 @@
 pub module
 
 import ./src/causes
+import ./src/coverage { Coverage }
 import ./src/episodes
 import ./src/flashes
 import ./src/geometry
+import ./src/ledger { Ledger }
 import ./src/presses
 import ./src/recording as recordings
 import ./src/report
@@ -19,7 +21,7 @@ import ./src/terms/reports {
 }
 import ./src/terms/surprises { follows_surprise }
 import ./src/terms/timing { are_sorted, are_split_by, unexpected_in }
-import ./src/waivers { refuse_duplicates }
+import ./src/waivers { elements_of, refuse_duplicates }
 
 // What a tester supplies.
 pub type Recording = recordings.Recording
@@ -115,15 +117,20 @@ pub fn audit(recording: Recording, options: Options = Options {}) -> Report
     }
   }
 
-  found = survey_of(recording, options)
+  Survey { unexpected, responses, flashes: all_flashes, wrong_presses } =
+    survey_of(recording, options)
+  coverage = Coverage(elements_of(options.waivers), recording.frames)
+  var ledger = Ledger(options.waivers)
+  (counted_flashes, waived_flashes) = ledger.waive_flashes(all_flashes, coverage)
   Report {
     episodes: episodes.group_into_episodes(
-      found.unexpected, options.episode_gap, options.episode_limit, recording.viewport,
+      unexpected, options.episode_gap, options.episode_limit, recording.viewport,
     ),
-    responses: found.responses,
-    flashes: found.flashes,
-    wrong_presses: found.wrong_presses,
-    waivers: options.waivers.map(waiver => WaiverUse { waiver }),
+    responses,
+    flashes: counted_flashes,
+    wrong_presses,
+    waived_flashes,
+    waivers: ledger.accounts.values(),
   }
 }
 

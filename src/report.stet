@@ -15,6 +15,8 @@ pub data Report {
   responses: List<Shift> = [],
   flashes: List<Flash> = [],
   wrong_presses: List<WrongPress> = [],
+  // The flashes that waivers paid for. They're in no other list.
+  waived_flashes: List<Flash> = [],
   // What each waiver used, in the order that they were given.
   waivers: List<WaiverUse> = [],
 }
@@ -68,7 +70,7 @@ fn describe_use(used: WaiverUse) -> Text {
   "waiver {used.waiver.element}: {pixels}, {used.flashes} of {used.waiver.flashes} flashes"
 }
 
-// Responses to input don't count against a screen.
+// Responses to input don't count against a screen, and nor does what's waived.
 pub fn Report.is_stable(self) -> Bool {
   @episodes.is_empty() and @flashes.is_empty() and @wrong_presses.is_empty()
 }

@@ -24,6 +24,12 @@ DuplicateWaiver is Shown {
   fn text(self) -> Text { "the waivers name {@element} twice" }
 }
 
+pub fn elements_of(waivers: [Waiver]) -> Set<Str> {
+  var ids = Set<Str>()
+  for waiver in waivers { ids.add(waiver.element) }
+  ids
+}
+
 pub fn refuse_duplicates(waivers: [Waiver]) fails DuplicateWaiver {
   var seen = Set<Str>()
   for waiver in waivers {

@@ -1,0 +1,35 @@
+// Pays for shifts and flashes out of the waivers that cover them.
+
+import ./coverage { Coverage }
+import ./flashes { Flash }
+import ./waivers { Waiver, WaiverUse }
+
+// What each waiver has used so far, by its element's id and in the order given.
+pub type Ledger { pub readonly accounts: Map<Text, WaiverUse> }
+
+pub fn Ledger.new(waivers: [Waiver]) -> Ledger {
+  Ledger { accounts: Map.of(waivers, waiver => (waiver.element, WaiverUse { waiver })) }
+}
+
+// Returns the flashes that still count, and those that were waived.
+pub fn Ledger.waive_flashes(
+  edit self,
+  take flashes: List<Flash>,
+  coverage: Coverage,
+) -> (List<Flash>, List<Flash>) {
+  var counted = List<Flash>(), waived = List<Flash>()
+  for flash in take flashes {
+    if @pay_for_flash(flash, coverage) { waived.push(flash) } else { counted.push(flash) }
+  }
+
+  (counted, waived)
+}
+
+fn Ledger.pay_for_flash(edit self, flash: Flash, coverage: Coverage) -> Bool {
+  waiver = coverage.waiver_for(flash.element, flash.end) else return false
+  edit account = @accounts[waiver]
+  if account.flashes == account.waiver.flashes { return false }
+
+  account.flashes += 1
+  true
+}
