@@ -121,14 +121,16 @@ pub fn audit(recording: Recording, options: Options = Options {}) -> Report
     survey_of(recording, options)
   coverage = Coverage(elements_of(options.waivers), recording.frames)
   var ledger = Ledger(options.waivers)
+  (counted, waived_shifts) = ledger.waive_shifts(unexpected, coverage)
   (counted_flashes, waived_flashes) = ledger.waive_flashes(all_flashes, coverage)
   Report {
     episodes: episodes.group_into_episodes(
-      unexpected, options.episode_gap, options.episode_limit, recording.viewport,
+      counted, options.episode_gap, options.episode_limit, recording.viewport,
     ),
     responses,
     flashes: counted_flashes,
     wrong_presses,
+    waived_shifts,
     waived_flashes,
     waivers: ledger.accounts.values(),
   }

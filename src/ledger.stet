@@ -1,7 +1,9 @@
 // Pays for shifts and flashes out of the waivers that cover them.
 
+import ./costs { bill_for }
 import ./coverage { Coverage }
 import ./flashes { Flash }
+import ./shifts { Disturbance, Shift }
 import ./waivers { Waiver, WaiverUse }
 
 // What each waiver has used so far, by its element's id and in the order given.
@@ -9,6 +11,32 @@ pub type Ledger { pub readonly accounts: Map<Text, WaiverUse> }
 
 pub fn Ledger.new(waivers: [Waiver]) -> Ledger {
   Ledger { accounts: Map.of(waivers, waiver => (waiver.element, WaiverUse { waiver })) }
+}
+
+// Returns the disturbances that still count, and the shifts that were waived.
+pub fn Ledger.waive_shifts(
+  edit self,
+  take disturbances: List<Disturbance>,
+  coverage: Coverage,
+) -> (List<Disturbance>, List<Shift>) {
+  var counted = List<Disturbance>(), waived = List<Shift>()
+  for each in take disturbances {
+    if @pay_for_shift(each.shift, coverage) { waived.push(each.shift) } else { counted.push(each) }
+  }
+
+  (counted, waived)
+}
+
+// A shift is paid for in full, or else uses nothing.
+fn Ledger.pay_for_shift(edit self, shift: Shift, coverage: Coverage) -> Bool {
+  bill = bill_for(shift, coverage) else return false
+  for waiver, cost in bill {
+    account = @accounts[waiver]
+    if cost > account.waiver.distance - account.distance { return false }
+  }
+
+  for waiver, cost in bill { @accounts[waiver].distance += cost }
+  true
 }
 
 // Returns the flashes that still count, and those that were waived.

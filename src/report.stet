@@ -15,7 +15,8 @@ pub data Report {
   responses: List<Shift> = [],
   flashes: List<Flash> = [],
   wrong_presses: List<WrongPress> = [],
-  // The flashes that waivers paid for. They're in no other list.
+  // The shifts and flashes that waivers paid for. They're in no other list.
+  waived_shifts: List<Shift> = [],
   waived_flashes: List<Flash> = [],
   // What each waiver used, in the order that they were given.
   waivers: List<WaiverUse> = [],

@@ -157,13 +157,19 @@ proof fn same_area(regions: [Region], comparison: Comparison) {
   claim pixels_in(regions, 0, viewport.width, viewport.height) == comparison.area()
 }
 
-// Something was visible, so the screen isn't empty.
-fn score_of(jumps: [Jump], area: Int, viewport: Viewport) -> F64 {
+// Returns the furthest that any of them goes along either axis.
+pub fn longest_jump(jumps: [Jump]) -> Int {
   var longest = 0
   for jump in jumps {
     longest = max(longest, max(jump.by.x.abs(), jump.by.y.abs()))
   }
 
+  longest
+}
+
+// Something was visible, so the screen isn't empty.
+fn score_of(jumps: [Jump], area: Int, viewport: Viewport) -> F64 {
+  longest = longest_jump(jumps)
   side = max(viewport.width, viewport.height)
   F64(area) / F64(viewport.width * viewport.height) * F64(min(longest, side)) / F64(side)
 }

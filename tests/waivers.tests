@@ -1,8 +1,10 @@
 // Known problems are waived, and all others still count.
 
 import json
-import stability { DuplicateWaiver, Element, Options, Recording, Rect, Report, Waiver, audit }
-import ./helpers { frame, record_wide, wide_row }
+import stability {
+  Cause, DuplicateWaiver, Element, Input, Options, Point, Recording, Rect, Report, Waiver, audit,
+}
+import ./helpers { frame, record_wide, shifts_in, wide_row }
 
 fn waiver(element: Str, distance: Int, flashes: Int = 0) -> Waiver {
   Waiver { element, distance, flashes }
@@ -109,4 +111,153 @@ test "a flash goes by the last frame that lists its element, up to its end" {
   recording = record_wide(List.filled_by(5, at => frame(times[at], boxes + stages[at])))
   report = audit_with(recording, ids.map(id => waiver(id, 0, 9)))
   expect report.is_stable() and report.waivers.map(used => Int(used.flashes)) == taken
+}
+
+fn pixels_used(report: Report) -> List<Int> { report.waivers.map(used => Int(used.distance)) }
+
+// An advert fills its slot at 900 ms, and pushes the text down.
+fn late_advert(
+  text_top: Int = 190,
+  slot_height: Int = 90,
+  take more: List<Element> = [],
+) -> Recording {
+  advert = [wide_row("slot", 100, slot_height), wide_row("ad-7f", 100, 90, "slot")]
+  record_wide([
+    frame(0, [wide_row("slot", 100, 0), wide_row("text", 100, 100)]),
+    frame(900, advert + more + [wide_row("text", text_top, 100)]),
+  ])
+}
+
+const advert_lines = """
+  900 ms: 1 shift disturbed 76000 px, score 0.0267
+    cause: ad-7f inserted (90 px)
+  """
+
+test "a shift that's caused inside an element is waived, and listed apart in full" {
+  expect "{audit(late_advert())}" == advert_lines
+
+  report = audit_with(late_advert(), [waiver("slot", 100, 1), waiver("gone", 50)])
+  expect report.waived_shifts == shifts_in(late_advert()) and report.worst_score() == 0.0
+  expect json.decode_strict<Report>(json.encode(report)) == report
+  expect "{report}" == """
+    stable
+    waiver slot: 90 of 100 px, 0 of 1 flashes
+    waiver gone: 0 of 50 px, 0 of 0 flashes
+    """
+}
+
+test "a waiver that's short uses nothing" {
+  expect "{audit_with(late_advert(), [waiver("slot", 89)])}"
+    == "{advert_lines}\nwaiver slot: 0 of 89 px, 0 of 0 flashes"
+}
+
+test "a cause doesn't go on to an ancestor's waiver, or to that of what it pushed" {
+  waivers = each([waiver("slot", 100), waiver("ad-7f", 10)][..], [waiver("text", 100)][..])
+  report = audit_with(late_advert(), copy waivers)
+  expect report.episodes == audit(late_advert()).episodes and report.waived_shifts == []
+  expect pixels_used(report).all(pixels => pixels == 0)
+}
+
+test "a cause that was removed goes by the ancestors that it had" {
+  frames = late_advert().frames
+  recording = record_wide([frame(0, frames[1].elements), frame(900, frames[0].elements)])
+  report = audit_with(recording, [waiver("slot", 90)])
+  expect report.is_stable()
+  expect report.waived_shifts[0].causes
+    == [Cause { element: "ad-7f", change: :removed, distance: 90 }]
+}
+
+test "a cause pays for the whole of a jump that's longer than its distance" {
+  recording = late_advert(text_top: 270)
+  expect shifts_in(recording)[0].causes == shifts_in(late_advert())[0].causes
+  expect not audit_with(recording, [waiver("slot", 169)]).is_stable()
+  expect audit_with(recording, [waiver("slot", 170)]).is_stable()
+}
+
+fn advert_and_note(text_top: Int = 210) -> Recording {
+  late_advert(text_top, more: [wide_row("note", 190, 20)])
+}
+
+test "each of a shift's causes needs a waiver" {
+  partly = audit_with(advert_and_note(), [waiver("slot", 500)])
+  expect partly.episodes == audit(advert_and_note()).episodes and pixels_used(partly) == [0]
+  expect partly.episodes[0].area == 80000
+  expect partly.episodes[0].causes.map(cause => cause.element) == ["ad-7f", "note"]
+
+  wholly = audit_with(advert_and_note(), [waiver("slot", 90), waiver("note", 20)])
+  expect wholly.is_stable() and pixels_used(wholly) == [90, 20]
+  expect pixels_used(audit_with(advert_and_note(), [waiver("slot", 90), waiver("note", 19)]))
+    == [0, 0]
+}
+
+test "the first cause alone pays what the causes leave of a jump" {
+  report = audit_with(advert_and_note(text_top: 240), [waiver("note", 500), waiver("slot", 500)])
+  expect pixels_used(report) == [20, 120]
+}
+
+test "a waiver pays for all the causes that it covers together" {
+  recording = late_advert(210, slot_height: 110, more: [wide_row("note", 190, 20, "slot")])
+  expect not audit_with(recording, [waiver("slot", 109)]).is_stable()
+  expect audit_with(recording, [waiver("slot", 110)]).is_stable()
+}
+
+test "a cause costs no more than the longest jump" {
+  recording = record_wide([
+    frame(0, [wide_row("skeleton", 0, 200), wide_row("foot", 200, 100)]),
+    frame(900, [wide_row("body", 0, 230), wide_row("foot", 230, 100)]),
+  ])
+
+  report = audit_with(recording, [waiver("body", 30)])
+  expect report.is_stable() and pixels_used(report) == [30]
+  expect report.waived_shifts[0].causes
+    == [Cause { element: "body", change: :inserted, distance: 230 }]
+}
+
+fn taking_turns() -> Recording {
+  tops = [
+    (0, 0, 400),
+    (900, 10, 400),
+    (1500, 10, 430),
+    (2100, 20, 430),
+    (2200, 20, 460),
+    (2300, 20, 480),
+  ]
+  record_wide(tops.map(((at, a, b)) => frame(at, [wide_row("a", a, 100), wide_row("b", b, 100)])))
+}
+
+test "shifts are waived in order of time, and episodes are made from the rest" {
+  expect audit(taking_turns()).episodes.map(episode => episode.shifts.size) == [5]
+
+  report = audit_with(taking_turns(), [waiver("b", 50)])
+  expect report.waived_shifts.map(shift => shift.at) == [1500, 2300]
+  expect "{report}" == """
+    900 ms: 1 shift disturbed 44000 px, score 0.0017
+      cause: a moved (10 px)
+    2100-2200 ms: 2 shifts disturbed 96000 px, score 0.0078
+      cause: b moved (30 px)
+      cause: a moved (10 px)
+    waiver b: 50 of 50 px, 0 of 0 flashes
+    """
+}
+
+test "a wrong press is never waived" {
+  var recording = late_advert()
+  recording.inputs = [Input { at: 1000, press: Point { x: 50, y: 150 } }]
+  for edit each in recording.frames {
+    for edit element in each.elements { element.is_pressable = element.id == "text" }
+  }
+
+  report = audit_with(recording, [waiver("slot", 90)])
+  expect report.waived_shifts.size == 1 and not report.is_stable()
+  expect "{report}" == """
+    1000 ms: a press meant for text hit nothing (moved)
+    waiver slot: 90 of 90 px, 0 of 0 flashes
+    """
+}
+
+fn advert_after_key() -> Recording { Recording { ..late_advert(), inputs: [Input { at: 800 }] } }
+
+test "a response stays a response, and uses nothing" {
+  report = audit_with(advert_after_key(), [waiver("slot", 90)])
+  expect report.responses.size == 1 and report.waived_shifts == [] and pixels_used(report) == [0]
 }
