@@ -5,6 +5,7 @@ pub module
 
 import ./src/causes
 import ./src/coverage { Coverage }
+import ./src/drafting { draft_for }
 import ./src/episodes
 import ./src/flashes
 import ./src/geometry
@@ -134,6 +135,14 @@ pub fn audit(recording: Recording, options: Options = Options {}) -> Report
     waived_flashes,
     waivers: ledger.accounts.values(),
   }
+}
+
+// Returns waivers that exactly cover a recording's unexpected shifts and flashes, sorted by id.
+// They name the elements of the options' waivers, whatever their limits, and then the element of
+// each cause or flash that those don't cover. Any that would use nothing is left out.
+pub fn draft_waivers(recording: Recording, options: Options = Options {}) -> List<Waiver>
+    fails InvalidRecording | DuplicateWaiver {
+  draft_for(survey_of(recording, options), elements_of(options.waivers), recording.frames)
 }
 
 fn survey_of(recording: Recording, options: Options) -> Survey
