@@ -6,11 +6,11 @@ import stability {
   Viewport, audit,
 }
 
-type Name = a | b | c | d | e
-type Small = Int where 0 <= it <= 12
+pub type Name = a | b | c | d | e
+pub type Small = Int where 0 <= it <= 12
 
 // Each frame is the last one after a few of these, so most elements keep their places.
-type Edit =
+pub type Edit =
   | put(Name, Name, Small, Small, Small, Small)
   | remove(Name)
   | move_with_descendants(Name, Small, Small)
@@ -36,7 +36,7 @@ fn remove(edit frame: Frame, id: Str) {
   frame.elements = frame.elements.filter(element => not is_within(frame, element, id))
 }
 
-fn recording_of(edits: [Edit]) -> Recording {
+pub fn recording_of(edits: [Edit]) -> Recording {
   var recording = Recording { viewport: Viewport { width: 30, height: 30 }, frames: [] }
   var frame = Frame {
     at: 0,
