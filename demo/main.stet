@@ -1,21 +1,41 @@
-// Audits a recording in a JSON file, or else a made-up shop page that loads badly. Exits with 1 if
-// the screen isn't stable.
-
+import cli
 import io
 import json
-import stability { Animation, Element, Frame, Input, Point, Recording, Rect, Viewport, audit }
+import stability {
+  Animation, Element, Frame, Input, Options, Point, Recording, Rect, Viewport, Waiver, audit,
+  draft_waivers,
+}
+
+// Audits a recording in a JSON file, or else a made-up shop page that loads badly. Exits with 1 if
+// the screen isn't stable.
+data Arguments {
+  recording: cli.File?,
+  waivers: cli.File?,  // waive the problems in this JSON list
+  draft: cli.File?,    // don't audit, but save a list that waives every shift and flash
+}
+
+Arguments is cli.Cli { recording as "RECORDING" }
 
 fn main() -> u8 {
-  recording = match Env.args() {
-    [] => shop_page()
-    [file] => json.decode_strict<Recording>(io.read("{file}"))
-    else => {
-      Log.line("give one recording's JSON file, or none for the sample")
-      return 2
-    }
+  arguments = cli.read<Arguments>("demo") catch e { return cli.report(e) }
+  recording = if arguments.recording is some(file) {
+    json.decode_strict<Recording>(io.read(file.path()))
+  } else {
+    shop_page()
   }
 
-  report = audit(recording)
+  var options = Options {}
+  if arguments.waivers is some(file) {
+    options.waivers = json.decode_strict<List<Waiver>>(io.read(file.path()))
+  }
+
+  if arguments.draft is some(file) {
+    list = json.pretty(json.encode(draft_waivers(recording, options)))
+    io.save(file.path(), "{list}\n")
+    return 0
+  }
+
+  report = audit(recording, options)
   Console.print("{report}")
   if report.is_stable() { 0 } else { 1 }
 }
