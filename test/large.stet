@@ -1,7 +1,8 @@
 // Audits large recordings of several shapes, checks the answers and prints how long each took.
 
 import stability {
-  Animation, Element, Frame, Input, Point, Recording, Rect, Report, Viewport, audit,
+  Animation, Element, Frame, Input, Options, Point, Recording, Rect, Report, Viewport, Waiver,
+  audit, draft_waivers,
 }
 
 const screen = Viewport { width: 2000, height: 1000 }
@@ -28,6 +29,11 @@ fn main() {
   check("20,000 words that all get wider", widening_words(), report => {
     report.episodes[0].causes.all(cause => cause.change == :resized)
   })
+
+  check_draft("600 frames of 2,000 flashing adverts", flashing_adverts(), ["slot"], 1)
+  check_draft("the same, with a waiver for each", flashing_adverts(), [], 300 * 2000)
+  check_draft("300 frames of 2,000 shaking cells", shaking_grid(), [], 1)
+  check_draft("100,000 nested boxes", deep_tree(), ["0"], 1)
 }
 
 fn check(name: Str, recording: Recording, is_right: fn(Report) -> Bool) {
@@ -35,6 +41,30 @@ fn check(name: Str, recording: Recording, is_right: fn(Report) -> Bool) {
   report = audit(recording)
   Console.print("{name}: {Clock.monotonic() - start}")
   if not is_right(report) { fail WrongAnswer { recording: name } }
+}
+
+// Drafts waivers from some ids, and expects that many of them to make the recording stable.
+fn check_draft(name: Str, recording: Recording, ids: [Str], count: Int) {
+  start = Clock.monotonic()
+  waivers = draft_waivers(recording, Options { waivers: ids.map(element => Waiver { element }) })
+  drafted = Clock.monotonic()
+  report = audit(recording, Options { waivers })
+  Console.print("{name}: {drafted - start} to draft, {Clock.monotonic() - drafted} to waive")
+  if not report.is_stable() or report.waivers.size != count { fail WrongAnswer { recording: name } }
+}
+
+// Every other frame fills a slot with adverts whose ids are all new.
+fn flashing_adverts() -> Recording {
+  frames = List.filled_by(601, tick => {
+    slot = Element { id: "slot", rect: Rect(0, 0, 2000, 1000) }
+    adverts = List.filled_by(tick % 2 * 2000, column => {
+      Element { id: "ad {tick} {column}", rect: Rect(column, 0, 1, 20), parent: "slot" }
+    })
+
+    Frame { at: tick * 16, elements: [slot] + adverts }
+  })
+
+  Recording { viewport: screen, frames }
 }
 
 fn scrolling_feed() -> Recording {
