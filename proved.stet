@@ -1,5 +1,5 @@
 // The simplest cases of audit's claims, said without the terms in src/terms/. A slip in those that
-// made a claim say too little would show here.
+// made a claim say too little would show here. The last claim compares two audits.
 
 import ./src/geometry { Axis }
 import ./src/lemmas/foresight { same_indexes }
@@ -8,7 +8,9 @@ import ./src/terms/explanation { Reading }
 import ./src/terms/frames { index_of }
 import ./src/terms/reports { has_nothing_explained }
 import ./src/terms/surprises { is_as_declared, is_element_as_declared }
+import ./src/terms/timing { unexpected_in }
 import ./src/terms/views { Pixel, view_of }
+import ./src/terms/waiving { are_parts_of }
 import ./stability { Element, Frame, Options, Recording, Shift, audit }
 
 // Says whether every element is where the page's scrolling has taken it, and is otherwise the same.
@@ -30,7 +32,10 @@ pub proof fn scrolling_is_never_a_fault(recording: Recording, options: Options) 
   require every at in 1..frames.size { only_scrolls(frames[at - 1], frames[at]) }
 
   claim if audit(recording, options) returns report {
-    report.episodes.is_empty() and report.responses.is_empty() and report.wrong_presses.is_empty()
+    report.episodes.is_empty()
+      and report.waived_shifts.is_empty()
+      and report.responses.is_empty()
+      and report.wrong_presses.is_empty()
   }
 
   if every frame in frames { is_a_tree(frame) } {
@@ -94,7 +99,9 @@ pub proof fn a_push_is_found(
   require now.rect.height > 0, 0 <= now.rect.y < recording.viewport.height
 
   claim if audit(recording, options) returns report {
-    any shift in report.episodes.flat_map(episode => episode.shifts) + report.responses {
+    any shift in report.episodes.flat_map(episode => episode.shifts)
+        + report.waived_shifts
+        + report.responses {
       shift.at == after.at and any jump in shift.jumps { jump.element == now.id and jump.by.y != 0 }
     }
   }
@@ -103,5 +110,21 @@ pub proof fn a_push_is_found(
   prove view_of(after, recording.viewport).shows(index, Pixel { x: now.rect.x, y: now.rect.y })
   prove if is_a_tree(before) {
     index_of(before, now.id) == old_index and reading.is_unexplained(index)
+  }
+}
+
+// Each shift and flash of an audit with no waivers is listed just once, and nothing else changes.
+pub proof fn waivers_lose_nothing(recording: Recording, options: Options) {
+  claim if audit(recording, options) returns report {
+    if audit(recording, Options { ..options, waivers: [] }) returns plain {
+      are_parts_of(unexpected_in(report), report.waived_shifts, unexpected_in(plain))
+        and are_parts_of(report.flashes, report.waived_flashes, plain.flashes)
+        and identical(report.responses, plain.responses)
+        and report.wrong_presses == plain.wrong_presses
+    }
+  }
+
+  prove if audit(recording, Options { ..options, waivers: [] }) returns plain {
+    plain.waived_shifts.is_empty() and plain.waived_flashes.is_empty()
   }
 }

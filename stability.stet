@@ -22,6 +22,7 @@ import ./src/terms/reports {
 }
 import ./src/terms/surprises { follows_surprise }
 import ./src/terms/timing { are_sorted, are_split_by, unexpected_in }
+import ./src/terms/waiving { are_distinct, is_within_limits, name_twice, total_jumped, waiver_of }
 import ./src/waivers { elements_of, refuse_duplicates }
 
 // What a tester supplies.
@@ -78,8 +79,10 @@ pub data Options {
 
 pub fn audit(recording: Recording, options: Options = Options {}) -> Report
     fails InvalidRecording | DuplicateWaiver {
-  // A recording is refused just if it contradicts itself, and the reason is true of it.
-  claim succeeds == is_consistent(recording)
+  // A recording is refused just if it contradicts itself or the waivers name an element twice, and
+  // the reason is true.
+  claim succeeds == (is_consistent(recording) and are_distinct(options.waivers))
+  claim if fails DuplicateWaiver(fault) { name_twice(options.waivers, fault.element) }
   claim if fails InvalidRecording(fault) { has_fault(recording, fault) }
 
   // Nothing that scrolling or an animation explains is a shift, and no unexplained jump is missed.
@@ -105,10 +108,40 @@ pub fn audit(recording: Recording, options: Options = Options {}) -> Report
   }
 
   // No frame has two shifts. Each is a response if it comes just after an input, and is otherwise
-  // in the episode that its time gives it.
+  // either waived or in the episode that its time gives it.
   claim if succeeds {
     are_sorted(unexpected_in(result), result.responses, recording.inputs, options.response_time)
+      and are_sorted(
+        result.waived_shifts, result.responses, recording.inputs, options.response_time,
+      )
       and are_split_by(result.episodes, options.episode_gap, options.episode_limit)
+  }
+
+  claim if succeeds {
+    every waived in result.waived_shifts {
+      every counted in unexpected_in(result) { waived.at != counted.at }
+    }
+  }
+
+  // Nothing is waived unless a waiver names its element, or each of its causes, or their ancestors.
+  claim if succeeds {
+    ids = elements_of(options.waivers)
+    (every shift in result.waived_shifts {
+      every cause in shift.causes {
+        waiver_of(cause.element, shift.at, ids, recording.frames) is not none
+      }
+    })
+      and every flash in result.waived_flashes {
+        waiver_of(flash.element, flash.end, ids, recording.frames) is not none
+      }
+  }
+
+  // Each waiver is given back, and none is overdrawn. What they used pays for all that's waived.
+  claim if succeeds {
+    result.waivers.map(used => used.waiver) == options.waivers
+      and (every used in result.waivers { is_within_limits(used) })
+      and total_jumped(result.waived_shifts) <= result.waivers.sum(used => used.distance)
+      and result.waived_flashes.size == result.waivers.sum(used => used.flashes)
   }
 
   // A press is only called wrong if something undeclared happened after it was aimed.
@@ -120,7 +153,7 @@ pub fn audit(recording: Recording, options: Options = Options {}) -> Report
 
   Survey { unexpected, responses, flashes: all_flashes, wrong_presses } =
     survey_of(recording, options)
-  coverage = Coverage(elements_of(options.waivers), recording.frames)
+  coverage = Coverage(elements_of(options.waivers), recording)
   var ledger = Ledger(options.waivers)
   (counted, waived_shifts) = ledger.waive_shifts(unexpected, coverage)
   (counted_flashes, waived_flashes) = ledger.waive_flashes(all_flashes, coverage)
@@ -142,7 +175,11 @@ pub fn audit(recording: Recording, options: Options = Options {}) -> Report
 // each cause or flash that those don't cover. Any that would use nothing is left out.
 pub fn draft_waivers(recording: Recording, options: Options = Options {}) -> List<Waiver>
     fails InvalidRecording | DuplicateWaiver {
-  draft_for(survey_of(recording, options), elements_of(options.waivers), recording.frames)
+  claim succeeds == (is_consistent(recording) and are_distinct(options.waivers))
+  claim if fails DuplicateWaiver(fault) { name_twice(options.waivers, fault.element) }
+  claim if fails InvalidRecording(fault) { has_fault(recording, fault) }
+
+  draft_for(survey_of(recording, options), elements_of(options.waivers), recording)
 }
 
 fn survey_of(recording: Recording, options: Options) -> Survey

@@ -2,15 +2,18 @@
 
 import ./costs { bill_for }
 import ./coverage { Coverage }
-import ./recording { Frame }
+import ./recording { Recording }
 import ./survey { Survey }
+import ./terms/consistency { is_consistent }
 import ./waivers { Waiver }
 
 // `given` has the ids of the waivers to start from.
-pub fn draft_for(survey: Survey, given: Set<Str>, frames: [Frame]) -> List<Waiver> {
+pub fn draft_for(survey: Survey, given: Set<Str>, recording: Recording) -> List<Waiver> {
+  proved require is_consistent(recording)
+
   // An element that's added can be nearer to a cause than the waiver that covered it before, so
   // nothing is charged until all of them are known.
-  coverage = Coverage(with_uncovered(survey, given, frames), frames)
+  coverage = Coverage(with_uncovered(survey, given, recording), recording)
 
   var drafted = Map<Text, Waiver>()
   for each in survey.unexpected {
@@ -30,8 +33,10 @@ pub fn draft_for(survey: Survey, given: Set<Str>, frames: [Frame]) -> List<Waive
 }
 
 // Adds to some ids the element of each cause or flash that they don't cover.
-fn with_uncovered(survey: Survey, given: Set<Str>, frames: [Frame]) -> Set<Str> {
-  coverage = Coverage(given, frames)
+fn with_uncovered(survey: Survey, given: Set<Str>, recording: Recording) -> Set<Str> {
+  proved require is_consistent(recording)
+
+  coverage = Coverage(given, recording)
   var ids = copy given
   for each in survey.unexpected {
     for cause in each.shift.causes {

@@ -8,6 +8,7 @@ import ./step { Step }
 import ./terms/blame { have_happened }
 import ./terms/disturbance { Comparison, is_measured }
 import ./terms/views { Pixel, is_inside, view_of }
+import ./terms/waiving { longest_of }
 
 // Everything that visibly jumped between one frame and the next.
 pub data Shift {
@@ -159,6 +160,8 @@ proof fn same_area(regions: [Region], comparison: Comparison) {
 
 // Returns the furthest that any of them goes along either axis.
 pub fn longest_jump(jumps: [Jump]) -> Int {
+  claim result == longest_of(jumps)
+
   var longest = 0
   for jump in jumps {
     longest = max(longest, max(jump.by.x.abs(), jump.by.y.abs()))

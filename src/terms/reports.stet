@@ -13,7 +13,9 @@ import ./frames { Pair }
 import ./timing { unexpected_in }
 import ./views { view_of }
 
-pub spec fn all_shifts(report: Report) -> [Shift] { unexpected_in(report) + report.responses }
+pub spec fn all_shifts(report: Report) -> [Shift] {
+  unexpected_in(report) + report.waived_shifts + report.responses
+}
 
 // The frame at an index, and the one before it.
 pub spec fn pair_at(recording: Recording, index: Int) -> Pair {

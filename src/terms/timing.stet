@@ -33,6 +33,12 @@ pub spec fn are_listed(
   }
 }
 
+pub spec fn are_in_order(shifts: [Shift]) -> Bool {
+  every index, shift in shifts {
+    every earlier in 0..index { shifts[earlier].at < shift.at }
+  }
+}
+
 pub spec fn are_by_time(inputs: [Input]) -> Bool {
   every later in 0..inputs.size {
     every earlier in 0..later { inputs[earlier].at <= inputs[later].at }
