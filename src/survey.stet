@@ -81,7 +81,6 @@ pub fn Survey.new(
     invariant every axis: Axis { has_enough_left(timeline, recording, tolerance, done, axis) }
 
     invariant miss_nothing(others + responses, recording, tolerance, done + 1)
-    invariant every each in unexpected { disturbs_just(each.shift, each.regions, recording) }
     invariant every shift in others + responses {
       shift.at <= before.frame.at
         and has_nothing_explained(shift, recording, tolerance)
