@@ -66,3 +66,13 @@ test "small moves aren't added up outside an element's own animations, or down a
 
   expect shifts_in(record(nested), Options { tolerance: 1 }) == []
 }
+
+test "a press on a row that was pushed out of view is wrong, once that scrolls in" {
+  frames = [
+    frame(0, [button("pushed", 200)]),
+    frame(900, [row("new", 200, 50), button("pushed", 250)]),
+    frame(1000, [row("new", 50, 50), button("pushed", 100)], scroll: 150),
+  ]
+
+  expect report_on(frames) == "1100 ms: a press meant for nothing hit pushed (intruded)"
+}

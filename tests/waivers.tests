@@ -313,3 +313,12 @@ test "it refuses what an audit refuses" {
 
   expect draft_waivers(record_wide([frame(9, []), frame(0, [])])) fails :frame_out_of_order(0, 9)
 }
+
+test "waiving an episode's first shift can start it later, so that it scores worse" {
+  tops = [(0, 0, 400), (10, 1, 400), (20, 1, 450), (30, 1, 400)]
+  recording =
+    record_wide(tops.map(((at, a, b)) => frame(at, [wide_row("a", a, 9), wide_row("b", b, 99)])))
+  options = Options { episode_limit: 20 }
+  waived = audit(recording, Options { ..options, waivers: [waiver("a", 1)] })
+  expect waived.worst_score() > audit(recording, options).worst_score()
+}
