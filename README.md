@@ -33,7 +33,7 @@ fn main() {
 
 demo/main.stet is a fuller example. Build it with `stet build demo/main.stet -o tmp/demo`, and run
 `tmp/demo` for a sample shop page, or `tmp/demo FILE` for a recording in JSON with the fields below.
-It exits with 1 unless the screen is stable.
+It exits with 1 unless the screen is stable. It also drafts and reads waivers, as shown below.
 
 ## What you supply
 
@@ -63,7 +63,8 @@ An eased or steady animation excuses its distance, and one frame's allowance for
 moves beyond that add up while it runs, and are a jump once their sum passes that allowance.
 
 `audit` fails with an `InvalidRecording` if frames are out of order, an id is repeated in a frame, a
-parent isn't listed before its child, or an animation ends before it starts.
+parent isn't listed before its child, or an animation ends before it starts. It fails with a
+`DuplicateWaiver` if two waivers name the same element.
 
 ## What you get
 
@@ -76,6 +77,8 @@ set a budget for `report.worst_score()`.
 | `responses` | The shifts that came just after an input, which don't count against the screen |
 | `flashes` | Elements that briefly `appeared` or `vanished` |
 | `wrong_presses` | Presses with the element that was `intended`, the one that was `hit`, and a `reason` |
+| `waived_shifts`, `waived_flashes` | What was waived, in full. These don't count against the screen either |
+| `waivers` | Each `waiver` in the order given, with the `distance` and `flashes` that it used |
 
 A shift's `area` is the visible pixels that its elements cover, or would have covered if they hadn't
 jumped. Its `score` is that area's share of the screen, times the longest jump's share of the
@@ -102,9 +105,59 @@ which jumped in view.
 | `episode_limit` | 5000 ms | An episode is shorter than this |
 | `flash_limit` | 250 ms | What's there, or missing, for no longer than this has flashed |
 | `reaction_time` | 300 ms | A press is aimed at what was on the screen this long before |
+| `waivers` | none | Known problems, which don't count |
+
+## Waiving known problems
+
+List the problems that you can't fix yet, and the audit fails only on the others. A `Waiver` has an
+`element`, and may have a `distance` in pixels and a number of `flashes`. Both are 0 by default, and
+are totals for the whole recording. A `List<Waiver>` can be read and written as JSON.
+
+1. Name the boxes whose contents get new ids on each load, such as an advert's slot. If there are
+   none, skip this and the `--waivers` in the next step.
+   ```sh
+   echo '[{"element": "slot"}]' > known.json
+   ```
+2. Draft the list from a recording. Read it, raise any limits that vary between loads, and commit
+   it.
+   ```sh
+   tmp/demo page.json --waivers known.json --draft known.json
+   ```
+3. Audit each new recording with it.
+   ```sh
+   tmp/demo page.json --waivers known.json
+   ```
+   ```text
+   stable
+   waiver slot: 90 of 90 px, 0 of 0 flashes
+   ```
+4. As problems get fixed, lower or remove the waivers that use less than they have. Drafting again
+   does that too, but it also waives whatever is new.
+
+In code, those are `waivers = draft_waivers(recording, options)` and
+`audit(recording, Options { ..options, waivers })`.
+
+- **A waiver covers its element and everything inside it.** A cause or a flash goes to its element's
+  own waiver, or else its nearest ancestor's, and never on to another when that one is short.
+  Ancestors are those in the last frame that lists the element, up to the shift or the flash's end.
+  A waiver may name an element that's in no frame.
+- **Each cause costs its distance,** but no more than its shift's longest jump along either axis. If
+  the costs add up to less than that jump, the first cause pays the rest too.
+- **A shift is waived whole or not at all,** in order of time. Each of its causes needs a waiver
+  with enough left for all that the shift costs it. Otherwise it counts, and uses nothing. Episodes
+  are made from the shifts that count.
+- **A flash is waived if its waiver has one left,** in the order that they start.
+- **A response uses nothing, and a wrong press is never waived.**
+- **A draft** takes the ids of the options' waivers, whatever their limits, and adds the element of
+  each cause or flash that those don't cover, leaving responses aside. Each gets exactly what it
+  would use if all had no limit. Those that would use nothing are dropped, and the rest are sorted
+  by id. It refuses what an audit refuses.
 
 ## Limits
 
+- **A waiver relies on causes, which are only likely.** A new jump that's blamed on a waived element
+  is waived while that has pixels left, so keep the limits tight. A known one that's blamed on
+  something else isn't waived.
 - **A change that a running animation could itself have made is the animation's,** so it's no shift
   and makes no press wrong. That covers any move or resize inside a free animation, and a push that
   stays within what an eased one has left. It doesn't cover an ancestor's jump.
@@ -132,10 +185,12 @@ which jumped in view.
 ## What's proved, and what's tested
 
 These are proved of `audit` itself, for every recording and all options, in calls that don't panic.
-The claims are in stability.stet, and the terms that they use are in src/terms/.
+The claims are in stability.stet and proved.stet, and the terms that they use are in src/terms/.
+What they say of shifts goes for the waived ones too.
 
-- **Refusals.** A recording is refused exactly when it has one of the four faults above, and the
-  reason given is true of it. A refusal comes with no report.
+- **Refusals.** A recording is refused exactly when it has one of the four faults above, or its
+  waivers name an element twice, and the reason given is true. A refusal comes with no report. The
+  same is proved of `draft_waivers`.
 - **No false shifts.** No jump is reported along an axis on which the element's move is explained,
   to within the tolerance, by scrolling, sticking, being fixed, or its own and its ancestors'
   animations. An animation explains a move inside the parent, never the parent's jump. While an
@@ -162,7 +217,14 @@ The claims are in stability.stet, and the terms that they use are in src/terms/.
   only moved exactly as far as its parent. Which of the changes gets the blame is only tested, and
   so is its distance. So is sparing a child that also scrolled, slid or stuck inside its parent.
 - **Episodes.** A shift is listed once: as a response if it comes just after an input, and otherwise
-  in one episode. An episode ends exactly where `episode_gap` or `episode_limit` says.
+  as waived or in one episode. An episode ends exactly where `episode_gap` or `episode_limit` says.
+- **Waivers lose nothing.** Each shift and flash of an audit without them is listed exactly once,
+  unchanged, and the responses and wrong presses are the same.
+- **Waivers excuse no more than they're given.** None is overdrawn. The waived shifts' longest jumps
+  add up to no more than the pixels used, and the flashes used are as many as were waived. A flash,
+  and each cause of a shift, needs a waiver on its element or an ancestor to be waived. Which waiver
+  pays, and how much, is only tested. So is that all that can be paid for is waived, and so is what
+  a draft holds, including that it leaves no episode or flash.
 - **No false wrong presses.** A press is only called wrong if, between its being aimed and its
   landing, some element came, went, changed its order, parent, placement, clipping or pressability,
   changed size beyond the tolerance outside a free animation, or made a move that isn't proved to be
@@ -192,13 +254,15 @@ only tested too.
 | tests/blaming.tests | Laid-out columns and rows, in which the changes that pushed something are known |
 | tests/blinking.tests | Boxes that come and go, compared with a plain model of flashes |
 | tests/arbitrary.tests | Any recording at all |
+| tests/waiving.tests | Such recordings with waivers and with their own drafts, compared with a plain model |
 
 A number's range is checked at run time, as it's stored or read from JSON: coordinates and sizes may
-reach a billion pixels, and times 2^53.
+reach a billion pixels, and times 2^53. A waiver's limits can't be negative.
 
 A recording of 600 frames of 2,000 elements that scroll or unfold takes about 0.1 s, or 0.3 s if
 each has a slide of its own. A windowed list of that size with 1,000 presses takes about 1 s, and so
-do 300 frames in which all 2,000 jump every time, if they're small. Three things cost more:
+do 300 frames in which all 2,000 jump every time, if they're small. Drafting or waiving
+600,000 flashes takes about 0.5 s. Three things cost more:
 - Many wide boxes that jump with no edges in line. If those 2,000 are half the screen wide, that
   recording takes over 20 s.
 - Siblings in view that all change size and jump, since each is compared with each. 20,000 of them
