@@ -27,7 +27,11 @@ None.
     unchanged, and the responses and wrong presses are the same.
 13. No waiver is overdrawn, and the waived shifts' longest jumps never add up to more than the
     pixels used.
-14. A recording that's audited with its own drafted list has no episode and no unwaived flash.
+14. A recording that's audited with a list that was drafted from it, alone or with others, has no
+    episode and no unwaived flash.
+15. Drafting from a list of just one recording gives exactly that recording's own draft.
+16. Neither the order of the recordings nor giving one twice changes a drafted list.
+17. No drafted limit is higher than some recording needs.
 
 ## Other rules that a user would notice
 - Shifts are nearby if they're close in time, however far apart they are on the screen.
@@ -109,4 +113,8 @@ None.
   later so that it takes in more and scores worse.
 - A drafted list is sorted by the bytes of its ids, so `Z` comes before `a`, and `a10` before `a2`.
 - An element that a draft adds takes all its own causes and flashes, and those inside it that have
-  no nearer waiver, even at times when a waiver that was given would have covered them.
+  no nearer waiver, even at times when a waiver that was given would have covered them. It does so
+  in every recording, and not just the one that it was added for.
+- The demo reads all its recordings before it judges any, so a file that can't be read is named
+  ahead of a repeated waiver or an earlier recording that contradicts itself.
+- With no recording named, the demo drafts from its sample page, and doesn't save an empty list.
