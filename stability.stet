@@ -5,7 +5,7 @@ pub module
 
 import ./src/causes
 import ./src/coverage { Coverage }
-import ./src/drafting { draft_for }
+import ./src/drafting { Surveyed, draft_for }
 import ./src/episodes
 import ./src/flashes
 import ./src/geometry
@@ -179,7 +179,7 @@ pub fn draft_waivers(recording: Recording, options: Options = Options {}) -> Lis
   claim if fails DuplicateWaiver(fault) { name_twice(options.waivers, fault.element) }
   claim if fails InvalidRecording(fault) { has_fault(recording, fault) }
 
-  draft_for(survey_of(recording, options), elements_of(options.waivers), recording)
+  draft_for(Surveyed(recording, survey_of(recording, options)), elements_of(options.waivers))
 }
 
 fn survey_of(recording: Recording, options: Options) -> Survey

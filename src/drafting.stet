@@ -7,46 +7,57 @@ import ./survey { Survey }
 import ./terms/consistency { is_consistent }
 import ./waivers { Waiver }
 
-// `given` has the ids of the waivers to start from.
-pub fn draft_for(survey: Survey, given: Set<Str>, recording: Recording) -> List<Waiver> {
+// A recording, and what was found in it.
+pub type Surveyed { recording: read Recording, survey: Survey }
+  claim is_consistent(@recording)
+
+pub fn Surveyed.new(recording: Recording, take survey: Survey) -> Surveyed {
   proved require is_consistent(recording)
 
-  // An element that's added can be nearer to a cause than the waiver that covered it before, so
-  // nothing is charged until all of them are known.
-  coverage = Coverage(with_uncovered(survey, given, recording), recording)
-
-  var drafted = Map<Text, Waiver>()
-  for each in survey.unexpected {
-    bill = bill_for(each.shift, coverage) else panic("every cause has been given a waiver")
-    for element, cost in bill {
-      drafted.get_or_insert(element, Waiver { element }).distance += cost
-    }
-  }
-
-  for flash in survey.flashes {
-    element = coverage.waiver_for(flash.element, flash.end)
-      else panic("every flash has been given a waiver")
-    drafted.get_or_insert(element, Waiver { element }).flashes += 1
-  }
-
-  drafted.values().sorted_by(waiver => waiver.element[..])
+  Surveyed { recording, survey }
 }
 
-// Adds to some ids the element of each cause or flash that they don't cover.
-fn with_uncovered(survey: Survey, given: Set<Str>, recording: Recording) -> Set<Str> {
-  proved require is_consistent(recording)
-
-  coverage = Coverage(given, recording)
+// `given` has the ids of the waivers to start from.
+pub fn draft_for(surveyed: Surveyed, given: Set<Str>) -> List<Waiver> {
+  // An element that's added can be nearer to a cause than the waiver that covered it before, so
+  // nothing is charged until all of them are known.
   var ids = copy given
-  for each in survey.unexpected {
+  surveyed.add_uncovered(edit ids, given)
+  surveyed.needs(ids).values().sorted_by(waiver => waiver.element[..])
+}
+
+// Adds to some ids the element of each cause or flash that the given ones don't cover.
+fn Surveyed.add_uncovered(self, edit ids: Set<Str>, given: Set<Str>) {
+  from self
+
+  coverage = Coverage(given, @recording)
+  for each in @survey.unexpected {
     for cause in each.shift.causes {
       if coverage.waiver_for(cause.element, each.shift.at) is none { ids.add(cause.element) }
     }
   }
 
-  for flash in survey.flashes {
+  for flash in @survey.flashes {
     if coverage.waiver_for(flash.element, flash.end) is none { ids.add(flash.element) }
   }
+}
 
-  ids
+// Returns what the recording would take from waivers with these ids, if they had no limits.
+fn Surveyed.needs(self, ids: Set<Str>) -> Map<Text, Waiver> {
+  coverage = Coverage(ids, @recording)
+  var needs = Map<Text, Waiver>()
+  for each in @survey.unexpected {
+    bill = bill_for(each.shift, coverage) else panic("every cause has been given a waiver")
+    for element, cost in bill {
+      needs.get_or_insert(element, Waiver { element }).distance += cost
+    }
+  }
+
+  for flash in @survey.flashes {
+    element = coverage.waiver_for(flash.element, flash.end)
+      else panic("every flash has been given a waiver")
+    needs.get_or_insert(element, Waiver { element }).flashes += 1
+  }
+
+  needs
 }
