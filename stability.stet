@@ -56,6 +56,7 @@ pub type PressReason = presses.PressReason
 pub type WaiverUse = waivers.WaiverUse
 pub type Offset = geometry.Offset
 pub type InvalidRecording = recordings.InvalidRecording
+pub type RefusedRecording = recordings.RefusedRecording
 pub type DuplicateWaiver = waivers.DuplicateWaiver
 
 pub data Options {
@@ -151,6 +152,7 @@ pub fn audit(recording: Recording, options: Options = Options {}) -> Report
     }
   }
 
+  refuse_duplicates(options.waivers)
   Survey { unexpected, responses, flashes: all_flashes, wrong_presses } =
     survey_of(recording, options)
   coverage = Coverage(elements_of(options.waivers), recording)
@@ -179,12 +181,29 @@ pub fn draft_waivers(recording: Recording, options: Options = Options {}) -> Lis
   claim if fails DuplicateWaiver(fault) { name_twice(options.waivers, fault.element) }
   claim if fails InvalidRecording(fault) { has_fault(recording, fault) }
 
-  draft_for(Surveyed(recording, survey_of(recording, options)), elements_of(options.waivers))
+  refuse_duplicates(options.waivers)
+  draft_for([Surveyed(recording, survey_of(recording, options))], elements_of(options.waivers))
 }
 
-fn survey_of(recording: Recording, options: Options) -> Survey
-    fails InvalidRecording | DuplicateWaiver {
+// Drafts one list in the same way from any number of recordings. Each waiver gets the most pixels
+// that any one of them needs, and the most flashes.
+pub fn draft_waivers_for_all(recordings: [Recording], options: Options = Options {}) -> List<Waiver>
+    fails RefusedRecording | DuplicateWaiver {
   refuse_duplicates(options.waivers)
+
+  var surveyed = List<Surveyed>()
+  for index, recording in recordings {
+    survey = survey_of(recording, options) catch reason {
+      fail RefusedRecording { number: index + 1, reason }
+    }
+
+    surveyed.push(Surveyed(recording, survey))
+  }
+
+  draft_for(surveyed, elements_of(options.waivers))
+}
+
+fn survey_of(recording: Recording, options: Options) -> Survey fails InvalidRecording {
   Survey(
     recording, options.tolerance, options.response_time, options.flash_limit, options.reaction_time,
   )

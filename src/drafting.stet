@@ -1,4 +1,4 @@
-// Drafts the list of waivers that just covers what a survey found.
+// Drafts the list of waivers that just covers what was found in each of some recordings.
 
 import ./costs { bill_for }
 import ./coverage { Coverage }
@@ -18,12 +18,31 @@ pub fn Surveyed.new(recording: Recording, take survey: Survey) -> Surveyed {
 }
 
 // `given` has the ids of the waivers to start from.
-pub fn draft_for(surveyed: Surveyed, given: Set<Str>) -> List<Waiver> {
-  // An element that's added can be nearer to a cause than the waiver that covered it before, so
-  // nothing is charged until all of them are known.
+pub fn draft_for(all: [Surveyed], given: Set<Str>) -> List<Waiver> {
+  // An element that's added can be nearer to a cause than the waiver that covered it before, even
+  // in another recording. So nothing is charged until all of them are known.
   var ids = copy given
-  surveyed.add_uncovered(edit ids, given)
-  surveyed.needs(ids).values().sorted_by(waiver => waiver.element[..])
+  for surveyed in all { surveyed.add_uncovered(edit ids, given) }
+
+  var drafted = Map<Text, Waiver>()
+  for surveyed in all { drafted = highest_of(drafted, surveyed.needs(ids)) }
+  drafted.values().sorted_by(waiver => waiver.element[..])
+}
+
+// Returns the waivers that are in either map, each with the higher distance and the more flashes.
+fn highest_of(
+  take waivers: Map<Text, Waiver>,
+  take others: Map<Text, Waiver>,
+) -> Map<Text, Waiver> {
+  if waivers.is_empty() { return others }
+
+  for element, other in others {
+    edit waiver = waivers.get_or_insert(element, Waiver { element })
+    waiver.distance = max(waiver.distance, other.distance)
+    waiver.flashes = max(waiver.flashes, other.flashes)
+  }
+
+  waivers
 }
 
 // Adds to some ids the element of each cause or flash that the given ones don't cover.

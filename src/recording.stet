@@ -86,3 +86,10 @@ InvalidRecording is Shown {
     }
   }
 }
+
+// The first of several recordings that contradicts itself. `number` counts from 1.
+pub data RefusedRecording { number: Int, reason: InvalidRecording }
+
+RefusedRecording is Shown {
+  fn text(self) -> Text { "recording {@number}: {@reason}" }
+}
