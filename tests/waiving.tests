@@ -1,7 +1,10 @@
 // Audits generated recordings with generated waivers, and compares them with a plain model that
 // starts from the audit without any.
 
-import stability { Options, Recording, Report, Shift, Waiver, WaiverUse, audit, draft_waivers }
+import random
+import stability {
+  Options, Recording, Report, Shift, Waiver, WaiverUse, audit, draft_waivers, draft_waivers_for_all,
+}
 import ./arbitrary { Edit, Name, Small, recording_of }
 
 // A frame ends after every few edits, so that most recordings have several findings.
@@ -121,26 +124,44 @@ test "no waiver is overdrawn, and none lets off more than it used" (scenario: Sc
   expect report.waived_flashes.size == report.waivers.sum(used => used.flashes)
 }
 
+fn modeled_draft(recordings: [Recording], options: Options) -> List<Waiver> {
+  var ids = options.waivers.map(waiver => waiver.element)
+  for recording in recordings {
+    plain = plain_audit(recording, options)
+    named = counted_shifts(plain)
+        .flat_map(shift => shift.causes.map(cause => (cause.element, shift.at)))
+      + plain.flashes.map(flash => (flash.element, flash.end))
+
+    for (id, at) in named {
+      if place_of(id, at, options.waivers, recording) is none { ids.push_unique(id) }
+    }
+  }
+
+  unlimited = ids.sorted().map(element => Waiver { element, distance: 1 << 60, flashes: 1 << 60 })
+  uses = recordings.flat_map(recording => {
+    modeled(plain_audit(recording, options), unlimited, recording).waivers
+  })
+
+  most_used(unlimited, uses).filter(waiver => waiver.distance + waiver.flashes > 0)
+}
+
+// Returns some waivers with each limit set to the most that's in any of their uses.
+fn most_used(waivers: [Waiver], uses: [WaiverUse]) -> List<Waiver> {
+  waivers.map(waiver => {
+    own = uses.filter(used => used.waiver == waiver)
+    Waiver {
+      element: waiver.element,
+      distance: own.map(used => used.distance).max() else 0,
+      flashes: own.map(used => used.flashes).max() else 0,
+    }
+  })
+}
+
 test "a draft has what the given and the uncovered elements would use with no limit" (
   scenario: Scenario,
 ) {
   (recording, options) = (scenario.recording(), scenario.options())
-  plain = plain_audit(recording, options)
-  named = counted_shifts(plain)
-      .flat_map(shift => shift.causes.map(cause => (cause.element, shift.at)))
-    + plain.flashes.map(flash => (flash.element, flash.end))
-
-  var ids = options.waivers.map(waiver => waiver.element)
-  for (id, at) in named {
-    if place_of(id, at, options.waivers, recording) is none { ids.push_unique(id) }
-  }
-
-  unlimited = ids.sorted().map(element => Waiver { element, distance: 1 << 60, flashes: 1 << 60 })
-  uses =
-    modeled(plain, unlimited, recording).waivers.filter(used => used.distance + used.flashes > 0)
-  expect draft_waivers(recording, options) == uses.map(used => {
-    Waiver { element: used.waiver.element, distance: used.distance, flashes: used.flashes }
-  })
+  expect draft_waivers(recording, options) == modeled_draft([recording], options)
 }
 
 test "a recording's own draft leaves no episode or flash, and is used in full" (
@@ -152,4 +173,39 @@ test "a recording's own draft leaves no episode or flash, and is used in full" (
   for used in report.waivers {
     expect used.distance == used.waiver.distance and used.flashes == used.waiver.flashes
   }
+}
+
+// Several recordings of the same few elements, with one set of options.
+data Loads { first: Scenario, others: List<List<(Edit, Edit, Edit?)>> }
+
+fn Loads.recordings(self) -> List<Recording> {
+  [@first.recording()] + @others.map(frames => Scenario { ..@first, frames }.recording())
+}
+
+test "a draft from several has the most that any one would use with no limit" (loads: Loads) {
+  (recordings, options) = (loads.recordings(), loads.first.options())
+  expect draft_waivers_for_all(recordings, options) == modeled_draft(recordings, options)
+}
+
+test "it leaves none of them an episode or a flash, and one uses each limit in full" (
+  loads: Loads,
+) {
+  (recordings, options) = (loads.recordings(), loads.first.options())
+  waivers = draft_waivers_for_all(recordings, options)
+  reports = recordings.map(recording => audit(recording, Options { ..options, waivers }))
+  expect reports.all(report => report.episodes == [] and report.flashes == [])
+  expect most_used(waivers, reports.flat_map(report => report.waivers)) == waivers
+}
+
+test "neither their order nor a repeat changes it" (loads: Loads, seed: u64) {
+  (recordings, options) = (loads.recordings(), loads.first.options())
+  var rng = random.new(seed)
+  var mixed = recordings + [recordings[rng.below(recordings.size)]]
+  rng.shuffle(edit mixed)
+  expect draft_waivers_for_all(mixed, options) == draft_waivers_for_all(recordings, options)
+}
+
+test "from just one, it's that recording's own draft" (scenario: Scenario) {
+  (recording, options) = (scenario.recording(), scenario.options())
+  expect draft_waivers_for_all([recording], options) == draft_waivers(recording, options)
 }
