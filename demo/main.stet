@@ -2,42 +2,64 @@ import cli
 import io
 import json
 import stability {
-  Animation, Element, Frame, Input, Options, Point, Recording, Rect, Viewport, Waiver, audit,
-  draft_waivers,
+  Animation, Element, Frame, Input, Options, Point, Recording, Rect, RefusedRecording, Viewport,
+  Waiver, audit, draft_waivers_for_all,
 }
 
 // Audits a recording in a JSON file, or else a made-up shop page that loads badly. Exits with 1 if
-// the screen isn't stable.
+// the screen isn't stable. With --draft, it takes several recordings and saves one list for all.
 data Arguments {
-  recording: cli.File?,
+  recordings: List<cli.File>,
   waivers: cli.File?,  // waive the problems in this JSON list
   draft: cli.File?,    // don't audit, but save a list that waives every shift and flash
-}
+} where draft is not none or recordings.size <= 1, "only --draft takes more than one recording"
 
-Arguments is cli.Cli { recording as "RECORDING" }
+Arguments is cli.Cli { recordings as "RECORDING" }
+
+data BadFile { name: Text, reason: Text }
+
+BadFile is Shown {
+  fn text(self) -> Text { "{@name}: {@reason}" }
+}
 
 fn main() -> u8 {
   arguments = cli.read<Arguments>("demo") catch e { return cli.report(e) }
-  recording = if arguments.recording is some(file) {
+  if arguments.draft is some(file) {
+    list = json.pretty(json.encode(draft(arguments)))
+    io.save(file.path(), "{list}\n")
+    return 0
+  }
+
+  recording = if arguments.recordings.first() is some(file) {
     json.decode_strict<Recording>(io.read(file.path()))
   } else {
     shop_page()
   }
 
-  var options = Options {}
-  if arguments.waivers is some(file) {
-    options.waivers = json.decode_strict<List<Waiver>>(io.read(file.path()))
-  }
-
-  if arguments.draft is some(file) {
-    list = json.pretty(json.encode(draft_waivers(recording, options)))
-    io.save(file.path(), "{list}\n")
-    return 0
-  }
-
-  report = audit(recording, options)
+  report = audit(recording, read_options(arguments))
   Console.print("{report}")
   if report.is_stable() { 0 } else { 1 }
+}
+
+fn draft(arguments: Arguments) -> List<Waiver> {
+  files = arguments.recordings
+  var recordings = List<Recording>()
+  for file in files {
+    recordings.push(json.decode_strict<Recording>(io.read(file.path())) catch json.Error(e) {
+      fail BadFile { name: file.text(), reason: "{e}" }
+    })
+  }
+
+  if files.is_empty() { recordings.push(shop_page()) }
+
+  draft_waivers_for_all(recordings, read_options(arguments)) catch RefusedRecording(e) {
+    fail BadFile { name: files[e.number - 1].text(), reason: "{e.reason}" }
+  }
+}
+
+fn read_options(arguments: Arguments) -> Options {
+  file = arguments.waivers else return Options {}
+  Options { waivers: json.decode_strict<List<Waiver>>(io.read(file.path())) }
 }
 
 fn shop_page() -> Recording {

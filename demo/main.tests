@@ -7,15 +7,20 @@ fn run(take arguments: List<Text>) -> (u8, Text) {
 }
 
 fn run_on(edit disk: FakeDisk, take arguments: List<Text>) -> (u8, Text) {
-  var stdout = FakeStdout.new()
+  (code, printed, _) = run_logged(edit disk, arguments)
+  (code, printed)
+}
+
+fn run_logged(edit disk: FakeDisk, take arguments: List<Text>) -> (u8, Text, List<Text>) {
+  var stdout = FakeStdout.new(), log = FakeLog.new()
   code = with Console = edit stdout,
-      Log = FakeLog.new(),
+      Log = edit log,
       Env = FakeEnv { arguments, trusts_arguments: true },
       Fs, Disk, FileInfo, FileControl = edit disk {
     main()
   }
 
-  (code, stdout.out.utf8_lossy())
+  (code, stdout.out.utf8_lossy(), log.lines)
 }
 
 test "the shop page has each kind of fault" {
@@ -72,4 +77,80 @@ test "a list with a repeated element or a misspelled field is refused, and nothi
   expect run_on(edit disk, ["--waivers", "twice.json", "--draft", "new.json"]) == (1, "")
   expect run_on(edit disk, ["--waivers", "typo.json"]) == (1, "")
   expect not disk.files.has("new.json")
+}
+
+// An advert fills its slot at 900 ms, and pushes the text down.
+fn load(advert: Str, height: Int) -> Recording {
+  slot = Element { id: "slot", rect: Rect(0, 100, 400, height) }
+  text = Element { id: "text", rect: Rect(0, 100 + height, 400, 100) }
+  Recording {
+    viewport: Viewport { width: 400, height: 800 },
+    frames: [
+      Frame {
+        at: 0,
+        elements: [
+          Element { ..slot, rect: Rect(0, 100, 400, 0) },
+          Element { ..text, rect: Rect(0, 100, 400, 100) },
+        ],
+      },
+      Frame { at: 900, elements: [slot, Element { ..slot, id: advert, parent: "slot" }, text] },
+    ],
+  }
+}
+
+const saved_list = `[{"element": "slot"}]`
+const three_loads: List<Text> = ["a.json", "b.json", "c.json"]
+const in_place: List<Text> = ["--waivers", "known.json", "--draft", "known.json"]
+
+fn disk_with_loads() -> FakeDisk {
+  var disk = FakeDisk.new()
+  disk.files["known.json"] = copy saved_list.bytes
+  for (name, height) in [("a", 50), ("b", 250), ("c", 90)] {
+    disk.files["{name}.json"] = json.encode(load("ad-{name}", height)).into_bytes()
+  }
+
+  disk
+}
+
+test "one list is drafted from several files" {
+  var disk = disk_with_loads()
+  expect run_logged(edit disk, three_loads + in_place) == (0, "", [])
+  expect json.decode_strict<List<Waiver>>(disk.files["known.json"])
+    == [Waiver { element: "slot", distance: 250 }]
+}
+
+fn text_twice() -> Text {
+  var recording = load("ad-b", 250)
+  recording.frames[1].elements.push(Element { id: "text", rect: Rect(0, 0, 400, 9) })
+  json.encode(recording)
+}
+
+test "a file that can't be read or is refused is named, and the saved list is untouched" {
+  (contents, error): (Text?, Str) = each(
+    (none, `"b.json": no such file or folder`),
+    ("oops", "b.json: must be JSON, but has a syntax error at byte 0"),
+    (text_twice(), "b.json: the frame at 900 ms lists text twice"),
+  )
+
+  var disk = disk_with_loads()
+  _ = disk.files.swap_remove("b.json")
+  if contents is some(text) { disk.files["b.json"] = copy text.bytes }
+
+  files = each(three_loads[..], three_loads[1..2])
+  expect run_logged(edit disk, files + in_place) == (1, "", ["error: {error}"])
+  expect disk.files["known.json"] == saved_list.bytes
+}
+
+test "a repeated waiver is the reason before a recording that contradicts itself" {
+  var disk = disk_with_loads()
+  disk.files["b.json"] = text_twice().into_bytes()
+  disk.files["known.json"] = copy `[{"element": "slot"}, {"element": "slot"}]`.bytes
+  expect run_logged(edit disk, three_loads + in_place)
+    == (1, "", ["error: the waivers name slot twice"])
+}
+
+test "an audit of several files is a usage error" {
+  var disk = disk_with_loads()
+  expect run_logged(edit disk, three_loads + ["--waivers", "known.json"])
+    == (2, "", ["demo: only --draft takes more than one recording (see --help)"])
 }
