@@ -2,7 +2,7 @@
 
 import stability {
   Animation, Element, Frame, Input, Options, Point, Recording, Rect, Report, Viewport, Waiver,
-  audit, draft_waivers,
+  audit, draft_waivers, draft_waivers_for_all,
 }
 
 const screen = Viewport { width: 2000, height: 1000 }
@@ -34,6 +34,16 @@ fn main() {
   check_draft("the same, with a waiver for each", flashing_adverts(), [], 300 * 2000)
   check_draft("300 frames of 2,000 shaking cells", shaking_grid(), [], 1)
   check_draft("100,000 nested boxes", deep_tree(), ["0"], 1)
+
+  loads = List.filled_by(100_000, late_advert)
+  check_shared_draft("100,000 loads of one slot", loads, ["slot"], 1)
+  check_shared_draft("the same, with a waiver for each advert", loads, [], 100_000)
+  check_shared_draft(
+    "3 times 600 frames of 2,000 flashing adverts",
+    List.filled(3, flashing_adverts()),
+    [],
+    300 * 2000,
+  )
 }
 
 fn check(name: Str, recording: Recording, is_right: fn(Report) -> Bool) {
@@ -51,6 +61,40 @@ fn check_draft(name: Str, recording: Recording, ids: [Str], count: Int) {
   report = audit(recording, Options { waivers })
   Console.print("{name}: {drafted - start} to draft, {Clock.monotonic() - drafted} to waive")
   if not report.is_stable() or report.waivers.size != count { fail WrongAnswer { recording: name } }
+}
+
+// The same for several recordings, of which it audits the last.
+fn check_shared_draft(name: Str, recordings: [Recording], ids: [Str], count: Int) {
+  start = Clock.monotonic()
+  options = Options { waivers: ids.map(element => Waiver { element }) }
+  waivers = draft_waivers_for_all(recordings, options)
+  Console.print("{name}: {Clock.monotonic() - start} to draft")
+  report = audit(recordings[recordings.size - 1], Options { waivers })
+  if not report.is_stable() or report.waivers.size != count { fail WrongAnswer { recording: name } }
+}
+
+// Each load's advert has an id of its own, and pushes the text down by its height.
+fn late_advert(load: Int) -> Recording {
+  height = 1 + load % 500
+  frames = [
+    Frame {
+      at: 0,
+      elements: [
+        Element { id: "slot", rect: Rect(0, 0, 2000, 0) },
+        Element { id: "text", rect: Rect(0, 0, 2000, 100) },
+      ],
+    },
+    Frame {
+      at: 900,
+      elements: [
+        Element { id: "slot", rect: Rect(0, 0, 2000, height) },
+        Element { id: "ad {load}", rect: Rect(0, 0, 2000, height), parent: "slot" },
+        Element { id: "text", rect: Rect(0, height, 2000, 100) },
+      ],
+    },
+  ]
+
+  Recording { viewport: screen, frames }
 }
 
 // Every other frame fills a slot with adverts whose ids are all new.
