@@ -189,10 +189,33 @@ pub fn draft_waivers(recording: Recording, options: Options = Options {}) -> Lis
 // that any one of them needs, and the most flashes.
 pub fn draft_waivers_for_all(recordings: [Recording], options: Options = Options {}) -> List<Waiver>
     fails RefusedRecording | DuplicateWaiver {
+  claim succeeds
+    == (are_distinct(options.waivers)
+      and every recording in recordings { is_consistent(recording) })
+  claim if fails DuplicateWaiver(fault) { name_twice(options.waivers, fault.element) }
+
+  // The waivers are refused ahead of any recording, and a recording ahead of any later one.
+  claim if fails RefusedRecording(refusal) {
+    are_distinct(options.waivers)
+      and 1 <= refusal.number <= recordings.size
+      and has_fault(recordings[refusal.number - 1], refusal.reason)
+      and every earlier in 0..refusal.number - 1 { is_consistent(recordings[earlier]) }
+  }
+
+  claim if succeeds and recordings.is_empty() { result.is_empty() }
+  claim if succeeds and recordings.size == 1 {
+    draft_waivers(recordings[0], options) returns own and result == own
+  }
+
   refuse_duplicates(options.waivers)
 
   var surveyed = List<Surveyed>()
   for index, recording in recordings {
+    invariant surveyed.size == index
+    invariant index == 0
+      or (survey_of(recordings[0], options) returns first
+        and identical(surveyed[0], Surveyed(recordings[0], first)))
+
     survey = survey_of(recording, options) catch reason {
       fail RefusedRecording { number: index + 1, reason }
     }

@@ -24,9 +24,30 @@ pub fn draft_for(all: [Surveyed], given: Set<Str>) -> List<Waiver> {
   var ids = copy given
   for surveyed in all { surveyed.add_uncovered(edit ids, given) }
 
+  most_needed(all, ids).values().sorted_by(waiver => waiver.element[..])
+}
+
+// Each limit is enough for every recording, and is what one of them needs.
+fn most_needed(all: [Surveyed], ids: Set<Str>) -> Map<Text, Waiver> {
+  claim every id: Text {
+    every surveyed in all {
+      pixels_in(result, id) >= pixels_in(surveyed.needs(ids), id)
+        and flashes_in(result, id) >= flashes_in(surveyed.needs(ids), id)
+    }
+  }
+
+  claim every id: Text {
+    if result.has(id) {
+      (any surveyed in all { pixels_in(result, id) == pixels_in(surveyed.needs(ids), id) })
+        and any surveyed in all {
+          flashes_in(result, id) == flashes_in(surveyed.needs(ids), id)
+        }
+    }
+  }
+
   var drafted = Map<Text, Waiver>()
   for surveyed in all { drafted = highest_of(drafted, surveyed.needs(ids)) }
-  drafted.values().sorted_by(waiver => waiver.element[..])
+  drafted
 }
 
 // Returns the waivers that are in either map, each with the higher distance and the more flashes.
@@ -34,6 +55,15 @@ fn highest_of(
   take waivers: Map<Text, Waiver>,
   take others: Map<Text, Waiver>,
 ) -> Map<Text, Waiver> {
+  claim every id: Text {
+    result.has(id) == ((old waivers).has(id) or (old others).has(id))
+  }
+
+  claim every id: Text {
+    pixels_in(result, id) == max(pixels_in(old waivers, id), pixels_in(old others, id))
+      and flashes_in(result, id) == max(flashes_in(old waivers, id), flashes_in(old others, id))
+  }
+
   if waivers.is_empty() { return others }
 
   for element, other in others {
@@ -80,3 +110,7 @@ fn Surveyed.needs(self, ids: Set<Str>) -> Map<Text, Waiver> {
 
   needs
 }
+
+spec fn pixels_in(waivers: Map<Text, Waiver>, id: Str) -> Int { waivers.get(id)?.distance else 0 }
+
+spec fn flashes_in(waivers: Map<Text, Waiver>, id: Str) -> Int { waivers.get(id)?.flashes else 0 }
