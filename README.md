@@ -33,7 +33,8 @@ fn main() {
 
 demo/main.stet is a fuller example. Build it with `stet build demo/main.stet -o tmp/demo`, and run
 `tmp/demo` for a sample shop page, or `tmp/demo FILE` for a recording in JSON with the fields below.
-It exits with 1 unless the screen is stable. It also drafts and reads waivers, as shown below.
+It exits with 1 unless the screen is stable. It also drafts and reads waivers, as shown below. An
+audit takes one file, and exits with 2 if it's given more.
 
 ## What you supply
 
@@ -111,31 +112,33 @@ which jumped in view.
 
 List the problems that you can't fix yet, and the audit fails only on the others. A `Waiver` has an
 `element`, and may have a `distance` in pixels and a number of `flashes`. Both are 0 by default, and
-are totals for the whole recording. A `List<Waiver>` can be read and written as JSON.
+are totals for one whole recording. A `List<Waiver>` can be read and written as JSON.
 
 1. Name the boxes whose contents get new ids on each load, such as an advert's slot. If there are
    none, skip this and the `--waivers` in the next step.
    ```sh
    echo '[{"element": "slot"}]' > known.json
    ```
-2. Draft the list from a recording. Read it, raise any limits that vary between loads, and commit
-   it.
+2. Record several loads, fast and slow, since no two are alike. Draft the list from all of them,
+   read it and commit it.
    ```sh
-   tmp/demo page.json --waivers known.json --draft known.json
+   tmp/demo load-1.json load-2.json load-3.json --waivers known.json --draft known.json
    ```
+   If a file can't be read or is refused, the demo names it, exits with 1 and saves nothing.
 3. Audit each new recording with it.
    ```sh
    tmp/demo page.json --waivers known.json
    ```
    ```text
    stable
-   waiver slot: 90 of 90 px, 0 of 0 flashes
+   waiver slot: 90 of 250 px, 0 of 0 flashes
    ```
-4. As problems get fixed, lower or remove the waivers that use less than they have. Drafting again
-   does that too, but it also waives whatever is new.
+4. As problems get fixed, lower or remove the waivers that no load uses in full. Drafting again does
+   that too, but it also waives whatever is new.
 
-In code, those are `waivers = draft_waivers(recording, options)` and
-`audit(recording, Options { ..options, waivers })`.
+In code, those are `waivers = draft_waivers_for_all(recordings, options)` and
+`audit(recording, Options { ..options, waivers })`. `draft_waivers(recording, options)` drafts from
+just one.
 
 - **A waiver covers its element and everything inside it.** A cause or a flash goes to its element's
   own waiver, or else its nearest ancestor's, and never on to another when that one is short.
@@ -152,12 +155,20 @@ In code, those are `waivers = draft_waivers(recording, options)` and
   each cause or flash that those don't cover, leaving responses aside. Each gets exactly what it
   would use if all had no limit. Those that would use nothing are dropped, and the rest are sorted
   by id. It refuses what an audit refuses.
+- **A draft from several** adds the missing ids of all of them first. Each waiver then gets the most
+  pixels that any one recording would use, and the most flashes, which may be another's. They're
+  never added up. The viewports may differ, and no recordings give an empty list.
+- **It gives no list if any is refused.** A `DuplicateWaiver` comes first, even with no recordings.
+  Otherwise it fails with a `RefusedRecording` for the first one that contradicts itself. That has
+  its `number`, counting from 1, and the `InvalidRecording` as its `reason`, and prints as
+  `recording 2: the frame at 900 ms lists text twice`.
 
 ## Limits
 
 - **A waiver relies on causes, which are only likely.** A new jump that's blamed on a waived element
   is waived while that has pixels left, so keep the limits tight. A known one that's blamed on
   something else isn't waived.
+- **A draft has no margin.** A later load fails if it needs more than any that was drafted from.
 - **A change that a running animation could itself have made is the animation's,** so it's no shift
   and makes no press wrong. That covers any move or resize inside a free animation, and a push that
   stays within what an eased one has left. It doesn't cover an ancestor's jump.
@@ -190,7 +201,8 @@ What they say of shifts goes for the waived ones too.
 
 - **Refusals.** A recording is refused exactly when it has one of the four faults above, or its
   waivers name an element twice, and the reason given is true. A refusal comes with no report. The
-  same is proved of `draft_waivers`.
+  same is proved of `draft_waivers`, and of `draft_waivers_for_all`, which is also proved to refuse
+  the waivers first, and otherwise to give the number of the first recording at fault.
 - **No false shifts.** No jump is reported along an axis on which the element's move is explained,
   to within the tolerance, by scrolling, sticking, being fixed, or its own and its ancestors'
   animations. An animation explains a move inside the parent, never the parent's jump. While an
@@ -225,6 +237,11 @@ What they say of shifts goes for the waived ones too.
   and each cause of a shift, needs a waiver on its element or an ancestor to be waived. Which waiver
   pays, and how much, is only tested. So is that all that can be paid for is waived, and so is what
   a draft holds, including that it leaves no episode or flash.
+- **Drafts from several recordings.** One recording gives exactly the list that `draft_waivers`
+  does, and none give an empty list. The step that combines their needs is proved to give each limit
+  the highest of them. Finding the ids and each recording's needs is only tested. So it's only
+  tested of the finished list that no limit is higher than some recording needs, that it leaves none
+  of them an episode or flash, and that neither their order nor a repeat changes it.
 - **No false wrong presses.** A press is only called wrong if, between its being aimed and its
   landing, some element came, went, changed its order, parent, placement, clipping or pressability,
   changed size beyond the tolerance outside a free animation, or made a move that isn't proved to be
@@ -254,7 +271,7 @@ only tested too.
 | tests/blaming.tests | Laid-out columns and rows, in which the changes that pushed something are known |
 | tests/blinking.tests | Boxes that come and go, compared with a plain model of flashes |
 | tests/arbitrary.tests | Any recording at all |
-| tests/waiving.tests | Such recordings with waivers and with their own drafts, compared with a plain model |
+| tests/waiving.tests | Such recordings with waivers, and drafts from one or several of them, compared with a plain model |
 
 A number's range is checked at run time, as it's stored or read from JSON: coordinates and sizes may
 reach a billion pixels, and times 2^53. A waiver's limits can't be negative.
@@ -262,7 +279,8 @@ reach a billion pixels, and times 2^53. A waiver's limits can't be negative.
 A recording of 600 frames of 2,000 elements that scroll or unfold takes about 0.1 s, or 0.3 s if
 each has a slide of its own. A windowed list of that size with 1,000 presses takes about 1 s, and so
 do 300 frames in which all 2,000 jump every time, if they're small. Drafting or waiving
-600,000 flashes takes about 0.5 s. Three things cost more:
+600,000 flashes takes about 0.5 s. A draft from several takes about as long as drafting from each in
+turn, with all of them in memory at once. Three things cost more:
 - Many wide boxes that jump with no edges in line. If those 2,000 are half the screen wide, that
   recording takes over 20 s.
 - Siblings in view that all change size and jump, since each is compared with each. 20,000 of them
