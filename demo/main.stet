@@ -12,7 +12,7 @@ data Arguments {
   recordings: List<cli.File>,
   waivers: cli.File?,  // waive the problems in this JSON list
   draft: cli.File?,    // don't audit, but save a list that waives every shift and flash
-} where draft is not none or recordings.size <= 1, "only --draft takes more than one recording"
+}
 
 Arguments is cli.Cli { recordings as "RECORDING" }
 
@@ -28,6 +28,11 @@ fn main() -> u8 {
     list = json.pretty(json.encode(draft(arguments)))
     io.save(file.path(), "{list}\n")
     return 0
+  }
+
+  // As a `where` on Arguments, this would stop `stet needs` seeing that only --draft is written.
+  if arguments.recordings.size > 1 {
+    return cli.report(cli.invalid("demo", "only --draft takes more than one recording"))
   }
 
   recording = if arguments.recordings.first() is some(file) {
