@@ -197,37 +197,36 @@ just one.
 
 These are proved of `audit` itself, for every recording and all options, in calls that don't panic.
 The claims are in stability.stet and proved.stet, and the terms that they use are in src/terms/.
-What they say of shifts goes for the waived ones too.
+What they say of shifts goes for responses and waived shifts too.
 
 - **Refusals.** A recording is refused exactly when it has one of the four faults above, or its
   waivers name an element twice, and the reason given is true. A refusal comes with no report. The
-  same is proved of `draft_waivers`, and of `draft_waivers_for_all`, which is also proved to refuse
+  same is proved of `draft_waivers` and `draft_waivers_for_all`. The last is also proved to refuse
   the waivers first, and otherwise to give the number of the first recording at fault.
-- **No false shifts.** No jump is reported along an axis on which the element's move is explained,
-  to within the tolerance, by scrolling, sticking, being fixed, or its own and its ancestors'
-  animations. An animation explains a move inside the parent, never the parent's jump. While an
-  eased or steady animation runs on the element or an ancestor, that's only proved of frames in
-  which it fits with no rounding. That rounding errors never add up to a shift is only tested. The
-  proof credits an eased animation with its distance less every earlier move that it could have
-  made. That it gets no less than its due is only tested when eased animations overlap, or its
-  element is sticky or fixed. So is a move inside a parent that's new, and an animated one while the
-  browser scrolls to keep the screen in place.
-- **No missed jumps.** An element is reported if it ends up in view, its parent's move is explained,
-  and its own is beyond all of that by more than the tolerance, unless it stayed that near to still
-  on the screen or in its parent. So is a descendant in the flow that it carries into view by more
-  than the tolerance, and that does only what's declared inside it. The proof allows an eased
-  animation any part of its distance in every frame. It also allows a move that's all animation on
-  the screen, if a sibling in the flow stayed still through a scroll that was due to move it. The
-  audit allows less in both cases, but that's only tested. So are a jump out of view, a jump inside
-  a parent that's new, has jumped or needed such rounding, and the size of a jump. That small moves
-  add up, so that an animation excuses no more than its distance, is only tested too.
+- **An explained move is never a shift.** Along each axis, a move is explained if scrolling,
+  sticking, being fixed and the declared animations account for it, to within the tolerance. An
+  animation explains a move inside the parent, never the parent's jump. These cases are only tested:
+  - a move that needs rounding to fit an eased or steady animation, its own or an ancestor's
+  - eased animations that overlap, or whose element is sticky or fixed
+  - a move inside a parent that's new
+  - an animated move while the browser scrolls to keep the screen in place
+- **An unexplained jump that ends in view is reported.** That's a move which misses all of those
+  explanations by more than the tolerance, inside a parent whose move is proved to be explained.
+  Staying still, on the screen or in the parent, is no jump. A descendant in the flow that the jump
+  carries is reported too, if it ends in view and does only what's declared. These are only tested:
+  - a jump that ends out of view, and the size of any jump
+  - a jump inside a parent that's new, has jumped or needed rounding
+  - that an animation excuses its distance only once, and that small moves add up. The proof allows
+    an eased one its whole distance in every frame
+  - a jump that looks like the element's animation, while a sibling stays still through a scroll
 - **Areas.** A shift's area is exactly the number of pixels in which its elements show, or would
   have shown without their reported jumps, after clipping. An episode's counts each of its shifts'
   pixels once. Where an ancestor that's gone would have clipped them is only tested.
 - **Causes.** Every shift and every episode names a cause, and an episode names just those of its
   shifts. Each cause really was inserted, removed, resized or moved in its shift's frame, and none
   only moved exactly as far as its parent. Which of the changes gets the blame is only tested, and
-  so is its distance. So is sparing a child that also scrolled, slid or stuck inside its parent.
+  so is its distance. So is sparing a carried child whose parent is new, or that also scrolled, slid
+  or stuck inside its parent.
 - **Episodes.** A shift is listed once: as a response if it comes just after an input, and otherwise
   as waived or in one episode. An episode ends exactly where `episode_gap` or `episode_limit` says.
 - **Waivers lose nothing.** Each shift and flash of an audit without them is listed exactly once,
@@ -235,26 +234,37 @@ What they say of shifts goes for the waived ones too.
 - **Waivers excuse no more than they're given.** None is overdrawn. The waived shifts' longest jumps
   add up to no more than the pixels used, and the flashes used are as many as were waived. A flash,
   and each cause of a shift, needs a waiver on its element or an ancestor to be waived. Which waiver
-  pays, and how much, is only tested. So is that all that can be paid for is waived, and so is what
-  a draft holds, including that it leaves no episode or flash.
-- **Drafts from several recordings.** One recording gives exactly the list that `draft_waivers`
-  does, and none give an empty list. The step that combines their needs is proved to give each limit
-  the highest of them. Finding the ids and each recording's needs is only tested. So it's only
-  tested of the finished list that no limit is higher than some recording needs, that it leaves none
-  of them an episode or flash, and that neither their order nor a repeat changes it.
-- **No false wrong presses.** A press is only called wrong if, between its being aimed and its
-  landing, some element came, went, changed its order, parent, placement, clipping or pressability,
-  changed size beyond the tolerance outside a free animation, or made a move that isn't proved to be
-  explained, as above.
+  pays, and how much, is only tested. So is that all that can be paid for is waived.
+- **Drafts.** Drafting from a list of one recording gives exactly what `draft_waivers` does, and
+  from an empty list gives no waivers. The step that combines the recordings' needs gives each limit
+  the highest of them. Finding the ids and those needs is only tested. So these are only tested of
+  any draft: that it leaves its recordings no episode or flash, that no limit is higher than one of
+  them needs, and that neither their order nor a repeat changes it.
+- **No press is wrong if nothing undeclared happened.** A press is only called wrong if, between its
+  being aimed and its landing, some element:
+  - came or went, or changed its order, parent, placement, clipping or pressability
+  - or changed size beyond the tolerance, outside a free animation
+  - or made a move that isn't proved to be explained, as above
 
-That no animation hides a wrong press is proved in parts:
-- In each step, an element in the flow that moves beyond the tolerance, and does only what's
-  declared inside a parent that isn't new, is as far from where it was foreseen as its parent is, or
-  further if its small moves have added up. Only a free animation makes a change of size beyond the
-  tolerance foreseen.
-- A press's expected boxes get just the foreseen moves and growth, while their elements are there.
-- A press is judged wrong if those boxes give it a target, and it reaches something else. That's
-  all that decides a press unless something was added out of view while it was under way.
+  That can be any element, even one that's out of view or far from the press. That the change is
+  what sent the press wrong is only tested.
+
+**Where a box "would have been" isn't proved to match what a person saw.** The audit moves it as
+the scrolling and animations say, and ignores any undeclared change of size in it or in what clips
+it. That can go wrong when something changes size above the screen, and the browser scrolls to keep
+the screen in place. A jump that ends out of view, a flash or a wrong press can then be missed, an
+area can be too small, and a screen that didn't change can get a shift or a wrong press. REVIEWS.md
+has the cases.
+
+**That a wrong press is reported isn't proved of `audit`.** Only these steps toward it are:
+- An animation doesn't hide an ancestor's jump. An element in the flow that moves beyond the
+  tolerance, and does only what's declared, is at least as far from its expected place as its parent
+  is. That leaves out a parent that's new.
+- Only a free animation makes a change of size beyond the tolerance expected.
+- The boxes that a press expects get just the expected moves and growth, while their elements are
+  listed.
+- If those boxes give a press a target and it reaches something else, it's judged wrong. That leaves
+  out a press during which something was added out of view.
 
 It's only tested that each press is judged, against the right frames, and that a wrong one gets into
 the report. So are a press's `reason`, a press where nothing was pressable, one on an element that's
