@@ -1,5 +1,107 @@
 # Reviews
 
+## 2027-01-09, of 94fc70e
+
+Three more bugs, none of which needs the browser's own scroll. I left the cases of the review below
+alone, and the code hasn't changed since.
+
+**Tried, with no fault found:**
+- 12,000 generated pages laid out by a browser's rules, with sticky, fixed and scrolling boxes inside
+  each other. With only scrolling, and 20 presses each, all were stable. I then grew one box in each
+  during the scroll. Every jump that ended in view and was missed had stayed still on the screen, or
+  was of a sticky box or inside one. One page got a false jump, on a sticky box inside another.
+- The package from another project, by `stet add`, with its reports written as JSON.
+- Drafting and auditing with ids that are empty, or have quotes, selectors, newlines or emoji. JSON
+  with nulls, fractions or a byte order mark, and a viewport of no size.
+- A table of 13,000 boxes whose columns keep changing, a growing feed with presses (135 MB), a chart
+  of 1,900 jumping bars and 20,000 nested flashes: 2 s or less each.
+
+### Bugs
+
+The viewport is 400 by 800, the options are the defaults, and a box is (x, y, width, height). Each
+was run as a JSON file through the demo.
+
+**1. A plain scroll gives a shift and a wrong press, if the contents' wrapper stays where it was.**
+
+This is a windowed list that moves one wrapper down to its first row, scrolled by exactly one row.
+
+| Element | 0 ms, page scroll y = 1000 | 900 ms, page scroll y = 1100 |
+|-|-|-|
+| `page` | (0, -1000, 400, 9000) | (0, -1100, 400, 9000) |
+| `rows`, in `page` | (0, -100, 400, 1000) | the same |
+| `rN`, in `rows`, pressable | `r9` to `r18`, at (0, 100 N - 1000, 400, 100) | `r10` to `r19`, at (0, 100 N - 1100, 400, 100) |
+
+There's a press at (200, 450) at 1000 ms.
+
+- Right: `stable`. Every row moved by exactly the scroll, as `page` did, and rows only came and went
+  out of view. Movement that scrolling fully explains never counts as a shift (SPEC.md, and rules 1
+  and 11 in NOTES.md). The same rows directly in `page` are `stable`.
+- Got: `1 shift disturbed 320000 px, score 0.1250`, in which `r10` to `r17` each jump by -100, and
+  `a press meant for r14 hit r15 (moved)`. The exit code is 1.
+
+A wrapper with `display: contents` does the same in a scroll of the page, since
+`getBoundingClientRect` gives it (0, 0, 0, 0) in every frame. Let that be `app`, with a pressable
+child `buy` at (0, 300, 400, 40). Outside it is `footer`, at (0, 600, 400, 100). At 900 ms the page
+has scrolled by 100, and `buy` and `footer` are 100 px higher. There's a press at (200, 220) at
+1000 ms. That should be `stable`, and gives `buy moved (100 px)` and
+`a press meant for nothing hit buy (intruded)`.
+
+**2. A sticky box inside a stuck one can jump against the scroll, and nothing is reported.**
+
+| Element | 0 ms, page scroll y = 500 | 900 ms, page scroll y = 700 |
+|-|-|-|
+| `story` | (100, -500, 300, 3000) | (100, -700, 300, 3000) |
+| `side`, sticky | (0, 0, 100, 800) | the same |
+| `ad`, in `side`, pressable | not listed | (0, 0, 100, 150) |
+| `toc`, in `side`, sticky, pressable | (0, 0, 100, 40) | (0, 150, 100, 40) |
+
+There's a press at (50, 20) at 1000 ms.
+
+- Right: a shift of 8,000 px caused by `ad`, and "a press meant for toc hit ad (moved)". The scroll
+  moves things up, and sticking can only stop that. Neither can take `toc` 150 px down the screen,
+  and a visible jump is never missed, even in a scroll (rule 2). The audit reports both if `side` is
+  fixed, if `toc` is in the flow, or if nothing scrolls.
+- Got: `stable`, and exit code 0.
+
+**3. What leaves the screen by a declared slide is called a flash, if it's dropped as it gets there.**
+
+`slide` has a steady animation from 0 to 200 ms, with dx = -400. Its picture loads on the way out.
+
+| Element | 0 ms | 100 ms | 200 ms |
+|-|-|-|-|
+| `slide` | (0, 0, 400, 200) | (-200, 0, 400, 200) | not listed |
+| `img`, in `slide` | not listed | (-200, 0, 400, 200) | not listed |
+
+- Right: `stable`. A flash has to end in view, and a missing element follows its own steady
+  animations (both in NOTES.md), so `img` is off the screen at 200 ms. It's `stable` if both are
+  listed there and dropped at 216 ms, or if the animation is that of a track around `slide`.
+- Got: `100 ms: img appeared for 100 ms`, and exit code 1. An eased slide gives the same.
+
+### For the owner to decide
+
+Each of these was seen, and looks deliberate or follows from a stated rule.
+
+1. **A see-through layer in front hides every wrong press.** A popup that covers `buy` just before a
+   press is reported. With an empty, fixed `toasts` at (0, 0, 400, 800) listed last, it's `stable`.
+   Such layers usually have `pointer-events: none`, which a recording can't say, and README.md
+   doesn't warn to leave them out.
+2. **A wrapper's corner that's out of view can disturb the whole screen.** Scroll to 1110 in bug 1,
+   so that `rows` is at y = -110 and each row again goes with the scroll. That gives 320,000 px and
+   `rows moved (100 px)`. So mending bug 1 alone wouldn't let such a list pass.
+3. **Rounding can be blamed, and defeat a waiver.** With a tolerance of 1, `banner` pushes `article`
+   and `footer` by 60.4 px. Rounding their edges makes `article` and its child `para` 1 px taller.
+   `para resized (1 px)` is then a cause, though it only moved with its parent, and `banner` 1000
+   waives nothing. NOTES.md allows that, but README.md says that such a change of size is ignored.
+4. **A sticky box is excused by a scroll that it can't stick against.** An insertion pushes the sticky
+   heading of a clipping panel down by 150 px, as the page scrolls by 200 and the panel's contents
+   don't. That's `stable`, and a press that missed the heading isn't listed. In a browser, it would
+   only stick against the panel's own scroll.
+5. **A spinner that's declared to spin never flashes.** It's shown for 80 ms with a free animation
+   over that time, and the audit is `stable`, though a spin can't make a box come or go.
+6. **A sticky box that its container's growth releases is blamed itself.** `feed` grows by 500 px, so
+   the sticky `side` next to it comes down by 100 from the end of their parent. The only cause is
+   `side moved`, and a waiver on `feed` doesn't cover it.
+
 ## 2027-01-09, of 9dfcafd
 
 Three bugs. In each, something changes above the screen and the browser scrolls to keep the screen
