@@ -154,3 +154,34 @@ test "an audit of several files is a usage error" {
   expect run_logged(edit disk, three_loads + ["--waivers", "known.json"])
     == (2, "", ["demo: only --draft takes more than one recording (see --help)"])
 }
+
+test "a draft whose list was left unnamed doesn't replace the first recording" {
+  var disk = disk_with_loads()
+  expect run_logged(edit disk, ["--draft"] + three_loads)
+    == (1, "", ["error: a.json: isn't a list of waivers, so it wasn't replaced"])
+  expect disk.files == disk_with_loads().files
+}
+
+test "a draft with no recording is a usage error" {
+  var disk = disk_with_loads()
+  expect run_logged(edit disk, in_place)
+    == (2, "", ["demo: --draft needs a recording (see --help)"])
+  expect disk.files == disk_with_loads().files
+}
+
+test "a draft doesn't replace a file that holds something else" {
+  var disk = disk_with_loads()
+  disk.files["notes"] = copy "oops".bytes
+  expect run_logged(edit disk, ["a.json", "--draft", "notes"])
+    == (1, "", ["error: notes: isn't a list of waivers, so it wasn't replaced"])
+  expect disk.files["notes"] == "oops".bytes
+}
+
+test "a draft is saved to a file that's new, has no bytes or is a list" {
+  var disk = disk_with_loads()
+  disk.files["empty.json"] = []
+  name = each("new.json", "empty.json", "known.json")
+  expect run_logged(edit disk, ["a.json", "--draft", name]) == (0, "", [])
+  expect json.decode_strict<List<Waiver>>(disk.files[name])
+    == [Waiver { element: "ad-a", distance: 50 }]
+}
