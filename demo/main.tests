@@ -185,3 +185,50 @@ test "a draft is saved to a file that's new, has no bytes or is a list" {
   expect json.decode_strict<List<Waiver>>(disk.files[name])
     == [Waiver { element: "ad-a", distance: 50 }]
 }
+
+// What a file may hold before a run.
+table Holding | is_list: Bool | contents: Str {
+  nothing     | true          | ""
+  no_waivers  | true          | "[]"
+  waivers     | true          | `[{"element": "slot", "distance": 9}]`
+  blank       | false         | "\n"
+  notes       | false         | "oops"
+  numbers     | false         | "[1, 2]"
+  null        | false         | "null"
+  other_rows  | false         | `[{"element": "slot", "owner": "me"}]`
+  two_lists   | false         | "[] []"
+  recording   | false         | `{"viewport": {"width": 9, "height": 9}, "frames": []}`
+}
+
+// Two files that hold anything, a good recording, and a file that's missing.
+type FileName = first | second | good | missing
+
+test "a run changes no file but the list that it drafts from a recording, and none if it fails" (
+  holdings: (Holding, Holding),
+  recordings: List<FileName>,
+  waivers: FileName?,
+  draft: FileName?,
+) {
+  var disk = FakeDisk.new()
+  disk.files["first"] = copy holdings.0.contents.bytes
+  disk.files["second"] = copy holdings.1.contents.bytes
+  disk.files["good"] = json.encode(load("ad", 50)).into_bytes()
+  var arguments = recordings.first_items(2).map(file => "{file.name}")
+  if waivers is some(file) { arguments += ["--waivers", "{file.name}"] }
+  if draft is some(file) { arguments += ["--draft", "{file.name}"] }
+
+  var expected = copy disk.files
+  (code, _) = run_on(edit disk, arguments)
+  if code == 0 and draft is some(file) {
+    expect not recordings.is_empty() and match file {
+      :first => holdings.0.is_list
+      :second => holdings.1.is_list
+      :good => false
+      :missing => true
+    }
+
+    expected[file.name] = copy disk.files[file.name]
+  }
+
+  expect disk.files == expected
+}
