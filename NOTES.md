@@ -32,6 +32,8 @@ None.
 15. Drafting from a list of just one recording gives exactly that recording's own draft.
 16. Neither the order of the recordings nor giving one twice changes a drafted list.
 17. No drafted limit is higher than some recording needs.
+18. Drafting never replaces a file that holds anything but a list of waivers, and a draft that fails
+    changes no file.
 
 ## Other rules that a user would notice
 - Shifts are nearby if they're close in time, however far apart they are on the screen.
@@ -117,4 +119,6 @@ None.
   in every recording, and not just the one that it was added for.
 - The demo reads all its recordings before it judges any, so a file that can't be read is named
   ahead of a repeated waiver or an earlier recording that contradicts itself.
-- With no recording named, the demo drafts from its sample page, and doesn't save an empty list.
+- The demo looks at the file that it drafts to last, so any other fault is named ahead of that one.
+  A list that names an element twice may be replaced. One with an unknown field, or a file of only
+  white space, may not.

@@ -124,7 +124,9 @@ are totals for one whole recording. A `List<Waiver>` can be read and written as 
    ```sh
    tmp/demo load-1.json load-2.json load-3.json --waivers known.json --draft known.json
    ```
-   If a file can't be read or is refused, the demo names it, exits with 1 and saves nothing.
+   If a file can't be read or is refused, the demo names it, exits with 1 and saves nothing. It does
+   the same unless the file after `--draft` is new, has no bytes or already reads as a list of
+   waivers. Drafting with no recording is a usage error, and exits with 2.
 3. Audit each new recording with it.
    ```sh
    tmp/demo page.json --waivers known.json

@@ -23,9 +23,21 @@ BadFile is Shown {
 }
 
 fn main() -> u8 {
+  // No file is changed unless it has been found fit to replace.
+  claim before io.save(path, _, _) {
+    any check_replaceable(file) returned _ { file.path() == path }
+  }
+
+  claim never uses files except [files.read, io.save]
+
   arguments = cli.read<Arguments>("demo") catch e { return cli.report(e) }
   if arguments.draft is some(file) {
+    if arguments.recordings.is_empty() {
+      return cli.report(cli.invalid("demo", "--draft needs a recording"))
+    }
+
     list = json.pretty(json.encode(draft(arguments)))
+    check_replaceable(file)
     io.save(file.path(), "{list}\n")
     return 0
   }
@@ -55,10 +67,23 @@ fn draft(arguments: Arguments) -> List<Waiver> {
     })
   }
 
-  if files.is_empty() { recordings.push(shop_page()) }
-
   draft_waivers_for_all(recordings, read_options(arguments)) catch RefusedRecording(e) {
     fail BadFile { name: files[e.number - 1].text(), reason: "{e.reason}" }
+  }
+}
+
+// Fails unless a file is new, has no bytes or reads as a list of waivers.
+fn check_replaceable(file: cli.File) {
+  stat = io.stat(file.path()) else return
+
+  // These hold nothing to lose, and reading one would wait.
+  if stat.kind is :pipe | :socket | :char_device { return }
+
+  saved = io.read(file.path())
+  if saved.is_empty() { return }
+
+  _ = json.decode_strict<List<Waiver>>(saved) catch json.Error(_) {
+    fail BadFile { name: file.text(), reason: "isn't a list of waivers, so it wasn't replaced" }
   }
 }
 

@@ -58,7 +58,8 @@ test "a list is drafted for a recording, which is then audited with it" {
 test "a list is drafted again in its own file, and still lets a wrong press fail" {
   var disk = FakeDisk.new()
   disk.files["known.json"] = copy `[{"element": "product"}, {"element": "gone"}]`.bytes
-  expect run_on(edit disk, ["--waivers", "known.json", "--draft", "known.json"]) == (0, "")
+  disk.files["shop.json"] = json.encode(shop_page()).into_bytes()
+  expect run_on(edit disk, ["shop.json"] + in_place) == (0, "")
 
   (code, printed) = run_on(edit disk, ["--waivers", "known.json"])
   expect code == 1
@@ -74,7 +75,9 @@ test "a list with a repeated element or a misspelled field is refused, and nothi
   var disk = FakeDisk.new()
   disk.files["twice.json"] = copy `[{"element": "a"}, {"element": "a"}]`.bytes
   disk.files["typo.json"] = copy `[{"element": "a", "flashs": 1}]`.bytes
-  expect run_on(edit disk, ["--waivers", "twice.json", "--draft", "new.json"]) == (1, "")
+  disk.files["shop.json"] = json.encode(shop_page()).into_bytes()
+  expect run_on(edit disk, ["shop.json", "--waivers", "twice.json", "--draft", "new.json"])
+    == (1, "")
   expect run_on(edit disk, ["--waivers", "typo.json"]) == (1, "")
   expect not disk.files.has("new.json")
 }
