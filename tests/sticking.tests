@@ -1,0 +1,62 @@
+// Sticky boxes inside boxes that have already undone some of a scroll.
+
+import stability { Element, Input, Offset, Point, Recording, Rect, audit }
+import ./helpers { frame, record_wide, shifts_in }
+
+// The page scrolls by 200 pixels, and a story goes with it.
+fn beside_a_story(take before: List<Element>, take after: List<Element>) -> Recording {
+  record_wide([
+    frame(0, [Element { id: "story", rect: Rect(100, -500, 300, 3000) }] + before, scroll: 500),
+    frame(900, [Element { id: "story", rect: Rect(100, -700, 300, 3000) }] + after, scroll: 700),
+  ])
+}
+
+fn side(top: Int, height: Int) -> Element {
+  Element { id: "side", rect: Rect(0, top, 100, height), placement: :sticky }
+}
+
+fn toc(top: Int) -> Element {
+  Element { ..side(top, 40), id: "toc", parent: "side", is_pressable: true }
+}
+
+fn report_on(take recording: Recording) -> Text {
+  inputs = [Input { at: 1000, press: Point { x: 50, y: 20 } }]
+  "{audit(Recording { ..recording, inputs })}"
+}
+
+test "a sticky box inside a stuck one can't move against the scroll" {
+  stuck = side(0, 800)
+  ad = Element { id: "ad", rect: Rect(0, 0, 100, 150), parent: "side", is_pressable: true }
+  expect report_on(beside_a_story([stuck, toc(0)], [stuck, ad, toc(150)])) == """
+    900 ms: 1 shift disturbed 8000 px, score 0.0047
+      cause: ad inserted (150 px)
+    1000 ms: a press meant for toc hit ad (moved)
+    """
+  expect report_on(beside_a_story([stuck, toc(0)], [stuck, toc(0)])) == "stable"
+}
+
+// `side` undoes 150 pixels of the scroll, and `toc` starts at 100.
+fn partly_stuck(end: Int) -> List<(List<(Text, Offset)>, Int)> {
+  shifts_in(beside_a_story([side(50, 700), toc(100)], [side(0, 700), toc(end)]))
+    .map(shift => (shift.jumps.map(jump => (jump.element, jump.by)), shift.area))
+}
+
+test "it may undo what its parent left of the scroll, and jumps by any more" {
+  expect partly_stuck(each(50, 70, 100)) == []
+  expect partly_stuck(130) == [([("toc", Offset { y: 30 })], 7000)]
+}
+
+test "a stuck box leaves nothing to undo, even if what's around it jumps" {
+  column = Element { id: "column", rect: Rect(0, -500, 100, 3000) }
+  pushed = Element { ..column, rect: Rect(0, each(-730, -670), 100, 3000) }
+  stuck = Element { ..side(0, 800), parent: "column" }
+  shifts = shifts_in(beside_a_story([column, stuck, toc(0)], [pushed, stuck, toc(20)]))
+  expect shifts[0].jumps.first_where(jump => jump.element == "toc")?.by == Offset { y: 20 }
+}
+
+test "nor does a box in the flow that stays still through the scroll" {
+  still = Element { ..side(0, 800), placement: :in_flow }
+  shifts = shifts_in(beside_a_story([still, toc(0)], [still, toc(150)]))
+  expect shifts.flat_map(shift => shift.jumps).map(jump => (jump.element, jump.by.y))
+    == [("toc", 150)]
+}
