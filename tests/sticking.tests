@@ -1,6 +1,8 @@
 // Sticky boxes inside boxes that have already undone some of a scroll.
 
-import stability { Element, Input, Offset, Point, Recording, Rect, audit }
+import stability {
+  Animation, Element, Frame, Input, Offset, Placement, Point, Recording, Rect, audit,
+}
 import ./helpers { frame, record_wide, shifts_in }
 
 // The page scrolls by 200 pixels, and a story goes with it.
@@ -59,4 +61,60 @@ test "nor does a box in the flow that stays still through the scroll" {
   shifts = shifts_in(beside_a_story([still, toc(0)], [still, toc(150)]))
   expect shifts.flat_map(shift => shift.jumps).map(jump => (jump.element, jump.by.y))
     == [("toc", 150)]
+}
+
+type Pixels = Int where 0 <= it <= 20
+type Sway = Int where -2 <= it <= 2
+
+// One of a line of boxes, each inside the last. If it's sticky, it undoes as much as it can of
+// `sticks`. Its slide is in hundreds of pixels, so that it never cancels anything else.
+data Level { placement: Placement, sticks: Pixels, slide: Sway, scroll: Pixels, is_new: Bool }
+
+test "however boxes are nested, they can only undo a scroll once between them" (
+  levels: List<Level>,
+  page_scroll: Pixels,
+  sticks: Pixels,
+  push: Pixels,
+  direction: (Bool, Bool),
+) {
+  sign = if direction.0 { 1 } else { -1 }
+  (x, y) = if direction.1 { (sign, 0) } else { (0, sign) }
+  var before = List<Element>(), after = List<Element>(), animations = List<Animation>()
+  var moved: Int = -page_scroll, left: Int = page_scroll, parent: Text? = none
+  for depth, level in levels.first_items(4) {
+    if level.placement == :fixed { (moved, left) = (0, 0) }
+    undone = if level.placement == :sticky { min(level.sticks, left) } else { 0 }
+    slide = level.slide * 100
+    moved += undone + slide
+    box = Element { id: "{depth}", rect: Rect(0, 0, 0, 0), parent, placement: level.placement }
+    if not level.is_new { before.push(Element { ..box, parent: before.last()?.id }) }
+
+    scroll = if level.is_new { 0 } else { level.scroll }
+    rect = Rect(x * moved, y * moved, 0, 0)
+    after.push(Element { ..box, rect, scroll: Point { x: x * scroll, y: y * scroll } })
+    animations.push(Animation {
+      element: box.id,
+      start: 0,
+      end: 10,
+      dx: x * slide,
+      dy: y * slide,
+      pace: :steady,
+    })
+
+    (moved, left, parent) = (moved - scroll, left - undone + scroll, box.id)
+  }
+
+  // The last box undoes some of what's left, or else all of it and is pushed further.
+  moved += if push == 0 { min(sticks, left) } else { left + push }
+  last = Element { id: "last", rect: Rect(-999, -999, 3000, 3000), placement: :sticky }
+  before.push(Element { ..last, parent: before.last()?.id })
+  after.push(Element { ..last, rect: Rect(x * moved - 999, y * moved - 999, 3000, 3000), parent })
+  frames = [
+    frame(0, before),
+    Frame { at: 10, elements: after, scroll: Point { x: x * page_scroll, y: y * page_scroll } },
+  ]
+
+  jumps = shifts_in(record_wide(frames, animations)).flat_map(shift => shift.jumps)
+  expect jumps.map(jump => jump.by)
+    == if push == 0 { [] } else { [Offset { x: x * push, y: y * push }] }
 }
