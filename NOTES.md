@@ -57,6 +57,10 @@ None.
   placement changes between two frames counts as sticky for that step.
 - A sticky element only sticks against scrolling. If it stops partway through its parent's declared
   slide, that's a jump. If it stops partway through its parent's jump, it counts as carried.
+- Sticking only undoes scrolling that would still have moved the box. What an ancestor has undone,
+  by sticking or by staying still, isn't allowed again, and a move beyond the rest is a jump by the
+  excess. The ancestor is taken to have undone the least that its animations allow.
+- If a push on a sticky box passes for sticking, a sticky box inside it may jump and be blamed.
 - An element that changes its parent is measured against the new one. A new parent hasn't scrolled.
 - A box that was empty has jumped if it's filled somewhere else, so leave out what's hidden.
 - A push in the direction of an eased animation shows up only once the distance has been used up.

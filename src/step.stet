@@ -255,8 +255,12 @@ data Surroundings {
   leeway: Leeway = Leeway {},
   // Whether some of that comes from the animation of a new element between them.
   is_animated: Bool = false,
-  // What a sticky child may add to that, to hold its place against the scrolling around it.
+  // What a sticky child may add to that, to undo the scrolling that would still move it.
   sticking: Leeway = Leeway {},
+  // Whether a new element between them is sticky, so that any child may.
+  is_held: Bool = false,
+  // Whether anything around them has scrolled, even if that has been undone.
+  is_scrolled: Bool = false,
   // Whether a free animation of an ancestor lets them go anywhere.
   is_free: Bool = false,
 }
@@ -283,11 +287,14 @@ fn Surroundings.scrolled(self, distance: Int) -> Surroundings {
     ..self,
     leeway: @leeway.plus(Leeway.exactly(distance)),
     sticking: @sticking.plus(Leeway.up_to(-distance)),
+    is_scrolled: @is_scrolled or distance != 0,
   }
 }
 
 fn Surroundings.for_placement(self, placement: Placement) -> Surroundings {
-  if placement == :sticky { Surroundings { ..self, leeway: @leeway.plus(@sticking) } } else { self }
+  if placement != :sticky and not @is_held { return self }
+
+  Surroundings { ..self, leeway: @leeway.plus(@sticking) }
 }
 
 fn Step.travels(self, axis: Axis, anchored: Set<Int?>, edit timeline: Timeline) -> List<Travel> {
@@ -335,9 +342,8 @@ fn Step.travels(self, axis: Axis, anchored: Set<Int?>, edit timeline: Timeline) 
     prove timeline.remainders(element.id, axis) == (old timeline).remainders(element.id, axis)
 
     // With no scrolling around them, what stayed still did so by chance.
-    is_scrolled = around.sticking != Leeway {}
-    is_anchored = is_scrolled and anchored.has(@after.parents[index])
-    siblings = if is_scrolled and allowance.has_slide {
+    is_anchored = around.is_scrolled and anchored.has(@after.parents[index])
+    siblings = if around.is_scrolled and allowance.has_slide {
       rides.get(@after.parents[index])
     } else {
       none
@@ -422,22 +428,28 @@ fn Step.measure(
   is_fixed = placement == :fixed
   is_free = outer.is_free or allowance.is_free
   animated = allowance.scheduled.plus(allowance.eased)
-  var around = outer.for_placement(placement)
   old_index = @old_indexes[index] else {
     // A new element can't be measured, so it passes on what it was allowed.
-    if is_fixed { around = Surroundings {} }
-    is_animated = around.is_animated or animated != Leeway {}
-    inside = Surroundings { ..around, leeway: around.leeway.plus(animated), is_animated, is_free }
+    allowed = if is_fixed { Surroundings {} } else { outer }
+    inside = Surroundings {
+      ..allowed,
+      leeway: allowed.leeway.plus(animated),
+      is_animated: allowed.is_animated or animated != Leeway {},
+      is_held: allowed.is_held or placement == :sticky,
+      is_free,
+    }
+
     return Measure { travel: Travel {}, inside }
   }
 
+  var around = outer.for_placement(placement)
   (was, now) = (@before.element(old_index).rect, @after.element(index).rect)
   moved = axis.of(now.x - was.x, now.y - was.y)
   if is_fixed and not @goes_with_parent(around, moved, animated) { around = Surroundings {} }
 
   // Among neighbors that were kept in place, what left its parent is measured against the screen.
   if is_anchored and not is_free and not @fits_in(around, moved, animated) {
-    around = Surroundings { sticking: around.sticking }
+    around = Surroundings { sticking: around.sticking, is_scrolled: around.is_scrolled }
   }
 
   leeway = around.leeway.plus(animated)
@@ -466,8 +478,15 @@ fn Step.measure(
     stride = @stride_of(travel, outer.parent, own, siblings, allowance)
   }
 
+  // What it has undone of the scrolling, by sticking or staying still, can't be undone again.
+  var sticking = around.sticking
+  undone = outer.leeway.plus(animated).excess(travel.explained() - outer.parent.explained())
+  if not is_free and (placement == :sticky or undone.abs() > @tolerance) {
+    _ = sticking.take_out(undone)
+  }
+
   scrolled = @scrolled_inside(index)
-  inside = Surroundings { parent: travel, sticking: around.sticking, is_free }
+  inside = Surroundings { parent: travel, sticking, is_scrolled: around.is_scrolled, is_free }
   Measure { travel, inside: inside.scrolled(axis.of(scrolled.x, scrolled.y)), stride }
 }
 

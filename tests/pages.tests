@@ -49,7 +49,7 @@ pub type Undeclared = rest | push(Pick, Shove, Shove) | resize(Pick, Small, Smal
 pub data Turn {
   scroll: (Sway, Sway)?,
   inner_scroll: (Pick, Sway, Sway)?,
-  // How much of the scrolling around it each sticky box sits out.
+  // How much each sticky box sits out of the scrolling that would still move it.
   sticking: Strides,
   // Whether the fixed boxes go along with their parents, as they do in one that's transformed.
   carries_fixed: Bool,
@@ -72,6 +72,8 @@ pub data Shape {
   scroll: Point = Point {},
   is_hidden: Bool = false,
   rounding: Offset = Offset {},
+  // All the scrolling that it has sat out, as it was rounded.
+  stuck: Offset = Offset {},
 }
 
 pub data Page {
@@ -106,6 +108,13 @@ fn Page.move(edit self, index: Int, x: Int, y: Int) {
   @shapes[index].moved.y += y
 }
 
+fn Page.stick(edit self, index: Int, x: Int, y: Int) {
+  if @nodes[index].placement != :sticky { return }
+
+  @shapes[index].stuck.x += x
+  @shapes[index].stuck.y += y
+}
+
 fn Page.start_of(self, index: Int) -> Point {
   Point { x: @nodes[index].rect.0 * @precision.unit, y: @nodes[index].rect.1 * @precision.unit }
 }
@@ -133,11 +142,13 @@ pub fn Page.origin_in(self, container: Int?) -> Point {
   }
 }
 
-// The sum of the scroll positions that a box in the flow would be moved by.
+// The sum of the scroll positions that a box in the flow would be moved by, less what its ancestors
+// have sat out.
 fn Page.scroll_around(self, index: Int) -> Point {
   parent = @parent(index) else return @scroll
   outer = if @is_fixed(parent) { Point {} } else { @scroll_around(parent) }
-  Point { x: outer.x + @shapes[parent].scroll.x, y: outer.y + @shapes[parent].scroll.y }
+  Shape { scroll, stuck, .. } = @shapes[parent]
+  Point { x: outer.x + scroll.x - stuck.x, y: outer.y + scroll.y - stuck.y }
 }
 
 fn Page.scroll_and_place(edit self, before: Page, staying: [Int], turn: Turn) {
@@ -159,8 +170,11 @@ fn Page.place(edit self, index: Int, before: Page, turn: Turn) {
     :in_flow => {}
     :sticky => {
       (was, now) = (before.scroll_around(index), @scroll_around(index))
-      most = turn.sticking * @precision.stride()
-      @move(index, (now.x - was.x).clamp(-most, most), (now.y - was.y).clamp(-most, most))
+      (most, stride) = (turn.sticking, @precision.stride())
+      x = ((now.x - was.x) / stride).clamp(-most, most) * stride
+      y = ((now.y - was.y) / stride).clamp(-most, most) * stride
+      @move(index, x, y)
+      @stick(index, x, y)
     }
     :fixed => if turn.carries_fixed {
       (was, now) = (before.origin_in(@parent(index)), @origin_in(@parent(index)))
@@ -423,6 +437,8 @@ fn Play.round(edit self, index: Int, is_up: (Bool, Bool), change: Undeclared) {
 
   @real.shapes[index].rounding = now
   @move(index, now.x - was.x, now.y - was.y)
+  @real.stick(index, now.x - was.x, now.y - was.y)
+  for edit page in @foreseen { page.stick(index, now.x - was.x, now.y - was.y) }
 }
 
 fn Play.reshape(edit self, index: Int, reshape: Reshape) {

@@ -102,6 +102,14 @@ fn Calm.sticking(self, index: Int, axis: Axis) -> Int {
   strides * @play.real.precision.stride()
 }
 
+// A push that passes for sticking leaves less for a sticky box inside to undo, so that one may be
+// the first to go too far.
+fn Calm.may_take_the_blame(self, index: Int) -> Bool {
+  index != @plot.index
+    and @play.real.is_within(index, @plot.index)
+    and Axis.all.any(axis => @sticking(@plot.index, axis) > 0 and @sticking(index, axis) > 0)
+}
+
 test "no scroll or declared animation is a shift or a flash" (
   nodes: [Node; count],
   turns: [Turn; most_turns],
@@ -143,10 +151,15 @@ test "nothing but the push is found, and only the pushed box is blamed for movin
   for shift in play.shifts() {
     // Only an eased slide can put a push off until later.
     expect shift.at == plot.time() or (shift.at > plot.time() and calm.play.is_eased(plot.index))
-    expect shift.causes.all(cause => cause.change != :moved or cause.element == "{plot.index}")
+    for cause in shift.causes {
+      blamed = try cause.element.to_int()
+      expect cause.change != :moved or blamed == plot.index or calm.may_take_the_blame(blamed)
+    }
+
     for jump in shift.jumps {
       index = try jump.element.to_int()
-      expect play.real.is_within(index, plot.index) and jump.is_carried == (index != plot.index)
+      expect play.real.is_within(index, plot.index)
+      expect jump.is_carried == (index != plot.index) or calm.may_take_the_blame(index)
 
       // A push that passed for going with the parent leaves the slide with the wrong distance to
       // go.
