@@ -29,3 +29,22 @@ pub fn wide_row(id: Str, top: Int, height: Int, take parent: Text? = none) -> El
 pub fn record_wide(take frames: List<Frame>, take animations: List<Animation> = []) -> Recording {
   Recording { viewport: Viewport { width: 400, height: 800 }, frames, animations }
 }
+
+// Swaps the two axes of a recording that has no animations.
+pub fn transposed(take recording: Recording) -> Recording {
+  var turned = recording
+  turned.viewport = Viewport { width: turned.viewport.height, height: turned.viewport.width }
+  for edit input in turned.inputs { input.press = input.press.map(point => swapped(point)) }
+  for edit shown in turned.frames {
+    shown.scroll = swapped(shown.scroll)
+    for edit element in shown.elements {
+      Rect { x, y, width, height } = element.rect
+      element.rect = Rect(y, x, height, width)
+      element.scroll = swapped(element.scroll)
+    }
+  }
+
+  turned
+}
+
+fn swapped(point: Point) -> Point { Point { x: point.y, y: point.x } }

@@ -1,9 +1,10 @@
 // Parents whose contents only scroll, whatever their own boxes do.
 
 import stability {
-  Animation, Element, Frame, Input, Options, Placement, Point, Recording, Rect, audit,
+  Animation, Element, Frame, Input, Options, Placement, Point, Recording, Rect, Report, Viewport,
+  audit,
 }
-import ./helpers { frame, record_wide, shifts_in, wide_row }
+import ./helpers { frame, record_wide, shifts_in, transposed, wide_row }
 
 fn button(id: Str, top: Int, height: Int, take parent: Text?) -> Element {
   Element { ..wide_row(id, top, height, parent), is_pressable: true }
@@ -97,4 +98,69 @@ test "but not those of a box that's fixed or sticky, or that another child stays
 
   expect jumps_in(under(still)) == ["buy 0 -100"]
   expect shifts_in(record_wide(under(still)))[0].area == 32000
+}
+
+type Strides = Int where -40 <= it <= 40
+type Height = Int where 10 <= it <= 30
+type Push = Int where -9 <= it <= 9
+
+// The list scrolls by an even distance. Every other row may be pushed by an odd one, or be missing.
+data Fling { scroll: Strides, push: Push, is_blinking: Bool, overscan: Height }
+
+// A wrapper follows the rows that are listed, or has no box of its own.
+type Wrapper = following(clips: Bool) | boxless
+
+data Flung { heights: [Height; 3], flings: [Fling; 5], is_in_a_box: Bool, is_across: Bool }
+
+fn Flung.top(self, row: Int) -> Int { 2 * (row / 3 * @heights.sum() + @heights[..row % 3].sum()) }
+
+fn Flung.frame(self, at: Int, wrapper: Wrapper?) -> Frame {
+  scroll = 500 + 2 * @flings[..at].sum(fling => fling.scroll)
+  fling = @flings[at]
+  numbers = List.filled_by(60, row => row).filter(row => {
+    @top(row + 1) > scroll - fling.overscan and @top(row) < scroll + 200 + fling.overscan
+  })
+
+  // The box is shorter than the screen, so the wrapper needn't reach the screen's far end.
+  var elements = List<Element>()
+  if @is_in_a_box {
+    elements.push(Element { ..wide_row("box", 0, 200), clips: true, scroll: Point { y: scroll } })
+  }
+
+  if wrapper is some(kind) {
+    (start, end) = (@top(numbers[0]), @top(numbers[numbers.size - 1] + 1))
+    following = wide_row("rows", start - scroll, end - start, elements.last()?.id)
+    elements.push(match kind {
+      :following(clips) => Element { ..following, clips }
+      :boxless => Element { ..following, rect: Rect(0, 0, 0, 0) }
+    })
+  }
+
+  parent: Text? = elements.last()?.id
+  for row in numbers {
+    if row % 2 == 1 and fling.is_blinking { continue }
+
+    push = row % 2 * (2 * fling.push + at % 2)
+    elements.push(button("r{row}", @top(row) - scroll + push, @top(row + 1) - @top(row), parent))
+  }
+
+  frame(100 * at, elements, scroll: if @is_in_a_box { 0 } else { scroll })
+}
+
+fn Flung.findings(self, wrapper: Wrapper?) -> Report {
+  inputs = List.filled_by(100, at => Input { at: at * 5, press: Point { x: 9, y: at * 37 % 200 } })
+  recording = Recording {
+    viewport: Viewport { width: 400, height: if @is_in_a_box { 800 } else { 200 } },
+    frames: List.filled_by(@flings.size, at => @frame(at, wrapper)),
+    inputs,
+  }
+
+  audit(if @is_across { transposed(recording) } else { recording })
+}
+
+test "a list that's flung has the same report with its wrapper as without" (
+  flung: Flung,
+  wrapper: Wrapper,
+) {
+  expect flung.findings(wrapper) == flung.findings(none)
 }
