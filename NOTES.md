@@ -6,7 +6,8 @@ None.
 ## Rules that must always hold
 1. Movement that my scrolling or my declared animations fully explain is never called a shift. An
    animation explains a move inside the parent, never the parent's jump.
-2. A visible jump that nothing explains is never missed, even in the middle of a scroll.
+2. A visible jump that nothing explains is never missed, even in the middle of a scroll, and however
+   sticky boxes are nested. The only exception is a wrapper's own move, by README.md's rule.
 3. A disturbed area is an exact count of pixels on the screen, and no pixel counts twice.
 4. A child that only moves with its parent is never named as a cause.
 5. Every unexpected shift is either waived or in exactly one episode, and every episode names a
@@ -61,6 +62,13 @@ None.
   by sticking or by staying still, isn't allowed again, and a move beyond the rest is a jump by the
   excess. The ancestor is taken to have undone the least that its animations allow.
 - If a push on a sticky box passes for sticking, a sticky box inside it may jump and be blamed.
+- For the rule on wrappers, a child is in view if it is in either frame. One that's free decides
+  nothing, and nor does one that the tolerance or its own slides let fit both the scrolling and its
+  parent. The scrolling around a box leaves out what's around a fixed ancestor, and what a sticky
+  one has undone.
+- A child that doesn't count for that rule, and goes along with the wrapper, shares the jump that the
+  wrapper was let off. If that's seen, the wrapper may be named as its cause.
+- A wrapper that spans the view is expected at the size that it takes.
 - An element that changes its parent is measured against the new one. A new parent hasn't scrolled.
 - A box that was empty has jumped if it's filled somewhere else, so leave out what's hidden.
 - A push in the direction of an eased animation shows up only once the distance has been used up.

@@ -63,6 +63,17 @@ of these:
 An eased or steady animation excuses its distance, and one frame's allowance for rounding. Small
 moves beyond that add up while it runs, and are a jump once their sum passes that allowance.
 
+A wrapper's box needn't go with its contents. A windowed list moves one to its first row, and one
+with `display: contents` has no box of its own. So this rule applies along each axis, to within the
+tolerance:
+- It's about a parent in the flow that either stays still through a scroll, or spans the view in
+  both frames. To span it is to reach both ends of the screen, or of what its ancestors' clipping
+  leaves of that.
+- Look at its children in view and in the flow. If one did only what the scrolling around it says,
+  and none went along with the parent, then the parent hasn't jumped. Its contents are measured
+  against that scrolling, for shifts, flashes and presses alike.
+- Any other parent's jump counts, and its contents are measured against its box.
+
 `audit` fails with an `InvalidRecording` if frames are out of order, an id is repeated in a frame, a
 parent isn't listed before its child, or an animation ends before it starts. It fails with a
 `DuplicateWaiver` if two waivers name the same element.
@@ -167,6 +178,10 @@ just one.
 
 ## Limits
 
+- **Boxes can't always tell a wrapper from something that's seen.** If a background that spans the
+  view jumps and leaves its children behind, that's missed. And a real wrapper can still give a
+  shift if it moves without spanning the view, if a child in view goes along with it, or if none does
+  only what the scrolling says, as when all its rows are new or an ancestor slides.
 - **A waiver relies on causes, which are only likely.** A new jump that's blamed on a waived element
   is waived while that has pixels left, so keep the limits tight. A known one that's blamed on
   something else isn't waived.

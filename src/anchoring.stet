@@ -57,10 +57,11 @@ pub type Ride = stayed | lingered | went_along
 
 fn ride_of(step: Step, index: Int, axis: Axis) -> Ride? {
   if step.after.visible[index].is_empty() or step.placement(index) != :in_flow { return none }
+  if step.wrapper(index, axis) is not none { return none }
 
   was = step.before.element(try step.old_indexes[index]).rect.region().along(axis)
   now = step.after.element(index).rect.region().along(axis)
-  due = try due_in(step, step.after.parents[index], axis)
+  due = try due_of(step, index, axis)
   moved = now.start - was.start
 
   // One that changed size may be what the scroll makes up for.
@@ -82,11 +83,16 @@ fn ride_of(step: Step, index: Int, axis: Axis) -> Ride? {
   if is_same_size and (moved - due).abs() <= step.tolerance { :went_along } else { none }
 }
 
-// Returns how far a container's move and scroll take its contents, if it's in both frames.
-fn due_in(step: Step, container: Int?, axis: Axis) -> Int? {
-  index = container else return axis.of(step.page_scrolled().x, step.page_scrolled().y)
-  was = step.before.element(try step.old_indexes[index]).rect
-  now = step.after.element(index).rect
-  scrolled = step.scrolled_inside(index)
-  axis.of(now.x - was.x + scrolled.x, now.y - was.y + scrolled.y)
+// Returns how far an element's container's move and scroll take it, if that's in both frames.
+fn due_of(step: Step, index: Int, axis: Axis) -> Int? {
+  container = step.after.parents[index]
+  carried = if step.wrapper_around(index, axis) is some(wrapper) {
+    wrapper.around.distance
+  } else if container is some(parent) {
+    try step.moved(parent, axis)
+  } else {
+    0
+  }
+
+  carried + step.scrolled(container, axis)
 }

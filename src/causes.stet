@@ -182,7 +182,9 @@ fn find_movers(step: Step, is_seen: [Bool], holders: [Int?], axis: Axis) -> List
   claim every mover in result { step.has_own_jump_along(mover, axis) }
   claim if shows_a_jump(step, is_seen, axis) { not result.is_empty() }
 
-  var matters = copy is_seen, movers = List<Int>()
+  var matters =
+    List.filled_by(is_seen.size, at => is_seen[at] and not step.travel(at, axis).is_unseen)
+  var movers = List<Int>()
   for index in reverse 0..is_seen.size {
     invariant if shows_a_jump(step, is_seen, axis) and movers.is_empty() {
       any at in 0..index { matters[at] and step.has_jumped(at, axis) }

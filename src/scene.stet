@@ -70,6 +70,22 @@ pub fn Scene.boxes_moved_by(self, offsets: [Offset]) -> List<Region> {
   List.filled_by(@size(), index => @element(index).rect.region().moved_by(offsets[index]))
 }
 
+// Returns what each element's ancestors leave of the screen, by their clipping.
+pub fn Scene.windows(self) -> List<Region> {
+  var windows = List<Region>()
+  for index, parent in @parents {
+    window = if parent is some(at) and @element(index).placement != :fixed {
+      if @element(at).clips { @visible[at] } else { windows[at] }
+    } else {
+      @viewport.region()
+    }
+
+    windows.push(window)
+  }
+
+  windows
+}
+
 // Returns what would be visible of each element, if these were their boxes.
 pub fn Scene.visible_if_at(self, boxes: [Region]) -> List<Region> {
   claim result.size == @size()

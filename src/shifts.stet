@@ -139,8 +139,8 @@ fn sight_jumps(step: Step, expected_boxes: [Region]) -> Sightings {
       from: step.before.element(old_index).rect,
       to: element.rect,
       by: step.jump(index),
-      is_carried: step.travel(index, :across).own_jump == 0
-        and step.travel(index, :down).own_jump == 0,
+      is_carried: step.travel(index, :across).is_carried()
+        and step.travel(index, :down).is_carried(),
     }
 
     prove comparison.describes(jump, index) and comparison.is_seen_to_jump(index)

@@ -13,6 +13,7 @@ import ./terms/judgment { are_judged, is_judged, is_spent }
 import ./terms/motion { Motion }
 import ./timeline { Allowance, Period, Timeline }
 import ./travel { Leeway, Travel, judge, smaller }
+import ./wrappers { Wrapper, find_wrappers }
 
 // An index is into `after`, unless it's called an old index.
 pub type Step {
@@ -28,6 +29,8 @@ pub type Step {
   // The containers whose contents were kept in place along each axis. The page is none.
   anchored_across: Set<Int?> = Set(),
   anchored_down: Set<Int?> = Set(),
+  wrappers_across: Map<Int, Wrapper> = Map(),
+  wrappers_down: Map<Int, Wrapper> = Map(),
 }
   claim are_matches(@old_indexes, @after.frame, @before.frame)
   claim are_matches(@new_indexes, @before.frame, @after.frame)
@@ -72,6 +75,8 @@ pub fn Step.new(before: Scene, after: Scene, edit timeline: Timeline, tolerance:
   }
 
   var step = Step { before, after, tolerance, old_indexes, new_indexes }
+  step.wrappers_across = find_wrappers(step, timeline, :across)
+  step.wrappers_down = find_wrappers(step, timeline, :down)
   step.anchored_across = find_anchored(step, timeline, :across)
   step.anchored_down = find_anchored(step, timeline, :down)
   step.across = step.travels(:across, step.anchored_across, edit timeline)
@@ -119,7 +124,25 @@ pub spec fn Step.has_own_jump_along(self, index: Int, axis: Axis) -> Bool {
 }
 
 pub fn Step.jump(self, index: Int) -> Offset {
-  Offset { x: @across[index].jump, y: @down[index].jump }
+  Offset { x: @across[index].seen_jump(), y: @down[index].seen_jump() }
+}
+
+fn Step.expected_move(self, index: Int) -> Offset {
+  Offset { x: @across[index].expected_move(), y: @down[index].expected_move() }
+}
+
+pub fn Step.wrapper(self, index: Int, axis: Axis) -> Wrapper? {
+  if axis == :across { @wrappers_across.get(index) } else { @wrappers_down.get(index) }
+}
+
+// Returns an element's parent, if that's a wrapper which it didn't go along with. What does go
+// along shows the wrapper's jump, and isn't to blame for it.
+pub fn Step.wrapper_around(self, index: Int, axis: Axis) -> Wrapper? {
+  parent = try @after.parents[index]
+  wrapper = try @wrapper(parent, axis)
+  moved = @moved(index, axis) else return wrapper
+  inside = moved - try @moved(parent, axis)
+  if smaller(inside, inside - @scrolled(parent, axis)).abs() <= @tolerance { none } else { wrapper }
 }
 
 // Says whether an element is in both frames, and has the size that was foreseen.
@@ -143,8 +166,8 @@ pub fn Step.carry_forward(self, earlier: Scene, edit boxes: [Region], timeline: 
     invariant every later in at..boxes.size { boxes[later] == (old boxes)[later] }
 
     if new_index is some(index) {
-      moves.push(Offset { x: @across[index].explained(), y: @down[index].explained() })
-      growth = Offset { x: @across[index].foreseen_growth, y: @down[index].foreseen_growth }
+      moves.push(@expected_move(index))
+      growth = Offset { x: @across[index].expected_growth(), y: @down[index].expected_growth() }
       boxes[at] = boxes[at].grown_by(growth)
     } else {
       own_move = timeline.unseen_move(earlier.element(at).id, @period())
@@ -177,7 +200,7 @@ spec fn is_carried(start: Int, end: Int, new_start: Int, new_end: Int, travel: T
     and new_end - new_start == end - start + travel.foreseen_growth
 }
 
-// Returns the box of each element of `before`, after its expected move.
+// Returns the box of each element of `before`, after its expected move and its unseen growth.
 pub fn Step.expected_boxes(self) -> List<Region> {
   claim @is_met_by(result)
 
@@ -194,7 +217,7 @@ pub fn Step.expected_boxes(self) -> List<Region> {
     }
 
     move = if new_index is some(index) {
-      Offset { x: @across[index].explained(), y: @down[index].explained() }
+      @expected_move(index)
     } else {
       @move_if_gone(@before, at, @new_indexes, moves)
     }
@@ -206,7 +229,14 @@ pub fn Step.expected_boxes(self) -> List<Region> {
     if old_index is some(at) { @new_indexes[at] == index }
   }
 
-  @before.boxes_moved_by(moves)
+  var boxes = @before.boxes_moved_by(moves)
+  for at, new_index in @new_indexes {
+    index = new_index else continue
+    boxes[at] =
+      boxes[at].grown_by(Offset { x: @across[index].unseen_growth, y: @down[index].unseen_growth })
+  }
+
+  boxes
 }
 
 pub spec fn Step.compared_with(self, expected: [Region]) -> Comparison {
@@ -235,16 +265,26 @@ fn Step.move_if_gone(
 ) -> Offset {
   if earlier.element(at).placement == :fixed { return Offset {} }
 
-  parent = earlier.parents[at] else return @unless_anchored(none, @page_scrolled())
-  index = new_indexes[parent] else return moves[parent]
-  @unless_anchored(index, moves[parent].plus(@scrolled_inside(index)))
+  var container: Int? = none
+  if earlier.parents[at] is some(parent) {
+    container = new_indexes[parent] else return moves[parent]
+  }
+
+  Offset { x: @move_of_contents(container, :across), y: @move_of_contents(container, :down) }
 }
 
-fn Step.unless_anchored(self, container: Int?, move: Offset) -> Offset {
-  Offset {
-    x: if @anchored_across.has(container) { 0 } else { move.x },
-    y: if @anchored_down.has(container) { 0 } else { move.y },
+fn Step.move_of_contents(self, container: Int?, axis: Axis) -> Int {
+  is_anchored = if axis == :across {
+    @anchored_across.has(container)
+  } else {
+    @anchored_down.has(container)
   }
+
+  if is_anchored { return 0 }
+
+  index = container else return @scrolled(none, axis)
+  carried = @wrapper(index, axis)?.around.distance else @travel(index, axis).explained()
+  carried + @scrolled(index, axis)
 }
 
 // How an element's children are expected to move along one axis.
@@ -291,6 +331,14 @@ fn Surroundings.scrolled(self, distance: Int) -> Surroundings {
   }
 }
 
+// Returns what these would be inside a wrapper, if that had gone with the scrolling around it.
+fn Surroundings.unwrapped(self, wrapper: Wrapper, scrolled: Int) -> Surroundings {
+  parent = Travel { moved: wrapper.around.distance }
+  Surroundings { parent, sticking: wrapper.around.sticking, is_scrolled: @is_scrolled }.scrolled(
+    scrolled
+  )
+}
+
 fn Surroundings.for_placement(self, placement: Placement) -> Surroundings {
   if placement != :sticky and not @is_held { return self }
 
@@ -310,7 +358,7 @@ fn Step.travels(self, axis: Axis, anchored: Set<Int?>, edit timeline: Timeline) 
   }
 
   period = @period()
-  page = Surroundings {}.scrolled(axis.of(@page_scrolled().x, @page_scrolled().y))
+  page = Surroundings {}.scrolled(@scrolled(none, axis))
   rides = if timeline.is_empty() { Map<Int?, Ride>() } else { find_rides(self, timeline, axis) }
   var travels = List<Travel>(), insides = List<Surroundings>()
   travels.reserve(@after.size())
@@ -336,7 +384,11 @@ fn Step.travels(self, axis: Axis, anchored: Set<Int?>, edit timeline: Timeline) 
       timeline.remainders(id, axis.other()) == (old timeline).remainders(id, axis.other())
     }
 
-    around = if @after.parents[index] is some(parent) { insides[parent] } else { page }
+    var around = if @after.parents[index] is some(parent) { insides[parent] } else { page }
+    if @wrapper_around(index, axis) is some(wrapper) {
+      around = around.unwrapped(wrapper, @scrolled(@after.parents[index], axis))
+    }
+
     allowance = timeline.allowance(element.id, period, axis)
     prove index_of(@after.frame, element.id) == index
     prove timeline.remainders(element.id, axis) == (old timeline).remainders(element.id, axis)
@@ -462,6 +514,11 @@ fn Step.measure(
   growth = axis.of(now.width - was.width, now.height - was.height)
   if is_free or growth.abs() <= @tolerance { travel.foreseen_growth = growth }
 
+  if @wrapper(index, axis) is some(wrapper) {
+    travel.is_unseen = true
+    if wrapper.spans { travel.unseen_growth = growth - travel.foreseen_growth }
+  }
+
   // A sticky element may hold its place for a part of its parent's jump, and be carried the rest.
   if placement == :sticky {
     holding = leeway.plus(Leeway.up_to(-around.parent.jump))
@@ -485,9 +542,8 @@ fn Step.measure(
     _ = sticking.take_out(undone)
   }
 
-  scrolled = @scrolled_inside(index)
   inside = Surroundings { parent: travel, sticking, is_scrolled: around.is_scrolled, is_free }
-  Measure { travel, inside: inside.scrolled(axis.of(scrolled.x, scrolled.y)), stride }
+  Measure { travel, inside: inside.scrolled(@scrolled(index, axis)), stride }
 }
 
 // Says whether an element shares all of its parent's jump, though an animation or the tolerance
@@ -600,12 +656,17 @@ fn Step.fits_in(self, around: Surroundings, moved: Int, animated: Leeway) -> Boo
   judge(moved, around.parent, around.leeway.plus(animated), @tolerance).own_jump == 0
 }
 
-pub fn Step.page_scrolled(self) -> Offset { scroll_move(@before.frame.scroll, @after.frame.scroll) }
-
-// Returns how far an element's own scrolling moved its contents.
-pub fn Step.scrolled_inside(self, index: Int) -> Offset {
-  old_index = @old_indexes[index] else panic("the element is in both frames")
-  scroll_move(@before.element(old_index).scroll, @after.element(index).scroll)
+// Returns how far an element moved on the screen, if it's in both frames.
+pub fn Step.moved(self, index: Int, axis: Axis) -> Int? {
+  (was, now) = (@before.element(try @old_indexes[index]).rect, @after.element(index).rect)
+  axis.of(now.x - was.x, now.y - was.y)
 }
 
-fn scroll_move(from: Point, to: Point) -> Offset { Offset { x: from.x - to.x, y: from.y - to.y } }
+// Returns how far a container's own scrolling moved its contents. A new one hasn't scrolled.
+pub fn Step.scrolled(self, container: Int?, axis: Axis) -> Int {
+  index = container else return scroll_move(@before.frame.scroll, @after.frame.scroll, axis)
+  old_index = @old_indexes[index] else return 0
+  scroll_move(@before.element(old_index).scroll, @after.element(index).scroll, axis)
+}
+
+fn scroll_move(from: Point, to: Point, axis: Axis) -> Int { axis.of(from.x - to.x, from.y - to.y) }

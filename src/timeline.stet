@@ -144,6 +144,23 @@ pub fn Timeline.allowance(self, element: Str, period: Period, axis: Axis) -> All
   if is_free { Allowance { has_slide, is_free } } else { Allowance { scheduled, eased, has_slide } }
 }
 
+// Returns how far an element's eased and steady animations could take it, if none had been used up.
+pub fn Timeline.reach(self, element: Str, period: Period, axis: Axis) -> Leeway {
+  var reach = Leeway {}
+  runs = @runs.get(element) else return reach
+  for run in runs {
+    if not is_running(run.animation, period) { continue }
+
+    reach = reach.plus(match run.animation.pace {
+      :eased => Leeway.up_to(axis.of(run.animation.dx, run.animation.dy))
+      :steady => steady_leeway(run.animation, period, axis)
+      :free => Leeway {}
+    })
+  }
+
+  reach
+}
+
 proof fn same_steady(some_order: [Animation], other_order: [Animation], span: Span) {
   require is_permutation(some_order, other_order)
   claim span.steady(some_order) == span.steady(other_order)

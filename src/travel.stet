@@ -54,12 +54,26 @@ pub data Travel {
   jump: Int = 0,
   // How far it jumped inside its parent. This is 0 if it was only carried along.
   own_jump: Int = 0,
-  // How much it grew under a free animation, or within the tolerance. No other change of size is
-  // expected.
+  // How much it grew under a free animation, or within the tolerance.
   foreseen_growth: Int = 0,
+  // Whether its jump is of no account, unless it shows in a descendant that went along.
+  is_unseen: Bool = false,
+  // How much more it's taken to have grown, where nobody could see.
+  unseen_growth: Int = 0,
 }
 
 pub fn Travel.explained(self) -> Int { @moved - @jump }
+
+pub fn Travel.seen_jump(self) -> Int {
+  if @is_unseen { 0 } else { @jump }
+}
+
+// Says whether any jump that it's seen to make is its parent's.
+pub fn Travel.is_carried(self) -> Bool { @is_unseen or @own_jump == 0 }
+
+pub fn Travel.expected_move(self) -> Int { @moved - @seen_jump() }
+
+pub fn Travel.expected_growth(self) -> Int { @foreseen_growth + @unseen_growth }
 
 pub fn Travel.with_own_jump(self, distance: Int) -> Travel {
   Travel { ..self, jump: @jump + distance, own_jump: @own_jump + distance }

@@ -1,7 +1,8 @@
 // Short ways to write recordings of a screen that's 100 pixels wide and 200 high.
 
 import stability {
-  Animation, Element, Frame, Millis, Options, Point, Recording, Rect, Shift, Viewport, audit,
+  Animation, Element, Frame, Millis, Options, Point, Recording, Rect, Report, Shift, Viewport,
+  audit,
 }
 
 // An element that's as wide as the screen.
@@ -48,3 +49,14 @@ pub fn transposed(take recording: Recording) -> Recording {
 }
 
 fn swapped(point: Point) -> Point { Point { x: point.y, y: point.x } }
+
+pub fn without_causes(take report: Report) -> Report {
+  var bare = report
+  for edit shift in bare.responses { shift.causes = [] }
+  for edit episode in bare.episodes {
+    episode.causes = []
+    for edit shift in episode.shifts { shift.causes = [] }
+  }
+
+  bare
+}

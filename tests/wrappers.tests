@@ -1,10 +1,10 @@
 // Parents whose contents only scroll, whatever their own boxes do.
 
 import stability {
-  Animation, Element, Frame, Input, Options, Placement, Point, Recording, Rect, Report, Viewport,
-  audit,
+  Animation, Element, Frame, Input, Options, Pace, Placement, Point, Recording, Rect, Report,
+  Viewport, audit,
 }
-import ./helpers { frame, record_wide, shifts_in, transposed, wide_row }
+import ./helpers { frame, record_wide, shifts_in, transposed, wide_row, without_causes }
 
 fn button(id: Str, top: Int, height: Int, take parent: Text?) -> Element {
   Element { ..wide_row(id, top, height, parent), is_pressable: true }
@@ -107,8 +107,10 @@ type Push = Int where -9 <= it <= 9
 // The list scrolls by an even distance. Every other row may be pushed by an odd one, or be missing.
 data Fling { scroll: Strides, push: Push, is_blinking: Bool, overscan: Height }
 
-// A wrapper follows the rows that are listed, or has no box of its own.
-type Wrapper = following(clips: Bool) | boxless
+// A wrapper fits the rows that are listed, starts with them and clips, or has no box of its own.
+// One that clips keeps its size, since a press doesn't allow for any parent's growing in a plain
+// scroll.
+type Wrapper = fitting | clipping | boxless
 
 data Flung { heights: [Height; 3], flings: [Fling; 5], is_in_a_box: Bool, is_across: Bool }
 
@@ -129,10 +131,11 @@ fn Flung.frame(self, at: Int, wrapper: Wrapper?) -> Frame {
 
   if wrapper is some(kind) {
     (start, end) = (@top(numbers[0]), @top(numbers[numbers.size - 1] + 1))
-    following = wide_row("rows", start - scroll, end - start, elements.last()?.id)
+    fitting = wide_row("rows", start - scroll, end - start, elements.last()?.id)
     elements.push(match kind {
-      :following(clips) => Element { ..following, clips }
-      :boxless => Element { ..following, rect: Rect(0, 0, 0, 0) }
+      :fitting => fitting
+      :clipping => Element { ..fitting, rect: Rect { ..fitting.rect, height: 400 }, clips: true }
+      :boxless => Element { ..fitting, rect: Rect(0, 0, 0, 0) }
     })
   }
 
@@ -147,7 +150,7 @@ fn Flung.frame(self, at: Int, wrapper: Wrapper?) -> Frame {
   frame(100 * at, elements, scroll: if @is_in_a_box { 0 } else { scroll })
 }
 
-fn Flung.findings(self, wrapper: Wrapper?) -> Report {
+fn Flung.report(self, wrapper: Wrapper?) -> Report {
   inputs = List.filled_by(100, at => Input { at: at * 5, press: Point { x: 9, y: at * 37 % 200 } })
   recording = Recording {
     viewport: Viewport { width: 400, height: if @is_in_a_box { 800 } else { 200 } },
@@ -155,12 +158,121 @@ fn Flung.findings(self, wrapper: Wrapper?) -> Report {
     inputs,
   }
 
-  audit(if @is_across { transposed(recording) } else { recording })
+  if not @is_across { return audit(recording) }
+
+  // Any parent whose width changes may be blamed for its children's jumps across.
+  without_causes(audit(transposed(recording)))
 }
 
 test "a list that's flung has the same report with its wrapper as without" (
   flung: Flung,
   wrapper: Wrapper,
 ) {
-  expect flung.findings(wrapper) == flung.findings(none)
+  expect flung.report(wrapper) == flung.report(none)
+}
+
+// A row of the list's own, at the same place in its wrapper in both frames.
+fn with_heading(take heading: Element, scroll: Int) -> List<Frame> {
+  var frames = [window(0, 1000, 9), window(900, scroll, 10)]
+  for edit shown in frames {
+    rect = Rect { ..heading.rect, y: shown.elements[1].rect.y + heading.rect.y }
+    shown.elements.push(Element { ..heading, rect })
+  }
+
+  frames
+}
+
+test "one child that goes along makes the parent's jump count, if it's in view and in the flow" {
+  expect jumps_in(with_heading(wide_row("heading", 300, 20, "rows"), 1110))
+    == ["rows 0 100", "heading 0 100"]
+  expect jumps_in(with_heading(wide_row("heading", 950, 20, "rows"), 1050)) == []
+}
+
+test "any other that goes along is seen to jump, and the wrapper is to blame" {
+  frames =
+    with_heading(Element { ..wide_row("heading", 300, 20, "rows"), placement: :sticky }, 1000)
+  expect jumps_in(frames) == ["heading 0 100"]
+  expect shifts_in(record_wide(frames))[0].causes.map(cause => cause.element) == ["rows"]
+}
+
+test "a parent that moves has to span the view in both frames" {
+  var frames = [window(0, 1000, 9), window(900, 1110, 10)]
+  frames[each(0, 1)].elements[1].rect.height = 899
+  expect jumps_in(frames) == ["rows 0 100"]
+}
+
+test "a wrapper that spans the view hides nothing by clipping, though its size changes" {
+  var frames = [window(0, 1100, 11), window(900, 1100, 9)]
+  frames[0].elements[1].rect.height = 800
+  frames[1].elements[10].rect.y += 130
+  for edit shown in frames { shown.elements[1].clips = true }
+  expect report_on(frames, press: 650).lines().last()
+    == "1000 ms: a press meant for r17 hit nothing (moved)"
+}
+
+test "a wrapper's jump along the other axis still counts" {
+  var frames = [window(0, 1000, 9), window(900, 1110, 10)]
+  for edit element in frames[1].elements[1..] { element.rect.x += 5 }
+  expect jumps_in(frames)[..2] == ["rows 5 0", "r11 5 0"]
+  expect report_on(frames, press: 450).lines()[1..] == ["  cause: rows moved (5 px)"]
+}
+
+test "the rule allows for the tolerance" {
+  var frames = under([wide_row("app", 0, 400)])
+  frames[1].elements[0].rect.y += each(-1, 1)
+  frames[1].elements[1].rect.y += each(-1, 1)
+  expect jumps_in(frames, tolerance: 1) == []
+
+  var held = under([wide_row("app", 0, 400), wide_row("bar", 0, 40, "app")])
+  held[1].elements[1].rect.y += 1
+  expect jumps_in(held, tolerance: 1) == ["buy 0 -100"]
+}
+
+test "a child that may have followed either doesn't decide, so a slow scroll is stable" {
+  app = Element { id: "app", rect: Rect(0, 0, 0, 0) }
+  frames = [
+    frame(0, [app, wide_row("a", 100, 40, "app"), wide_row("b", 200, 40, "app")]),
+    frame(16, [app, wide_row("a", 99, 40, "app"), wide_row("b", 198, 40, "app")], each(1, 2)),
+  ]
+
+  expect jumps_in(frames, tolerance: 1) == []
+}
+
+test "nor does a row that's animated, whichever way" {
+  animation = Animation {
+    element: "r12",
+    start: 0,
+    end: 900,
+    dy: each(-200, 200),
+    pace: each(Pace.eased, Pace.free),
+  }
+
+  expect jumps_in([window(0, 1000, 9), window(900, 1110, 10)], [animation]) == []
+}
+
+test "a child whose own slide undoes its parent's jump doesn't hide that" {
+  frames = [
+    frame(0, [wide_row("card", -100, 2000), wide_row("a", 300, 40, "card")]),
+    frame(900, [wide_row("card", -60, 2000), wide_row("a", 300, 40, "card")]),
+  ]
+
+  slide = Animation { element: "a", start: 0, end: 900, dy: -40, pace: each(Pace.all) }
+  expect jumps_in(frames, [slide]) == ["card 0 40"]
+}
+
+test "a scroll reaches through wrappers inside each other" {
+  outer = Element { id: "outer", rect: Rect(0, 0, 0, 0) }
+  expect report_on(under([outer, Element { ..outer, id: "app", parent: "outer" }]), press: 220)
+    == "stable"
+}
+
+test "but not through an ancestor that's fixed or stuck" {
+  bar = Element { ..wide_row("bar", 0, 400), placement: each(Placement.fixed, Placement.sticky) }
+  expect jumps_in(under([bar, wide_row("app", 0, 400, "bar")])) == ["buy 0 -100"]
+}
+
+test "a wrapper that stays still isn't taken for the screen being kept in place" {
+  var frames = [window(0, 1000, 9), window(800, 1000, 9), window(900, 1100, 10)]
+  frames[1].elements.push(wide_row("note", 0, 50, each("page", "rows")))
+  expect report_on(frames, press: 450) == "stable"
 }

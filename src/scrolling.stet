@@ -1,0 +1,38 @@
+// Works out what a step's scrolling says of each element, whatever its ancestors' boxes did.
+
+import ./geometry { Axis }
+import ./step { Step }
+import ./travel { Leeway }
+
+// The scrolling around something, along one axis.
+pub data Scrolling {
+  // How far that takes it.
+  distance: Int = 0,
+  // What a sticky element may undo of that.
+  sticking: Leeway = Leeway {},
+}
+
+pub fn Scrolling.plus(self, distance: Int) -> Scrolling {
+  Scrolling { distance: @distance + distance, sticking: @sticking.plus(Leeway.up_to(-distance)) }
+}
+
+// Returns the scrolling around each element. None reaches a fixed one, and a sticky one has undone
+// as much as it was seen to.
+pub fn find_scrolling(step: Step, axis: Axis) -> List<Scrolling> {
+  var found = List<Scrolling>()
+  for index, parent in step.after.parents {
+    outer = if parent is some(at) { found[at] } else { Scrolling {} }
+    var around = outer.plus(step.scrolled(parent, axis))
+    match step.placement(index) {
+      :in_flow => {}
+      :fixed => around = Scrolling {}
+      :sticky => if step.moved(index, axis) is some(moved) {
+        around.distance += around.sticking.take_out(moved - around.distance)
+      }
+    }
+
+    found.push(around)
+  }
+
+  found
+}

@@ -1,0 +1,94 @@
+// Finds the parents whose own boxes say nothing of where their contents belong, such as that of a
+// windowed list's rows, or one that has no box of its own.
+
+import ./geometry { Axis, Region }
+import ./scene { Scene }
+import ./scrolling { Scrolling, find_scrolling }
+import ./step { Step }
+import ./timeline { Timeline }
+
+pub data Wrapper {
+  around: Scrolling,
+  // Whether it spans the view in both frames. If not, it stayed still.
+  spans: Bool,
+}
+
+// A wrapper is in the flow, and either stays still through a scroll or spans the view. One of its
+// children followed the scrolling, and none followed the wrapper.
+pub fn find_wrappers(step: Step, timeline: Timeline, axis: Axis) -> Map<Int, Wrapper> {
+  var wrappers = Map<Int, Wrapper>()
+  is_rigid = every index in 0..step.after.size() {
+    move_in_parent(step, index, axis) is none | some(0)
+  }
+
+  if is_rigid { return wrappers }
+
+  scrolling = find_scrolling(step, axis)
+  parents = find_unfollowed(step, timeline, scrolling, axis)
+  if parents.is_empty() { return wrappers }
+
+  (old_windows, windows) = (step.before.windows(), step.after.windows())
+  for index in parents {
+    old_index = step.old_indexes[index] else panic("a child was measured against it")
+    around = scrolling[index]
+    stays = around.distance != 0
+      and step.moved(index, axis) is some(moved)
+      and moved.abs() <= step.tolerance
+    spans = spans_window(step.before, old_index, old_windows, axis)
+      and spans_window(step.after, index, windows, axis)
+    if step.placement(index) == :in_flow and (stays or spans) {
+      wrappers[index] = Wrapper { around, spans }
+    }
+  }
+
+  wrappers
+}
+
+fn spans_window(scene: Scene, index: Int, windows: [Region], axis: Axis) -> Bool {
+  (box, window) = (scene.element(index).rect.region().along(axis), windows[index].along(axis))
+  box.start <= window.start and window.end <= box.end
+}
+
+// Returns the parents that have a child which followed the scrolling, and none which followed them.
+fn find_unfollowed(step: Step, timeline: Timeline, scrolling: [Scrolling], axis: Axis) -> Set<Int> {
+  var scrolled = Set<Int>(), followed = Set<Int>(), is_free = List<Bool>()
+  for index, parent in step.after.parents {
+    allowance = timeline.allowance(step.after.element(index).id, step.period(), axis)
+    is_free.push(allowance.is_free or (parent is some(at) and is_free[at]))
+    if is_free[index] { continue }
+
+    container = parent else continue
+    match lead_of(step, timeline, index, scrolling[index].distance, axis) else continue {
+      :scrolling => scrolled.add(container)
+      :parent => followed.add(container)
+    }
+  }
+
+  scrolled.difference(followed)
+}
+
+// What a child in view and in the flow followed.
+type Lead = scrolling | parent
+
+// It shows nothing if the tolerance or its own animations let it have followed either.
+fn lead_of(step: Step, timeline: Timeline, index: Int, due: Int, axis: Axis) -> Lead? {
+  was_in_view = not step.before.visible[try step.old_indexes[index]].is_empty()
+  is_in_view = was_in_view or not step.after.visible[index].is_empty()
+  if not is_in_view or step.placement(index) != :in_flow { return none }
+
+  inside = try move_in_parent(step, index, axis)
+  off_scroll = try step.moved(index, axis) - due
+  reach = timeline.reach(step.after.element(index).id, step.period(), axis)
+  if reach.excess(inside).abs() > step.tolerance {
+    if off_scroll.abs() <= step.tolerance { :scrolling } else { none }
+  } else {
+    if reach.excess(off_scroll).abs() > step.tolerance { :parent } else { none }
+  }
+}
+
+// Returns how far an element moved inside its parent apart from scrolling, if both are in both
+// frames.
+fn move_in_parent(step: Step, index: Int, axis: Axis) -> Int? {
+  parent = try step.after.parents[index]
+  try step.moved(index, axis) - try step.moved(parent, axis) - step.scrolled(parent, axis)
+}
