@@ -1,7 +1,7 @@
 // Things change size above the screen, and the browser scrolls to keep the screen in place.
 
-import stability { Element, Frame, Input, Point, Recording, Rect, audit }
-import ./helpers { frame, record_wide, wide_row }
+import stability { Element, Frame, Input, Point, Recording, Rect, Report, Viewport, audit }
+import ./helpers { frame, record_wide, transposed, wide_row, without_causes }
 
 fn button(id: Str, top: Int, height: Int, take parent: Text? = none) -> Element {
   Element { ..wide_row(id, top, height, parent), is_pressable: true }
@@ -89,4 +89,121 @@ test "and no press is meant for one" {
   ]
 
   expect report_on(frames, press: each(120, 20)) == ["stable"]
+}
+
+type Pixels = Int where 0 <= it <= 30
+type Push = Int where -15 <= it <= 15
+type Depth = Int where 0 <= it <= 3
+
+// What's above the screen changes by even distances and the rest by odd ones, so they never cancel.
+fn odd(push: Push) -> Int { 2 * push - push.sign() }
+
+type Event = stays | jumps(Push) | grows(Push) | comes | goes | flashes | blinks
+
+data Row { height: Pixels, is_pressable: Bool, event: Event }
+
+// The page, or a box in the last level. It has a header with two adverts above the screen, then the
+// next level, and then two rows.
+data Level {
+  adverts: [(Pixels, Pixels); 2],
+  rows: [Row; 2],
+  clips: Bool,
+  is_pressable: Bool,
+  growth: Push,
+}
+
+fn Level.advert(self, index: Int, has_changed: Bool) -> Int {
+  2 * if has_changed { @adverts[index].1 } else { @adverts[index].0 }
+}
+
+fn Level.header(self, has_changed: Bool) -> Int {
+  @advert(0, has_changed) + 10 + @advert(1, has_changed)
+}
+
+// A story in the last level stays at the top of the screen, or of a box that scrolls them all.
+data Nest { levels: [Level; 4], depth: Depth, is_in_a_box: Bool, is_across: Bool }
+
+// Returns how far a level starts above the story.
+fn Nest.above(self, depth: Int, has_changed: Bool) -> Int {
+  @levels[depth..@depth + 1].sum(level => level.header(has_changed))
+}
+
+// Returns how far below the story's top a level's rows start.
+fn Nest.below(self, depth: Int) -> Int {
+  10 + @levels[depth + 1..@depth + 1].sum(level => level.rows.sum(row => row.height))
+}
+
+fn Nest.contents(self, depth: Int, at: Int, has_changed: Bool, parent: Text?) -> List<Element> {
+  (level, top, header) = (@levels[depth], -@above(depth, has_changed), "header {depth}")
+  advert = level.advert(0, has_changed)
+  var elements: List<Element> = [
+    button(header, top, level.header(has_changed), parent),
+    button("first {depth}", top, advert, header),
+    button("nav {depth}", top + advert, 10, header),
+    button("second {depth}", top + advert + 10, level.advert(1, has_changed), header),
+  ]
+
+  if depth < @depth {
+    (inner, start) = (@levels[depth + 1], @above(depth + 1, has_changed))
+    end = @below(depth) + if at == 900 { max(odd(inner.growth), -9) } else { 0 }
+    box = wide_row("level {depth + 1}", -start, start + end, parent)
+    elements.push(Element { ..box, clips: inner.clips, is_pressable: inner.is_pressable })
+    elements.append(@contents(depth + 1, at, has_changed, box.id))
+  } else {
+    elements.push(button("story", 0, 10, parent))
+  }
+
+  for index, row in level.rows {
+    var box = wide_row(
+      "row {depth} {index}",
+      @below(depth) + index * level.rows[0].height,
+      row.height,
+      parent,
+    )
+    match row.event {
+      :stays => {}
+      :jumps(push) => if at == 900 { box.rect.y += odd(push) }
+      :grows(push) => if at == 900 { box.rect.height += odd(push).abs() }
+      :comes => if at != 900 { continue }
+      :goes => if at == 900 { continue }
+      :flashes => if at != 800 { continue }
+      :blinks => if at == 800 { continue }
+    }
+
+    elements.push(Element { ..box, is_pressable: row.is_pressable })
+  }
+
+  elements
+}
+
+fn Nest.frame(self, at: Int, has_changed: Bool) -> Frame {
+  backdrop = Element { ..button("backdrop", 0, 200), placement: :fixed }
+  scroll = @above(0, has_changed)
+  if not @is_in_a_box {
+    return frame(at, [backdrop] + @contents(0, at, has_changed, none), scroll)
+  }
+
+  box = Element { ..wide_row("box", 0, 70), clips: true, scroll: Point { y: scroll } }
+  var elements = [backdrop, box] + @contents(0, at, has_changed, box.id)
+  for edit element in elements[1..] { element.rect.y += 20 }
+  frame(at, elements)
+}
+
+fn Nest.report(self, changes_above: Bool) -> Report {
+  recording = Recording {
+    viewport: Viewport { width: 400, height: 100 },
+    frames: [@frame(0, false), @frame(800, false), @frame(900, changes_above)],
+    inputs: List.filled_by(100, y => Input { at: 1000, press: Point { x: 9, y } }),
+  }
+
+  without_causes(audit(if @is_across { transposed(recording) } else { recording }))
+}
+
+test "what changes size above a screen that's kept in place changes nothing in its report" (
+  nest: Nest,
+) {
+  // Changes that cancel need no scroll, so nothing is kept in place.
+  if nest.above(0, true) == nest.above(0, false) { return }
+
+  expect nest.report(changes_above: true) == nest.report(changes_above: false)
 }
