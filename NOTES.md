@@ -61,7 +61,7 @@ None.
 - Sticking only undoes scrolling that would still have moved the box. What an ancestor has undone,
   by sticking or by staying still, isn't allowed again, and a move beyond the rest is a jump by the
   excess. The ancestor is taken to have undone the least that its animations allow.
-- If a push on a sticky box passes for sticking, a sticky box inside it may jump and be blamed.
+- If a push passes for sticking in a sticky box that it reaches, one inside may jump and be blamed.
 - For the rule on wrappers, a child is in view if it is in either frame. One that's free decides
   nothing, and nor does one that the tolerance or its own slides let fit both the scrolling and its
   parent. The scrolling around a box leaves out what's around a fixed ancestor, and what a sticky

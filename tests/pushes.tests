@@ -102,12 +102,15 @@ fn Calm.sticking(self, index: Int, axis: Axis) -> Int {
   strides * @play.real.precision.stride()
 }
 
-// A push that passes for sticking leaves less for a sticky box inside to undo, so that one may be
-// the first to go too far.
+// If the push passes for sticking in a box that it reaches, that leaves less for a sticky box
+// inside to undo, so that one may be the first to go too far.
 fn Calm.may_take_the_blame(self, index: Int) -> Bool {
-  index != @plot.index
-    and @play.real.is_within(index, @plot.index)
-    and Axis.all.any(axis => @sticking(@plot.index, axis) > 0 and @sticking(index, axis) > 0)
+  page = @play.real
+  any outer in 0..index {
+    page.is_within(index, outer)
+      and page.is_within(outer, @plot.index)
+      and Axis.all.any(axis => @sticking(outer, axis) > 0 and @sticking(index, axis) > 0)
+  }
 }
 
 test "no scroll or declared animation is a shift or a flash" (
