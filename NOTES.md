@@ -35,6 +35,9 @@ None.
 17. No drafted limit is higher than some recording needs.
 18. Drafting never replaces a file that holds anything but a list of waivers, and a draft that fails
     changes no file.
+19. Where the audit takes the screen to have been kept in place, the change above it neither hides
+    nor invents a shift, flash or wrong press. An unseen jump that later scrolls in can still make a
+    press wrong.
 
 ## Other rules that a user would notice
 - Shifts are nearby if they're close in time, however far apart they are on the screen.
@@ -51,6 +54,15 @@ None.
   flow that no animation covers, one stayed still against its move or scroll, and none of an
   unchanged size went with that. A child that then doesn't go with it is measured against the
   screen, and one that goes missing would have stayed still.
+- A box in the flow that moves and changes size during a scroll, and starts out of view in either
+  frame, is taken to have changed size at its start if it holds something that stayed still. So is
+  one among contents that were kept in place, if it ends up starting out of view. Its end is then
+  expected to stay still, and what's in it and around it was kept in place, unless a child went
+  along.
+- Such a box hasn't jumped if it starts out of view in both frames, and either holds something that
+  stayed still or keeps its end still.
+- A box that spans the view in both frames of a scroll, keeps its end still and takes no child along
+  is expected to keep its end still too.
 - An animated element is carried by the whole of an ancestor's jump if its move inside its parent
   fits its animations. It isn't if it stayed still, or is sticky and could have sat that jump out.
   Nor is it if only its move from where the parent should have been fits them.

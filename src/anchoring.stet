@@ -2,22 +2,28 @@
 // above has pushed things, so that scroll moves nothing that can be seen.
 
 import ./geometry { Axis }
+import ./scrolling { find_scrolling }
 import ./step { Step }
+import ./stretching { Stretch, find_stretches }
 import ./timeline { Timeline }
 
-// Returns the containers whose contents in view were due to move along an axis, and stayed still.
-// The page is none.
-pub fn find_anchored(step: Step, timeline: Timeline, axis: Axis) -> Set<Int?> {
-  claim every container in result {
-    step.motion(timeline.declared, axis).leaves_a_child_behind(container)
-  }
+// What was kept in place along one axis. A container is an element, or none for the page.
+pub data Anchoring {
+  // The containers whose contents in view were due to move, and stayed still.
+  containers: Set<Int?> = Set(),
+  // The elements that made room for that at their starts, and so kept their ends in place.
+  stretched: Set<Int> = Set(),
+  // Those of them in which nothing can have been seen to move.
+  unseen: Set<Int> = Set(),
+}
 
-  var anchored = Set<Int?>(), carrying = Set<Int?>()
+pub fn find_anchoring(step: Step, timeline: Timeline, axis: Axis) -> Anchoring {
+  stretches = find_stretches(step, axis)
   is_plain_scroll = every index in 0..step.after.size() { ride_of(step, index, axis) != :stayed }
-  if is_plain_scroll { return anchored }
+  if is_plain_scroll and stretches.is_empty() { return Anchoring {} }
 
   // What's animated may have stayed still, or gone along, for that reason.
-  var is_animated = List<Bool>()
+  var anchored = Set<Int?>(), carrying = Set<Int?>(), is_animated = List<Bool>()
   for index, parent in step.after.parents {
     is_animated.push(
       timeline.is_animating(step.after.element(index).id, step.period())
@@ -33,7 +39,67 @@ pub fn find_anchored(step: Step, timeline: Timeline, axis: Axis) -> Set<Int?> {
     }
   }
 
-  anchored.difference(carrying)
+  var anchoring = Anchoring { containers: anchored.difference(carrying) }
+  if not stretches.is_empty() {
+    anchoring.add_stretches(step, stretches, carrying, is_animated, axis)
+  }
+
+  anchoring
+}
+
+// A box that changed size around something still shows that the scroll was the browser's. One that
+// did so among contents that were kept in place has kept its own in place too.
+fn Anchoring.add_stretches(
+  edit self,
+  step: Step,
+  stretches: Map<Int, Stretch>,
+  carrying: Set<Int?>,
+  is_animated: [Bool],
+  axis: Axis,
+) {
+  holders = find_still_holders(step, carrying, is_animated, axis)
+  if stretches.any((index, _) => holders.has(index)) { @containers.add_all(holders) }
+
+  for index, stretch in stretches {
+    is_among_kept = @containers.has(step.after.parents[index])
+      and stretch.starts_out_of_view
+      and (stretch.keeps_its_end or not is_animated[index])
+    if holders.has(index) or is_among_kept {
+      @stretched.add(index)
+      if not carrying.has(index) { @containers.add(index) }
+      if stretch.started_out_of_view
+          and stretch.starts_out_of_view
+          and (holders.has(index) or stretch.keeps_its_end) {
+        @unseen.add(index)
+      }
+    } else if stretch.spans and stretch.keeps_its_end and not carrying.has(index) {
+      // Nothing says where its contents belong, but it can't have cut any off.
+      @stretched.add(index)
+    }
+  }
+}
+
+// Returns the containers that hold something in view which stayed still through the scrolling, by a
+// line of boxes in the flow that carried nothing along.
+fn find_still_holders(
+  step: Step,
+  carrying: Set<Int?>,
+  is_animated: [Bool],
+  axis: Axis,
+) -> Set<Int?> {
+  scrolling = find_scrolling(step, axis)
+  var holders = Set<Int?>()
+  for index, parent in reverse step.after.parents {
+    if is_animated[index] or step.placement(index) != :in_flow or carrying.has(parent) { continue }
+
+    is_still = step.moved(index, axis) is some(moved)
+      and moved.abs() <= step.tolerance < scrolling[index].distance.abs()
+      and not step.after.visible[index].is_empty()
+      and step.wrapper(index, axis) is none
+    if is_still or holders.has(index) { holders.add(parent) }
+  }
+
+  holders
 }
 
 // Returns what each container's children show of a scroll. One that went with it shows that they

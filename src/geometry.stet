@@ -83,4 +83,6 @@ pub fn Region.along(self, axis: Axis) -> Extent {
 
 pub fn Extent.size(self) -> Int { @end - @start }
 
+pub fn Extent.spans(self, other: Extent) -> Bool { @start <= other.start and other.end <= @end }
+
 pub fn Extent.overlaps(self, other: Extent) -> Bool { @start < other.end and other.start < @end }

@@ -1,7 +1,7 @@
 // One frame, with its ids looked up and its clipping worked out. Elements are known by their
 // indexes in the frame.
 
-import ./geometry { Offset, Region, Viewport }
+import ./geometry { Axis, Extent, Offset, Region, Viewport }
 import ./recording { Element, Frame, InvalidRecording }
 import ./terms/consistency { is_a_tree, is_fault_in_frame }
 import ./terms/frames { index_of, parent_of }
@@ -58,6 +58,10 @@ spec fn is_index_of(indexes: Map<Str, Int>, frame: Frame, size: Int) -> Bool {
 pub fn Scene.size(self) -> Size { @frame.elements.size }
 
 pub fn Scene.element(self, index: Int) -> read Element { @frame.elements[index] }
+
+pub fn Scene.extent(self, index: Int, axis: Axis) -> Extent {
+  @element(index).rect.region().along(axis)
+}
 
 pub fn Scene.find(self, id: Str) -> Int? {
   claim result == index_of(@frame, id)

@@ -1,7 +1,7 @@
 // Compares a frame with the one before it, and splits each element's movement into the part that
 // was expected and the part that wasn't.
 
-import ./anchoring { Ride, find_anchored, find_rides }
+import ./anchoring { Anchoring, Ride, find_anchoring, find_rides }
 import ./geometry { Axis, Length, Offset, Point, Region }
 import ./recording { Animation, Frame, Placement }
 import ./scene { Scene }
@@ -26,9 +26,8 @@ pub type Step {
   pub readonly new_indexes: List<Int?>,
   across: List<Travel> = [],
   down: List<Travel> = [],
-  // The containers whose contents were kept in place along each axis. The page is none.
-  anchored_across: Set<Int?> = Set(),
-  anchored_down: Set<Int?> = Set(),
+  anchoring_across: Anchoring = Anchoring {},
+  anchoring_down: Anchoring = Anchoring {},
   wrappers_across: Map<Int, Wrapper> = Map(),
   wrappers_down: Map<Int, Wrapper> = Map(),
 }
@@ -77,10 +76,10 @@ pub fn Step.new(before: Scene, after: Scene, edit timeline: Timeline, tolerance:
   var step = Step { before, after, tolerance, old_indexes, new_indexes }
   step.wrappers_across = find_wrappers(step, timeline, :across)
   step.wrappers_down = find_wrappers(step, timeline, :down)
-  step.anchored_across = find_anchored(step, timeline, :across)
-  step.anchored_down = find_anchored(step, timeline, :down)
-  step.across = step.travels(:across, step.anchored_across, edit timeline)
-  step.down = step.travels(:down, step.anchored_down, edit timeline)
+  step.anchoring_across = find_anchoring(step, timeline, :across)
+  step.anchoring_down = find_anchoring(step, timeline, :down)
+  step.across = step.travels(:across, edit timeline)
+  step.down = step.travels(:down, edit timeline)
   step
 }
 
@@ -129,6 +128,10 @@ pub fn Step.jump(self, index: Int) -> Offset {
 
 fn Step.expected_move(self, index: Int) -> Offset {
   Offset { x: @across[index].expected_move(), y: @down[index].expected_move() }
+}
+
+fn Step.anchoring(self, axis: Axis) -> read Anchoring {
+  if axis == :across { @anchoring_across } else { @anchoring_down }
 }
 
 pub fn Step.wrapper(self, index: Int, axis: Axis) -> Wrapper? {
@@ -232,8 +235,10 @@ pub fn Step.expected_boxes(self) -> List<Region> {
   var boxes = @before.boxes_moved_by(moves)
   for at, new_index in @new_indexes {
     index = new_index else continue
-    boxes[at] =
-      boxes[at].grown_by(Offset { x: @across[index].unseen_growth, y: @down[index].unseen_growth })
+    boxes[at] = boxes[at].grown_by(Offset {
+      x: @across[index].unseen_growth(),
+      y: @down[index].unseen_growth(),
+    })
   }
 
   boxes
@@ -274,13 +279,7 @@ fn Step.move_if_gone(
 }
 
 fn Step.move_of_contents(self, container: Int?, axis: Axis) -> Int {
-  is_anchored = if axis == :across {
-    @anchored_across.has(container)
-  } else {
-    @anchored_down.has(container)
-  }
-
-  if is_anchored { return 0 }
+  if @anchoring(axis).containers.has(container) { return 0 }
 
   index = container else return @scrolled(none, axis)
   carried = @wrapper(index, axis)?.around.distance else @travel(index, axis).explained()
@@ -345,9 +344,8 @@ fn Surroundings.for_placement(self, placement: Placement) -> Surroundings {
   Surroundings { ..self, leeway: @leeway.plus(@sticking) }
 }
 
-fn Step.travels(self, axis: Axis, anchored: Set<Int?>, edit timeline: Timeline) -> List<Travel> {
+fn Step.travels(self, axis: Axis, edit timeline: Timeline) -> List<Travel> {
   spec motion = @motion(old timeline.declared, axis)
-  proved require every container in anchored { motion.leaves_a_child_behind(container) }
   claim result.size == @after.size()
   claim are_sound(result, @frames(), axis)
   claim timeline.declared == old timeline.declared
@@ -394,7 +392,7 @@ fn Step.travels(self, axis: Axis, anchored: Set<Int?>, edit timeline: Timeline) 
     prove timeline.remainders(element.id, axis) == (old timeline).remainders(element.id, axis)
 
     // With no scrolling around them, what stayed still did so by chance.
-    is_anchored = around.is_scrolled and anchored.has(@after.parents[index])
+    is_anchored = around.is_scrolled and @anchoring(axis).containers.has(@after.parents[index])
     siblings = if around.is_scrolled and allowance.has_slide {
       rides.get(@after.parents[index])
     } else {
@@ -512,11 +510,14 @@ fn Step.measure(
   }
 
   growth = axis.of(now.width - was.width, now.height - was.height)
-  if is_free or growth.abs() <= @tolerance { travel.foreseen_growth = growth }
-
-  if @wrapper(index, axis) is some(wrapper) {
-    travel.is_unseen = true
-    if wrapper.spans { travel.unseen_growth = growth - travel.foreseen_growth }
+  wrapper = @wrapper(index, axis)
+  travel.is_unseen = wrapper is not none or @anchoring(axis).unseen.has(index)
+  if is_free or growth.abs() <= @tolerance {
+    travel.foreseen_growth = growth
+  } else if @anchoring(axis).stretched.has(index) {
+    travel.far_edge = :stays
+  } else if wrapper?.spans == true {
+    travel.far_edge = :grows(growth)
   }
 
   // A sticky element may hold its place for a part of its parent's jump, and be carried the rest.

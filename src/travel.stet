@@ -58,9 +58,12 @@ pub data Travel {
   foreseen_growth: Int = 0,
   // Whether its jump is of no account, unless it shows in a descendant that went along.
   is_unseen: Bool = false,
-  // How much more it's taken to have grown, where nobody could see.
-  unseen_growth: Int = 0,
+  far_edge: FarEdge = :follows,
 }
+
+// Where the end of a box is expected. It follows the start, unless the box changed size where
+// nobody could see.
+pub type FarEdge = follows | grows(Int) | stays
 
 pub fn Travel.explained(self) -> Int { @moved - @jump }
 
@@ -73,7 +76,15 @@ pub fn Travel.is_carried(self) -> Bool { @is_unseen or @own_jump == 0 }
 
 pub fn Travel.expected_move(self) -> Int { @moved - @seen_jump() }
 
-pub fn Travel.expected_growth(self) -> Int { @foreseen_growth + @unseen_growth }
+pub fn Travel.unseen_growth(self) -> Int {
+  match @far_edge {
+    :follows => 0
+    :grows(growth) => growth
+    :stays => -@expected_move()
+  }
+}
+
+pub fn Travel.expected_growth(self) -> Int { @foreseen_growth + @unseen_growth() }
 
 pub fn Travel.with_own_jump(self, distance: Int) -> Travel {
   Travel { ..self, jump: @jump + distance, own_jump: @own_jump + distance }

@@ -1,8 +1,7 @@
 // Finds the parents whose own boxes say nothing of where their contents belong, such as that of a
 // windowed list's rows, or one that has no box of its own.
 
-import ./geometry { Axis, Region }
-import ./scene { Scene }
+import ./geometry { Axis }
 import ./scrolling { Scrolling, find_scrolling }
 import ./step { Step }
 import ./timeline { Timeline }
@@ -34,19 +33,14 @@ pub fn find_wrappers(step: Step, timeline: Timeline, axis: Axis) -> Map<Int, Wra
     stays = around.distance != 0
       and step.moved(index, axis) is some(moved)
       and moved.abs() <= step.tolerance
-    spans = spans_window(step.before, old_index, old_windows, axis)
-      and spans_window(step.after, index, windows, axis)
+    spans = step.before.extent(old_index, axis).spans(old_windows[old_index].along(axis))
+      and step.after.extent(index, axis).spans(windows[index].along(axis))
     if step.placement(index) == :in_flow and (stays or spans) {
       wrappers[index] = Wrapper { around, spans }
     }
   }
 
   wrappers
-}
-
-fn spans_window(scene: Scene, index: Int, windows: [Region], axis: Axis) -> Bool {
-  (box, window) = (scene.element(index).rect.region().along(axis), windows[index].along(axis))
-  box.start <= window.start and window.end <= box.end
 }
 
 // Returns the parents that have a child which followed the scrolling, and none which followed them.

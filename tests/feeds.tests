@@ -1,6 +1,8 @@
 // Things change size above the screen, and the browser scrolls to keep the screen in place.
 
-import stability { Element, Frame, Input, Point, Recording, Rect, Report, Viewport, audit }
+import stability {
+  Animation, Element, Frame, Input, Point, Recording, Rect, Report, Viewport, audit,
+}
 import ./helpers { frame, record_wide, transposed, wide_row, without_causes }
 
 fn button(id: Str, top: Int, height: Int, take parent: Text? = none) -> Element {
@@ -21,9 +23,13 @@ fn loading(take before: List<Element>, take after: List<Element>, clips: Bool) -
 }
 
 // Returns the report on a press at 1000 ms, without its scores and causes.
-fn report_on(take frames: List<Frame>, press: Int) -> List<Text> {
+fn report_on(
+  take frames: List<Frame>,
+  press: Int,
+  take animations: List<Animation> = [],
+) -> List<Text> {
   inputs = [Input { at: 1000, press: Point { x: 100, y: press } }]
-  "{audit(Recording { ..record_wide(frames), inputs })}".lines()
+  "{audit(Recording { ..record_wide(frames, animations), inputs })}".lines()
     .filter(line => not line.contains("cause:"))
     .map(line => "{line.cut(',').0}")
 }
@@ -89,6 +95,66 @@ test "and no press is meant for one" {
   ]
 
   expect report_on(frames, press: each(120, 20)) == ["stable"]
+}
+
+fn covered(take frames: List<Frame>) -> List<Frame> {
+  var with_popup = frames
+  with_popup[1].elements.push(Element { ..button("popup", 700, 100), placement: :fixed })
+  with_popup
+}
+
+const buy_is_covered: List<Text> = ["1000 ms: a press meant for buy hit popup (covered)"]
+
+test "the feed's rows may be in a wrapper that has no box" {
+  var frames = loading([buy(750)], [buy(750)], clips: true)
+  for edit shown in frames {
+    for edit element in shown.elements[1..] { element.parent = "contents" }
+    shown.elements.insert(1, Element { id: "contents", rect: Rect(0, 0, 0, 0), parent: "feed" })
+  }
+
+  frames[1].elements[0].rect.height += 7
+  expect report_on(covered(frames), press: 770) == buy_is_covered
+}
+
+test "the feed may be animated, or start in view" {
+  fade = Animation { element: "feed", start: 0, end: 900 }
+  expect report_on(covered(loading([buy(750)], [buy(750)], clips: true)), press: 770, animations: [
+    fade,
+  ]) == buy_is_covered
+
+  var lower = loading([buy(750)], [buy(750)], clips: true)
+  for edit shown in lower { shown.elements[0].rect.y += 150 }
+  expect report_on(covered(lower), press: 770) == buy_is_covered
+}
+
+test "something may change above the feed too" {
+  var frames = loading([buy(750)], [buy(750)], each(true, false))
+  frames[1].scroll.y += each(-200, 200)
+  expect report_on(frames, press: 770) == ["stable"]
+}
+
+// `body` stays still, and passes for a wrapper.
+test "even if that leaves the feed's parent where it was" {
+  var frames = loading([], [], clips: false)
+  for edit shown in frames {
+    shown.elements[0].parent = "body"
+    shown.elements.insert(0, wide_row("body", -700, 1200))
+    shown.elements.push(wide_row("footer", if shown.at == 0 { 600 } else { 610 }, 100))
+  }
+
+  expect report_on(frames, press: 650) == ["900 ms: 1 shift disturbed 44000 px"]
+}
+
+test "a feed whose start is seen to jump still has" {
+  var frames = loading([], [], clips: false)
+  frames[0].elements[0].rect = Rect(0, 50, 400, 850)
+  expect report_on(frames, press: 20) == ["900 ms: 1 shift disturbed 320000 px"]
+}
+
+test "a sticky box that's pushed against the browser's scroll has jumped" {
+  toc = Element { ..wide_row("toc", 0, 40, each("feed", "story")), placement: :sticky }
+  frames = loading([toc], [Element { ..toc, rect: Rect(0, 60, 400, 40) }], clips: true)
+  expect report_on(frames, press: 700) == ["900 ms: 1 shift disturbed 32000 px"]
 }
 
 type Pixels = Int where 0 <= it <= 30
