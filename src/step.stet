@@ -294,12 +294,12 @@ data Surroundings {
   leeway: Leeway = Leeway {},
   // Whether some of that comes from the animation of a new element between them.
   is_animated: Bool = false,
-  // What a sticky child may add to that, to undo the scrolling that would still move it.
+  // What would undo all the scrolling around them.
+  undoing: Leeway = Leeway {},
+  // The part of that which no ancestor has used, and a sticky child may add to its move.
   sticking: Leeway = Leeway {},
   // Whether a new element between them is sticky, so that any child may.
   is_held: Bool = false,
-  // Whether anything around them has scrolled, even if that has been undone.
-  is_scrolled: Bool = false,
   // Whether a free animation of an ancestor lets them go anywhere.
   is_free: Bool = false,
 }
@@ -326,16 +326,33 @@ fn Surroundings.scrolled(self, distance: Int) -> Surroundings {
     ..self,
     leeway: @leeway.plus(Leeway.exactly(distance)),
     sticking: @sticking.plus(Leeway.up_to(-distance)),
-    is_scrolled: @is_scrolled or distance != 0,
+    undoing: @undoing.plus(Leeway.up_to(-distance)),
   }
 }
 
 // Returns what these would be inside a wrapper, if that had gone with the scrolling around it.
 fn Surroundings.unwrapped(self, wrapper: Wrapper, scrolled: Int) -> Surroundings {
-  parent = Travel { moved: wrapper.around.distance }
-  Surroundings { parent, sticking: wrapper.around.sticking, is_scrolled: @is_scrolled }.scrolled(
-    scrolled
-  )
+  Surroundings {
+    parent: Travel { moved: wrapper.around.distance },
+    leeway: Leeway.exactly(scrolled),
+    undoing: @undoing,
+    sticking: wrapper.around.plus(scrolled).sticking,
+  }
+}
+
+// Returns what's left to undo inside a child that went this much further than it was due to. It
+// may have stuck or stayed still. Or it may have been rounded, and then a descendant may be rounded
+// back.
+fn Surroundings.sticking_after(
+  self,
+  undone: Int,
+  placement: Placement,
+  tolerance: Length,
+) -> Leeway {
+  var left = @sticking
+  is_rounding = undone.abs() <= tolerance
+  if placement == :sticky or not is_rounding { _ = left.take_out(undone) }
+  if is_rounding { left.plus(Leeway.up_to(-undone)).limited_to(@undoing) } else { left }
 }
 
 fn Surroundings.for_placement(self, placement: Placement) -> Surroundings {
@@ -392,8 +409,9 @@ fn Step.travels(self, axis: Axis, edit timeline: Timeline) -> List<Travel> {
     prove timeline.remainders(element.id, axis) == (old timeline).remainders(element.id, axis)
 
     // With no scrolling around them, what stayed still did so by chance.
-    is_anchored = around.is_scrolled and @anchoring(axis).containers.has(@after.parents[index])
-    siblings = if around.is_scrolled and allowance.has_slide {
+    is_scrolled = around.undoing != Leeway {}
+    is_anchored = is_scrolled and @anchoring(axis).containers.has(@after.parents[index])
+    siblings = if is_scrolled and allowance.has_slide {
       rides.get(@after.parents[index])
     } else {
       none
@@ -499,7 +517,7 @@ fn Step.measure(
 
   // Among neighbors that were kept in place, what left its parent is measured against the screen.
   if is_anchored and not is_free and not @fits_in(around, moved, animated) {
-    around = Surroundings { sticking: around.sticking, is_scrolled: around.is_scrolled }
+    around = Surroundings { undoing: around.undoing, sticking: around.sticking }
   }
 
   leeway = around.leeway.plus(animated)
@@ -536,14 +554,17 @@ fn Step.measure(
     stride = @stride_of(travel, outer.parent, own, siblings, allowance)
   }
 
-  // What it has undone of the scrolling, by sticking or staying still, can't be undone again.
-  var sticking = around.sticking
-  undone = outer.leeway.plus(animated).excess(travel.explained() - outer.parent.explained())
-  if not is_free and (placement == :sticky or undone.abs() > @tolerance) {
-    _ = sticking.take_out(undone)
+  // An earlier rounding error may have been taken out of what a slide has left.
+  rounding = if allowance.has_slide {
+    Leeway { low: -@tolerance, high: @tolerance }
+  } else {
+    Leeway {}
   }
 
-  inside = Surroundings { parent: travel, sticking, is_scrolled: around.is_scrolled, is_free }
+  due = outer.leeway.plus(animated).plus(rounding)
+  undone = due.excess(travel.explained() - outer.parent.explained())
+  sticking = around.sticking_after(if is_free { 0 } else { undone }, placement, @tolerance)
+  inside = Surroundings { parent: travel, undoing: around.undoing, sticking, is_free }
   Measure { travel, inside: inside.scrolled(@scrolled(index, axis)), stride }
 }
 

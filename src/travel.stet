@@ -30,6 +30,11 @@ pub fn Leeway.joined_with(self, other: Leeway) -> Leeway {
   Leeway { low: min(@low, other.low), high: max(@high, other.high) }
 }
 
+// Allows only what both do. They have to overlap.
+pub fn Leeway.limited_to(self, other: Leeway) -> Leeway {
+  Leeway { low: max(@low, other.low), high: min(@high, other.high) }
+}
+
 // Returns how far a distance is from the nearest one that's allowed, with its direction.
 pub fn Leeway.excess(self, distance: Int) -> Int {
   if distance > @high { distance - @high } else if distance < @low { distance - @low } else { 0 }

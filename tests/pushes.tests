@@ -103,9 +103,14 @@ fn Calm.sticking(self, index: Int, axis: Axis) -> Int {
 }
 
 // If the push passes for sticking in a box that it reaches, that leaves less for a sticky box
-// inside to undo, so that one may be the first to go too far.
-fn Calm.may_take_the_blame(self, index: Int) -> Bool {
+// inside to undo, so that one may be the first to go too far. So may any, once a slide has put the
+// push off.
+fn Calm.may_take_the_blame(self, index: Int, at: Int) -> Bool {
   page = @play.real
+  if at > @plot.time() and @play.is_eased(@plot.index) {
+    return page.nodes[index].placement == :sticky and page.is_within(index, @plot.index)
+  }
+
   any outer in 0..index {
     page.is_within(index, outer)
       and page.is_within(outer, @plot.index)
@@ -153,16 +158,23 @@ test "nothing but the push is found, and only the pushed box is blamed for movin
   play = plot.play(nodes, turns, is_pushed: true)
   for shift in play.shifts() {
     // Only an eased slide can put a push off until later.
-    expect shift.at == plot.time() or (shift.at > plot.time() and calm.play.is_eased(plot.index))
+    may_be_late = any index in 0..count {
+      calm.play.is_eased(index)
+        and (index == plot.index or calm.may_take_the_blame(index, shift.at))
+    }
+
+    expect shift.at == plot.time() or (shift.at > plot.time() and may_be_late)
     for cause in shift.causes {
       blamed = try cause.element.to_int()
-      expect cause.change != :moved or blamed == plot.index or calm.may_take_the_blame(blamed)
+      expect cause.change != :moved
+        or blamed == plot.index
+        or calm.may_take_the_blame(blamed, shift.at)
     }
 
     for jump in shift.jumps {
       index = try jump.element.to_int()
       expect play.real.is_within(index, plot.index)
-      expect jump.is_carried == (index != plot.index) or calm.may_take_the_blame(index)
+      expect jump.is_carried == (index != plot.index) or calm.may_take_the_blame(index, shift.at)
 
       // A push that passed for going with the parent leaves the slide with the wrong distance to
       // go.

@@ -1,7 +1,7 @@
 // Sticky boxes inside boxes that have already undone some of a scroll.
 
 import stability {
-  Animation, Element, Frame, Input, Offset, Placement, Point, Recording, Rect, audit,
+  Animation, Element, Frame, Input, Offset, Options, Placement, Point, Recording, Rect, audit,
 }
 import ./helpers { frame, record_wide, shifts_in }
 
@@ -61,6 +61,36 @@ test "nor does a box in the flow that stays still through the scroll" {
   shifts = shifts_in(beside_a_story([still, toc(0)], [still, toc(150)]))
   expect shifts.flat_map(shift => shift.jumps).map(jump => (jump.element, jump.by.y))
     == [("toc", 150)]
+}
+
+// `side` undoes half of the scroll and `toc` the rest, as all three slide by 50 pixels.
+test "rounding errors that cancel leave as much to undo" {
+  placement = each(Placement.in_flow, Placement.sticky)
+  recording = beside_a_story(
+    [
+      side(0, 700),
+      Element { ..toc(100), id: "list", placement },
+      Element { ..toc(100), parent: "list" },
+    ],
+    [
+      side(-49, 700),
+      Element { ..toc(50), id: "list", placement },
+      Element { ..toc(151), parent: "list" },
+    ],
+  )
+
+  slide = Animation { element: "side", start: 0, end: 900, dy: 50, pace: :steady }
+  expect shifts_in(Recording { ..recording, animations: [slide] }, Options { tolerance: 1 }) == []
+}
+
+// `side` slides by 20 pixels, and then by 10 more as it undoes half of the scroll.
+test "so does an error that was taken out of an eased slide" {
+  frames = [(0, 0, 100, 0), (10, 21, 121, 0), (20, 21, 132, 20)].map(
+    ((at, outer, inner, scroll)) => { frame(at, [side(outer, 700), toc(inner)], scroll) }
+  )
+
+  slide = Animation { element: "side", start: 0, end: 20, dy: 30 }
+  expect shifts_in(record_wide(frames, [slide]), Options { tolerance: 1 }) == []
 }
 
 type Pixels = Int where 0 <= it <= 20
