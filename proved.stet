@@ -3,14 +3,18 @@
 
 import ./src/geometry { Axis }
 import ./src/lemmas/foresight { same_indexes }
+import ./src/terms/animations { Range }
 import ./src/terms/consistency { is_a_tree }
 import ./src/terms/explanation { Reading }
 import ./src/terms/frames { index_of }
+import ./src/terms/keeping { may_stretch_unseen }
+import ./src/terms/motion { Motion }
 import ./src/terms/reports { has_nothing_explained }
-import ./src/terms/surprises { is_as_declared, is_element_as_declared }
+import ./src/terms/surprises { are_alike, is_as_declared, is_element_as_declared }
 import ./src/terms/timing { unexpected_in }
 import ./src/terms/views { Pixel, view_of }
 import ./src/terms/waiving { are_parts_of }
+import ./src/terms/wrapping { is_wrapper }
 import ./stability { Element, Frame, Options, Recording, Shift, audit }
 
 // Says whether every element is where the page's scrolling has taken it, and is otherwise the same.
@@ -98,6 +102,12 @@ pub proof fn a_push_is_found(
   require now.rect.width > 0, 0 <= now.rect.x < recording.viewport.width
   require now.rect.height > 0, 0 <= now.rect.y < recording.viewport.height
 
+  // One that reaches the top of the screen in both frames may be a wrapper, or have grown above it.
+  require (was.parent is none and was.rect.y > 0)
+    or now.rect.y > 0
+    or (now.rect.height == was.rect.height
+      and every child in after.elements { child.parent != now.id })
+
   claim if audit(recording, options) returns report {
     any shift in report.episodes.flat_map(episode => episode.shifts)
         + report.waived_shifts
@@ -110,6 +120,68 @@ pub proof fn a_push_is_found(
   prove view_of(after, recording.viewport).shows(index, Pixel { x: now.rect.x, y: now.rect.y })
   prove if is_a_tree(before) {
     index_of(before, now.id) == old_index and reading.is_unexplained(index)
+  }
+
+  if is_a_tree(before) { is_not_let_off(reading.motion(), index, old_index) }
+}
+
+proof fn is_not_let_off(motion: Motion, index: Int, old_index: Int) {
+  spec before = motion.frames.before
+  spec after = motion.frames.after
+
+  require 0 <= index < after.elements.size, motion.frames.old_index(index) == old_index
+  require motion.axis == :down, motion.tolerance >= 0, not motion.stays_on_screen(index)
+
+  spec was = before.elements[old_index]
+  spec now = after.elements[index]
+
+  require now.parent is none
+  require (was.parent is none and was.rect.y > 0)
+    or now.rect.y > 0
+    or (now.rect.height == was.rect.height
+      and every child in after.elements { child.parent != now.id })
+
+  claim not is_wrapper(motion, index) and not may_stretch_unseen(motion, index)
+}
+
+// A sticky box of the page stays still through a scroll. Any move of a sticky child is then a jump,
+// with the scroll or against it.
+pub proof fn a_push_in_a_stuck_box_is_found(recording: Recording, at: Int, outer: Int, index: Int) {
+  require 1 <= at < recording.frames.size, recording.animations.is_empty()
+
+  spec before = recording.frames[at - 1]
+  spec after = recording.frames[at]
+
+  require are_alike(before, after), 0 <= outer < index < after.elements.size
+
+  spec stuck = after.elements[outer]
+  spec was = before.elements[index]
+  spec now = after.elements[index]
+
+  require stuck == before.elements[outer],
+    stuck.parent is none,
+    stuck.placement == :sticky,
+    not stuck.clips
+  require now.parent == stuck.id, now.placement == :sticky, now.rect.y != was.rect.y
+  require now.rect.width > 0, 0 <= now.rect.x < recording.viewport.width
+  require now.rect.height > 0, 0 <= now.rect.y < recording.viewport.height
+
+  claim if audit(recording, Options {}) returns report {
+    any shift in report.episodes.flat_map(episode => episode.shifts)
+        + report.waived_shifts
+        + report.responses {
+      shift.at == after.at and any jump in shift.jumps { jump.element == now.id and jump.by.y != 0 }
+    }
+  }
+
+  if is_a_tree(before) and is_a_tree(after) {
+    reading = Reading { recording, tolerance: 0, at, axis: :down }
+    same_indexes(before, after)
+    prove reading.motion().parent(index) == outer and reading.motion().moved(outer) == 0
+    prove view_of(after, recording.viewport).shows(index, Pixel { x: now.rect.x, y: now.rect.y })
+    prove reading.is_settled(outer)
+    prove reading.most_sticking(index) == Range {}
+    prove reading.is_unexplained(index)
   }
 }
 

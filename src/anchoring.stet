@@ -2,9 +2,15 @@
 // above has pushed things, so that scroll moves nothing that can be seen.
 
 import ./geometry { Axis }
+import ./recording { Animation }
 import ./scrolling { find_scrolling }
 import ./step { Step }
 import ./stretching { Stretch, find_stretches }
+import ./terms/disturbance { may_resize_unseen }
+import ./terms/keeping {
+  holds_something_still, leaves_a_child_behind, may_be_kept, may_stretch_unseen,
+}
+import ./terms/motion { Motion }
 import ./timeline { Timeline }
 
 // What was kept in place along one axis. A container is an element, or none for the page.
@@ -17,14 +23,28 @@ pub data Anchoring {
   unseen: Set<Int> = Set(),
 }
 
+pub spec fn Anchoring.is_sound(self, motion: Motion) -> Bool {
+  (every container in @containers { may_be_kept(motion, container) })
+    and (every index in @stretched {
+      may_resize_unseen(motion.frames, motion.viewport, index, motion.axis)
+    })
+    and every index in @unseen { may_stretch_unseen(motion, index) }
+}
+
 pub fn find_anchoring(step: Step, timeline: Timeline, axis: Axis) -> Anchoring {
-  stretches = find_stretches(step, axis)
+  spec motion = step.motion(timeline.declared, axis)
+  proved require step.has_wrappers_of(motion)
+  claim result.is_sound(motion)
+
+  stretches = find_stretches(step, axis, timeline.declared)
   is_plain_scroll = every index in 0..step.after.size() { ride_of(step, index, axis) != :stayed }
   if is_plain_scroll and stretches.is_empty() { return Anchoring {} }
 
   // What's animated may have stayed still, or gone along, for that reason.
   var anchored = Set<Int?>(), carrying = Set<Int?>(), is_animated = List<Bool>()
   for index, parent in step.after.parents {
+    invariant every container in anchored { leaves_a_child_behind(motion, container) }
+
     is_animated.push(
       timeline.is_animating(step.after.element(index).id, step.period())
         or (parent is some(at) and is_animated[at])
@@ -41,7 +61,7 @@ pub fn find_anchoring(step: Step, timeline: Timeline, axis: Axis) -> Anchoring {
 
   var anchoring = Anchoring { containers: anchored.difference(carrying) }
   if not stretches.is_empty() {
-    anchoring.add_stretches(step, stretches, carrying, is_animated, axis)
+    anchoring.add_stretches(step, stretches, carrying, is_animated, axis, timeline.declared)
   }
 
   anchoring
@@ -56,11 +76,19 @@ fn Anchoring.add_stretches(
   carrying: Set<Int?>,
   is_animated: [Bool],
   axis: Axis,
+  declared: ProofOnly<List<Animation>>,
 ) {
-  holders = find_still_holders(step, carrying, is_animated, axis)
+  spec motion = step.motion(declared, axis)
+  proved require @is_sound(motion)
+    and every index, stretch in stretches { stretch.is_that_of(index, motion) }
+  claim @is_sound(motion)
+
+  holders = find_still_holders(step, carrying, is_animated, axis, declared)
   if stretches.any((index, _) => holders.has(index)) { @containers.add_all(holders) }
 
   for index, stretch in stretches {
+    invariant @is_sound(motion)
+
     is_among_kept = @containers.has(step.after.parents[index])
       and stretch.starts_out_of_view
       and (stretch.keeps_its_end or not is_animated[index])
@@ -86,8 +114,13 @@ fn find_still_holders(
   carrying: Set<Int?>,
   is_animated: [Bool],
   axis: Axis,
+  declared: ProofOnly<List<Animation>>,
 ) -> Set<Int?> {
-  scrolling = find_scrolling(step, axis)
+  claim every container in result {
+    holds_something_still(step.motion(declared, axis), container)
+  }
+
+  scrolling = find_scrolling(step, axis, declared)
   var holders = Set<Int?>()
   for index, parent in reverse step.after.parents {
     if is_animated[index] or step.placement(index) != :in_flow or carrying.has(parent) { continue }

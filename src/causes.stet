@@ -187,7 +187,9 @@ fn find_movers(step: Step, is_seen: [Bool], holders: [Int?], axis: Axis) -> List
   var movers = List<Int>()
   for index in reverse 0..is_seen.size {
     invariant if shows_a_jump(step, is_seen, axis) and movers.is_empty() {
-      any at in 0..index { matters[at] and step.has_jumped(at, axis) }
+      any at in 0..index {
+        matters[at] and step.travels_along(axis).get(at) is some(each) and each.jump != 0
+      }
     }
 
     if not matters[index] { continue }

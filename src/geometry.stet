@@ -1,5 +1,7 @@
 // Positions and rectangles in whole pixels. x grows to the right, and y grows downward.
 
+import ./terms/animations { Range }
+
 // Any area up to this size on each side fits in an Int.
 const max_pixels = 1_000_000_000
 
@@ -82,6 +84,12 @@ pub fn Region.along(self, axis: Axis) -> Extent {
 }
 
 pub fn Extent.size(self) -> Int { @end - @start }
+
+pub spec fn Extent.range(self) -> Range { Range { low: @start, high: @end } }
+
+pub fn Extent.clipped_to(self, clip: Extent) -> Extent {
+  Extent { start: max(@start, clip.start), end: min(@end, clip.end) }
+}
 
 pub fn Extent.spans(self, other: Extent) -> Bool { @start <= other.start and other.end <= @end }
 

@@ -1,11 +1,11 @@
 // One frame, with its ids looked up and its clipping worked out. Elements are known by their
 // indexes in the frame.
 
-import ./geometry { Axis, Extent, Offset, Region, Viewport }
+import ./geometry { Axis, Extent, Region, Viewport }
 import ./recording { Element, Frame, InvalidRecording }
 import ./terms/consistency { is_a_tree, is_fault_in_frame }
 import ./terms/frames { index_of, parent_of }
-import ./terms/views { Pixel, View, is_inside, view_of }
+import ./terms/views { Pixel, View, is_inside, view_of, window_of }
 
 pub type Scene {
   pub readonly frame: read Frame,
@@ -69,25 +69,36 @@ pub fn Scene.find(self, id: Str) -> Int? {
   @indexes.get(id)
 }
 
-// Returns each element's box, moved by its offset.
-pub fn Scene.boxes_moved_by(self, offsets: [Offset]) -> List<Region> {
-  List.filled_by(@size(), index => @element(index).rect.region().moved_by(offsets[index]))
-}
+// Returns what each element's ancestors leave of the screen along an axis, by their clipping.
+pub fn Scene.windows(self, axis: Axis) -> List<Extent> {
+  claim result.size == @size() and every index, window in result {
+    window.range() == window_of(@frame, @viewport, index, axis)
+  }
 
-// Returns what each element's ancestors leave of the screen, by their clipping.
-pub fn Scene.windows(self) -> List<Region> {
-  var windows = List<Region>()
+  var windows = List<Extent>()
   for index, parent in @parents {
+    invariant windows.size == index
+      and every at, window in windows { window.range() == window_of(@frame, @viewport, at, axis) }
+
     window = if parent is some(at) and @element(index).placement != :fixed {
-      if @element(at).clips { @visible[at] } else { windows[at] }
+      if @element(at).clips { windows[at].clipped_to(@extent(at, axis)) } else { windows[at] }
     } else {
-      @viewport.region()
+      @viewport.region().along(axis)
     }
 
     windows.push(window)
   }
 
   windows
+}
+
+pub fn Scene.is_in_view(self, index: Int) -> Bool {
+  claim result == view_of(@frame, @viewport).is_in_view(index)
+
+  part = @visible[index]
+  prove part.is_empty()
+    or view_of(@frame, @viewport).shows(index, Pixel { x: part.left, y: part.top })
+  not part.is_empty()
 }
 
 // Returns what would be visible of each element, if these were their boxes.

@@ -1,4 +1,4 @@
-import ./geometry { Rect }
+import ./geometry { Offset, Rect }
 
 const screen = Viewport { width: 100, height: 100 }
 
@@ -25,7 +25,8 @@ test "only the ancestors that clip hide anything, and a fixed element escapes th
 test "a clip moves with its element" {
   frame = nested_in_a_clipping_list()
   scene = Scene(frame, screen)
-  boxes = scene.boxes_moved_by([Offset { y: 5 }, Offset {}, Offset {}, Offset {}])
+  var boxes = frame.elements.map(element => element.rect.region())
+  boxes[0] = boxes[0].moved_by(Offset { y: 5 })
   visible = scene.visible_if_at(boxes)
   expect visible[1] == Rect(10, 40, 20, 25).region()
 }

@@ -1,7 +1,10 @@
 // Works out what a step's scrolling says of each element, whatever its ancestors' boxes did.
 
 import ./geometry { Axis }
+import ./recording { Animation }
 import ./step { Step }
+import ./terms/motion { Motion }
+import ./terms/wrapping { Drift, drift_of }
 import ./travel { Leeway }
 
 // The scrolling around something, along one axis.
@@ -12,15 +15,32 @@ pub data Scrolling {
   sticking: Leeway = Leeway {},
 }
 
+pub spec fn Scrolling.drift(self) -> Drift {
+  Drift { distance: @distance, sticking: @sticking.range() }
+}
+
+pub spec fn are_drifts(scrolling: [Scrolling], motion: Motion) -> Bool {
+  every index, around in scrolling { around.drift() == drift_of(motion, index) }
+}
+
 pub fn Scrolling.plus(self, distance: Int) -> Scrolling {
   Scrolling { distance: @distance + distance, sticking: @sticking.plus(Leeway.up_to(-distance)) }
 }
 
 // Returns the scrolling around each element. None reaches a fixed one, and a sticky one has undone
 // as much as it was seen to.
-pub fn find_scrolling(step: Step, axis: Axis) -> List<Scrolling> {
+pub fn find_scrolling(
+  step: Step,
+  axis: Axis,
+  declared: ProofOnly<List<Animation>>,
+) -> List<Scrolling> {
+  spec motion = step.motion(declared, axis)
+  claim result.size == step.after.size() and are_drifts(result, motion)
+
   var found = List<Scrolling>()
   for index, parent in step.after.parents {
+    invariant found.size == index and are_drifts(found, motion)
+
     outer = if parent is some(at) { found[at] } else { Scrolling {} }
     var around = outer.plus(step.scrolled(parent, axis))
     match step.placement(index) {

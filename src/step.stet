@@ -2,18 +2,20 @@
 // was expected and the part that wasn't.
 
 import ./anchoring { Anchoring, Ride, find_anchoring, find_rides }
-import ./geometry { Axis, Length, Offset, Point, Region }
+import ./geometry { Axis, Length, Offset, Point, Region, Viewport }
 import ./recording { Animation, Frame, Placement }
 import ./scene { Scene }
 import ./tally { Stride, is_fair }
-import ./terms/animations { Range }
-import ./terms/disturbance { Comparison }
+import ./terms/animations { Range, up_to }
+import ./terms/disturbance { Comparison, may_resize_unseen }
 import ./terms/frames { Pair, index_of }
-import ./terms/judgment { are_judged, is_judged, is_spent }
-import ./terms/motion { Motion }
+import ./terms/judgment { are_judged, carrier_of, is_judged, is_spent, slack_of, sticking_of }
+import ./terms/keeping { may_be_anchored }
+import ./terms/motion { Motion, Slack }
+import ./terms/wrapping { drift_in, is_unwrapped }
 import ./timeline { Allowance, Period, Timeline }
 import ./travel { Leeway, Travel, judge, smaller }
-import ./wrappers { Wrapper, find_wrappers }
+import ./wrappers { Wrapper, are_wrappers, find_wrappers }
 
 // An index is into `after`, unless it's called an old index.
 pub type Step {
@@ -35,6 +37,19 @@ pub type Step {
   claim are_matches(@new_indexes, @before.frame, @after.frame)
   claim are_sound(@across, Pair { before: @before.frame, after: @after.frame }, :across)
   claim are_sound(@down, Pair { before: @before.frame, after: @after.frame }, :down)
+  claim @before.viewport == @after.viewport
+  claim are_sized(
+    @across,
+    Pair { before: @before.frame, after: @after.frame },
+    @after.viewport,
+    :across,
+  )
+  claim are_sized(
+    @down,
+    Pair { before: @before.frame, after: @after.frame },
+    @after.viewport,
+    :down,
+  )
 
 // Says whether a list has the index in another frame of each of a frame's elements.
 spec fn are_matches(indexes: [Int?], frame: Frame, other: Frame) -> Bool {
@@ -55,10 +70,23 @@ pub spec fn are_sound(travels: [Travel], frames: Pair, axis: Axis) -> Bool {
   }
 }
 
+spec fn are_sized(travels: [Travel], frames: Pair, viewport: Viewport, axis: Axis) -> Bool {
+  every index, travel in travels { is_sized(travel, frames, viewport, index, axis) }
+}
+
+// A box's end only parts from its start if it may have changed size out of view.
+spec fn is_sized(travel: Travel, frames: Pair, viewport: Viewport, index: Int, axis: Axis) -> Bool {
+  (travel.far_edge == :follows or may_resize_unseen(frames, viewport, index, axis))
+    and if travel.far_edge is :grows(growth) {
+      travel.is_unseen and growth == frames.growth(index, axis)
+    }
+}
+
 pub spec fn Step.frames(self) -> Pair { Pair { before: @before.frame, after: @after.frame } }
 
 // Steps have to be made in order, since each uses up a part of the timeline's animations.
 pub fn Step.new(before: Scene, after: Scene, edit timeline: Timeline, tolerance: Length) -> Step {
+  proved require before.viewport == after.viewport
   claim identical(result.before, before) and identical(result.after, after)
   claim result.tolerance == tolerance and result.is_made_from(old timeline, timeline)
 
@@ -109,11 +137,11 @@ pub spec fn Step.travels_along(self, axis: Axis) -> [Travel] {
 }
 
 pub spec fn Step.motion(self, animations: [Animation], axis: Axis) -> Motion {
-  Motion { frames: @frames(), animations, axis, tolerance: @tolerance }
+  Motion { frames: @frames(), viewport: @after.viewport, animations, axis, tolerance: @tolerance }
 }
 
 pub spec fn Step.jump_along(self, index: Int, axis: Axis) -> Int {
-  @travels_along(axis).get(index)?.jump else 0
+  if @travels_along(axis).get(index) is some(travel) { travel.seen_jump() } else { 0 }
 }
 
 pub spec fn Step.has_jumped(self, index: Int, axis: Axis) -> Bool { @jump_along(index, axis) != 0 }
@@ -132,6 +160,10 @@ fn Step.expected_move(self, index: Int) -> Offset {
 
 fn Step.anchoring(self, axis: Axis) -> read Anchoring {
   if axis == :across { @anchoring_across } else { @anchoring_down }
+}
+
+pub spec fn Step.has_wrappers_of(self, motion: Motion) -> Bool {
+  are_wrappers(if motion.axis == :across { @wrappers_across } else { @wrappers_down }, motion)
 }
 
 pub fn Step.wrapper(self, index: Int, axis: Axis) -> Wrapper? {
@@ -199,49 +231,57 @@ pub spec fn Step.carries(self, earlier: Frame, was: [Region], now: [Region], siz
 }
 
 spec fn is_carried(start: Int, end: Int, new_start: Int, new_end: Int, travel: Travel) -> Bool {
-  new_start == start + travel.moved - travel.jump
-    and new_end - new_start == end - start + travel.foreseen_growth
+  move = travel.moved - if travel.is_unseen { 0 } else { travel.jump }
+  unseen_growth = match travel.far_edge {
+    :follows => 0
+    :grows(growth) => growth
+    :stays => -move
+  }
+
+  new_start == start + move
+    and new_end - new_start == end - start + travel.foreseen_growth + unseen_growth
 }
 
 // Returns the box of each element of `before`, after its expected move and its unseen growth.
 pub fn Step.expected_boxes(self) -> List<Region> {
   claim @is_met_by(result)
 
-  var moves = List<Offset>()
+  var moves = List<Offset>(), boxes = List<Region>()
   for at, new_index in @new_indexes {
-    invariant moves.size == at
-    invariant every done, move in moves {
-      if @new_indexes[done] is some(index) {
-        index < @across.size
-          and index < @down.size
-          and move.x == @across[index].moved - @across[index].jump
-          and move.y == @down[index].moved - @down[index].jump
-      }
-    }
+    invariant moves.size == at and boxes.size == at
+    invariant every done, box in boxes { @expects(done, box) }
 
-    move = if new_index is some(index) {
-      @expected_move(index)
+    var box = @before.element(at).rect.region()
+    if new_index is some(index) {
+      moves.push(@expected_move(index))
+      box = box.grown_by(Offset {
+        x: @across[index].unseen_growth(),
+        y: @down[index].unseen_growth(),
+      })
     } else {
-      @move_if_gone(@before, at, @new_indexes, moves)
+      moves.push(@move_if_gone(@before, at, @new_indexes, moves))
     }
 
-    moves.push(move)
+    boxes.push(box.moved_by(moves[at]))
   }
 
   prove every index, old_index in @old_indexes {
     if old_index is some(at) { @new_indexes[at] == index }
   }
 
-  var boxes = @before.boxes_moved_by(moves)
-  for at, new_index in @new_indexes {
-    index = new_index else continue
-    boxes[at] = boxes[at].grown_by(Offset {
-      x: @across[index].unseen_growth(),
-      y: @down[index].unseen_growth(),
-    })
-  }
-
   boxes
+}
+
+// Says whether a box is the one that's expected of an element of `before`.
+spec fn Step.expects(self, at: Int, box: Region) -> Bool {
+  comparison = @compared_with([])
+  comparison.keeps_size(at, box.left, box.right, :across)
+    and comparison.keeps_size(at, box.top, box.bottom, :down)
+    and if @new_indexes.get(at) is some(some(index))
+        and @after.frame.elements.get(index) is some(now) {
+          now.rect.x - box.left == @jump_along(index, :across)
+            and now.rect.y - box.top == @jump_along(index, :down)
+        }
 }
 
 pub spec fn Step.compared_with(self, expected: [Region]) -> Comparison {
@@ -304,21 +344,25 @@ data Surroundings {
   is_free: Bool = false,
 }
 
-// Says whether these are the surroundings inside a container that made this travel.
-spec fn Surroundings.is_inside(self, container: Int?, travel: Travel, motion: Motion) -> Bool {
+// Says whether these are the surroundings inside a container that moved this far, if that's known.
+spec fn Surroundings.is_inside(self, container: Int?, moved: Int?, motion: Motion) -> Bool {
   scrolled = motion.scrolled(container)
-  moved = if container is some(index) { motion.moved(index) } else { 0 }
   @is_free == (container is some(index) and motion.is_free(index))
-    and motion.sticking(container, past_fixed: false).is_within(@sticking.range())
-    and @sticking.range().is_within(motion.sticking(container, past_fixed: true))
+    and up_to(-scrolled).is_within(@sticking.range())
+    and @sticking.range().is_within(@undoing.range())
+    and @undoing.range().is_within(motion.undoing(container))
+    and drift_in(motion, container).sticking.is_within(@undoing.range())
     and (@parent.jump == 0 or @parent.jump.abs() > motion.tolerance)
-    and (container is not none or @parent == Travel {})
     and if moved is not none {
-      @parent == travel
-        and travel.moved == moved
+      @parent.moved == moved
         and not @is_animated
+        and not @is_held
         and @leeway.range() == Range { low: scrolled, high: scrolled }
     }
+}
+
+spec fn Surroundings.is_left_by(self, travel: Travel, moved: Int?) -> Bool {
+  travel.sticking == @sticking and if moved is not none { @parent.jump == travel.jump }
 }
 
 fn Surroundings.scrolled(self, distance: Int) -> Surroundings {
@@ -327,16 +371,6 @@ fn Surroundings.scrolled(self, distance: Int) -> Surroundings {
     leeway: @leeway.plus(Leeway.exactly(distance)),
     sticking: @sticking.plus(Leeway.up_to(-distance)),
     undoing: @undoing.plus(Leeway.up_to(-distance)),
-  }
-}
-
-// Returns what these would be inside a wrapper, if that had gone with the scrolling around it.
-fn Surroundings.unwrapped(self, wrapper: Wrapper, scrolled: Int) -> Surroundings {
-  Surroundings {
-    parent: Travel { moved: wrapper.around.distance },
-    leeway: Leeway.exactly(scrolled),
-    undoing: @undoing,
-    sticking: wrapper.around.plus(scrolled).sticking,
   }
 }
 
@@ -363,8 +397,9 @@ fn Surroundings.for_placement(self, placement: Placement) -> Surroundings {
 
 fn Step.travels(self, axis: Axis, edit timeline: Timeline) -> List<Travel> {
   spec motion = @motion(old timeline.declared, axis)
+  proved require @has_wrappers_of(motion) and @anchoring(axis).is_sound(motion)
   claim result.size == @after.size()
-  claim are_sound(result, @frames(), axis)
+  claim are_sound(result, @frames(), axis) and are_sized(result, @frames(), @after.viewport, axis)
   claim timeline.declared == old timeline.declared
   claim are_judged(result, motion, old timeline)
     and is_spent(old timeline, timeline, motion, @after.size())
@@ -381,6 +416,7 @@ fn Step.travels(self, axis: Axis, edit timeline: Timeline) -> List<Travel> {
   for index, element in @after.frame.elements {
     invariant travels.size == index and insides.size == index
     invariant are_sound(travels, @frames(), axis)
+    invariant are_sized(travels, @frames(), @after.viewport, axis)
     invariant every at in 0..index {
       if insides[at].parent.jump != 0 {
         if @old_indexes[at] is none {
@@ -391,7 +427,11 @@ fn Step.travels(self, axis: Axis, edit timeline: Timeline) -> List<Travel> {
       }
     }
 
-    invariant every at in 0..index { insides[at].is_inside(at, travels[at], motion) }
+    invariant every at in 0..index {
+      insides[at].is_inside(at, motion.moved(at), motion)
+        and insides[at].is_left_by(travels[at], motion.moved(at))
+    }
+
     invariant are_judged(travels, motion, old timeline)
       and is_spent(old timeline, timeline, motion, index)
     invariant timeline.declared == old timeline.declared
@@ -399,11 +439,8 @@ fn Step.travels(self, axis: Axis, edit timeline: Timeline) -> List<Travel> {
       timeline.remainders(id, axis.other()) == (old timeline).remainders(id, axis.other())
     }
 
-    var around = if @after.parents[index] is some(parent) { insides[parent] } else { page }
-    if @wrapper_around(index, axis) is some(wrapper) {
-      around = around.unwrapped(wrapper, @scrolled(@after.parents[index], axis))
-    }
-
+    in_parent = if @after.parents[index] is some(parent) { insides[parent] } else { page }
+    around = @unwrapped(index, axis, in_parent, proof_only(timeline.declared))
     allowance = timeline.allowance(element.id, period, axis)
     prove index_of(@after.frame, element.id) == index
     prove timeline.remainders(element.id, axis) == (old timeline).remainders(element.id, axis)
@@ -425,11 +462,57 @@ fn Step.travels(self, axis: Axis, edit timeline: Timeline) -> List<Travel> {
     }
 
     prove measured.may_end_as(measure.travel, @tolerance)
+    spec earlier = travels
+    prove is_judged(
+      measure.travel,
+      carrier_of(travels, motion, index),
+      motion,
+      index,
+      slack_of(travels, motion, old timeline, index),
+    )
     travels.push(measure.travel)
+    prove every at in 0..=index {
+      carrier_of(travels, motion, at) == carrier_of(earlier, motion, at)
+        and sticking_of(travels, motion, at) == sticking_of(earlier, motion, at)
+    }
+
     insides.push(measure.inside)
   }
 
   travels
+}
+
+// Inside a wrapper, an element's surroundings are as if that had gone with the scrolling.
+fn Step.unwrapped(
+  self,
+  index: Int,
+  axis: Axis,
+  in_parent: Surroundings,
+  declared: ProofOnly<List<Animation>>,
+) -> Surroundings {
+  spec motion = @motion(declared, axis)
+  spec container = motion.parent(index)
+  proved require @has_wrappers_of(motion)
+  proved require in_parent.is_inside(
+    container,
+    if container is some(parent) { motion.moved(parent) } else { 0 },
+    motion,
+  )
+  claim result.is_inside(container, motion.carried(index), motion)
+  claim if is_unwrapped(motion, index) {
+    result.parent.jump == 0 and result.sticking.range() == drift_in(motion, container).sticking
+  } else {
+    result == in_parent
+  }
+
+  wrapper = @wrapper_around(index, axis) else return in_parent
+  scrolled = @scrolled(@after.parents[index], axis)
+  Surroundings {
+    parent: Travel { moved: wrapper.around.distance },
+    leeway: Leeway.exactly(scrolled),
+    undoing: in_parent.undoing,
+    sticking: wrapper.around.plus(scrolled).sticking,
+  }
 }
 
 data Measure {
@@ -445,7 +528,7 @@ spec fn Measure.may_end_as(self, travel: Travel, tolerance: Int) -> Bool {
   added = travel.jump - @travel.jump
   is_fair(added, @stride, tolerance)
     and travel.own_jump == @travel.own_jump + added
-    and (travel.moved, travel.foreseen_growth) == (@travel.moved, @travel.foreseen_growth)
+    and identical(travel, Travel { ..@travel, jump: travel.jump, own_jump: travel.own_jump })
 }
 
 fn Measure.add_jump(edit self, distance: Int) {
@@ -466,14 +549,17 @@ fn Step.measure(
   declared: ProofOnly<List<Animation>>,
 ) -> Measure {
   spec motion = @motion(declared, axis)
-  proved require outer.is_inside(motion.parent(index), outer.parent, motion)
-  proved require if is_anchored { motion.may_be_anchored(motion.parent(index)) }
+  spec slack = Slack { eased: allowance.eased.range(), sticking: outer.sticking.range() }
+  proved require @has_wrappers_of(motion) and @anchoring(axis).is_sound(motion)
+  proved require outer.is_inside(motion.parent(index), motion.carried(index), motion)
+  proved require motion.carrier(index) is not none or outer.parent.jump == 0
+  proved require if is_anchored { may_be_anchored(motion, motion.parent(index)) }
   proved require allowance.is_free == motion.span().has_free(motion.own_animations(index))
   proved require allowance.has_slide == motion.slides(index)
   proved require allowance.is_free or allowance.scheduled.range() == motion.steady(index)
   claim every travel: Travel {
     if result.may_end_as(travel, @tolerance) {
-      is_judged(travel, outer.parent, motion, index, allowance.eased.range())
+      is_judged(travel, outer.parent, motion, index, slack)
         and (travel.jump == 0 or travel.jump.abs() > @tolerance)
         and if travel.own_jump != 0 {
           @frames().moves_by_itself(index, axis)
@@ -483,7 +569,9 @@ fn Step.measure(
     }
   }
 
-  claim result.inside.is_inside(index, result.travel, motion)
+  claim result.inside.is_inside(index, motion.moved(index), motion)
+  claim result.inside.is_left_by(result.travel, motion.moved(index))
+  claim is_sized(result.travel, @frames(), @after.viewport, index, axis)
   claim if motion.eased_move(index) is some(most) and result.stride is some(stride) {
     stride.eased.low >= min(most.low, 0) and stride.eased.high <= max(most.high, 0)
   }
@@ -507,7 +595,7 @@ fn Step.measure(
       is_free,
     }
 
-    return Measure { travel: Travel {}, inside }
+    return Measure { travel: Travel { sticking: inside.sticking }, inside }
   }
 
   var around = outer.for_placement(placement)
@@ -564,8 +652,11 @@ fn Step.measure(
   due = outer.leeway.plus(animated).plus(rounding)
   undone = due.excess(travel.explained() - outer.parent.explained())
   sticking = around.sticking_after(if is_free { 0 } else { undone }, placement, @tolerance)
-  inside = Surroundings { parent: travel, undoing: around.undoing, sticking, is_free }
-  Measure { travel, inside: inside.scrolled(@scrolled(index, axis)), stride }
+  inside = Surroundings { parent: travel, undoing: around.undoing, sticking, is_free }.scrolled(
+    @scrolled(index, axis)
+  )
+  travel.sticking = inside.sticking
+  Measure { travel, inside, stride }
 }
 
 // Says whether an element shares all of its parent's jump, though an animation or the tolerance

@@ -2,8 +2,12 @@
 // feed does as older rows load above the screen.
 
 import ./geometry { Axis }
+import ./recording { Animation }
 import ./scrolling { find_scrolling }
 import ./step { Step }
+import ./terms/keeping { is_reshaped }
+import ./terms/motion { Motion }
+import ./terms/views { starts_out_of_view }
 
 pub data Stretch {
   // Whether its start is at or past that of the view, in the earlier frame and in the later one.
@@ -15,21 +19,39 @@ pub data Stretch {
   keeps_its_end: Bool,
 }
 
+pub spec fn Stretch.is_that_of(self, index: Int, motion: Motion) -> Bool {
+  old_index = motion.frames.old_index(index) else return false
+  end_moved = (motion.moved(index) else 0) + (motion.frames.growth(index, motion.axis) else 0)
+  is_reshaped(motion, index)
+    and @started_out_of_view
+      == starts_out_of_view(motion.frames.before, motion.viewport, old_index, motion.axis)
+    and @starts_out_of_view
+      == starts_out_of_view(motion.frames.after, motion.viewport, index, motion.axis)
+    and (@started_out_of_view or @starts_out_of_view)
+    and @keeps_its_end == (end_moved.abs() <= motion.tolerance)
+}
+
 // Returns the elements in the flow that both moved and changed size during a scroll, and start out
 // of view in either frame. Parents come before their children.
-pub fn find_stretches(step: Step, axis: Axis) -> Map<Int, Stretch> {
+pub fn find_stretches(
+  step: Step,
+  axis: Axis,
+  declared: ProofOnly<List<Animation>>,
+) -> Map<Int, Stretch> {
+  claim every index, stretch in result { stretch.is_that_of(index, step.motion(declared, axis)) }
+
   var stretches = Map<Int, Stretch>()
-  is_rigid = every index in 0..step.after.size() { not is_reshaped(step, index, axis) }
+  is_rigid = every index in 0..step.after.size() { not is_moved_and_resized(step, index, axis) }
   if is_rigid { return stretches }
 
-  scrolling = find_scrolling(step, axis)
-  (old_windows, windows) = (step.before.windows(), step.after.windows())
+  scrolling = find_scrolling(step, axis, declared)
+  (old_windows, windows) = (step.before.windows(axis), step.after.windows(axis))
   for index, old_index in step.old_indexes {
     at = old_index else continue
-    if scrolling[index].distance == 0 or not is_reshaped(step, index, axis) { continue }
+    if scrolling[index].distance == 0 or not is_moved_and_resized(step, index, axis) { continue }
 
-    (was, old_window) = (step.before.extent(at, axis), old_windows[at].along(axis))
-    (now, window) = (step.after.extent(index, axis), windows[index].along(axis))
+    (was, old_window) = (step.before.extent(at, axis), old_windows[at])
+    (now, window) = (step.after.extent(index, axis), windows[index])
     stretch = Stretch {
       started_out_of_view: was.start <= old_window.start,
       starts_out_of_view: now.start <= window.start,
@@ -43,7 +65,7 @@ pub fn find_stretches(step: Step, axis: Axis) -> Map<Int, Stretch> {
   stretches
 }
 
-fn is_reshaped(step: Step, index: Int, axis: Axis) -> Bool {
+fn is_moved_and_resized(step: Step, index: Int, axis: Axis) -> Bool {
   was = step.before.extent(step.old_indexes[index] else return false, axis)
   now = step.after.extent(index, axis)
   (now.size() - was.size()).abs() > step.tolerance

@@ -146,9 +146,14 @@ pub fn Timeline.allowance(self, element: Str, period: Period, axis: Axis) -> All
 
 // Returns how far an element's eased and steady animations could take it, if none had been used up.
 pub fn Timeline.reach(self, element: Str, period: Period, axis: Axis) -> Leeway {
+  spec span = period.along(axis)
+  claim result.range() == span.reach(animations_of(@declared, element))
+
   var reach = Leeway {}
   runs = @runs.get(element) else return reach
-  for run in runs {
+  for done, run in runs {
+    invariant reach.range() == span.reach(runs[..done].map(each => each.animation))
+
     if not is_running(run.animation, period) { continue }
 
     reach = reach.plus(match run.animation.pace {
@@ -158,12 +163,14 @@ pub fn Timeline.reach(self, element: Str, period: Period, axis: Axis) -> Leeway 
     })
   }
 
+  proof same_steady(runs.map(run => run.animation), animations_of(@declared, element), span)
   reach
 }
 
 proof fn same_steady(some_order: [Animation], other_order: [Animation], span: Span) {
   require is_permutation(some_order, other_order)
   claim span.steady(some_order) == span.steady(other_order)
+  claim span.reach(some_order) == span.reach(other_order)
 }
 
 // Takes the least that an element's eased animations can have gone out of what they have left, so

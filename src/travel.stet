@@ -64,6 +64,8 @@ pub data Travel {
   // Whether its jump is of no account, unless it shows in a descendant that went along.
   is_unseen: Bool = false,
   far_edge: FarEdge = :follows,
+  // What's left of the scrolling for a sticky child to undo.
+  sticking: Leeway = Leeway {},
 }
 
 // Where the end of a box is expected. It follows the start, unless the box changed size where

@@ -2,9 +2,15 @@
 // windowed list's rows, or one that has no box of its own.
 
 import ./geometry { Axis }
-import ./scrolling { Scrolling, find_scrolling }
+import ./scrolling { Scrolling, are_drifts, find_scrolling }
 import ./step { Step }
+import ./terms/motion { Motion }
+import ./terms/wrapping {
+  drift_of, follows_box, follows_scrolling, is_unfollowed, is_wrapper, move_in_box,
+  spans_both_views,
+}
 import ./timeline { Timeline }
+import ./travel { Leeway }
 
 pub data Wrapper {
   around: Scrolling,
@@ -12,9 +18,28 @@ pub data Wrapper {
   spans: Bool,
 }
 
+pub spec fn are_wrappers(wrappers: Map<Int, Wrapper>, motion: Motion) -> Bool {
+  every index in 0..motion.frames.after.elements.size {
+    if wrappers.get(index) is some(wrapper) {
+      wrapper.is_that_of(index, motion)
+    } else {
+      not is_wrapper(motion, index)
+    }
+  }
+}
+
+pub spec fn Wrapper.is_that_of(self, index: Int, motion: Motion) -> Bool {
+  is_wrapper(motion, index)
+    and @around.drift() == drift_of(motion, index)
+    and @spans == spans_both_views(motion, index)
+}
+
 // A wrapper is in the flow, and either stays still through a scroll or spans the view. One of its
 // children followed the scrolling, and none followed the wrapper.
 pub fn find_wrappers(step: Step, timeline: Timeline, axis: Axis) -> Map<Int, Wrapper> {
+  spec motion = step.motion(timeline.declared, axis)
+  claim are_wrappers(result, motion)
+
   var wrappers = Map<Int, Wrapper>()
   is_rigid = every index in 0..step.after.size() {
     move_in_parent(step, index, axis) is none | some(0)
@@ -22,19 +47,19 @@ pub fn find_wrappers(step: Step, timeline: Timeline, axis: Axis) -> Map<Int, Wra
 
   if is_rigid { return wrappers }
 
-  scrolling = find_scrolling(step, axis)
+  scrolling = find_scrolling(step, axis, timeline.declared)
   parents = find_unfollowed(step, timeline, scrolling, axis)
   if parents.is_empty() { return wrappers }
 
-  (old_windows, windows) = (step.before.windows(), step.after.windows())
+  (old_windows, windows) = (step.before.windows(axis), step.after.windows(axis))
   for index in parents {
     old_index = step.old_indexes[index] else panic("a child was measured against it")
     around = scrolling[index]
     stays = around.distance != 0
       and step.moved(index, axis) is some(moved)
       and moved.abs() <= step.tolerance
-    spans = step.before.extent(old_index, axis).spans(old_windows[old_index].along(axis))
-      and step.after.extent(index, axis).spans(windows[index].along(axis))
+    spans = step.before.extent(old_index, axis).spans(old_windows[old_index])
+      and step.after.extent(index, axis).spans(windows[index])
     if step.placement(index) == :in_flow and (stays or spans) {
       wrappers[index] = Wrapper { around, spans }
     }
@@ -45,8 +70,24 @@ pub fn find_wrappers(step: Step, timeline: Timeline, axis: Axis) -> Map<Int, Wra
 
 // Returns the parents that have a child which followed the scrolling, and none which followed them.
 fn find_unfollowed(step: Step, timeline: Timeline, scrolling: [Scrolling], axis: Axis) -> Set<Int> {
+  spec motion = step.motion(timeline.declared, axis)
+  proved require scrolling.size == step.after.size() and are_drifts(scrolling, motion)
+  claim every parent: Int { result.has(parent) == is_unfollowed(motion, parent) }
+
   var scrolled = Set<Int>(), followed = Set<Int>(), is_free = List<Bool>()
   for index, parent in step.after.parents {
+    invariant is_free.size == index and every at, free in is_free { free == motion.is_free(at) }
+    invariant every at: Int {
+      scrolled.has(at) == (any child in 0..index {
+        motion.parent(child) == at and follows_scrolling(motion, child)
+      })
+    }
+
+    invariant every at: Int {
+      followed.has(at)
+        == (any child in 0..index { motion.parent(child) == at and follows_box(motion, child) })
+    }
+
     allowance = timeline.allowance(step.after.element(index).id, step.period(), axis)
     is_free.push(allowance.is_free or (parent is some(at) and is_free[at]))
     if is_free[index] { continue }
@@ -66,13 +107,17 @@ type Lead = scrolling | parent
 
 // It shows nothing if the tolerance or its own animations let it have followed either.
 fn lead_of(step: Step, timeline: Timeline, index: Int, due: Int, axis: Axis) -> Lead? {
-  was_in_view = not step.before.visible[try step.old_indexes[index]].is_empty()
-  is_in_view = was_in_view or not step.after.visible[index].is_empty()
+  spec motion = step.motion(timeline.declared, axis)
+  proved require due == drift_of(motion, index).distance and not motion.is_free(index)
+  claim (result == :scrolling) == follows_scrolling(motion, index)
+  claim (result == :parent) == follows_box(motion, index)
+
+  is_in_view = step.before.is_in_view(try step.old_indexes[index]) or step.after.is_in_view(index)
   if not is_in_view or step.placement(index) != :in_flow { return none }
 
   inside = try move_in_parent(step, index, axis)
   off_scroll = try step.moved(index, axis) - due
-  reach = timeline.reach(step.after.element(index).id, step.period(), axis)
+  reach = timeline.reach(step.after.element(index).id, step.period(), axis).joined_with(Leeway {})
   if reach.excess(inside).abs() > step.tolerance {
     if off_scroll.abs() <= step.tolerance { :scrolling } else { none }
   } else {

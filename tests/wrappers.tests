@@ -188,6 +188,12 @@ test "one child that goes along makes the parent's jump count, if it's in view a
   expect jumps_in(with_heading(wide_row("heading", 950, 20, "rows"), 1050)) == []
 }
 
+test "it does even if it failed to make its own steady slide" {
+  slide = Animation { element: "heading", start: 0, end: 900, dy: 30, pace: :steady }
+  expect jumps_in(with_heading(wide_row("heading", 300, 20, "rows"), 1110), [slide])[0]
+    == "rows 0 100"
+}
+
 test "any other that goes along is seen to jump, and the wrapper is to blame" {
   frames =
     with_heading(Element { ..wide_row("heading", 300, 20, "rows"), placement: :sticky }, 1000)

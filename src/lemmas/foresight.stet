@@ -18,6 +18,7 @@ pub spec fn is_foreseen(step: Step) -> Bool {
       step.travels_along(axis).get(index) is some(travel)
         and travel.jump == 0
         and travel.foreseen_growth == step.frames().growth(index, axis)
+        and travel.far_edge == :follows
     }
   }
 }
@@ -40,6 +41,7 @@ pub proof fn declared_is_foreseen(
         step.travels_along(axis).get(index) is some(travel)
           and travel.jump == 0
           and travel.foreseen_growth == step.frames().growth(index, axis)
+          and travel.far_edge == :follows
       }
     } by {
       reading = Reading { recording, tolerance: step.tolerance, at, axis }

@@ -4,9 +4,13 @@ import ../geometry { Axis }
 import ../recording { Recording }
 import ../shifts { Shift, is_told_by }
 import ../step { Step, are_sound }
-import ../terms/animations { distance_of, up_to }
+import ../terms/animations { Range, distance_of, up_to }
 import ../terms/explanation { Reading, least_left }
-import ../terms/judgment { are_judged, is_spent }
+import ../terms/judgment {
+  are_judged, carrier_of, is_judged, is_let_off_fairly, is_spent, leaves_the_rest, slack_of,
+  sticking_of,
+}
+import ../terms/motion { Motion, Slack }
 import ../terms/reports {
   has_nothing_explained, has_nothing_explained_in, miss_nothing, miss_nothing_in,
 }
@@ -135,7 +139,8 @@ pub proof fn keeps_enough_left(was: Timeline, now: Timeline, reading: Reading) {
 pub spec fn agrees_with(travels: [Travel], reading: Reading, index: Int) -> Bool {
   travels.get(index) is some(travel)
     and (if reading.is_explained(index) { travel.jump == 0 })
-    and if reading.is_unexplained(index) { travel.jump != 0 }
+    and (if reading.is_unexplained(index) { travel.jump != 0 })
+    and is_let_off_fairly(travel, reading.motion(), index)
 }
 
 pub proof fn jumps_agree(travels: [Travel], timeline: Timeline, reading: Reading, index: Int) {
@@ -152,16 +157,93 @@ pub proof fn jumps_agree(travels: [Travel], timeline: Timeline, reading: Reading
     reading.tolerance >= 0
   decreases index
   claim agrees_with(travels, reading, index)
+  claim sticks_between(travels, reading, index)
 
-  if reading.motion().parent(index) is some(parent) {
+  motion = reading.motion()
+  if motion.frames.holder(index) is some(holder) { jumps_agree(travels, timeline, reading, holder) }
+  if motion.parent(index) is some(parent) {
     jumps_agree(travels, timeline, reading, parent)
+    slack_is_between(timeline, reading, parent)
+    if motion.parent(parent) is some(outer) { jumps_agree(travels, timeline, reading, outer) }
   }
 
-  if reading.motion().frames.holder(index) is some(holder) {
-    jumps_agree(travels, timeline, reading, holder)
-  }
-
+  sticking_is_between(travels, timeline, reading, index)
   slack_is_between(timeline, reading, index)
+  judged_agrees(travels, reading, index, slack_of(travels, motion, timeline, index))
+}
+
+// Says whether what was left for an element to undo is within the recording's bounds.
+spec fn sticks_between(travels: [Travel], reading: Reading, index: Int) -> Bool {
+  sticking = sticking_of(travels, reading.motion(), index)
+  reading.least_sticking(index).is_within(sticking)
+    and sticking.is_within(reading.most_sticking(index))
+}
+
+spec fn eases_between(eased: Range, reading: Reading, index: Int) -> Bool {
+  reading.least_eased(index).is_within(eased) and eased.is_within(reading.most_eased(index))
+}
+
+proof fn sticking_is_between(travels: [Travel], timeline: Timeline, reading: Reading, index: Int) {
+  spec motion = reading.motion()
+
+  require are_judged(travels, motion, timeline), 0 <= index < travels.size, reading.tolerance >= 0
+  require if motion.carrier(index) is some(parent) {
+    sticks_between(travels, reading, parent)
+      and eases_between(slack_of(travels, motion, timeline, parent).eased, reading, parent)
+      and if reading.is_settled(parent) {
+        travels[parent].jump == 0 and carrier_of(travels, motion, parent).jump == 0
+      }
+  }
+
+  claim sticks_between(travels, reading, index)
+
+  if motion.carrier(index) is some(parent) {
+    slack = slack_of(travels, motion, timeline, parent)
+    prove leaves_the_rest(
+      travels[parent],
+      carrier_of(travels, motion, parent),
+      motion,
+      parent,
+      slack,
+    )
+    more_slack_leaves_more(motion, parent, reading.least_slack(parent), slack)
+    more_slack_leaves_more(motion, parent, slack, reading.most_slack(parent))
+  }
+}
+
+proof fn more_slack_leaves_more(motion: Motion, index: Int, less: Slack, more: Slack) {
+  require motion.tolerance >= 0, less.sticking.has(0, 0)
+  require less.eased.has(0, 0),
+    less.eased.is_within(more.eased),
+    less.sticking.is_within(more.sticking)
+  claim (motion.undone(index, less.eased) is none) == (motion.undone(index, more.eased) is none)
+  claim if motion.undone(index, less.eased) is some(much)
+      and motion.undone(index, more.eased) is some(little) {
+    motion.least_after(index, less.sticking, much)
+        .is_within(motion.least_after(index, more.sticking, little))
+      and motion.most_after(less.sticking, much).is_within(motion.most_after(more.sticking, little))
+  }
+
+  if motion.undone(index, less.eased) is some(much)
+      and motion.undone(index, more.eased) is some(little) {
+    prove up_to(much).has(little, 0)
+  }
+}
+
+proof fn judged_agrees(travels: [Travel], reading: Reading, index: Int, slack: Slack) {
+  spec motion = reading.motion()
+
+  require 0 <= index < travels.size,
+    reading.tolerance >= 0,
+    are_sound(travels, motion.frames, reading.axis)
+  require is_judged(travels[index], carrier_of(travels, motion, index), motion, index, slack)
+  require eases_between(slack.eased, reading, index), slack.eased.has(0, 0)
+  require sticks_between(travels, reading, index),
+    slack.sticking == sticking_of(travels, motion, index)
+  require if motion.parent(index) is some(parent) { agrees_with(travels, reading, parent) }
+  require if motion.frames.holder(index) is some(holder) { agrees_with(travels, reading, holder) }
+
+  claim agrees_with(travels, reading, index)
 }
 
 proof fn slack_is_between(timeline: Timeline, reading: Reading, index: Int) {
@@ -178,8 +260,8 @@ proof fn slack_is_between(timeline: Timeline, reading: Reading, index: Int) {
 
   spec id = motion.frames.after.elements[index].id
   spec remainders = timeline.remainders(id, reading.axis)
-  claim reading.least_slack(index).eased.is_within(motion.span().eased(remainders))
-  claim motion.span().eased(remainders).is_within(reading.most_slack(index).eased)
+  claim reading.least_eased(index).is_within(motion.span().eased(remainders))
+  claim motion.span().eased(remainders).is_within(reading.most_eased(index))
   claim motion.span().eased(remainders).has(0, 0)
 
   span = motion.span()

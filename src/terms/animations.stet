@@ -22,6 +22,22 @@ pub spec fn Range.is_within(self, other: Range) -> Bool {
   other.low <= @low and @high <= other.high
 }
 
+// How far a distance is from the nearest one in a range.
+pub spec fn Range.excess(self, distance: Int) -> Int {
+  if distance > @high { distance - @high } else { min(distance - @low, 0) }
+}
+
+// What's left of a range around 0, once as much of a distance as it has is taken out.
+pub spec fn Range.less(self, distance: Int) -> Range {
+  Range { low: min(@low - min(distance, 0), 0), high: max(@high - max(distance, 0), 0) }
+}
+
+pub spec fn Range.widened(self, by: Int) -> Range { Range { low: @low - by, high: @high + by } }
+
+pub spec fn Range.limited_to(self, other: Range) -> Range {
+  Range { low: max(@low, other.low), high: min(@high, other.high) }
+}
+
 // The time from one frame to the next, along one axis.
 pub spec data Span { from: Int, to: Int, axis: Axis }
 
@@ -37,6 +53,8 @@ pub spec fn distance_of(animation: Animation, axis: Axis) -> Int {
 
 // How far a steady animation has gone by a time, rounded down and up.
 pub spec fn gone_by(animation: Animation, at: Int, axis: Axis) -> Range {
+  claim result.low <= result.high
+
   distance = distance_of(animation, axis)
   if at >= animation.end { return Range { low: distance, high: distance } }
   if at <= animation.start { return Range {} }
@@ -46,6 +64,8 @@ pub spec fn gone_by(animation: Animation, at: Int, axis: Axis) -> Range {
 }
 
 pub spec fn Span.steady_part(self, animation: Animation) -> Range {
+  claim result.low <= result.high
+
   if not @has(animation, :steady) { return Range {} }
 
   (from, to) = (gone_by(animation, @from, @axis), gone_by(animation, @to, @axis))
@@ -61,10 +81,20 @@ pub spec fn animations_of(animations: [Animation], id: Str) -> [Animation] {
 }
 
 pub spec fn Span.steady(self, animations: [Animation]) -> Range {
+  claim result.low <= result.high
+
   Range {
     low: animations.sum(animation => @steady_part(animation).low),
     high: animations.sum(animation => @steady_part(animation).high),
   }
+}
+
+// How far some animations could go, if none had been used up.
+pub spec fn Span.reach(self, animations: [Animation]) -> Range {
+  @steady(animations).plus(Range {
+    low: animations.sum(animation => @eased_part(animation, distance_of(animation, @axis)).low),
+    high: animations.sum(animation => @eased_part(animation, distance_of(animation, @axis)).high),
+  })
 }
 
 pub spec fn Span.has_free(self, animations: [Animation]) -> Bool {

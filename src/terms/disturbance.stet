@@ -3,8 +3,8 @@
 import ../area { covers }
 import ../geometry { Axis, Region, Viewport }
 import ../shifts { Jump, Shift }
-import ./frames { Pair }
-import ./views { Pixel, View, view_of }
+import ./frames { Pair, index_of }
+import ./views { Pixel, View, edges_of, starts_out_of_view, view_of }
 
 // `expected` has a box for each element of the earlier frame. An index is into the later one.
 pub spec data Comparison { frames: Pair, viewport: Viewport, expected: [Region] }
@@ -41,12 +41,30 @@ pub spec fn Comparison.is_seen_to_jump(self, index: Int) -> Bool {
   any pixel: Pixel { @disturbs(index, pixel) }
 }
 
-// Says whether the expected boxes have only been moved.
+// Says whether the expected boxes have only been moved. One that may have changed size out of view
+// can instead end where it did, or where it does.
 pub spec fn Comparison.keeps_sizes(self) -> Bool {
-  @expected.size == @frames.before.elements.size and every at, element in @frames.before.elements {
-    box = @expected[at]
-    box.right - box.left == element.rect.width and box.bottom - box.top == element.rect.height
+  @expected.size == @frames.before.elements.size and every at, box in @expected {
+    @keeps_size(at, box.left, box.right, :across) and @keeps_size(at, box.top, box.bottom, :down)
   }
+}
+
+pub spec fn Comparison.keeps_size(self, at: Int, start: Int, end: Int, axis: Axis) -> Bool {
+  was = edges_of(@frames.before, at, axis)
+  if end - start == was.high - was.low { return true }
+
+  element = @frames.before.elements.get(at) else return false
+  index = index_of(@frames.after, element.id) else return false
+  may_resize_unseen(@frames, @viewport, index, axis)
+    and (end == was.high or end == edges_of(@frames.after, index, axis).high)
+}
+
+// Says whether an element changed size, and starts out of view in either frame.
+pub spec fn may_resize_unseen(frames: Pair, viewport: Viewport, index: Int, axis: Axis) -> Bool {
+  old_index = frames.old_index(index) else return false
+  frames.growth(index, axis) != 0
+    and (starts_out_of_view(frames.before, viewport, old_index, axis)
+      or starts_out_of_view(frames.after, viewport, index, axis))
 }
 
 pub spec fn Comparison.describes(self, jump: Jump, index: Int) -> Bool {

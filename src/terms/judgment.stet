@@ -4,39 +4,93 @@ import ../timeline { Timeline }
 import ../travel { Travel }
 import ./animations { Range, up_to }
 import ./frames { index_of }
+import ./keeping { may_stretch_unseen }
 import ./motion { Motion, Slack }
+import ./wrapping { drift_in, is_wrapper }
 
 pub spec fn are_judged(travels: [Travel], motion: Motion, timeline: Timeline) -> Bool {
   travels.size <= motion.frames.after.elements.size and every index, travel in travels {
-    id = motion.frames.after.elements[index].id
-    parent = if motion.parent(index) is some(at) { travels[at] } else { Travel {} }
     is_judged(
       travel,
-      parent,
+      carrier_of(travels, motion, index),
       motion,
       index,
-      motion.span().eased(timeline.remainders(id, motion.axis)),
+      slack_of(travels, motion, timeline, index),
     )
   }
 }
 
-// `eased` is what the element's eased animations still allow.
+// The travel of the parent that an element is measured against.
+pub spec fn carrier_of(travels: [Travel], motion: Motion, index: Int) -> Travel {
+  if motion.carrier(index) is some(at) and travels.get(at) is some(parent) {
+    parent
+  } else {
+    Travel {}
+  }
+}
+
+pub spec fn slack_of(travels: [Travel], motion: Motion, timeline: Timeline, index: Int) -> Slack {
+  id = motion.frames.after.elements.get(index)?.id else ""
+  Slack {
+    eased: motion.span().eased(timeline.remainders(id, motion.axis)),
+    sticking: sticking_of(travels, motion, index),
+  }
+}
+
+// What's left for an element to undo, if it's sticky.
+pub spec fn sticking_of(travels: [Travel], motion: Motion, index: Int) -> Range {
+  if motion.carrier(index) is some(at) and travels.get(at) is some(parent) {
+    parent.sticking.range()
+  } else {
+    drift_in(motion, motion.parent(index)).sticking
+  }
+}
+
+// `slack` has what the element's eased animations and its ancestors still allow.
 pub spec fn is_judged(
   travel: Travel,
   parent: Travel,
   motion: Motion,
   index: Int,
-  eased: Range,
+  slack: Slack,
 ) -> Bool {
-  least = Slack { eased, past_fixed: false }
-  most = Slack { eased, past_fixed: true }
-  (if motion.adds_nothing(index, least) {
-    (if motion.is_excused(index, least) { travel.jump == 0 })
-      and (if parent.jump == 0 and motion.follows_parent(index, least) { travel.jump == 0 })
+  (if motion.adds_nothing(index, slack) {
+    (if motion.is_excused(index, slack) { travel.jump == 0 })
+      and (if parent.jump == 0 and motion.follows_parent(index, slack) { travel.jump == 0 })
       and if motion.is_unbound(index) { travel.own_jump == 0 }
   })
-    and (if parent.jump == 0 and motion.strays(index, most) { travel.jump != 0 })
-    and is_foreseen_fairly(travel, parent, motion, index, least)
+    and (if parent.jump == 0 and motion.strays(index, slack) { travel.jump != 0 })
+    and is_foreseen_fairly(travel, parent, motion, index, slack)
+    and leaves_the_rest(travel, parent, motion, index, slack)
+    and is_let_off_fairly(travel, motion, index)
+}
+
+// What an element undoes of the scrolling isn't left for its children, and the rest is.
+pub spec fn leaves_the_rest(
+  travel: Travel,
+  parent: Travel,
+  motion: Motion,
+  index: Int,
+  slack: Slack,
+) -> Bool {
+  (left, own) = (travel.sticking.range(), up_to(-motion.scrolled(index)))
+  own.is_within(left)
+    and left.is_within(motion.undoing(index))
+    and if parent.jump == 0
+        and travel.jump == 0
+        and motion.undone(index, slack.eased) is some(undone) {
+          motion.least_after(index, slack.sticking, undone).plus(own).is_within(left)
+            and left.is_within(motion.most_after(slack.sticking, undone).plus(own))
+        }
+}
+
+// A wrapper's jump is never seen, and any other is unless it may be a change of size out of view.
+pub spec fn is_let_off_fairly(travel: Travel, motion: Motion, index: Int) -> Bool {
+  if is_wrapper(motion, index) {
+    travel.is_unseen
+  } else {
+    not travel.is_unseen or may_stretch_unseen(motion, index)
+  }
 }
 
 // An animation never makes a parent's jump foreseeable, though sticking may, and small moves can
@@ -58,7 +112,8 @@ pub spec fn is_foreseen_fairly(
     }
   })
     and travel.foreseen_growth
-      == if motion.is_free(index) or growth.abs() <= motion.tolerance { growth } else { 0 }
+      == (if motion.is_free(index) or growth.abs() <= motion.tolerance { growth } else { 0 })
+    and (travel.foreseen_growth != growth or travel.far_edge == :follows)
 }
 
 // Says whether a timeline has been charged for no more than the moves of a frame's first few

@@ -1,13 +1,21 @@
 // Which movements from one frame to the next fit the scrolling and the declared animations.
 
-import ../geometry { Axis, Point }
+import ../geometry { Axis, Point, Viewport }
 import ../recording { Animation, Placement }
 import ./animations { Range, Span, animations_of, up_to }
 import ./frames { Pair, parent_of }
+import ./keeping { may_be_anchored }
+import ./wrapping { drift_of, is_unwrapped }
 
 // Two frames, seen along one axis. An index is into the later one, and a container is an element,
 // or none for the page.
-pub spec data Motion { frames: Pair, animations: [Animation], axis: Axis, tolerance: Int }
+pub spec data Motion {
+  frames: Pair,
+  viewport: Viewport,
+  animations: [Animation],
+  axis: Axis,
+  tolerance: Int,
+}
 
 pub spec fn Motion.span(self) -> Span {
   Span { from: @frames.before.at, to: @frames.after.at, axis: @axis }
@@ -23,6 +31,12 @@ pub spec fn Motion.own_animations(self, index: Int) -> [Animation] {
 }
 
 pub spec fn Motion.steady(self, index: Int) -> Range { @span().steady(@own_animations(index)) }
+
+// From not moving at all to the furthest that an element's own animations could take it.
+pub spec fn Motion.reach(self, index: Int) -> Range {
+  furthest = @span().reach(@own_animations(index))
+  Range { low: min(furthest.low, 0), high: max(furthest.high, 0) }
+}
 
 // Says whether an eased or a steady animation runs on an element itself.
 pub spec fn Motion.slides(self, index: Int) -> Bool { @span().has_slide(@own_animations(index)) }
@@ -52,29 +66,56 @@ pub spec fn Motion.along(self, point: Point) -> Int {
   if @axis == :across { point.x } else { point.y }
 }
 
-// How far a sticky element in a container may move to hold its place. What scrolls around a fixed
-// ancestor only counts if that one went along with it, so this can be asked either way.
-pub spec fn Motion.sticking(self, container: Int?, past_fixed: Bool) -> Range {
+// What would undo all the scrolling around a container's contents. That includes what's around a
+// fixed ancestor, which may have gone along with it.
+pub spec fn Motion.undoing(self, container: Int?) -> Range {
   claim result.low <= 0 <= result.high
   decreases (container else -1) + 1
 
   own = up_to(-@scrolled(container))
   index = container else return own
-  if index < 0 or (@placement(index) == :fixed and not past_fixed) { return own }
+  if index < 0 { own } else { own.plus(@undoing(@parent(index))) }
+}
 
-  own.plus(@sticking(@parent(index), past_fixed))
+// The least that an element has undone of the scrolling around it, by sticking or staying still, if
+// its eased animations allow this much.
+pub spec fn Motion.undone(self, index: Int, eased: Range) -> Int? {
+  if @placement(index) == :fixed or @is_free(index) { return none }
+
+  rounding = if @slides(index) { @tolerance } else { 0 }
+  @steady(index).plus(eased).widened(rounding).excess(try @own_move(index))
+}
+
+// The least and the most that's left to undo, once an element has undone this much. A move within
+// the tolerance may be a rounding error.
+pub spec fn Motion.least_after(self, index: Int, sticking: Range, undone: Int) -> Range {
+  if undone.abs() > @tolerance or @placement(index) == :sticky {
+    sticking.less(undone)
+  } else {
+    sticking
+  }
+}
+
+pub spec fn Motion.most_after(self, sticking: Range, undone: Int) -> Range {
+  if undone.abs() > @tolerance { sticking.less(undone) } else { sticking.widened(@tolerance) }
 }
 
 // Says whether an element is sticky, and enough has scrolled for it to have sat out a distance.
 pub spec fn Motion.may_sit_out(self, index: Int, distance: Int) -> Bool {
-  sticking = @sticking(@parent(index), past_fixed: true)
-  @placement(index) == :sticky and distance.abs() <= sticking.high - sticking.low
+  undoing = @undoing(@parent(index))
+  @placement(index) == :sticky and distance.abs() <= undoing.high - undoing.low
 }
 
-// How far an element's parent moved, if that's in both frames. The page never does.
+// The parent that an element is measured against, if there is one.
+pub spec fn Motion.carrier(self, index: Int) -> Int? {
+  if is_unwrapped(self, index) { none } else { @parent(index) }
+}
+
+// How far an element's parent moved, if that's in both frames. The page never does, and a wrapper
+// is taken to have gone with the scrolling.
 pub spec fn Motion.carried(self, index: Int) -> Int? {
   parent = @parent(index) else return 0
-  @moved(parent)
+  if is_unwrapped(self, index) { drift_of(self, parent).distance } else { @moved(parent) }
 }
 
 // How far an element moved inside its parent, apart from scrolling.
@@ -83,8 +124,8 @@ pub spec fn Motion.own_move(self, index: Int) -> Int? {
 }
 
 // What's allowed to an element beyond its scrolling and steady animations: how far its eased ones
-// may go, and whether it may stick against what scrolls around a fixed ancestor.
-pub spec data Slack { eased: Range, past_fixed: Bool }
+// may go, and what it may undo of the scrolling if it's sticky.
+pub spec data Slack { eased: Range, sticking: Range }
 
 pub spec fn Motion.fits_parent(self, index: Int, slack: Slack) -> Bool {
   own_move = @own_move(index) else return false
@@ -92,7 +133,7 @@ pub spec fn Motion.fits_parent(self, index: Int, slack: Slack) -> Bool {
 }
 
 pub spec fn Motion.own_sticking(self, index: Int, slack: Slack) -> Range {
-  if @placement(index) == :sticky { @sticking(@parent(index), slack.past_fixed) } else { Range {} }
+  if @placement(index) == :sticky { slack.sticking } else { Range {} }
 }
 
 // Says whether an element's move can't be one of the small ones that add up. That takes an eased or
@@ -146,33 +187,13 @@ pub spec fn Motion.follows_parent(self, index: Int, slack: Slack) -> Bool {
   @stays_in_parent(index) or @fits_parent(index, slack)
 }
 
-// Says whether a child in the flow stays still, though its container's move or scroll was due to
-// carry it.
-pub spec fn Motion.leaves_a_child_behind(self, container: Int?) -> Bool {
-  any index in 0..@frames.after.elements.size {
-    @parent(index) == container and @is_left_behind(index)
-  }
-}
-
-pub spec fn Motion.is_left_behind(self, index: Int) -> Bool {
-  @placement(index) == :in_flow
-    and @stays_on_screen(index)
-    and @carried(index) is some(carried)
-    and (carried + @scrolled(@parent(index))).abs() > @tolerance
-}
-
-// A browser keeps the screen in place by scrolling, so something around the child has to have.
-pub spec fn Motion.may_be_anchored(self, container: Int?) -> Bool {
-  @sticking(container, past_fixed: true) != Range {} and @leaves_a_child_behind(container)
-}
-
 // Says whether an element's move isn't accounted for, even if its parent's is.
 pub spec fn Motion.strays(self, index: Int, slack: Slack) -> Bool {
   @own_move(index) is not none
     and not @is_unbound(index)
     and not @is_excused(index, slack)
     and not @follows_parent(index, slack)
-    and not (@is_animated_on_screen(index, slack) and @may_be_anchored(@parent(index)))
+    and not (@is_animated_on_screen(index, slack) and may_be_anchored(self, @parent(index)))
 }
 
 // Says whether an element in the flow went along with its parent, apart from its animations.
@@ -197,7 +218,7 @@ pub spec fn Motion.is_only_animated(self, index: Int, slack: Slack) -> Bool {
 pub spec fn Motion.eased_move(self, index: Int) -> Range? {
   moved = @moved(index) else return Range {}
   own_move = try @own_move(index)
-  is_on_screen = @placement(index) == :fixed or @may_be_anchored(@parent(index))
+  is_on_screen = @placement(index) == :fixed or may_be_anchored(self, @parent(index))
   other_move = if is_on_screen { moved } else { own_move }
   Range {
     low: min(own_move, other_move) - @steady(index).high,

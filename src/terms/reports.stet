@@ -10,8 +10,10 @@ import ./blame { are_among, have_happened }
 import ./disturbance { is_measured }
 import ./explanation { Reading }
 import ./frames { Pair }
+import ./keeping { may_stretch_unseen }
 import ./timing { unexpected_in }
 import ./views { view_of }
+import ./wrapping { is_wrapper }
 
 pub spec fn all_shifts(report: Report) -> [Shift] {
   unexpected_in(report) + report.waived_shifts + report.responses
@@ -31,7 +33,7 @@ pub spec fn is_jump_of(jump: Jump, reading: Reading, index: Int) -> Bool {
 }
 
 // Says whether a shift has jumps, and none is along an axis on which its element's move is
-// explained.
+// explained, or its element is a wrapper.
 pub spec fn has_nothing_explained(shift: Shift, recording: Recording, tolerance: Int) -> Bool {
   any at in 1..recording.frames.size {
     recording.frames[at].at == shift.at
@@ -52,12 +54,15 @@ pub spec fn has_jumps_in(shift: Shift, frame: Frame) -> Bool {
 pub spec fn has_nothing_explained_in(shift: Shift, reading: Reading) -> Bool {
   every jump in shift.jumps {
     every index in 0..reading.recording.frames[reading.at].elements.size {
-      if is_jump_of(jump, reading, index) { not reading.is_explained(index) }
+      if is_jump_of(jump, reading, index) {
+        not reading.is_explained(index) and not is_wrapper(reading.motion(), index)
+      }
     }
   }
 }
 
 // Says whether some shifts have every unexplained jump that ends in view, in the first few frames.
+// That leaves out a wrapper's own, and one that may only be a change of size out of view.
 pub spec fn miss_nothing(
   shifts: [Shift],
   recording: Recording,
@@ -75,6 +80,8 @@ pub spec fn miss_nothing_in(shifts: [Shift], reading: Reading) -> Bool {
   frame = reading.recording.frames[reading.at]
   every index in 0..frame.elements.size {
     if reading.is_unexplained(index)
+        and not is_wrapper(reading.motion(), index)
+        and not may_stretch_unseen(reading.motion(), index)
         and view_of(frame, reading.recording.viewport).is_in_view(index) {
       any shift in shifts {
         shift.at == frame.at and any jump in shift.jumps { is_jump_of(jump, reading, index) }

@@ -1,7 +1,8 @@
 // Which pixels of an element can be seen.
 
-import ../geometry { Region, Viewport }
+import ../geometry { Axis, Region, Viewport }
 import ../recording { Frame }
+import ./animations { Range }
 import ./frames { parent_of }
 
 pub spec data Pixel { x: Int, y: Int }
@@ -39,6 +40,40 @@ pub spec fn View.is_unclipped(self, index: Int, pixel: Pixel) -> Bool {
   } else {
     0 <= pixel.x < @viewport.width and 0 <= pixel.y < @viewport.height
   }
+}
+
+// The edges of an element's box along an axis.
+pub spec fn edges_of(frame: Frame, index: Int, axis: Axis) -> Range {
+  rect = frame.elements.get(index)?.rect else return Range {}
+  if axis == :across {
+    Range { low: rect.x, high: rect.x + rect.width }
+  } else {
+    Range { low: rect.y, high: rect.y + rect.height }
+  }
+}
+
+// The edges of what an element's ancestors leave of the screen, by their clipping.
+pub spec fn window_of(frame: Frame, viewport: Viewport, index: Int, axis: Axis) -> Range {
+  decreases index
+
+  if parent_of(frame, index) is some(parent) and frame.elements[index].placement != :fixed {
+    outer = window_of(frame, viewport, parent, axis)
+    if frame.elements[parent].clips {
+      outer.limited_to(edges_of(frame, parent, axis))
+    } else {
+      outer
+    }
+  } else {
+    Range { high: if axis == :across { viewport.width } else { viewport.height } }
+  }
+}
+
+pub spec fn starts_out_of_view(frame: Frame, viewport: Viewport, index: Int, axis: Axis) -> Bool {
+  edges_of(frame, index, axis).low <= window_of(frame, viewport, index, axis).low
+}
+
+pub spec fn spans_view(frame: Frame, viewport: Viewport, index: Int, axis: Axis) -> Bool {
+  window_of(frame, viewport, index, axis).is_within(edges_of(frame, index, axis))
 }
 
 pub spec fn View.is_in_box(self, index: Int, pixel: Pixel) -> Bool {
