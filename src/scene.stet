@@ -69,6 +69,17 @@ pub fn Scene.find(self, id: Str) -> Int? {
   @indexes.get(id)
 }
 
+// Most elements keep their indexes from frame to frame, which saves looking them up.
+pub fn Scene.find_near(self, id: Str, likely_index: Int) -> Int? {
+  claim result == index_of(@frame, id)
+
+  if @frame.elements.get(likely_index) is some(element) and element.id == id {
+    likely_index
+  } else {
+    @find(id)
+  }
+}
+
 // Returns what each element's ancestors leave of the screen along an axis, by their clipping.
 pub fn Scene.windows(self, axis: Axis) -> List<Extent> {
   claim result.size == @size() and every index, window in result {

@@ -90,7 +90,8 @@ pub fn Step.new(before: Scene, after: Scene, edit timeline: Timeline, tolerance:
   claim identical(result.before, before) and identical(result.after, after)
   claim result.tolerance == tolerance and result.is_made_from(old timeline, timeline)
 
-  old_indexes = after.frame.elements.map(element => before.find(element.id))
+  old_indexes =
+    List.filled_by(after.size(), index => before.find_near(after.element(index).id, index))
   var new_indexes = List<Int?>.filled(before.size(), none)
   for index, old_index in old_indexes {
     invariant every at, element in before.frame.elements {
@@ -166,13 +167,15 @@ pub spec fn Step.has_wrappers_of(self, motion: Motion) -> Bool {
   are_wrappers(if motion.axis == :across { @wrappers_across } else { @wrappers_down }, motion)
 }
 
-pub fn Step.wrapper(self, index: Int, axis: Axis) -> Wrapper? {
+pub inline fn Step.wrapper(self, index: Int, axis: Axis) -> Wrapper? {
+  if @wrappers_across.is_empty() and @wrappers_down.is_empty() { return none }
+
   if axis == :across { @wrappers_across.get(index) } else { @wrappers_down.get(index) }
 }
 
 // Returns an element's parent, if that's a wrapper which it didn't go along with. What does go
 // along shows the wrapper's jump, and isn't to blame for it.
-pub fn Step.wrapper_around(self, index: Int, axis: Axis) -> Wrapper? {
+pub inline fn Step.wrapper_around(self, index: Int, axis: Axis) -> Wrapper? {
   parent = try @after.parents[index]
   wrapper = try @wrapper(parent, axis)
   moved = @moved(index, axis) else return wrapper
@@ -194,7 +197,10 @@ pub fn Step.has_foreseen_size(self, id: Str) -> Bool {
 pub fn Step.carry_forward(self, earlier: Scene, edit boxes: [Region], timeline: Timeline) {
   claim @carries(earlier.frame, old boxes, boxes, earlier.size())
 
-  new_indexes = earlier.frame.elements.map(element => @new_indexes[try @before.find(element.id)])
+  new_indexes = List.filled_by(
+    earlier.size(),
+    at => @new_indexes[try @before.find_near(earlier.element(at).id, at)],
+  )
   var moves = List<Offset>()
   for at, new_index in new_indexes {
     invariant moves.size == at and @carries(earlier.frame, old boxes, boxes, at)

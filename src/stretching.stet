@@ -45,6 +45,8 @@ pub fn find_stretches(
   if is_rigid { return stretches }
 
   scrolling = find_scrolling(step, axis, declared)
+  if scrolling.all(around => around.distance == 0) { return stretches }
+
   (old_windows, windows) = (step.before.windows(axis), step.after.windows(axis))
   for index, old_index in step.old_indexes {
     at = old_index else continue

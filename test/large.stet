@@ -13,6 +13,11 @@ fn main() {
   check("600 frames of 2,000 scrolling rows", scrolling_feed(), report => report.is_stable())
   check("600 frames of 2,000 unfolding rows", unfolding_list(), report => report.is_stable())
   check("600 frames of a window of 2,000 rows", windowed_list(), report => report.is_stable())
+  check("600 frames of 2,000 rows in a wrapper", wrapped_list(), report => report.is_stable())
+  check("100,000 nested feeds that load above", deep_feeds(), report => {
+    report.episodes[0].area == 2000 * 20 and report.wrong_presses.size == 1
+  })
+
   check("600 frames of 2,000 creeping rows", creeping_rows(), report => {
     report.episodes.sum(episode => episode.shifts.size) == 5
   })
@@ -139,6 +144,50 @@ fn windowed_list() -> Recording {
 
   inputs = List.filled_by(1000, index => Input { at: index * 9, press: Point { x: 9, y: 900 } })
   Recording { viewport: screen, frames, inputs }
+}
+
+// The wrapper moves to its first row, which is dropped in most frames.
+fn wrapped_list() -> Recording {
+  frames = List.filled_by(600, tick => {
+    (scroll, first) = (20_000 + tick * 17, tick * 17 / 20)
+    wrapper = Element { id: "rows", rect: Rect(0, first * 20 - scroll, 2000, 40_000), clips: true }
+    rows = List.filled_by(2000, slot => {
+      rect = Rect(0, (first + slot) * 20 - scroll, 2000, 20)
+      Element { id: "row {first + slot}", rect, parent: "rows", is_pressable: true }
+    })
+
+    Frame { at: tick * 16, scroll: Point { y: scroll }, elements: [wrapper] + rows }
+  })
+
+  inputs = List.filled_by(50, index => Input { at: index * 190, press: Point { x: 9, y: 500 } })
+  Recording { viewport: screen, frames, inputs }
+}
+
+// Each feed clips, and gains a pixel above the screen. A button in the last jumps off the screen.
+fn deep_feeds() -> Recording {
+  frames = List.filled_by(2, tick => {
+    feeds = List.filled_by(100_000, depth => {
+      parent: Text? = if depth == 0 { none } else { "{depth - 1}" }
+      above = tick * (100_000 - depth)
+      Element { id: "{depth}", rect: Rect(0, -above, 2000, above + 1000), parent, clips: true }
+    })
+
+    story = Element { id: "story", rect: Rect(0, 0, 2000, 500), parent: "99999" }
+    buy = Element {
+      ..story,
+      id: "buy",
+      rect: Rect(0, 980 + tick * 60, 2000, 20),
+      is_pressable: true,
+    }
+
+    Frame { at: tick * 900, scroll: Point { y: tick * 100_000 }, elements: feeds + [story, buy] }
+  })
+
+  Recording {
+    viewport: screen,
+    frames,
+    inputs: [Input { at: 1000, press: Point { x: 9, y: 990 } }],
+  }
 }
 
 // Each has a slow slide of its own, and goes a pixel a frame, which is 5 too far in the end.
