@@ -54,7 +54,7 @@ None.
   flow that no animation covers, one stayed still against its move or scroll, and none of an
   unchanged size went with that. A child that then doesn't go with it is measured against the
   screen, and one that goes missing would have stayed still.
-- A box in the flow that moves and changes size during a scroll, and starts out of view in either
+- A box that moves and changes size as a scroll reaches it, and starts out of view in either
   frame, is taken to have changed size at its start if it holds something that stayed still. So is
   one among contents that were kept in place, if it ends up starting out of view. Its end is then
   expected to stay still, and what's in it and around it was kept in place, unless a child went

@@ -91,7 +91,7 @@ fn Anchoring.add_stretches(
 
     is_among_kept = @containers.has(step.after.parents[index])
       and stretch.starts_out_of_view
-      and (stretch.keeps_its_end or not is_animated[index])
+      and (stretch.keeps_its_end or stretch.ended_out_of_view or not is_animated[index])
     if holders.has(index) or is_among_kept {
       @stretched.add(index)
       if not carrying.has(index) { @containers.add(index) }

@@ -13,6 +13,8 @@ pub data Stretch {
   // Whether its start is at or past that of the view, in the earlier frame and in the later one.
   started_out_of_view: Bool,
   starts_out_of_view: Bool,
+  // Whether its end was too, in the earlier one.
+  ended_out_of_view: Bool,
   // Whether it spans the view in both.
   spans: Bool,
   // Whether its end stayed still on the screen.
@@ -31,8 +33,8 @@ pub spec fn Stretch.is_that_of(self, index: Int, motion: Motion) -> Bool {
     and @keeps_its_end == (end_moved.abs() <= motion.tolerance)
 }
 
-// Returns the elements in the flow that both moved and changed size during a scroll, and start out
-// of view in either frame. Parents come before their children.
+// Returns the elements that both moved and changed size as a scroll reached them, and start out of
+// view in either frame. Parents come before their children.
 pub fn find_stretches(
   step: Step,
   axis: Axis,
@@ -57,6 +59,7 @@ pub fn find_stretches(
     stretch = Stretch {
       started_out_of_view: was.start <= old_window.start,
       starts_out_of_view: now.start <= window.start,
+      ended_out_of_view: was.end <= old_window.start,
       spans: was.spans(old_window) and now.spans(window),
       keeps_its_end: (now.end - was.end).abs() <= step.tolerance,
     }
@@ -72,5 +75,4 @@ fn is_moved_and_resized(step: Step, index: Int, axis: Axis) -> Bool {
   now = step.after.extent(index, axis)
   (now.size() - was.size()).abs() > step.tolerance
     and (now.start - was.start).abs() > step.tolerance
-    and step.placement(index) == :in_flow
 }

@@ -1,7 +1,7 @@
 // Things change size above the screen, and the browser scrolls to keep the screen in place.
 
 import stability {
-  Animation, Element, Frame, Input, Point, Recording, Rect, Report, Viewport, audit,
+  Animation, Element, Frame, Input, Placement, Point, Recording, Rect, Report, Viewport, audit,
 }
 import ./helpers { frame, record_wide, transposed, wide_row, without_causes }
 
@@ -97,6 +97,22 @@ test "and no press is meant for one" {
   expect report_on(frames, press: each(120, 20)) == ["stable"]
 }
 
+test "even one that's sticky or animated, and isn't next to the screen" {
+  placement = each(Placement.in_flow, Placement.sticky)
+  frames = [
+    frame(
+      0,
+      [button("buy", 100, 40), Element { ..button("ad", -400, 250), placement }],
+      scroll: 400,
+    ),
+    frame(900, [button("buy", 100, 40), Element { ..button("ad", -50, 0), placement }], scroll: 50),
+  ]
+
+  fade = Animation { element: "ad", start: 0, end: 900 }
+  expect report_on(frames, press: 120, animations: copy [fade].first_items(each(0, 1)))
+    == ["stable"]
+}
+
 fn covered(take frames: List<Frame>) -> List<Frame> {
   var with_popup = frames
   with_popup[1].elements.push(Element { ..button("popup", 700, 100), placement: :fixed })
@@ -172,6 +188,8 @@ data Row { height: Pixels, is_pressable: Bool, event: Event }
 // next level, and then two rows.
 data Level {
   adverts: [(Pixels, Pixels); 2],
+  is_header_sticky: Bool,
+  is_header_fading: Bool,
   rows: [Row; 2],
   clips: Bool,
   is_pressable: Bool,
@@ -208,6 +226,10 @@ fn Nest.contents(self, depth: Int, at: Int, has_changed: Bool, parent: Text?) ->
     button("nav {depth}", top + advert, 10, header),
     button("second {depth}", top + advert + 10, level.advert(1, has_changed), header),
   ]
+
+  if level.is_header_sticky {
+    for edit element in elements { element.placement = :sticky }
+  }
 
   if depth < @depth {
     (inner, start) = (@levels[depth + 1], @above(depth + 1, has_changed))
@@ -260,6 +282,10 @@ fn Nest.report(self, changes_above: Bool) -> Report {
     viewport: Viewport { width: 400, height: 100 },
     frames: [@frame(0, false), @frame(800, false), @frame(900, changes_above)],
     inputs: List.filled_by(100, y => Input { at: 1000, press: Point { x: 9, y } }),
+    animations: List
+      .filled_by(@levels.size, depth => depth)
+      .filter(depth => @levels[depth].is_header_fading)
+      .map(depth => Animation { element: "header {depth}", start: 0, end: 900 }),
   }
 
   without_causes(audit(if @is_across { transposed(recording) } else { recording }))

@@ -31,7 +31,7 @@ pub fn record_wide(take frames: List<Frame>, take animations: List<Animation> = 
   Recording { viewport: Viewport { width: 400, height: 800 }, frames, animations }
 }
 
-// Swaps the two axes of a recording that has no animations.
+// Swaps the two axes of a recording whose animations go nowhere.
 pub fn transposed(take recording: Recording) -> Recording {
   var turned = recording
   turned.viewport = Viewport { width: turned.viewport.height, height: turned.viewport.width }

@@ -53,10 +53,9 @@ pub spec fn sits_out_scroll(motion: Motion, index: Int) -> Bool {
   motion.stays_on_screen(index) and drift_of(motion, index).distance.abs() > motion.tolerance
 }
 
-// Says whether a box in the flow changed size during a scroll.
+// Says whether a box changed size as a scroll reached it.
 pub spec fn is_reshaped(motion: Motion, index: Int) -> Bool {
-  motion.placement(index) == :in_flow
-    and drift_of(motion, index).distance != 0
+  drift_of(motion, index).distance != 0
     and motion.frames.growth(index, motion.axis) is some(growth)
     and growth.abs() > motion.tolerance
 }
