@@ -1,7 +1,14 @@
 # Notes
 
 ## Open questions about the spec
-None.
+1. Rule 19 has two gaps, where other rules win. Should it win instead?
+   - A sticky box that's pushed the way that the browser's own scroll moves things isn't reported.
+     The same frames come from a header that scrolls and sticks, which rule 1 protects.
+   - A wrapper of an unchanged size that moves as the browser keeps its rows in place is a shift. No
+     child did what the scrolling says, so the rule on wrappers leaves it out.
+2. If one thing changes size above a feed and another at its top, the feed's corner moves by less or
+   more than the scroll, out of view. That's taken to be no visible jump, by rule 19, and so no
+   exception to rule 2. Is that meant?
 
 ## Rules that must always hold
 1. Movement that my scrolling or my declared animations fully explain is never called a shift. An
@@ -54,15 +61,15 @@ None.
   flow that no animation covers, one stayed still against its move or scroll, and none of an
   unchanged size went with that. A child that then doesn't go with it is measured against the
   screen, and one that goes missing would have stayed still.
-- A box that moves and changes size as a scroll reaches it, and starts out of view in either
-  frame, is taken to have changed size at its start if it holds something that stayed still. So is
-  one among contents that were kept in place, if it ends up starting out of view. Its end is then
-  expected to stay still, and what's in it and around it was kept in place, unless a child went
-  along.
+- A box that moves and changes size as a scroll reaches it, and starts out of view in either frame,
+  is taken to have changed size at its start if it holds something that stayed still. So is one
+  among contents that were kept in place, if it ends up starting out of view, unless it's animated,
+  was in view and moved its end. Its end is then expected to stay still, and what's in it and around
+  it was kept in place, unless a child went along.
 - Such a box hasn't jumped if it starts out of view in both frames, and either holds something that
   stayed still or keeps its end still.
-- A box that spans the view in both frames of a scroll, keeps its end still and takes no child along
-  is expected to keep its end still too.
+- A box that spans the view in both frames of a scroll, and takes no child along, is expected to
+  keep its end still if it does.
 - An animated element is carried by the whole of an ancestor's jump if its move inside its parent
   fits its animations. It isn't if it stayed still, or is sticky and could have sat that jump out.
   Nor is it if only its move from where the parent should have been fits them.
@@ -78,8 +85,8 @@ None.
   nothing, and nor does one that the tolerance or its own slides let fit both the scrolling and its
   parent. The scrolling around a box leaves out what's around a fixed ancestor, and what a sticky
   one has undone.
-- A child that doesn't count for that rule, and goes along with the wrapper, shares the jump that the
-  wrapper was let off. If that's seen, the wrapper may be named as its cause.
+- A child that doesn't count for that rule, and goes along with the wrapper, shares the jump that
+  the wrapper was let off. If that's seen, the wrapper may be named as its cause.
 - A wrapper that spans the view is expected at the size that it takes.
 - An element that changes its parent is measured against the new one. A new parent hasn't scrolled.
 - A box that was empty has jumped if it's filled somewhere else, so leave out what's hidden.

@@ -50,8 +50,10 @@ Fields in brackets are optional.
 | `Animation` | `element`, `start`, `end`, [`dx`], [`dy`], [`pace`] |
 
 List a frame's elements from back to front, each parent before its children, and leave out what's
-hidden. A `rect` is where the box is on the screen after scrolling, as `getBoundingClientRect` gives
-it. A scrolling container should also set `clips`. To audit a page load, begin with an empty frame.
+hidden. **Also leave out a see-through layer that takes no presses,** such as an empty container for
+toasts with `pointer-events: none`. A `rect` is where the box is on the screen after scrolling, as
+`getBoundingClientRect` gives it. A scrolling container should also set `clips`. To audit a page
+load, begin with an empty frame.
 
 An animation moves its element inside its parent, and takes its descendants along. Its `pace` is one
 of these:
@@ -100,7 +102,9 @@ and not certain.
 
 A wrong press's `intended` is what would have been at its point, had only the scrolling and the
 declared animations happened since it was aimed. So a press allows for what a free animation covers,
-uncovers and clips, but not for any other change of size, or for an element that comes or goes.
+uncovers and clips, for a wrapper that spans the view, and for what changes size above a screen
+that the browser keeps in place. It doesn't allow for any other change of size, or for an element
+that comes or goes.
 
 The exception is an element that's wholly out of view in the frame that adds it, as a windowed
 list's rows are. It's expected from then on, as if it had been there when the press was aimed, and
@@ -178,28 +182,43 @@ just one.
 
 ## Limits
 
+- **A see-through layer in front hides every wrong press under it,** since it's taken to get them.
+  Leave out any layer that takes no presses.
 - **Boxes can't always tell a wrapper from something that's seen.** If a background that spans the
   view jumps and leaves its children behind, that's missed. And a real wrapper can still give a
-  shift if it moves without spanning the view, if a child in view goes along with it, or if none does
-  only what the scrolling says, as when all its rows are new or an ancestor slides.
+  shift or a wrong press if it moves without spanning the view, or if a child in view goes along
+  with it. So it can if no child in view does only what the scrolling says, as when all its rows are
+  new, an ancestor slides, or the browser keeps the screen in place.
 - **A waiver relies on causes, which are only likely.** A new jump that's blamed on a waived element
   is waived while that has pixels left, so keep the limits tight. A known one that's blamed on
   something else isn't waived.
+- **A waiver can hide a new jump along the other axis,** if it has the pixels to spare.
+- **Rounding can be blamed,** as a resize within the tolerance, and that can defeat a waiver.
+- **Rows whose push the browser has already undone can be blamed** for a jump below them.
+- **A sticky box that its container's growth releases is blamed itself,** and not what grew.
 - **A draft has no margin.** A later load fails if it needs more than any that was drafted from.
 - **A change that a running animation could itself have made is the animation's,** so it's no shift
   and makes no press wrong. That covers any move or resize inside a free animation, and a push that
   stays within what an eased one has left. It doesn't cover an ancestor's jump.
 - **An eased animation may end short,** since interrupted ones are common. If a slide of 100 px ends
   after 40 because of a push of 60 the other way, there's no shift and no wrong press.
+- **A push along an eased slide makes shifts of the rest of that slide,** blamed on what slides.
+- **What's declared to spin never flashes,** if its animation covers its coming and its going.
+- **What loads as its parent slides off the screen can be called a flash,** if both are dropped just
+  as they get there.
+- **Any key or press excuses any shift** for the `response_time`, so steady typing hides them all.
 - **An eased animation isn't used up where it can't be seen to go:** while its element is missing or
   free, or stays still during a scroll that no sibling goes with.
 - **A missing element keeps its last size,** and goes along with its parent, the scrolling and its
   own slides, as NOTES.md describes. So a good press can be called wrong on an element that blinks
   while it's eased, free or stuck. A stuck one that goes for good during a scroll is taken to have
-  scrolled away, which can hide a wrong press or a flash.
+  scrolled away, which can hide a flash, or a press that was meant for it.
 - **A person's scroll in the same frame as the browser's own gives a shift.** A scroll that keeps
   the screen in place is recognized by what stays still. If nothing does, all that's in view is said
   to jump.
+- **A push on a sticky box can pass for sticking,** up to what its ancestors have left of the
+  scrolling. That goes for a scroll that it couldn't stick against, such as the page's around a
+  panel that clips, and for the browser's own.
 - **Small moves don't add up outside an element's own eased or steady animations, or down a tree.**
   With a tolerance of 1, a creep of 1 px a frame is never a shift there, and nor is a jump of 30 px
   that's made of 1 px in each of 30 nested boxes.
@@ -222,23 +241,38 @@ What they say of shifts goes for responses and waived shifts too.
   the waivers first, and otherwise to give the number of the first recording at fault.
 - **An explained move is never a shift.** Along each axis, a move is explained if scrolling,
   sticking, being fixed and the declared animations account for it, to within the tolerance. An
-  animation explains a move inside the parent, never the parent's jump. These cases are only tested:
+  animation explains a move inside the parent, never the parent's jump. Sticking explains only what
+  the box's ancestors have left of the scrolling. A wrapper's own move is never a shift, and its
+  children are explained by the scrolling, unless they go along with it. These cases are only
+  tested:
   - a move that needs rounding to fit an eased or steady animation, its own or an ancestor's
   - eased animations that overlap, or whose element is sticky or fixed
   - a move inside a parent that's new
   - an animated move while the browser scrolls to keep the screen in place
+  - sticking against what scrolls around a parent that's fixed or free, or whose own parent's move
+    isn't proved to be explained
+  - that the start of a box which changed size above a screen that's kept in place is no jump
 - **An unexplained jump that ends in view is reported.** That's a move which misses all of those
   explanations by more than the tolerance, inside a parent whose move is proved to be explained.
   Staying still, on the screen or in the parent, is no jump. A descendant in the flow that the jump
-  carries is reported too, if it ends in view and does only what's declared. These are only tested:
+  carries is reported too, if it ends in view and does only what's declared. A wrapper's own move is
+  left out. These are only tested:
   - a jump that ends out of view, and the size of any jump
   - a jump inside a parent that's new, has jumped or needed rounding
   - that an animation excuses its distance only once, and that small moves add up. The proof allows
     an eased one its whole distance in every frame
-  - a jump that looks like the element's animation, while a sibling stays still through a scroll
+  - a jump that looks like the element's animation, while something stays still through a scroll in
+    its parent, or beside a parent that changed size
+  - a jump of a box that starts out of view in both frames and changes size, while something in or
+    around it stays still through a scroll
+  - that a scroll is undone only once, past an ancestor that's fixed or new, or that isn't proved to
+    be explained. The proof also lets each ancestor add the tolerance, and an eased one's sticking
+    pass for its slide
 - **Areas.** A shift's area is exactly the number of pixels in which its elements show, or would
   have shown without their reported jumps, after clipping. An episode's counts each of its shifts'
-  pixels once. Where an ancestor that's gone would have clipped them is only tested.
+  pixels once. Where an ancestor that's gone would have clipped them is only tested. So is the end
+  of a box that changes size and starts out of view: the proof lets that go with its start, stay
+  where it was, or be where it is.
 - **Causes.** Every shift and every episode names a cause, and an episode names just those of its
   shifts. Each cause really was inserted, removed, resized or moved in its shift's frame, and none
   only moved exactly as far as its parent. Which of the changes gets the blame is only tested, and
@@ -267,17 +301,15 @@ What they say of shifts goes for responses and waived shifts too.
   what sent the press wrong is only tested.
 
 **Where a box "would have been" isn't proved to match what a person saw.** The audit moves it as
-the scrolling and animations say, and ignores any undeclared change of size in it or in what clips
-it. That can go wrong when something changes size above the screen, and the browser scrolls to keep
-the screen in place. A jump that ends out of view, a flash or a wrong press can then be missed, an
-area can be too small, and a screen that didn't change can get a shift or a wrong press. REVIEWS.md
-has the cases.
+the scrolling and animations say. That a change above a screen that's kept in place neither hides
+nor invents a finding is only tested, and so is what a wrapper does to flashes and presses.
 
 **That a wrong press is reported isn't proved of `audit`.** Only these steps toward it are:
 - An animation doesn't hide an ancestor's jump. An element in the flow that moves beyond the
   tolerance, and does only what's declared, is at least as far from its expected place as its parent
-  is. That leaves out a parent that's new.
-- Only a free animation makes a change of size beyond the tolerance expected.
+  is. That leaves out a parent that's new or a wrapper, and a box whose own move is let off.
+- A change of size beyond the tolerance is only expected under a free animation, or of a box that
+  starts out of view in either frame.
 - The boxes that a press expects get just the expected moves and growth, while their elements are
   listed.
 - If those boxes give a press a target and it reaches something else, it's judged wrong. That leaves
@@ -288,11 +320,17 @@ the report. So are a press's `reason`, a press where nothing was pressable, one 
 missing, and all that's said above of an element that's added out of view. Flashes and scores are
 only tested too.
 
+The demo is proved to change no file but by a save that follows its check of that file. What the
+check accepts, and that a draft which fails changes nothing, are only tested.
+
 | Tests | What they generate |
 |-|-|
 | tests/pushes.tests | One push on a page that scrolls, sticks, slides and zooms over several frames, with or without rounding errors |
 | tests/aiming.tests | Presses all over every frame of such a page, compared with a copy that got only the declared changes, or that always had a box which was added out of view |
 | tests/anchoring.tests | A scroll that keeps such a page in place, compared with the page that didn't need one |
+| tests/feeds.tests | Nested boxes that change size above the screen, compared with the screen that had no such change |
+| tests/wrappers.tests | Windowed lists that are flung, compared with the same rows without their wrapper |
+| tests/sticking.tests | Lines of sticky, fixed and scrolling boxes, the last of which is pushed |
 | tests/sliding.tests | Long runs of small moves against animations, slides that scrolls hide, and slow animations that are rounded from fractions |
 | tests/simulated.tests | Several pushes at once, whose pixels are counted one by one |
 | tests/blaming.tests | Laid-out columns and rows, in which the changes that pushed something are known |
@@ -303,7 +341,7 @@ only tested too.
 A number's range is checked at run time, as it's stored or read from JSON: coordinates and sizes may
 reach a billion pixels, and times 2^53. A waiver's limits can't be negative.
 
-A recording of 600 frames of 2,000 elements that scroll or unfold takes about 0.1 s, or 0.3 s if
+A recording of 600 frames of 2,000 elements that scroll or unfold takes about 0.15 s, or 0.3 s if
 each has a slide of its own. A windowed list of that size with 1,000 presses takes about 1 s, and so
 do 300 frames in which all 2,000 jump every time, if they're small. Drafting or waiving
 600,000 flashes takes about 0.5 s. A draft from several takes about as long as drafting from each in
