@@ -223,11 +223,6 @@ proof fn more_slack_leaves_more(motion: Motion, index: Int, less: Slack, more: S
         .is_within(motion.least_after(index, more.sticking, little))
       and motion.most_after(less.sticking, much).is_within(motion.most_after(more.sticking, little))
   }
-
-  if motion.undone(index, less.eased) is some(much)
-      and motion.undone(index, more.eased) is some(little) {
-    prove up_to(much).has(little, 0)
-  }
 }
 
 proof fn judged_agrees(travels: [Travel], reading: Reading, index: Int, slack: Slack) {
