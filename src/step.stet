@@ -648,7 +648,8 @@ fn Step.measure(
     stride = @stride_of(travel, outer.parent, own, siblings, allowance)
   }
 
-  // An earlier rounding error may have been taken out of what a slide has left.
+  // What it has undone of the scrolling can't be undone again. That allows for an earlier rounding
+  // error, which may have been taken out of what a slide has left.
   rounding = if allowance.has_slide {
     Leeway { low: -@tolerance, high: @tolerance }
   } else {
@@ -658,9 +659,8 @@ fn Step.measure(
   due = outer.leeway.plus(animated).plus(rounding)
   undone = due.excess(travel.explained() - outer.parent.explained())
   sticking = around.sticking_after(if is_free { 0 } else { undone }, placement, @tolerance)
-  inside = Surroundings { parent: travel, undoing: around.undoing, sticking, is_free }.scrolled(
-    @scrolled(index, axis)
-  )
+  unscrolled = Surroundings { parent: travel, undoing: around.undoing, sticking, is_free }
+  inside = unscrolled.scrolled(@scrolled(index, axis))
   travel.sticking = inside.sticking
   Measure { travel, inside, stride }
 }

@@ -64,7 +64,7 @@ pub data Travel {
   // Whether its jump is of no account, unless it shows in a descendant that went along.
   is_unseen: Bool = false,
   far_edge: FarEdge = :follows,
-  // What's left of the scrolling for a sticky child to undo.
+  // What's left of the scrolling for a sticky child to undo. Only the claims read this.
   sticking: Leeway = Leeway {},
 }
 

@@ -161,6 +161,17 @@ test "even if that leaves the feed's parent where it was" {
   expect report_on(frames, press: 650) == ["900 ms: 1 shift disturbed 44000 px"]
 }
 
+test "a box that's emptied with the one that clips it hasn't kept anything in place" {
+  frames = [(0, -50, 0, 150), (100, -50, 100, 150), (200, 50, 0, 50)].map(
+    ((at, top, height, scroll)) => {
+      card = Element { ..wide_row("card", top, if at == 0 { 100 } else { height }), clips: true }
+      frame(at, [card, wide_row("photo", top, height, "card")], scroll)
+    }
+  )
+
+  expect "{audit(record_wide(frames))}" == "100 ms: photo appeared for 100 ms"
+}
+
 test "a feed whose start is seen to jump still has" {
   var frames = loading([], [], clips: false)
   frames[0].elements[0].rect = Rect(0, 50, 400, 850)
