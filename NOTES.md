@@ -1,11 +1,13 @@
 # Notes
 
 ## Open questions about the spec
-1. Rule 19 has two gaps, where other rules win. Should it win instead?
+1. Rule 19 has three gaps, where other rules win. Should it win instead?
    - A sticky box that's pushed the way that the browser's own scroll moves things isn't reported.
      The same frames come from a header that scrolls and sticks, which rule 1 protects.
    - A wrapper of an unchanged size that moves as the browser keeps its rows in place is a shift. No
      child did what the scrolling says, so the rule on wrappers leaves it out.
+   - A box that collapses above the screen during its own slide or zoom is expected where that
+     animation and the scroll take it, so it can be blamed for a press. Rule 8 needs its move.
 2. If one thing changes size above a feed and another at its top, the feed's corner moves by less or
    more than the scroll, out of view. That's taken to be no visible jump, by rule 19, and so no
    exception to rule 2. Is that meant?
@@ -63,9 +65,9 @@
   screen, and one that goes missing would have stayed still.
 - A box that moves and changes size as a scroll reaches it, and starts out of view in either frame,
   is taken to have changed size at its start if it holds something that stayed still. So is one
-  among contents that were kept in place, if it ends up starting out of view, unless it's animated,
-  was in view and moved its end. Its end is then expected to stay still, and what's in it and around
-  it was kept in place, unless a child went along.
+  among contents that were kept in place, if it ends up starting out of view, unless an animation of
+  its own could move it that way. Its end is then expected to stay still, and what's in it and
+  around it was kept in place, unless a child went along.
 - Such a box hasn't jumped if it starts out of view in both frames, and either holds something that
   stayed still or keeps its end still.
 - A box that spans the view in both frames of a scroll, and takes no child along, is expected to

@@ -216,6 +216,8 @@ just one.
 - **A person's scroll in the same frame as the browser's own gives a shift.** A scroll that keeps
   the screen in place is recognized by what stays still. If nothing does, all that's in view is said
   to jump.
+- **A box that collapses above the screen during its own slide or zoom** isn't taken to have been
+  made up for by the browser's scroll, so it or its contents can be expected in view.
 - **A push on a sticky box can pass for sticking,** up to what its ancestors have left of the
   scrolling. That goes for a scroll that it couldn't stick against, such as the page's around a
   panel that clips, and for the browser's own.

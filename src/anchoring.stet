@@ -12,6 +12,7 @@ import ./terms/keeping {
 }
 import ./terms/motion { Motion }
 import ./timeline { Timeline }
+import ./travel { Leeway }
 
 // What was kept in place along one axis. A container is an element, or none for the page.
 pub data Anchoring {
@@ -61,7 +62,7 @@ pub fn find_anchoring(step: Step, timeline: Timeline, axis: Axis) -> Anchoring {
 
   var anchoring = Anchoring { containers: anchored.difference(carrying) }
   if not stretches.is_empty() {
-    anchoring.add_stretches(step, stretches, carrying, is_animated, axis, timeline.declared)
+    anchoring.add_stretches(step, timeline, stretches, carrying, is_animated, axis)
   }
 
   anchoring
@@ -72,18 +73,18 @@ pub fn find_anchoring(step: Step, timeline: Timeline, axis: Axis) -> Anchoring {
 fn Anchoring.add_stretches(
   edit self,
   step: Step,
+  timeline: Timeline,
   stretches: Map<Int, Stretch>,
   carrying: Set<Int?>,
   is_animated: [Bool],
   axis: Axis,
-  declared: ProofOnly<List<Animation>>,
 ) {
-  spec motion = step.motion(declared, axis)
+  spec motion = step.motion(timeline.declared, axis)
   proved require @is_sound(motion)
     and every index, stretch in stretches { stretch.is_that_of(index, motion) }
   claim @is_sound(motion)
 
-  holders = find_still_holders(step, carrying, is_animated, axis, declared)
+  holders = find_still_holders(step, carrying, is_animated, axis, timeline.declared)
   if stretches.any((index, _) => holders.has(index)) { @containers.add_all(holders) }
 
   for index, stretch in stretches {
@@ -91,7 +92,7 @@ fn Anchoring.add_stretches(
 
     is_among_kept = @containers.has(step.after.parents[index])
       and stretch.starts_out_of_view
-      and (stretch.keeps_its_end or stretch.ended_out_of_view or not is_animated[index])
+      and not may_move_itself(step, timeline, index, axis)
     if holders.has(index) or is_among_kept {
       @stretched.add(index)
       if not carrying.has(index) { @containers.add(index) }
@@ -105,6 +106,12 @@ fn Anchoring.add_stretches(
       @stretched.add(index)
     }
   }
+}
+
+fn may_move_itself(step: Step, timeline: Timeline, index: Int, axis: Axis) -> Bool {
+  id = step.after.element(index).id
+  timeline.allowance(id, step.period(), axis).is_free
+    or timeline.reach(id, step.period(), axis) != Leeway {}
 }
 
 // Returns the containers that hold something in view which stayed still through the scrolling, by a

@@ -13,8 +13,6 @@ pub data Stretch {
   // Whether its start is at or past that of the view, in the earlier frame and in the later one.
   started_out_of_view: Bool,
   starts_out_of_view: Bool,
-  // Whether it was wholly before the view, in the earlier one.
-  ended_out_of_view: Bool,
   // Whether it spans the view in both, and some of that is left.
   spans: Bool,
   // Whether its end stayed still on the screen.
@@ -59,7 +57,6 @@ pub fn find_stretches(
     stretch = Stretch {
       started_out_of_view: was.start <= old_window.start,
       starts_out_of_view: now.start <= window.start,
-      ended_out_of_view: was.end <= old_window.start,
       spans: was.spans(old_window) and now.spans(window) and step.after.is_in_view(index),
       keeps_its_end: (now.end - was.end).abs() <= step.tolerance,
     }

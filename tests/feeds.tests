@@ -172,6 +172,18 @@ test "a box that's emptied with the one that clips it hasn't kept anything in pl
   expect "{audit(record_wide(frames))}" == "100 ms: photo appeared for 100 ms"
 }
 
+test "what goes from a box that zooms goes along with it, though the screen is kept in place" {
+  story = wide_row("story", 300, 400)
+  frames = [
+    frame(0, [story, wide_row("card", -40, 40), button("close", 0, 40, "card")]),
+    frame(900, [story, wide_row("card", 0, 90)], scroll: 500),
+  ]
+
+  zoom = Animation { element: "card", start: 0, end: 900, pace: :free }
+  expect report_on(frames, press: 60, animations: [zoom])
+    == ["1000 ms: a press meant for close hit nothing (removed)"]
+}
+
 test "a feed whose start is seen to jump still has" {
   var frames = loading([], [], clips: false)
   frames[0].elements[0].rect = Rect(0, 50, 400, 850)
