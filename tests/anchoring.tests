@@ -3,16 +3,13 @@
 import stability {
   Animation, Element, Frame, Input, Options, Pace, Point, Recording, Rect, Report, audit,
 }
-import ./helpers { frame, record, record_wide, row, shifts_in, wide_row }
+import ./helpers {
+  button, frame, press_at, record, record_wide, report_on, row, shifts_in, wide_row,
+}
 import ./pages { Node, Pick, Play, Precision, Turn, count, frame_time, most_turns, side }
 
-fn button(id: Str, top: Int) -> Element { Element { ..row(id, top, 20), is_pressable: true } }
-
-// The screen changes at 1000 ms, and is pressed at 1100 ms, 30 pixels from its top.
-fn report_on(take recording: Recording, tolerance: Int = 0) -> Text {
-  inputs = [Input { at: 1100, press: Point { x: 50, y: 30 } }]
-  "{audit(Recording { ..recording, inputs }, Options { tolerance })}"
-}
+// Most of these screens change at 1000 ms, after this is aimed.
+const press = press_at(1100, x: 50, y: 30)
 
 test "what stays in place to within the tolerance hasn't jumped" {
   frames = [
@@ -20,7 +17,7 @@ test "what stays in place to within the tolerance hasn't jumped" {
     frame(1000, [row("older", -300, 300), button("a", each(19, 20, 21))], scroll: 300),
   ]
 
-  expect report_on(record(frames), tolerance: 1) == "stable"
+  expect report_on(record(frames), press, tolerance: 1) == "stable"
 }
 
 test "nor has what stays in place in a list, as the page around that scrolls" {
@@ -30,7 +27,7 @@ test "nor has what stays in place in a list, as the page around that scrolls" {
     frame(1000, [list, Element { ..button("a", each(19, 20, 21)), parent: "list" }], scroll: 10),
   ]
 
-  expect report_on(record(frames), tolerance: 1) == "stable"
+  expect report_on(record(frames), press, tolerance: 1) == "stable"
 }
 
 test "and that uses up none of an eased animation" {
@@ -39,7 +36,7 @@ test "and that uses up none of an eased animation" {
   )
 
   slide = Animation { element: "a", start: 900, end: 1010, dy: 50 }
-  expect report_on(record(frames, [slide]), tolerance: 1) == "stable"
+  expect report_on(record(frames, [slide]), press, tolerance: 1) == "stable"
 }
 
 // A message stays in place as older ones load, and so does whatever else these have.
@@ -60,7 +57,8 @@ test "a declared slide isn't a shift while its neighbors stay in place" {
     pace: each(Pace.eased, Pace.steady),
   }
 
-  expect report_on(record(loading([button("a", 10)], [button("a", 20)]), [slide])) == "stable"
+  expect report_on(record(loading([button("a", 10)], [button("a", 20)]), [slide]), press)
+    == "stable"
 }
 
 test "a push is measured against the neighbors that stay in place" {
@@ -70,8 +68,8 @@ test "a push is measured against the neighbors that stay in place" {
 
 test "what goes would have stayed in place with its neighbors" {
   frames = [frame(0, [row("message", 150, 20)])] + loading([row("spinner", 0, 20)], [])
-  expect report_on(record(frames)) == "900 ms: spinner appeared for 100 ms"
-  expect report_on(record(loading([button("more", 20)], [])))
+  expect report_on(record(frames), press) == "900 ms: spinner appeared for 100 ms"
+  expect report_on(record(loading([button("more", 20)], [])), press)
     == "1100 ms: a press meant for more hit nothing (removed)"
 }
 
@@ -81,7 +79,7 @@ test "one element that stays in place doesn't hide a scroll that the others go w
     frame(1000, [row("odd", 0, 9), row("message", 50, 20)], scroll: 100),
   ]
 
-  expect report_on(record(frames)) == "stable"
+  expect report_on(record(frames), press) == "stable"
 }
 
 // The page scrolls by 300 pixels, and `top` goes with it. `a` stays in place, and `b` is pushed

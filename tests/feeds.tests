@@ -3,15 +3,14 @@
 import stability {
   Animation, Element, Frame, Input, Placement, Point, Recording, Rect, Report, Viewport, audit,
 }
-import ./helpers { frame, record_wide, transposed, wide_row, without_causes }
-
-fn button(id: Str, top: Int, height: Int, take parent: Text? = none) -> Element {
-  Element { ..wide_row(id, top, height, parent), is_pressable: true }
+import ./helpers {
+  frame, press_at, record_wide, report_on, transposed, wide_button, wide_row, without_causes,
 }
 
-fn buy(top: Int) -> Element { button("buy", top, 40, "feed") }
+fn buy(top: Int) -> Element { wide_button("buy", top, 40, "feed") }
 
-// Older rows load above a feed's story at 900 ms. These are listed after the story.
+// Older rows load above a feed's story at 900 ms. These are listed after the story. The
+// older rows get the blame for what jumps below, which is one of README.md's limits.
 fn loading(take before: List<Element>, take after: List<Element>, clips: Bool) -> List<Frame> {
   feed = Element { ..wide_row("feed", -100, 1000), clips }
   grown = Element { ..feed, rect: Rect(0, -600, 400, 1500) }
@@ -22,37 +21,30 @@ fn loading(take before: List<Element>, take after: List<Element>, clips: Bool) -
   ]
 }
 
-// Returns the report on a press at 1000 ms, without its scores and causes.
-fn report_on(
-  take frames: List<Frame>,
-  press: Int,
-  take animations: List<Animation> = [],
-) -> List<Text> {
-  inputs = [Input { at: 1000, press: Point { x: 100, y: press } }]
-  "{audit(Recording { ..record_wide(frames, animations), inputs })}".lines()
-    .filter(line => not line.contains("cause:"))
-    .map(line => "{line.cut(',').0}")
-}
-
 test "a jump low on the screen is found, whether or not the feed clips" {
-  (top, area) = each((750, 16000), (600, 32000))
-  expect report_on(loading([buy(top)], [buy(top + 60)], each(true, false)), press: top + 20)
-    == ["900 ms: 1 shift disturbed {area} px", "1000 ms: a press meant for buy hit nothing (moved)"]
+  (top, area, score) = each((750, 16000, "0.0037"), (600, 32000, "0.0075"))
+  recording = record_wide(loading([buy(top)], [buy(top + 60)], each(true, false)))
+  expect report_on(recording, press_at(1000, 100, top + 20)) == """
+    900 ms: 1 shift disturbed {area} px, score {score}
+      cause: older inserted (500 px)
+    1000 ms: a press meant for buy hit nothing (moved)
+    """
 }
 
 test "so is a popup that covers a button there" {
-  popup = Element { ..button("popup", 700, 100), placement: :fixed }
-  expect report_on(loading([buy(750)], [buy(750), popup], each(true, false)), press: 770)
-    == ["1000 ms: a press meant for buy hit popup (covered)"]
+  popup = Element { ..wide_button("popup", 700, 100), placement: :fixed }
+  recording = record_wide(loading([buy(750)], [buy(750), popup], each(true, false)))
+  expect report_on(recording, press_at(1000, 100, 770))
+    == "1000 ms: a press meant for buy hit popup (covered)"
 }
 
 test "a press there isn't taken to be meant for what's behind the feed" {
   var frames = loading([buy(750)], [buy(750)], each(true, false))
   for edit shown in frames {
-    shown.elements.insert(0, Element { ..button("backdrop", 0, 800), placement: :fixed })
+    shown.elements.insert(0, Element { ..wide_button("backdrop", 0, 800), placement: :fixed })
   }
 
-  expect report_on(frames, press: each(770, 650)) == ["stable"]
+  expect report_on(record_wide(frames), press_at(1000, 100, each(770, 650))) == "stable"
 }
 
 test "a flash there is found" {
@@ -65,7 +57,10 @@ test "a flash there is found" {
 test "a feed that ends on the screen still cuts off what's past its end" {
   var frames = loading([buy(680)], [buy(740)], clips: true)
   for edit shown in frames { shown.elements[0].rect.height -= 200 }
-  expect report_on(frames, press: 710) == ["900 ms: 1 shift disturbed 8000 px"]
+  expect report_on(record_wide(frames), press_at(1000, 100, 710)) == """
+    900 ms: 1 shift disturbed 8000 px, score 0.0019
+      cause: older inserted (500 px)
+    """
 }
 
 test "adverts that collapse above the screen are no shift" {
@@ -85,41 +80,38 @@ test "adverts that collapse above the screen are no shift" {
   ]
 
   frames = [frame(0, before + [story], scroll: 600), frame(900, after + [story], scroll: 100)]
-  expect report_on(frames, press: 120) == ["stable"]
+  expect report_on(record_wide(frames), press_at(1000, 100, 120)) == "stable"
 }
 
 test "and no press is meant for one" {
   frames = [
-    frame(0, [button("buy", 100, 40), button("ad", -300, 250)], scroll: 300),
-    frame(900, [button("buy", 100, 40), button("ad", -50, 0)], scroll: 50),
+    frame(0, [wide_button("buy", 100, 40), wide_button("ad", -300, 250)], scroll: 300),
+    frame(900, [wide_button("buy", 100, 40), wide_button("ad", -50, 0)], scroll: 50),
   ]
 
-  expect report_on(frames, press: each(120, 20)) == ["stable"]
+  expect report_on(record_wide(frames), press_at(1000, 100, each(120, 20))) == "stable"
 }
 
 test "even one that's sticky or animated, and isn't next to the screen" {
   placement = each(Placement.in_flow, Placement.sticky)
+  (button, ad) = (wide_button("buy", 100, 40), wide_button("ad", -400, 250))
   frames = [
-    frame(
-      0,
-      [button("buy", 100, 40), Element { ..button("ad", -400, 250), placement }],
-      scroll: 400,
-    ),
-    frame(900, [button("buy", 100, 40), Element { ..button("ad", -50, 0), placement }], scroll: 50),
+    frame(0, [button, Element { ..ad, placement }], scroll: 400),
+    frame(900, [button, Element { ..ad, placement, rect: Rect(0, -50, 400, 0) }], scroll: 50),
   ]
 
   fade = Animation { element: "ad", start: 0, end: 900 }
-  expect report_on(frames, press: 120, animations: copy [fade].first_items(each(0, 1)))
-    == ["stable"]
+  recording = record_wide(frames, copy [fade].first_items(each(0, 1)))
+  expect report_on(recording, press_at(1000, 100, 120)) == "stable"
 }
 
 fn covered(take frames: List<Frame>) -> List<Frame> {
   var with_popup = frames
-  with_popup[1].elements.push(Element { ..button("popup", 700, 100), placement: :fixed })
+  with_popup[1].elements.push(Element { ..wide_button("popup", 700, 100), placement: :fixed })
   with_popup
 }
 
-const buy_is_covered: List<Text> = ["1000 ms: a press meant for buy hit popup (covered)"]
+const buy_is_covered = "1000 ms: a press meant for buy hit popup (covered)"
 
 test "the feed's rows may be in a wrapper that has no box" {
   var frames = loading([buy(750)], [buy(750)], clips: true)
@@ -129,24 +121,23 @@ test "the feed's rows may be in a wrapper that has no box" {
   }
 
   frames[1].elements[0].rect.height += 7
-  expect report_on(covered(frames), press: 770) == buy_is_covered
+  expect report_on(record_wide(covered(frames)), press_at(1000, 100, 770)) == buy_is_covered
 }
 
 test "the feed may be animated, or start in view" {
   fade = Animation { element: "feed", start: 0, end: 900 }
-  expect report_on(covered(loading([buy(750)], [buy(750)], clips: true)), press: 770, animations: [
-    fade,
-  ]) == buy_is_covered
+  recording = record_wide(covered(loading([buy(750)], [buy(750)], clips: true)), [fade])
+  expect report_on(recording, press_at(1000, 100, 770)) == buy_is_covered
 
   var lower = loading([buy(750)], [buy(750)], clips: true)
   for edit shown in lower { shown.elements[0].rect.y += 150 }
-  expect report_on(covered(lower), press: 770) == buy_is_covered
+  expect report_on(record_wide(covered(lower)), press_at(1000, 100, 770)) == buy_is_covered
 }
 
 test "something may change above the feed too" {
   var frames = loading([buy(750)], [buy(750)], each(true, false))
   frames[1].scroll.y += each(-200, 200)
-  expect report_on(frames, press: 770) == ["stable"]
+  expect report_on(record_wide(frames), press_at(1000, 100, 770)) == "stable"
 }
 
 // `body` stays still, and passes for a wrapper.
@@ -158,7 +149,10 @@ test "even if that leaves the feed's parent where it was" {
     shown.elements.push(wide_row("footer", if shown.at == 0 { 600 } else { 610 }, 100))
   }
 
-  expect report_on(frames, press: 650) == ["900 ms: 1 shift disturbed 44000 px"]
+  expect report_on(record_wide(frames), press_at(1000, 100, 650)) == """
+    900 ms: 1 shift disturbed 44000 px, score 0.0017
+      cause: footer moved (10 px)
+    """
 }
 
 test "a box that's emptied with the one that clips it hasn't kept anything in place" {
@@ -175,25 +169,32 @@ test "a box that's emptied with the one that clips it hasn't kept anything in pl
 test "what goes from a box that zooms goes along with it, though the screen is kept in place" {
   story = wide_row("story", 300, 400)
   frames = [
-    frame(0, [story, wide_row("card", -40, 40), button("close", 0, 40, "card")]),
+    frame(0, [story, wide_row("card", -40, 40), wide_button("close", 0, 40, "card")]),
     frame(900, [story, wide_row("card", 0, 90)], scroll: 500),
   ]
 
   zoom = Animation { element: "card", start: 0, end: 900, pace: :free }
-  expect report_on(frames, press: 60, animations: [zoom])
-    == ["1000 ms: a press meant for close hit nothing (removed)"]
+  expect report_on(record_wide(frames, [zoom]), press_at(1000, 100, 60))
+    == "1000 ms: a press meant for close hit nothing (removed)"
 }
 
 test "a feed whose start is seen to jump still has" {
   var frames = loading([], [], clips: false)
   frames[0].elements[0].rect = Rect(0, 50, 400, 850)
-  expect report_on(frames, press: 20) == ["900 ms: 1 shift disturbed 320000 px"]
+  expect report_on(record_wide(frames), press_at(1000, 100, 20)) == """
+    900 ms: 1 shift disturbed 320000 px, score 0.8125
+      cause: older inserted (500 px)
+    """
 }
 
 test "a sticky box that's pushed against the browser's scroll has jumped" {
-  toc = Element { ..wide_row("toc", 0, 40, each("feed", "story")), placement: :sticky }
+  (parent, cause) = each(("feed", "older inserted (500 px)"), ("story", "toc moved (60 px)"))
+  toc = Element { ..wide_row("toc", 0, 40, parent), placement: :sticky }
   frames = loading([toc], [Element { ..toc, rect: Rect(0, 60, 400, 40) }], clips: true)
-  expect report_on(frames, press: 700) == ["900 ms: 1 shift disturbed 32000 px"]
+  expect report_on(record_wide(frames), press_at(1000, 100, 700)) == """
+    900 ms: 1 shift disturbed 32000 px, score 0.0075
+      cause: {cause}
+    """
 }
 
 type Pixels = Int where 0 <= it <= 30
@@ -244,10 +245,10 @@ fn Nest.contents(self, depth: Int, at: Int, has_changed: Bool, parent: Text?) ->
   (level, top, header) = (@levels[depth], -@above(depth, has_changed), "header {depth}")
   advert = level.advert(0, has_changed)
   var elements: List<Element> = [
-    button(header, top, level.header(has_changed), parent),
-    button("first {depth}", top, advert, header),
-    button("nav {depth}", top + advert, 10, header),
-    button("second {depth}", top + advert + 10, level.advert(1, has_changed), header),
+    wide_button(header, top, level.header(has_changed), parent),
+    wide_button("first {depth}", top, advert, header),
+    wide_button("nav {depth}", top + advert, 10, header),
+    wide_button("second {depth}", top + advert + 10, level.advert(1, has_changed), header),
   ]
 
   if level.is_header_sticky {
@@ -261,7 +262,7 @@ fn Nest.contents(self, depth: Int, at: Int, has_changed: Bool, parent: Text?) ->
     elements.push(Element { ..box, clips: inner.clips, is_pressable: inner.is_pressable })
     elements.append(@contents(depth + 1, at, has_changed, box.id))
   } else {
-    elements.push(button("story", 0, 10, parent))
+    elements.push(wide_button("story", 0, 10, parent))
   }
 
   for index, row in level.rows {
@@ -288,7 +289,7 @@ fn Nest.contents(self, depth: Int, at: Int, has_changed: Bool, parent: Text?) ->
 }
 
 fn Nest.frame(self, at: Int, has_changed: Bool) -> Frame {
-  backdrop = Element { ..button("backdrop", 0, 200), placement: :fixed }
+  backdrop = Element { ..wide_button("backdrop", 0, 200), placement: :fixed }
   scroll = @above(0, has_changed)
   if not @is_in_a_box {
     return frame(at, [backdrop] + @contents(0, at, has_changed, none), scroll)

@@ -1,13 +1,17 @@
-// Short ways to write recordings of a screen that's 100 pixels wide and 200 high.
+// Short ways to write recordings, and to read what an audit finds in them.
 
 import stability {
-  Animation, Element, Frame, Millis, Options, Point, Recording, Rect, Report, Shift, Viewport,
-  audit,
+  Animation, Element, Frame, Input, Millis, Options, Point, Recording, Rect, Report, Shift,
+  Viewport, audit,
 }
 
-// An element that's as wide as the screen.
+// These are for a screen that's 100 pixels wide and 200 high. A row is as wide as the screen.
 pub fn row(id: Str, top: Int, height: Int, take parent: Text? = none) -> Element {
   Element { id, rect: Rect(0, top, 100, height), parent }
+}
+
+pub fn button(id: Str, top: Int, height: Int = 20, take parent: Text? = none) -> Element {
+  Element { ..row(id, top, height, parent), is_pressable: true }
 }
 
 pub fn frame(at: Millis, take elements: List<Element>, scroll: Int = 0) -> Frame {
@@ -18,17 +22,28 @@ pub fn record(take frames: List<Frame>, take animations: List<Animation> = []) -
   Recording { viewport: Viewport { width: 100, height: 200 }, frames, animations }
 }
 
-pub fn shifts_in(recording: Recording, options: Options = Options {}) -> List<Shift> {
-  audit(recording, options).episodes.flat_map(episode => episode.shifts)
-}
-
 // The same, for a screen that's 400 pixels wide and 800 high.
 pub fn wide_row(id: Str, top: Int, height: Int, take parent: Text? = none) -> Element {
   Element { id, rect: Rect(0, top, 400, height), parent }
 }
 
+pub fn wide_button(id: Str, top: Int, height: Int, take parent: Text? = none) -> Element {
+  Element { ..wide_row(id, top, height, parent), is_pressable: true }
+}
+
 pub fn record_wide(take frames: List<Frame>, take animations: List<Animation> = []) -> Recording {
   Recording { viewport: Viewport { width: 400, height: 800 }, frames, animations }
+}
+
+pub fn press_at(at: Millis, x: Int, y: Int) -> Input { Input { at, press: Point { x, y } } }
+
+// Returns the whole text of the report on a recording whose only input is a press.
+pub fn report_on(take recording: Recording, press: Input, tolerance: Int = 0) -> Text {
+  "{audit(Recording { ..recording, inputs: [press] }, Options { tolerance })}"
+}
+
+pub fn shifts_in(recording: Recording, options: Options = Options {}) -> List<Shift> {
+  audit(recording, options).episodes.flat_map(episode => episode.shifts)
 }
 
 // Swaps the two axes of a recording whose animations go nowhere.

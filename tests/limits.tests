@@ -1,28 +1,21 @@
 // What the audit does in the cases that README.md gives as its limits.
 
-import stability { Animation, Element, Frame, Input, Options, Pace, Point, Recording, audit }
-import ./helpers { frame, record, row, shifts_in }
+import stability { Animation, Element, Options, Pace }
+import ./helpers { button, frame, press_at, record, report_on, row, shifts_in }
 
-fn button(id: Str, top: Int, height: Int = 20) -> Element {
-  Element { ..row(id, top, height), is_pressable: true }
-}
-
-// The screen is pressed at 1100 ms, 110 pixels from its top.
-fn report_on(take frames: List<Frame>, take animations: List<Animation> = []) -> Text {
-  inputs = [Input { at: 1100, press: Point { x: 50, y: 110 } }]
-  "{audit(Recording { ..record(frames, animations), inputs })}"
-}
+const press = press_at(1100, x: 50, y: 110)
 
 test "a push that a running animation could itself have made is the animation's" {
   frames = [frame(0, [button("a", 100)]), frame(1000, [button("a", 160)])]
   pace = each(Pace.eased, Pace.free)
-  expect report_on(frames, [Animation { element: "a", start: 990, end: 1200, dy: 100, pace }])
-    == "stable"
+  recording = record(frames, [Animation { element: "a", start: 990, end: 1200, dy: 100, pace }])
+  expect report_on(recording, press) == "stable"
 }
 
 test "an eased animation may end short, which hides a push against it" {
   frames = [frame(0, [button("a", 0)]), frame(1000, [button("a", 40)])]
-  expect report_on(frames, [Animation { element: "a", start: 800, end: 900, dy: 100 }]) == "stable"
+  recording = record(frames, [Animation { element: "a", start: 800, end: 900, dy: 100 }])
+  expect report_on(recording, press) == "stable"
 }
 
 test "a good press is called wrong on an element that blinked as it was animated" {
@@ -34,13 +27,14 @@ test "a good press is called wrong on an element that blinked as it was animated
   ]
 
   pace = each(Pace.eased, Pace.free)
-  expect report_on(frames, [Animation { element: "a", start: 990, end: 1020, dy: 100, pace }])
-    == "1100 ms: a press meant for nothing hit a (intruded)"
+  recording = record(frames, [Animation { element: "a", start: 990, end: 1020, dy: 100, pace }])
+  expect report_on(recording, press) == "1100 ms: a press meant for nothing hit a (intruded)"
 }
 
 test "a press on a stuck element that went during a scroll isn't listed" {
   bar = [Element { ..button("bar", 100), placement: :sticky }]
-  expect report_on([frame(0, bar), frame(990, bar, 50), frame(1000, [], 100)]) == "stable"
+  expect report_on(record([frame(0, bar), frame(990, bar, 50), frame(1000, [], 100)]), press)
+    == "stable"
 }
 
 test "a scroll that keeps the screen in place is a shift if a real one comes with it" {
@@ -74,5 +68,6 @@ test "a press on a row that was pushed out of view is wrong, once that scrolls i
     frame(1000, [row("new", 50, 50), button("pushed", 100)], scroll: 150),
   ]
 
-  expect report_on(frames) == "1100 ms: a press meant for nothing hit pushed (intruded)"
+  expect report_on(record(frames), press)
+    == "1100 ms: a press meant for nothing hit pushed (intruded)"
 }

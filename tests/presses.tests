@@ -1,11 +1,7 @@
 import stability {
-  Animation, Element, Frame, Input, Options, Pace, Placement, Point, Recording, WrongPress, audit,
+  Animation, Element, Input, Options, Pace, Placement, Point, Recording, WrongPress, audit,
 }
-import ./helpers { frame, record, row }
-
-fn button(id: Str, top: Int, height: Int = 20) -> Element {
-  Element { ..row(id, top, height), is_pressable: true }
-}
+import ./helpers { button, frame, record, row }
 
 // Every press is 30 pixels from the top.
 fn pressed(take recording: Recording, times: [Int]) -> Recording {

@@ -1,9 +1,7 @@
 // Sticky boxes inside boxes that have already undone some of a scroll.
 
-import stability {
-  Animation, Element, Frame, Input, Offset, Options, Placement, Point, Recording, Rect, audit,
-}
-import ./helpers { frame, record_wide, shifts_in }
+import stability { Animation, Element, Frame, Offset, Options, Placement, Point, Recording, Rect }
+import ./helpers { frame, press_at, record_wide, report_on, shifts_in }
 
 // The page scrolls by 200 pixels, and a story goes with it.
 fn beside_a_story(take before: List<Element>, take after: List<Element>) -> Recording {
@@ -21,20 +19,15 @@ fn toc(top: Int) -> Element {
   Element { ..side(top, 40), id: "toc", parent: "side", is_pressable: true }
 }
 
-fn report_on(take recording: Recording) -> Text {
-  inputs = [Input { at: 1000, press: Point { x: 50, y: 20 } }]
-  "{audit(Recording { ..recording, inputs })}"
-}
-
 test "a sticky box inside a stuck one can't move against the scroll" {
-  stuck = side(0, 800)
+  (stuck, press) = (side(0, 800), press_at(1000, x: 50, y: 20))
   ad = Element { id: "ad", rect: Rect(0, 0, 100, 150), parent: "side", is_pressable: true }
-  expect report_on(beside_a_story([stuck, toc(0)], [stuck, ad, toc(150)])) == """
+  expect report_on(beside_a_story([stuck, toc(0)], [stuck, ad, toc(150)]), press) == """
     900 ms: 1 shift disturbed 8000 px, score 0.0047
       cause: ad inserted (150 px)
     1000 ms: a press meant for toc hit ad (moved)
     """
-  expect report_on(beside_a_story([stuck, toc(0)], [stuck, toc(0)])) == "stable"
+  expect report_on(beside_a_story([stuck, toc(0)], [stuck, toc(0)]), press) == "stable"
 }
 
 // `side` undoes 150 pixels of the scroll, and `toc` starts at 100.

@@ -4,26 +4,21 @@ import stability {
   Animation, Element, Frame, Input, Options, Pace, Placement, Point, Recording, Rect, Report,
   Viewport, audit,
 }
-import ./helpers { frame, record_wide, shifts_in, transposed, wide_row, without_causes }
-
-fn button(id: Str, top: Int, height: Int, take parent: Text?) -> Element {
-  Element { ..wide_row(id, top, height, parent), is_pressable: true }
+import ./helpers {
+  frame, press_at, record_wide, report_on, shifts_in, transposed, wide_button, wide_row,
+  without_causes,
 }
 
 // A windowed list of ten rows, in which `r16` and those after it may be lower than they should be.
 fn window(at: Int, scroll: Int, first: Int, push: Int = 0) -> Frame {
   rows = List.filled_by(10, slot => {
     number = first + slot
-    button("r{number}", 100 * number - scroll + if number >= 16 { push } else { 0 }, 100, "rows")
+    top = 100 * number - scroll + if number >= 16 { push } else { 0 }
+    wide_button("r{number}", top, 100, "rows")
   })
 
   around = [wide_row("page", -scroll, 9000), wide_row("rows", 100 * first - scroll, 1000, "page")]
   frame(at, around + rows, scroll)
-}
-
-fn report_on(take frames: List<Frame>, press: Int) -> Text {
-  inputs = [Input { at: 1000, press: Point { x: 200, y: press } }]
-  "{audit(Recording { ..record_wide(frames), inputs })}"
 }
 
 fn jumps_in(
@@ -45,12 +40,12 @@ test "a windowed list is stable, whether or not it's scrolled by whole rows" {
     }
   }
 
-  expect report_on(frames, press: 450) == "stable"
+  expect report_on(record_wide(frames), press_at(1000, 200, 450)) == "stable"
 }
 
 test "its wrapper may move a frame after the scroll" {
   frames = [window(0, 1000, 9), window(900, 1100, 9), window(916, 1100, 10)]
-  expect report_on(frames, press: 450) == "stable"
+  expect report_on(record_wide(frames), press_at(1000, 200, 450)) == "stable"
 }
 
 test "rows that are pushed in it jump by just the push" {
@@ -58,7 +53,8 @@ test "rows that are pushed in it jump by just the push" {
   frames = [window(0, 1000, 9), window(900, scroll, 10, push: 30)]
   expect jumps_in(frames) == ["r16 0 30", "r17 0 30", "r18 0 30"]
   expect shifts_in(record_wide(frames))[0].area == area
-  expect report_on(frames, press: 450).lines()[1..] == ["  cause: r16 moved (30 px)"]
+  expect report_on(record_wide(frames), press_at(1000, 200, 450)).lines()[1..]
+    == ["  cause: r16 moved (30 px)"]
 }
 
 test "a box with no children is no wrapper" {
@@ -79,13 +75,14 @@ test "nor is one that takes its children along" {
 // The page scrolls by 100 pixels, and `buy` goes with that while the others stay still.
 fn under(take still: List<Element>) -> List<Frame> {
   [
-    frame(0, still + [button("buy", 300, 40, "app")]),
-    frame(900, still + [button("buy", 200, 40, "app")], scroll: 100),
+    frame(0, still + [wide_button("buy", 300, 40, "app")]),
+    frame(900, still + [wide_button("buy", 200, 40, "app")], scroll: 100),
   ]
 }
 
 test "a scroll reaches the contents of a wrapper that has no box" {
-  expect report_on(under([Element { id: "app", rect: Rect(0, 0, 0, 0) }]), press: 220) == "stable"
+  recording = record_wide(under([Element { id: "app", rect: Rect(0, 0, 0, 0) }]))
+  expect report_on(recording, press_at(1000, 200, 220)) == "stable"
 }
 
 test "but not those of a box that's fixed or sticky, or that another child stays with" {
@@ -144,7 +141,9 @@ fn Flung.frame(self, at: Int, wrapper: Wrapper?) -> Frame {
     if row % 2 == 1 and fling.is_blinking { continue }
 
     push = row % 2 * (2 * fling.push + at % 2)
-    elements.push(button("r{row}", @top(row) - scroll + push, @top(row + 1) - @top(row), parent))
+    elements.push(
+      wide_button("r{row}", @top(row) - scroll + push, @top(row + 1) - @top(row), parent)
+    )
   }
 
   frame(100 * at, elements, scroll: if @is_in_a_box { 0 } else { scroll })
@@ -212,7 +211,7 @@ test "a wrapper that spans the view hides nothing by clipping, though its size c
   frames[0].elements[1].rect.height = 800
   frames[1].elements[10].rect.y += 130
   for edit shown in frames { shown.elements[1].clips = true }
-  expect report_on(frames, press: 650).lines().last()
+  expect report_on(record_wide(frames), press_at(1000, 200, 650)).lines().last()
     == "1000 ms: a press meant for r17 hit nothing (moved)"
 }
 
@@ -220,7 +219,8 @@ test "a wrapper's jump along the other axis still counts" {
   var frames = [window(0, 1000, 9), window(900, 1110, 10)]
   for edit element in frames[1].elements[1..] { element.rect.x += 5 }
   expect jumps_in(frames)[..2] == ["rows 5 0", "r11 5 0"]
-  expect report_on(frames, press: 450).lines()[1..] == ["  cause: rows moved (5 px)"]
+  expect report_on(record_wide(frames), press_at(1000, 200, 450)).lines()[1..]
+    == ["  cause: rows moved (5 px)"]
 }
 
 test "the rule allows for the tolerance" {
@@ -268,8 +268,8 @@ test "a child whose own slide undoes its parent's jump doesn't hide that" {
 
 test "a scroll reaches through wrappers inside each other" {
   outer = Element { id: "outer", rect: Rect(0, 0, 0, 0) }
-  expect report_on(under([outer, Element { ..outer, id: "app", parent: "outer" }]), press: 220)
-    == "stable"
+  recording = record_wide(under([outer, Element { ..outer, id: "app", parent: "outer" }]))
+  expect report_on(recording, press_at(1000, 200, 220)) == "stable"
 }
 
 test "but not through an ancestor that's fixed or stuck" {
@@ -280,5 +280,5 @@ test "but not through an ancestor that's fixed or stuck" {
 test "a wrapper that stays still isn't taken for the screen being kept in place" {
   var frames = [window(0, 1000, 9), window(800, 1000, 9), window(900, 1100, 10)]
   frames[1].elements.push(wide_row("note", 0, 50, each("page", "rows")))
-  expect report_on(frames, press: 450) == "stable"
+  expect report_on(record_wide(frames), press_at(1000, 200, 450)) == "stable"
 }
