@@ -1,8 +1,8 @@
 // Short ways to write recordings, and to read what an audit finds in them.
 
 import stability {
-  Animation, Element, Frame, Input, Millis, Options, Point, Recording, Rect, Report, Shift,
-  Viewport, audit,
+  Animation, Element, Frame, Input, Millis, Options, Pace, Point, Recording, Rect, Report, Shift,
+  Viewport, Waiver, audit,
 }
 
 // These are for a screen that's 100 pixels wide and 200 high. A row is as wide as the screen.
@@ -44,6 +44,33 @@ pub fn report_on(take recording: Recording, press: Input, tolerance: Int = 0) ->
 
 pub fn shifts_in(recording: Recording, options: Options = Options {}) -> List<Shift> {
   audit(recording, options).episodes.flat_map(episode => episode.shifts)
+}
+
+// Returns each jump's time and element, and how far it went across and down.
+pub fn jumps_in(recording: Recording, tolerance: Int = 0) -> List<(Int, Text, Int, Int)> {
+  shifts_in(recording, Options { tolerance }).flat_map(shift => {
+    shift.jumps.map(jump => (Int(shift.at), jump.element, jump.by.x, jump.by.y))
+  })
+}
+
+// An animation that moves the element called `card` up or down.
+pub fn slide(start: Int, end: Int, dy: Int, pace: Pace = :eased) -> Animation {
+  Animation { element: "card", start, end, dy, pace }
+}
+
+// Returns the time and the distance of each jump of a card that's at these tops in turn, 10 ms
+// apart.
+pub fn card_jumps(
+  tops: [Int],
+  take animations: List<Animation>,
+  tolerance: Int = 0,
+) -> List<(Int, Int)> {
+  frames = List.filled_by(tops.size, at => frame(10 * at, [wide_row("card", tops[at], 60)]))
+  jumps_in(record_wide(frames, animations), tolerance).map(((at, _, _, down)) => (at, down))
+}
+
+pub fn waiver(element: Str, distance: Int, flashes: Int = 0) -> Waiver {
+  Waiver { element, distance, flashes }
 }
 
 // Swaps the two axes of a recording whose animations go nowhere.

@@ -4,13 +4,9 @@ import stability {
   DuplicateWaiver, Element, Input, Options, Recording, Rect, RefusedRecording, Viewport, Waiver,
   audit, draft_waivers, draft_waivers_for_all,
 }
-import ./helpers { frame, record_wide, wide_row }
+import ./helpers { frame, record_wide, waiver, wide_row }
 
-fn waiver(element: Str, distance: Int, flashes: Int = 0) -> Waiver {
-  Waiver { element, distance, flashes }
-}
-
-fn draft_with(recordings: [Recording], take waivers: List<Waiver>) -> List<Waiver> {
+fn draft_all_with(recordings: [Recording], take waivers: List<Waiver>) -> List<Waiver> {
   draft_waivers_for_all(recordings, Options { waivers })
 }
 
@@ -28,10 +24,10 @@ const load_b = load("ad-b", 250)
 const load_c = load("ad-c", 90)
 
 test "a given id gets the most that one load needs, whatever its limit was" {
-  expect draft_with([load_a, load_b, load_c], [waiver("slot", 0)]) == [waiver("slot", 250)]
-  expect draft_with([load_c, load_b, load_b, load_a], [waiver("slot", 999), waiver("gone", 50)])
+  expect draft_all_with([load_a, load_b, load_c], [waiver("slot", 0)]) == [waiver("slot", 250)]
+  expect draft_all_with([load_c, load_b, load_b, load_a], [waiver("slot", 999), waiver("gone", 50)])
     == [waiver("slot", 250)]
-  expect draft_with([load_c], [waiver("slot", 0)]) == [waiver("slot", 90)]
+  expect draft_all_with([load_c], [waiver("slot", 0)]) == [waiver("slot", 90)]
 }
 
 test "each load's missing ids are added, and all are sorted" {
@@ -43,8 +39,8 @@ test "the most pixels and the most flashes may come from different loads" {
   loaded = load_a.frames[1].elements
   spinner = Element { id: "spin", rect: Rect(180, 110, 20, 20), parent: "slot" }
   load_d = record_wide(load_a.frames + [frame(1000, loaded + [spinner]), frame(1100, loaded)])
-  expect draft_with([load_b, load_d], [waiver("slot", 0)]) == [waiver("slot", 250, 1)]
-  expect draft_with([load_d, load_b, load_d], [waiver("slot", 0)]) == [waiver("slot", 250, 1)]
+  expect draft_all_with([load_b, load_d], [waiver("slot", 0)]) == [waiver("slot", 250, 1)]
+  expect draft_all_with([load_d, load_b, load_d], [waiver("slot", 0)]) == [waiver("slot", 250, 1)]
 }
 
 // Each triple is a frame's time, and the tops of a and b.
@@ -64,12 +60,12 @@ test "pixels add up within a recording and not across them, and viewports may di
 
 test "a response needs nothing, by the options that are given" {
   loads = [Recording { ..load_b, inputs: [Input { at: 800 }] }, load_c]
-  expect draft_with(loads, [waiver("slot", 0)]) == [waiver("slot", 90)]
+  expect draft_all_with(loads, [waiver("slot", 0)]) == [waiver("slot", 90)]
   expect draft_waivers_for_all(loads, Options { response_time: 99, waivers: [waiver("slot", 0)] })
     == [waiver("slot", 250)]
 }
 
-test "no recordings give an empty list" { expect draft_with([], [waiver("slot", 90)]) == [] }
+test "no recordings give an empty list" { expect draft_all_with([], [waiver("slot", 90)]) == [] }
 
 // Merging each recording's own draft would give panel 30 and a 5, and the first would then fail.
 test "an element that's added for one recording takes its own causes in the others" {
@@ -82,7 +78,7 @@ test "an element that's added for one recording takes its own causes in the othe
   outside = record_wide([frame(0, [wide_row("a", 0, 9)]), frame(900, [wide_row("a", 5, 9)])])
   expect draft_waivers(inside, Options { waivers: [waiver("panel", 0)] }) == [waiver("panel", 30)]
 
-  waivers = draft_with(each([inside, outside], [outside, inside]), [waiver("panel", 0)])
+  waivers = draft_all_with(each([inside, outside], [outside, inside]), [waiver("panel", 0)])
   expect waivers == [waiver("a", 30)]
   expect audit(each(inside, outside), Options { waivers }).is_stable()
 }
@@ -120,7 +116,7 @@ test "the first recording that contradicts itself is refused, by its number" {
 }
 
 test "a list that names an element twice is refused first, even with no recordings" {
-  expect draft_with(with_two_faults()[..each(0, 3)], [
+  expect draft_all_with(with_two_faults()[..each(0, 3)], [
     waiver("slot", 90),
     waiver("slot", 10),
   ]) fails DuplicateWaiver { element: "slot" }

@@ -1,18 +1,7 @@
 // An eased or steady animation excuses its distance, and no more, however that's spread or hidden.
 
-import stability { Animation, Element, Frame, Options, Pace, Point, Recording, audit }
-import ./helpers { frame, record_wide, shifts_in, wide_row }
-
-fn slide(start: Int, end: Int, dy: Int, pace: Pace = :eased) -> Animation {
-  Animation { element: "card", start, end, dy, pace }
-}
-
-// The time and the distance of each of the card's jumps.
-fn jumps_in(recording: Recording, tolerance: Int) -> List<(Int, Int)> {
-  shifts_in(recording, Options { tolerance }).flat_map(shift => {
-    shift.jumps.filter(jump => jump.element == "card").map(jump => (shift.at, jump.by.y))
-  })
-}
+import stability { Animation, Element, Frame, Options, Pace, Point, audit }
+import ./helpers { card_jumps, frame, jumps_in, record_wide, shifts_in, slide, wide_row }
 
 // The card goes down by a pixel in each of 60 frames, and is pushed as well in the tenth.
 fn creeping(push: Int) -> List<Frame> {
@@ -32,7 +21,7 @@ test "small moves beyond an animation's distance add up" {
   recording = record_wide(creeping(push), [slide(0, 960, dy, pace)])
   [episode] = audit(recording, Options { tolerance }).episodes else panic("one episode")
   expect episode.causes.map(cause => cause.element) == ["card"]
-  expect jumps_in(recording, tolerance).sum(((_, by)) => by) == beyond
+  expect jumps_in(recording, tolerance).sum(((_, _, _, down)) => down) == beyond
 }
 
 test "they carry what's inside the element, though that moves as little" {
@@ -42,29 +31,24 @@ test "they carry what's inside the element, though that moves as little" {
   })
 
   recording = record_wide(frames, [Animation { ..slide(0, 960, 60), element: "wrap" }])
-  expect jumps_in(recording, tolerance: 1).sum(((_, by)) => by) == 20
-}
-
-// The card is at each of these tops in turn, 10 ms apart.
-fn jumps_of(tops: [Int], take animations: List<Animation>, tolerance: Int) -> List<(Int, Int)> {
-  frames = List.filled_by(tops.size, at => frame(10 * at, [wide_row("card", tops[at], 60)]))
-  jumps_in(record_wide(frames, animations), tolerance)
+  expect jumps_in(recording, tolerance: 1).sum(((_, _, _, down)) => down) == 20
 }
 
 test "the count starts again after each such jump, and when the animations stop" {
-  expect jumps_of([0, 30, 29, 28, 27, 26], [slide(0, 50, 60)], tolerance: 1) == [(30, -2), (50, -2)]
-  expect jumps_of([0, 6, 7, 13], [slide(0, 10, 5), slide(20, 30, 5)], tolerance: 1) == []
-  expect jumps_of([0, 6, 12], [slide(0, 10, 5), slide(10, 20, 5)], tolerance: 1) == [(20, 2)]
+  expect card_jumps([0, 30, 29, 28, 27, 26], [slide(0, 50, 60)], tolerance: 1)
+    == [(30, -2), (50, -2)]
+  expect card_jumps([0, 6, 7, 13], [slide(0, 10, 5), slide(20, 30, 5)], tolerance: 1) == []
+  expect card_jumps([0, 6, 12], [slide(0, 10, 5), slide(10, 20, 5)], tolerance: 1) == [(20, 2)]
 }
 
 test "standing still doesn't renew a steady animation's rounding" {
   tops = List.filled(22, 0) + [-2, -2, -4, -4, -4, -4, -6, -6, -8]
   slides = [slide(0, 300, 5, :steady), slide(0, 300, 1, :steady)]
-  expect jumps_of(tops.map(top => 100 + top), slides, tolerance: 0).sum(((_, by)) => by) == -8
+  expect card_jumps(tops.map(top => 100 + top), slides, tolerance: 0).sum(((_, by)) => by) == -8
 }
 
 test "a steady animation that's interrupted, or waits, stays still" {
-  expect jumps_of([0, 10, 10, each(10, 20)], [slide(0, 30, 30, :steady)], each(0, 1)) == []
+  expect card_jumps([0, 10, 10, each(10, 20)], [slide(0, 30, 30, :steady)], each(0, 1)) == []
 }
 
 test "a sum doesn't count a scroll of a pixel at a time that keeps the screen in place" {
@@ -73,12 +57,12 @@ test "a sum doesn't count a scroll of a pixel at a time that keeps the screen in
 }
 
 test "a rounding error that a push took with it isn't held against the rest of a slide" {
-  expect jumps_of([50, 51, 45, 76], [slide(0, 30, 30)], tolerance: 1) == [(20, -6)]
+  expect card_jumps([50, 51, 45, 76], [slide(0, 30, 30)], tolerance: 1) == [(20, -6)]
 }
 
 test "what may have been rounding isn't given back to a slide over and over" {
   tops = List.filled_by(12, at => if at == 0 { 0 } else { 50 }) + [60]
-  expect jumps_of(tops, [slide(0, 120, 50), slide(10, 110, 0, :free)], tolerance: 1) == [(120, 9)]
+  expect card_jumps(tops, [slide(0, 120, 50), slide(10, 110, 0, :free)], tolerance: 1) == [(120, 9)]
 }
 
 // The text is at its place on the page, and the card at a place on the screen.
@@ -94,7 +78,7 @@ test "a slide is used up while a scroll hides it, if a sibling went with the scr
     beside_text(100, scroll, top + 30),
   ]
   recording = record_wide(frames, [slide(0, 200, 40)])
-  expect jumps_in(recording, tolerance: 1) == [(100, 30)]
+  expect jumps_in(recording, tolerance: 1) == [(100, "card", 0, 30)]
   expect shifts_in(recording, Options { tolerance: 1 }).map(shift => shift.area) == [36000]
 }
 
@@ -105,7 +89,7 @@ test "and while the browser scrolls to keep its siblings in place" {
     scroll: Point { y },
   })
 
-  expect jumps_in(record_wide(frames, [slide(0, 200, 40)]), tolerance: 1) == [(100, 30)]
+  expect jumps_in(record_wide(frames, [slide(0, 200, 40)]), tolerance: 1) == [(100, "card", 0, 30)]
 }
 
 type Pixels = Int where 0 <= it <= 9
@@ -161,7 +145,7 @@ test "a push after a whole slide is found, whatever scrolled during the slide" (
   frames.push(Frame { ..last, scroll: frames[6].scroll })
   whole = slide(0, 7, direction * steps.sum(((gain, _)) => gain))
   recording = record_wide(frames.map(page => held(page, holder)), [whole])
-  expect jumps_in(recording, tolerance) == [(7, direction * 30)]
+  expect jumps_in(recording, tolerance) == [(7, "card", 0, direction * 30)]
 }
 
 type Move = Int where -3 <= it <= 3
@@ -191,7 +175,7 @@ test "animations excuse no more than their distances, and one frame's allowance 
 
   // A steady one may be rounded at each end of a frame.
   allowance = tolerance + 2 * slides.count(each => each.pace == :steady)
-  jumps = jumps_of(tops, slides, tolerance)
+  jumps = card_jumps(tops, slides, tolerance)
   for at, top in tops {
     so_far = jumps.filter(((time, _)) => time <= 10 * at).map(((_, by)) => by)
     excused = top - tops[0] - so_far.sum()
@@ -267,11 +251,11 @@ test "nor has a steady one that's rounded either way in each frame, and one push
     100 + if is_up[at] { (distance * at).ceil_div(29) } else { (distance * at).floor_div(29) }
   })
 
-  expect jumps_of(tops, steady, tolerance: 0) == []
+  expect card_jumps(tops, steady, tolerance: 0) == []
 
   (when, by) = (push.0 % 29 + 1, 10 * push.1)
   pushed = List.filled_by(30, at => tops[at] + if at < when { 0 } else { by })
-  jumps = jumps_of(pushed, steady, tolerance: 0)
+  jumps = card_jumps(pushed, steady, tolerance: 0)
   expect jumps.size == Int(by != 0)
   expect jumps.all(
     ((at, found)) => at == 10 * when and by.abs() - 2 <= found * by.sign() <= by.abs()

@@ -5,11 +5,7 @@ import stability {
   Cause, DuplicateWaiver, Element, Input, Options, Point, Recording, Rect, Report, Waiver, audit,
   draft_waivers,
 }
-import ./helpers { frame, record_wide, shifts_in, wide_row }
-
-fn waiver(element: Str, distance: Int, flashes: Int = 0) -> Waiver {
-  Waiver { element, distance, flashes }
-}
+import ./helpers { frame, record_wide, shifts_in, waiver, wide_row }
 
 fn audit_with(recording: Recording, take waivers: List<Waiver>) -> Report {
   audit(recording, Options { waivers })

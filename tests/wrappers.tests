@@ -1,11 +1,11 @@
 // Parents whose contents only scroll, whatever their own boxes do.
 
 import stability {
-  Animation, Element, Frame, Input, Options, Pace, Placement, Point, Recording, Rect, Report,
-  Viewport, audit,
+  Animation, Element, Frame, Input, Pace, Placement, Point, Recording, Rect, Report, Viewport,
+  audit,
 }
 import ./helpers {
-  frame, press_at, record_wide, report_on, shifts_in, transposed, wide_button, wide_row,
+  frame, jumps_in, press_at, record_wide, report_on, shifts_in, transposed, wide_button, wide_row,
   without_causes,
 }
 
@@ -19,16 +19,6 @@ fn window(at: Int, scroll: Int, first: Int, push: Int = 0) -> Frame {
 
   around = [wide_row("page", -scroll, 9000), wide_row("rows", 100 * first - scroll, 1000, "page")]
   frame(at, around + rows, scroll)
-}
-
-fn jumps_in(
-  take frames: List<Frame>,
-  take animations: List<Animation> = [],
-  tolerance: Int = 0,
-) -> List<Text> {
-  shifts_in(record_wide(frames, animations), Options { tolerance })
-    .flat_map(shift => shift.jumps)
-    .map(jump => "{jump.element} {jump.by.x} {jump.by.y}")
 }
 
 test "a windowed list is stable, whether or not it's scrolled by whole rows" {
@@ -51,7 +41,8 @@ test "its wrapper may move a frame after the scroll" {
 test "rows that are pushed in it jump by just the push" {
   (scroll, area) = each((1100, 120000), (1110, 124000))
   frames = [window(0, 1000, 9), window(900, scroll, 10, push: 30)]
-  expect jumps_in(frames) == ["r16 0 30", "r17 0 30", "r18 0 30"]
+  expect jumps_in(record_wide(frames))
+    == [(900, "r16", 0, 30), (900, "r17", 0, 30), (900, "r18", 0, 30)]
   expect shifts_in(record_wide(frames))[0].area == area
   expect report_on(record_wide(frames), press_at(1000, 200, 450)).lines()[1..]
     == ["  cause: r16 moved (30 px)"]
@@ -60,7 +51,7 @@ test "rows that are pushed in it jump by just the push" {
 test "a box with no children is no wrapper" {
   var frames = [window(0, 1000, 9), window(900, 1110, 10)]
   for edit shown in frames { shown.elements.truncate(2) }
-  expect jumps_in(frames) == ["rows 0 100"]
+  expect jumps_in(record_wide(frames)) == [(900, "rows", 0, 100)]
 }
 
 test "nor is one that takes its children along" {
@@ -93,7 +84,7 @@ test "but not those of a box that's fixed or sticky, or that another child stays
     [app, wide_row("bar", 0, 40, "app")],
   )
 
-  expect jumps_in(under(still)) == ["buy 0 -100"]
+  expect jumps_in(record_wide(under(still))) == [(900, "buy", 0, -100)]
   expect shifts_in(record_wide(under(still)))[0].area == 32000
 }
 
@@ -182,28 +173,28 @@ fn with_heading(take heading: Element, scroll: Int) -> List<Frame> {
 }
 
 test "one child that goes along makes the parent's jump count, if it's in view and in the flow" {
-  expect jumps_in(with_heading(wide_row("heading", 300, 20, "rows"), 1110))
-    == ["rows 0 100", "heading 0 100"]
-  expect jumps_in(with_heading(wide_row("heading", 950, 20, "rows"), 1050)) == []
+  expect jumps_in(record_wide(with_heading(wide_row("heading", 300, 20, "rows"), 1110)))
+    == [(900, "rows", 0, 100), (900, "heading", 0, 100)]
+  expect jumps_in(record_wide(with_heading(wide_row("heading", 950, 20, "rows"), 1050))) == []
 }
 
 test "it does even if it failed to make its own steady slide" {
   slide = Animation { element: "heading", start: 0, end: 900, dy: 30, pace: :steady }
-  expect jumps_in(with_heading(wide_row("heading", 300, 20, "rows"), 1110), [slide])[0]
-    == "rows 0 100"
+  expect jumps_in(record_wide(with_heading(wide_row("heading", 300, 20, "rows"), 1110), [slide]))[0]
+    == (900, "rows", 0, 100)
 }
 
 test "any other that goes along is seen to jump, and the wrapper is to blame" {
   frames =
     with_heading(Element { ..wide_row("heading", 300, 20, "rows"), placement: :sticky }, 1000)
-  expect jumps_in(frames) == ["heading 0 100"]
+  expect jumps_in(record_wide(frames)) == [(900, "heading", 0, 100)]
   expect shifts_in(record_wide(frames))[0].causes.map(cause => cause.element) == ["rows"]
 }
 
 test "a parent that moves has to span the view in both frames" {
   var frames = [window(0, 1000, 9), window(900, 1110, 10)]
   frames[each(0, 1)].elements[1].rect.height = 899
-  expect jumps_in(frames) == ["rows 0 100"]
+  expect jumps_in(record_wide(frames)) == [(900, "rows", 0, 100)]
 }
 
 test "a wrapper that spans the view hides nothing by clipping, though its size changes" {
@@ -218,7 +209,7 @@ test "a wrapper that spans the view hides nothing by clipping, though its size c
 test "a wrapper's jump along the other axis still counts" {
   var frames = [window(0, 1000, 9), window(900, 1110, 10)]
   for edit element in frames[1].elements[1..] { element.rect.x += 5 }
-  expect jumps_in(frames)[..2] == ["rows 5 0", "r11 5 0"]
+  expect jumps_in(record_wide(frames))[..2] == [(900, "rows", 5, 0), (900, "r11", 5, 0)]
   expect report_on(record_wide(frames), press_at(1000, 200, 450)).lines()[1..]
     == ["  cause: rows moved (5 px)"]
 }
@@ -227,11 +218,11 @@ test "the rule allows for the tolerance" {
   var frames = under([wide_row("app", 0, 400)])
   frames[1].elements[0].rect.y += each(-1, 1)
   frames[1].elements[1].rect.y += each(-1, 1)
-  expect jumps_in(frames, tolerance: 1) == []
+  expect jumps_in(record_wide(frames), tolerance: 1) == []
 
   var held = under([wide_row("app", 0, 400), wide_row("bar", 0, 40, "app")])
   held[1].elements[1].rect.y += 1
-  expect jumps_in(held, tolerance: 1) == ["buy 0 -100"]
+  expect jumps_in(record_wide(held), tolerance: 1) == [(900, "buy", 0, -100)]
 }
 
 test "a child that may have followed either doesn't decide, so a slow scroll is stable" {
@@ -241,7 +232,7 @@ test "a child that may have followed either doesn't decide, so a slow scroll is 
     frame(16, [app, wide_row("a", 99, 40, "app"), wide_row("b", 198, 40, "app")], each(1, 2)),
   ]
 
-  expect jumps_in(frames, tolerance: 1) == []
+  expect jumps_in(record_wide(frames), tolerance: 1) == []
 }
 
 test "nor does a row that's animated, whichever way" {
@@ -253,7 +244,7 @@ test "nor does a row that's animated, whichever way" {
     pace: each(Pace.eased, Pace.free),
   }
 
-  expect jumps_in([window(0, 1000, 9), window(900, 1110, 10)], [animation]) == []
+  expect jumps_in(record_wide([window(0, 1000, 9), window(900, 1110, 10)], [animation])) == []
 }
 
 test "a child whose own slide undoes its parent's jump doesn't hide that" {
@@ -263,7 +254,7 @@ test "a child whose own slide undoes its parent's jump doesn't hide that" {
   ]
 
   slide = Animation { element: "a", start: 0, end: 900, dy: -40, pace: each(Pace.all) }
-  expect jumps_in(frames, [slide]) == ["card 0 40"]
+  expect jumps_in(record_wide(frames, [slide])) == [(900, "card", 0, 40)]
 }
 
 test "a scroll reaches through wrappers inside each other" {
@@ -274,7 +265,8 @@ test "a scroll reaches through wrappers inside each other" {
 
 test "but not through an ancestor that's fixed or stuck" {
   bar = Element { ..wide_row("bar", 0, 400), placement: each(Placement.fixed, Placement.sticky) }
-  expect jumps_in(under([bar, wide_row("app", 0, 400, "bar")])) == ["buy 0 -100"]
+  expect jumps_in(record_wide(under([bar, wide_row("app", 0, 400, "bar")])))
+    == [(900, "buy", 0, -100)]
 }
 
 test "a wrapper that stays still isn't taken for the screen being kept in place" {
