@@ -327,18 +327,18 @@ check accepts, and that a draft which fails changes nothing, are only tested.
 
 | Tests | What they generate |
 |-|-|
-| tests/pushes.tests | One push on a page that scrolls, sticks, slides and zooms over several frames, with or without rounding errors |
-| tests/aiming.tests | Presses all over every frame of such a page, compared with a copy that got only the declared changes, or that always had a box which was added out of view |
-| tests/anchoring.tests | A scroll that keeps such a page in place, compared with the page that didn't need one |
-| tests/feeds.tests | Nested boxes that change size above the screen, compared with the screen that had no such change |
+| tests/shifts_generated_one_push.tests | One push on a page that scrolls, sticks, slides and zooms over several frames, with or without rounding errors |
+| tests/presses_generated.tests | Presses all over every frame of such a page, compared with a copy that got only the declared changes, or that always had a box which was added out of view |
+| tests/kept_in_place.tests | A scroll that keeps such a page in place, compared with the page that didn't need one |
+| tests/kept_in_place_resizing.tests | Nested boxes that change size above the screen, compared with the screen that had no such change |
 | tests/wrappers.tests | Windowed lists that are flung, compared with the same rows without their wrapper |
 | tests/sticking.tests | Lines of sticky, fixed and scrolling boxes, the last of which is pushed |
-| tests/sliding.tests | Long runs of small moves against animations, slides that scrolls hide, and slow animations that are rounded from fractions |
-| tests/simulated.tests | Several pushes at once, whose pixels are counted one by one |
-| tests/blaming.tests | Laid-out columns and rows, in which the changes that pushed something are known |
-| tests/blinking.tests | Boxes that come and go, compared with a plain model of flashes |
-| tests/arbitrary.tests | Any recording at all |
-| tests/waiving.tests | Such recordings with waivers, and drafts from one or several of them, compared with a plain model |
+| tests/animations_used_up.tests | Long runs of small moves against animations, slides that scrolls hide, and slow animations that are rounded from fractions |
+| tests/shifts_generated_many_pushes.tests | Several pushes at once, whose pixels are counted one by one |
+| tests/causes_generated.tests | Laid-out columns and rows, in which the changes that pushed something are known |
+| tests/flashes_generated.tests | Boxes that come and go, compared with a plain model of flashes |
+| tests/any_recording.tests | Any recording at all |
+| tests/waivers_generated.tests | Such recordings with waivers, and drafts from one or several of them, compared with a plain model |
 
 A number's range is checked at run time, as it's stored or read from JSON: coordinates and sizes may
 reach a billion pixels, and times 2^53. A waiver's limits can't be negative.

@@ -1,5 +1,7 @@
+// What eased, steady and free animations excuse, and what they don't.
+
 import stability { Animation, Element, Offset, Pace, Placement, Recording, Rect, audit }
-import ./helpers { card_jumps, frame, jumps_in, record, record_wide, row, slide, wide_row }
+import ./support/helpers { card_jumps, frame, jumps_in, record, record_wide, row, slide, wide_row }
 
 test "an eased animation may go at any speed" {
   expect card_jumps([0, 1, 70, 70, 100], [slide(0, 40, 100)]) == []

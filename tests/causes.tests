@@ -1,5 +1,7 @@
+// Which change gets the blame for a shift.
+
 import stability { Element, Rect, audit }
-import ./helpers { frame, record, row }
+import ./support/helpers { frame, record, row }
 
 fn causes_over(frames: [List<Element>]) -> List<Text> {
   report = audit(record(List.filled_by(frames.size, index => frame(index * 16, frames[index]))))

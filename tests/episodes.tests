@@ -1,5 +1,7 @@
+// How shifts are grouped into episodes, and which are responses.
+
 import stability { Frame, Input, Options, Point, Recording, audit }
-import ./helpers { frame, record, row }
+import ./support/helpers { frame, record, row }
 
 // A row jumps 10 pixels down or back up at each of these times.
 fn jumping_at(times: [Int], take inputs: List<Input> = []) -> Recording {

@@ -1,5 +1,7 @@
+// What counts as a flash.
+
 import stability { Animation, Element, Flash, Frame, Options, Rect, audit }
-import ./helpers { frame, record, row }
+import ./support/helpers { frame, record, row }
 
 fn flashes_in(take frames: List<Frame>, take animations: List<Animation> = []) -> List<Text> {
   flashes = audit(record(frames, animations)).flashes

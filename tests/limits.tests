@@ -1,7 +1,7 @@
 // What the audit does in the cases that README.md gives as its limits.
 
 import stability { Animation, Element, Options, Pace }
-import ./helpers { button, frame, press_at, record, report_on, row, shifts_in }
+import ./support/helpers { button, frame, press_at, record, report_on, row, shifts_in }
 
 const press = press_at(1100, x: 50, y: 110)
 

@@ -1,7 +1,9 @@
+// Which presses are wrong, and for what reason.
+
 import stability {
   Animation, Element, Input, Options, Pace, Placement, Point, Recording, WrongPress, audit,
 }
-import ./helpers { button, frame, record, row }
+import ./support/helpers { button, frame, record, row }
 
 // Every press is 30 pixels from the top.
 fn pressed(take recording: Recording, times: [Int]) -> Recording {

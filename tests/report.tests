@@ -1,3 +1,5 @@
+// How a recording is read from JSON, and how a report and a refusal are written.
+
 import json
 import stability { InvalidRecording, Recording, Report, audit }
 

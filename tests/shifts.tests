@@ -1,5 +1,7 @@
+// What counts as a jump, and how a shift is measured.
+
 import stability { Element, Jump, Offset, Options, Point, Rect, Shift, Viewport, audit }
-import ./helpers { frame, record, record_wide, row, shifts_in, wide_row }
+import ./support/helpers { frame, record, record_wide, row, shifts_in, wide_row }
 
 fn shifts_between(
   take before: List<Element>,

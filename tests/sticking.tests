@@ -1,7 +1,7 @@
 // Sticky boxes inside boxes that have already undone some of a scroll.
 
 import stability { Animation, Element, Frame, Offset, Options, Placement, Point, Recording, Rect }
-import ./helpers { frame, press_at, record_wide, report_on, shifts_in }
+import ./support/helpers { frame, press_at, record_wide, report_on, shifts_in }
 
 // The page scrolls by 200 pixels, and a story goes with it.
 fn beside_a_story(take before: List<Element>, take after: List<Element>) -> Recording {

@@ -3,9 +3,11 @@
 import json
 import stability {
   Cause, DuplicateWaiver, Element, Input, Options, Point, Recording, Rect, Report, Waiver, audit,
-  draft_waivers,
 }
-import ./helpers { frame, record_wide, shifts_in, waiver, wide_row }
+import ./support/helpers { frame, record_wide, shifts_in, waiver, wide_row }
+import ./support/problems {
+  advert_after_key, advert_and_note, late_advert, panel, spinner, spinning_twice, taking_turns,
+}
 
 fn audit_with(recording: Recording, take waivers: List<Waiver>) -> Report {
   audit(recording, Options { waivers })
@@ -42,22 +44,6 @@ test "a list reads back from JSON" (waivers: List<Waiver>) {
 test "a limit that's negative or isn't whole is refused as it's read" {
   text = "[\{\"element\": \"a\", \"{each("distance", "flashes")}\": {each("-1", "1.5")}}]"
   expect json.decode<List<Waiver>>(text) fails json.Error { .. }
-}
-
-fn spinner(id: Str, take parent: Text? = "panel") -> Element {
-  Element { id, rect: Rect(180, 180, 40, 40), parent }
-}
-
-const panel = wide_row("panel", 0, 400)
-
-fn spinning_twice() -> Recording {
-  record_wide([
-    frame(0, [panel]),
-    frame(100, [panel, spinner("spin-1")]),
-    frame(200, [panel]),
-    frame(1000, [panel, spinner("spin-2")]),
-    frame(1100, [panel]),
-  ])
 }
 
 test "flashes inside an element are waived while its waiver has one left" {
@@ -112,19 +98,6 @@ test "a flash goes by the last frame that lists its element, up to its end" {
 
 fn pixels_used(report: Report) -> List<Int> { report.waivers.map(used => Int(used.distance)) }
 
-// An advert fills its slot at 900 ms, and pushes the text down.
-fn late_advert(
-  text_top: Int = 190,
-  slot_height: Int = 90,
-  take more: List<Element> = [],
-) -> Recording {
-  advert = [wide_row("slot", 100, slot_height), wide_row("ad-7f", 100, 90, "slot")]
-  record_wide([
-    frame(0, [wide_row("slot", 100, 0), wide_row("text", 100, 100)]),
-    frame(900, advert + more + [wide_row("text", text_top, 100)]),
-  ])
-}
-
 const advert_lines = """
   900 ms: 1 shift disturbed 76000 px, score 0.0267
     cause: ad-7f inserted (90 px)
@@ -171,10 +144,6 @@ test "a cause pays for the whole of a jump that's longer than its distance" {
   expect audit_with(recording, [waiver("slot", 170)]).is_stable()
 }
 
-fn advert_and_note(text_top: Int = 210) -> Recording {
-  late_advert(text_top, more: [wide_row("note", 190, 20)])
-}
-
 test "each of a shift's causes needs a waiver" {
   partly = audit_with(advert_and_note(), [waiver("slot", 500)])
   expect partly.episodes == audit(advert_and_note()).episodes and pixels_used(partly) == [0]
@@ -210,18 +179,6 @@ test "a cause costs no more than the longest jump" {
     == [Cause { element: "body", change: :inserted, distance: 230 }]
 }
 
-fn taking_turns() -> Recording {
-  tops = [
-    (0, 0, 400),
-    (900, 10, 400),
-    (1500, 10, 430),
-    (2100, 20, 430),
-    (2200, 20, 460),
-    (2300, 20, 480),
-  ]
-  record_wide(tops.map(((at, a, b)) => frame(at, [wide_row("a", a, 100), wide_row("b", b, 100)])))
-}
-
 test "shifts are waived in order of time, and episodes are made from the rest" {
   expect audit(taking_turns()).episodes.map(episode => episode.shifts.size) == [5]
 
@@ -252,62 +209,9 @@ test "a wrong press is never waived" {
     """
 }
 
-fn advert_after_key() -> Recording { Recording { ..late_advert(), inputs: [Input { at: 800 }] } }
-
 test "a response stays a response, and uses nothing" {
   report = audit_with(advert_after_key(), [waiver("slot", 90)])
   expect report.responses.size == 1 and report.waived_shifts == [] and pixels_used(report) == [0]
-}
-
-fn draft_with(recording: Recording, take waivers: List<Waiver>) -> List<Waiver> {
-  draft_waivers(recording, Options { waivers })
-}
-
-test "a draft gives each cause and flash just what it uses" {
-  expect draft_waivers(advert_and_note()) == [waiver("ad-7f", 90), waiver("note", 20)]
-  expect draft_waivers(taking_turns()) == [waiver("a", 20), waiver("b", 80)]
-  expect draft_waivers(spinning_twice()) == [waiver("spin-1", 0, 1), waiver("spin-2", 0, 1)]
-}
-
-test "it keeps the ids that it's given, whatever their limits, unless they'd use nothing" {
-  expect draft_with(advert_and_note(), [waiver("slot", 0), waiver("gone", 50)])
-    == [waiver("note", 20), waiver("slot", 90)]
-  expect draft_with(spinning_twice(), [waiver("panel", 0)]) == [waiver("panel", 0, 2)]
-}
-
-test "it leaves responses aside, by the options that it's given" {
-  expect draft_with(advert_after_key(), [waiver("slot", 90)]) == []
-  expect draft_waivers(advert_after_key()) == []
-  expect draft_waivers(advert_after_key(), Options { response_time: 99 }) == [waiver("ad-7f", 90)]
-}
-
-test "an element that it adds takes what a given waiver would have covered at another time" {
-  recording = record_wide([
-    frame(0, [panel, wide_row("a", 0, 9, "panel")]),
-    frame(10, [panel, wide_row("a", 5, 9, "panel")]),
-    frame(20, [panel, wide_row("a", 25, 9)]),
-  ])
-
-  expect draft_with(recording, [waiver("panel", 0)]) == [waiver("a", 25)]
-}
-
-test "it adds an element even inside another that it adds" {
-  recording = record_wide([
-    frame(0, [panel]),
-    frame(10, [wide_row("panel", 30, 400)]),
-    frame(20, [wide_row("panel", 30, 400), spinner("Spin")]),
-    frame(30, [wide_row("panel", 30, 400)]),
-  ])
-
-  expect draft_waivers(recording) == [waiver("Spin", 0, 1), waiver("panel", 30)]
-}
-
-test "it refuses what an audit refuses" {
-  expect draft_with(late_advert(), [waiver("slot", 90), waiver("slot", 10)]) fails DuplicateWaiver {
-    element: "slot",
-  }
-
-  expect draft_waivers(record_wide([frame(9, []), frame(0, [])])) fails :frame_out_of_order(0, 9)
 }
 
 test "waiving an episode's first shift can start it later, so that it scores worse" {

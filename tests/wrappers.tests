@@ -4,7 +4,7 @@ import stability {
   Animation, Element, Frame, Input, Pace, Placement, Point, Recording, Rect, Report, Viewport,
   audit,
 }
-import ./helpers {
+import ./support/helpers {
   frame, jumps_in, press_at, record_wide, report_on, shifts_in, transposed, wide_button, wide_row,
   without_causes,
 }

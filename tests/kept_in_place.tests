@@ -3,10 +3,10 @@
 import stability {
   Animation, Element, Frame, Input, Options, Pace, Point, Recording, Rect, Report, audit,
 }
-import ./helpers {
+import ./support/helpers {
   button, frame, press_at, record, record_wide, report_on, row, shifts_in, wide_row,
 }
-import ./pages { Node, Pick, Play, Precision, Turn, count, frame_time, most_turns, side }
+import ./support/pages { Node, Pick, Play, Precision, Turn, count, frame_time, most_turns, side }
 
 // Most of these screens change at 1000 ms, after this is aimed.
 const press = press_at(1100, x: 50, y: 30)

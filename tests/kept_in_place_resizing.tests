@@ -3,7 +3,7 @@
 import stability {
   Animation, Element, Frame, Input, Placement, Point, Recording, Rect, Report, Viewport, audit,
 }
-import ./helpers {
+import ./support/helpers {
   frame, press_at, record_wide, report_on, transposed, wide_button, wide_row, without_causes,
 }
 

@@ -4,8 +4,8 @@
 import stability {
   Animation, Element, Frame, Input, Options, Point, PressReason, Recording, Rect, WrongPress, audit,
 }
-import ./helpers { shifts_in }
-import ./pages {
+import ./support/helpers { shifts_in }
+import ./support/pages {
   Node, Page, Pick, Play, Precision, Turn, Undeclared, count, frame_time, id_of, most_turns, side,
 }
 

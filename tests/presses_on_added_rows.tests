@@ -1,7 +1,7 @@
 // Elements are added out of view, and then come under a press.
 
 import stability { Animation, Element, Frame, Pace, Rect }
-import ./helpers { frame, press_at, record_wide, report_on, wide_button, wide_row }
+import ./support/helpers { frame, press_at, record_wide, report_on, wide_button, wide_row }
 
 // Each element is given at its place on the page, and put inside a pressable feed.
 fn feed(at: Int, scroll: Int, take elements: List<Element>, top: Int = 0) -> Frame {

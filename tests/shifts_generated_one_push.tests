@@ -2,10 +2,10 @@
 // find all of the push that the page's scrolling and animations couldn't have made, and nothing
 // else.
 
-import stability { Animation, Offset, Options, Point, Shift, audit }
-import ./helpers { frame, record, row, shifts_in }
-import ./pages {
-  Node, Page, Pick, Play, Precision, Shove, Turn, Undeclared, count, frame_time, most_turns, side,
+import stability { Animation, Offset, Options, Shift, audit }
+import ./support/helpers { frame, record, row, shifts_in }
+import ./support/pages {
+  Node, Page, Pick, Play, Precision, Shove, Turn, Undeclared, count, frame_time, most_turns,
 }
 
 type Axis = across | down

@@ -1,11 +1,11 @@
-// Audits generated recordings with generated waivers, and compares them with a plain model that
-// starts from the audit without any.
+// Audits generated recordings with generated waivers, and drafts from one or several of them. Both
+// are compared with a plain model that starts from the audit without any waivers.
 
 import random
 import stability {
   Options, Recording, Report, Shift, Waiver, WaiverUse, audit, draft_waivers, draft_waivers_for_all,
 }
-import ./arbitrary { Edit, Name, Small, recording_of }
+import ./support/edits { Edit, Name, Small, recording_of }
 
 // A frame ends after every few edits, so that most recordings have several findings.
 data Scenario {

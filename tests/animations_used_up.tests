@@ -1,7 +1,7 @@
 // An eased or steady animation excuses its distance, and no more, however that's spread or hidden.
 
 import stability { Animation, Element, Frame, Options, Pace, Point, audit }
-import ./helpers { card_jumps, frame, jumps_in, record_wide, shifts_in, slide, wide_row }
+import ./support/helpers { card_jumps, frame, jumps_in, record_wide, shifts_in, slide, wide_row }
 
 // The card goes down by a pixel in each of 60 frames, and is pushed as well in the tenth.
 fn creeping(push: Int) -> List<Frame> {

@@ -2,7 +2,7 @@
 // come, go or change size. The audit has to blame the changes that pushed something, and no others.
 
 import stability { Cause, Change, Element, Recording, Rect, Viewport, audit }
-import ./helpers { frame, record, row }
+import ./support/helpers { frame, record, row }
 
 const count = 7
 const screen = 400

@@ -4,7 +4,7 @@ import stability {
   DuplicateWaiver, Element, Input, Options, Recording, Rect, RefusedRecording, Viewport, Waiver,
   audit, draft_waivers, draft_waivers_for_all,
 }
-import ./helpers { frame, record_wide, waiver, wide_row }
+import ./support/helpers { frame, record_wide, waiver, wide_row }
 
 fn draft_all_with(recordings: [Recording], take waivers: List<Waiver>) -> List<Waiver> {
   draft_waivers_for_all(recordings, Options { waivers })

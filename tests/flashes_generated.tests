@@ -2,7 +2,7 @@
 // flashes with those of a plain model, which looks at one box's whole history at a time.
 
 import stability { Animation, Element, Flash, Frame, Options, Pace, Rect, audit }
-import ./helpers { frame, record }
+import ./support/helpers { frame, record }
 
 const count = 4
 const frame_count = 7

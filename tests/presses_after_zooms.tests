@@ -2,7 +2,7 @@
 // comes at 1250 ms, and so is aimed at what was there at 950 ms.
 
 import stability { Animation, Element, Rect }
-import ./helpers { frame, press_at, record_wide, report_on }
+import ./support/helpers { frame, press_at, record_wide, report_on }
 
 fn dialog(rect: Rect, ok: Rect) -> List<Element> {
   [
