@@ -26,7 +26,7 @@ test "rounding errors don't add up against an eased animation, or stretch it" {
   expect card_jumps([60, 59, 60, 59, 60, 59, 8], up, tolerance: 1) == [(60, -2)]
 }
 
-test "nor do they add up when one is undone during a free animation, or out of sight" {
+test "rounding errors don't add up when one is undone during a free animation, or out of sight" {
   shake = slide(10, 20, 0, :free)
   expect card_jumps([0, 1, 0, 51], [slide(0, 30, 50), shake], tolerance: 1) == []
 
@@ -36,7 +36,7 @@ test "nor do they add up when one is undone during a free animation, or out of s
   expect jumps_in(blinking, tolerance: 1) == []
 }
 
-test "nor when one is undone during a shorter animation" {
+test "rounding errors don't add up when one is undone during a shorter animation" {
   expect card_jumps([0, 1, 10, 61], [slide(0, 30, 50), slide(10, 20, 10)], tolerance: 1) == []
 }
 
@@ -149,7 +149,7 @@ fn jumps_in_pushed(placement: Placement, pace: Pace, scroll: Int, moved: Int) ->
   jumps_in(record(frames, [slide(0, 20, 100, pace)])).map(jump => jump.3)
 }
 
-test "an animated element that stays still, or may have stuck, isn't carried by that jump" {
+test "an animated element that stays still, or may have stuck, isn't carried by its parent's jump" {
   pace = each(Pace.free, Pace.eased)
   expect jumps_in_pushed(:in_flow, pace, scroll: 40, moved: 0) == []
   expect jumps_in_pushed(:sticky, pace, scroll: 40, moved: 5) == []

@@ -24,7 +24,7 @@ test "small moves beyond an animation's distance add up" {
   expect jumps_in(recording, tolerance).sum(((_, _, _, down)) => down) == beyond
 }
 
-test "they carry what's inside the element, though that moves as little" {
+test "small moves that add up carry what's inside the element, though that moves as little" {
   frames = creeping(push: 20).map(page => {
     top = page.elements[0].rect.y
     frame(page.at, [wide_row("wrap", top, 0), wide_row("card", top, 60, "wrap")])
@@ -34,7 +34,7 @@ test "they carry what's inside the element, though that moves as little" {
   expect jumps_in(recording, tolerance: 1).sum(((_, _, _, down)) => down) == 20
 }
 
-test "the count starts again after each such jump, and when the animations stop" {
+test "the count of small moves starts again after each jump, and when the animations stop" {
   expect card_jumps([0, 30, 29, 28, 27, 26], [slide(0, 50, 60)], tolerance: 1)
     == [(30, -2), (50, -2)]
   expect card_jumps([0, 6, 7, 13], [slide(0, 10, 5), slide(20, 30, 5)], tolerance: 1) == []
@@ -51,7 +51,7 @@ test "a steady animation that's interrupted, or waits, stays still" {
   expect card_jumps([0, 10, 10, each(10, 20)], [slide(0, 30, 30, :steady)], each(0, 1)) == []
 }
 
-test "a sum doesn't count a scroll of a pixel at a time that keeps the screen in place" {
+test "a scroll of a pixel at a time that keeps the screen in place doesn't add up to a jump" {
   frames = List.filled_by(9, at => Frame { ..beside_text(at, 0, 5 * at), scroll: Point { y: at } })
   expect jumps_in(record_wide(frames, [slide(0, 8, 40, :steady)]), tolerance: 1) == []
 }
@@ -82,7 +82,7 @@ test "a slide is used up while a scroll hides it, if a sibling went with the scr
   expect shifts_in(recording, Options { tolerance: 1 }).map(shift => shift.area) == [36000]
 }
 
-test "and while the browser scrolls to keep its siblings in place" {
+test "a slide is used up while the browser scrolls to keep its siblings in place" {
   scroll = each(-300, 300)
   frames = [(0, 0, 100), (50, scroll, 140), (100, scroll, 170)].map(((at, y, top)) => Frame {
     ..beside_text(at, 0, top),
@@ -241,7 +241,7 @@ test "a screen that does what's declared has no shift, however slow or long its 
   expect shifts_in(record_wide(frames, animations), Options { tolerance: 1 }) == []
 }
 
-test "nor has a steady one that's rounded either way in each frame, and one push is one jump" (
+test "a steady slide that's rounded either way is no shift, and one push on it is one jump" (
   distance: Distance,
   is_up: [Bool; 30],
   push: (When, Move),

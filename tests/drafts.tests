@@ -16,19 +16,19 @@ test "a draft gives each cause and flash just what it uses" {
   expect draft_waivers(spinning_twice()) == [waiver("spin-1", 0, 1), waiver("spin-2", 0, 1)]
 }
 
-test "it keeps the ids that it's given, whatever their limits, unless they'd use nothing" {
+test "a draft keeps the ids that it's given, whatever their limits, unless they'd use nothing" {
   expect draft_with(advert_and_note(), [waiver("slot", 0), waiver("gone", 50)])
     == [waiver("note", 20), waiver("slot", 90)]
   expect draft_with(spinning_twice(), [waiver("panel", 0)]) == [waiver("panel", 0, 2)]
 }
 
-test "it leaves responses aside, by the options that it's given" {
+test "a draft leaves responses aside, by the options that it's given" {
   expect draft_with(advert_after_key(), [waiver("slot", 90)]) == []
   expect draft_waivers(advert_after_key()) == []
   expect draft_waivers(advert_after_key(), Options { response_time: 99 }) == [waiver("ad-7f", 90)]
 }
 
-test "an element that it adds takes what a given waiver would have covered at another time" {
+test "an element that a draft adds takes what a given waiver would have covered at another time" {
   recording = record_wide([
     frame(0, [panel, wide_row("a", 0, 9, "panel")]),
     frame(10, [panel, wide_row("a", 5, 9, "panel")]),
@@ -38,7 +38,7 @@ test "an element that it adds takes what a given waiver would have covered at an
   expect draft_with(recording, [waiver("panel", 0)]) == [waiver("a", 25)]
 }
 
-test "it adds an element even inside another that it adds" {
+test "a draft adds an element even inside another that it adds" {
   recording = record_wide([
     frame(0, [panel]),
     frame(10, [wide_row("panel", 30, 400)]),
@@ -49,7 +49,7 @@ test "it adds an element even inside another that it adds" {
   expect draft_waivers(recording) == [waiver("Spin", 0, 1), waiver("panel", 30)]
 }
 
-test "it refuses what an audit refuses" {
+test "a draft refuses what an audit refuses" {
   expect draft_with(late_advert(), [waiver("slot", 90), waiver("slot", 10)]) fails DuplicateWaiver {
     element: "slot",
   }

@@ -25,7 +25,7 @@ test "an episode lasts for less than five seconds" {
   expect spans([1, 900, 1800, 2700, 3600, 4500, 5000, 5001]) == [(1, 5000), (5001, 5001)]
 }
 
-test "the caller may choose other times" {
+test "the caller may choose an episode's gap and limit" {
   expect spans([1, 2, 3], Options { episode_gap: 0 }) == [(1, 1), (2, 2), (3, 3)]
   expect spans([1, 2, 3], Options { episode_limit: 2 }) == [(1, 2), (3, 3)]
 }

@@ -33,7 +33,7 @@ test "an empty box counts as missing" {
     == ["a appeared 10-20"]
 }
 
-test "nothing is known about the time before the first frame or after the last" {
+test "no flash begins before the first frame or ends after the last" {
   expect flashes_in([frame(0, [row("a", 0, 9)]), frame(10, [row("b", 0, 9)])]) == []
 }
 
@@ -44,7 +44,7 @@ test "what flashes with an ancestor isn't listed again" {
     == ["a vanished 10-20"]
 }
 
-test "nor is it when a box between them has a flash of its own" {
+test "what flashes with an ancestor isn't listed again when a box between has its own flash" {
   stages = [0, 9].map(height => [row("a", 0, 50), row("b", 0, height, "a"), row("c", 0, 9, "b")])
   expect flashes_in([frame(0, []), frame(10, stages[0]), frame(20, stages[1]), frame(30, [])])
     == ["a appeared 10-30", "b appeared 20-30"]
@@ -105,7 +105,7 @@ test "a stuck header that blinks during a scroll has flashed" {
   expect flashes_in(frames) == ["header vanished 10-20"]
 }
 
-test "a sticky heading that only scrolls past hasn't" {
+test "a sticky heading that only scrolls past hasn't flashed" {
   heading = [Element { ..row("heading", 50, 9), placement: :sticky }]
   frames = [frame(0, []), frame(10, heading, scroll: 300), frame(20, [], scroll: 600)]
   expect flashes_in(frames) == []

@@ -20,7 +20,7 @@ test "what stays in place to within the tolerance hasn't jumped" {
   expect report_on(record(frames), press, tolerance: 1) == "stable"
 }
 
-test "nor has what stays in place in a list, as the page around that scrolls" {
+test "what stays in place in a list hasn't jumped, though the page around that scrolls" {
   list = Element { ..row("list", -10, 150), scroll: Point { y: 300 } }
   frames = [
     frame(0, [row("list", 0, 150), Element { ..button("a", 30), parent: "list" }]),
@@ -30,7 +30,7 @@ test "nor has what stays in place in a list, as the page around that scrolls" {
   expect report_on(record(frames), press, tolerance: 1) == "stable"
 }
 
-test "and that uses up none of an eased animation" {
+test "staying in place to within the tolerance uses up none of an eased animation" {
   frames = [(0, 20, 0), (1000, 21, 300), (1010, 70, 300)].map(
     ((at, top, scroll)) => frame(at, [row("a", top, 20)], scroll)
   )
@@ -154,7 +154,8 @@ test "a page that does what's declared is stable through any scroll that keeps i
   expect "{play.audit_anchored(scroller, Point { x: distance.0, y: distance.1 }, when)}" == "stable"
 }
 
-// It's too long for a push to pass for it. But any push could pass for sticking against it.
+// The scroll is too long for a push to pass for it. But any push could pass for sticking against
+// it, so no box is sticky.
 test "a long scroll that keeps a page in place changes nothing in its report" (
   nodes: [Node; count],
   late: Pick?,

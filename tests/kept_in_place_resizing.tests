@@ -21,7 +21,7 @@ fn loading(take before: List<Element>, take after: List<Element>, clips: Bool) -
   ]
 }
 
-test "a jump low on the screen is found, whether or not the feed clips" {
+test "a jump low in a feed that loads above is found, whether or not the feed clips" {
   (top, area, score) = each((750, 16000, "0.0037"), (600, 32000, "0.0075"))
   recording = record_wide(loading([buy(top)], [buy(top + 60)], each(true, false)))
   expect report_on(recording, press_at(1000, 100, top + 20)) == """
@@ -31,14 +31,14 @@ test "a jump low on the screen is found, whether or not the feed clips" {
     """
 }
 
-test "so is a popup that covers a button there" {
+test "a popup that covers a button low in a feed that loads above makes a press wrong" {
   popup = Element { ..wide_button("popup", 700, 100), placement: :fixed }
   recording = record_wide(loading([buy(750)], [buy(750), popup], each(true, false)))
   expect report_on(recording, press_at(1000, 100, 770))
     == "1000 ms: a press meant for buy hit popup (covered)"
 }
 
-test "a press there isn't taken to be meant for what's behind the feed" {
+test "a press low in a feed that loads above isn't taken to be meant for what's behind it" {
   var frames = loading([buy(750)], [buy(750)], each(true, false))
   for edit shown in frames {
     shown.elements.insert(0, Element { ..wide_button("backdrop", 0, 800), placement: :fixed })
@@ -47,7 +47,7 @@ test "a press there isn't taken to be meant for what's behind the feed" {
   expect report_on(record_wide(frames), press_at(1000, 100, each(770, 650))) == "stable"
 }
 
-test "a flash there is found" {
+test "a flash low in a feed that loads above is found" {
   var frames = loading([], [], each(true, false))
   spin = Element { id: "spin", rect: Rect(180, 600, 40, 40), parent: "feed" }
   frames.insert(1, Frame { ..frames[0], at: 800, elements: frames[0].elements + [spin] })
@@ -83,7 +83,7 @@ test "adverts that collapse above the screen are no shift" {
   expect report_on(record_wide(frames), press_at(1000, 100, 120)) == "stable"
 }
 
-test "and no press is meant for one" {
+test "no press is meant for an advert that collapses above the screen" {
   frames = [
     frame(0, [wide_button("buy", 100, 40), wide_button("ad", -300, 250)], scroll: 300),
     frame(900, [wide_button("buy", 100, 40), wide_button("ad", -50, 0)], scroll: 50),
@@ -92,7 +92,7 @@ test "and no press is meant for one" {
   expect report_on(record_wide(frames), press_at(1000, 100, each(120, 20))) == "stable"
 }
 
-test "even one that's sticky or animated, and isn't next to the screen" {
+test "no press is meant for a sticky or animated advert that collapses far above the screen" {
   placement = each(Placement.in_flow, Placement.sticky)
   (button, ad) = (wide_button("buy", 100, 40), wide_button("ad", -400, 250))
   frames = [
@@ -113,7 +113,7 @@ fn covered(take frames: List<Frame>) -> List<Frame> {
 
 const buy_is_covered = "1000 ms: a press meant for buy hit popup (covered)"
 
-test "the feed's rows may be in a wrapper that has no box" {
+test "a wrong press is found in a feed that loads above, if its rows' wrapper has no box" {
   var frames = loading([buy(750)], [buy(750)], clips: true)
   for edit shown in frames {
     for edit element in shown.elements[1..] { element.parent = "contents" }
@@ -124,7 +124,7 @@ test "the feed's rows may be in a wrapper that has no box" {
   expect report_on(record_wide(covered(frames)), press_at(1000, 100, 770)) == buy_is_covered
 }
 
-test "the feed may be animated, or start in view" {
+test "a wrong press is found in a feed that loads above, if that's animated or starts in view" {
   fade = Animation { element: "feed", start: 0, end: 900 }
   recording = record_wide(covered(loading([buy(750)], [buy(750)], clips: true)), [fade])
   expect report_on(recording, press_at(1000, 100, 770)) == buy_is_covered
@@ -134,14 +134,14 @@ test "the feed may be animated, or start in view" {
   expect report_on(record_wide(covered(lower)), press_at(1000, 100, 770)) == buy_is_covered
 }
 
-test "something may change above the feed too" {
+test "a feed that loads above is stable when something changes above the feed too" {
   var frames = loading([buy(750)], [buy(750)], each(true, false))
   frames[1].scroll.y += each(-200, 200)
   expect report_on(record_wide(frames), press_at(1000, 100, 770)) == "stable"
 }
 
 // `body` stays still, and passes for a wrapper.
-test "even if that leaves the feed's parent where it was" {
+test "a jump below a feed is found when changes above leave the feed's parent where it was" {
   var frames = loading([], [], clips: false)
   for edit shown in frames {
     shown.elements[0].parent = "body"
@@ -178,7 +178,7 @@ test "what goes from a box that zooms goes along with it, though the screen is k
     == "1000 ms: a press meant for close hit nothing (removed)"
 }
 
-test "a feed whose start is seen to jump still has" {
+test "a feed that loads above has jumped if its start was in view" {
   var frames = loading([], [], clips: false)
   frames[0].elements[0].rect = Rect(0, 50, 400, 850)
   expect report_on(record_wide(frames), press_at(1000, 100, 20)) == """

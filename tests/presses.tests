@@ -45,7 +45,7 @@ test "only the presses within the reaction time go wrong, in whatever order they
     == ["1000: cancel moved, hit buy", "1299: cancel moved, hit buy"]
 }
 
-test "a target can also be covered, removed or resized" {
+test "a press goes wrong if its target is covered, removed or resized" {
   target = button("a", 20)
   expect after_change([target], [target, button("ad", 0, 99)]) == ["1100: a covered, hit ad"]
   expect after_change([target], [target, row("veil", 0, 99)]) == ["1100: a covered, hit nothing"]
@@ -125,7 +125,7 @@ test "an animation doesn't excuse a push on an ancestor" {
   expect mistakes(record(frames, [animation]), [1100]) == ["1100: a moved, hit nothing"]
 }
 
-test "nor does it excuse one when a rounding error takes the element backward" {
+test "an animation doesn't excuse an ancestor's push when rounding takes its element backward" {
   frames = [
     frame(0, [row("card", 0, 150), Element { ..button("a", 15, 30), parent: "card" }]),
     frame(1000, [row("card", 40, 150), Element { ..button("a", 54, 30), parent: "card" }]),
@@ -136,7 +136,7 @@ test "nor does it excuse one when a rounding error takes the element backward" {
   expect report.wrong_presses.map(press => press.reason) == [:moved]
 }
 
-test "nor does the animation of a wrapper that's new" {
+test "the animation of a wrapper that's new doesn't excuse a push on an ancestor" {
   frames = [
     frame(0, [row("card", 0, 150), Element { ..button("a", 15, 30), parent: "card" }]),
     frame(1000, [

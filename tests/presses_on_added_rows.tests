@@ -30,7 +30,7 @@ test "a row that's added out of view may scroll under a press" {
   expect report_on(record_wide(scrolled([], [row])), press) == "stable"
 }
 
-test "or be brought there by an animation" {
+test "a row that's added out of view may be brought under a press by an animation" {
   frames = [
     feed(0, 0, []),
     feed(900, 0, [row]),
@@ -40,20 +40,20 @@ test "or be brought there by an animation" {
   expect report_on(record_wide(frames, [slide]), press) == "stable"
 }
 
-test "one that's added even partly in view is a surprise, and so is a label inside it" {
+test "a row that's added even partly in view is a surprise, and so is a label inside it" {
   label = wide_row("label", 830, 40, "row")
   added = [wide_button("row", 799, 100, "feed"), label].first_items(each(1, 2))
   expect report_on(record_wide(scrolled([], copy added)), press)
     == "1100 ms: a press meant for feed hit row (covered)"
 }
 
-test "but a button that's out of view inside a surprise is expected, where that lets it show" {
+test "a button that's added out of view inside a surprise is expected, where that lets it show" {
   section = Element { ..wide_row("section", 790, each(20, 200), "feed"), clips: each(false, true) }
   recording = record_wide(scrolled([], [section, wide_button("row", 820, 100, "section")]))
   expect report_on(recording, press) == "stable"
 }
 
-test "its later undeclared changes count like any other's" {
+test "the later undeclared changes of a row that's added out of view count like any other's" {
   frames = scrolled([], [row])
   recording = record_wide(frames + [feed(1050, 100, [wide_button("row", 880, 100, "feed")])])
   expect report_on(recording, press) == """
@@ -68,13 +68,13 @@ test "its later undeclared changes count like any other's" {
     == "meant for row hit ad (covered)"
 }
 
-test "so it can jump under a press on nothing" {
+test "a row that's added out of view can later jump under a press on nothing" {
   frames = [frame(0, []), frame(900, [wide_button("row", 820, 100)])]
   expect verdict_on(frames + [frame(1000, [wide_button("row", 720, 100)])])
     == "meant for nothing hit row (intruded)"
 }
 
-test "it never excuses a press that would have reached an element which jumped in view" {
+test "an added row never excuses a press that would have reached what jumped in view" {
   last = [wide_button("last", 700, 200, "feed")]
   frames = scrolled(last, [wide_button("last", 620, 200, "feed"), row])
   expect report_on(record_wide(frames), press) == """
@@ -86,7 +86,7 @@ test "it never excuses a press that would have reached an element which jumped i
     == "meant for last hit row (covered)"
 }
 
-test "or one that went in view, or stopped being pressable" {
+test "an added row never excuses a press on what went in view, or stopped being pressable" {
   expect verdict_on(scrolled([wide_button("last", 700, 200, "feed")], [row]))
     == "meant for last hit row (removed)"
 
@@ -95,25 +95,25 @@ test "or one that went in view, or stopped being pressable" {
   expect verdict_on(frames) == "meant for feed hit nothing (removed)"
 }
 
-test "nor a press that it passes up to an ancestor which jumped there" {
+test "an added label never excuses a press that it passes up to an ancestor which jumped there" {
   after = [wide_button("card", 780, 100, "feed"), wide_row("label", 820, 50, "card")]
   expect verdict_on(scrolled([wide_button("card", 600, 100, "feed")], after))
     == "meant for feed hit card (covered)"
 }
 
-test "a press on a row hasn't missed the feed that it's in, though that jumped" {
+test "a press on an added row hasn't missed the feed that it's in, though that jumped" {
   expect verdict_on([feed(0, 0, []), feed(900, 0, [row], top: 5), feed(1000, 100, [row], top: 5)])
     == "good"
 }
 
-test "it takes the place of what it pushed away or replaced out of view" {
+test "an added row takes the place of what it pushed away or replaced out of view" {
   spacer = Element { ..wide_row("spacer", 820, 900, "feed"), is_pressable: each(false, true) }
   pushed = Element { ..spacer, rect: Rect(0, 920, 400, 800) }
   expect report_on(record_wide(scrolled([spacer], [row, pushed])), press) == "stable"
   expect report_on(record_wide(scrolled([spacer], [row])), press) == "stable"
 }
 
-test "it's behind what's listed after it, even once that has gone" {
+test "an added row is behind what's listed after it, even once that has gone" {
   bar = Element { ..wide_button("bar", 740, 60, "feed"), placement: :fixed }
   frames = [feed(0, 0, [bar]), feed(900, 0, [row, bar]), feed(1000, 100, [row])]
   expect verdict_on(frames) == "meant for bar hit row (removed)"

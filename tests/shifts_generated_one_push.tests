@@ -149,7 +149,7 @@ test "a push is found in each box that it shows in, less what that box might hav
   }
 }
 
-test "nothing but the push is found, and only the pushed box is blamed for moving" (
+test "nothing but a page's one push is found, and only the pushed box is blamed for moving" (
   nodes: [Node; count],
   turns: [Turn; most_turns],
   plot: Plot,

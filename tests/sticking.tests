@@ -36,7 +36,7 @@ fn partly_stuck(end: Int) -> List<(List<(Text, Offset)>, Int)> {
     .map(shift => (shift.jumps.map(jump => (jump.element, jump.by)), shift.area))
 }
 
-test "it may undo what its parent left of the scroll, and jumps by any more" {
+test "a sticky box may undo what its parent left of the scroll, and jumps by any more" {
   expect partly_stuck(each(50, 70, 100)) == []
   expect partly_stuck(130) == [([("toc", Offset { y: 30 })], 7000)]
 }
@@ -49,7 +49,7 @@ test "a stuck box leaves nothing to undo, even if what's around it jumps" {
   expect shifts[0].jumps.first_where(jump => jump.element == "toc")?.by == Offset { y: 20 }
 }
 
-test "nor does a box in the flow that stays still through the scroll" {
+test "a box in the flow that stays still through a scroll leaves nothing to undo" {
   still = Element { ..side(0, 800), placement: :in_flow }
   shifts = shifts_in(beside_a_story([still, toc(0)], [still, toc(150)]))
   expect shifts.flat_map(shift => shift.jumps).map(jump => (jump.element, jump.by.y))
@@ -57,7 +57,7 @@ test "nor does a box in the flow that stays still through the scroll" {
 }
 
 // `side` undoes half of the scroll and `toc` the rest, as all three slide by 50 pixels.
-test "rounding errors that cancel leave as much to undo" {
+test "rounding errors that cancel leave a sticky box as much to undo" {
   placement = each(Placement.in_flow, Placement.sticky)
   recording = beside_a_story(
     [
@@ -77,7 +77,7 @@ test "rounding errors that cancel leave as much to undo" {
 }
 
 // `side` slides by 20 pixels, and then by 10 more as it undoes half of the scroll.
-test "so does an error that was taken out of an eased slide" {
+test "a rounding error that was taken out of an eased slide leaves a sticky box as much to undo" {
   frames = [(0, 0, 100, 0), (10, 21, 121, 0), (20, 21, 132, 20)].map(
     ((at, outer, inner, scroll)) => { frame(at, [side(outer, 700), toc(inner)], scroll) }
   )

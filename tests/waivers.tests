@@ -13,7 +13,7 @@ fn audit_with(recording: Recording, take waivers: List<Waiver>) -> Report {
   audit(recording, Options { waivers })
 }
 
-test "the text ends with each waiver in the order given, even if there are no frames" {
+test "a report's text ends with each waiver in the order given, even if there are no frames" {
   recording = record_wide([frame(0, []), frame(9, [])][..each(0..3)])
   expect "{audit_with(recording, [waiver("slot", 100, 1), waiver("gone", 50)])}" == """
     stable
@@ -32,12 +32,12 @@ test "a list that names an element twice is refused, even with nothing to audit"
   expect "{DuplicateWaiver { element: "slot" }}" == "the waivers name slot twice"
 }
 
-test "a list is read from JSON, where both limits are 0 by default" {
+test "a list of waivers is read from JSON, where both limits are 0 by default" {
   text = `[{"element": "a"}, {"element": "b", "distance": 5000000000, "flashes": 2}]`
   expect json.decode_strict<List<Waiver>>(text) == [waiver("a", 0), waiver("b", 5_000_000_000, 2)]
 }
 
-test "a list reads back from JSON" (waivers: List<Waiver>) {
+test "a list of waivers reads back from JSON" (waivers: List<Waiver>) {
   expect json.decode_strict<List<Waiver>>(json.encode(waivers)) == waivers
 }
 

@@ -187,7 +187,7 @@ test "a draft from several has the most that any one would use with no limit" (l
   expect draft_waivers_for_all(recordings, options) == modeled_draft(recordings, options)
 }
 
-test "it leaves none of them an episode or a flash, and one uses each limit in full" (
+test "a draft from several leaves none an episode or a flash, and one uses each limit in full" (
   loads: Loads,
 ) {
   (recordings, options) = (loads.recordings(), loads.first.options())
@@ -197,7 +197,7 @@ test "it leaves none of them an episode or a flash, and one uses each limit in f
   expect most_used(waivers, reports.flat_map(report => report.waivers)) == waivers
 }
 
-test "neither their order nor a repeat changes it" (loads: Loads, seed: u64) {
+test "neither the order of the recordings nor a repeat changes a draft" (loads: Loads, seed: u64) {
   (recordings, options) = (loads.recordings(), loads.first.options())
   var rng = random.new(seed)
   var mixed = recordings + [recordings[rng.below(recordings.size)]]
@@ -205,7 +205,9 @@ test "neither their order nor a repeat changes it" (loads: Loads, seed: u64) {
   expect draft_waivers_for_all(mixed, options) == draft_waivers_for_all(recordings, options)
 }
 
-test "from just one, it's that recording's own draft" (scenario: Scenario) {
+test "a draft from a list of just one recording is that recording's own draft" (
+  scenario: Scenario,
+) {
   (recording, options) = (scenario.recording(), scenario.options())
   expect draft_waivers_for_all([recording], options) == draft_waivers(recording, options)
 }

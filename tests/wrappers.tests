@@ -33,12 +33,12 @@ test "a windowed list is stable, whether or not it's scrolled by whole rows" {
   expect report_on(record_wide(frames), press_at(1000, 200, 450)) == "stable"
 }
 
-test "its wrapper may move a frame after the scroll" {
+test "a windowed list's wrapper may move a frame after the scroll" {
   frames = [window(0, 1000, 9), window(900, 1100, 9), window(916, 1100, 10)]
   expect report_on(record_wide(frames), press_at(1000, 200, 450)) == "stable"
 }
 
-test "rows that are pushed in it jump by just the push" {
+test "rows that are pushed in a windowed list jump by just the push" {
   (scroll, area) = each((1100, 120000), (1110, 124000))
   frames = [window(0, 1000, 9), window(900, scroll, 10, push: 30)]
   expect jumps_in(record_wide(frames))
@@ -54,7 +54,7 @@ test "a box with no children is no wrapper" {
   expect jumps_in(record_wide(frames)) == [(900, "rows", 0, 100)]
 }
 
-test "nor is one that takes its children along" {
+test "a box that takes its children along is no wrapper" {
   var lowered = window(900, 1000, 9)
   for edit element in lowered.elements[1..] { element.rect.y += 40 }
   expect "{audit(record_wide([window(0, 1000, 9), lowered]))}" == """
@@ -76,7 +76,7 @@ test "a scroll reaches the contents of a wrapper that has no box" {
   expect report_on(recording, press_at(1000, 200, 220)) == "stable"
 }
 
-test "but not those of a box that's fixed or sticky, or that another child stays with" {
+test "a box that's fixed or sticky, or that a child stays with, is no wrapper" {
   app = wide_row("app", 0, 400)
   still: List<Element> = each(
     [Element { ..app, placement: :fixed }],
@@ -178,20 +178,20 @@ test "one child that goes along makes the parent's jump count, if it's in view a
   expect jumps_in(record_wide(with_heading(wide_row("heading", 950, 20, "rows"), 1050))) == []
 }
 
-test "it does even if it failed to make its own steady slide" {
+test "a child that goes along makes the parent's jump count, though it missed its own slide" {
   slide = Animation { element: "heading", start: 0, end: 900, dy: 30, pace: :steady }
   expect jumps_in(record_wide(with_heading(wide_row("heading", 300, 20, "rows"), 1110), [slide]))[0]
     == (900, "rows", 0, 100)
 }
 
-test "any other that goes along is seen to jump, and the wrapper is to blame" {
+test "a sticky child that goes along with a wrapper is seen to jump, and the wrapper is to blame" {
   frames =
     with_heading(Element { ..wide_row("heading", 300, 20, "rows"), placement: :sticky }, 1000)
   expect jumps_in(record_wide(frames)) == [(900, "heading", 0, 100)]
   expect shifts_in(record_wide(frames))[0].causes.map(cause => cause.element) == ["rows"]
 }
 
-test "a parent that moves has to span the view in both frames" {
+test "a parent that moves is only a wrapper if it spans the view in both frames" {
   var frames = [window(0, 1000, 9), window(900, 1110, 10)]
   frames[each(0, 1)].elements[1].rect.height = 899
   expect jumps_in(record_wide(frames)) == [(900, "rows", 0, 100)]
@@ -214,7 +214,7 @@ test "a wrapper's jump along the other axis still counts" {
     == ["  cause: rows moved (5 px)"]
 }
 
-test "the rule allows for the tolerance" {
+test "the rule on wrappers allows for the tolerance" {
   var frames = under([wide_row("app", 0, 400)])
   frames[1].elements[0].rect.y += each(-1, 1)
   frames[1].elements[1].rect.y += each(-1, 1)
@@ -225,7 +225,7 @@ test "the rule allows for the tolerance" {
   expect jumps_in(record_wide(held), tolerance: 1) == [(900, "buy", 0, -100)]
 }
 
-test "a child that may have followed either doesn't decide, so a slow scroll is stable" {
+test "a child that fits both the scroll and its parent doesn't decide what's a wrapper" {
   app = Element { id: "app", rect: Rect(0, 0, 0, 0) }
   frames = [
     frame(0, [app, wide_row("a", 100, 40, "app"), wide_row("b", 200, 40, "app")]),
@@ -235,7 +235,7 @@ test "a child that may have followed either doesn't decide, so a slow scroll is 
   expect jumps_in(record_wide(frames), tolerance: 1) == []
 }
 
-test "nor does a row that's animated, whichever way" {
+test "a row that's animated, whichever way, doesn't decide what's a wrapper" {
   animation = Animation {
     element: "r12",
     start: 0,
@@ -263,7 +263,7 @@ test "a scroll reaches through wrappers inside each other" {
   expect report_on(recording, press_at(1000, 200, 220)) == "stable"
 }
 
-test "but not through an ancestor that's fixed or stuck" {
+test "a scroll doesn't reach a wrapper through an ancestor that's fixed or stuck" {
   bar = Element { ..wide_row("bar", 0, 400), placement: each(Placement.fixed, Placement.sticky) }
   expect jumps_in(record_wide(under([bar, wide_row("app", 0, 400, "bar")])))
     == [(900, "buy", 0, -100)]
