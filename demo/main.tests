@@ -189,6 +189,27 @@ test "a draft is saved to a file that's new, has no bytes or is a list" {
     == [Waiver { element: "ad-a", distance: 50 }]
 }
 
+test "a draft leaves a file of white space, and replaces a list that names an element twice" {
+  frames = [(0, Rect(0, 0, 400, 100)), (900, Rect(0, 300, 400, 200))].map(((at, rect)) => Frame {
+    at,
+    elements: [Element { id: "a", rect }],
+  })
+
+  var disk = FakeDisk.new()
+  disk.files["a.json"] =
+    json.encode(Recording { viewport: Viewport { width: 400, height: 800 }, frames }).into_bytes()
+
+  disk.files["known.json"] = copy "\n".bytes
+  expect run_logged(edit disk, ["a.json", "--draft", "known.json"])
+    == (1, "", ["error: known.json: isn't a list of waivers, so it wasn't replaced"])
+  expect disk.files["known.json"] == "\n".bytes
+
+  disk.files["known.json"] = copy `[{"element": "x"}, {"element": "x"}]`.bytes
+  expect run_logged(edit disk, ["a.json", "--draft", "known.json"]) == (0, "", [])
+  expect json.decode_strict<List<Waiver>>(disk.files["known.json"])
+    == [Waiver { element: "a", distance: 300 }]
+}
+
 // What a file may hold before a run.
 table Holding | is_list: Bool | contents: Str {
   nothing     | true          | ""

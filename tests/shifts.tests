@@ -1,7 +1,7 @@
 // What counts as a jump, and how a shift is measured.
 
 import stability { Element, Jump, Offset, Options, Point, Rect, Shift, Viewport, audit }
-import ./support/helpers { frame, record, record_wide, row, shifts_in, wide_row }
+import ./support/helpers { frame, jumps_in, record, record_wide, row, shifts_in, wide_row }
 
 fn shifts_between(
   take before: List<Element>,
@@ -23,6 +23,16 @@ test "a jump disturbs where the element was and where it is" {
       is_carried: false,
     },
   ]
+}
+
+test "a box that grows as it jumps would have kept its size, even at the screen's edge" {
+  recording =
+    record_wide([frame(0, [wide_row("a", 0, 100)]), frame(900, [wide_row("a", 300, 200)])])
+  expect jumps_in(recording) == [(900, "a", 0, 300)]
+  expect "{audit(recording)}" == """
+    900 ms: 1 shift disturbed 120000 px, score 0.1406
+      cause: a moved (300 px)
+    """
 }
 
 test "a parent and its child disturb their pixels once" {
