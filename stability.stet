@@ -21,7 +21,7 @@ import ./src/terms/reports {
   has_true_causes, miss_nothing,
 }
 import ./src/terms/surprises { follows_surprise }
-import ./src/terms/timing { are_sorted, are_split_by, unexpected_in }
+import ./src/terms/timing { are_ordered_and_split_by_input, are_split_by, unexpected_in }
 import ./src/terms/waiving { are_distinct, is_within_limits, name_twice, total_jumped, waiver_of }
 import ./src/waivers { elements_of, refuse_duplicates }
 
@@ -111,8 +111,13 @@ pub fn audit(recording: Recording, options: Options = Options {}) -> Report
   // No frame has two shifts. Each is a response if it comes just after an input, and is otherwise
   // either waived or in the episode that its time gives it.
   claim if succeeds {
-    are_sorted(unexpected_in(result), result.responses, recording.inputs, options.response_time)
-      and are_sorted(
+    are_ordered_and_split_by_input(
+      unexpected_in(result),
+      result.responses,
+      recording.inputs,
+      options.response_time,
+    )
+      and are_ordered_and_split_by_input(
         result.waived_shifts, result.responses, recording.inputs, options.response_time,
       )
       and are_split_by(result.episodes, options.episode_gap, options.episode_limit)

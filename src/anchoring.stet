@@ -8,7 +8,7 @@ import ./step { Step }
 import ./stretching { Stretch, find_stretches }
 import ./terms/disturbance { may_resize_unseen }
 import ./terms/keeping {
-  holds_something_still, leaves_a_child_behind, may_be_kept, may_stretch_unseen,
+  has_something_still, leaves_a_child_behind, may_be_kept, may_stretch_unseen,
 }
 import ./terms/motion { Motion }
 import ./timeline { Timeline }
@@ -47,7 +47,7 @@ pub fn find_anchoring(step: Step, timeline: Timeline, axis: Axis) -> Anchoring {
     invariant every container in anchored { leaves_a_child_behind(motion, container) }
 
     is_animated.push(
-      timeline.is_animating(step.after.element(index).id, step.period())
+      timeline.has_running_or_starting(step.after.element(index).id, step.period())
         or (parent is some(at) and is_animated[at])
     )
 
@@ -84,8 +84,8 @@ fn Anchoring.add_stretches(
     and every index, stretch in stretches { stretch.is_that_of(index, motion) }
   claim @is_sound(motion)
 
-  holders = find_still_holders(step, carrying, is_animated, axis, timeline.declared)
-  if stretches.any((index, _) => holders.has(index)) { @containers.add_all(holders) }
+  with_still = find_containers_with_still(step, carrying, is_animated, axis, timeline.declared)
+  if stretches.any((index, _) => with_still.has(index)) { @containers.add_all(with_still) }
 
   for index, stretch in stretches {
     invariant @is_sound(motion)
@@ -93,12 +93,12 @@ fn Anchoring.add_stretches(
     is_among_kept = @containers.has(step.after.parents[index])
       and stretch.starts_out_of_view
       and not may_move_itself(step, timeline, index, axis)
-    if holders.has(index) or is_among_kept {
+    if with_still.has(index) or is_among_kept {
       @stretched.add(index)
       if not carrying.has(index) { @containers.add(index) }
       if stretch.started_out_of_view
           and stretch.starts_out_of_view
-          and (holders.has(index) or stretch.keeps_its_end) {
+          and (with_still.has(index) or stretch.keeps_its_end) {
         @unseen.add(index)
       }
     } else if stretch.spans and stretch.keeps_its_end and not carrying.has(index) {
@@ -114,21 +114,19 @@ fn may_move_itself(step: Step, timeline: Timeline, index: Int, axis: Axis) -> Bo
     or timeline.reach(id, step.period(), axis) != Leeway {}
 }
 
-// Returns the containers that hold something in view which stayed still through the scrolling, by a
+// Returns the containers that have something in view which stayed still through the scrolling, by a
 // line of boxes in the flow that carried nothing along.
-fn find_still_holders(
+fn find_containers_with_still(
   step: Step,
   carrying: Set<Int?>,
   is_animated: [Bool],
   axis: Axis,
   declared: ProofOnly<List<Animation>>,
 ) -> Set<Int?> {
-  claim every container in result {
-    holds_something_still(step.motion(declared, axis), container)
-  }
+  claim every container in result { has_something_still(step.motion(declared, axis), container) }
 
   scrolling = find_scrolling(step, axis, declared)
-  var holders = Set<Int?>()
+  var with_still = Set<Int?>()
   for index, parent in reverse step.after.parents {
     if is_animated[index] or step.placement(index) != :in_flow or carrying.has(parent) { continue }
 
@@ -136,10 +134,10 @@ fn find_still_holders(
       and moved.abs() <= step.tolerance < scrolling[index].distance.abs()
       and not step.after.visible[index].is_empty()
       and step.wrapper(index, axis) is none
-    if is_still or holders.has(index) { holders.add(parent) }
+    if is_still or with_still.has(index) { with_still.add(parent) }
   }
 
-  holders
+  with_still
 }
 
 // Returns what each container's children show of a scroll. One that went with it shows that they
@@ -149,7 +147,7 @@ pub fn find_rides(step: Step, timeline: Timeline, axis: Axis) -> Map<Int?, Ride>
   for index, parent in step.after.parents {
     ride = ride_of(step, index, axis) else continue
     if rides.get(parent) == :went_along { continue }
-    if not timeline.is_animating(step.after.element(index).id, step.period()) {
+    if not timeline.has_running_or_starting(step.after.element(index).id, step.period()) {
       rides[parent] = ride
     }
   }

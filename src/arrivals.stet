@@ -71,11 +71,11 @@ pub fn Arrival.ids_up_to(self, id: Str) -> Set<Str> {
 }
 
 // When each element was last seen to jump, and to go.
-pub type Departures { jumps: Map<Text, Millis> = Map(), goings: Map<Text, Millis> = Map() }
+pub type SeenChanges { jumps: Map<Text, Millis> = Map(), goings: Map<Text, Millis> = Map() }
 
-pub fn Departures.new() -> Departures { Departures {} }
+pub fn SeenChanges.new() -> SeenChanges { SeenChanges {} }
 
-pub fn Departures.watch(edit self, step: Step, jumps: [Jump]) {
+pub fn SeenChanges.watch(edit self, step: Step, jumps: [Jump]) {
   now = step.after.frame.at
   for jump in jumps { @jumps[jump.element] = now }
 
@@ -91,10 +91,10 @@ pub fn Departures.watch(edit self, step: Step, jumps: [Jump]) {
   }
 }
 
-pub fn Departures.saw_jump(self, id: Str, since: Millis) -> Bool {
+pub fn SeenChanges.saw_jump(self, id: Str, since: Millis) -> Bool {
   @jumps.get(id) is some(at) and at > since
 }
 
-pub fn Departures.saw_go(self, id: Str, since: Millis) -> Bool {
+pub fn SeenChanges.saw_go(self, id: Str, since: Millis) -> Bool {
   @goings.get(id) is some(at) and at > since
 }

@@ -183,7 +183,7 @@ fn find_movers(step: Step, is_seen: [Bool], holders: [Int?], axis: Axis) -> List
   claim if shows_a_jump(step, is_seen, axis) { not result.is_empty() }
 
   var matters =
-    List.filled_by(is_seen.size, at => is_seen[at] and not step.travel(at, axis).is_unseen)
+    List.filled_by(is_seen.size, at => is_seen[at] and not step.travel(at, axis).is_let_off)
   var movers = List<Int>()
   for index in reverse 0..is_seen.size {
     invariant if shows_a_jump(step, is_seen, axis) and movers.is_empty() {

@@ -119,8 +119,8 @@ fn FlashFinder.note(
     if sights[index] == :unseen { continue }
 
     // Rounding or an ancestor's free animation may empty or fill a box, but not add or remove it.
-    is_animated =
-      timeline.is_animating(element.id, step.period()) or step.has_foreseen_size(element.id)
+    is_animated = timeline.has_running_or_starting(element.id, step.period())
+      or step.has_foreseen_size(element.id)
     @last_toggles[element.id] = Toggle { at, rect: element.rect, is_animated }
     if sights[index] != :seen { continue }
 

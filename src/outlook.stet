@@ -24,7 +24,7 @@ fn Outlook.new(take aim: Aim) -> Outlook {
 
 fn Outlook.is_pressed(self, part: Region) -> Bool { part.has(@press.point.x, @press.point.y) }
 
-fn Outlook.add(edit self, arrival: Arrival, scene: Scene, departures: Departures) {
+fn Outlook.add(edit self, arrival: Arrival, scene: Scene, changes: SeenChanges) {
   from arrival
   claim @press == old @press
 
@@ -32,9 +32,9 @@ fn Outlook.add(edit self, arrival: Arrival, scene: Scene, departures: Departures
   layer = Layer(aim, copy arrival.is_new)
   if layer.foreseen.find_last_where(part => @is_pressed(part)) is some(index)
       and layer.is_expected[index]
-      and not @hides(arrival, layer.aim.seen.element(index).id, scene, departures)
+      and not @hides(arrival, layer.aim.seen.element(index).id, scene, changes)
       and @passes_up_as_expected(layer, index)
-      and not @has_lost_its_target(layer, index, scene, departures) {
+      and not @has_lost_its_target(layer, index, scene, changes) {
     @front = @layers.size
   }
 
@@ -43,7 +43,7 @@ fn Outlook.add(edit self, arrival: Arrival, scene: Scene, departures: Departures
 
 // Says whether something that's expected under the press is in front of an element that arrived.
 // What has made way where nobody could see, as a list's spacer does, isn't.
-fn Outlook.hides(self, arrival: Arrival, id: Str, scene: Scene, departures: Departures) -> Bool {
+fn Outlook.hides(self, arrival: Arrival, id: Str, scene: Scene, changes: SeenChanges) -> Bool {
   behind = arrival.ids_up_to(id)
   for layer in @layers {
     for index, other in layer.aim.seen.frame.elements {
@@ -55,7 +55,7 @@ fn Outlook.hides(self, arrival: Arrival, id: Str, scene: Scene, departures: Depa
         true
       }
 
-      was_seen = departures.saw_jump(other.id, @since) or departures.saw_go(other.id, @since)
+      was_seen = changes.saw_jump(other.id, @since) or changes.saw_go(other.id, @since)
       if (was_seen or not has_made_way) and not behind.has(other.id) { return true }
     }
   }
@@ -93,12 +93,12 @@ fn Outlook.has_lost_its_target(
   layer: Layer,
   index: Int,
   scene: Scene,
-  departures: Departures,
+  changes: SeenChanges,
 ) -> Bool {
   front = @layers[@front]
   wrong = front.aim.mistake_on(scene) else return false
   face = face_of(wrong.intended else return false, wrong.point, front.aim.seen, front.foreseen)
-  departures.saw_jump(face, @since)
+  changes.saw_jump(face, @since)
     and (scene.find(face) is none or front.aim.has_jumped(face, scene))
     and not (wrong.reason == :covered and is_inside(layer.aim.seen, index, face))
 }

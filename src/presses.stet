@@ -7,7 +7,7 @@
 
 part outlook
 
-import ./arrivals { Arrival, Departures, find_arrival }
+import ./arrivals { Arrival, SeenChanges, find_arrival }
 import ./geometry { Point, Region }
 import ./lemmas/foresight { is_foreseen, is_up_to_date, same_target, stays_up_to_date }
 import ./recording { Frame, Input, Millis }
@@ -50,7 +50,7 @@ pub type PressChecker {
   aims: Deque<Aim>,
   // In order of time, as far back as the oldest aim.
   arrivals: List<Arrival> = [],
-  departures: Departures = Departures(),
+  seen_changes: SeenChanges = SeenChanges(),
   wrong_presses: List<WrongPress> = [],
   // The times of the frames that brought anything unforeseen.
   pub readonly surprises: ProofOnly<List<Millis>> = proof_only([]),
@@ -150,7 +150,7 @@ pub fn PressChecker.follow(edit self, step: Step, frame: Frame, timeline: Timeli
 
   for edit arrival in @arrivals { arrival.follow(step, timeline) }
   if find_arrival(step, frame) is some(arrival) { @arrivals.push(arrival) }
-  @departures.watch(step, jumps)
+  @seen_changes.watch(step, jumps)
 }
 
 // The last frame stays on the screen for any presses that are left.
@@ -184,7 +184,7 @@ fn PressChecker.mistake_of(self, aim: Aim, scene: Scene) -> WrongPress? {
     else return aim.mistake_on(scene)
 
   var outlook = Outlook(aim)
-  for arrival in @arrivals[first..] { outlook.add(arrival, scene, @departures) }
+  for arrival in @arrivals[first..] { outlook.add(arrival, scene, @seen_changes) }
   outlook.mistake_on(scene)
 }
 

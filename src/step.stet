@@ -78,7 +78,7 @@ spec fn are_sized(travels: [Travel], frames: Pair, viewport: Viewport, axis: Axi
 spec fn is_sized(travel: Travel, frames: Pair, viewport: Viewport, index: Int, axis: Axis) -> Bool {
   (travel.far_edge == :follows or may_resize_unseen(frames, viewport, index, axis))
     and if travel.far_edge is :grows(growth) {
-      travel.is_unseen and growth == frames.growth(index, axis)
+      travel.is_let_off and growth == frames.growth(index, axis)
     }
 }
 
@@ -142,7 +142,7 @@ pub spec fn Step.motion(self, animations: [Animation], axis: Axis) -> Motion {
 }
 
 pub spec fn Step.jump_along(self, index: Int, axis: Axis) -> Int {
-  if @travels_along(axis).get(index) is some(travel) { travel.seen_jump() } else { 0 }
+  if @travels_along(axis).get(index) is some(travel) { travel.counted_jump() } else { 0 }
 }
 
 pub spec fn Step.has_jumped(self, index: Int, axis: Axis) -> Bool { @jump_along(index, axis) != 0 }
@@ -152,7 +152,7 @@ pub spec fn Step.has_own_jump_along(self, index: Int, axis: Axis) -> Bool {
 }
 
 pub fn Step.jump(self, index: Int) -> Offset {
-  Offset { x: @across[index].seen_jump(), y: @down[index].seen_jump() }
+  Offset { x: @across[index].counted_jump(), y: @down[index].counted_jump() }
 }
 
 fn Step.expected_move(self, index: Int) -> Offset {
@@ -211,7 +211,7 @@ pub fn Step.carry_forward(self, earlier: Scene, edit boxes: [Region], timeline: 
       growth = Offset { x: @across[index].expected_growth(), y: @down[index].expected_growth() }
       boxes[at] = boxes[at].grown_by(growth)
     } else {
-      own_move = timeline.unseen_move(earlier.element(at).id, @period())
+      own_move = timeline.move_while_missing(earlier.element(at).id, @period())
       moves.push(@move_if_gone(earlier, at, new_indexes, moves).plus(own_move))
     }
 
@@ -230,14 +230,20 @@ pub spec fn Step.carries(self, earlier: Frame, was: [Region], now: [Region], siz
       if index_of(@before.frame, id) is not none and index_of(@after.frame, id) is some(index) {
         @across.get(index) is some(x)
           and @down.get(index) is some(y)
-          and is_carried(was[at].left, was[at].right, now[at].left, now[at].right, x)
-          and is_carried(was[at].top, was[at].bottom, now[at].top, now[at].bottom, y)
+          and has_expected_edges(was[at].left, was[at].right, now[at].left, now[at].right, x)
+          and has_expected_edges(was[at].top, was[at].bottom, now[at].top, now[at].bottom, y)
       }
     }
 }
 
-spec fn is_carried(start: Int, end: Int, new_start: Int, new_end: Int, travel: Travel) -> Bool {
-  move = travel.moved - if travel.is_unseen { 0 } else { travel.jump }
+spec fn has_expected_edges(
+  start: Int,
+  end: Int,
+  new_start: Int,
+  new_end: Int,
+  travel: Travel,
+) -> Bool {
+  move = travel.moved - if travel.is_let_off { 0 } else { travel.jump }
   unseen_growth = match travel.far_edge {
     :follows => 0
     :grows(growth) => growth
@@ -623,7 +629,7 @@ fn Step.measure(
 
   growth = axis.of(now.width - was.width, now.height - was.height)
   wrapper = @wrapper(index, axis)
-  travel.is_unseen = wrapper is not none or @anchoring(axis).unseen.has(index)
+  travel.is_let_off = wrapper is not none or @anchoring(axis).unseen.has(index)
   if is_free or growth.abs() <= @tolerance {
     travel.foreseen_growth = growth
   } else if @anchoring(axis).stretched.has(index) {
@@ -738,14 +744,14 @@ fn Step.stride_of(
   least = smaller(travel.moved, travel.moved - parent.moved)
 
   // Where it isn't the animations that let a move pass, it's not measured against them.
-  is_let_off = least == 0
+  passes_anyway = least == 0
     or siblings == :lingered
     or (travel.own_jump == 0 and not own.is_near(scheduled.plus(eased), @tolerance))
 
   Stride {
     own,
     jump: travel.own_jump,
-    still: if not is_let_off { none } else if least.abs() <= @tolerance { least } else { 0 },
+    still: if not passes_anyway { none } else if least.abs() <= @tolerance { least } else { 0 },
     eased: Leeway { low: min(own.high - scheduled.high, 0), high: max(own.low - scheduled.low, 0) },
     // A sum never takes anything off a jump that the step has by itself.
     may_overshoot: least != 0

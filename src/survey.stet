@@ -14,7 +14,7 @@ import ./terms/reports {
   disturbs_just, has_nothing_explained, has_true_area, has_true_causes, miss_nothing,
 }
 import ./terms/surprises { follows_surprise, is_surprise }
-import ./terms/timing { are_by_time, are_sorted, is_just_after }
+import ./terms/timing { are_by_time, are_ordered_and_split_by_input, is_just_after }
 import ./timeline { Timeline }
 
 // Each list is in order of time.
@@ -52,7 +52,12 @@ pub fn Survey.new(
   }
 
   claim if succeeds {
-    are_sorted(result.unexpected_shifts(), result.responses, recording.inputs, response_time)
+    are_ordered_and_split_by_input(
+      result.unexpected_shifts(),
+      result.responses,
+      recording.inputs,
+      response_time,
+    )
   }
 
   claim if succeeds {
@@ -88,7 +93,7 @@ pub fn Survey.new(
         and has_true_causes(shift, recording)
     }
 
-    invariant are_sorted(others, responses, recording.inputs, response_time)
+    invariant are_ordered_and_split_by_input(others, responses, recording.inputs, response_time)
 
     spec earlier = unexpected.map(disturbance => disturbance.shift) + responses
     spec earlier_timeline = timeline

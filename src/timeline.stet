@@ -95,8 +95,9 @@ pub fn Timeline.new(animations: [Animation]) -> Timeline fails InvalidRecording 
 
 pub fn Timeline.is_empty(self) -> Bool { @runs.is_empty() }
 
-// An animation that starts just as the period ends counts too, though it has moved nothing yet.
-pub fn Timeline.is_animating(self, element: Str, period: Period) -> Bool {
+// Says whether an element has an animation that `is_running` in a period, or else one that starts
+// just as the period ends. That one has moved nothing yet, but may be why the element came or went.
+pub fn Timeline.has_running_or_starting(self, element: Str, period: Period) -> Bool {
   @runs.get(element) is some(runs)
     and runs.any(run => period.from < run.animation.end and run.animation.start <= period.to)
 }
@@ -289,7 +290,7 @@ fn Run.set_left(edit self, axis: Axis, left: Int) {
 // Returns how far an element's animations would have moved it, in a period when it can't be
 // measured. An eased one is only sure to have gone any further once it ends, and a free one never
 // is.
-pub fn Timeline.unseen_move(self, element: Str, period: Period) -> Offset {
+pub fn Timeline.move_while_missing(self, element: Str, period: Period) -> Offset {
   var move = Offset {}
   runs = @runs.get(element) else return move
   for run in runs {
@@ -308,7 +309,8 @@ pub fn Timeline.unseen_move(self, element: Str, period: Period) -> Offset {
   move
 }
 
-// An animation that takes no time belongs to the first frame that's at or after it.
+// Says whether an animation can have moved anything in a period. One that takes no time belongs to
+// the first frame that's at or after it.
 fn is_running(animation: Animation, period: Period) -> Bool {
   period.from < animation.end and (period.to > animation.start or period.to >= animation.end)
 }

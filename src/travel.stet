@@ -61,8 +61,9 @@ pub data Travel {
   own_jump: Int = 0,
   // How much it grew under a free animation, or within the tolerance.
   foreseen_growth: Int = 0,
-  // Whether its jump is of no account, unless it shows in a descendant that went along.
-  is_unseen: Bool = false,
+  // Whether its jump doesn't count, since it's a wrapper or only its start moved, out of view. A
+  // descendant that went along still shows that jump.
+  is_let_off: Bool = false,
   far_edge: FarEdge = :follows,
   // What's left of the scrolling for a sticky child to undo. Only the claims read this.
   sticking: Leeway = Leeway {},
@@ -74,14 +75,14 @@ pub type FarEdge = follows | grows(Int) | stays
 
 pub fn Travel.explained(self) -> Int { @moved - @jump }
 
-pub fn Travel.seen_jump(self) -> Int {
-  if @is_unseen { 0 } else { @jump }
+pub fn Travel.counted_jump(self) -> Int {
+  if @is_let_off { 0 } else { @jump }
 }
 
-// Says whether any jump that it's seen to make is its parent's.
-pub fn Travel.is_carried(self) -> Bool { @is_unseen or @own_jump == 0 }
+// Says whether any jump that counts is its parent's.
+pub fn Travel.is_carried(self) -> Bool { @is_let_off or @own_jump == 0 }
 
-pub fn Travel.expected_move(self) -> Int { @moved - @seen_jump() }
+pub fn Travel.expected_move(self) -> Int { @moved - @counted_jump() }
 
 pub fn Travel.unseen_growth(self) -> Int {
   match @far_edge {

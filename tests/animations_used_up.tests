@@ -56,7 +56,7 @@ test "a scroll of a pixel at a time that keeps the screen in place doesn't add u
   expect jumps_in(record_wide(frames, [slide(0, 8, 40, :steady)]), tolerance: 1) == []
 }
 
-test "a rounding error that a push took with it isn't held against the rest of a slide" {
+test "a rounding error that a push took with it isn't inside against the rest of a slide" {
   expect card_jumps([50, 51, 45, 76], [slide(0, 30, 30)], tolerance: 1) == [(20, -6)]
 }
 
@@ -101,22 +101,22 @@ type Tolerance = Int where 0 <= it <= 2
 type Scroll = by(Sway) | hiding(Tolerance) | in_place(is_backward: Bool)
 
 // What the card and the text are in: the page, a list that scrolls, or a body in a page that does.
-type Holder = page | list | body
+type Container = page | list | body
 
-fn held(take page: Frame, holder: Holder) -> Frame {
-  outer = match holder {
+fn inside(take page: Frame, container: Container) -> Frame {
+  outer = match container {
     :page => return page
-    :list => Element { ..wide_row("holder", 0, 0), scroll: page.scroll }
-    :body => wide_row("holder", -page.scroll.y, 0)
+    :list => Element { ..wide_row("container", 0, 0), scroll: page.scroll }
+    :body => wide_row("container", -page.scroll.y, 0)
   }
 
   elements = [outer] + page.elements.map(element => Element { ..element, parent: outer.id })
-  Frame { at: page.at, elements, scroll: if holder == :list { Point {} } else { page.scroll } }
+  Frame { at: page.at, elements, scroll: if container == :list { Point {} } else { page.scroll } }
 }
 
 test "a push after a whole slide is found, whatever scrolled during the slide" (
   steps: [(Pixels, Scroll); 6],
-  holder: Holder,
+  container: Container,
   tolerance: Tolerance,
   is_upward: Bool,
 ) {
@@ -144,7 +144,7 @@ test "a push after a whole slide is found, whatever scrolled during the slide" (
   last = beside_text(7, scrolled, top + direction * 30)
   frames.push(Frame { ..last, scroll: frames[6].scroll })
   whole = slide(0, 7, direction * steps.sum(((gain, _)) => gain))
-  recording = record_wide(frames.map(page => held(page, holder)), [whole])
+  recording = record_wide(frames.map(page => inside(page, container)), [whole])
   expect jumps_in(recording, tolerance) == [(7, "card", 0, direction * 30)]
 }
 

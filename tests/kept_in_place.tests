@@ -105,17 +105,17 @@ type Scroller = page | list | body
 
 // Puts a frame's boxes beside a mark, and scrolls by a distance that moves none of them.
 fn anchored(frame: Frame, scroller: Scroller, distance: Point) -> Frame {
-  holder = match scroller {
+  container = match scroller {
     :page => Element { id: "nothing", rect: Rect(0, 0, 0, 0), placement: :fixed }
     :list => Element { id: "list", rect: Rect(0, 0, 0, 0), scroll: distance }
     :body => Element { id: "body", rect: Rect(-distance.x, -distance.y, 0, 0) }
   }
 
-  parent: Text? = if scroller == :page { none } else { holder.id }
+  parent: Text? = if scroller == :page { none } else { container.id }
   mark = Element { id: "mark", rect: Rect(0, 0, 1, 1), parent }
   boxes = frame.elements.map(element => Element { ..element, parent: element.parent else parent })
   scroll = if scroller == :list { Point {} } else { distance }
-  Frame { at: frame.at, elements: [holder, mark] + boxes, scroll }
+  Frame { at: frame.at, elements: [container, mark] + boxes, scroll }
 }
 
 // The scroll comes in the step to a frame, and there's a press on each square after the last.

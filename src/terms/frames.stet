@@ -34,7 +34,7 @@ pub spec fn Pair.growth(self, index: Int, axis: Axis) -> Int? {
   if axis == :across { now.width - was.width } else { now.height - was.height }
 }
 
-// An element's nearest ancestor that's in both frames.
+// An element's holder is its nearest ancestor that's in both frames.
 pub spec fn Pair.holder(self, index: Int) -> Int? {
   claim if result is some(holder) { 0 <= holder < index }
   decreases index

@@ -87,9 +87,9 @@ pub spec fn leaves_the_rest(
 // A wrapper's jump is never seen, and any other is unless it may be a change of size out of view.
 pub spec fn is_let_off_fairly(travel: Travel, motion: Motion, index: Int) -> Bool {
   if is_wrapper(motion, index) {
-    travel.is_unseen
+    travel.is_let_off
   } else {
-    not travel.is_unseen or may_stretch_unseen(motion, index)
+    not travel.is_let_off or may_stretch_unseen(motion, index)
   }
 }
 

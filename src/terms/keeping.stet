@@ -16,7 +16,7 @@ pub spec fn may_be_kept(motion: Motion, container: Int?) -> Bool {
   decreases (container else -1) + 1
 
   leaves_a_child_behind(motion, container)
-    or holds_something_still(motion, container)
+    or has_something_still(motion, container)
     or (container is some(index)
       and index >= 0
       and is_reshaped(motion, index)
@@ -39,13 +39,13 @@ pub spec fn is_left_behind(motion: Motion, index: Int) -> Bool {
 }
 
 // Says whether a descendant stays still through the scrolling, by a line of boxes in the flow.
-pub spec fn holds_something_still(motion: Motion, container: Int?) -> Bool {
+pub spec fn has_something_still(motion: Motion, container: Int?) -> Bool {
   decreases motion.frames.after.elements.size - (container else -1)
 
   any index in max((container else -1) + 1, 0)..motion.frames.after.elements.size {
     motion.parent(index) == container
       and motion.placement(index) == :in_flow
-      and (sits_out_scroll(motion, index) or holds_something_still(motion, index))
+      and (sits_out_scroll(motion, index) or has_something_still(motion, index))
   }
 }
 
@@ -61,13 +61,13 @@ pub spec fn is_reshaped(motion: Motion, index: Int) -> Bool {
 }
 
 // Says whether a box's move may only be a change of size before the start of the view. It has to
-// hold something still, or keep its end still among contents that were kept in place.
+// have something still inside, or keep its end still among contents that were kept in place.
 pub spec fn may_stretch_unseen(motion: Motion, index: Int) -> Bool {
   old_index = motion.frames.old_index(index) else return false
   end_moved = (motion.moved(index) else 0) + (motion.frames.growth(index, motion.axis) else 0)
   is_reshaped(motion, index)
     and starts_out_of_view(motion.frames.before, motion.viewport, old_index, motion.axis)
     and starts_out_of_view(motion.frames.after, motion.viewport, index, motion.axis)
-    and (holds_something_still(motion, index)
+    and (has_something_still(motion, index)
       or (end_moved.abs() <= motion.tolerance and may_be_kept(motion, motion.parent(index))))
 }

@@ -9,7 +9,8 @@ pub spec fn unexpected_in(report: Report) -> [Shift] {
   report.episodes.flat_map(episode => episode.shifts)
 }
 
-pub spec fn are_sorted(
+// Says whether both lists are in order of time, and just the responses come just after an input.
+pub spec fn are_ordered_and_split_by_input(
   unexpected: [Shift],
   responses: [Shift],
   inputs: [Input],

@@ -91,7 +91,7 @@ pub fn Page.parent(self, index: Int) -> Int? {
 pub fn Page.is_fixed(self, index: Int) -> Bool { @nodes[index].placement == :fixed }
 
 // The node that carries and clips this one.
-fn Page.holder(self, index: Int) -> Int? {
+fn Page.clipping_parent(self, index: Int) -> Int? {
   if @is_fixed(index) { none } else { @parent(index) }
 }
 
@@ -190,7 +190,7 @@ pub fn Page.is_visible_at(self, index: Int, point: Point) -> Bool {
     is_inside =
       0 <= point.x - corner.x < @shapes[at].width and 0 <= point.y - corner.y < @shapes[at].height
     if not is_inside and (at == index or @nodes[at].clips) { return false }
-    at = @holder(at) else return @shows(index)
+    at = @clipping_parent(at) else return @shows(index)
   }
 }
 
