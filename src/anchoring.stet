@@ -163,13 +163,11 @@ fn ride_of(step: Step, index: Int, axis: Axis) -> Ride? {
   if step.after.visible[index].is_empty() or step.placement(index) != :in_flow { return none }
   if step.wrapper(index, axis) is not none { return none }
 
-  was = step.before.element(try step.old_indexes[index]).rect.region().along(axis)
-  now = step.after.element(index).rect.region().along(axis)
+  moved = try step.moved(index, axis)
   due = try due_of(step, index, axis)
-  moved = now.start - was.start
 
   // One that changed size may be what the scroll makes up for.
-  is_same_size = (now.size() - was.size()).abs() <= step.tolerance
+  is_same_size = (try step.growth(index, axis)).abs() <= step.tolerance
   if due.abs() <= step.tolerance {
     if due == 0 { return none }
 

@@ -143,7 +143,7 @@ fn find_groups(step: Step, is_seen: [Bool], holders: [Int?], axis: Axis) -> List
   claim if shows_a_jump(step, is_seen, axis) { not result.is_empty() }
 
   var movers = find_movers(step, is_seen, holders, axis)
-  movers.sort_by_int(mover => step.after.element(mover).rect.region().along(axis).start)
+  movers.sort_by_int(mover => step.after.extent(mover, axis).start)
 
   var groups = Map<(Int?, Int), Group>()
   for at, mover in movers {

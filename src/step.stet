@@ -186,10 +186,8 @@ pub inline fn Step.wrapper_around(self, index: Int, axis: Axis) -> Wrapper? {
 // Says whether an element is in both frames, and has the size that was foreseen.
 pub fn Step.has_foreseen_size(self, id: Str) -> Bool {
   index = @after.find(id) else return false
-  was = @before.element(@old_indexes[index] else return false).rect
-  now = @after.element(index).rect
-  now.width - was.width == @across[index].foreseen_growth
-    and now.height - was.height == @down[index].foreseen_growth
+  @growth(index, :across) == @across[index].foreseen_growth
+    and @growth(index, :down) == @down[index].foreseen_growth
 }
 
 // Moves and resizes the boxes of an earlier scene's elements as this step would have, if only the
@@ -596,7 +594,7 @@ fn Step.measure(
   is_fixed = placement == :fixed
   is_free = outer.is_free or allowance.is_free
   animated = allowance.scheduled.plus(allowance.eased)
-  old_index = @old_indexes[index] else {
+  moved = @moved(index, axis) else {
     // A new element can't be measured, so it passes on what it was allowed.
     allowed = if is_fixed { Surroundings {} } else { outer }
     inside = Surroundings {
@@ -611,8 +609,6 @@ fn Step.measure(
   }
 
   var around = outer.for_placement(placement)
-  (was, now) = (@before.element(old_index).rect, @after.element(index).rect)
-  moved = axis.of(now.x - was.x, now.y - was.y)
   if is_fixed and not @goes_with_parent(around, moved, animated) { around = Surroundings {} }
 
   // Among neighbors that were kept in place, what left its parent is measured against the screen.
@@ -627,7 +623,7 @@ fn Step.measure(
     judge(moved, around.parent, leeway, @tolerance)
   }
 
-  growth = axis.of(now.width - was.width, now.height - was.height)
+  growth = @growth(index, axis) else panic("what has moved is in both frames")
   wrapper = @wrapper(index, axis)
   travel.is_let_off = wrapper is not none or @anchoring(axis).unseen.has(index)
   if is_free or growth.abs() <= @tolerance {
@@ -785,6 +781,12 @@ fn Step.fits_in(self, around: Surroundings, moved: Int, animated: Leeway) -> Boo
 pub fn Step.moved(self, index: Int, axis: Axis) -> Int? {
   (was, now) = (@before.element(try @old_indexes[index]).rect, @after.element(index).rect)
   axis.of(now.x - was.x, now.y - was.y)
+}
+
+// Returns how much larger an element got, if it's in both frames.
+pub fn Step.growth(self, index: Int, axis: Axis) -> Int? {
+  (was, now) = (@before.element(try @old_indexes[index]).rect, @after.element(index).rect)
+  axis.of(now.width - was.width, now.height - was.height)
 }
 
 // Returns how far a container's own scrolling moved its contents. A new one hasn't scrolled.

@@ -68,8 +68,8 @@ pub fn find_stretches(
 }
 
 fn is_moved_and_resized(step: Step, index: Int, axis: Axis) -> Bool {
-  was = step.before.extent(step.old_indexes[index] else return false, axis)
-  now = step.after.extent(index, axis)
-  (now.size() - was.size()).abs() > step.tolerance
-    and (now.start - was.start).abs() > step.tolerance
+  step.growth(index, axis) is some(growth)
+    and growth.abs() > step.tolerance
+    and step.moved(index, axis) is some(moved)
+    and moved.abs() > step.tolerance
 }

@@ -6,8 +6,7 @@ import ./scrolling { Scrolling, are_drifts, find_scrolling }
 import ./step { Step }
 import ./terms/motion { Motion }
 import ./terms/wrapping {
-  drift_of, follows_box, follows_scrolling, is_unfollowed, is_wrapper, move_in_box,
-  spans_both_views,
+  drift_of, follows_box, follows_scrolling, is_unfollowed, is_wrapper, spans_both_views,
 }
 import ./timeline { Timeline }
 import ./travel { Leeway }

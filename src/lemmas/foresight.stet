@@ -5,7 +5,6 @@ import ../recording { Frame, Recording }
 import ../step { Step }
 import ../terms/explanation { Reading }
 import ../terms/frames { index_of, parent_of }
-import ../terms/judgment { are_judged }
 import ../terms/surprises { are_alike, is_as_declared, is_element_as_declared }
 import ../terms/views { Pixel, View, pressable_around, view_of }
 import ../timeline { Timeline }

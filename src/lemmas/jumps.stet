@@ -85,7 +85,8 @@ pub proof fn step_is_read_right(
   }
 }
 
-// Adding a step's shift to those before it keeps rules 1 and 2.
+// Once a step's shift is added to those before it, still no explained move is a shift, and no
+// unexplained jump is missed.
 pub proof fn shift_is_told(
   step: Step,
   found: Shift?,

@@ -6,7 +6,7 @@ import ../recording { Animation, Recording }
 import ./animations { Range, Remainder, distance_of, up_to }
 import ./frames { Pair, index_of }
 import ./motion { Motion, Slack }
-import ./wrapping { drift_in, is_unwrapped }
+import ./wrapping { drift_in }
 
 // The step to the frame whose index is `at`, along one axis.
 pub spec data Reading { recording: Recording, tolerance: Int, at: Int, axis: Axis }
