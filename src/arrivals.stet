@@ -1,6 +1,7 @@
 // Keeps track of the elements that were added out of view, while presses are under way. Nobody saw
 // them come, so a press expects them though they weren't in the frame that it was aimed at.
 
+import ./carrying { carry_forward, expected_boxes }
 import ./geometry { Region, Viewport }
 import ./recording { Frame, Millis }
 import ./scene { Scene }
@@ -59,7 +60,7 @@ fn scene_of(part: Frame, viewport: Viewport) -> Scene {
 }
 
 pub fn Arrival.follow(edit self, step: Step, timeline: Timeline) {
-  step.carry_forward(scene_of(@part, @viewport), edit @boxes, timeline)
+  carry_forward(step, scene_of(@part, @viewport), edit @boxes, timeline)
 }
 
 // Returns one of these, and all that was behind it.
@@ -86,7 +87,7 @@ pub fn SeenChanges.watch(edit self, step: Step, jumps: [Jump]) {
   if not has_gone.has(true) { return }
 
   // What's dropped as it scrolls out of view isn't seen to go.
-  for at, part in step.before.visible_if_at(step.expected_boxes()) {
+  for at, part in step.before.visible_if_at(expected_boxes(step)) {
     if has_gone[at] and not part.is_empty() { @goings[step.before.element(at).id] = now }
   }
 }

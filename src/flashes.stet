@@ -1,5 +1,6 @@
 // Finds the elements that came and went, or went and came back, in a moment.
 
+import ./carrying { expected_boxes }
 import ./geometry { Rect }
 import ./recording { Millis }
 import ./scene { Scene }
@@ -49,7 +50,7 @@ type Sight = seen | seen_if_stuck | unseen
 
 // What's dropped as it scrolls out of view doesn't vanish before anyone's eyes.
 fn sights_of_going(step: Step) -> List<Sight> {
-  expected = step.before.visible_if_at(step.expected_boxes())
+  expected = step.before.visible_if_at(expected_boxes(step))
   var sights = List<Sight>(), may_have_stuck = List<Bool>()
   for index, parent in step.before.parents {
     is_sticky = step.before.element(index).placement == :sticky

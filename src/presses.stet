@@ -8,6 +8,7 @@
 part outlook
 
 import ./arrivals { Arrival, SeenChanges, find_arrival }
+import ./carrying { carry_forward }
 import ./geometry { Point, Region }
 import ./lemmas/foresight { is_foreseen, is_up_to_date, same_target, stays_up_to_date }
 import ./recording { Frame, Input, Millis }
@@ -195,7 +196,7 @@ fn is_during(arrival: Arrival, press: Press, reaction_time: Millis) -> Bool {
 fn Aim.follow(edit self, step: Step, timeline: Timeline) {
   claim @has_followed(old self, step)
 
-  step.carry_forward(@seen, edit @boxes, timeline)
+  carry_forward(step, @seen, edit @boxes, timeline)
   proof stays_up_to_date(step, (old self).view(), @boxes)
 }
 

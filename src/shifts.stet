@@ -1,6 +1,7 @@
 // Finds the jumps that could be seen in one step, and measures them.
 
 import ./area { covered_area, covers, pixels_in }
+import ./carrying { comparison_of, expected_boxes, is_met_by }
 import ./causes { Cause, shows_a_jump, trace_causes }
 import ./geometry { Offset, Rect, Region, Viewport }
 import ./recording { Millis }
@@ -51,16 +52,16 @@ pub fn find_disturbance(step: Step) -> Disturbance? {
   is_calm = every index in 0..step.after.size() { step.jump(index) == Offset {} }
   if is_calm { return none }
 
-  boxes = step.expected_boxes()
+  boxes = expected_boxes(step)
   Sightings { jumps, regions, is_seen } = sight_jumps(step, boxes)
   if jumps.is_empty() { return none }
 
   area = covered_area(regions, step.after.viewport)
-  proof same_area(regions, step.compared_with(boxes))
+  proof same_area(regions, comparison_of(step, boxes))
   score = score_of(jumps, area, step.after.viewport)
   causes = trace_causes(step, is_seen)
   shift = Shift { at: step.after.frame.at, jumps, area, score, causes }
-  prove step.compared_with(boxes).gives(shift, regions)
+  prove comparison_of(step, boxes).gives(shift, regions)
   Disturbance { shift, regions }
 }
 
@@ -97,16 +98,16 @@ spec fn has_jump(step: Step, jump: Jump, index: Int) -> Bool {
 // The jumps that could be seen, the regions that they disturbed, and which elements made them.
 type Sightings { jumps: List<Jump>, regions: List<Region>, is_seen: List<Bool> }
 
-fn sight_jumps(step: Step, expected_boxes: [Region]) -> Sightings {
-  spec comparison = step.compared_with(expected_boxes)
-  proved require step.before.viewport == step.after.viewport and step.is_met_by(expected_boxes)
+fn sight_jumps(step: Step, boxes: [Region]) -> Sightings {
+  spec comparison = comparison_of(step, boxes)
+  proved require step.before.viewport == step.after.viewport and is_met_by(step, boxes)
   claim comparison.lists(result.jumps, step.after.size())
   claim comparison.is_covered_by(result.regions, step.after.size())
   claim result.jumps.is_empty()
     or shows_a_jump(step, result.is_seen, :across)
     or shows_a_jump(step, result.is_seen, :down)
 
-  expected = step.before.visible_if_at(expected_boxes)
+  expected = step.before.visible_if_at(boxes)
   var jumps = List<Jump>(), regions = List<Region>()
   var is_seen = List.filled(step.after.size(), false)
   for index, element in step.after.frame.elements {

@@ -2,12 +2,12 @@
 // was expected and the part that wasn't.
 
 import ./anchoring { Anchoring, Ride, find_anchoring, find_rides }
-import ./geometry { Axis, Length, Offset, Point, Region, Viewport }
+import ./geometry { Axis, Length, Offset, Point, Viewport }
 import ./recording { Animation, Frame, Placement }
 import ./scene { Scene }
 import ./tally { Stride, is_fair }
 import ./terms/animations { Range, up_to }
-import ./terms/disturbance { Comparison, may_resize_unseen }
+import ./terms/disturbance { may_resize_unseen }
 import ./terms/frames { Pair, index_of }
 import ./terms/judgment { are_judged, carrier_of, is_judged, is_spent, slack_of, sticking_of }
 import ./terms/keeping { may_be_anchored }
@@ -155,11 +155,7 @@ pub fn Step.jump(self, index: Int) -> Offset {
   Offset { x: @across[index].counted_jump(), y: @down[index].counted_jump() }
 }
 
-fn Step.expected_move(self, index: Int) -> Offset {
-  Offset { x: @across[index].expected_move(), y: @down[index].expected_move() }
-}
-
-fn Step.anchoring(self, axis: Axis) -> read Anchoring {
+pub fn Step.anchoring(self, axis: Axis) -> read Anchoring {
   if axis == :across { @anchoring_across } else { @anchoring_down }
 }
 
@@ -188,152 +184,6 @@ pub fn Step.has_foreseen_size(self, id: Str) -> Bool {
   index = @after.find(id) else return false
   @growth(index, :across) == @across[index].foreseen_growth
     and @growth(index, :down) == @down[index].foreseen_growth
-}
-
-// Moves and resizes the boxes of an earlier scene's elements as this step would have, if only the
-// scrolling and the declared animations had happened.
-pub fn Step.carry_forward(self, earlier: Scene, edit boxes: [Region], timeline: Timeline) {
-  claim @carries(earlier.frame, old boxes, boxes, earlier.size())
-
-  new_indexes = List.filled_by(
-    earlier.size(),
-    at => @new_indexes[try @before.find_near(earlier.element(at).id, at)],
-  )
-  var moves = List<Offset>()
-  for at, new_index in new_indexes {
-    invariant moves.size == at and @carries(earlier.frame, old boxes, boxes, at)
-    invariant every later in at..boxes.size { boxes[later] == (old boxes)[later] }
-
-    if new_index is some(index) {
-      moves.push(@expected_move(index))
-      growth = Offset { x: @across[index].expected_growth(), y: @down[index].expected_growth() }
-      boxes[at] = boxes[at].grown_by(growth)
-    } else {
-      own_move = timeline.move_while_missing(earlier.element(at).id, @period())
-      moves.push(@move_if_gone(earlier, at, new_indexes, moves).plus(own_move))
-    }
-
-    boxes[at] = boxes[at].moved_by(moves[at])
-  }
-}
-
-// Says whether the boxes of an earlier frame's first few elements got just what was foreseen of
-// their moves and growth, if they're in both of this step's frames.
-pub spec fn Step.carries(self, earlier: Frame, was: [Region], now: [Region], size: Int) -> Bool {
-  now.size == was.size
-    and size <= was.size
-    and size <= earlier.elements.size
-    and every at in 0..size {
-      id = earlier.elements[at].id
-      if index_of(@before.frame, id) is not none and index_of(@after.frame, id) is some(index) {
-        @across.get(index) is some(x)
-          and @down.get(index) is some(y)
-          and has_expected_edges(was[at].left, was[at].right, now[at].left, now[at].right, x)
-          and has_expected_edges(was[at].top, was[at].bottom, now[at].top, now[at].bottom, y)
-      }
-    }
-}
-
-spec fn has_expected_edges(
-  start: Int,
-  end: Int,
-  new_start: Int,
-  new_end: Int,
-  travel: Travel,
-) -> Bool {
-  move = travel.moved - if travel.is_let_off { 0 } else { travel.jump }
-  unseen_growth = match travel.far_edge {
-    :follows => 0
-    :grows(growth) => growth
-    :stays => -move
-  }
-
-  new_start == start + move
-    and new_end - new_start == end - start + travel.foreseen_growth + unseen_growth
-}
-
-// Returns the box of each element of `before`, after its expected move and its unseen growth.
-pub fn Step.expected_boxes(self) -> List<Region> {
-  claim @is_met_by(result)
-
-  var moves = List<Offset>(), boxes = List<Region>()
-  for at, new_index in @new_indexes {
-    invariant moves.size == at and boxes.size == at
-    invariant every done, box in boxes { @expects(done, box) }
-
-    var box = @before.element(at).rect.region()
-    if new_index is some(index) {
-      moves.push(@expected_move(index))
-      box = box.grown_by(Offset {
-        x: @across[index].unseen_growth(),
-        y: @down[index].unseen_growth(),
-      })
-    } else {
-      moves.push(@move_if_gone(@before, at, @new_indexes, moves))
-    }
-
-    boxes.push(box.moved_by(moves[at]))
-  }
-
-  prove every index, old_index in @old_indexes {
-    if old_index is some(at) { @new_indexes[at] == index }
-  }
-
-  boxes
-}
-
-// Says whether a box is the one that's expected of an element of `before`.
-spec fn Step.expects(self, at: Int, box: Region) -> Bool {
-  comparison = @compared_with([])
-  comparison.keeps_size(at, box.left, box.right, :across)
-    and comparison.keeps_size(at, box.top, box.bottom, :down)
-    and if @new_indexes.get(at) is some(some(index))
-        and @after.frame.elements.get(index) is some(now) {
-          now.rect.x - box.left == @jump_along(index, :across)
-            and now.rect.y - box.top == @jump_along(index, :down)
-        }
-}
-
-pub spec fn Step.compared_with(self, expected: [Region]) -> Comparison {
-  Comparison { frames: @frames(), viewport: @after.viewport, expected }
-}
-
-// Says whether each element's jump is how far it is from its box among these.
-pub spec fn Step.is_met_by(self, expected: [Region]) -> Bool {
-  comparison = @compared_with(expected)
-  comparison.keeps_sizes() and every index in 0..@after.frame.elements.size {
-    if @frames().old_index(index) is not none {
-      comparison.miss(index, :across) == @jump_along(index, :across)
-        and comparison.miss(index, :down) == @jump_along(index, :down)
-    }
-  }
-}
-
-// An element of an earlier scene that's gone would have stayed with what was around it. `moves` has
-// those of the elements before it.
-fn Step.move_if_gone(
-  self,
-  earlier: Scene,
-  at: Int,
-  new_indexes: [Int?],
-  moves: [Offset],
-) -> Offset {
-  if earlier.element(at).placement == :fixed { return Offset {} }
-
-  var container: Int? = none
-  if earlier.parents[at] is some(parent) {
-    container = new_indexes[parent] else return moves[parent]
-  }
-
-  Offset { x: @move_of_contents(container, :across), y: @move_of_contents(container, :down) }
-}
-
-fn Step.move_of_contents(self, container: Int?, axis: Axis) -> Int {
-  if @anchoring(axis).containers.has(container) { return 0 }
-
-  index = container else return @scrolled(none, axis)
-  carried = @wrapper(index, axis)?.around.distance else @travel(index, axis).explained()
-  carried + @scrolled(index, axis)
 }
 
 // How an element's children are expected to move along one axis.

@@ -1,5 +1,6 @@
-import ./geometry { Rect, Viewport }
-import ./recording { Element, Frame, Placement }
+import ./carrying { carry_forward }
+import ./geometry { Rect }
+import ./recording { Element }
 
 const screen = Viewport { width: 100, height: 100 }
 
@@ -77,6 +78,6 @@ test "an element that's gone would have scrolled with its parent, unless it was 
   var timeline = Timeline([])
   var boxes = before.elements.map(element => element.rect.region())
   step = Step(old_scene, new_scene, edit timeline, 0)
-  step.carry_forward(old_scene, edit boxes, timeline)
+  carry_forward(step, old_scene, edit boxes, timeline)
   expect boxes == [Rect(0, 10, 100, 80).region(), Rect(0, 60 + expected, 100, 10).region()]
 }

@@ -1,5 +1,6 @@
 // Shows that a step that went as declared leaves a press's target where it was foreseen.
 
+import ../carrying { are_carried_forward }
 import ../geometry { Axis, Region }
 import ../recording { Frame, Recording }
 import ../step { Step }
@@ -64,7 +65,7 @@ pub spec fn is_up_to_date(view: View, frame: Frame) -> Bool {
 }
 
 pub proof fn stays_up_to_date(step: Step, view: View, boxes: [Region]) {
-  require step.carries(view.frame, view.boxes, boxes, view.frame.elements.size)
+  require are_carried_forward(step, view.frame, view.boxes, boxes)
   claim if is_foreseen(step) and is_up_to_date(view, step.before.frame) {
     is_up_to_date(View { ..view, boxes }, step.after.frame)
   }
