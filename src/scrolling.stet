@@ -11,7 +11,10 @@ import ./travel { Leeway }
 pub data Scrolling {
   // How far that takes it.
   distance: Int = 0,
-  // What a sticky element may undo of that.
+  // What a sticky element may undo of that, going by the sticky ancestors' moves alone. It's a
+  // first estimate of `Surroundings.sticking`, which also allows for animations, rounding and boxes
+  // in the flow that stayed still. That one can't be used here, since it comes from judging the
+  // ancestors, and judging them takes the wrappers that are found from this.
   sticking: Leeway = Leeway {},
 }
 

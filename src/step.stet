@@ -3,10 +3,11 @@
 
 import ./anchoring { Anchoring, Ride, find_anchoring, find_rides }
 import ./geometry { Axis, Length, Offset, Point, Viewport }
+import ./moves { Move }
 import ./recording { Animation, Frame, Placement }
 import ./scene { Scene }
+import ./surroundings { Surroundings }
 import ./tally { Stride, is_fair }
-import ./terms/animations { Range, up_to }
 import ./terms/disturbance { may_resize_unseen }
 import ./terms/frames { Pair, index_of }
 import ./terms/judgment { are_judged, carrier_of, is_judged, is_spent, slack_of, sticking_of }
@@ -14,7 +15,7 @@ import ./terms/keeping { may_be_anchored }
 import ./terms/motion { Motion, Slack }
 import ./terms/wrapping { drift_in, is_unwrapped }
 import ./timeline { Allowance, Period, Timeline }
-import ./travel { Leeway, Travel, judge, smaller }
+import ./travel { FarEdge, Leeway, Travel, smaller }
 import ./wrappers { Wrapper, are_wrappers, find_wrappers }
 
 // An index is into `after`, unless it's called an old index.
@@ -186,75 +187,6 @@ pub fn Step.has_foreseen_size(self, id: Str) -> Bool {
     and @growth(index, :down) == @down[index].foreseen_growth
 }
 
-// How an element's children are expected to move along one axis.
-data Surroundings {
-  // The travel of their nearest ancestor that's in both frames.
-  parent: Travel = Travel {},
-  // How they may move inside that ancestor.
-  leeway: Leeway = Leeway {},
-  // Whether some of that comes from the animation of a new element between them.
-  is_animated: Bool = false,
-  // What would undo all the scrolling around them.
-  undoing: Leeway = Leeway {},
-  // The part of that which no ancestor has used, and a sticky child may add to its move.
-  sticking: Leeway = Leeway {},
-  // Whether a new element between them is sticky, so that any child may.
-  is_held: Bool = false,
-  // Whether a free animation of an ancestor lets them go anywhere.
-  is_free: Bool = false,
-}
-
-// Says whether these are the surroundings inside a container that moved this far, if that's known.
-spec fn Surroundings.is_inside(self, container: Int?, moved: Int?, motion: Motion) -> Bool {
-  scrolled = motion.scrolled(container)
-  @is_free == (container is some(index) and motion.is_free(index))
-    and up_to(-scrolled).is_within(@sticking.range())
-    and @sticking.range().is_within(@undoing.range())
-    and @undoing.range().is_within(motion.undoing(container))
-    and drift_in(motion, container).sticking.is_within(@undoing.range())
-    and (@parent.jump == 0 or @parent.jump.abs() > motion.tolerance)
-    and if moved is not none {
-      @parent.moved == moved
-        and not @is_animated
-        and not @is_held
-        and @leeway.range() == Range { low: scrolled, high: scrolled }
-    }
-}
-
-spec fn Surroundings.is_left_by(self, travel: Travel, moved: Int?) -> Bool {
-  travel.sticking == @sticking and if moved is not none { @parent.jump == travel.jump }
-}
-
-fn Surroundings.scrolled(self, distance: Int) -> Surroundings {
-  Surroundings {
-    ..self,
-    leeway: @leeway.plus(Leeway.exactly(distance)),
-    sticking: @sticking.plus(Leeway.up_to(-distance)),
-    undoing: @undoing.plus(Leeway.up_to(-distance)),
-  }
-}
-
-// Returns what's left to undo inside a child that went this much further than it was due to. It
-// may have stuck or stayed still. Or it may have been rounded, and then a descendant may be rounded
-// back.
-fn Surroundings.sticking_after(
-  self,
-  undone: Int,
-  placement: Placement,
-  tolerance: Length,
-) -> Leeway {
-  var left = @sticking
-  is_rounding = undone.abs() <= tolerance
-  if placement == :sticky or not is_rounding { _ = left.take_out(undone) }
-  if is_rounding { left.plus(Leeway.up_to(-undone)).limited_to(@undoing) } else { left }
-}
-
-fn Surroundings.for_placement(self, placement: Placement) -> Surroundings {
-  if placement != :sticky and not @is_held { return self }
-
-  Surroundings { ..self, leeway: @leeway.plus(@sticking) }
-}
-
 fn Step.travels(self, axis: Axis, edit timeline: Timeline) -> List<Travel> {
   spec motion = @motion(old timeline.declared, axis)
   proved require @has_wrappers_of(motion) and @anchoring(axis).is_sound(motion)
@@ -300,22 +232,29 @@ fn Step.travels(self, axis: Axis, edit timeline: Timeline) -> List<Travel> {
     }
 
     in_parent = if @after.parents[index] is some(parent) { insides[parent] } else { page }
-    around = @unwrapped(index, axis, in_parent, proof_only(timeline.declared))
+    surroundings = @unwrapped(index, axis, in_parent, proof_only(timeline.declared))
     allowance = timeline.allowance(element.id, period, axis)
     prove index_of(@after.frame, element.id) == index
     prove timeline.remainders(element.id, axis) == (old timeline).remainders(element.id, axis)
 
     // With no scrolling around them, what stayed still did so by chance.
-    is_scrolled = around.undoing != Leeway {}
-    is_anchored = is_scrolled and @anchoring(axis).containers.has(@after.parents[index])
+    is_scrolled = surroundings.undoing != Leeway {}
+    is_among_kept = is_scrolled and @anchoring(axis).containers.has(@after.parents[index])
     siblings = if is_scrolled and allowance.has_slide {
       rides.get(@after.parents[index])
     } else {
       none
     }
 
-    var measure =
-      @measure(index, axis, around, is_anchored, siblings, allowance, proof_only(timeline.declared))
+    var measure = @measure(
+      index,
+      axis,
+      surroundings,
+      is_among_kept,
+      siblings,
+      allowance,
+      proof_only(timeline.declared),
+    )
     spec measured = measure
     if allowance.has_slide {
       measure.add_jump(timeline.use_up(element.id, period, axis, measure.stride, @tolerance))
@@ -366,13 +305,7 @@ fn Step.unwrapped(
   }
 
   wrapper = @wrapper_around(index, axis) else return in_parent
-  scrolled = @scrolled(@after.parents[index], axis)
-  Surroundings {
-    parent: Travel { moved: wrapper.around.distance },
-    leeway: Leeway.exactly(scrolled),
-    undoing: in_parent.undoing,
-    sticking: wrapper.around.plus(scrolled).sticking,
-  }
+  in_parent.unwrapped(wrapper, @scrolled(@after.parents[index], axis))
 }
 
 data Measure {
@@ -402,29 +335,29 @@ fn Step.measure(
   self,
   index: Int,
   axis: Axis,
-  outer: Surroundings,
-  is_anchored: Bool,
+  surroundings: Surroundings,
+  is_among_kept: Bool,
   siblings: Ride?,
   allowance: Allowance,
   declared: ProofOnly<List<Animation>>,
 ) -> Measure {
   spec motion = @motion(declared, axis)
-  spec slack = Slack { eased: allowance.eased.range(), sticking: outer.sticking.range() }
+  spec slack = Slack { eased: allowance.eased.range(), sticking: surroundings.sticking.range() }
   proved require @has_wrappers_of(motion) and @anchoring(axis).is_sound(motion)
-  proved require outer.is_inside(motion.parent(index), motion.carried(index), motion)
-  proved require motion.carrier(index) is not none or outer.parent.jump == 0
-  proved require if is_anchored { may_be_anchored(motion, motion.parent(index)) }
+  proved require surroundings.is_inside(motion.parent(index), motion.carried(index), motion)
+  proved require motion.carrier(index) is not none or surroundings.parent.jump == 0
+  proved require if is_among_kept { may_be_anchored(motion, motion.parent(index)) }
   proved require allowance.is_free == motion.span().has_free(motion.own_animations(index))
   proved require allowance.has_slide == motion.slides(index)
   proved require allowance.is_free or allowance.scheduled.range() == motion.steady(index)
   claim every travel: Travel {
     if result.may_end_as(travel, @tolerance) {
-      is_judged(travel, outer.parent, motion, index, slack)
+      is_judged(travel, surroundings.parent, motion, index, slack)
         and (travel.jump == 0 or travel.jump.abs() > @tolerance)
         and if travel.own_jump != 0 {
           @frames().moves_by_itself(index, axis)
         } else {
-          travel.jump == 0 or outer.parent.jump != 0
+          travel.jump == 0 or surroundings.parent.jump != 0
         }
     }
   }
@@ -438,175 +371,34 @@ fn Step.measure(
 
   claim result.travel.moved == (motion.moved(index) else 0)
   claim if motion.moved(index) is none { result.stride is none }
-  claim if motion.moved(index) is none { result.inside.parent.jump == 0 or outer.parent.jump != 0 }
+  claim if motion.moved(index) is none {
+    result.inside.parent.jump == 0 or surroundings.parent.jump != 0
+  }
 
   placement = @placement(index)
-  is_fixed = placement == :fixed
-  is_free = outer.is_free or allowance.is_free
-  animated = allowance.scheduled.plus(allowance.eased)
-  moved = @moved(index, axis) else {
-    // A new element can't be measured, so it passes on what it was allowed.
-    allowed = if is_fixed { Surroundings {} } else { outer }
-    inside = Surroundings {
-      ..allowed,
-      leeway: allowed.leeway.plus(animated),
-      is_animated: allowed.is_animated or animated != Leeway {},
-      is_held: allowed.is_held or placement == :sticky,
-      is_free,
-    }
-
+  distance = @moved(index, axis) else {
+    inside = surroundings.inside_new(placement, allowance)
     return Measure { travel: Travel { sticking: inside.sticking }, inside }
   }
 
-  var around = outer.for_placement(placement)
-  if is_fixed and not @goes_with_parent(around, moved, animated) { around = Surroundings {} }
+  move = Move { distance, placement, allowance, surroundings, is_among_kept, tolerance: @tolerance }
+  reference = move.reference()
+  var travel = move.travel(reference)
+  travel.is_let_off = @wrapper(index, axis) is not none or @anchoring(axis).unseen.has(index)
+  (travel.foreseen_growth, travel.far_edge) = @expected_size(index, axis, move.is_free())
 
-  // Among neighbors that were kept in place, what left its parent is measured against the screen.
-  if is_anchored and not is_free and not @fits_in(around, moved, animated) {
-    around = Surroundings { undoing: around.undoing, sticking: around.sticking }
-  }
-
-  leeway = around.leeway.plus(animated)
-  var travel = if is_free {
-    Travel { moved }
-  } else {
-    judge(moved, around.parent, leeway, @tolerance)
-  }
-
-  growth = @growth(index, axis) else panic("what has moved is in both frames")
-  wrapper = @wrapper(index, axis)
-  travel.is_let_off = wrapper is not none or @anchoring(axis).unseen.has(index)
-  if is_free or growth.abs() <= @tolerance {
-    travel.foreseen_growth = growth
-  } else if @anchoring(axis).stretched.has(index) {
-    travel.far_edge = :stays
-  } else if wrapper?.spans == true {
-    travel.far_edge = :grows(growth)
-  }
-
-  // A sticky element may hold its place for a part of its parent's jump, and be carried the rest.
-  if placement == :sticky {
-    holding = leeway.plus(Leeway.up_to(-around.parent.jump))
-    if holding.excess(moved - around.parent.moved).abs() <= @tolerance { travel.own_jump = 0 }
-  }
-
-  if around.parent.jump != 0 and @is_carried_whole(travel, placement, around, animated, is_free) {
-    travel.jump = around.parent.jump
-  }
-
-  var stride: Stride? = none
-  if allowance.has_slide and not is_free {
-    own = @own_move(moved, placement, outer, is_anchored, siblings, animated)
-    stride = @stride_of(travel, outer.parent, own, siblings, allowance)
-  }
-
-  // What it has undone of the scrolling can't be undone again. That allows for an earlier rounding
-  // error, which may have been taken out of what a slide has left.
-  rounding = if allowance.has_slide {
-    Leeway { low: -@tolerance, high: @tolerance }
-  } else {
-    Leeway {}
-  }
-
-  due = outer.leeway.plus(animated).plus(rounding)
-  undone = due.excess(travel.explained() - outer.parent.explained())
-  sticking = around.sticking_after(if is_free { 0 } else { undone }, placement, @tolerance)
-  unscrolled = Surroundings { parent: travel, undoing: around.undoing, sticking, is_free }
-  inside = unscrolled.scrolled(@scrolled(index, axis))
+  inside = move.inside(reference, travel).scrolled(@scrolled(index, axis))
   travel.sticking = inside.sticking
-  Measure { travel, inside, stride }
+  Measure { travel, inside, stride: move.stride(travel, siblings) }
 }
 
-// Says whether an element shares all of its parent's jump, though an animation or the tolerance
-// could account for its move on the screen.
-fn Step.is_carried_whole(
-  self,
-  travel: Travel,
-  placement: Placement,
-  around: Surroundings,
-  animated: Leeway,
-  is_free: Bool,
-) -> Bool {
-  (moved, parent) = (travel.moved, around.parent)
-  if placement == :sticky and travel.jump == 0 and parent.jump.abs() <= around.sticking.width() {
-    return false
-  }
+// Returns how much of an element's growth was foreseen, and where its end is expected.
+fn Step.expected_size(self, index: Int, axis: Axis, is_free: Bool) -> (Int, FarEdge) {
+  growth = @growth(index, axis) else panic("only what's in both frames is measured")
+  if is_free or growth.abs() <= @tolerance { return (growth, :follows) }
+  if @anchoring(axis).stretched.has(index) { return (0, :stays) }
 
-  // A parent that has jumped by moving this little has added up such moves, and so has its child.
-  fits_in_parent = around.leeway.plus(animated).excess(moved - parent.moved).abs() <= @tolerance
-  if moved.abs() <= @tolerance {
-    return moved != 0 and parent.moved.abs() <= @tolerance and fits_in_parent
-  }
-
-  // An animation moves an element inside its parent, so it doesn't account for the parent's jump.
-  // A fixed element needn't have been carried at all, unless it kept its place in the parent.
-  if is_free {
-    fits_in_parent or placement != :fixed
-  } else {
-    fits_in_parent and (around.is_animated or animated != Leeway {})
-  }
-}
-
-// Returns how far an element may have gone by itself, whichever way its move is read.
-fn Step.own_move(
-  self,
-  moved: Int,
-  placement: Placement,
-  outer: Surroundings,
-  is_anchored: Bool,
-  siblings: Ride?,
-  animated: Leeway,
-) -> Leeway {
-  inside = moved - outer.parent.moved
-  on_screen = Leeway.exactly(moved)
-  var own = Leeway.exactly(inside).minus(outer.for_placement(placement).leeway)
-
-  // One that's fixed, or may have been kept in place, may have gone with its parent all the same.
-  if placement == :fixed or is_anchored {
-    if not own.is_near(animated, @tolerance) {
-      own = on_screen
-    } else if on_screen.is_near(animated, @tolerance) {
-      own = own.joined_with(on_screen)
-    }
-  }
-
-  if placement == :in_flow and siblings == :went_along { return own }
-
-  // What stays still, on the screen or in its parent, needs no animation to explain it.
-  if moved.abs() <= @tolerance { own = own.joined_with(on_screen) }
-  if inside.abs() <= @tolerance { own = own.joined_with(Leeway.exactly(inside)) }
-  own
-}
-
-fn Step.stride_of(
-  self,
-  travel: Travel,
-  parent: Travel,
-  own: Leeway,
-  siblings: Ride?,
-  allowance: Allowance,
-) -> Stride {
-  (scheduled, eased) = (allowance.scheduled, allowance.eased)
-  least = smaller(travel.moved, travel.moved - parent.moved)
-
-  // Where it isn't the animations that let a move pass, it's not measured against them.
-  passes_anyway = least == 0
-    or siblings == :lingered
-    or (travel.own_jump == 0 and not own.is_near(scheduled.plus(eased), @tolerance))
-
-  Stride {
-    own,
-    jump: travel.own_jump,
-    still: if not passes_anyway { none } else if least.abs() <= @tolerance { least } else { 0 },
-    eased: Leeway { low: min(own.high - scheduled.high, 0), high: max(own.low - scheduled.low, 0) },
-    // A sum never takes anything off a jump that the step has by itself.
-    may_overshoot: least != 0
-      and own.low > scheduled.low + eased.high
-      and min(travel.jump, travel.own_jump) >= 0,
-    may_undershoot: least != 0
-      and own.high < scheduled.high + eased.low
-      and max(travel.jump, travel.own_jump) <= 0,
-  }
+  (0, if @wrapper(index, axis)?.spans == true { :grows(growth) } else { :follows })
 }
 
 // A script may pin or release a header partway through a scroll, which is what a sticky one does.
@@ -614,17 +406,6 @@ pub fn Step.placement(self, index: Int) -> Placement {
   placement = @after.element(index).placement
   old_index = @old_indexes[index] else return placement
   if @before.element(old_index).placement == placement { placement } else { :sticky }
-}
-
-// A fixed element is measured against the screen, unless only its parent explains how it moved. A
-// browser does move one with a parent that's transformed.
-fn Step.goes_with_parent(self, around: Surroundings, moved: Int, animated: Leeway) -> Bool {
-  on_screen = judge(moved, Travel {}, animated, @tolerance)
-  on_screen.jump != 0 and @fits_in(around, moved, animated)
-}
-
-fn Step.fits_in(self, around: Surroundings, moved: Int, animated: Leeway) -> Bool {
-  judge(moved, around.parent, around.leeway.plus(animated), @tolerance).own_jump == 0
 }
 
 // Returns how far an element moved on the screen, if it's in both frames.

@@ -112,6 +112,9 @@ pub data Allowance {
   is_free: Bool = false,
 }
 
+// Returns what the steady and the eased ones allow together.
+pub fn Allowance.slides(self) -> Leeway { @scheduled.plus(@eased) }
+
 pub fn Timeline.allowance(self, element: Str, period: Period, axis: Axis) -> Allowance {
   spec span = period.along(axis)
   spec animations = animations_of(@declared, element)
