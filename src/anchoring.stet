@@ -3,6 +3,7 @@
 
 import ./geometry { Axis }
 import ./recording { Animation }
+import ./rides { ride_of }
 import ./scrolling { find_scrolling }
 import ./step { Step }
 import ./stretching { Stretch, find_stretches }
@@ -13,6 +14,7 @@ import ./terms/keeping {
 import ./terms/motion { Motion }
 import ./timeline { Timeline }
 import ./travel { Leeway }
+import ./wrappers { Wrappers }
 
 // What was kept in place along one axis. A container is an element, or none for the page.
 pub data Anchoring {
@@ -32,13 +34,16 @@ pub spec fn Anchoring.is_sound(self, motion: Motion) -> Bool {
     and every index in @unseen { may_stretch_unseen(motion, index) }
 }
 
-pub fn find_anchoring(step: Step, timeline: Timeline, axis: Axis) -> Anchoring {
+pub fn find_anchoring(step: Step, timeline: Timeline, wrappers: Wrappers, axis: Axis) -> Anchoring {
   spec motion = step.motion(timeline.declared, axis)
-  proved require step.has_wrappers_of(motion)
+  proved require wrappers.are_those_of(motion)
   claim result.is_sound(motion)
 
   stretches = find_stretches(step, axis, timeline.declared)
-  is_plain_scroll = every index in 0..step.after.size() { ride_of(step, index, axis) != :stayed }
+  is_plain_scroll = every index in 0..step.after.size() {
+    ride_of(step, wrappers, index, axis) != :stayed
+  }
+
   if is_plain_scroll and stretches.is_empty() { return Anchoring {} }
 
   // What's animated may have stayed still, or gone along, for that reason.
@@ -53,7 +58,7 @@ pub fn find_anchoring(step: Step, timeline: Timeline, axis: Axis) -> Anchoring {
 
     if is_animated[index] { continue }
 
-    match ride_of(step, index, axis) else continue {
+    match ride_of(step, wrappers, index, axis) else continue {
       :stayed => anchored.add(parent)
       :lingered => {}
       :went_along => carrying.add(parent)
@@ -62,7 +67,7 @@ pub fn find_anchoring(step: Step, timeline: Timeline, axis: Axis) -> Anchoring {
 
   var anchoring = Anchoring { containers: anchored.difference(carrying) }
   if not stretches.is_empty() {
-    anchoring.add_stretches(step, timeline, stretches, carrying, is_animated, axis)
+    anchoring.add_stretches(step, timeline, wrappers, stretches, carrying, is_animated, axis)
   }
 
   anchoring
@@ -74,6 +79,7 @@ fn Anchoring.add_stretches(
   edit self,
   step: Step,
   timeline: Timeline,
+  wrappers: Wrappers,
   stretches: Map<Int, Stretch>,
   carrying: Set<Int?>,
   is_animated: [Bool],
@@ -84,7 +90,8 @@ fn Anchoring.add_stretches(
     and every index, stretch in stretches { stretch.is_that_of(index, motion) }
   claim @is_sound(motion)
 
-  with_still = find_containers_with_still(step, carrying, is_animated, axis, timeline.declared)
+  with_still =
+    find_containers_with_still(step, wrappers, carrying, is_animated, axis, timeline.declared)
   if stretches.any((index, _) => with_still.has(index)) { @containers.add_all(with_still) }
 
   for index, stretch in stretches {
@@ -118,6 +125,7 @@ fn may_move_itself(step: Step, timeline: Timeline, index: Int, axis: Axis) -> Bo
 // line of boxes in the flow that carried nothing along.
 fn find_containers_with_still(
   step: Step,
+  wrappers: Wrappers,
   carrying: Set<Int?>,
   is_animated: [Bool],
   axis: Axis,
@@ -133,68 +141,9 @@ fn find_containers_with_still(
     is_still = step.moved(index, axis) is some(moved)
       and moved.abs() <= step.tolerance < scrolling[index].distance.abs()
       and not step.after.visible[index].is_empty()
-      and step.wrapper(index, axis) is none
+      and wrappers.get(index) is none
     if is_still or with_still.has(index) { with_still.add(parent) }
   }
 
   with_still
-}
-
-// Returns what each container's children show of a scroll. One that went with it shows that they
-// weren't kept in place, whatever the others did.
-pub fn find_rides(step: Step, timeline: Timeline, axis: Axis) -> Map<Int?, Ride> {
-  var rides = Map<Int?, Ride>()
-  for index, parent in step.after.parents {
-    ride = ride_of(step, index, axis) else continue
-    if rides.get(parent) == :went_along { continue }
-    if not timeline.has_running_or_starting(step.after.element(index).id, step.period()) {
-      rides[parent] = ride
-    }
-  }
-
-  rides
-}
-
-// What an element in view did when its container's move or scroll was due to carry it. It lingered
-// if it stayed still when that was within the tolerance.
-pub type Ride = stayed | lingered | went_along
-
-fn ride_of(step: Step, index: Int, axis: Axis) -> Ride? {
-  if step.after.visible[index].is_empty() or step.placement(index) != :in_flow { return none }
-  if step.wrapper(index, axis) is not none { return none }
-
-  moved = try step.moved(index, axis)
-  due = try due_of(step, index, axis)
-
-  // One that changed size may be what the scroll makes up for.
-  is_same_size = (try step.growth(index, axis)).abs() <= step.tolerance
-  if due.abs() <= step.tolerance {
-    if due == 0 { return none }
-
-    return if moved == 0 {
-      :lingered
-    } else if is_same_size and moved == due {
-      :went_along
-    } else {
-      none
-    }
-  }
-
-  if moved.abs() <= step.tolerance { return :stayed }
-
-  if is_same_size and (moved - due).abs() <= step.tolerance { :went_along } else { none }
-}
-
-// Returns how far an element's container's move and scroll take it, if that's in both frames.
-fn due_of(step: Step, index: Int, axis: Axis) -> Int? {
-  container = step.after.parents[index]
-  carried = if step.wrapper_around(index, axis) is some(wrapper) {
-    wrapper.around.distance
-  } else if container is some(parent) {
-    try step.moved(parent, axis)
-  } else {
-    0
-  }
-
-  carried + step.scrolled(container, axis)
 }

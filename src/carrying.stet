@@ -93,10 +93,11 @@ fn move_if_gone(step: Step, scene: Scene, at: Int, new_indexes: [Int?], moves: [
 }
 
 fn move_of_contents(step: Step, container: Int?, axis: Axis) -> Int {
-  if step.anchoring(axis).containers.has(container) { return 0 }
+  judgment = step.judgment(axis)
+  if judgment.anchoring.containers.has(container) { return 0 }
 
   index = container else return step.scrolled(none, axis)
-  carried = step.wrapper(index, axis)?.around.distance else step.travel(index, axis).explained()
+  carried = judgment.wrappers.get(index)?.around.distance else judgment.travels[index].explained()
   carried + step.scrolled(index, axis)
 }
 

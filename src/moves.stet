@@ -1,8 +1,8 @@
 // The rules that judge one element's move along one axis, given its surroundings.
 
-import ./anchoring { Ride }
 import ./geometry { Length }
 import ./recording { Placement }
+import ./rides { Ride }
 import ./surroundings { Surroundings }
 import ./tally { Stride }
 import ./timeline { Allowance }

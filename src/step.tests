@@ -1,5 +1,5 @@
 import ./carrying { carry_forward }
-import ./geometry { Rect }
+import ./geometry { Rect, Viewport }
 import ./recording { Element }
 
 const screen = Viewport { width: 100, height: 100 }

@@ -9,22 +9,12 @@ import ./terms/wrapping {
   drift_of, follows_box, follows_scrolling, is_unfollowed, is_wrapper, spans_both_views,
 }
 import ./timeline { Timeline }
-import ./travel { Leeway }
+import ./travel { Leeway, smaller }
 
 pub data Wrapper {
   around: Scrolling,
   // Whether it spans the view in both frames. If not, it stayed still.
   spans: Bool,
-}
-
-pub spec fn are_wrappers(wrappers: Map<Int, Wrapper>, motion: Motion) -> Bool {
-  every index in 0..motion.frames.after.elements.size {
-    if wrappers.get(index) is some(wrapper) {
-      wrapper.is_that_of(index, motion)
-    } else {
-      not is_wrapper(motion, index)
-    }
-  }
 }
 
 pub spec fn Wrapper.is_that_of(self, index: Int, motion: Motion) -> Bool {
@@ -33,13 +23,41 @@ pub spec fn Wrapper.is_that_of(self, index: Int, motion: Motion) -> Bool {
     and @spans == spans_both_views(motion, index)
 }
 
+// The wrappers along one axis, by their indexes.
+pub data Wrappers { found: Map<Int, Wrapper> = Map() }
+
+pub spec fn Wrappers.are_those_of(self, motion: Motion) -> Bool {
+  every index in 0..motion.frames.after.elements.size {
+    if @found.get(index) is some(wrapper) {
+      wrapper.is_that_of(index, motion)
+    } else {
+      not is_wrapper(motion, index)
+    }
+  }
+}
+
+pub inline fn Wrappers.get(self, index: Int) -> Wrapper? {
+  if @found.is_empty() { none } else { @found.get(index) }
+}
+
+// Returns an element's parent, if that's a wrapper which it didn't go along with. What does go
+// along shows the wrapper's jump, and isn't to blame for it.
+pub inline fn Wrappers.around(self, index: Int, step: Step, axis: Axis) -> Wrapper? {
+  parent = try step.after.parents[index]
+  wrapper = try @get(parent)
+  moved = step.moved(index, axis) else return wrapper
+  inside = moved - try step.moved(parent, axis)
+  goes_along = smaller(inside, inside - step.scrolled(parent, axis)).abs() <= step.tolerance
+  if goes_along { none } else { wrapper }
+}
+
 // A wrapper is in the flow, and either stays still through a scroll or spans the view. One of its
 // children followed the scrolling, and none followed the wrapper.
-pub fn find_wrappers(step: Step, timeline: Timeline, axis: Axis) -> Map<Int, Wrapper> {
+pub fn find_wrappers(step: Step, timeline: Timeline, axis: Axis) -> Wrappers {
   spec motion = step.motion(timeline.declared, axis)
-  claim are_wrappers(result, motion)
+  claim result.are_those_of(motion)
 
-  var wrappers = Map<Int, Wrapper>()
+  var wrappers = Wrappers {}
   is_rigid = every index in 0..step.after.size() {
     move_in_parent(step, index, axis) is none | some(0)
   }
@@ -60,7 +78,7 @@ pub fn find_wrappers(step: Step, timeline: Timeline, axis: Axis) -> Map<Int, Wra
     spans = step.before.extent(old_index, axis).spans(old_windows[old_index])
       and step.after.extent(index, axis).spans(windows[index])
     if step.placement(index) == :in_flow and (stays or spans) {
-      wrappers[index] = Wrapper { around, spans }
+      wrappers.found[index] = Wrapper { around, spans }
     }
   }
 

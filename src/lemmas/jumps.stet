@@ -3,12 +3,12 @@
 import ../geometry { Axis }
 import ../recording { Recording }
 import ../shifts { Shift, is_told_by }
-import ../step { Step, are_sound }
+import ../step { Step }
 import ../terms/animations { Range, distance_of, up_to }
 import ../terms/explanation { Reading, least_left }
 import ../terms/judgment {
-  are_judged, carrier_of, is_judged, is_let_off_fairly, is_spent, leaves_the_rest, slack_of,
-  sticking_of,
+  are_judged, are_sound, carrier_of, is_judged, is_let_off_fairly, is_spent, leaves_the_rest,
+  slack_of, sticking_of,
 }
 import ../terms/motion { Motion, Slack }
 import ../terms/reports {

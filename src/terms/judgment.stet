@@ -1,12 +1,45 @@
 // What a step has to make of each element's movement, given what it made of the parent's.
 
+import ../geometry { Axis, Viewport }
 import ../timeline { Timeline }
 import ../travel { Travel }
 import ./animations { Range, up_to }
-import ./frames { index_of }
+import ./disturbance { may_resize_unseen }
+import ./frames { Pair, index_of }
 import ./keeping { may_stretch_unseen }
 import ./motion { Motion, Slack }
 import ./wrapping { drift_in, is_wrapper }
+
+// An element only has a jump of its own if it didn't just go along with its parent. Any other
+// jump is passed down from its holder.
+pub spec fn are_sound(travels: [Travel], frames: Pair, axis: Axis) -> Bool {
+  every index, travel in travels {
+    travel.moved == (frames.distance(index, axis) else 0)
+      and if travel.own_jump != 0 {
+        frames.moves_by_itself(index, axis)
+      } else {
+        travel.jump == 0 or (frames.holder(index) is some(holder) and travels[holder].jump != 0)
+      }
+  }
+}
+
+pub spec fn are_sized(travels: [Travel], frames: Pair, viewport: Viewport, axis: Axis) -> Bool {
+  every index, travel in travels { is_sized(travel, frames, viewport, index, axis) }
+}
+
+// A box's end only parts from its start if it may have changed size out of view.
+pub spec fn is_sized(
+  travel: Travel,
+  frames: Pair,
+  viewport: Viewport,
+  index: Int,
+  axis: Axis,
+) -> Bool {
+  (travel.far_edge == :follows or may_resize_unseen(frames, viewport, index, axis))
+    and if travel.far_edge is :grows(growth) {
+      travel.is_let_off and growth == frames.growth(index, axis)
+    }
+}
 
 pub spec fn are_judged(travels: [Travel], motion: Motion, timeline: Timeline) -> Bool {
   travels.size <= motion.frames.after.elements.size and every index, travel in travels {
