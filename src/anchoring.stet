@@ -4,7 +4,7 @@
 import ./geometry { Axis }
 import ./recording { Animation }
 import ./rides { ride_of }
-import ./scrolling { find_scrolling }
+import ./scrolling { Scrolling, are_drifts }
 import ./step { Step }
 import ./stretching { Stretch, find_stretches }
 import ./terms/disturbance { may_resize_unseen }
@@ -34,12 +34,18 @@ pub spec fn Anchoring.is_sound(self, motion: Motion) -> Bool {
     and every index in @unseen { may_stretch_unseen(motion, index) }
 }
 
-pub fn find_anchoring(step: Step, timeline: Timeline, wrappers: Wrappers, axis: Axis) -> Anchoring {
+pub fn find_anchoring(
+  step: Step,
+  timeline: Timeline,
+  scrolling: [Scrolling],
+  wrappers: Wrappers,
+  axis: Axis,
+) -> Anchoring {
   spec motion = step.motion(timeline.declared, axis)
-  proved require wrappers.are_those_of(motion)
+  proved require are_drifts(scrolling, motion) and wrappers.are_those_of(motion)
   claim result.is_sound(motion)
 
-  stretches = find_stretches(step, axis, timeline.declared)
+  stretches = find_stretches(step, scrolling, axis, timeline.declared)
   is_plain_scroll = every index in 0..step.after.size() {
     ride_of(step, wrappers, index, axis) != :stayed
   }
@@ -67,7 +73,9 @@ pub fn find_anchoring(step: Step, timeline: Timeline, wrappers: Wrappers, axis: 
 
   var anchoring = Anchoring { containers: anchored.difference(carrying) }
   if not stretches.is_empty() {
-    anchoring.add_stretches(step, timeline, wrappers, stretches, carrying, is_animated, axis)
+    anchoring.add_stretches(
+      step, timeline, scrolling, wrappers, stretches, carrying, is_animated, axis,
+    )
   }
 
   anchoring
@@ -79,6 +87,7 @@ fn Anchoring.add_stretches(
   edit self,
   step: Step,
   timeline: Timeline,
+  scrolling: [Scrolling],
   wrappers: Wrappers,
   stretches: Map<Int, Stretch>,
   carrying: Set<Int?>,
@@ -90,22 +99,21 @@ fn Anchoring.add_stretches(
     and every index, stretch in stretches { stretch.is_that_of(index, motion) }
   claim @is_sound(motion)
 
-  with_still =
-    find_containers_with_still(step, wrappers, carrying, is_animated, axis, timeline.declared)
+  with_still = find_containers_with_still(
+    step, scrolling, wrappers, carrying, is_animated, axis, timeline.declared,
+  )
   if stretches.any((index, _) => with_still.has(index)) { @containers.add_all(with_still) }
 
   for index, stretch in stretches {
     invariant @is_sound(motion)
 
     is_among_kept = @containers.has(step.after.parents[index])
-      and stretch.starts_out_of_view
+      and stretch.start != :comes_into_view
       and not may_move_itself(step, timeline, index, axis)
     if with_still.has(index) or is_among_kept {
       @stretched.add(index)
       if not carrying.has(index) { @containers.add(index) }
-      if stretch.started_out_of_view
-          and stretch.starts_out_of_view
-          and (with_still.has(index) or stretch.keeps_its_end) {
+      if stretch.start == :stays_out_of_view and (with_still.has(index) or stretch.keeps_its_end) {
         @unseen.add(index)
       }
     } else if stretch.spans and stretch.keeps_its_end and not carrying.has(index) {
@@ -125,6 +133,7 @@ fn may_move_itself(step: Step, timeline: Timeline, index: Int, axis: Axis) -> Bo
 // line of boxes in the flow that carried nothing along.
 fn find_containers_with_still(
   step: Step,
+  scrolling: [Scrolling],
   wrappers: Wrappers,
   carrying: Set<Int?>,
   is_animated: [Bool],
@@ -133,7 +142,6 @@ fn find_containers_with_still(
 ) -> Set<Int?> {
   claim every container in result { has_something_still(step.motion(declared, axis), container) }
 
-  scrolling = find_scrolling(step, axis, declared)
   var with_still = Set<Int?>()
   for index, parent in reverse step.after.parents {
     if is_animated[index] or step.placement(index) != :in_flow or carrying.has(parent) { continue }

@@ -6,6 +6,7 @@ import ./geometry { Axis }
 import ./moves { Move }
 import ./recording { Animation }
 import ./rides { Ride, find_rides }
+import ./scrolling { find_scrolling }
 import ./step { Step }
 import ./surroundings { Surroundings }
 import ./tally { Stride, is_fair }
@@ -30,8 +31,9 @@ pub data Judgment {
 }
 
 pub fn judge_along(axis: Axis, step: Step, edit timeline: Timeline) -> Judgment {
-  wrappers = find_wrappers(step, timeline, axis)
-  anchoring = find_anchoring(step, timeline, wrappers, axis)
+  scrolling = find_scrolling(step, axis, timeline.declared)
+  wrappers = find_wrappers(step, timeline, scrolling, axis)
+  anchoring = find_anchoring(step, timeline, scrolling, wrappers, axis)
   judge = Judge { step, axis, wrappers, anchoring, declared: timeline.declared }
   travels = judge.travels(edit timeline)
   Judgment { wrappers, anchoring, travels }

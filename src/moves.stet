@@ -30,7 +30,7 @@ fn Move.leeway_in_parent(self) -> Leeway {
   @surroundings.leeway_for(@placement).plus(@allowance.slides())
 }
 
-fn Move.judged_in_parent(self) -> Travel {
+inline fn Move.judged_in_parent(self) -> Travel {
   judge(@distance, @parent(), @leeway_in_parent(), @tolerance)
 }
 
@@ -57,7 +57,7 @@ fn Move.is_only_explained_by_parent(self) -> Bool {
 fn Move.fits_in_parent(self) -> Bool { @judged_in_parent().own_jump == 0 }
 
 // Returns how much of the move is a jump, and how much of that is the element's own.
-pub fn Move.travel(self, reference: Reference) -> Travel {
+pub inline fn Move.travel(self, reference: Reference) -> Travel {
   unbound = Travel { moved: @distance }
   if reference != :parent {
     return if @is_free() { unbound } else { @judged_on_screen() }
@@ -103,7 +103,7 @@ fn Move.is_carried_whole(self, jump: Int) -> Bool {
 }
 
 // Returns the surroundings of the element's children, before its own scrolling.
-pub fn Move.inside(self, reference: Reference, travel: Travel) -> Surroundings {
+pub inline fn Move.inside(self, reference: Reference, travel: Travel) -> Surroundings {
   if reference == :screen { return Surroundings { parent: travel, is_free: @is_free() } }
 
   Surroundings {
@@ -127,7 +127,7 @@ fn Move.undone(self, travel: Travel) -> Int {
 
 // Returns what the element did, if it has an eased or a steady animation and can be measured
 // against that. `siblings` is what those did in a scroll.
-pub fn Move.stride(self, travel: Travel, siblings: Ride?) -> Stride? {
+pub inline fn Move.stride(self, travel: Travel, siblings: Ride?) -> Stride? {
   if not @allowance.has_slide or @is_free() { return none }
 
   (scheduled, eased) = (@allowance.scheduled, @allowance.eased)

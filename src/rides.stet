@@ -29,7 +29,7 @@ pub fn find_rides(
   rides
 }
 
-pub fn ride_of(step: Step, wrappers: Wrappers, index: Int, axis: Axis) -> Ride? {
+pub inline fn ride_of(step: Step, wrappers: Wrappers, index: Int, axis: Axis) -> Ride? {
   if step.after.visible[index].is_empty() or step.placement(index) != :in_flow { return none }
   if wrappers.get(index) is not none { return none }
 

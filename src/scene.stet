@@ -27,6 +27,8 @@ pub fn Scene.new(frame: Frame, viewport: Viewport) -> Scene fails InvalidRecordi
   claim if succeeds { result.frame == frame and result.viewport == viewport }
 
   var indexes = Map<Str, Int>(), parents = List<Int?>()
+  indexes.reserve(frame.elements.size)
+  parents.reserve(frame.elements.size)
   for index, element in frame.elements {
     invariant is_index_of(indexes, frame, index)
     invariant parents.size == index
@@ -131,6 +133,8 @@ fn visible_parts(
   claim result.size == frame.elements.size and view.has_parts(result)
 
   var visible = List<Region>(), clips_on_children = List<Region>()
+  visible.reserve(frame.elements.size)
+  clips_on_children.reserve(frame.elements.size)
   for index, element in frame.elements {
     invariant visible.size == index and clips_on_children.size == index
     invariant every at, region in clips_on_children {

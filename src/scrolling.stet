@@ -23,7 +23,8 @@ pub spec fn Scrolling.drift(self) -> Drift {
 }
 
 pub spec fn are_drifts(scrolling: [Scrolling], motion: Motion) -> Bool {
-  every index, around in scrolling { around.drift() == drift_of(motion, index) }
+  scrolling.size == motion.frames.after.elements.size
+    and every index, around in scrolling { around.drift() == drift_of(motion, index) }
 }
 
 pub fn Scrolling.plus(self, distance: Int) -> Scrolling {
@@ -38,11 +39,13 @@ pub fn find_scrolling(
   declared: ProofOnly<List<Animation>>,
 ) -> List<Scrolling> {
   spec motion = step.motion(declared, axis)
-  claim result.size == step.after.size() and are_drifts(result, motion)
+  claim are_drifts(result, motion)
 
   var found = List<Scrolling>()
+  found.reserve(step.after.size())
   for index, parent in step.after.parents {
-    invariant found.size == index and are_drifts(found, motion)
+    invariant found.size == index
+      and every at, around in found { around.drift() == drift_of(motion, at) }
 
     outer = if parent is some(at) { found[at] } else { Scrolling {} }
     var around = outer.plus(step.scrolled(parent, axis))

@@ -3,17 +3,16 @@
 
 import ./geometry { Axis }
 import ./recording { Animation }
-import ./scrolling { find_scrolling }
+import ./scrolling { Scrolling, are_drifts }
 import ./step { Step }
 import ./terms/keeping { is_reshaped }
 import ./terms/motion { Motion }
 import ./terms/views { starts_out_of_view }
+import ./windows { Start, Windows }
 
 pub data Stretch {
-  // Whether its start is at or past that of the view, in the earlier frame and in the later one.
-  started_out_of_view: Bool,
-  starts_out_of_view: Bool,
-  // Whether it spans the view in both, and some of that is left.
+  start: Start where it != :stays_in_view,
+  // Whether it spans the view in both frames, and some of that is left.
   spans: Bool,
   // Whether its end stayed still on the screen.
   keeps_its_end: Bool,
@@ -22,12 +21,11 @@ pub data Stretch {
 pub spec fn Stretch.is_that_of(self, index: Int, motion: Motion) -> Bool {
   old_index = motion.frames.old_index(index) else return false
   end_moved = (motion.moved(index) else 0) + (motion.frames.growth(index, motion.axis) else 0)
+  was_out = starts_out_of_view(motion.frames.before, motion.viewport, old_index, motion.axis)
+  is_out = starts_out_of_view(motion.frames.after, motion.viewport, index, motion.axis)
   is_reshaped(motion, index)
-    and @started_out_of_view
-      == starts_out_of_view(motion.frames.before, motion.viewport, old_index, motion.axis)
-    and @starts_out_of_view
-      == starts_out_of_view(motion.frames.after, motion.viewport, index, motion.axis)
-    and (@started_out_of_view or @starts_out_of_view)
+    and (was_out or is_out)
+    and (@start == :stays_out_of_view) == (was_out and is_out)
     and @keeps_its_end == (end_moved.abs() <= motion.tolerance)
 }
 
@@ -35,40 +33,40 @@ pub spec fn Stretch.is_that_of(self, index: Int, motion: Motion) -> Bool {
 // view in either frame. Parents come before their children.
 pub fn find_stretches(
   step: Step,
+  scrolling: [Scrolling],
   axis: Axis,
   declared: ProofOnly<List<Animation>>,
 ) -> Map<Int, Stretch> {
-  claim every index, stretch in result { stretch.is_that_of(index, step.motion(declared, axis)) }
+  spec motion = step.motion(declared, axis)
+  proved require are_drifts(scrolling, motion)
+  claim every index, stretch in result { stretch.is_that_of(index, motion) }
 
   var stretches = Map<Int, Stretch>()
-  is_rigid = every index in 0..step.after.size() { not is_moved_and_resized(step, index, axis) }
+  is_rigid = every index, around in scrolling { not may_stretch(step, index, around, axis) }
   if is_rigid { return stretches }
 
-  scrolling = find_scrolling(step, axis, declared)
-  if scrolling.all(around => around.distance == 0) { return stretches }
-
-  (old_windows, windows) = (step.before.windows(axis), step.after.windows(axis))
+  windows = Windows(step, axis)
   for index, old_index in step.old_indexes {
     at = old_index else continue
-    if scrolling[index].distance == 0 or not is_moved_and_resized(step, index, axis) { continue }
+    if not may_stretch(step, index, scrolling[index], axis) { continue }
 
-    (was, old_window) = (step.before.extent(at, axis), old_windows[at])
-    (now, window) = (step.after.extent(index, axis), windows[index])
-    stretch = Stretch {
-      started_out_of_view: was.start <= old_window.start,
-      starts_out_of_view: now.start <= window.start,
-      spans: was.spans(old_window) and now.spans(window) and step.after.is_in_view(index),
-      keeps_its_end: (now.end - was.end).abs() <= step.tolerance,
+    start = windows.start_of(index)
+    if start == :stays_in_view { continue }
+
+    end_moved = step.after.extent(index, axis).end - step.before.extent(at, axis).end
+    stretches[index] = Stretch {
+      start,
+      spans: windows.are_spanned_by(index) and step.after.is_in_view(index),
+      keeps_its_end: end_moved.abs() <= step.tolerance,
     }
-
-    if stretch.started_out_of_view or stretch.starts_out_of_view { stretches[index] = stretch }
   }
 
   stretches
 }
 
-fn is_moved_and_resized(step: Step, index: Int, axis: Axis) -> Bool {
-  step.growth(index, axis) is some(growth)
+fn may_stretch(step: Step, index: Int, around: Scrolling, axis: Axis) -> Bool {
+  around.distance != 0
+    and step.growth(index, axis) is some(growth)
     and growth.abs() > step.tolerance
     and step.moved(index, axis) is some(moved)
     and moved.abs() > step.tolerance

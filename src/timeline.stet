@@ -115,7 +115,7 @@ pub data Allowance {
 // Returns what the steady and the eased ones allow together.
 pub fn Allowance.slides(self) -> Leeway { @scheduled.plus(@eased) }
 
-pub fn Timeline.allowance(self, element: Str, period: Period, axis: Axis) -> Allowance {
+pub inline fn Timeline.allowance(self, element: Str, period: Period, axis: Axis) -> Allowance {
   spec span = period.along(axis)
   spec animations = animations_of(@declared, element)
   claim result.is_free == span.has_free(animations)
@@ -124,6 +124,9 @@ pub fn Timeline.allowance(self, element: Str, period: Period, axis: Axis) -> All
     result.scheduled.range() == span.steady(animations)
       and result.eased.range() == span.eased(@remainders(element, axis))
   }
+
+  // This is asked of every element, and most recordings can do without hashing its id.
+  if @is_empty() { return Allowance {} }
 
   var scheduled = Leeway {}, eased = Leeway {}, has_slide = false, is_free = false
   runs = @runs.get(element) else return Allowance {}

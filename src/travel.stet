@@ -65,7 +65,7 @@ pub data Travel {
   // descendant that went along still shows that jump.
   is_let_off: Bool = false,
   far_edge: FarEdge = :follows,
-  // What's left of the scrolling for a sticky child to undo. Only the claims read this.
+  // A copy of its children's `Surroundings.sticking`, for the claims to read.
   sticking: Leeway = Leeway {},
 }
 

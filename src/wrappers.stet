@@ -2,7 +2,7 @@
 // windowed list's rows, or one that has no box of its own.
 
 import ./geometry { Axis }
-import ./scrolling { Scrolling, are_drifts, find_scrolling }
+import ./scrolling { Scrolling, are_drifts }
 import ./step { Step }
 import ./terms/motion { Motion }
 import ./terms/wrapping {
@@ -10,6 +10,7 @@ import ./terms/wrapping {
 }
 import ./timeline { Timeline }
 import ./travel { Leeway, smaller }
+import ./windows { Windows }
 
 pub data Wrapper {
   around: Scrolling,
@@ -53,8 +54,14 @@ pub inline fn Wrappers.around(self, index: Int, step: Step, axis: Axis) -> Wrapp
 
 // A wrapper is in the flow, and either stays still through a scroll or spans the view. One of its
 // children followed the scrolling, and none followed the wrapper.
-pub fn find_wrappers(step: Step, timeline: Timeline, axis: Axis) -> Wrappers {
+pub fn find_wrappers(
+  step: Step,
+  timeline: Timeline,
+  scrolling: [Scrolling],
+  axis: Axis,
+) -> Wrappers {
   spec motion = step.motion(timeline.declared, axis)
+  proved require are_drifts(scrolling, motion)
   claim result.are_those_of(motion)
 
   var wrappers = Wrappers {}
@@ -64,19 +71,16 @@ pub fn find_wrappers(step: Step, timeline: Timeline, axis: Axis) -> Wrappers {
 
   if is_rigid { return wrappers }
 
-  scrolling = find_scrolling(step, axis, timeline.declared)
   parents = find_unfollowed(step, timeline, scrolling, axis)
   if parents.is_empty() { return wrappers }
 
-  (old_windows, windows) = (step.before.windows(axis), step.after.windows(axis))
+  windows = Windows(step, axis)
   for index in parents {
-    old_index = step.old_indexes[index] else panic("a child was measured against it")
     around = scrolling[index]
     stays = around.distance != 0
       and step.moved(index, axis) is some(moved)
       and moved.abs() <= step.tolerance
-    spans = step.before.extent(old_index, axis).spans(old_windows[old_index])
-      and step.after.extent(index, axis).spans(windows[index])
+    spans = windows.are_spanned_by(index)
     if step.placement(index) == :in_flow and (stays or spans) {
       wrappers.found[index] = Wrapper { around, spans }
     }
@@ -88,7 +92,7 @@ pub fn find_wrappers(step: Step, timeline: Timeline, axis: Axis) -> Wrappers {
 // Returns the parents that have a child which followed the scrolling, and none which followed them.
 fn find_unfollowed(step: Step, timeline: Timeline, scrolling: [Scrolling], axis: Axis) -> Set<Int> {
   spec motion = step.motion(timeline.declared, axis)
-  proved require scrolling.size == step.after.size() and are_drifts(scrolling, motion)
+  proved require are_drifts(scrolling, motion)
   claim every parent: Int { result.has(parent) == is_unfollowed(motion, parent) }
 
   var scrolled = Set<Int>(), followed = Set<Int>(), is_free = List<Bool>()
