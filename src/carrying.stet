@@ -94,7 +94,7 @@ fn move_if_gone(step: Step, scene: Scene, at: Int, new_indexes: [Int?], moves: [
 
 fn move_of_contents(step: Step, container: Int?, axis: Axis) -> Int {
   judgment = step.judgment(axis)
-  if judgment.anchoring.containers.has(container) { return 0 }
+  if judgment.kept.containers.has(container) { return 0 }
 
   index = container else return step.scrolled(none, axis)
   carried = judgment.wrappers.get(index)?.around.distance else judgment.travels[index].explained()

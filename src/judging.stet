@@ -1,8 +1,8 @@
 // Splits each element's move in a step into the part that was expected and the part that wasn't.
 // It goes down the tree, one axis at a time. The rules for a single move are in moves.stet.
 
-import ./anchoring { Anchoring, find_anchoring }
 import ./geometry { Axis }
+import ./kept { Kept, find_kept }
 import ./moves { Move }
 import ./recording { Animation }
 import ./rides { Ride, find_rides }
@@ -15,7 +15,7 @@ import ./terms/judgment {
   are_judged, are_sized, are_sound, carrier_of, is_judged, is_sized, is_spent, slack_of,
   sticking_of,
 }
-import ./terms/keeping { may_be_anchored }
+import ./terms/keeping { may_be_kept_in_a_scroll }
 import ./terms/motion { Motion, Slack }
 import ./terms/wrapping { drift_in, is_unwrapped }
 import ./timeline { Allowance, Timeline }
@@ -25,7 +25,7 @@ import ./wrappers { Wrappers, find_wrappers }
 // What's made of a step along one axis.
 pub data Judgment {
   wrappers: Wrappers = Wrappers {},
-  anchoring: Anchoring = Anchoring {},
+  kept: Kept = Kept {},
   // One for each element of the later frame.
   travels: List<Travel> = [],
 }
@@ -33,10 +33,10 @@ pub data Judgment {
 pub fn judge_along(axis: Axis, step: Step, edit timeline: Timeline) -> Judgment {
   scrolling = find_scrolling(step, axis, timeline.declared)
   wrappers = find_wrappers(step, timeline, scrolling, axis)
-  anchoring = find_anchoring(step, timeline, scrolling, wrappers, axis)
-  judge = Judge { step, axis, wrappers, anchoring, declared: timeline.declared }
+  kept = find_kept(step, timeline, scrolling, wrappers, axis)
+  judge = Judge { step, axis, wrappers, kept, declared: timeline.declared }
   travels = judge.travels(edit timeline)
-  Judgment { wrappers, anchoring, travels }
+  Judgment { wrappers, kept, travels }
 }
 
 // What has to be known of the whole step before any one move can be judged.
@@ -44,11 +44,11 @@ type Judge {
   step: read Step,
   axis: Axis,
   wrappers: read Wrappers,
-  anchoring: read Anchoring,
+  kept: read Kept,
   declared: ProofOnly<List<Animation>>,
 }
   claim @wrappers.are_those_of(@step.motion(@declared, @axis))
-  claim @anchoring.is_sound(@step.motion(@declared, @axis))
+  claim @kept.is_sound(@step.motion(@declared, @axis))
 
 spec fn Judge.motion(self) -> Motion { @step.motion(@declared, @axis) }
 
@@ -110,7 +110,7 @@ fn Judge.travels(self, edit timeline: Timeline) -> List<Travel> {
 
     // With no scrolling around them, what stayed still did so by chance.
     is_scrolled = surroundings.undoing != Leeway {}
-    is_among_kept = is_scrolled and @anchoring.containers.has(@step.after.parents[index])
+    is_among_kept = is_scrolled and @kept.containers.has(@step.after.parents[index])
     siblings = if is_scrolled and allowance.has_slide {
       rides.get(@step.after.parents[index])
     } else {
@@ -200,7 +200,7 @@ fn Judge.measure(
   spec slack = Slack { eased: allowance.eased.range(), sticking: surroundings.sticking.range() }
   proved require surroundings.is_inside(motion.parent(index), motion.carried(index), motion)
   proved require motion.carrier(index) is not none or surroundings.parent.jump == 0
-  proved require if is_among_kept { may_be_anchored(motion, motion.parent(index)) }
+  proved require if is_among_kept { may_be_kept_in_a_scroll(motion, motion.parent(index)) }
   proved require allowance.is_free == motion.span().has_free(motion.own_animations(index))
   proved require allowance.has_slide == motion.slides(index)
   proved require allowance.is_free or allowance.scheduled.range() == motion.steady(index)
@@ -246,7 +246,7 @@ fn Judge.measure(
 
   reference = move.reference()
   var travel = move.travel(reference)
-  travel.is_let_off = @wrappers.get(index) is not none or @anchoring.unseen.has(index)
+  travel.is_let_off = @wrappers.get(index) is not none or @kept.unseen_starts.has(index)
   (travel.foreseen_growth, travel.far_edge) = @expected_size(index, move.is_free())
 
   inside = move.inside(reference, travel).scrolled(@step.scrolled(index, @axis))
@@ -258,7 +258,7 @@ fn Judge.measure(
 fn Judge.expected_size(self, index: Int, is_free: Bool) -> (Int, FarEdge) {
   growth = @step.growth(index, @axis) else panic("only what's in both frames is measured")
   if is_free or growth.abs() <= @step.tolerance { return (growth, :follows) }
-  if @anchoring.stretched.has(index) { return (0, :stays) }
+  if @kept.ends.has(index) { return (0, :stays) }
 
   (0, if @wrappers.get(index)?.spans == true { :grows(growth) } else { :follows })
 }

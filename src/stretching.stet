@@ -5,7 +5,7 @@ import ./geometry { Axis }
 import ./recording { Animation }
 import ./scrolling { Scrolling, are_drifts }
 import ./step { Step }
-import ./terms/keeping { is_reshaped }
+import ./terms/keeping { is_stretched }
 import ./terms/motion { Motion }
 import ./terms/views { starts_out_of_view }
 import ./windows { Start, Windows }
@@ -23,7 +23,7 @@ pub spec fn Stretch.is_that_of(self, index: Int, motion: Motion) -> Bool {
   end_moved = (motion.moved(index) else 0) + (motion.frames.growth(index, motion.axis) else 0)
   was_out = starts_out_of_view(motion.frames.before, motion.viewport, old_index, motion.axis)
   is_out = starts_out_of_view(motion.frames.after, motion.viewport, index, motion.axis)
-  is_reshaped(motion, index)
+  is_stretched(motion, index)
     and (was_out or is_out)
     and (@start == :stays_out_of_view) == (was_out and is_out)
     and @keeps_its_end == (end_moved.abs() <= motion.tolerance)

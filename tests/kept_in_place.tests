@@ -104,7 +104,7 @@ test "a child that changed size doesn't count as going with the scroll" {
 type Scroller = page | list | body
 
 // Puts a frame's boxes beside a mark, and scrolls by a distance that moves none of them.
-fn anchored(frame: Frame, scroller: Scroller, distance: Point) -> Frame {
+fn kept_in_place(frame: Frame, scroller: Scroller, distance: Point) -> Frame {
   container = match scroller {
     :page => Element { id: "nothing", rect: Rect(0, 0, 0, 0), placement: :fixed }
     :list => Element { id: "list", rect: Rect(0, 0, 0, 0), scroll: distance }
@@ -119,9 +119,9 @@ fn anchored(frame: Frame, scroller: Scroller, distance: Point) -> Frame {
 }
 
 // The scroll comes in the step to a frame, and there's a press on each square after the last.
-fn Play.audit_anchored(self, scroller: Scroller, distance: Point, from: Int) -> Report {
+fn Play.audit_kept_in_place(self, scroller: Scroller, distance: Point, from: Int) -> Report {
   frames = List.filled_by(@frames.size, at => {
-    anchored(@frames[at], scroller, if at < from { Point {} } else { distance })
+    kept_in_place(@frames[at], scroller, if at < from { Point {} } else { distance })
   })
 
   unit = @real.precision.unit
@@ -151,7 +151,8 @@ test "a page that does what's declared is stable through any scroll that keeps i
     play.take_turn(Turn { ..turn, scroll: none, undeclared: :rest })
   }
 
-  expect "{play.audit_anchored(scroller, Point { x: distance.0, y: distance.1 }, when)}" == "stable"
+  expect "{play.audit_kept_in_place(scroller, Point { x: distance.0, y: distance.1 }, when)}"
+    == "stable"
 }
 
 // The scroll is too long for a push to pass for it. But any push could pass for sticking against
@@ -175,8 +176,8 @@ test "a long scroll that keeps a page in place changes nothing in its report" (
   }
 
   far = if is_backward { -5000 } else { 5000 }
-  expect play.audit_anchored(scroller, Point { x: far, y: far }, most_turns)
-    == play.audit_anchored(scroller, Point {}, most_turns)
+  expect play.audit_kept_in_place(scroller, Point { x: far, y: far }, most_turns)
+    == play.audit_kept_in_place(scroller, Point {}, most_turns)
 }
 
 // A banner goes, and two rows grow by as much, which leaves the last one where it was.

@@ -6,12 +6,13 @@ import ./motion { Motion }
 import ./views { starts_out_of_view }
 import ./wrapping { drift_of }
 
-// Something around the container has to have scrolled.
-pub spec fn may_be_anchored(motion: Motion, container: Int?) -> Bool {
+// Says whether a container's contents may have been kept in place, as something around them
+// scrolled.
+pub spec fn may_be_kept_in_a_scroll(motion: Motion, container: Int?) -> Bool {
   motion.undoing(container) != Range {} and may_be_kept(motion, container)
 }
 
-// Says whether something stayed still in a container, or around one that was reshaped.
+// Says whether something stayed still in a container, or around one that was stretched.
 pub spec fn may_be_kept(motion: Motion, container: Int?) -> Bool {
   decreases (container else -1) + 1
 
@@ -19,7 +20,7 @@ pub spec fn may_be_kept(motion: Motion, container: Int?) -> Bool {
     or has_something_still(motion, container)
     or (container is some(index)
       and index >= 0
-      and is_reshaped(motion, index)
+      and is_stretched(motion, index)
       and may_be_kept(motion, motion.parent(index)))
 }
 
@@ -53,8 +54,8 @@ pub spec fn sits_out_scroll(motion: Motion, index: Int) -> Bool {
   motion.stays_on_screen(index) and drift_of(motion, index).distance.abs() > motion.tolerance
 }
 
-// Says whether a box changed size as a scroll reached it.
-pub spec fn is_reshaped(motion: Motion, index: Int) -> Bool {
+// A box is stretched if it changed size as a scroll reached it.
+pub spec fn is_stretched(motion: Motion, index: Int) -> Bool {
   drift_of(motion, index).distance != 0
     and motion.frames.growth(index, motion.axis) is some(growth)
     and growth.abs() > motion.tolerance
@@ -65,7 +66,7 @@ pub spec fn is_reshaped(motion: Motion, index: Int) -> Bool {
 pub spec fn may_stretch_unseen(motion: Motion, index: Int) -> Bool {
   old_index = motion.frames.old_index(index) else return false
   end_moved = (motion.moved(index) else 0) + (motion.frames.growth(index, motion.axis) else 0)
-  is_reshaped(motion, index)
+  is_stretched(motion, index)
     and starts_out_of_view(motion.frames.before, motion.viewport, old_index, motion.axis)
     and starts_out_of_view(motion.frames.after, motion.viewport, index, motion.axis)
     and (has_something_still(motion, index)

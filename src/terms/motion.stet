@@ -4,7 +4,7 @@ import ../geometry { Axis, Point, Viewport }
 import ../recording { Animation, Placement }
 import ./animations { Range, Span, animations_of, up_to }
 import ./frames { Pair, parent_of }
-import ./keeping { may_be_anchored }
+import ./keeping { may_be_kept_in_a_scroll }
 import ./wrapping { drift_of, is_unwrapped }
 
 // Two frames, seen along one axis. An index is into the later one, and a container is an element,
@@ -193,7 +193,7 @@ pub spec fn Motion.strays(self, index: Int, slack: Slack) -> Bool {
     and not @is_unbound(index)
     and not @is_excused(index, slack)
     and not @follows_parent(index, slack)
-    and not (@is_animated_on_screen(index, slack) and may_be_anchored(self, @parent(index)))
+    and not (@is_animated_on_screen(index, slack) and may_be_kept_in_a_scroll(self, @parent(index)))
 }
 
 // Says whether an element in the flow went along with its parent, apart from its animations.
@@ -218,7 +218,7 @@ pub spec fn Motion.is_only_animated(self, index: Int, slack: Slack) -> Bool {
 pub spec fn Motion.eased_move(self, index: Int) -> Range? {
   moved = @moved(index) else return Range {}
   own_move = try @own_move(index)
-  is_on_screen = @placement(index) == :fixed or may_be_anchored(self, @parent(index))
+  is_on_screen = @placement(index) == :fixed or may_be_kept_in_a_scroll(self, @parent(index))
   other_move = if is_on_screen { moved } else { own_move }
   Range {
     low: min(own_move, other_move) - @steady(index).high,
