@@ -1,12 +1,28 @@
 // Says where boxes are against the view, along one axis and in both frames of a step. An element's
 // window is what its ancestors' clipping leaves of the screen.
 
-import ./geometry { Axis, Extent }
+import ./geometry { Axis, Extent, Viewport }
+import ./recording { Frame }
 import ./step { Step }
+import ./terms/views { window_of }
 
-pub type Windows { step: read Step, axis: Axis, before: List<Extent>, after: List<Extent> }
+pub type Windows {
+  pub readonly step: read Step,
+  pub readonly axis: Axis,
+  before: List<Extent>,
+  after: List<Extent>,
+}
+  claim are_windows(@before, @step.before.frame, @step.before.viewport, @axis)
+  claim are_windows(@after, @step.after.frame, @step.after.viewport, @axis)
+
+spec fn are_windows(windows: [Extent], frame: Frame, viewport: Viewport, axis: Axis) -> Bool {
+  windows.size == frame.elements.size
+    and every index, window in windows { window.range() == window_of(frame, viewport, index, axis) }
+}
 
 pub fn Windows.new(step: Step, axis: Axis) -> Windows {
+  claim identical(result.step, step) and result.axis == axis
+
   Windows { step, axis, before: step.before.windows(axis), after: step.after.windows(axis) }
 }
 

@@ -76,11 +76,17 @@ pub fn find_wrappers(
 
   windows = Windows(step, axis)
   for index in parents {
+    invariant every at, wrapper in wrappers.found { wrapper.is_that_of(at, motion) }
+    invariant every at in parents {
+      if not _rest.has(at) and is_wrapper(motion, at) { wrappers.found.has(at) }
+    }
+
     around = scrolling[index]
     stays = around.distance != 0
       and step.moved(index, axis) is some(moved)
       and moved.abs() <= step.tolerance
     spans = windows.are_spanned_by(index)
+    prove spans == spans_both_views(motion, index)
     if step.placement(index) == :in_flow and (stays or spans) {
       wrappers.found[index] = Wrapper { around, spans }
     }
