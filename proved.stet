@@ -1,21 +1,22 @@
 // The simplest cases of audit's claims, said without the terms in src/terms/. A slip in those that
 // made a claim say too little would show here. The last claim compares two audits.
 
-import ./src/geometry { Axis }
+import ./src/geometry { Axis, Region, Viewport }
 import ./src/lemmas/foresight { same_indexes }
 import ./src/terms/animations { Range }
 import ./src/terms/consistency { is_a_tree }
+import ./src/terms/disturbance { Comparison }
 import ./src/terms/explanation { Reading }
-import ./src/terms/frames { index_of }
+import ./src/terms/frames { Pair, index_of }
 import ./src/terms/keeping { may_stretch_unseen }
 import ./src/terms/motion { Motion }
-import ./src/terms/reports { has_nothing_explained }
+import ./src/terms/reports { all_shifts, has_nothing_explained }
 import ./src/terms/surprises { are_alike, is_as_declared, is_element_as_declared }
 import ./src/terms/timing { unexpected_in }
 import ./src/terms/views { Pixel, view_of }
 import ./src/terms/waiving { are_parts_of }
 import ./src/terms/wrapping { is_wrapper }
-import ./stability { Element, Frame, Options, Recording, Shift, audit }
+import ./stability { Element, Frame, Jump, Options, Recording, Shift, audit }
 
 // Says whether every element is where the page's scrolling has taken it, and is otherwise the same.
 pub spec fn only_scrolls(before: Frame, after: Frame) -> Bool {
@@ -182,6 +183,76 @@ pub proof fn a_push_in_a_stuck_box_is_found(recording: Recording, at: Int, outer
     prove reading.is_settled(outer)
     prove reading.most_sticking(index) == Range {}
     prove reading.is_unexplained(index)
+  }
+}
+
+// The page's only box keeps its width, and doesn't reach from the top of the screen to the bottom
+// in both frames.
+pub spec fn has_a_lone_box(before: Frame, after: Frame, viewport: Viewport) -> Bool {
+  if before.elements.size != 1 or after.elements.size != 1 { return false }
+
+  (was, now) = (before.elements[0].rect, after.elements[0].rect)
+  was.width == now.width
+    and (max(was.y, now.y) > 0 or min(was.y + was.height, now.y + now.height) < viewport.height)
+}
+
+// Says whether a pixel is where a box is, or where it would have been without its jump, at the size
+// that it had.
+pub spec fn is_in_either_place(jump: Jump, x: Int, y: Int) -> Bool {
+  (from, to) = (jump.from, jump.to)
+  (0 <= x - to.x < to.width and 0 <= y - to.y < to.height)
+    or (0 <= x - to.x + jump.by.x < from.width and 0 <= y - to.y + jump.by.y < from.height)
+}
+
+pub spec fn area_of_both_places(jump: Jump, viewport: Viewport) -> Int {
+  range_list(0, viewport.width)
+    .sum(x => range_list(0, viewport.height).count(y => is_in_either_place(jump, x, y)))
+}
+
+// With no scrolling, such a box disturbs just those two places, however its height changes.
+pub proof fn an_area_is_exact_without_scrolling(recording: Recording, options: Options) {
+  spec frames = recording.frames
+  spec viewport = recording.viewport
+
+  require frames.size == 2, frames[0].scroll == frames[1].scroll
+  require has_a_lone_box(frames[0], frames[1], viewport)
+
+  claim if audit(recording, options) returns report {
+    every shift in all_shifts(report) {
+      every jump in shift.jumps { shift.area == area_of_both_places(jump, viewport) }
+    }
+  }
+
+  pair = Pair { before: frames[0], after: frames[1] }
+  prove every expected: List<Region> {
+    every jump: Jump {
+      gives_both_places(Comparison { frames: pair, viewport, expected }, jump)
+    }
+  } by {
+    disturbs_both_places(Comparison { frames: pair, viewport, expected }, jump)
+  }
+}
+
+spec fn gives_both_places(comparison: Comparison, jump: Jump) -> Bool {
+  if comparison.keeps_sizes() and comparison.describes(jump, 0) and comparison.is_seen_to_jump(0) {
+    comparison.area() == area_of_both_places(jump, comparison.viewport)
+  }
+}
+
+proof fn disturbs_both_places(comparison: Comparison, jump: Jump) {
+  spec frames = comparison.frames
+
+  require frames.before.scroll == frames.after.scroll
+  require has_a_lone_box(frames.before, frames.after, comparison.viewport)
+
+  claim gives_both_places(comparison, jump)
+
+  if comparison.keeps_sizes() and comparison.describes(jump, 0) and comparison.is_seen_to_jump(0) {
+    prove every x in 0..comparison.viewport.width {
+      every y in 0..comparison.viewport.height {
+        comparison.is_disturbed(Pixel { x, y }) == is_in_either_place(jump, x, y)
+      }
+    }
   }
 }
 

@@ -3,8 +3,8 @@
 import ../area { covers }
 import ../geometry { Axis, Region, Viewport }
 import ../shifts { Jump, Shift }
-import ./frames { Pair, index_of }
-import ./views { Pixel, View, edges_of, starts_out_of_view, view_of }
+import ./frames { Pair, index_of, parent_of }
+import ./views { Pixel, View, edges_of, spans_view, starts_out_of_view, view_of }
 
 // `expected` has a box for each element of the earlier frame. An index is into the later one.
 pub spec data Comparison { frames: Pair, viewport: Viewport, expected: [Region] }
@@ -59,12 +59,16 @@ pub spec fn Comparison.keeps_size(self, at: Int, start: Int, end: Int, axis: Axi
     and (end == was.high or end == edges_of(@frames.after, index, axis).high)
 }
 
-// Says whether an element changed size, and starts out of view in either frame.
+// Says whether an element changed size, and either spans the view in both frames, or starts out of
+// view in one of them while something around it scrolls.
 pub spec fn may_resize_unseen(frames: Pair, viewport: Viewport, index: Int, axis: Axis) -> Bool {
   old_index = frames.old_index(index) else return false
+  spans = spans_view(frames.before, viewport, old_index, axis)
+    and spans_view(frames.after, viewport, index, axis)
+  starts_out = starts_out_of_view(frames.before, viewport, old_index, axis)
+    or starts_out_of_view(frames.after, viewport, index, axis)
   frames.growth(index, axis) != 0
-    and (starts_out_of_view(frames.before, viewport, old_index, axis)
-      or starts_out_of_view(frames.after, viewport, index, axis))
+    and (spans or (starts_out and frames.scrolls_in(parent_of(frames.after, index), axis)))
 }
 
 pub spec fn Comparison.describes(self, jump: Jump, index: Int) -> Bool {

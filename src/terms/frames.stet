@@ -1,6 +1,6 @@
 // What a frame says about its elements, and what two say about how they moved.
 
-import ../geometry { Axis }
+import ../geometry { Axis, Point }
 import ../recording { Frame }
 
 pub spec fn index_of(frame: Frame, id: Str) -> Int? {
@@ -32,6 +32,20 @@ pub spec fn Pair.growth(self, index: Int, axis: Axis) -> Int? {
   was = @before.elements[try @old_index(index)].rect
   now = @after.elements[index].rect
   if axis == :across { now.width - was.width } else { now.height - was.height }
+}
+
+// Says whether a container, or anything around it, scrolled along an axis. The page is none.
+pub spec fn Pair.scrolls_in(self, container: Int?, axis: Axis) -> Bool {
+  decreases (container else -1) + 1
+
+  index = container else return differ(@before.scroll, @after.scroll, axis)
+  (@old_index(index) is some(at)
+      and differ(@before.elements[at].scroll, @after.elements[index].scroll, axis))
+    or (index >= 0 and @scrolls_in(parent_of(@after, index), axis))
+}
+
+spec fn differ(point: Point, other: Point, axis: Axis) -> Bool {
+  if axis == :across { point.x != other.x } else { point.y != other.y }
 }
 
 // An element's holder is its nearest ancestor that's in both frames.

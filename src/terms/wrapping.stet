@@ -11,6 +11,7 @@ pub spec data Drift { distance: Int = 0, sticking: Range = Range {} }
 pub spec fn drift_in(motion: Motion, container: Int?) -> Drift {
   claim result.sticking.has(0, 0)
   claim result.sticking.is_within(motion.undoing(container))
+  claim motion.frames.scrolls_in(container, motion.axis) or result == Drift {}
   decreases (container else -1) + 1
 
   scrolled = motion.scrolled(container)
