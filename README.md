@@ -5,7 +5,11 @@ scrolling, inputs and animations that went with them. It reports unexpected jump
 episodes and traced to their likely causes, brief flashes, and presses that probably hit the wrong
 element.
 
-Add it to a project with `stet add PATH_TO_THIS_FOLDER ui/stability`, and then:
+Its main rules on shifts, areas and waivers are proved. Finding flashes and wrong presses, and
+choosing which change to blame, are only tested. [The details](#whats-proved-and-whats-tested) are
+below, after [the limits](#limits).
+
+Add it to a project with `stet add PATH_TO_THIS_FOLDER ui/stability`, and then call `audit`:
 
 ```stet
 import ui/stability { Element, Frame, Input, Point, Recording, Rect, Viewport, audit }
@@ -31,9 +35,40 @@ fn main() {
 1000 ms: a press meant for buy hit nothing (moved)
 ```
 
-demo/main.stet is a fuller example. Build it with `stet build demo/main.stet -o tmp/demo`, and run
-`tmp/demo` for a sample shop page, or `tmp/demo FILE` for a recording in JSON with the fields below.
-It exits with 1 unless the screen is stable. It also drafts and reads waivers, as shown below. An
+## Auditing a recording in JSON
+
+demo/main.stet is a command that's built on the package. It audits a recording such as
+demo/recordings/page.json, in which an advert fills its slot and pushes the text down:
+
+```json
+{
+  "viewport": {"width": 400, "height": 800},
+  "frames": [
+    {"at": 0, "elements": [
+      {"id": "slot", "rect": {"x": 0, "y": 100, "width": 400, "height": 0}},
+      {"id": "text", "rect": {"x": 0, "y": 100, "width": 400, "height": 100}}
+    ]},
+    {"at": 900, "elements": [
+      {"id": "slot", "rect": {"x": 0, "y": 100, "width": 400, "height": 90}},
+      {"id": "ad-7f", "rect": {"x": 0, "y": 100, "width": 400, "height": 90}, "parent": "slot"},
+      {"id": "text", "rect": {"x": 0, "y": 190, "width": 400, "height": 100}}
+    ]}
+  ]
+}
+```
+
+Run these from this folder:
+
+```sh
+stet build demo/main.stet -o tmp/demo
+tmp/demo demo/recordings/page.json
+```
+```text
+900 ms: 1 shift disturbed 76000 px, score 0.0267
+  cause: ad-7f inserted (90 px)
+```
+
+The demo exits with 1 unless the screen is stable. With no file, it audits a made-up shop page. An
 audit takes one file, and exits with 2 if it's given more.
 
 ## What you supply
@@ -129,22 +164,24 @@ List the problems that you can't fix yet, and the audit fails only on the others
 `element`, and may have a `distance` in pixels and a number of `flashes`. Both are 0 by default, and
 are totals for one whole recording. A `List<Waiver>` can be read and written as JSON.
 
+These steps use the demo as it was built above, and the recordings in demo/recordings/.
+
 1. Name the boxes whose contents get new ids on each load, such as an advert's slot. If there are
    none, skip this and the `--waivers` in the next step.
    ```sh
-   echo '[{"element": "slot"}]' > known.json
+   echo '[{"element": "slot"}]' > tmp/known.json
    ```
 2. Record several loads, fast and slow, since no two are alike. Draft the list from all of them,
-   read it and commit it.
+   read it and keep it with your tests.
    ```sh
-   tmp/demo load-1.json load-2.json load-3.json --waivers known.json --draft known.json
+   tmp/demo demo/recordings/load-*.json --waivers tmp/known.json --draft tmp/known.json
    ```
    If a file can't be read or is refused, the demo names it, exits with 1 and saves nothing. It does
    the same unless the file after `--draft` is new, has no bytes or already reads as a list of
    waivers. Drafting with no recording is a usage error, and exits with 2.
 3. Audit each new recording with it.
    ```sh
-   tmp/demo page.json --waivers known.json
+   tmp/demo demo/recordings/page.json --waivers tmp/known.json
    ```
    ```text
    stable
@@ -153,9 +190,11 @@ are totals for one whole recording. A `List<Waiver>` can be read and written as 
 4. As problems get fixed, lower or remove the waivers that no load uses in full. Drafting again does
    that too, but it also waives whatever is new.
 
-In code, those are `waivers = draft_waivers_for_all(recordings, options)` and
+In code, you draft with `waivers = draft_waivers_for_all(recordings, options)`, and audit with
 `audit(recording, Options { ..options, waivers })`. `draft_waivers(recording, options)` drafts from
-just one.
+just one recording.
+
+### How waivers are used and drafted
 
 - **A waiver covers its element and everything inside it.** A cause or a flash goes to its element's
   own waiver, or else its nearest ancestor's, and never on to another when that one is short.
@@ -175,7 +214,7 @@ just one.
 - **A draft from several** adds the missing ids of all of them first. Each waiver then gets the most
   pixels that any one recording would use, and the most flashes, which may be another's. They're
   never added up. The viewports may differ, and no recordings give an empty list.
-- **It gives no list if any is refused.** A `DuplicateWaiver` comes first, even with no recordings.
+- **A draft from several gives no list if any is refused.** A `DuplicateWaiver` comes first, even with no recordings.
   Otherwise it fails with a `RefusedRecording` for the first one that contradicts itself. That has
   its `number`, counting from 1, and the `InvalidRecording` as its `reason`, and prints as
   `recording 2: the frame at 900 ms lists text twice`.

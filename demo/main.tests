@@ -35,6 +35,20 @@ test "the shop page has each kind of fault" {
   ]
 }
 
+const samples = embed "recordings/"
+
+test "the steps in README.md give what it shows" {
+  var disk = FakeDisk.new()
+  for (name, contents) in samples { disk.files[name] = copy contents }
+  expect run_on(edit disk, ["page.json"])
+    == (1, "900 ms: 1 shift disturbed 76000 px, score 0.0267\n  cause: ad-7f inserted (90 px)\n")
+
+  disk.files["known.json"] = copy saved_list.bytes
+  expect run_on(edit disk, ["load-1.json", "load-2.json", "load-3.json"] + in_place) == (0, "")
+  expect run_on(edit disk, ["page.json", "--waivers", "known.json"])
+    == (0, "stable\nwaiver slot: 90 of 250 px, 0 of 0 flashes\n")
+}
+
 test "one file may be named" {
   expect run(["calm.json"]) == (0, "stable\n")
   expect run(["calm.json", "calm.json"]) == (2, "")
