@@ -214,13 +214,20 @@ just one recording.
 - **A draft from several** adds the missing ids of all of them first. Each waiver then gets the most
   pixels that any one recording would use, and the most flashes, which may be another's. They're
   never added up. The viewports may differ, and no recordings give an empty list.
-- **A draft from several gives no list if any is refused.** A `DuplicateWaiver` comes first, even with no recordings.
-  Otherwise it fails with a `RefusedRecording` for the first one that contradicts itself. That has
-  its `number`, counting from 1, and the `InvalidRecording` as its `reason`, and prints as
+- **A draft from several gives no list if any is refused.** A `DuplicateWaiver` comes first, even
+  with no recordings. Otherwise it fails with a `RefusedRecording` for the first one that
+  contradicts itself. That has its `number`, counting from 1, and the `InvalidRecording` as its
+  `reason`, and prints as
   `recording 2: the frame at 900 ms lists text twice`.
 
 ## Limits
 
+The audit sees only boxes, so it can't tell apart two things that leave the same boxes behind. Three
+things matter most. Leave out see-through layers, or they hide wrong presses. Declare animations no
+longer or freer than they are, since they excuse whatever they could have done. And keep waivers
+tight, since they go by causes that are only likely. tests/limits.tests has a case of each limit.
+
+### Layers and wrappers
 - **A see-through layer in front hides every wrong press under it,** since it's taken to get them.
   Leave out any layer that takes no presses.
 - **Boxes can't always tell a wrapper from something that's seen.** If a background that spans the
@@ -228,30 +235,8 @@ just one recording.
   shift or a wrong press if it moves without spanning the view, or if a child in view goes along
   with it. So it can if no child in view does only what the scrolling says, as when all its rows are
   new, an ancestor slides, or the browser keeps the screen in place.
-- **A waiver relies on causes, which are only likely.** A new jump that's blamed on a waived element
-  is waived while that has pixels left, so keep the limits tight. A known one that's blamed on
-  something else isn't waived.
-- **A waiver can hide a new jump along the other axis,** if it has the pixels to spare.
-- **Rounding can be blamed,** as a resize within the tolerance, and that can defeat a waiver.
-- **Rows whose push the browser has already undone can be blamed** for a jump below them.
-- **A sticky box that its container's growth releases is blamed itself,** and not what grew.
-- **A draft has no margin.** A later load fails if it needs more than any that was drafted from.
-- **A change that a running animation could itself have made is the animation's,** so it's no shift
-  and makes no press wrong. That covers any move or resize inside a free animation, and a push that
-  stays within what an eased one has left. It doesn't cover an ancestor's jump.
-- **An eased animation may end short,** since interrupted ones are common. If a slide of 100 px ends
-  after 40 because of a push of 60 the other way, there's no shift and no wrong press.
-- **A push along an eased slide makes shifts of the rest of that slide,** blamed on what slides.
-- **What's declared to spin never flashes,** if its animation covers its coming and its going.
-- **What loads as its parent slides off the screen can be called a flash,** if both are dropped just
-  as they get there.
-- **Any key or press excuses any shift** for the `response_time`, so steady typing hides them all.
-- **An eased animation isn't used up where it can't be seen to go:** while its element is missing or
-  free, or stays still during a scroll that no sibling goes with.
-- **A missing element keeps its last size,** and goes along with its parent, the scrolling and its
-  own slides, as NOTES.md describes. So a good press can be called wrong on an element that blinks
-  while it's eased, free or stuck. A stuck one that goes for good during a scroll is taken to have
-  scrolled away, which can hide a flash, or a press that was meant for it.
+
+### Scrolling and sticking
 - **A person's scroll in the same frame as the browser's own gives a shift.** A scroll that keeps
   the screen in place is recognized by what stays still. If nothing does, all that's in view is said
   to jump.
@@ -260,9 +245,31 @@ just one recording.
 - **A push on a sticky box can pass for sticking,** up to what its ancestors have left of the
   scrolling. That goes for a scroll that it couldn't stick against, such as the page's around a
   panel that clips, and for the browser's own.
+
+### Animations
+- **A change that a running animation could itself have made is the animation's,** so it's no shift
+  and makes no press wrong. That covers any move or resize inside a free animation, and a push that
+  stays within what an eased one has left. It doesn't cover an ancestor's jump.
+- **An eased animation may end short,** since interrupted ones are common. If a slide of 100 px ends
+  after 40 because of a push of 60 the other way, there's no shift and no wrong press.
+- **A push along an eased slide makes shifts of the rest of that slide,** blamed on what slides.
+- **An eased animation isn't used up where it can't be seen to go:** while its element is missing or
+  free, or stays still during a scroll that no sibling goes with.
 - **Small moves don't add up outside an element's own eased or steady animations, or down a tree.**
   With a tolerance of 1, a creep of 1 px a frame is never a shift there, and nor is a jump of 30 px
   that's made of 1 px in each of 30 nested boxes.
+
+### Flashes
+- **What's declared to spin never flashes,** if its animation covers its coming and its going.
+- **What loads as its parent slides off the screen can be called a flash,** if both are dropped just
+  as they get there.
+
+### Inputs and presses
+- **Any key or press excuses any shift** for the `response_time`, so steady typing hides them all.
+- **A missing element keeps its last size,** and goes along with its parent, the scrolling and its
+  own slides, as NOTES.md describes. So a good press can be called wrong on an element that blinks
+  while it's eased, free or stuck. A stuck one that goes for good during a scroll is taken to have
+  scrolled away, which can hide a flash, or a press that was meant for it.
 - **A row that's added out of view can cover a target that jumped in view,** though the target is
   still under the press. The press is good if the row is inside that target, as in a feed, and
   otherwise it's wrong, as `covered`.
@@ -270,99 +277,155 @@ just one recording.
   that's added out of view pushes another down, a press on the new row is good, but one on the
   pushed row can be wrong once that scrolls in.
 
+### Causes
+- **Rounding can be blamed,** as a resize within the tolerance, and that can defeat a waiver.
+- **Rows whose push the browser has already undone can be blamed** for a jump below them.
+- **A sticky box that its container's growth releases is blamed itself,** and not what grew.
+
+### Waivers
+- **A waiver relies on causes, which are only likely.** A new jump that's blamed on a waived element
+  is waived while that has pixels left, so keep the limits tight. A known one that's blamed on
+  something else isn't waived.
+- **A waiver can hide a new jump along the other axis,** if it has the pixels to spare.
+- **A draft has no margin.** A later load fails if it needs more than any that was drafted from.
+
 ## What's proved, and what's tested
 
-These are proved of `audit` itself, for every recording and all options, in calls that don't panic.
-The claims are in stability.stet and proved.stet, and the terms that they use are in src/terms/.
-What they say of shifts goes for responses and waived shifts too.
+In short, these are proved for every recording and all options, in calls that don't panic:
+- A recording is refused exactly when it contradicts itself, or its waivers name an element twice.
+- A move that scrolling or a declared animation explains is never a shift, and an unexplained jump
+  that ends in view is reported. Each has harder cases that are only tested, listed below.
+- An area counts each disturbed pixel once.
+- Every shift names a cause that really happened, and none moved just as far as its parent.
+- Each shift is listed once. Waivers lose nothing, and are never overdrawn.
+- No press is called wrong unless something undeclared happened after it was aimed.
 
-- **Refusals.** A recording is refused exactly when it has one of the four faults above, or its
-  waivers name an element twice, and the reason given is true. A refusal comes with no report. The
-  same is proved of `draft_waivers` and `draft_waivers_for_all`. The last is also proved to refuse
-  the waivers first, and otherwise to give the number of the first recording at fault.
-- **An explained move is never a shift.** Along each axis, a move is explained if scrolling,
-  sticking, being fixed and the declared animations account for it, to within the tolerance. An
-  animation explains a move inside the parent, never the parent's jump. Sticking explains only what
-  the box's ancestors have left of the scrolling. A wrapper's own move is never a shift, and its
-  children are explained by the scrolling, unless they go along with it. These cases are only
-  tested:
-  - a move that needs rounding to fit an eased or steady animation, its own or an ancestor's
-  - eased animations that overlap, or whose element is sticky or fixed
-  - a move inside a parent that's new
-  - an animated move while the browser scrolls to keep the screen in place
-  - sticking against what scrolls around a parent that's fixed or free, or whose own parent's move
-    isn't proved to be explained
-  - that the start of a box which changed size above a screen that's kept in place is no jump
-- **An unexplained jump that ends in view is reported.** That's a move which misses all of those
-  explanations by more than the tolerance, inside a parent whose move is proved to be explained.
-  Staying still, on the screen or in the parent, is no jump. A descendant in the flow that the jump
-  carries is reported too, if it ends in view and does only what's declared. A wrapper's own move is
-  left out. These are only tested:
-  - a jump that ends out of view, and the size of any jump
-  - a jump inside a parent that's new, has jumped or needed rounding
-  - that an animation excuses its distance only once, and that small moves add up. The proof allows
-    an eased one its whole distance in every frame
-  - a jump that looks like the element's animation, while something stays still through a scroll in
-    its parent, or beside a parent that changed size
-  - a jump of a box that starts out of view in both frames and changes size, while something in or
-    around it stays still through a scroll
-  - that a scroll is undone only once, past an ancestor that's fixed or new, or that isn't proved to
-    be explained. The proof also lets each ancestor add the tolerance, and an eased one's sticking
-    pass for its slide
-- **Areas.** A shift's area is exactly the number of pixels in which its elements show, or would
-  have shown without their reported jumps, after clipping. An episode's counts each of its shifts'
-  pixels once. Where an ancestor that's gone would have clipped them is only tested. So is the end
-  of a box that changes size and starts out of view: the proof lets that go with its start, stay
-  where it was, or be where it is.
-- **Causes.** Every shift and every episode names a cause, and an episode names just those of its
-  shifts. Each cause really was inserted, removed, resized or moved in its shift's frame, and none
-  only moved exactly as far as its parent. Which of the changes gets the blame is only tested, and
-  so is its distance. So is sparing a carried child whose parent is new, or that also scrolled, slid
-  or stuck inside its parent.
-- **Episodes.** A shift is listed once: as a response if it comes just after an input, and otherwise
-  as waived or in one episode. An episode ends exactly where `episode_gap` or `episode_limit` says.
-- **Waivers lose nothing.** Each shift and flash of an audit without them is listed exactly once,
-  unchanged, and the responses and wrong presses are the same.
-- **Waivers excuse no more than they're given.** None is overdrawn. The waived shifts' longest jumps
-  add up to no more than the pixels used, and the flashes used are as many as were waived. A flash,
-  and each cause of a shift, needs a waiver on its element or an ancestor to be waived. Which waiver
-  pays, and how much, is only tested. So is that all that can be paid for is waived.
-- **Drafts.** Drafting from a list of one recording gives exactly what `draft_waivers` does, and
-  from an empty list gives no waivers. The step that combines the recordings' needs gives each limit
-  the highest of them. Finding the ids and those needs is only tested. So these are only tested of
-  any draft: that it leaves its recordings no episode or flash, that no limit is higher than one of
-  them needs, and that neither their order nor a repeat changes it.
-- **No press is wrong if nothing undeclared happened.** A press is only called wrong if, between its
-  being aimed and its landing, some element:
-  - came or went, or changed its order, parent, placement, clipping or pressability
-  - or changed size beyond the tolerance, outside a free animation
-  - or made a move that isn't proved to be explained, as above
+These are only tested:
+- Wrong presses and flashes are found, and scores are right.
+- The right change gets the blame, and the right waiver pays for it.
+- A drafted list is just enough for its recordings.
+- A change above a screen that's kept in place neither hides nor invents a finding.
 
-  That can be any element, even one that's out of view or far from the press. That the change is
-  what sent the press wrong is only tested.
+The rest of this section says exactly where each proof stops. The claims are about `audit` itself,
+unless they name something else, and what they say of shifts goes for responses and waived shifts
+too. They're in stability.stet and proved.stet, and the terms that they use are in src/terms/.
+`stet prove` checks them, and `stet test --scripts` runs the tests.
 
-**Where a box "would have been" isn't proved to match what a person saw.** The audit moves it as
-the scrolling and animations say. That a change above a screen that's kept in place neither hides
-nor invents a finding is only tested, and so is what a wrapper does to flashes and presses.
+### Refusals
+**Proved.** A recording is refused exactly when it has one of the four faults above, or its waivers
+name an element twice, and the reason given is true. A refusal comes with no report. The same is
+proved of `draft_waivers` and `draft_waivers_for_all`. The last is also proved to refuse the waivers
+first, and otherwise to give the number of the first recording at fault.
 
-**That a wrong press is reported isn't proved of `audit`.** Only these steps toward it are:
+### Explained moves
+**Proved.** An explained move is never a shift. Along each axis, a move is explained if scrolling,
+sticking, being fixed and the declared animations account for it, to within the tolerance. An
+animation explains a move inside the parent, never the parent's jump. Sticking explains only what
+the box's ancestors have left of the scrolling. A wrapper's own move is never a shift, and its
+children are explained by the scrolling, unless they go along with it.
+
+**Only tested.** The proof leaves out these cases:
+- a move that needs rounding to fit an eased or steady animation, its own or an ancestor's
+- eased animations that overlap, or whose element is sticky or fixed
+- a move inside a parent that's new
+- an animated move while the browser scrolls to keep the screen in place
+- sticking against what scrolls around a parent that's fixed or free, or whose own parent's move
+  isn't proved to be explained
+- the start of a box that changed size above a screen that's kept in place
+
+### Unexplained jumps
+**Proved.** An unexplained jump that ends in view is reported, unless it's a wrapper's own. That's a
+move which misses all of those explanations by more than the tolerance, inside a parent whose move
+is proved to be explained. Staying still, on the screen or in the parent, is no jump. A descendant
+in the flow that the jump carries is reported too, if it ends in view and does only what's declared.
+
+**Only tested.** The proof leaves out these:
+- a jump that ends out of view, and the size of any jump
+- a jump inside a parent that's new, has jumped or needed rounding
+- that an animation excuses its distance only once, and that small moves add up. The proof allows an
+  eased one its whole distance in every frame
+- a jump that looks like the element's animation, while something stays still through a scroll in
+  its parent, or beside a parent that changed size
+- a jump of a box that starts out of view in both frames and changes size, while something in or
+  around it stays still through a scroll
+- that a scroll is undone only once, past an ancestor that's fixed or new, or that isn't proved to
+  be explained. The proof also lets each ancestor add the tolerance, and an eased one's sticking
+  pass for its slide
+
+### Areas
+**Proved.** A shift's area is exactly the number of pixels in which its elements show, or would have
+shown at their earlier sizes without their reported jumps, after clipping. An episode's area counts
+each of its shifts' pixels once.
+
+**Only tested.** The proof doesn't say where an ancestor that's gone would have clipped them. Nor
+does it fix the end of a box that changes size along an axis, if that box spans the view in both
+frames, or starts out of view in either while something around it scrolls. It lets that end go with
+the start, stay where it was, or be where it is.
+
+### Causes
+**Proved.** Every shift and every episode names a cause, and an episode names just those of its
+shifts. Each cause really was inserted, removed, resized or moved in its shift's frame, and none
+only moved exactly as far as its parent.
+
+**Only tested.** The proof doesn't say which of the changes gets the blame, or what its distance is.
+Nor does it cover sparing a carried child whose parent is new, or that also scrolled, slid or stuck
+inside its parent.
+
+### Episodes
+**Proved.** A shift is listed once: as a response if it comes just after an input, and otherwise as
+waived or in one episode. An episode ends exactly where `episode_gap` or `episode_limit` says.
+
+### Waivers
+**Proved.** Each shift and flash of an audit without waivers is listed exactly once with them,
+unchanged, and the responses and wrong presses are the same. No waiver is overdrawn. The waived
+shifts' longest jumps add up to no more than the pixels used, and the flashes used are as many as
+were waived. A flash, and each cause of a shift, needs a waiver on its element or an ancestor to be
+waived.
+
+**Only tested.** The proof doesn't say which waiver pays or how much, or that all that can be paid
+for is waived.
+
+### Drafts
+**Proved.** Drafting from a list of one recording gives exactly what `draft_waivers` does, and from
+an empty list gives no waivers. The step that combines the recordings' needs gives each limit the
+highest of them. The demo changes no file but by a save that follows its check of that file.
+
+**Only tested.** Finding the ids and those needs isn't proved. So it's only tested that a draft
+leaves its recordings no episode or flash, that no limit is higher than one of them needs, and that
+neither their order nor a repeat changes it. What the demo's check accepts, and that a draft which
+fails changes nothing, are only tested too.
+
+### Presses
+**Proved.** A press is only called wrong if, between its being aimed and its landing, some element
+did one of these things. That can be any element, even one that's out of view or far from the press.
+- It came or went, or changed its order, parent, placement, clipping or pressability.
+- It changed size beyond the tolerance, outside a free animation.
+- It made a move that isn't proved to be explained, as above.
+
+That a wrong press is reported isn't proved of `audit`. Only these steps toward it are:
 - An animation doesn't hide an ancestor's jump. An element in the flow that moves beyond the
   tolerance, and does only what's declared, is at least as far from its expected place as its parent
   is. That leaves out a parent that's new or a wrapper, and a box whose own move is let off.
-- A change of size beyond the tolerance is only expected under a free animation, or of a box that
-  starts out of view in either frame.
+- A change of size beyond the tolerance is only expected under a free animation, or of a box whose
+  end the proof on areas doesn't fix.
 - The boxes that a press expects get just the expected moves and growth, while their elements are
   listed.
 - If those boxes give a press a target and it reaches something else, it's judged wrong. That leaves
   out a press during which something was added out of view.
 
-It's only tested that each press is judged, against the right frames, and that a wrong one gets into
-the report. So are a press's `reason`, a press where nothing was pressable, one on an element that's
-missing, and all that's said above of an element that's added out of view. Flashes and scores are
-only tested too.
+**Only tested.** It's only tested that each press is judged, against the right frames, that a wrong
+one gets into the report, and that the undeclared change is what sent it wrong. So are a press's
+`reason`, a press where nothing was pressable, one on an element that's missing, and all that's said
+above of an element that's added out of view.
 
-The demo is proved to change no file but by a save that follows its check of that file. What the
-check accepts, and that a draft which fails changes nothing, are only tested.
+### Flashes, scores and expected places
+**Only tested.** Nothing is proved of finding flashes, or of scores. The audit moves a box as the
+scrolling and animations say, and where it "would have been" isn't proved to match what a person
+saw. That a change above a screen that's kept in place neither hides nor invents a finding is only
+tested, and so is what a wrapper does to flashes and presses.
+
+### The generated tests
+Each file in tests/ is named for its subject. These ones generate their cases, in whole or in part:
 
 | Tests | What they generate |
 |-|-|
@@ -379,6 +442,8 @@ check accepts, and that a draft which fails changes nothing, are only tested.
 | tests/any_recording.tests | Any recording at all |
 | tests/waivers_generated.tests | Such recordings with waivers, and drafts from one or several of them, compared with a plain model |
 
+## Sizes and speed
+
 A number's range is checked at run time, as it's stored or read from JSON: coordinates and sizes may
 reach a billion pixels, and times 2^53. A waiver's limits can't be negative.
 
@@ -393,3 +458,17 @@ turn, with all of them in memory at once. Three things cost more:
   take 0.5 s in a frame.
 - Many animations of one element, since each is looked at in every frame. 40,000 over as many
   frames take 7 s.
+
+## Finding your way in the code
+
+src/survey.stet goes through a recording one step at a time, where a step is a frame and the one
+before it. These modules in src/ do the work, in this order:
+
+| Modules | What they do |
+|-|-|
+| scene, step | Look up a frame's ids and clipping, and match its elements with the last frame's |
+| scrolling, wrappers, kept | Work out the scrolling, the wrappers, and what the browser kept in place |
+| judging, moves, surroundings | Go down the tree, and split each move into what was expected and a jump |
+| carrying | Move boxes to where they would be if nothing had jumped |
+| shifts, causes, flashes, presses | Turn all that into findings |
+| ledger, episodes, drafting | Waive and group the findings, or draft waivers for them |
