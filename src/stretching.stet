@@ -25,7 +25,8 @@ pub spec fn Stretch.is_that_of(self, index: Int, motion: Motion) -> Bool {
   is_out = starts_out_of_view(motion.frames.after, motion.viewport, index, motion.axis)
   is_stretched(motion, index)
     and (was_out or is_out)
-    and (@start == :stays_out_of_view) == (was_out and is_out)
+    and was_out == (@start is :comes_into_view | :stays_out_of_view)
+    and is_out == (@start is :goes_out_of_view | :stays_out_of_view)
     and @keeps_its_end == (end_moved.abs() <= motion.tolerance)
 }
 
